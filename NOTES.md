@@ -1,0 +1,56 @@
+# Notes
+
+## Open questions about the spec
+- **Should a petal that you once read stay known to you?** Every petal is outermost until the next
+  one covers it, so someone who watches closely can see them all. We take that to be the game: the
+  app shows no history, and remembering is up to you.
+- **Who wins a tie?** Everyone who is equally near shares the win.
+- **What does "nearest" mean?** Steps along rows and columns, as lilies drift, from your spot to
+  whichever lily ends nearest to it.
+- **Do players choose their spots?** No. They're dealt at random once the lilies are afloat, so the
+  host, who plays too, can't float a lily toward their own.
+- **Eighteen petals don't divide among four or five players.** Those early in the order then fold
+  one more than the rest. The order is shuffled for each round.
+
+## Rules that must always hold
+Who may see and do what:
+- A **visitor** can sign in, create an account and read how to play.
+- Anyone who is **signed in** can make a pond, and join one whose invitation link they have. The
+  link shows them the pond's name and who is there. They can learn nothing else about it.
+- A pond's **members** see its people, its link, its rounds and its scores. They fold on their own
+  turns, and may leave at any time.
+- Its **host** is a member who also floats the lilies, sets the pace, starts each round, invites the
+  frog, replaces the link and removes people. The host sees no more of a round than anyone else.
+- Nobody is in charge of the whole site, and nobody sees another person's email address.
+
+The game:
+1. Until the opening, nobody else sees my landing spot.
+2. Until the opening, nobody else sees a petal of mine that has been covered. Everyone at the pond
+   can read each lily's outermost petal.
+3. A folded petal is never changed, moved or taken back. Nor is a landing spot, or the place where
+   a lily began.
+4. I fold one petal on my turn, and none at any other time. Nobody folds in my name.
+5. Nobody takes my turn away, or puts me out of a round, before my time is up.
+6. A lily never has more than six petals, and the lilies open exactly when all three have six.
+7. A lily's instructions run strictly from the newest to the oldest.
+8. A skipped petal has no effect, even if it's another skip.
+9. The player with a lily nearest their spot wins.
+10. A round that's over never changes.
+
+## Other rules that a player would notice
+- A pond has room for six, and a round needs two. Someone who joins during a round watches it, and
+  plays in the next.
+- The pond is 7 by 7. Lilies begin on different squares, and not along the bank.
+- The instructions are: drift forward, glide forward two, drift back, turn left, turn right, turn
+  around, and skip the next petal. "Next" is the next to open, which is the one just inside it.
+- A lily that reaches the bank stops there. Lilies pass each other, and may end on the same square.
+- A skip that's the innermost petal does nothing.
+- Everyone's spot is a different square, and all begin equally far from the nearest lily.
+- Everyone at the pond sees who folded each petal.
+- A turn lasts two minutes at a brisk pace, and a day at a leisurely one. After that you may still
+  fold, until another player passes your turn on or the host removes you.
+- If you leave during a round, your petals stay and you can't win it. If only one player is left,
+  the round is called off, and its secrets are never shown.
+- If the host leaves, the person who has been there longest becomes the host.
+- Removing someone replaces the invitation link, so that they can't walk back in.
+- The frog is a computer player. It sees just what a person in its seat would see.
