@@ -1,0 +1,55 @@
+import test_tabs { css, open_tab }
+import server/scenarios { anonymous, kill, start }
+import ./account { join_by_form, joined }
+import ./main { play }
+
+with scenarios
+
+test "a pond is made once, even if the call is sent again after the server is killed" {
+  play(() => {
+    ann = joined("ann")
+    same_call = ann.with_header("idempotency-key", "k1")
+    id = same_call.send(Server.ponds.create("Mill Pond"))
+    kill()
+    start([])
+    expect same_call.send(Server.ponds.create("Mill Pond")) == id
+    expect ann.send(Server.ponds.mine()).map(pond => pond.id) == [id]
+  })
+}
+
+test "only its members have a pond in their list" {
+  play(() => {
+    _ = joined("ann").send(Server.ponds.create("Mill Pond"))
+    expect joined("bo").send(Server.ponds.mine()).is_empty()
+    expect anonymous().send(Server.ponds.mine()) fails e and e.kind is :signed_out
+  })
+}
+
+test "a newcomer makes ponds, and finds them listed newest first" with test_tabs {
+  play(() => {
+    tab = open_tab("/")
+    join_by_form(tab, "ann")
+    expect tab.has_text(css(".empty"), "You aren't at any pond yet")
+    tab.type("Name a new pond", " ")
+    tab.click("Make a pond")
+    expect tab.is_visible("Give the pond a name of up to 40 characters.")
+
+    for name in ["Mill Pond", "Duck Pond"] {
+      tab.type("Name a new pond", name)
+      tab.click("Make a pond")
+      tab.visit("/")
+    }
+
+    expect tab.texts(css(".pond-card h2")) == ["Duck Pond", "Mill Pond"]
+  })
+}
+
+test "signing out clears every tab" with test_tabs {
+  play(() => {
+    tab = open_tab("/")
+    join_by_form(tab, "ann")
+    expect tab.is_visible("Your ponds")
+    open_tab("/").click("Sign out")
+    expect tab.is_visible("Sign in") and not tab.is_visible("Your ponds")
+  })
+}
