@@ -18,6 +18,21 @@ pub fn member(db: State, user: User, pond_id: Str) -> Member {
   fail calls.not_found("You aren't at this pond. To join it, ask a friend there for its link.")
 }
 
+pub fn Member.is_host(self) -> Bool { @pond.host_id() == @id }
+
+// A pond for its host to change.
+pub fn hosted_pond(db: State, user: User, pond_id: Str) -> Pond {
+  host = member(db, user, pond_id)
+  if not host.is_host() { fail calls.forbidden("Only the pond's host can do that.") }
+  host.pond
+}
+
+// Whoever has a pond's link may see its name and its people, and join it. Returns its id too.
+pub fn invited_pond(db: State, code: Str) -> (Text, Pond) {
+  db.ponds.find(it => it.invitation, code)
+    else fail calls.not_found("This link doesn't work any more. Ask your friend for a new one.")
+}
+
 // The ids of the user's ponds, newest first.
 pub fn pond_ids(db: State, user: User) -> List<Text> {
   db.ponds.all_with_key(it => it.member, user.id).reversed().keys()

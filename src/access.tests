@@ -1,6 +1,8 @@
 import server/access_test { Customer }
-import server/scenarios
+import server/scenarios { TestClient }
 import ./account { joined }
+import ./invitations
+import ./ponds
 import ./main { play }
 
 // This fails if a user can see or change what's another's. It finds each export by itself.
@@ -9,6 +11,10 @@ test "each route keeps users apart" with scenarios {
   access_test.run(play, set_up_users, [
     :shared("/_calls/account/join"),
     :shared("/_calls/reset/*"),
+
+    // A link works for whoever has it, and shows them the pond's name and its people.
+    :shared("/_calls/invitations/look"),
+    :shared_input("/_calls/invitations/accept", "code"),
   ])
 }
 
@@ -16,5 +22,18 @@ test "each route keeps users apart" with scenarios {
 fn set_up_users(name: Str) -> Customer {
   (user, signed_out) = (joined(name), joined("old-{name}"))
   expect signed_out.post("/_calls/sign_out", "").status() == 204
-  Customer { people: [user], refused: [(signed_out, "/_calls/account/my_name")] }
+  id = user.send(Server.ponds.create("{name}'s pond"))
+  (friend, leaver) = (guest(user, id, "friend-{name}"), guest(user, id, "left-{name}"))
+  leaver_id = copy user.send(Server.ponds.one(id)).people[2].id
+  Customer {
+    people: [copy user, friend],
+    refused: [(signed_out, "/_calls/account/my_name")],
+    leavers: [(leaver, user.new_call(Server.invitations.remove(id, leaver_id)))],
+  }
+}
+
+fn guest(host: TestClient, pond_id: Str, name: Str) -> TestClient {
+  person = joined(name)
+  _ = person.send(Server.invitations.accept(host.send(Server.ponds.one(pond_id)).invitation_code))
+  person
 }

@@ -1,5 +1,6 @@
 // A pond is where a group of friends plays, round after round.
 import server/store
+import ../share/seats
 
 pub type PondName = Text
   where not it.is_blank() and it.char_count() <= 40, "Give the pond a name of up to 40 characters."
@@ -7,17 +8,31 @@ pub type PondName = Text
 pub data Pond {
   name: PondName,
 
+  // The last part of the link that lets someone join.
+  invitation_code: Text,
+
   // In the order that they joined.
   member_ids: List<Text>,
-}
+} where member_ids.size <= seats.most
 
 // The host is whoever has been there longest. A pond that everyone has left has none.
 pub fn Pond.host_id(self) -> Text? { @member_ids.first() }
 
-pub data PondIndexes { member: store.Index<Text> }
+pub fn Pond.is_full(self) -> Bool { @member_ids.size >= seats.most }
+
+pub fn Pond.with_member(self, id: Text) -> Pond { Pond { ..self, member_ids: @member_ids + [id] } }
+
+pub fn Pond.without_member(self, id: Str) -> Pond {
+  Pond { ..self, member_ids: @member_ids.filter(other => other != id) }
+}
+
+pub data PondIndexes { member: store.Index<Text>, invitation: store.Index<Text> }
 
 pub PondIndexes is store.Indexes<Text, Pond> {
   fn add_keys(edit self, _id: Text, pond: Pond) {
     for member_id in pond.member_ids { @member.add(member_id) }
+
+    // The link to a deserted pond stops working, so that nobody inherits it.
+    if not pond.member_ids.is_empty() { @invitation.add_unique(pond.invitation_code) }
   }
 }

@@ -1,4 +1,4 @@
-// Making a pond, and listing one's own.
+// Making a pond, and looking at one's own.
 import server/backend { Tx, User }
 import ./access { Member }
 import ./account
@@ -19,9 +19,40 @@ fn listed(db: State, member: Member) -> ListedPond {
   }
 }
 
+pub data Person { key id: Text, name: Text, is_you: Bool, is_host: Bool }
+
+// `is_host` says whether the person who asked is.
+pub data PondView {
+  id: Text,
+  name: Text,
+  invitation_code: Text,
+  people: List<Person>,
+  is_host: Bool,
+}
+
+export query one(user: User, db: State, id: Text) -> PondView {
+  member = access.member(db, user, id)
+  PondView {
+    id,
+    name: member.pond.name,
+    invitation_code: member.pond.invitation_code,
+    people: member.pond.member_ids.map(member_id => person(db, member, member_id)),
+    is_host: member.is_host(),
+  }
+}
+
+fn person(db: State, viewer: Member, id: Str) -> Person {
+  Person {
+    id,
+    name: account.name_of(db, id),
+    is_you: id == viewer.id,
+    is_host: viewer.pond.host_id() == id,
+  }
+}
+
 // Returns the new pond's id.
 export mutation create(user: User, edit db: State, edit tx: Tx, name: PondName) -> Text {
   id = tx.new_id()
-  db.ponds.insert(id, Pond { name, member_ids: [user.id] })
+  db.ponds.insert(id, Pond { name, invitation_code: tx.new_id(), member_ids: [user.id] })
   id
 }

@@ -4,6 +4,7 @@ import server/members
 import server/saved_state
 import server/store
 import ./pond { Pond, PondIndexes }
+import ./rules
 
 // A form shows the message that follows each `where`.
 pub type UserName = Text
@@ -37,10 +38,16 @@ pub State is saved_state.Stored {
     only_own_name = names.all_changes(before.names, (user_id, _, _) => user_id == tx.user_id)
     tx.guard_rule("nobody sets another person's name", only_own_name)
 
-    is_founded_alone = ponds.all_changes(before.ponds, (_, old_pond, new_pond) => {
-      old_pond is not none or (new_pond is some(pond) and pond.member_ids == [tx.user_id])
+    host_is_in_charge = ponds.all_changes(before.ponds, (_, old_pond, new_pond) => {
+      rules.may_change_pond(tx.user_id, old_pond, new_pond)
     })
 
-    tx.guard_rule("a new pond has just the person who made it", is_founded_alone)
+    tx.guard_rule("only its host changes a pond, except to join or leave", host_is_in_charge)
+
+    joins_freely = ponds.all_changes(before.ponds, (_, old_pond, new_pond) => {
+      rules.adds_nobody_else(tx.user_id, old_pond, new_pond)
+    })
+
+    tx.guard_rule("nobody is put at a pond by someone else", joins_freely)
   }
 }

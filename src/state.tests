@@ -1,9 +1,20 @@
 // These tests break each rule in `State.rules` on purpose. The mutations never do, so nothing else
 // would notice if a rule were weakened or removed.
 
-// Returns whether the rules let `user_id` make this edit.
+// Ann hosts a pond, and Bo and Cy have joined it.
+fn sample_state() -> State {
+  var sample = State {}
+  sample.ponds.insert("mill", pond_of(["ann", "bo", "cy"]))
+  sample
+}
+
+fn pond_of(member_ids: List<Text>, invitation_code: Text = "code") -> Pond {
+  Pond { name: "Mill Pond", invitation_code, member_ids }
+}
+
+// Returns whether the rules let `user_id` make this edit to the sample.
 fn is_allowed(user_id: Str, make_edit: fn(edit State)) -> Bool {
-  before = State {}
+  before = sample_state()
   var after = copy before, tx = saved_state.fake_tx(user_id, Moment.epoch())
   make_edit(edit after)
   saved_state.run_rules(before, after, edit tx)
@@ -16,7 +27,25 @@ test "nobody sets another person's name" {
 }
 
 test "a new pond has just the person who made it" {
-  anns_pond = Pond { name: "Duck Pond", member_ids: ["ann"] }
+  anns_pond = pond_of(["ann"], invitation_code: "another")
   expect is_allowed("ann", db => db.ponds.put("new", anns_pond))
   expect not is_allowed("bo", db => db.ponds.put("new", anns_pond))
+}
+
+test "only its host changes a pond, except to join or leave" {
+  without_cy = pond_of(["ann", "bo"])
+  expect is_allowed(each("ann", "cy"), db => db.ponds.put("mill", without_cy))
+  expect not is_allowed("bo", db => db.ponds.put("mill", without_cy))
+  expect not is_allowed("bo", db => db.ponds.put("mill", pond_of(["bo", "ann", "cy"])))
+  expect not is_allowed("di", db => db.ponds.put("mill", pond_of(["di", "ann", "bo", "cy"])))
+
+  relinked = pond_of(["ann", "bo", "cy"], invitation_code: "another")
+  expect is_allowed("ann", db => db.ponds.put("mill", relinked))
+  expect not is_allowed("bo", db => db.ponds.put("mill", relinked))
+}
+
+test "nobody is put at a pond by someone else" {
+  with_di = pond_of(["ann", "bo", "cy", "di"])
+  expect is_allowed("di", db => db.ponds.put("mill", with_di))
+  expect not is_allowed(each("ann", "bo"), db => db.ponds.put("mill", with_di))
 }

@@ -4,6 +4,8 @@ import site
 import ./layout { Plain }
 import ./account_screen
 import ./home_screen
+import ./invitation_screen
+import ./pond_screen
 import ./reset_screens
 import ./sign_in { SignInForm }
 

@@ -1,6 +1,8 @@
 // The first screen lists a person's ponds, and lets them make another.
+import router
 import ../../src/ponds { ListedPond }
 import ./layout { Shell }
+import ./wording
 
 view HomeScreen() at "/" in Shell {
   live ponds = await Server.ponds.mine()
@@ -25,8 +27,9 @@ view NewPondForm() {
   <form
     class="row"
     on.submit={
-      _ = await Server.ponds.create(form)
+      id = await Server.ponds.create(form)
       form.reset()
+      router.push("/ponds/{id}")
     }
   >
     <div>
@@ -38,7 +41,7 @@ view NewPondForm() {
 
 view PondCard(pond: ListedPond) {
   <li class="card pond-card">
-    <h2>{pond.name}</h2>
-    <p class="muted">{pond.member_names.join(", ")}</p>
+    <h2><a href="/ponds/{pond.id}">{pond.name}</a></h2>
+    <p class="muted">{wording.list(pond.member_names)}</p>
   </li>
 }

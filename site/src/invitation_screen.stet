@@ -1,0 +1,34 @@
+// Where a pond's link leads.
+import router
+import ../../src/invitations
+import ./layout { Shell }
+import ./wording
+
+view InvitationScreen(code: Text) at "/join/{code}" in Shell {
+  live invitation = await Server.invitations.look(code)
+  live names = @invitation.member_names
+
+  <title>"Join {@invitation.pond_name}"</title>
+  <main class="flow narrow">
+    <div class="card stack invitation">
+      <p class="muted">"You're invited to fold lilies at"</p>
+      <h1>{@invitation.pond_name}</h1>
+      <p>"{wording.list(@names)} {if @names.size == 1 { "is" } else { "are" }} there."</p>
+      if @invitation.pond_id is some(id) {
+        <a class="button primary" href="/ponds/{id}">"Go to the pond"</a>
+      } else if @invitation.is_full {
+        <p class="alert warning">"This pond is full. You can join if someone leaves."</p>
+      } else {
+        <button
+          class="primary"
+          on.click={
+            id = await Server.invitations.accept(code)
+            router.replace("/ponds/{id}")
+          }
+        >
+          "Join this pond"
+        </button>
+      }
+    </div>
+  </main>
+}

@@ -1,0 +1,107 @@
+// Who is at a pond, and the ways in and out.
+import avatar { Avatar }
+import browser { window }
+import icons { Icon }
+import router
+import widgets/dialog
+import widgets/toasts
+import ../../share/seats
+import ../../src/invitations
+import ../../src/ponds { Person, PondView }
+
+pub view People(pond: PondView) {
+  <section class="card stack">
+    <h2>"At the pond " <small class="muted">"{pond.people.size} of {seats.most}"</small></h2>
+    <ul class="list people" tabindex="-1">
+      for person in pond.people { <PersonRow pond={pond} person={person}/> }
+    </ul>
+  </section>
+}
+
+view PersonRow(pond: PondView, person: Person) {
+  fn remove() {
+    detail = "The pond's link will be replaced, so that they can't use it to come back."
+    if await dialog.confirm(
+      "Remove {person.name}?",
+      detail: detail,
+      accept: "Remove",
+      is_destructive: true,
+    ) {
+      await Server.invitations.remove(pond.id, person.id)
+    }
+  }
+
+  <li>
+    <Avatar name={person.name}/>
+    <div class="name">
+      {person.name}
+      if person.is_you { <span class="muted">" (you)"</span> }
+    </div>
+    if person.is_host {
+      <span class="badge">"Host"</span>
+    } else if pond.is_host {
+      <button class="ghost small" aria-label="Remove {person.name}" on.click={await remove()}>
+        "Remove"
+      </button>
+    }
+  </li>
+}
+
+pub view InvitationLink(pond: PondView) {
+  var origin = ""
+  live link = "{@origin}/join/{pond.invitation_code}"
+
+  // The server draws this screen first, and only the browser knows the site's address.
+  task find_origin { @origin = window.origin }
+
+  fn copy_link() {
+    if await Clipboard.write(@link) {
+      toasts.show("The link has been copied.", kind: :success)
+    } else {
+      toasts.show("The link couldn't be copied. Select it and copy it by hand.", kind: :warning)
+    }
+  }
+
+  fn replace_link() {
+    detail = "The old one will stop working. Everyone who has joined stays."
+    if await dialog.confirm("Replace the link?", detail: detail, accept: "Replace it") {
+      await Server.invitations.replace_link(pond.id)
+    }
+  }
+
+  <section class="card stack">
+    <h2>"Invite friends"</h2>
+    <input readonly aria-label="Invitation link" value={@link}/>
+    <div class="row">
+      <button on.click={await copy_link()}><Icon name={icons.link}/>"Copy link"</button>
+      if pond.is_host {
+        <button class="ghost" on.click={await replace_link()}>"Replace link"</button>
+      }
+    </div>
+  </section>
+}
+
+pub view LeaveButton(pond: PondView) {
+  fn leave() {
+    detail = if pond.people.size == 1 {
+      "Nobody else is here, so the pond will close for good."
+    } else {
+      "You'll need its link to come back."
+    }
+
+    if await dialog.confirm(
+      "Leave {pond.name}?",
+      detail: detail,
+      accept: "Leave",
+      is_destructive: true,
+    ) {
+      await Server.invitations.leave(pond.id)
+      router.replace("/")
+    }
+  }
+
+  <button class="ghost small" on.click={await leave()}>
+    <Icon name={icons.log_out}/>
+    "Leave this pond"
+  </button>
+}

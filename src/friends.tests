@@ -1,0 +1,32 @@
+// Helpers for scenes in which several friends meet at a pond.
+import server/scenarios { TestClient }
+import ./account { joined }
+import ./invitations
+import ./ponds { PondView }
+
+// `people` are in the order that they joined, so the first is the host.
+pub data Friends { pond_id: Text, names: List<Text>, people: List<TestClient> }
+
+pub fn gather(names: List<Text>) -> Friends {
+  people = names.map(name => joined(name))
+  pond_id = people[0].send(Server.ponds.create("Mill Pond"))
+  friends = Friends { pond_id, names, people }
+  for guest in friends.people[1..] { _ = guest.send(Server.invitations.accept(friends.code())) }
+  friends
+}
+
+pub fn Friends.host(self) -> TestClient { @people[0] }
+
+pub fn Friends.named(self, name: Str) -> TestClient {
+  @people[@names.find_where(other => other == name) else panic("{name} isn't one of the friends")]
+}
+
+// The pond as the host sees it.
+pub fn Friends.pond(self) -> PondView { @host().send(Server.ponds.one(@pond_id)) }
+
+pub fn Friends.code(self) -> Text { @pond().invitation_code }
+pub fn Friends.address(self) -> Text { "/ponds/{@pond_id}" }
+
+pub fn Friends.id_of(self, name: Str) -> Text {
+  @pond().people.first_where(person => person.name == name)?.id else panic("{name} isn't there")
+}

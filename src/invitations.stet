@@ -1,0 +1,52 @@
+// Joining a pond by its link, and leaving it.
+import calls
+import server/backend { Tx, User }
+import ../share/seats
+import ./access
+import ./account
+import ./state { State }
+
+// What a link shows before it's accepted. `pond_id` is only given to someone who has joined.
+pub data Invitation { pond_name: Text, member_names: List<Text>, is_full: Bool, pond_id: Text? }
+
+export query look(user: User, db: State, code: Text) -> Invitation {
+  (id, pond) = access.invited_pond(db, code)
+  Invitation {
+    pond_name: pond.name,
+    member_names: pond.member_ids.map(member_id => account.name_of(db, member_id)),
+    is_full: pond.is_full(),
+    pond_id: if pond.member_ids.has(user.id) { id } else { none },
+  }
+}
+
+// Returns the pond's id. Accepting twice does no harm.
+export mutation accept(user: User, edit db: State, code: Text) -> Text {
+  (id, pond) = access.invited_pond(db, code)
+  if pond.member_ids.has(user.id) { return id }
+  if pond.is_full() {
+    fail calls.invalid("This pond is full. It has room for {seats.most}.")
+  }
+
+  db.ponds.put(id, pond.with_member(user.id))
+  id
+}
+
+export mutation replace_link(user: User, edit db: State, edit tx: Tx, id: Text) {
+  var pond = access.hosted_pond(db, user, id)
+  pond.invitation_code = tx.new_id()
+  db.ponds.put(id, pond)
+}
+
+export mutation leave(user: User, edit db: State, id: Text) {
+  member = access.member(db, user, id)
+  db.ponds.put(id, member.pond.without_member(user.id))
+}
+
+// This also replaces the link, which the person who is removed has seen.
+export mutation remove(user: User, edit db: State, edit tx: Tx, id: Text, member_id: Text) {
+  hosted = access.hosted_pond(db, user, id)
+  if not hosted.member_ids.has(member_id) { fail calls.invalid("They've already left the pond.") }
+  var pond = hosted.without_member(member_id)
+  pond.invitation_code = tx.new_id()
+  db.ponds.put(id, pond)
+}
