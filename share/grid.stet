@@ -7,6 +7,11 @@ pub type Line = Int where 0 <= it < size
 
 pub data Square { column: Line, row: Line }
 
+// Every square, a row at a time.
+pub fn squares() -> List<Square> {
+  List.filled_by(size * size, i => Square { column: i % size, row: i / size })
+}
+
 // The number of steps to `other`, along rows and columns.
 pub fn Square.distance_to(self, other: Square) -> Int {
   claim result >= 0 and (result == 0) == (self == other)

@@ -1,6 +1,8 @@
 import server/access_test { Customer }
 import server/scenarios { TestClient }
+import ../share/lilies { Lily, first_arrangement }
 import ./account { joined }
+import ./hosting
 import ./invitations
 import ./ponds
 import ./main { play }
@@ -25,6 +27,10 @@ fn set_up_users(name: Str) -> Customer {
   id = user.send(Server.ponds.create("{name}'s pond"))
   (friend, leaver) = (guest(user, id, "friend-{name}"), guest(user, id, "left-{name}"))
   leaver_id = copy user.send(Server.ponds.one(id)).people[2].id
+  for lily in Lily.all {
+    user.send(Server.hosting.float_lily(id, lily, first_arrangement.pose(lily).turned_right()))
+  }
+
   Customer {
     people: [copy user, friend],
     refused: [(signed_out, "/_calls/account/my_name")],

@@ -1,5 +1,6 @@
 // A pond is where a group of friends plays, round after round.
 import server/store
+import ../share/lilies { Arrangement }
 import ../share/seats
 
 pub type PondName = Text
@@ -13,6 +14,9 @@ pub data Pond {
 
   // In the order that they joined.
   member_ids: List<Text>,
+
+  // Where the lilies will begin the next round.
+  arrangement: Arrangement = lilies.first_arrangement,
 } where member_ids.size <= seats.most
 
 // The host is whoever has been there longest. A pond that everyone has left has none.

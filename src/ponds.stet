@@ -1,5 +1,6 @@
 // Making a pond, and looking at one's own.
 import server/backend { Tx, User }
+import ../share/lilies { Arrangement }
 import ./access { Member }
 import ./account
 import ./pond { Pond, PondName }
@@ -27,6 +28,7 @@ pub data PondView {
   name: Text,
   invitation_code: Text,
   people: List<Person>,
+  arrangement: Arrangement,
   is_host: Bool,
 }
 
@@ -37,6 +39,7 @@ export query one(user: User, db: State, id: Text) -> PondView {
     name: member.pond.name,
     invitation_code: member.pond.invitation_code,
     people: member.pond.member_ids.map(member_id => person(db, member, member_id)),
+    arrangement: member.pond.arrangement,
     is_host: member.is_host(),
   }
 }

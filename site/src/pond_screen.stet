@@ -1,5 +1,6 @@
 // A pond between rounds, where friends gather.
 import ../../src/ponds
+import ./floating { Floating }
 import ./layout { Shell }
 import ./pond_people { InvitationLink, LeaveButton, People }
 
@@ -9,10 +10,13 @@ view PondScreen(id: Text) at "/ponds/{id}" in Shell {
   <title>{@pond.name}</title>
   <main class="flow">
     <h1>{@pond.name}</h1>
-    <div class="stack">
-      <People pond={@pond}/>
-      <InvitationLink pond={@pond}/>
-      <LeaveButton pond={@pond}/>
+    <div class="pondside">
+      <Floating pond={@pond}/>
+      <div class="stack">
+        <People pond={@pond}/>
+        <InvitationLink pond={@pond}/>
+        <div><LeaveButton pond={@pond}/></div>
+      </div>
     </div>
   </main>
 }

@@ -1,0 +1,23 @@
+.board { display: block; width: 100%; height: auto; user-select: none }
+.bank { fill: var(--bank) }
+.water { fill: var(--water); stroke: var(--shore); stroke-width: 5 }
+.deep { fill: var(--deep-water); filter: blur(45px) }
+.rule { fill: none; stroke: #fff; stroke-opacity: .17; stroke-width: 2 }
+.coordinate { fill: var(--bank-text); font: 600 22px var(--font-sans); text-anchor: middle }
+.reeds { fill: none; stroke: #5b8a4a; stroke-width: 4; stroke-linecap: round }
+.cattail { stroke: #8a5f3c; stroke-width: 9 }
+
+.afloat { filter: drop-shadow(0 4px 3px #0005) }
+.ripple { fill: #fff2; stroke: var(--paper); stroke-width: 3 }
+
+/* Lilies that share a square each take a corner of it. */
+.lily-pink .crowded { transform: translate(-22px, -16px) scale(.68) }
+.lily-gold .crowded { transform: translate(22px, -16px) scale(.68) }
+.lily-white .crowded { transform: translate(0, 20px) scale(.68) }
+
+@media (prefers-reduced-motion: no-preference) {
+  .afloat, .body, .turning { transition: transform .8s ease-in-out }
+  .ripple { animation: ripple 2.4s ease-in-out infinite alternate }
+}
+
+@keyframes ripple { to { transform: scale(1.1); opacity: .55 } }

@@ -1,0 +1,50 @@
+import test_tabs { BrowserTab, css }
+import server/scenarios { becomes_true }
+import ../share/grid { Square }
+import ./friends { gather }
+import ./main { play }
+
+with scenarios
+
+// Reads back where the pond's drawing puts a lily, as in "translate(150px, 250px)" for B3.
+pub fn drawn_at(tab: BrowserTab, lily: Lily) -> Text {
+  style = tab.attribute(css(".board .afloat.lily-{lily.name}"), "style") else ""
+  Text(style.replace("transform:", "").replace(";", "").trim())
+}
+
+test "the host moves and turns a lily, and a friend sees it" with test_tabs {
+  play(() => {
+    friends = gather(["ann", "bo"])
+    host = friends.host().open_tab(friends.address())
+    guest = friends.named("bo").open_tab(friends.address())
+    expect drawn_at(guest, :gold) == "translate(550px, 150px)"
+
+    host.click("Gold lily")
+    host.click("Float the gold lily on C5")
+    host.click("Turn it")
+    expect becomes_true(
+      2s,
+      () => guest.count(css("[aria-label='Gold lily on C5, facing west']")) == 1,
+    )
+    expect drawn_at(guest, :gold) == "translate(250px, 450px)"
+    expect drawn_at(guest, :pink) == "translate(150px, 250px)"
+    expect not guest.is_visible("Turn it")
+  })
+}
+
+test "only the host floats a lily, and only on open water that's free" {
+  play(() => {
+    friends = gather(["ann", "bo"])
+    free = Pose { square: Square { column: 3, row: 3 }, heading: :north }
+    expect friends.named("bo").send(Server.hosting.float_lily(friends.pond_id, :gold, free)) fails e
+      and e.kind is :forbidden
+
+    on_bank = Pose { square: Square { column: 0, row: 3 }, heading: :north }
+    for pose in [on_bank, lilies.first_arrangement.pink] {
+      expect friends.host().send(Server.hosting.float_lily(friends.pond_id, :gold, pose)) fails e
+        and e.message == "A lily needs a square of its own, away from the bank."
+    }
+
+    expect friends.pond().arrangement == lilies.first_arrangement
+  })
+}
