@@ -2,7 +2,10 @@
 // test the user themselves.
 import calls
 import server/backend { User }
+import server/private_rows
+import ../share/grid { Square }
 import ./pond { Pond }
+import ./round { Round }
 import ./state { State }
 
 // Someone who belongs to a pond, and that pond. Only this module can make one, so nothing that
@@ -36,4 +39,18 @@ pub fn invited_pond(db: State, code: Str) -> (Text, Pond) {
 // The ids of the user's ponds, newest first.
 pub fn pond_ids(db: State, user: User) -> List<Text> {
   db.ponds.all_with_key(it => it.member, user.id).reversed().keys()
+}
+
+// ## Rounds
+// Every member may see a round's public part. Only the functions here can look inside its secrets.
+
+pub fn round(db: State, member: Member, number: Int) -> Round {
+  db.rounds.get((member.pond_id, number))
+    else fail calls.not_found("That round hasn't been played.")
+}
+
+// Returns a player's landing spot, or none if it's hidden from this member.
+pub fn spot(db: State, member: Member, number: Int, player_id: Str) -> Square? {
+  stored = try db.spots.get((member.pond_id, number, player_id))
+  stored.read(private_rows.read_as(member.id))?.square
 }

@@ -1,8 +1,10 @@
 // Helpers for scenes in which several friends meet at a pond.
 import server/scenarios { TestClient }
+import ../share/round_view { RoundView }
 import ./account { joined }
 import ./invitations
 import ./ponds { PondView }
+import ./rounds
 
 // `people` are in the order that they joined, so the first is the host.
 pub data Friends { pond_id: Text, names: List<Text>, people: List<TestClient> }
@@ -29,4 +31,12 @@ pub fn Friends.address(self) -> Text { "/ponds/{@pond_id}" }
 
 pub fn Friends.id_of(self, name: Str) -> Text {
   @pond().people.first_where(person => person.name == name)?.id else panic("{name} isn't there")
+}
+
+// Starts a round, and returns its number.
+pub fn Friends.start(self) -> Int { @host().send(Server.rounds.start(@pond_id)) }
+
+// The latest round, as the host or a friend sees it.
+pub fn Friends.round(self, seen_by: Str? = none) -> RoundView {
+  @named(seen_by else @names[0]).send(Server.rounds.one(@pond_id, @pond().latest_round))
 }

@@ -30,6 +30,7 @@ pub data PondView {
   people: List<Person>,
   arrangement: Arrangement,
   is_host: Bool,
+  latest_round: Int,
 }
 
 export query one(user: User, db: State, id: Text) -> PondView {
@@ -41,6 +42,7 @@ export query one(user: User, db: State, id: Text) -> PondView {
     people: member.pond.member_ids.map(member_id => person(db, member, member_id)),
     arrangement: member.pond.arrangement,
     is_host: member.is_host(),
+    latest_round: db.latest_round(id),
   }
 }
 

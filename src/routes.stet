@@ -7,6 +7,7 @@ import ./hosting
 import ./invitations
 import ./ponds
 import ./reset
+import ./rounds
 import ./state { database }
 
 pub fn config() -> http.Config {
@@ -22,6 +23,7 @@ pub fn add(edit router: backend.Router) {
   invitations.add_routes(edit router)
   ponds.add_routes(edit router)
   reset.add_routes(edit router)
+  rounds.add_routes(edit router)
   backend.add_sign_out(edit router, database)
   router.background(() => account_mail.send_codes(database))
   router.background(() => account_mail.send_links(database))

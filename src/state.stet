@@ -1,9 +1,11 @@
 // What the server saves. Rows are held in memory, and each change is synced to a log on disk before
 // the reply is sent.
 import server/members
+import server/private_rows { Private }
 import server/saved_state
 import server/store
 import ./pond { Pond, PondIndexes }
+import ./round { Round, Spot }
 import ./rules
 
 // A form shows the message that follows each `where`.
@@ -14,9 +16,18 @@ pub type State {
   // By user id. Show these to others, and not email addresses.
   pub names: store.Table<Text, UserName> = store.Table(),
   pub ponds: store.Table<Text, Pond, store.InMemory, PondIndexes> = store.Table(),  // by id
+
+  // By pond and number. A pond's rounds count from 1.
+  pub rounds: store.Table<(Text, Int), Round> = store.Table(),
+
+  // By pond, round and player. Each belongs to its player.
+  pub spots: store.Table<(Text, Int, Text), Private<Spot>> = store.Table(),
 }
 
 pub State is store.Tables
+
+// This is 0 for a pond that has had none.
+pub fn State.latest_round(self, pond_id: Str) -> Int { @rounds.count_under(pond_id) }
 
 pub const database = saved_state.Database<State>.new()
 
@@ -33,7 +44,7 @@ pub State is saved_state.Stored {
   // nothing is saved.
   fn rules(before: State, after: State, edit tx: saved_state.Tx) {
     // A new table won't compile until it's listed here.
-    State { names, ponds } = after
+    State { names, ponds, rounds, spots } = after
 
     only_own_name = names.all_changes(before.names, (user_id, _, _) => user_id == tx.user_id)
     tx.guard_rule("nobody sets another person's name", only_own_name)
@@ -49,5 +60,17 @@ pub State is saved_state.Stored {
     })
 
     tx.guard_rule("nobody is put at a pond by someone else", joins_freely)
+
+    host_starts = rounds.all_changes(before.rounds, ((pond_id, _), old_round, _) => {
+      old_round is not none or ponds.get(pond_id)?.host_id() == tx.user_id
+    })
+
+    tx.guard_rule("only the host starts a round", host_starts)
+
+    spots_are_fixed = spots.all_changes(before.spots, ((pond_id, number, _), old_spot, _) => {
+      old_spot is none and not before.rounds.has((pond_id, number))
+    })
+
+    tx.guard_rule("spots are dealt as a round starts, and never change", spots_are_fixed)
   }
 }

@@ -1,11 +1,23 @@
 // These tests break each rule in `State.rules` on purpose. The mutations never do, so nothing else
 // would notice if a rule were weakened or removed.
+import ../share/grid { Square }
+import ../share/lilies
 
-// Ann hosts a pond, and Bo and Cy have joined it.
+// Ann hosts a pond, and Bo and Cy have joined it. In its first round, it's Bo's turn.
 fn sample_state() -> State {
   var sample = State {}
   sample.ponds.insert("mill", pond_of(["ann", "bo", "cy"]))
+  sample.rounds.insert(("mill", 1), new_round())
+  sample.spots.insert(("mill", 1, "ann"), spot_for("ann", 0))
   sample
+}
+
+fn new_round() -> Round {
+  Round { arrangement: lilies.first_arrangement, player_ids: ["bo", "cy", "ann"] }
+}
+
+fn spot_for(player_id: Str, row: grid.Line) -> Private<Spot> {
+  Private(player_id, Spot { square: Square { column: 0, row } })
 }
 
 fn pond_of(member_ids: List<Text>, invitation_code: Text = "code") -> Pond {
@@ -48,4 +60,20 @@ test "nobody is put at a pond by someone else" {
   with_di = pond_of(["ann", "bo", "cy", "di"])
   expect is_allowed("di", db => db.ponds.put("mill", with_di))
   expect not is_allowed(each("ann", "bo"), db => db.ponds.put("mill", with_di))
+}
+
+test "only the host starts a round" {
+  expect is_allowed("ann", db => db.rounds.put(("mill", 2), new_round()))
+  expect not is_allowed(each("bo", "di"), db => db.rounds.put(("mill", 2), new_round()))
+}
+
+test "spots are dealt as a round starts, and never change" {
+  expect is_allowed("ann", db => {
+    db.rounds.put(("mill", 2), new_round())
+    db.spots.put(("mill", 2, "bo"), spot_for("bo", 1))
+  })
+
+  expect not is_allowed("ann", db => db.spots.put(("mill", 1, "ann"), spot_for("ann", 1)))
+  expect not is_allowed("ann", db => db.spots.put(("mill", 1, "di"), spot_for("di", 1)))
+  expect not is_allowed("ann", db => db.spots.remove(("mill", 1, "ann")))
 }

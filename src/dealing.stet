@@ -1,0 +1,32 @@
+// Chance decides the order of the turns, and each player's spot.
+import ../share/grid { Square }
+import ../share/lilies { Arrangement, Lily }
+import ../share/scoring
+import ../share/seats
+
+// Every spot begins this far from the nearest lily, so that nobody has a head start.
+const starting_distance = 3
+
+// A transaction can't draw random numbers, so they're drawn before it, when it isn't yet known who
+// is playing or where the lilies are. These are all of the squares and all of the seats, shuffled.
+pub data Luck { squares: List<Square>, seat_order: List<Int> }
+
+pub fn draw_luck() -> Luck {
+  Luck {
+    squares: shuffled(grid.squares()),
+    seat_order: shuffled(List.filled_by(seats.most, i => i)),
+  }
+}
+
+// The spots are secret, so this doesn't use the module `random`, whose numbers can be predicted.
+fn shuffled<T>(take items: List<T>) -> List<T> {
+  for last in reverse 1..items.size { items.swap(last, Random.below(last + 1)) }
+  items
+}
+
+// Gives each player a spot, and lists them in the order of their turns.
+pub fn Luck.deal(self, arrangement: Arrangement, player_ids: [Text]) -> List<(Text, Square)> {
+  lily_squares = Lily.all.map(lily => arrangement.pose(lily).square)
+  spots = @squares.filter(square => scoring.distance(square, lily_squares) == starting_distance)
+  @seat_order.filter(seat => seat < player_ids.size).map(seat => (player_ids[seat], spots[seat]))
+}

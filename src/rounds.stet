@@ -1,0 +1,43 @@
+// Starting a round, and looking at one.
+import calls
+import server/backend { After, Tx, User }
+import server/private_rows { Private }
+import ../share/round_view { RoundView }
+import ../share/seats
+import ./access
+import ./dealing { Luck }
+import ./round { Round, Spot }
+import ./state { State }
+import ./viewing
+
+export query one(user: User, db: State, id: Text, number: Int) -> RoundView {
+  viewing.round_for(db, access.member(db, user, id), number)
+}
+
+// Returns the new round's number.
+export mutation start(_user: User, id: Text) -> After<Start, Int> {
+  After(Start { pond_id: id, luck: dealing.draw_luck() })
+}
+
+data Start { pond_id: Text, luck: Luck }
+
+Start is backend.Change {
+  fn save(self, user: User, edit db: State, edit _tx: Tx) -> Int {
+    pond = access.hosted_pond(db, user, @pond_id)
+    latest = db.latest_round(@pond_id)
+    if latest > 0 { fail calls.invalid("Round {latest} is still being played.") }
+    if pond.member_ids.size < seats.fewest {
+      fail calls.invalid("It takes two to play. Send a friend the link first.")
+    }
+
+    number = latest + 1
+    dealt = @luck.deal(pond.arrangement, pond.member_ids)
+    for (player_id, square) in dealt {
+      db.spots.insert((@pond_id, number, player_id), Private(player_id, Spot { square }))
+    }
+
+    player_ids = dealt.map(((player_id, _)) => player_id)
+    db.rounds.insert((@pond_id, number), Round { arrangement: pond.arrangement, player_ids })
+    number
+  }
+}
