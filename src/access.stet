@@ -4,6 +4,7 @@ import calls
 import server/backend { User }
 import server/private_rows
 import ../share/grid { Square }
+import ../share/instruction { Instruction }
 import ./pond { Pond }
 import ./round { Round }
 import ./state { State }
@@ -49,8 +50,26 @@ pub fn round(db: State, member: Member, number: Int) -> Round {
     else fail calls.not_found("That round hasn't been played.")
 }
 
+// A round in which it's this member's turn.
+pub fn round_to_play(db: State, member: Member, number: Int) -> Round {
+  current = round(db, member, number)
+  player_id = current.whose_turn() else fail calls.invalid("This round is over.")
+  if player_id != member.id { fail calls.forbidden("It isn't your turn.") }
+  current
+}
+
 // Returns a player's landing spot, or none if it's hidden from this member.
 pub fn spot(db: State, member: Member, number: Int, player_id: Str) -> Square? {
+  current = try db.rounds.get((member.pond_id, number))
   stored = try db.spots.get((member.pond_id, number, player_id))
-  stored.read(private_rows.read_as(member.id))?.square
+  is_public = current.stage() is :opened
+  stored.read(private_rows.read_as(if is_public { stored.owner } else { member.id }))?.square
+}
+
+// Returns what's written on a petal, or none if it's hidden from this member.
+pub fn petal(db: State, member: Member, number: Int, position: Int) -> Instruction? {
+  current = try db.rounds.get((member.pond_id, number))
+  stored = try db.petals.get((member.pond_id, number, position))
+  is_public = current.stage() is :opened or current.is_outermost(position)
+  stored.read(private_rows.read_as(if is_public { stored.owner } else { member.id }))?.instruction
 }

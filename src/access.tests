@@ -1,10 +1,15 @@
+import calls { Seen }
 import server/access_test { Customer }
 import server/scenarios { TestClient }
+import server/two_worlds
+import ../share/instruction { Instruction }
 import ../share/lilies { Lily, first_arrangement }
+import ../share/round_view { Turn }
 import ./account { joined }
+import ./friends { playing }
 import ./hosting
 import ./invitations
-import ./ponds
+import ./turns
 import ./main { play }
 
 // This fails if a user can see or change what's another's. It finds each export by itself.
@@ -20,26 +25,53 @@ test "each route keeps users apart" with scenarios {
   ])
 }
 
-// This is called for each of two users, on one server.
-fn set_up_users(name: Str) -> Customer {
-  (user, signed_out) = (joined(name), joined("old-{name}"))
-  expect signed_out.post("/_calls/sign_out", "").status() == 204
-  id = user.send(Server.ponds.create("{name}'s pond"))
-  (friend, leaver) = (guest(user, id, "friend-{name}"), guest(user, id, "left-{name}"))
-  leaver_id = copy user.send(Server.ponds.one(id)).people[2].id
-  for lily in Lily.all {
-    user.send(Server.hosting.float_lily(id, lily, first_arrangement.pose(lily).turned_right()))
-  }
+// This plays a scene twice, changing only what's written on a petal that is then covered. It fails
+// if any route sends someone else anything different.
+test "only its author can tell what's on a covered petal" with scenarios {
+  set_time_limit(5m)
+  two_worlds.run(play, worlds => {
+    (friends, stranger) = (playing(["ann", "bo", "cy"]), joined("mal"))
+    [author, second, third] = friends.order().map(name => friends.named(name)) else never
+    (left, skip) = (friends.folding(:pink, :left), friends.folding(:pink, :skip))
+    covering = Server.turns.fold(Seen.of(Turn { ..friends.round().turn, number: 2 }), :pink, :drift)
+    _ = worlds.secretly_either(
+      owner: author,
+      outsiders: [copy second, copy third, copy stranger],
+      () => {
+        author.send(left)
+        second.post_call(covering)
+      },
+      () => {
+        author.send(skip)
+        second.post_call(covering)
+      },
+    )
 
-  Customer {
-    people: [copy user, friend],
-    refused: [(signed_out, "/_calls/account/my_name")],
-    leavers: [(leaver, user.new_call(Server.invitations.remove(id, leaver_id)))],
-  }
+    floating =
+      Server.hosting.float_lily(friends.pond_id, :gold, first_arrangement.gold.turned_right())
+    for outsider in [second, third, stranger] { _ = outsider.post_call(floating) }
+  })
 }
 
-fn guest(host: TestClient, pond_id: Str, name: Str) -> TestClient {
-  person = joined(name)
-  _ = person.send(Server.invitations.accept(host.send(Server.ponds.one(pond_id)).invitation_code))
-  person
+// This is called for each of two users, on one server.
+fn set_up_users(name: Str) -> Customer {
+  signed_out = joined("old-{name}")
+  expect signed_out.post("/_calls/sign_out", "").status() == 204
+
+  friends = playing([name, "friend-{name}"])
+  (host, id) = (friends.host(), friends.pond_id)
+  leaver = joined("left-{name}")
+  _ = leaver.send(Server.invitations.accept(friends.code()))
+  for lily in Lily.all {
+    host.send(Server.hosting.float_lily(id, lily, first_arrangement.pose(lily).turned_right()))
+  }
+
+  for i, instruction in Instruction.all { friends.fold(Lily.all[i % 3], instruction) }
+
+  removing = Server.invitations.remove(id, friends.id_of("left-{name}"))
+  Customer {
+    people: friends.people,
+    refused: [(signed_out, "/_calls/account/my_name")],
+    leavers: [(leaver, host.new_call(removing))],
+  }
 }

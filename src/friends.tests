@@ -1,10 +1,14 @@
 // Helpers for scenes in which several friends meet at a pond.
+import calls { ExportCall, Seen }
 import server/scenarios { TestClient }
+import ../share/instruction { Instruction }
+import ../share/lilies { Lily }
 import ../share/round_view { RoundView }
 import ./account { joined }
 import ./invitations
 import ./ponds { PondView }
 import ./rounds
+import ./turns
 
 // `people` are in the order that they joined, so the first is the host.
 pub data Friends { pond_id: Text, names: List<Text>, people: List<TestClient> }
@@ -14,6 +18,13 @@ pub fn gather(names: List<Text>) -> Friends {
   pond_id = people[0].send(Server.ponds.create("Mill Pond"))
   friends = Friends { pond_id, names, people }
   for guest in friends.people[1..] { _ = guest.send(Server.invitations.accept(friends.code())) }
+  friends
+}
+
+// Friends whose first round has just begun.
+pub fn playing(names: List<Text>) -> Friends {
+  friends = gather(names)
+  _ = friends.start()
   friends
 }
 
@@ -39,4 +50,19 @@ pub fn Friends.start(self) -> Int { @host().send(Server.rounds.start(@pond_id)) 
 // The latest round, as the host or a friend sees it.
 pub fn Friends.round(self, seen_by: Str? = none) -> RoundView {
   @named(seen_by else @names[0]).send(Server.rounds.one(@pond_id, @pond().latest_round))
+}
+
+// The players' names, beginning with the one whose turn it is.
+pub fn Friends.order(self) -> List<Text> { @round().players.map(player => player.name) }
+
+pub fn Friends.next_player(self) -> TestClient { @named(@order()[0]) }
+
+// The call that takes the current turn.
+pub fn Friends.folding(self, lily: Lily, instruction: Instruction) -> ExportCall<()> {
+  Server.turns.fold(Seen.of(@round().turn), lily, instruction)
+}
+
+// Has whoever is next fold a petal.
+pub fn Friends.fold(self, lily: Lily, instruction: Instruction) {
+  @next_player().send(@folding(lily, instruction))
 }

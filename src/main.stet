@@ -17,7 +17,7 @@ import ./routes
 import ./state { database }
 
 // Nothing else can look inside a saved secret.
-claim never uses private_rows.read_as except [access.spot]
+claim never uses private_rows.read_as except [access.petal, access.spot]
 
 fn main() {
   system.private_file_modes()  // so that this machine's other users can't read what it saves

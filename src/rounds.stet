@@ -25,7 +25,10 @@ Start is backend.Change {
   fn save(self, user: User, edit db: State, edit _tx: Tx) -> Int {
     pond = access.hosted_pond(db, user, @pond_id)
     latest = db.latest_round(@pond_id)
-    if latest > 0 { fail calls.invalid("Round {latest} is still being played.") }
+    if db.rounds.get((@pond_id, latest))?.stage() == :folding {
+      fail calls.invalid("Round {latest} is still being played.")
+    }
+
     if pond.member_ids.size < seats.fewest {
       fail calls.invalid("It takes two to play. Send a friend the link first.")
     }

@@ -9,6 +9,7 @@ import ./ponds
 import ./reset
 import ./rounds
 import ./state { database }
+import ./turns
 
 pub fn config() -> http.Config {
   http.Config {
@@ -24,6 +25,7 @@ pub fn add(edit router: backend.Router) {
   ponds.add_routes(edit router)
   reset.add_routes(edit router)
   rounds.add_routes(edit router)
+  turns.add_routes(edit router)
   backend.add_sign_out(edit router, database)
   router.background(() => account_mail.send_codes(database))
   router.background(() => account_mail.send_links(database))

@@ -5,7 +5,7 @@ import server/private_rows { Private }
 import server/saved_state
 import server/store
 import ./pond { Pond, PondIndexes }
-import ./round { Round, Spot }
+import ./round { Petal, Round, Spot }
 import ./rules
 
 // A form shows the message that follows each `where`.
@@ -22,6 +22,9 @@ pub type State {
 
   // By pond, round and player. Each belongs to its player.
   pub spots: store.Table<(Text, Int, Text), Private<Spot>> = store.Table(),
+
+  // By pond, round and position in the round's folds. Each belongs to its author.
+  pub petals: store.Table<(Text, Int, Int), Private<Petal>> = store.Table(),
 }
 
 pub State is store.Tables
@@ -44,7 +47,7 @@ pub State is saved_state.Stored {
   // nothing is saved.
   fn rules(before: State, after: State, edit tx: saved_state.Tx) {
     // A new table won't compile until it's listed here.
-    State { names, ponds, rounds, spots } = after
+    State { names, ponds, rounds, spots, petals } = after
 
     only_own_name = names.all_changes(before.names, (user_id, _, _) => user_id == tx.user_id)
     tx.guard_rule("nobody sets another person's name", only_own_name)
@@ -72,5 +75,21 @@ pub State is saved_state.Stored {
     })
 
     tx.guard_rule("spots are dealt as a round starts, and never change", spots_are_fixed)
+
+    petals_are_fixed = petals.all_old_rows(before.petals, _ => false)
+    tx.guard_rule("a folded petal never changes", petals_are_fixed)
+
+    petals_are_own = petals.all_changes(before.petals, ((pond_id, number, position), _, petal) => {
+      fold = rounds.get((pond_id, number))?.folds.get(position)
+      petal?.owner == tx.user_id and fold?.author_id == tx.user_id
+    })
+
+    tx.guard_rule("a petal is written by the player who folded it", petals_are_own)
+
+    is_played_in_turn = rounds.all_changes(before.rounds, (_, old_round, new_round) => {
+      rules.may_change_round(tx.user_id, old_round, new_round)
+    })
+
+    tx.guard_rule("a round only moves on by a fair turn", is_played_in_turn)
   }
 }

@@ -1,19 +1,35 @@
 // These tests break each rule in `State.rules` on purpose. The mutations never do, so nothing else
 // would notice if a rule were weakened or removed.
 import ../share/grid { Square }
-import ../share/lilies
+import ../share/instruction { Instruction }
+import ../share/lilies { Arrangement, Lily }
 
-// Ann hosts a pond, and Bo and Cy have joined it. In its first round, it's Bo's turn.
+// Ann hosts a pond, and Bo and Cy have joined it. In its first round, Ann has folded a petal around
+// the pink lily, and it's Bo's turn.
 fn sample_state() -> State {
   var sample = State {}
   sample.ponds.insert("mill", pond_of(["ann", "bo", "cy"]))
   sample.rounds.insert(("mill", 1), new_round())
   sample.spots.insert(("mill", 1, "ann"), spot_for("ann", 0))
+  fold(edit sample, :pink)
   sample
 }
 
 fn new_round() -> Round {
-  Round { arrangement: lilies.first_arrangement, player_ids: ["bo", "cy", "ann"] }
+  Round { arrangement: lilies.first_arrangement, player_ids: ["ann", "bo", "cy"] }
+}
+
+fn first_round(db: State) -> Round { db.rounds.get(("mill", 1)) else panic("the sample has it") }
+
+// Takes the next turn, with none of the mutation's checks.
+fn fold(edit db: State, lily: Lily) {
+  round = first_round(db)
+  db.petals.put(("mill", 1, round.folds.size), petal_by(round.player_ids[0]))
+  db.rounds.put(("mill", 1), round.with_fold(lily))
+}
+
+fn petal_by(author_id: Str, instruction: Instruction = :drift) -> Private<Petal> {
+  Private(author_id, Petal { instruction })
 }
 
 fn spot_for(player_id: Str, row: grid.Line) -> Private<Spot> {
@@ -26,7 +42,10 @@ fn pond_of(member_ids: List<Text>, invitation_code: Text = "code") -> Pond {
 
 // Returns whether the rules let `user_id` make this edit to the sample.
 fn is_allowed(user_id: Str, make_edit: fn(edit State)) -> Bool {
-  before = sample_state()
+  is_allowed_in(sample_state(), user_id, make_edit)
+}
+
+fn is_allowed_in(before: State, user_id: Str, make_edit: fn(edit State)) -> Bool {
   var after = copy before, tx = saved_state.fake_tx(user_id, Moment.epoch())
   make_edit(edit after)
   saved_state.run_rules(before, after, edit tx)
@@ -76,4 +95,55 @@ test "spots are dealt as a round starts, and never change" {
   expect not is_allowed("ann", db => db.spots.put(("mill", 1, "ann"), spot_for("ann", 1)))
   expect not is_allowed("ann", db => db.spots.put(("mill", 1, "di"), spot_for("di", 1)))
   expect not is_allowed("ann", db => db.spots.remove(("mill", 1, "ann")))
+}
+
+test "a folded petal never changes" {
+  expect not is_allowed("ann", db => db.petals.put(("mill", 1, 0), petal_by("ann", :skip)))
+  expect not is_allowed("ann", db => db.petals.remove(("mill", 1, 0)))
+}
+
+test "a petal is written by the player who folded it" {
+  expect not is_allowed(each("bo", "cy"), db => db.petals.put(("mill", 1, 1), petal_by("bo")))
+  expect not is_allowed("bo", db => {
+    fold(edit db, :gold)
+    db.petals.put(("mill", 1, 1), petal_by("cy"))
+  })
+}
+
+test "a player folds one petal, on their own turn" {
+  expect is_allowed("bo", db => fold(edit db, :gold))
+  expect not is_allowed(
+    each("ann", "cy"),
+    db => db.rounds.put(("mill", 1), first_round(db).with_fold(:gold)),
+  )
+  expect not is_allowed("bo", db => {
+    db.rounds.put(("mill", 1), first_round(db).with_fold(:gold).with_fold(:gold))
+  })
+}
+
+test "a fold doesn't move an earlier petal or a lily, or change the order of play" {
+  expect not is_allowed("bo", db => {
+    var round = first_round(db).with_fold(:gold)
+    match each(1, 2, 3) {
+      1 => round.folds[0].lily = :white
+      2 => round.arrangement = Arrangement {
+        ..round.arrangement,
+        pink: round.arrangement.pink.turned_right(),
+      }
+      else => round.player_ids.reverse()
+    }
+
+    db.rounds.put(("mill", 1), round)
+  })
+}
+
+test "a lily never has a seventh petal" {
+  var before = sample_state()
+  for _ in 0..5 { fold(edit before, :pink) }
+  expect is_allowed_in(before, "ann", db => fold(edit db, :gold))
+  expect not is_allowed_in(before, "ann", db => fold(edit db, :pink))
+}
+
+test "a round is never removed" {
+  expect not is_allowed("ann", db => db.rounds.remove(("mill", 1)))
 }
