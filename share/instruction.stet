@@ -1,14 +1,14 @@
 // What can be written on a petal.
 import ./grid { Pose }
 
-pub table Instruction | title: Str {
-  drift               | "Drift forward"
-  glide               | "Glide forward two"
-  back                | "Drift back"
-  left                | "Turn left"
-  right               | "Turn right"
-  around              | "Turn around"
-  skip                | "Skip the next petal"
+pub table Instruction | title: Str            | word: Str {
+  drift               | "Drift forward"       | "Drift"
+  glide               | "Glide forward two"   | "Glide"
+  back                | "Drift back"          | "Back"
+  left                | "Turn left"           | "Left"
+  right               | "Turn right"          | "Right"
+  around              | "Turn around"         | "Around"
+  skip                | "Skip the next petal" | "Skip"
 }
 
 // Where a lily is once it has followed this instruction. What a skip does to the next petal is in

@@ -1,7 +1,7 @@
 // A round as one person may see it. Whatever is hidden from them is none.
 import ./grid { Pose, Square }
 import ./instruction { Instruction }
-import ./lilies { Lily }
+import ./lilies { Lily, petals_each }
 
 pub type Stage = folding | opened
 
@@ -10,10 +10,16 @@ pub data Turn { pond_id: Text, round_number: Int, number: Int }
 
 pub data Player { key id: Text, name: Text, is_you: Bool, spot: Square? }
 
+pub fn Player.label(self) -> Text {
+  if @is_you { "You" } else { @name }
+}
+
 pub data ShownPetal { author: Text, is_yours: Bool, instruction: Instruction? }
 
 // Its petals go from the inside out.
 pub data FoldedLily { key lily: Lily, start: Pose, petals: List<ShownPetal> }
+
+pub fn FoldedLily.has_room(self) -> Bool { @petals.size < petals_each }
 
 pub data RoundView {
   turn: Turn,
@@ -30,3 +36,9 @@ pub data RoundView {
 pub fn RoundView.you(self) -> Player? { @players.first_where(player => player.is_you) }
 
 pub fn RoundView.lily(self, lily: Lily) -> FoldedLily { @lilies[Int(lily)] }
+
+pub fn RoundView.petal_count(self) -> Int { @lilies.sum(lily => lily.petals.size) }
+
+pub fn RoundView.is_your_turn(self) -> Bool {
+  @stage is :folding and @players.first()?.is_you == true
+}

@@ -22,12 +22,21 @@ h1 { font-size: clamp(1.6rem, 4vw, 2.1rem) }
 h2 { font-size: 1.2rem }
 .brand { font-family: var(--font-heading) }
 
-/* The pond is beside its controls, or above them on a phone. It never outgrows the window. */
-.pondside { display: grid; gap: 1.25rem 2rem; align-items: start; grid-template-columns: minmax(0, 1fr) }
+/* A screen with a pond has a banner, the pond and then its controls. On a wide screen the pond is
+   beside the other two, and never outgrows the window. */
+.pondside { display: grid; gap: .75rem 2rem; align-items: start; grid-template-columns: minmax(0, 1fr) }
+.controls { display: grid; gap: .6rem; grid-template-columns: minmax(0, 1fr) }
 
 @media (min-width: 56rem) {
-  .pondside { grid-template-columns: minmax(20rem, min(50%, 100dvh - 13rem)) minmax(0, 1fr) }
+  .pondside { grid-template: auto 1fr / minmax(20rem, min(52%, 100dvh - 11rem)) minmax(0, 1fr) }
+  .pondside > * { grid-column: 2 }
+  .pondside > :nth-child(2) { grid-area: 1 / 1 / span 2 }
 }
+
+.banner { display: grid; gap: .6rem; padding: .8rem 1.1rem; border-radius: 1rem; background: var(--muted) }
+.banner h2, .banner p { margin: 0; overflow-wrap: anywhere }
+.banner.yours { background: color-mix(in srgb, var(--primary) 13%, var(--background)) }
+.banner.yours h2 { color: var(--primary-text) }
 
 .sign-in { width: 100%; max-width: 24rem; margin-inline: auto }
 .signed-out { visibility: hidden }

@@ -1,5 +1,6 @@
 // Helpers for scenes in which several friends meet at a pond.
 import calls { ExportCall, Seen }
+import test_tabs { BrowserTab }
 import server/scenarios { TestClient }
 import ../share/instruction { Instruction }
 import ../share/lilies { Lily }
@@ -65,4 +66,9 @@ pub fn Friends.folding(self, lily: Lily, instruction: Instruction) -> ExportCall
 // Has whoever is next fold a petal.
 pub fn Friends.fold(self, lily: Lily, instruction: Instruction) {
   @next_player().send(@folding(lily, instruction))
+}
+
+// Opens the latest round's screen.
+pub fn Friends.round_tab(self, name: Str) -> BrowserTab {
+  @named(name).open_tab("{@address()}/rounds/{@pond().latest_round}")
 }

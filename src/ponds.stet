@@ -31,6 +31,7 @@ pub data PondView {
   arrangement: Arrangement,
   is_host: Bool,
   latest_round: Int,
+  is_playing: Bool,
 }
 
 export query one(user: User, db: State, id: Text) -> PondView {
@@ -43,6 +44,7 @@ export query one(user: User, db: State, id: Text) -> PondView {
     arrangement: member.pond.arrangement,
     is_host: member.is_host(),
     latest_round: db.latest_round(id),
+    is_playing: db.round_in_play(id) is not none,
   }
 }
 

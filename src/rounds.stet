@@ -25,7 +25,7 @@ Start is backend.Change {
   fn save(self, user: User, edit db: State, edit _tx: Tx) -> Int {
     pond = access.hosted_pond(db, user, @pond_id)
     latest = db.latest_round(@pond_id)
-    if db.rounds.get((@pond_id, latest))?.stage() == :folding {
+    if db.round_in_play(@pond_id) is not none {
       fail calls.invalid("Round {latest} is still being played.")
     }
 

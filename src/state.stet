@@ -32,6 +32,11 @@ pub State is store.Tables
 // This is 0 for a pond that has had none.
 pub fn State.latest_round(self, pond_id: Str) -> Int { @rounds.count_under(pond_id) }
 
+pub fn State.round_in_play(self, pond_id: Str) -> Round? {
+  latest = try @rounds.get((pond_id, @latest_round(pond_id)))
+  if latest.stage() is :folding { latest } else { none }
+}
+
 pub const database = saved_state.Database<State>.new()
 
 // Users sign in with an email address that they've shown is theirs. Their session is in a cookie.

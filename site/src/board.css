@@ -7,6 +7,13 @@
 .reeds { fill: none; stroke: #5b8a4a; stroke-width: 4; stroke-linecap: round }
 .cattail { stroke: #8a5f3c; stroke-width: 9 }
 
+.spot { color: #d9f3f1 }
+.spot.yours { color: #ffd0a1 }
+.spot rect { fill: currentColor; fill-opacity: .16; stroke: currentColor; stroke-width: 2.5 }
+.spot circle { fill: none; stroke: currentColor; stroke-width: 4 }
+.spot .middle { fill: currentColor; stroke: none }
+.spot text { fill: #fff; stroke: #123f48; stroke-width: 5; paint-order: stroke; stroke-linejoin: round; font: 700 21px var(--font-sans); text-anchor: middle }
+
 .afloat { filter: drop-shadow(0 4px 3px #0005) }
 .ripple { fill: #fff2; stroke: var(--paper); stroke-width: 3 }
 

@@ -2,6 +2,7 @@
 import ../../share/grid { Heading, Pose, Square }
 import ../../share/lilies { Lily }
 import ./flower { Heart, Leaf, Petals }
+import ./wording
 
 // A lily as it's to be drawn. `folded` is how many petals it has.
 pub data Afloat { key lily: Lily, pose: Pose, folded: Int = lilies.petals_each }
@@ -34,6 +35,24 @@ view Reeds(x: Int, y: Int) {
   <g class="reeds" transform="translate({x} {y})">
     <path d="M0 0 Q-2 -30 -14 -52 M2 0 Q4 -36 0 -66 M4 0 Q8 -20 16 -38 M-2 0 Q-10 -14 -24 -22"/>
     <path class="cattail" d="M1 -54 L-1 -72 M-11 -46 L-18 -59"/>
+  </g>
+}
+
+// A player's landing spot.
+pub view Spot(square: Square, label: Str, is_yours: Bool) {
+  (x, y) = center(square)
+
+  <g
+    class="spot"
+    class.yours={is_yours}
+    transform="translate({x} {y})"
+    role="img"
+    aria-label="{label}: landing spot on {square.name()}"
+  >
+    <rect x="-45" y="-45" width="90" height="90" rx="18"/>
+    <circle cy="-9" r="21"/>
+    <circle class="middle" cy="-9" r="7"/>
+    <text y="37">{wording.shortened(label, 9)}</text>
   </g>
 }
 

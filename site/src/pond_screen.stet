@@ -2,6 +2,8 @@
 import ../../src/ponds
 import ./floating { Floating }
 import ./layout { Shell }
+import ./next_round { NextRound }
+import ./pond_header { PondHeader }
 import ./pond_people { InvitationLink, LeaveButton, People }
 
 view PondScreen(id: Text) at "/ponds/{id}" in Shell {
@@ -9,10 +11,11 @@ view PondScreen(id: Text) at "/ponds/{id}" in Shell {
 
   <title>{@pond.name}</title>
   <main class="flow">
-    <h1>{@pond.name}</h1>
+    <PondHeader pond={@pond}/>
     <div class="pondside">
+      <NextRound pond={@pond}/>
       <Floating pond={@pond}/>
-      <div class="stack">
+      <div class="controls">
         <People pond={@pond}/>
         <InvitationLink pond={@pond}/>
         <div><LeaveButton pond={@pond}/></div>

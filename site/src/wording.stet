@@ -8,3 +8,17 @@ pub fn list(names: [Text]) -> Text {
 
 expect list([]) == "" and list(["Ann"]) == "Ann"
 expect list(["Ann", "Bo", "Cy"]) == "Ann, Bo and Cy"
+
+// For a drawing, where the browser can't cut text short by itself.
+pub fn shortened(text: Str, most: Int) -> Text {
+  if text.char_count() <= most { return text }
+  var start = ""
+  for letter in text.chars {
+    if start.char_count() == most - 1 { break }
+    start.push_char(letter)
+  }
+
+  "{start.trim()}…"
+}
+
+expect shortened("Zoë", 3) == "Zoë" and shortened("Éloïse", 5) == "Éloï…"

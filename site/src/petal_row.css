@@ -1,0 +1,29 @@
+.petals { display: grid; grid-template-columns: repeat(6, minmax(0, 1fr)); gap: .35rem; margin: 0; padding: 0; list-style: none }
+li { display: grid; gap: .1rem; margin: 0; text-align: center }
+.caption { min-height: 1.1rem; overflow: hidden; color: var(--muted-foreground); font-size: .72rem; line-height: 1.1rem; text-overflow: ellipsis; white-space: nowrap }
+
+.petal {
+  display: grid;
+  place-content: center;
+  justify-items: center;
+  height: 3.1rem;
+  border: 1.5px solid var(--crease);
+  border-radius: 1.4rem .3rem;
+  color: var(--ink);
+  font-size: 1.05rem;
+}
+
+.word { font-size: .72rem; font-weight: 600; line-height: 1.2 }
+
+/* The crease runs from tip to tip. */
+.readable { background: linear-gradient(to top left, var(--paper-shade) 50%, var(--paper) 50%) }
+.covered { background: color-mix(in srgb, var(--paper) 28%, var(--card)); color: var(--foreground) }
+.proposed { border-style: dashed; border-width: 2px; border-color: var(--foreground); background: var(--paper) }
+.missing { border: 1.5px dashed var(--border) }
+
+.hidden {
+  background: repeating-linear-gradient(135deg, color-mix(in srgb, var(--crease) 22%, transparent) 0 2px, transparent 2px 8px);
+  color: var(--muted-foreground);
+}
+
+.hidden .word { font-size: 1.1rem }

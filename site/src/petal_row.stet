@@ -1,0 +1,48 @@
+// A lily's petals, laid out in the order that they'll open.
+import icons { Icon }
+import ../../share/instruction { Instruction }
+import ../../share/lilies { Lily, petals_each }
+
+pub view InstructionIcon(instruction: Instruction) { <Icon name={drawing(instruction)}/> }
+
+table drawing(instruction: Instruction) -> icons.Drawing {
+  :drift  => icons.arrow_up
+  :glide  => icons.chevrons_up
+  :back   => icons.arrow_down
+  :left   => icons.corner_up_left
+  :right  => icons.corner_up_right
+  :around => icons.refresh_cw
+  :skip   => icons.ban
+}
+
+// The children are a `Slot` for each of the six petals, with the outermost first.
+pub view PetalRow(lily: Lily, children: view()) {
+  <ol class="petals lily-{lily.name}" aria-label="{lily.title} lily's petals, from the outside in">
+    children()
+  </ol>
+}
+
+pub view Slot(caption: Str = "", children: view()) {
+  <li>
+    children()
+    <small class="caption">{caption}</small>
+  </li>
+}
+
+// How a petal is drawn.
+pub type Look = readable | covered | proposed
+
+pub view Petal(instruction: Instruction, look: Look) {
+  <span class="petal {look.name}" data-tip={instruction.title}>
+    <InstructionIcon instruction={instruction}/>
+    <span class="word">{instruction.word}</span>
+  </span>
+}
+
+pub view HiddenPetal() {
+  <span class="petal hidden" role="img" aria-label="Covered"><span class="word">"?"</span></span>
+}
+
+pub view MissingPetal() {
+  <span class="petal missing" role="img" aria-label="Not folded yet"></span>
+}

@@ -1,0 +1,23 @@
+// A pond's name, and the links between its screens.
+import router
+import ../../src/ponds { PondView }
+
+pub view PondHeader(pond: PondView) {
+  <header>
+    <h1>{pond.name}</h1>
+    <nav aria-label="This pond">
+      <PondLink to="/ponds/{pond.id}">"Gathering"</PondLink>
+      if pond.latest_round > 0 {
+        <PondLink to="/ponds/{pond.id}/rounds/{pond.latest_round}">
+          "Round {pond.latest_round}"
+        </PondLink>
+      }
+    </nav>
+  </header>
+}
+
+view PondLink(to: Href, children: view()) {
+  <a href={to} aria-current={if router.url == "{to}" { "page" }}>
+    children()
+  </a>
+}

@@ -1,0 +1,27 @@
+// Whose turn it is, and who follows.
+import avatar { Avatar }
+import ../../share/lilies { Lily, petals_each }
+import ../../share/round_view { RoundView }
+
+pub view TurnBanner(round: RoundView) {
+  current = round.players.first() else return
+
+  <div class="banner" class.yours={current.is_you}>
+    <div role="status">
+      <h2>
+        if current.is_you { "Your turn" } else { "{current.name} is folding" }
+      </h2>
+      <p>"Petal {round.petal_count() + 1} of {Lily.all.size * petals_each}. {aim(round)}"</p>
+    </div>
+    <ol class="order" aria-label="Order of turns">
+      for player in round.players {
+        <li><Avatar name={player.name}/><span class="name">{player.label()}</span></li>
+      }
+    </ol>
+  </div>
+}
+
+fn aim(round: RoundView) -> Text {
+  spot = round.you()?.spot else return "You're watching, and will play in the next round."
+  "Steer any lily toward your secret spot, {spot.name()}."
+}

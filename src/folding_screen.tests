@@ -1,0 +1,117 @@
+// The screen on which a round is played.
+import test_tabs { BrowserTab, css }
+import server/scenarios { becomes_true, wait }
+import ../share/lilies { Lily }
+import ./account { joined }
+import ./friends { Friends, gather, playing }
+import ./invitations
+import ./main { play }
+
+with scenarios, test_tabs
+
+// The words on a lily's petals, from the outside in.
+fn words(tab: BrowserTab, lily: Lily) -> List<Text> { tab.texts(css(".lily-{lily.name} .word")) }
+
+test "when the host starts a round, everyone who is waiting is taken to it" {
+  play(() => {
+    friends = gather(["ann", "bo"])
+    host = friends.host().open_tab(friends.address())
+    guest = friends.named("bo").open_tab(friends.address())
+    expect not guest.is_visible("Start round 1")
+    host.click("Start round 1")
+    expect host.address() == "{friends.address()}/rounds/1"
+    expect becomes_true(2s, () => guest.address() == host.address())
+
+    guest.click("Gathering")
+    expect guest.is_visible("Round 1 is being played")
+  })
+}
+
+test "a host who is alone can't start" {
+  play(() => {
+    friends = gather(["ann"])
+    expect friends.host().open_tab(friends.address()).is_disabled("Start round 1")
+  })
+}
+
+test "each player's pond marks their own spot alone" {
+  play(() => {
+    friends = playing(["ann", "bo"])
+    for name in friends.names {
+      (tab, spot) = (friends.round_tab(name), friends.round(seen_by: name).you()?.spot else never)
+      expect tab.count(css(".spot")) == 1
+      expect tab.attribute(css(".spot"), "transform")
+        == "translate({spot.column * 100 + 50} {spot.row * 100 + 50})"
+      expect tab.has_text(css(".banner"), "your secret spot, {spot.name()}.")
+    }
+  })
+}
+
+test "two friends take turns, and each loses sight of the other's petal once it's covered" {
+  play(() => {
+    friends = playing(["ann", "bo"])
+    [first_name, second_name] = friends.order() else never
+    (first, second) = (friends.round_tab(first_name), friends.round_tab(second_name))
+    expect first.title() == "Your turn at Mill Pond"
+      and second.is_visible("{first_name} is folding")
+    expect first.is_disabled("Choose a lily and an instruction")
+
+    second.click("Gold lily")
+    second.click("Skip the next petal")
+    expect second.is_disabled("You can plan while you wait")
+
+    first.click("Gold lily")
+    first.click("Turn left")
+    first.click("Fold “Turn left” around the gold lily")
+    expect becomes_true(2s, () => second.is_visible("Your turn"))
+    expect words(second, :gold) == ["Skip", "Left"]
+    expect second.texts(css(".order .name")) == ["You", first_name]
+
+    wait(1s)
+    second.click("Fold “Skip the next petal” around the gold lily")
+    expect words(second, :gold) == ["Skip", "?"] and words(second, :pink).is_empty()
+    expect becomes_true(2s, () => words(first, :gold) == ["Skip", "Left"])
+    expect first.texts(css(".lily-gold .caption"))[4..] == [second_name, "You"]
+    expect first.texts(css(".choose small")) == ["0 of 6", "2 of 6", "0 of 6"]
+    expect first.has_text(css(".banner"), "Petal 3 of 18.")
+  })
+}
+
+test "a plan for a lily is dropped when someone else fills it" {
+  play(() => {
+    friends = playing(["ann", "bo"])
+    for _ in 0..5 { friends.fold(:pink, :drift) }
+    tab = friends.round_tab(friends.order()[1])
+    tab.click("Pink lily")
+    tab.click("Turn left")
+    friends.fold(:pink, :drift)
+    expect becomes_true(2s, () => tab.is_visible("Choose a lily"))
+    expect tab.is_disabled("Pink lily")
+  })
+}
+
+test "a petal is folded once, whatever the network does" {
+  play(() => {
+    friends = playing(["ann", "bo"])
+    tab = friends.round_tab(friends.order()[0])
+    tab.click("White lily")
+    tab.click("Drift back")
+    tab.set_network(each(:lost_request(1), :lost_reply(1), :repeat(5s)))
+    tab.click("Fold “Drift back” around the white lily")
+    wait(45s)
+    expect friends.round().petal_count() == 1 and words(tab, :white) == ["Back"]
+    expect not tab.has_text(css("body"), "It isn't your turn.")
+  })
+}
+
+test "a watcher sees the outermost petals, and has no spot and nothing to fold" {
+  play(() => {
+    (friends, late) = (playing(["ann", "bo"]), joined("cy"))
+    friends.fold(:pink, :drift)
+    friends.fold(:pink, :right)
+    _ = late.send(Server.invitations.accept(friends.code()))
+    tab = late.open_tab("{friends.address()}/rounds/1")
+    expect words(tab, :pink) == ["Right", "?"] and tab.has_text(css(".banner"), "You're watching")
+    expect tab.count(css(".spot")) == 0 and tab.count(css(".picker")) == 0
+  })
+}
