@@ -16,6 +16,10 @@ pub fn Player.label(self) -> Text {
 
 pub data ShownPetal { author: Text, is_yours: Bool, instruction: Instruction? }
 
+pub fn ShownPetal.label(self) -> Text {
+  if @is_yours { "You" } else { @author }
+}
+
 // Its petals go from the inside out.
 pub data FoldedLily { key lily: Lily, start: Pose, petals: List<ShownPetal> }
 

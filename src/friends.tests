@@ -72,3 +72,22 @@ pub fn Friends.fold(self, lily: Lily, instruction: Instruction) {
 pub fn Friends.round_tab(self, name: Str) -> BrowserTab {
   @named(name).open_tab("{@address()}/rounds/{@pond().latest_round}")
 }
+
+// A whole round. From where the lilies first float, they open like this:
+// - Pink, on B3 facing east, skips a skip, glides to D3, drifts to E3, turns left and drifts to E2.
+// - Gold, on F2 facing south, backs to F1 and into the bank, glides to F3, skips a turn, and drifts
+//   to F4.
+// - White, on E6 facing north, turns left, glides to C6, drifts to B6, turns twice, and has a skip
+//   with nothing to skip.
+pub const sample_folds: List<(Lily, Instruction)> = [
+  (:pink, :drift), (:gold, :drift), (:white, :skip),
+  (:pink, :left), (:gold, :around), (:white, :right),
+  (:pink, :drift), (:gold, :skip), (:white, :around),
+  (:pink, :glide), (:gold, :glide), (:white, :drift),
+  (:pink, :skip), (:gold, :back), (:white, :glide),
+  (:pink, :skip), (:gold, :back), (:white, :left),
+]
+
+pub fn Friends.finish(self) {
+  for (lily, instruction) in sample_folds { @fold(lily, instruction) }
+}

@@ -12,7 +12,15 @@
 .spot rect { fill: currentColor; fill-opacity: .16; stroke: currentColor; stroke-width: 2.5 }
 .spot circle { fill: none; stroke: currentColor; stroke-width: 4 }
 .spot .middle { fill: currentColor; stroke: none }
-.spot text { fill: #fff; stroke: #123f48; stroke-width: 5; paint-order: stroke; stroke-linejoin: round; font: 700 21px var(--font-sans); text-anchor: middle }
+.spot-label { fill: #fff; stroke: #123f48; stroke-width: 5; paint-order: stroke; stroke-linejoin: round; font: 700 21px var(--font-sans); text-anchor: middle }
+.laurel { fill: none; stroke: #ffd966; stroke-width: 7; filter: drop-shadow(0 0 8px #ffd966) }
+
+.source { fill: var(--paper) }
+.trail { fill: none; stroke: var(--paper); stroke-width: 7; stroke-linecap: round; stroke-linejoin: round; stroke-dasharray: 0 14 }
+
+/* Trails are a little off center, so that two can cross a square side by side. */
+:is(.source, .trail).lily-pink { translate: -9px -9px }
+:is(.source, .trail).lily-gold { translate: 9px 9px }
 
 .afloat { filter: drop-shadow(0 4px 3px #0005) }
 .ripple { fill: #fff2; stroke: var(--paper); stroke-width: 3 }

@@ -1,6 +1,7 @@
 // The pond, drawn from above. A square is 100 units wide, and the bank lies outside the grid.
 import ../../share/grid { Heading, Pose, Square }
 import ../../share/lilies { Lily }
+import ../../share/outcome { Course }
 import ./flower { Heart, Leaf, Petals }
 import ./wording
 
@@ -39,21 +40,36 @@ view Reeds(x: Int, y: Int) {
 }
 
 // A player's landing spot.
-pub view Spot(square: Square, label: Str, is_yours: Bool) {
+pub view Spot(square: Square, is_yours: Bool) {
   (x, y) = center(square)
 
-  <g
-    class="spot"
-    class.yours={is_yours}
-    transform="translate({x} {y})"
-    role="img"
-    aria-label="{label}: landing spot on {square.name()}"
-  >
+  <g class="spot" class.yours={is_yours} transform="translate({x} {y})">
     <rect x="-45" y="-45" width="90" height="90" rx="18"/>
     <circle cy="-9" r="21"/>
     <circle class="middle" cy="-9" r="7"/>
-    <text y="37">{wording.shortened(label, 9)}</text>
   </g>
+}
+
+// This is apart from the spot so that it can be drawn over a lily that lands there.
+pub view SpotLabel(square: Square, name: Str, is_winner: Bool = false) {
+  (x, y) = center(square)
+
+  <g transform="translate({x} {y})" role="img" aria-label="{name}: landing spot on {square.name()}">
+    if is_winner {
+      <rect class="laurel" x="-47" y="-47" width="94" height="94" rx="20"/>
+    }
+    <text class="spot-label" y="38">{wording.shortened(name, 8)}</text>
+  </g>
+}
+
+// The line that a lily leaves on the water.
+pub view Trail(course: Course) {
+  squares = [course.start.square] + course.steps.map(step => step.pose.square)
+  points = squares.map(center).map(((x, y)) => "{x},{y}")
+  (start_x, start_y) = center(course.start.square)
+
+  <circle class="source lily-{course.lily.name}" cx={start_x} cy={start_y} r="9"/>
+  <polyline class="trail lily-{course.lily.name}" points={points.join(" ")}/>
 }
 
 pub view Lilies(afloat: List<Afloat>, highlighted: Lily? = none) {

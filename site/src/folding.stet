@@ -4,9 +4,9 @@ import ../../share/instruction { Instruction }
 import ../../share/lilies { Lily, petals_each }
 import ../../share/round_view { FoldedLily, RoundView }
 import ../../src/turns
-import ./board { Afloat, Board, Lilies, Spot }
+import ./board { Afloat, Board, Lilies, Spot, SpotLabel }
 import ./flower { LilyIcon }
-import ./petal_row { HiddenPetal, InstructionIcon, MissingPetal, Petal, PetalRow, Slot }
+import ./petal_row { HiddenPetal, InstructionIcon, LilyCard, MissingPetal, Petal, PetalRow, Slot }
 import ./turn_banner { TurnBanner }
 
 pub view Folding(round: RoundView) {
@@ -26,7 +26,10 @@ pub view Folding(round: RoundView) {
   <div class="pondside">
     <TurnBanner round={round}/>
     <Board>
-      if round.you()?.spot is some(spot) { <Spot square={spot} label="You" is_yours={true}/> }
+      if round.you()?.spot is some(spot) {
+        <Spot square={spot} is_yours={true}/>
+        <SpotLabel square={spot} name="You"/>
+      }
       <Lilies
         afloat={round.lilies.map(it => Afloat {
           lily: it.lily,
@@ -41,7 +44,7 @@ pub view Folding(round: RoundView) {
         <span>"Outermost, opens first"</span><span>"Innermost, opens last"</span>
       </p>
       for folded in round.lilies {
-        <LilyCard
+        <LilyChoice
           folded={folded}
           is_offered={@is_player and folded.has_room()}
           is_chosen={@lily == folded.lily}
@@ -73,7 +76,7 @@ fn fold_label(round: RoundView, lily: Lily?, instruction: Instruction?) -> Text 
   }
 }
 
-view LilyCard(
+view LilyChoice(
   folded: FoldedLily,
   is_offered: Bool,
   is_chosen: Bool,
@@ -82,7 +85,7 @@ view LilyCard(
 ) {
   live count = folded.petals.size
 
-  <div class="lily-card" class.chosen={is_chosen}>
+  <LilyCard is_chosen={is_chosen}>
     <button
       class="plain choose"
       aria-label="{folded.lily.title} lily"
@@ -96,7 +99,7 @@ view LilyCard(
     <PetalRow lily={folded.lily}>
       for layer in reverse 0..petals_each {
         if folded.petals.get(layer) is some(petal) {
-          <Slot caption={if petal.is_yours { "You" } else { petal.author }}>
+          <Slot caption={petal.label()}>
             if petal.instruction is some(instruction) {
               <Petal
                 instruction={instruction}
@@ -113,7 +116,7 @@ view LilyCard(
         }
       }
     </PetalRow>
-  </div>
+  </LilyCard>
 }
 
 view InstructionPicker(chosen: Instruction?, on.choose: Instruction) {

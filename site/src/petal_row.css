@@ -1,3 +1,21 @@
+.lily-card {
+  position: relative;
+  display: grid;
+  grid-template-columns: 1.8em minmax(0, 1fr);
+  gap: .6rem;
+  padding: .6rem .7rem .2rem;
+  border: 1px solid var(--border);
+  border-radius: 1rem;
+  background: var(--card);
+  font-size: 1.75rem;
+}
+
+.lily-card.chosen { border-color: var(--primary); box-shadow: 0 0 0 2px var(--primary) }
+
+@media (max-width: 30rem) {
+  .lily-card { gap: .4rem; padding: .45rem .45rem .1rem; font-size: 1.4rem }
+}
+
 .petals { display: grid; grid-template-columns: repeat(6, minmax(0, 1fr)); gap: .35rem; margin: 0; padding: 0; list-style: none }
 li { display: grid; gap: .1rem; margin: 0; text-align: center }
 .caption { min-height: 1.1rem; overflow: hidden; color: var(--muted-foreground); font-size: .72rem; line-height: 1.1rem; text-overflow: ellipsis; white-space: nowrap }
@@ -19,6 +37,8 @@ li { display: grid; gap: .1rem; margin: 0; text-align: center }
 .readable { background: linear-gradient(to top left, var(--paper-shade) 50%, var(--paper) 50%) }
 .covered { background: color-mix(in srgb, var(--paper) 28%, var(--card)); color: var(--foreground) }
 .proposed { border-style: dashed; border-width: 2px; border-color: var(--foreground); background: var(--paper) }
+.skipped { border-color: var(--border); background: var(--muted); color: var(--muted-foreground) }
+.skipped .word { text-decoration: line-through }
 .missing { border: 1.5px dashed var(--border) }
 
 .hidden {

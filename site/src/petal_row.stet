@@ -15,6 +15,11 @@ table drawing(instruction: Instruction) -> icons.Drawing {
   :skip   => icons.ban
 }
 
+// The children are a picture of the lily, and then its `PetalRow`.
+pub view LilyCard(is_chosen: Bool = false, children: view()) {
+  <div class="lily-card" class.chosen={is_chosen}>children()</div>
+}
+
 // The children are a `Slot` for each of the six petals, with the outermost first.
 pub view PetalRow(lily: Lily, children: view()) {
   <ol class="petals lily-{lily.name}" aria-label="{lily.title} lily's petals, from the outside in">
@@ -30,12 +35,13 @@ pub view Slot(caption: Str = "", children: view()) {
 }
 
 // How a petal is drawn.
-pub type Look = readable | covered | proposed
+pub type Look = readable | covered | proposed | skipped
 
 pub view Petal(instruction: Instruction, look: Look) {
   <span class="petal {look.name}" data-tip={instruction.title}>
     <InstructionIcon instruction={instruction}/>
     <span class="word">{instruction.word}</span>
+    if look is :skipped { <span class="sr-only">"(skipped)"</span> }
   </span>
 }
 

@@ -1,8 +1,11 @@
 // One round of a pond.
-import ../../src/ponds
+import router
+import ../../share/seats
+import ../../src/ponds { PondView }
 import ../../src/rounds
 import ./folding { Folding }
 import ./layout { Shell }
+import ./opening_show { OpeningShow }
 import ./pond_header { PondHeader }
 
 view RoundScreen(id: Text, number: Int) at "/ponds/{id}/rounds/{number}" in Shell {
@@ -14,6 +17,27 @@ view RoundScreen(id: Text, number: Int) at "/ponds/{id}/rounds/{number}" in Shel
   </title>
   <main class="flow">
     <PondHeader pond={@pond}/>
-    <Folding round={@round}/>
+    match @round.stage {
+      :folding => <Folding round={@round}/>
+      :opened => <OpeningShow round={@round}><Onward pond={@pond} number={number}/></OpeningShow>
+    }
   </main>
+}
+
+// Where to go from a round that's over.
+view Onward(pond: PondView, number: Int) {
+  fn play_again() {
+    next = await Server.rounds.start(pond.id)
+    router.push("/ponds/{pond.id}/rounds/{next}")
+  }
+
+  if pond.latest_round > number {
+    <a class="button primary" href="/ponds/{pond.id}/rounds/{pond.latest_round}">
+      "Go to round {pond.latest_round}"
+    </a>
+  } else if pond.is_host and pond.people.size >= seats.fewest {
+    <button class="primary" on.click={await play_again()}>"Play again"</button>
+  } else {
+    <a class="button" href="/ponds/{pond.id}">"Back to the gathering"</a>
+  }
 }

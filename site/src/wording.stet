@@ -9,6 +9,8 @@ pub fn list(names: [Text]) -> Text {
 expect list([]) == "" and list(["Ann"]) == "Ann"
 expect list(["Ann", "Bo", "Cy"]) == "Ann, Bo and Cy"
 
+pub fn steps(count: Int) -> Text { count.with_noun("step", "steps") }
+
 // For a drawing, where the browser can't cut text short by itself.
 pub fn shortened(text: Str, most: Int) -> Text {
   if text.char_count() <= most { return text }

@@ -1,0 +1,175 @@
+// The opening of a round's lilies, which plays by itself and can be stepped through.
+import avatar { Avatar }
+import icons { Icon }
+import ../../share/lilies { petals_each }
+import ../../share/outcome { Course, Placing }
+import ../../share/round_view { FoldedLily, RoundView }
+import ./board { Afloat, Board, Lilies, Spot, SpotLabel, Trail }
+import ./flower { LilyIcon }
+import ./petal_row { HiddenPetal, LilyCard, Petal, PetalRow, Slot }
+import ./replay
+import ./wording
+
+// The children are offered once the winner has been shown.
+pub view OpeningShow(round: RoundView, children: view()) {
+  var opened = 0
+  var is_playing = true
+  live courses = replay.so_far(outcome.courses(round), @opened)
+  live placings = outcome.placings(round.players, @courses)
+  live is_over = @opened == replay.length
+
+  task play {
+    run while @is_playing and not @is_over
+
+    loop {
+      // The first pause is longer, for a look at everyone's spots.
+      await sleep(if @opened == 0 { 3s } else { 1.5s })
+      @opened += 1
+    }
+  }
+
+  <div class="pondside">
+    if @is_over {
+      <Verdict placings={@placings}>children()</Verdict>
+    } else {
+      <Commentary round={round} moving={replay.moving(@courses)}/>
+    }
+    <Board>
+      for placing in @placings key placing.player.id {
+        <Spot square={placing.spot} is_yours={placing.player.is_you}/>
+      }
+      for course in @courses { <Trail course={course}/> }
+      <Lilies
+        afloat={@courses.map(course => Afloat { lily: course.lily, pose: course.end() })}
+        highlighted={if @is_over { none } else { replay.moving(@courses)?.lily }}
+      />
+      for placing in @placings key placing.player.id {
+        <SpotLabel
+          square={placing.spot}
+          name={placing.player.label()}
+          is_winner={@is_over and placing.is_winner}
+        />
+      }
+    </Board>
+    <div class="controls">
+      <Playback opened={edit @opened} is_playing={edit @is_playing}/>
+      for course in @courses {
+        <OpenedLily folded={round.lily(course.lily)} course={course}/>
+      }
+      <Placings placings={@placings} is_final={@is_over}/>
+    </div>
+  </div>
+}
+
+view Commentary(round: RoundView, moving: Course?) {
+  <div class="banner" role="status">
+    <div>
+      if moving is some(course) {
+        petal = round.lily(course.lily).petals[petals_each - course.steps.size]
+        <h2>"The {course.lily.name} lily opens"</h2>
+        <p>
+          "{if petal.is_yours { "Your" } else { "{petal.author}'s" }} petal: {replay.describe(course)}"
+        </p>
+      } else {
+        <h2>"Every petal is folded"</h2>
+        <p>"Here are everyone's spots. The last fold opens first."</p>
+      }
+    </div>
+  </div>
+}
+
+view Verdict(placings: List<Placing>, children: view()) {
+  live winners = placings.filter(placing => placing.is_winner)
+
+  <div class="banner verdict" class.yours={@winners.any(winner => winner.player.is_you)}>
+    <div role="status">
+      <h2>{headline(@winners)}</h2>
+      if @winners.first() is some(winner) {
+        <p>
+          if winner.distance == 0 {
+            "A lily landed right on the spot."
+          } else {
+            "The nearest lily landed {wording.steps(winner.distance)} away."
+          }
+        </p>
+      }
+    </div>
+    children()
+  </div>
+}
+
+fn headline(winners: [Placing]) -> Text {
+  if winners is [winner] {
+    return if winner.player.is_you { "You win!" } else { "{winner.player.name} wins" }
+  }
+
+  names =
+    winners.sorted_by(it => (not it.player.is_you, it.player.name[..])).map(it => it.player.label())
+  "{wording.list(names)} share the win"
+}
+
+view Playback(edit opened: Int, edit is_playing: Bool) {
+  live is_over = @opened == replay.length
+
+  <div class="playback">
+    if @is_over {
+      <button on.click={(@opened, @is_playing) = (0, true)}>
+        <Icon name={icons.rotate_ccw}/>
+        "Replay"
+      </button>
+    } else {
+      <button on.click={@is_playing = not @is_playing}>
+        <Icon name={if @is_playing { icons.pause } else { icons.play }}/>
+        if @is_playing { "Pause" } else { "Play" }
+      </button>
+    }
+    <input
+      type="range"
+      aria-label="Petals opened"
+      min="0"
+      max={replay.length}
+      value={edit @opened}
+      on.input={@is_playing = false}
+    />
+    <button class="ghost" disabled={@is_over} on.click={@opened = replay.length}>
+      "To the end"
+    </button>
+  </div>
+}
+
+view OpenedLily(folded: FoldedLily, course: Course) {
+  <LilyCard>
+    <div class="landing">
+      <LilyIcon lily={course.lily}/>
+      <small>{course.end().square.name()}</small>
+    </div>
+    <PetalRow lily={course.lily}>
+      for i, petal in folded.petals.reversed() key i {
+        <Slot caption={petal.label()}>
+          if course.steps.get(i) is some(step) {
+            <Petal
+              instruction={step.instruction}
+              look={if step.is_skipped { :skipped } else { :readable }}
+            />
+          } else {
+            <HiddenPetal/>
+          }
+        </Slot>
+      }
+    </PetalRow>
+  </LilyCard>
+}
+
+view Placings(placings: List<Placing>, is_final: Bool) {
+  <ol class="placings" aria-label="Distance from each spot to the nearest lily">
+    for placing in placings key placing.player.id {
+      <li class.winner={is_final and placing.is_winner}>
+        <Avatar name={placing.player.name}/>
+        <div>
+          <strong>{placing.player.label()}</strong>
+          <small>"{placing.spot.name()}, {wording.steps(placing.distance)} away"</small>
+        </div>
+      </li>
+    }
+  </ol>
+}
