@@ -3,7 +3,7 @@ import ./grid { Pose, Square }
 import ./instruction { Instruction }
 import ./lilies { Lily, petals_each }
 
-pub type Stage = folding | opened
+pub type Stage = folding | opened | called_off
 
 // Names one turn of one round.
 pub data Turn { pond_id: Text, round_number: Int, number: Int }
@@ -27,6 +27,7 @@ pub fn FoldedLily.has_room(self) -> Bool { @petals.size < petals_each }
 
 pub data RoundView {
   turn: Turn,
+  deadline: Moment,
   stage: Stage,
 
   // In the order of their turns. It's the turn of the first.

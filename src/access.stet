@@ -58,6 +58,15 @@ pub fn round_to_play(db: State, member: Member, number: Int) -> Round {
   current
 }
 
+pub fn check_may_pass_on(member: Member, current: Round, now: Moment) {
+  player_id = current.whose_turn() else fail calls.invalid("This round is over.")
+  if player_id == member.id or not current.player_ids.has(member.id) {
+    fail calls.forbidden("Only another player in the round can pass a turn on.")
+  }
+
+  if current.late_player(now) is none { fail calls.invalid("Their time isn't up yet.") }
+}
+
 // Returns a player's landing spot, or none if it's hidden from this member.
 pub fn spot(db: State, member: Member, number: Int, player_id: Str) -> Square? {
   current = try db.rounds.get((member.pond_id, number))

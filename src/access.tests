@@ -1,6 +1,6 @@
 import calls { Seen }
 import server/access_test { Customer }
-import server/scenarios { TestClient }
+import server/scenarios { TestClient, move_clock }
 import server/two_worlds
 import ../share/instruction { Instruction }
 import ../share/lilies { Lily, first_arrangement }
@@ -67,6 +67,8 @@ fn set_up_users(name: Str) -> Customer {
   }
 
   for i, instruction in Instruction.all { friends.fold(Lily.all[i % 3], instruction) }
+  move_clock(3m)
+  friends.named(friends.order()[1]).send(Server.turns.pass_on(Seen.of(friends.round().turn)))
 
   removing = Server.invitations.remove(id, friends.id_of("left-{name}"))
   Customer {

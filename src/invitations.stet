@@ -37,16 +37,33 @@ export mutation replace_link(user: User, edit db: State, edit tx: Tx, id: Text) 
   db.ponds.put(id, pond)
 }
 
-export mutation leave(user: User, edit db: State, id: Text) {
+export mutation leave(user: User, edit db: State, edit tx: Tx, id: Text) {
   member = access.member(db, user, id)
   db.ponds.put(id, member.pond.without_member(user.id))
+  take_out_of_round(edit db, id, user.id, tx.now)
 }
 
 // This also replaces the link, which the person who is removed has seen.
 export mutation remove(user: User, edit db: State, edit tx: Tx, id: Text, member_id: Text) {
   hosted = access.hosted_pond(db, user, id)
   if not hosted.member_ids.has(member_id) { fail calls.invalid("They've already left the pond.") }
+
+  // Otherwise the host could win by removing their rivals.
+  if db.round_in_play(id) is some(round)
+      and round.player_ids.has(member_id)
+      and round.late_player(tx.now) != member_id {
+    fail calls.invalid(
+      "They're playing this round. You can remove them after it, or if their time runs out."
+    )
+  }
+
   var pond = hosted.without_member(member_id)
   pond.invitation_code = tx.new_id()
   db.ponds.put(id, pond)
+  take_out_of_round(edit db, id, member_id, tx.now)
+}
+
+fn take_out_of_round(edit db: State, pond_id: Text, player_id: Str, now: Moment) {
+  round = db.round_in_play(pond_id) else return
+  db.rounds.put((pond_id, db.latest_round(pond_id)), round.without_player(player_id, now))
 }

@@ -1,6 +1,7 @@
 // A pond is where a group of friends plays, round after round.
 import server/store
 import ../share/lilies { Arrangement }
+import ../share/pace { Pace }
 import ../share/seats
 
 pub type PondName = Text
@@ -15,8 +16,9 @@ pub data Pond {
   // In the order that they joined.
   member_ids: List<Text>,
 
-  // Where the lilies will begin the next round.
+  // These are for the next round. A round that has begun has its own.
   arrangement: Arrangement = lilies.first_arrangement,
+  pace: Pace = :brisk,
 } where member_ids.size <= seats.most
 
 // The host is whoever has been there longest. A pond that everyone has left has none.

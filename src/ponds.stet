@@ -1,6 +1,7 @@
 // Making a pond, and looking at one's own.
 import server/backend { Tx, User }
 import ../share/lilies { Arrangement }
+import ../share/pace { Pace }
 import ./access { Member }
 import ./account
 import ./pond { Pond, PondName }
@@ -20,7 +21,7 @@ fn listed(db: State, member: Member) -> ListedPond {
   }
 }
 
-pub data Person { key id: Text, name: Text, is_you: Bool, is_host: Bool }
+pub data Person { key id: Text, name: Text, is_you: Bool, is_host: Bool, is_playing: Bool }
 
 // `is_host` says whether the person who asked is.
 pub data PondView {
@@ -29,6 +30,7 @@ pub data PondView {
   invitation_code: Text,
   people: List<Person>,
   arrangement: Arrangement,
+  pace: Pace,
   is_host: Bool,
   latest_round: Int,
   is_playing: Bool,
@@ -42,6 +44,7 @@ export query one(user: User, db: State, id: Text) -> PondView {
     invitation_code: member.pond.invitation_code,
     people: member.pond.member_ids.map(member_id => person(db, member, member_id)),
     arrangement: member.pond.arrangement,
+    pace: member.pond.pace,
     is_host: member.is_host(),
     latest_round: db.latest_round(id),
     is_playing: db.round_in_play(id) is not none,
@@ -54,6 +57,7 @@ fn person(db: State, viewer: Member, id: Str) -> Person {
     name: account.name_of(db, id),
     is_you: id == viewer.id,
     is_host: viewer.pond.host_id() == id,
+    is_playing: db.round_in_play(viewer.pond_id)?.player_ids.has(id) == true,
   }
 }
 

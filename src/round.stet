@@ -2,7 +2,9 @@
 import ../share/grid { Square }
 import ../share/instruction { Instruction }
 import ../share/lilies { Arrangement, Lily, petals_each }
-import ../share/round_view { Stage }
+import ../share/pace { Pace }
+import ../share/round_view { Stage, Turn }
+import ../share/seats
 
 // These two are the round's secrets, and are saved apart from it, in private rows.
 pub data Spot { square: Square }
@@ -14,6 +16,7 @@ pub data Fold { lily: Lily, author_id: Text }
 // Everyone at the pond may know all of this.
 pub data Round {
   arrangement: Arrangement,
+  pace: Pace,
 
   // Those who are playing, in the order of their turns. It's the turn of the first.
   player_ids: List<Text>,
@@ -23,6 +26,7 @@ pub data Round {
 
   // This counts from 1.
   turn: Int = 1,
+  turn_began: Moment,
 }
 
 pub fn Round.petal_count(self, lily: Lily) -> Int { @folds.count(fold => fold.lily == lily) }
@@ -32,12 +36,24 @@ pub fn Round.is_full(self, lily: Lily) -> Bool { @petal_count(lily) >= petals_ea
 pub fn Round.stage(self) -> Stage {
   claim (result is :opened) == every lily: Lily { @folds.count(fold => fold.lily == lily) >= 6 }
 
-  if @is_full(:pink) and @is_full(:gold) and @is_full(:white) { :opened } else { :folding }
+  if @is_full(:pink) and @is_full(:gold) and @is_full(:white) { return :opened }
+  if @player_ids.size < seats.fewest { :called_off } else { :folding }
 }
 
 // Returns none once the round is over.
 pub fn Round.whose_turn(self) -> Text? {
   if @stage() is :folding { @player_ids.first() } else { none }
+}
+
+pub fn Round.current_turn(self, pond_id: Text, round_number: Int) -> Turn {
+  Turn { pond_id, round_number, number: @turn }
+}
+
+pub fn Round.deadline(self) -> Moment { @turn_began + @pace.time_limit }
+
+// The player who is keeping the others waiting, if there is one.
+pub fn Round.late_player(self, now: Moment) -> Text? {
+  if now >= @deadline() { @whose_turn() } else { none }
 }
 
 // The positions of a lily's petals, from the inside out.
@@ -50,14 +66,29 @@ pub fn Round.is_outermost(self, position: Int) -> Bool {
   @folds[position + 1..].all(later => later.lily != fold.lily)
 }
 
+// ## How a round moves on
+
 // The round once the player whose turn it is has folded a petal around `lily`.
-pub fn Round.with_fold(self, lily: Lily) -> Round {
+pub fn Round.with_fold(self, lily: Lily, now: Moment) -> Round {
+  require not @player_ids.is_empty()
+
+  Round { ..@with_next_turn(now), folds: @folds + [Fold { lily, author_id: @player_ids[0] }] }
+}
+
+pub fn Round.with_next_turn(self, now: Moment) -> Round {
   require not @player_ids.is_empty()
 
   Round {
     ..self,
-    folds: @folds + [Fold { lily, author_id: @player_ids[0] }],
     player_ids: @player_ids[1..] + [@player_ids[0]],
     turn: @turn + 1,
+    turn_began: now,
   }
+}
+
+// If it was their turn, the next player's begins.
+pub fn Round.without_player(self, id: Str, now: Moment) -> Round {
+  var round = if @player_ids.first() == id { @with_next_turn(now) } else { copy self }
+  round.player_ids.retain(other => other != id)
+  round
 }

@@ -22,7 +22,7 @@ export mutation start(_user: User, id: Text) -> After<Start, Int> {
 data Start { pond_id: Text, luck: Luck }
 
 Start is backend.Change {
-  fn save(self, user: User, edit db: State, edit _tx: Tx) -> Int {
+  fn save(self, user: User, edit db: State, edit tx: Tx) -> Int {
     pond = access.hosted_pond(db, user, @pond_id)
     latest = db.latest_round(@pond_id)
     if db.round_in_play(@pond_id) is not none {
@@ -40,7 +40,8 @@ Start is backend.Change {
     }
 
     player_ids = dealt.map(((player_id, _)) => player_id)
-    db.rounds.insert((@pond_id, number), Round { arrangement: pond.arrangement, player_ids })
+    round = Round { arrangement: pond.arrangement, pace: pond.pace, player_ids, turn_began: tx.now }
+    db.rounds.insert((@pond_id, number), round)
     number
   }
 }

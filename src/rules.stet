@@ -19,13 +19,26 @@ pub fn adds_nobody_else(user_id: Str, old_pond: Pond?, new_pond: Pond?) -> Bool 
   )
 }
 
-// A round begins with no petals, and is never removed. While it's being played, the player whose
-// turn it is may fold one petal around a lily that has room for it.
-pub fn may_change_round(user_id: Str, old_round: Round?, new_round: Round?) -> Bool {
+// A round begins with no petals, and is never removed. It changes only while it's being played, and
+// then only in one of these ways.
+pub fn may_change_round(
+  user_id: Str,
+  now: Moment,
+  is_host: Bool,
+  old_round: Round?,
+  new_round: Round?,
+) -> Bool {
   after = new_round else return false
-  before = old_round else return after.folds.is_empty()
-  fold = after.folds.last() else return false
-  before.whose_turn() == user_id
+  before = old_round else return is_host and after.folds.is_empty()
+  player_id = before.whose_turn() else return false
+  is_late = before.late_player(now) is not none
+
+  is_fold = player_id == user_id
+    and after.folds.last() is some(fold)
     and not before.is_full(fold.lily)
-    and after == before.with_fold(fold.lily)
+    and after == before.with_fold(fold.lily, now)
+  is_pass = is_late and before.player_ids.has(user_id) and after == before.with_next_turn(now)
+  is_leaving = after == before.without_player(user_id, now)
+  is_removal = is_late and is_host and after == before.without_player(player_id, now)
+  is_fold or is_pass or is_leaving or is_removal
 }

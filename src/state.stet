@@ -69,11 +69,14 @@ pub State is saved_state.Stored {
 
     tx.guard_rule("nobody is put at a pond by someone else", joins_freely)
 
-    host_starts = rounds.all_changes(before.rounds, ((pond_id, _), old_round, _) => {
-      old_round is not none or ponds.get(pond_id)?.host_id() == tx.user_id
+    players_stay = ponds.all_changes(before.ponds, (pond_id, old_pond, new_pond) => {
+      round = after.round_in_play(pond_id) else return true
+      round.player_ids.all(
+        id => new_pond?.member_ids.has(id) == true or old_pond?.member_ids.has(id) != true
+      )
     })
 
-    tx.guard_rule("only the host starts a round", host_starts)
+    tx.guard_rule("nobody is shut out of a pond while they're in its round", players_stay)
 
     spots_are_fixed = spots.all_changes(before.spots, ((pond_id, number, _), old_spot, _) => {
       old_spot is none and not before.rounds.has((pond_id, number))
@@ -91,10 +94,11 @@ pub State is saved_state.Stored {
 
     tx.guard_rule("a petal is written by the player who folded it", petals_are_own)
 
-    is_played_in_turn = rounds.all_changes(before.rounds, (_, old_round, new_round) => {
-      rules.may_change_round(tx.user_id, old_round, new_round)
+    is_played_in_turn = rounds.all_changes(before.rounds, ((pond_id, _), old_round, new_round) => {
+      is_host = before.ponds.get(pond_id)?.host_id() == tx.user_id
+      rules.may_change_round(tx.user_id, tx.now, is_host, old_round, new_round)
     })
 
-    tx.guard_rule("a round only moves on by a fair turn", is_played_in_turn)
+    tx.guard_rule("a round is started by the host, and moves on by fair turns", is_played_in_turn)
   }
 }

@@ -4,6 +4,8 @@ import ../share/grid { Square }
 import ../share/instruction { Instruction }
 import ../share/lilies { Arrangement, Lily }
 
+const noon = Moment.epoch() + 12h
+
 // Ann hosts a pond, and Bo and Cy have joined it. In its first round, Ann has folded a petal around
 // the pink lily, and it's Bo's turn.
 fn sample_state() -> State {
@@ -16,7 +18,12 @@ fn sample_state() -> State {
 }
 
 fn new_round() -> Round {
-  Round { arrangement: lilies.first_arrangement, player_ids: ["ann", "bo", "cy"] }
+  Round {
+    arrangement: lilies.first_arrangement,
+    pace: :brisk,
+    player_ids: ["ann", "bo", "cy"],
+    turn_began: noon,
+  }
 }
 
 fn first_round(db: State) -> Round { db.rounds.get(("mill", 1)) else panic("the sample has it") }
@@ -25,7 +32,7 @@ fn first_round(db: State) -> Round { db.rounds.get(("mill", 1)) else panic("the 
 fn fold(edit db: State, lily: Lily) {
   round = first_round(db)
   db.petals.put(("mill", 1, round.folds.size), petal_by(round.player_ids[0]))
-  db.rounds.put(("mill", 1), round.with_fold(lily))
+  db.rounds.put(("mill", 1), round.with_fold(lily, noon))
 }
 
 fn petal_by(author_id: Str, instruction: Instruction = :drift) -> Private<Petal> {
@@ -45,8 +52,13 @@ fn is_allowed(user_id: Str, make_edit: fn(edit State)) -> Bool {
   is_allowed_in(sample_state(), user_id, make_edit)
 }
 
-fn is_allowed_in(before: State, user_id: Str, make_edit: fn(edit State)) -> Bool {
-  var after = copy before, tx = saved_state.fake_tx(user_id, Moment.epoch())
+fn is_allowed_in(
+  before: State,
+  user_id: Str,
+  now: Moment = noon,
+  make_edit: fn(edit State),
+) -> Bool {
+  var after = copy before, tx = saved_state.fake_tx(user_id, now)
   make_edit(edit after)
   saved_state.run_rules(before, after, edit tx)
   tx.broken_rule is none
@@ -64,9 +76,11 @@ test "a new pond has just the person who made it" {
 }
 
 test "only its host changes a pond, except to join or leave" {
+  var between_rounds = sample_state()
+  between_rounds.rounds.remove(("mill", 1))
   without_cy = pond_of(["ann", "bo"])
-  expect is_allowed(each("ann", "cy"), db => db.ponds.put("mill", without_cy))
-  expect not is_allowed("bo", db => db.ponds.put("mill", without_cy))
+  expect is_allowed_in(between_rounds, each("ann", "cy"), db => db.ponds.put("mill", without_cy))
+  expect not is_allowed_in(between_rounds, "bo", db => db.ponds.put("mill", without_cy))
   expect not is_allowed("bo", db => db.ponds.put("mill", pond_of(["bo", "ann", "cy"])))
   expect not is_allowed("di", db => db.ponds.put("mill", pond_of(["di", "ann", "bo", "cy"])))
 
@@ -114,16 +128,16 @@ test "a player folds one petal, on their own turn" {
   expect is_allowed("bo", db => fold(edit db, :gold))
   expect not is_allowed(
     each("ann", "cy"),
-    db => db.rounds.put(("mill", 1), first_round(db).with_fold(:gold)),
+    db => db.rounds.put(("mill", 1), first_round(db).with_fold(:gold, noon)),
   )
   expect not is_allowed("bo", db => {
-    db.rounds.put(("mill", 1), first_round(db).with_fold(:gold).with_fold(:gold))
+    db.rounds.put(("mill", 1), first_round(db).with_fold(:gold, noon).with_fold(:gold, noon))
   })
 }
 
 test "a fold doesn't move an earlier petal or a lily, or change the order of play" {
   expect not is_allowed("bo", db => {
-    var round = first_round(db).with_fold(:gold)
+    var round = first_round(db).with_fold(:gold, noon)
     match each(1, 2, 3) {
       1 => round.folds[0].lily = :white
       2 => round.arrangement = Arrangement {
@@ -146,4 +160,37 @@ test "a lily never has a seventh petal" {
 
 test "a round is never removed" {
   expect not is_allowed("ann", db => db.rounds.remove(("mill", 1)))
+}
+
+test "a turn is only passed on once its time is up, and by a player" {
+  now = noon + each(119s, 120s)
+  passed = first_round(sample_state()).with_next_turn(now)
+  expect is_allowed_in(sample_state(), "cy", now, db => db.rounds.put(("mill", 1), passed))
+    == (now == noon + 2m)
+  expect not is_allowed_in(sample_state(), "di", now, db => db.rounds.put(("mill", 1), passed))
+}
+
+test "a player is only put out of a round by themselves, or by the host once they're late" {
+  (user_id, player_id, now) = (each("ann", "bo", "cy"), each("bo", "cy"), noon + each(119s, 120s))
+  is_put_out = is_allowed_in(sample_state(), user_id, now, db => {
+    db.rounds.put(("mill", 1), first_round(db).without_player(player_id, now))
+  })
+
+  expect is_put_out
+    == (user_id == player_id or (user_id, player_id, now) == ("ann", "bo", noon + 2m))
+}
+
+test "nobody is shut out of a pond while they're in its round" {
+  expect not is_allowed("ann", db => db.ponds.put("mill", pond_of(["ann", "bo"])))
+}
+
+test "a round that's over never changes" {
+  var before = sample_state()
+  for lily in Lily.all {
+    while not first_round(before).is_full(lily) { fold(edit before, lily) }
+  }
+
+  opened = first_round(before)
+  changed = each(opened.without_player("ann", noon + 1h), opened.with_next_turn(noon + 1h))
+  expect not is_allowed_in(before, "ann", noon + 1h, db => db.rounds.put(("mill", 1), changed))
 }

@@ -1,6 +1,6 @@
-// Taking a turn.
+// Taking a turn, and passing on one whose time is up.
 import calls { Seen }
-import server/backend { Tx, User }
+import server/backend { Now, Tx, User }
 import server/private_rows { Private }
 import ../share/instruction { Instruction }
 import ../share/lilies { Lily }
@@ -14,6 +14,7 @@ import ./state { State }
 export mutation fold(
   user: User,
   edit db: State,
+  edit tx: Tx,
   seen: Seen<Turn>,
   lily: Lily,
   instruction: Instruction,
@@ -21,7 +22,7 @@ export mutation fold(
   Turn { pond_id, round_number, .. } = seen.value
   round = access.round_to_play(db, access.member(db, user, pond_id), round_number)
   seen.check_unchanged(
-    Turn { pond_id, round_number, number: round.turn },
+    round.current_turn(pond_id, round_number),
     message: "Play has moved on since you chose that. Look again before you fold.",
   )
 
@@ -33,5 +34,30 @@ export mutation fold(
     instruction,
   }))
 
-  db.rounds.put((pond_id, round_number), round.with_fold(lily))
+  db.rounds.put((pond_id, round_number), round.with_fold(lily, tx.now))
+}
+
+// `turn` is none unless someone is keeping the round waiting.
+pub data Overdue { turn: Turn? }
+
+// A query that takes `now` is run every two seconds, so this is apart from the rest of the round.
+export query overdue(user: User, db: State, now: Now, id: Text) -> Overdue {
+  member = access.member(db, user, id)
+  if db.round_in_play(member.pond_id) is some(round) and round.late_player(now) is not none {
+    return Overdue { turn: round.current_turn(id, db.latest_round(id)) }
+  }
+
+  Overdue { turn: none }
+}
+
+export mutation pass_on(user: User, edit db: State, edit tx: Tx, seen: Seen<Turn>) {
+  Turn { pond_id, round_number, .. } = seen.value
+  member = access.member(db, user, pond_id)
+  round = access.round(db, member, round_number)
+  seen.check_unchanged(
+    round.current_turn(pond_id, round_number),
+    message: "That turn has already ended.",
+  )
+  access.check_may_pass_on(member, round, tx.now)
+  db.rounds.put((pond_id, round_number), round.with_next_turn(tx.now))
 }

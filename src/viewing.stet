@@ -1,6 +1,6 @@
 // Puts together what one member may see of a round.
 import ../share/lilies { Lily }
-import ../share/round_view { FoldedLily, Player, RoundView, ShownPetal, Turn }
+import ../share/round_view { FoldedLily, Player, RoundView, ShownPetal }
 import ./access { Member }
 import ./account
 import ./state { State }
@@ -8,7 +8,8 @@ import ./state { State }
 pub fn round_for(db: State, member: Member, number: Int) -> RoundView {
   round = access.round(db, member, number)
   RoundView {
-    turn: Turn { pond_id: member.pond_id, round_number: number, number: round.turn },
+    turn: round.current_turn(member.pond_id, number),
+    deadline: round.deadline(),
     stage: round.stage(),
     players: round.player_ids.map(id => Player {
       id,

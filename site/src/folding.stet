@@ -9,7 +9,7 @@ import ./flower { LilyIcon }
 import ./petal_row { HiddenPetal, InstructionIcon, LilyCard, MissingPetal, Petal, PetalRow, Slot }
 import ./turn_banner { TurnBanner }
 
-pub view Folding(round: RoundView) {
+pub view Folding(round: RoundView, is_host: Bool) {
   var chosen_lily: Lily? = none
   var instruction: Instruction? = none
 
@@ -24,7 +24,7 @@ pub view Folding(round: RoundView) {
   }
 
   <div class="pondside">
-    <TurnBanner round={round}/>
+    <TurnBanner round={round} is_host={is_host}/>
     <Board>
       if round.you()?.spot is some(spot) {
         <Spot square={spot} is_yours={true}/>

@@ -1,6 +1,8 @@
 // The way from a pond's gathering into its round.
 import router
+import ../../share/pace { Pace }
 import ../../share/seats
+import ../../src/hosting
 import ../../src/ponds { PondView }
 import ../../src/rounds
 
@@ -25,7 +27,7 @@ pub view NextRound(pond: PondView) {
         <StartButton pond={pond}/>
       } else {
         <p class="muted">
-          "The host is floating the lilies. You'll be dealt a secret spot when the round starts."
+          "The host is floating the lilies. You'll be dealt a secret spot when the round starts, and will have {pond.pace.description}."
         </p>
       }
     }
@@ -42,6 +44,19 @@ view StartButton(pond: PondView) {
       "It takes two to play. Send a friend the link below."
     }
   </p>
+  <div class="row">
+    <div class="segmented" role="group" aria-label="Pace">
+      for pace in Pace.all {
+        <button
+          aria-pressed={pace == pond.pace}
+          on.click={await Server.hosting.set_pace(pond.id, pace)}
+        >
+          {pace.title}
+        </button>
+      }
+    </div>
+    <small class="muted">"Up to {pond.pace.description}"</small>
+  </div>
   <button
     class="primary"
     disabled={not @has_enough}

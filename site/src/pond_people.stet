@@ -18,19 +18,19 @@ pub view People(pond: PondView) {
   </section>
 }
 
-view PersonRow(pond: PondView, person: Person) {
-  fn remove() {
-    detail = "The pond's link will be replaced, so that they can't use it to come back."
-    if await dialog.confirm(
-      "Remove {person.name}?",
-      detail: detail,
-      accept: "Remove",
-      is_destructive: true,
-    ) {
-      await Server.invitations.remove(pond.id, person.id)
-    }
+pub fn confirm_removal(pond_id: Text, person_id: Text, name: Text) {
+  detail = "The pond's link will be replaced, so that they can't use it to come back."
+  if await dialog.confirm(
+    "Remove {name}?",
+    detail: detail,
+    accept: "Remove",
+    is_destructive: true,
+  ) {
+    await Server.invitations.remove(pond_id, person_id)
   }
+}
 
+view PersonRow(pond: PondView, person: Person) {
   <li>
     <Avatar name={person.name}/>
     <div class="name">
@@ -39,8 +39,12 @@ view PersonRow(pond: PondView, person: Person) {
     </div>
     if person.is_host {
       <span class="badge">"Host"</span>
-    } else if pond.is_host {
-      <button class="ghost small" aria-label="Remove {person.name}" on.click={await remove()}>
+    } else if pond.is_host and not person.is_playing {
+      <button
+        class="ghost small"
+        aria-label="Remove {person.name}"
+        on.click={await confirm_removal(pond.id, person.id, person.name)}
+      >
         "Remove"
       </button>
     }
@@ -85,6 +89,8 @@ pub view LeaveButton(pond: PondView) {
   fn leave() {
     detail = if pond.people.size == 1 {
       "Nobody else is here, so the pond will close for good."
+    } else if pond.people.any(person => person.is_you and person.is_playing) {
+      "You'll give up this round. Your petals will stay where they are."
     } else {
       "You'll need its link to come back."
     }

@@ -18,10 +18,19 @@ view RoundScreen(id: Text, number: Int) at "/ponds/{id}/rounds/{number}" in Shel
   <main class="flow">
     <PondHeader pond={@pond}/>
     match @round.stage {
-      :folding => <Folding round={@round}/>
+      :folding => <Folding round={@round} is_host={@pond.is_host}/>
       :opened => <OpeningShow round={@round}><Onward pond={@pond} number={number}/></OpeningShow>
+      :called_off => <CalledOff pond={@pond} number={number}/>
     }
   </main>
+}
+
+view CalledOff(pond: PondView, number: Int) {
+  <div class="empty stack">
+    <h2>"Round {number} was called off"</h2>
+    <p>"Too few players were left to finish it, so its lilies stay closed."</p>
+    <div><Onward pond={pond} number={number}/></div>
+  </div>
 }
 
 // Where to go from a round that's over.

@@ -2,8 +2,9 @@
 import avatar { Avatar }
 import ../../share/lilies { Lily, petals_each }
 import ../../share/round_view { RoundView }
+import ./turn_clock { TurnClock }
 
-pub view TurnBanner(round: RoundView) {
+pub view TurnBanner(round: RoundView, is_host: Bool) {
   current = round.players.first() else return
 
   <div class="banner" class.yours={current.is_you}>
@@ -18,6 +19,7 @@ pub view TurnBanner(round: RoundView) {
         <li><Avatar name={player.name}/><span class="name">{player.label()}</span></li>
       }
     </ol>
+    <TurnClock round={round} current={current} is_host={is_host}/>
   </div>
 }
 

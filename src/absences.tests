@@ -1,0 +1,165 @@
+// What happens to a round when a player is slow, or leaves.
+import calls { ExportCall, Seen }
+import tasks
+import test_tabs { css }
+import server/scenarios { becomes_true, move_clock, wait }
+import ../share/pace { Pace }
+import ./account { joined }
+import ./friends { Friends, gather, playing }
+import ./hosting
+import ./invitations
+import ./main { play }
+import ./turns
+
+with scenarios
+
+fn passing(friends: Friends) -> ExportCall<()> {
+  Server.turns.pass_on(Seen.of(friends.round().turn))
+}
+
+// Has the others fold until it's this player's turn.
+fn play_until_turn_of(friends: Friends, name: Str) {
+  while friends.order()[0] != name { friends.fold(:pink, :left) }
+}
+
+test "a turn can be passed on once its time is up, and the next has a full time of its own" {
+  play(() => {
+    friends = gather(["ann", "bo", "cy"])
+    (pace, limit) = each((Pace.brisk, 2m), (Pace.leisurely, 24h))
+    friends.host().send(Server.hosting.set_pace(friends.pond_id, pace))
+    _ = friends.start()
+    [slow, second, third] = friends.order() else never
+
+    move_clock(limit - 5s)
+    expect friends.named(third).send(passing(friends)) fails e
+      and e.message == "Their time isn't up yet."
+    move_clock(5s)
+    friends.named(third).send(passing(friends))
+    expect friends.order() == [second, third, slow] and friends.round().petal_count() == 0
+    expect friends.named(third).send(passing(friends)) fails e
+      and e.message == "Their time isn't up yet."
+  })
+}
+
+test "a late player can still fold, and that restarts the clock" {
+  play(() => {
+    friends = playing(["ann", "bo"])
+    late = friends.next_player()
+    move_clock(1h)
+    friends.fold(:gold, :drift)
+    expect late.send(passing(friends)) fails e and e.message == "Their time isn't up yet."
+  })
+}
+
+test "the host can't hurry a round that has begun, and nobody else sets the pace" {
+  play(() => {
+    friends = gather(["ann", "bo"])
+    friends.host().send(Server.hosting.set_pace(friends.pond_id, :leisurely))
+    _ = friends.start()
+    hurrying = Server.hosting.set_pace(friends.pond_id, :brisk)
+    expect friends.named("bo").send(hurrying) fails e and e.kind is :forbidden
+    friends.host().send(hurrying)
+    play_until_turn_of(friends, "bo")
+    move_clock(1h)
+    expect friends.host().send(passing(friends)) fails e and e.message == "Their time isn't up yet."
+  })
+}
+
+test "only another player can pass a turn on" {
+  play(() => {
+    (friends, late) = (playing(["ann", "bo"]), joined("cy"))
+    move_clock(1h)
+    expect late.send(passing(friends)) fails e and e.kind is :not_found
+    _ = late.send(Server.invitations.accept(friends.code()))
+    expect late.send(passing(friends)) fails e and e.kind is :forbidden
+    expect friends.next_player().send(passing(friends)) fails e and e.kind is :forbidden
+  })
+}
+
+test "if a late fold races two passes, just one of them counts" {
+  play(() => {
+    friends = playing(["ann", "bo", "cy"])
+    order = friends.order()
+    move_clock(1h)
+    attempts = [friends.folding(:pink, :drift), passing(friends), passing(friends)]
+    simulate(only: [], () => {
+      replies = tasks.map_index(3, i => friends.named(order[i]).post_call(attempts[i]))
+      expect replies.count(reply => reply.status() == 200) == 1
+      expect friends.order() == [order[1], order[2], order[0]]
+    })
+  })
+}
+
+test "the host can remove a player from a round only when that player's time is up" {
+  play(() => {
+    friends = playing(["ann", "bo", "cy"])
+    play_until_turn_of(friends, "bo")
+    [remove_bo, remove_cy] = ["bo", "cy"].map(
+      name => Server.invitations.remove(friends.pond_id, friends.id_of(name))
+    ) else never
+    expect friends.host().send(remove_bo) fails e and e.message.starts_with("They're playing")
+    move_clock(1h)
+    expect friends.host().send(remove_cy) fails e and e.message.starts_with("They're playing")
+    friends.host().send(remove_bo)
+    expect friends.order().sorted() == ["ann", "cy"]
+  })
+}
+
+test "a player who leaves keeps their petals in the round, and can't win it by coming back" {
+  play(() => {
+    friends = playing(["ann", "bo", "cy"])
+    play_until_turn_of(friends, "bo")
+    friends.fold(:gold, :glide)
+    (bo, before) = (friends.named("bo"), friends.round())
+    move_clock(1m)
+    bo.send(Server.invitations.leave(friends.pond_id))
+    _ = bo.send(Server.invitations.accept(friends.code()))
+
+    after = friends.round()
+    expect after.lilies == before.lilies and after.players == before.players[..2]
+    expect after.turn == before.turn and after.deadline == before.deadline
+  })
+}
+
+test "leaving after the opening doesn't change who won" {
+  play(() => {
+    friends = playing(["ann", "bo"])
+    friends.finish()
+    before = friends.round()
+    friends.named("bo").send(Server.invitations.leave(friends.pond_id))
+    expect friends.round() == before
+  })
+}
+
+test "a round with one player left is called off, and keeps its secrets" with test_tabs {
+  play(() => {
+    friends = playing(["ann", "bo"])
+    play_until_turn_of(friends, "bo")
+    friends.fold(:gold, :glide)
+    friends.fold(:gold, :left)
+    tab = friends.round_tab("ann")
+    friends.named("bo").send(Server.invitations.leave(friends.pond_id))
+    expect becomes_true(2s, () => tab.is_visible("Round 1 was called off"))
+    expect friends.round().lily(:gold).petals[0].instruction is none
+    expect friends.host().send(friends.folding(:white, :left)) fails e
+      and e.message == "This round is over."
+
+    _ = joined("cy").send(Server.invitations.accept(friends.code()))
+    expect friends.start() == 2
+  })
+}
+
+test "the page offers to pass a turn on when its time is up" with test_tabs {
+  play(() => {
+    friends = playing(["ann", "bo"])
+    play_until_turn_of(friends, "bo")
+    (host, slow) = (friends.round_tab("ann"), friends.round_tab("bo"))
+    wait(110s)
+    expect not host.is_visible("Pass the turn on") and not host.is_visible("Remove bo")
+    expect becomes_true(15s, () => host.is_visible("Remove bo"))
+    expect becomes_true(5s, () => slow.has_text(css(".clock"), "Your time is up"))
+    wait(1s)
+    host.click("Pass the turn on")
+    expect host.is_visible("Your turn") and host.has_text(css(".clock"), "Time runs out")
+  })
+}
