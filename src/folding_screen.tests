@@ -1,9 +1,9 @@
 // The screen on which a round is played.
-import test_tabs { BrowserTab, css }
+import test_tabs { BrowserTab, css, role }
 import server/scenarios { becomes_true, wait }
 import ../share/lilies { Lily }
 import ./account { joined }
-import ./friends { Friends, gather, playing }
+import ./friends { Friends, gather, playing, sample_folds }
 import ./invitations
 import ./main { play }
 
@@ -11,6 +11,9 @@ with scenarios, test_tabs
 
 // The words on a lily's petals, from the outside in.
 fn words(tab: BrowserTab, lily: Lily) -> List<Text> { tab.texts(css(".lily-{lily.name} .word")) }
+
+// What the pond says of the one lily that has a forecast to show.
+fn outline(tab: BrowserTab) -> Text? { tab.attribute(css(".outline"), "aria-label") }
 
 test "when the host starts a round, everyone who is waiting is taken to it" {
   play(() => {
@@ -113,5 +116,51 @@ test "a watcher sees the outermost petals, and has no spot and nothing to fold" 
     tab = late.open_tab("{friends.address()}/rounds/1")
     expect words(tab, :pink) == ["Right", "?"] and tab.has_text(css(".banner"), "You're watching")
     expect tab.count(css(".spot")) == 0 and tab.count(css(".picker")) == 0
+  })
+}
+
+test "a player tries out a plan and a guess, which they still have after a reload" {
+  play(() => {
+    friends = playing(["ann", "bo"])
+    friends.fold(:gold, :skip)
+    friends.fold(:pink, :back)
+    friends.fold(:pink, :glide)
+    [bystander, planner] = friends.order() else never
+    expect words(friends.round_tab(bystander), :pink) == ["Glide", "Back"]
+    tab = friends.round_tab(planner)
+    expect outline(tab) == "The pink lily would go on from D3, facing east"
+
+    tab.click("Pink lily")
+    tab.click("Turn right")
+    expect outline(tab) == "The pink lily would go on from B5, facing south"
+
+    // The guess is wrong, and the forecast has to follow it all the same.
+    tab.click("Guess pink petal 1")
+    tab.click(role(:menuitemradio, "Drift forward"))
+    expect outline(tab) == "The pink lily would land on B6, facing south"
+    expect tab.attribute(css(".outline"), "transform") == "translate(150 550)"
+    expect tab.has_text(css(".forecast"), "your guesses are right, it would land")
+
+    tab.reload()
+    expect words(tab, :pink) == ["Glide", "Drift?"]
+  })
+}
+
+test "a guess isn't carried into the next round" {
+  play(() => {
+    friends = playing(["ann", "bo"])
+    for (lily, instruction) in sample_folds[..4] { friends.fold(lily, instruction) }
+    name = copy friends.order()[1]
+    tab = friends.round_tab(name)
+    tab.click("Guess pink petal 1")
+    tab.click(role(:menuitemradio, "Turn around"))
+    expect words(tab, :pink) == ["Left", "Around?"]
+
+    for (lily, instruction) in sample_folds[4..] { friends.fold(lily, instruction) }
+    _ = friends.start()
+    if friends.order()[0] == name { friends.fold(:gold, :left) }
+    for _ in 0..2 { friends.fold(:pink, :left) }
+    tab.visit("{friends.address()}/rounds/2")
+    expect words(tab, :pink) == ["Left", "?"]
   })
 }

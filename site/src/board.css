@@ -22,6 +22,10 @@
 :is(.source, .trail).lily-pink { translate: -9px -9px }
 :is(.source, .trail).lily-gold { translate: 9px 9px }
 
+.outline path { fill: var(--paper); fill-opacity: .28; stroke: var(--paper); stroke-width: 3.5; stroke-linejoin: round }
+.outline circle { fill: var(--paper); stroke: var(--crease); stroke-width: 1.5 }
+.outline text { fill: var(--ink); font: 700 22px var(--font-sans); text-anchor: middle }
+
 .afloat { filter: drop-shadow(0 4px 3px #0005) }
 .ripple { fill: #fff2; stroke: var(--paper); stroke-width: 3 }
 

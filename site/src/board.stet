@@ -72,6 +72,31 @@ pub view Trail(course: Course) {
   <polyline class="trail lily-{course.lily.name}" points={points.join(" ")}/>
 }
 
+// An outline of a lily at the end of a course that it hasn't taken yet. A question mark says that
+// it would go on from there.
+pub view Ghost(course: Course, is_complete: Bool) {
+  end = course.end()
+
+  if is_complete and end == course.start { return }
+
+  (x, y) = center(end.square)
+
+  <g
+    class="outline lily-{course.lily.name}"
+    transform="translate({x} {y})"
+    role="img"
+    aria-label="The {course.lily.name} lily would {if is_complete { "land on" } else { "go on from" }} {end.square.name()}, facing {end.heading.name}"
+  >
+    if end != course.start {
+      <path d="M0 -46 L20 -24 A31 31 0 1 1 -20 -24 Z" transform="rotate({Int(end.heading) * 90})"/>
+    }
+    if not is_complete {
+      <circle cx="31" cy="-31" r="15"/>
+      <text x="31" y="-23">"?"</text>
+    }
+  </g>
+}
+
 pub view Lilies(afloat: List<Afloat>, highlighted: Lily? = none) {
   for one in afloat {
     is_crowded = afloat.count(other => other.pose.square == one.pose.square) > 1

@@ -1,21 +1,32 @@
 // A round while its petals are being folded.
 import calls { Seen }
 import ../../share/instruction { Instruction }
-import ../../share/lilies { Lily, petals_each }
-import ../../share/round_view { FoldedLily, RoundView }
+import ../../share/lilies { Lily }
+import ../../share/round_view { RoundView }
 import ../../src/turns
-import ./board { Afloat, Board, Lilies, Spot, SpotLabel }
-import ./flower { LilyIcon }
-import ./petal_row { HiddenPetal, InstructionIcon, LilyCard, MissingPetal, Petal, PetalRow, Slot }
+import ./board { Afloat, Board, Ghost, Lilies, Spot, SpotLabel, Trail }
+import ./forecast { Forecast }
+import ./guesses
+import ./lily_choice { LilyChoice }
+import ./petal_row { InstructionIcon }
 import ./turn_banner { TurnBanner }
 
 pub view Folding(round: RoundView, is_host: Bool) {
   var chosen_lily: Lily? = none
   var instruction: Instruction? = none
+  var guessed = guesses.load(round.turn)
 
   // A player can plan while they wait, and meanwhile someone else may fill the lily.
   live lily = if @chosen_lily is some(it) and round.lily(it).has_room() { it } else { none }
   live is_player = round.you() is not none
+  live forecasts = round.lilies.map(folded => {
+    forecast.of(folded, @guessed, if folded.lily == @lily { @instruction } else { none })
+  })
+
+  fn guess(target: Lily, layer: Int, words: Instruction?) {
+    @guessed = guesses.replaced(@guessed, target, layer, words)
+    guesses.save(round.turn, @guessed)
+  }
 
   fn fold() {
     (some(target), some(words)) = (@lily, @instruction) else return
@@ -25,20 +36,7 @@ pub view Folding(round: RoundView, is_host: Bool) {
 
   <div class="pondside">
     <TurnBanner round={round} is_host={is_host}/>
-    <Board>
-      if round.you()?.spot is some(spot) {
-        <Spot square={spot} is_yours={true}/>
-        <SpotLabel square={spot} name="You"/>
-      }
-      <Lilies
-        afloat={round.lilies.map(it => Afloat {
-          lily: it.lily,
-          pose: it.start,
-          folded: it.petals.size,
-        })}
-        highlighted={@lily}
-      />
-    </Board>
+    <PlanningBoard round={round} forecasts={@forecasts} chosen={@lily}/>
     <div class="controls">
       <p class="direction muted">
         <span>"Outermost, opens first"</span><span>"Innermost, opens last"</span>
@@ -48,11 +46,13 @@ pub view Folding(round: RoundView, is_host: Bool) {
           folded={folded}
           is_offered={@is_player and folded.has_room()}
           is_chosen={@lily == folded.lily}
-          proposed={@instruction}
+          plan={@instruction}
+          guessed={@guessed}
           on.choose={@chosen_lily = folded.lily}
+          on.guess={guess(folded.lily, value.0, value.1)}
         />
       }
-      if @is_player {
+      if round.you()?.spot is some(spot) {
         <InstructionPicker chosen={@instruction} on.choose={@instruction = value}/>
         <button
           class="primary fold"
@@ -61,9 +61,32 @@ pub view Folding(round: RoundView, is_host: Bool) {
         >
           {fold_label(round, @lily, @instruction)}
         </button>
+        <p class="forecast muted" role="status">
+          if @lily is some(chosen) {
+            {@forecasts[Int(chosen)].describe(spot)}
+          } else {
+            "The dotted lines show where each lily would go if it opened now, as far as you know."
+          }
+        </p>
       }
     </div>
   </div>
+}
+
+view PlanningBoard(round: RoundView, forecasts: List<Forecast>, chosen: Lily?) {
+  live spot = round.you()?.spot
+  live afloat =
+    round.lilies.map(it => Afloat { lily: it.lily, pose: it.start, folded: it.petals.size })
+
+  <Board>
+    if @spot is some(square) { <Spot square={square} is_yours={true}/> }
+    for one in forecasts key one.course.lily { <Trail course={one.course}/> }
+    <Lilies afloat={@afloat} highlighted={chosen}/>
+    for one in forecasts key one.course.lily {
+      <Ghost course={one.course} is_complete={one.is_complete}/>
+    }
+    if @spot is some(square) { <SpotLabel square={square} name="You"/> }
+  </Board>
 }
 
 fn fold_label(round: RoundView, lily: Lily?, instruction: Instruction?) -> Text {
@@ -74,49 +97,6 @@ fn fold_label(round: RoundView, lily: Lily?, instruction: Instruction?) -> Text 
     (none, some(_)) => "Choose a lily"
     (none, none) => "Choose a lily and an instruction"
   }
-}
-
-view LilyChoice(
-  folded: FoldedLily,
-  is_offered: Bool,
-  is_chosen: Bool,
-  proposed: Instruction?,
-  on.choose,
-) {
-  live count = folded.petals.size
-
-  <LilyCard is_chosen={is_chosen}>
-    <button
-      class="plain choose"
-      aria-label="{folded.lily.title} lily"
-      aria-pressed={is_chosen}
-      disabled={not is_offered}
-      on.click={on.choose()}
-    >
-      <LilyIcon lily={folded.lily} folded={@count}/>
-      <small>"{@count} of {petals_each}"</small>
-    </button>
-    <PetalRow lily={folded.lily}>
-      for layer in reverse 0..petals_each {
-        if folded.petals.get(layer) is some(petal) {
-          <Slot caption={petal.label()}>
-            if petal.instruction is some(instruction) {
-              <Petal
-                instruction={instruction}
-                look={if layer == @count - 1 { :readable } else { :covered }}
-              />
-            } else {
-              <HiddenPetal/>
-            }
-          </Slot>
-        } else if is_chosen and layer == @count and proposed is some(instruction) {
-          <Slot caption="Your plan"><Petal instruction={instruction} look={:proposed}/></Slot>
-        } else {
-          <Slot><MissingPetal/></Slot>
-        }
-      }
-    </PetalRow>
-  </LilyCard>
 }
 
 view InstructionPicker(chosen: Instruction?, on.choose: Instruction) {

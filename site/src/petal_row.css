@@ -41,9 +41,10 @@ li { display: grid; gap: .1rem; margin: 0; text-align: center }
 .skipped .word { text-decoration: line-through }
 .missing { border: 1.5px dashed var(--border) }
 
-.hidden {
+.hidden, .guessed {
   background: repeating-linear-gradient(135deg, color-mix(in srgb, var(--crease) 22%, transparent) 0 2px, transparent 2px 8px);
   color: var(--muted-foreground);
 }
 
+.guessed { color: var(--foreground); font-style: italic }
 .hidden .word { font-size: 1.1rem }

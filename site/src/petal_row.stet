@@ -35,12 +35,12 @@ pub view Slot(caption: Str = "", children: view()) {
 }
 
 // How a petal is drawn.
-pub type Look = readable | covered | proposed | skipped
+pub type Look = readable | covered | guessed | proposed | skipped
 
 pub view Petal(instruction: Instruction, look: Look) {
-  <span class="petal {look.name}" data-tip={instruction.title}>
+  <span class="petal {look.name}">
     <InstructionIcon instruction={instruction}/>
-    <span class="word">{instruction.word}</span>
+    <span class="word">"{instruction.word}{if look is :guessed { "?" } else { "" }}"</span>
     if look is :skipped { <span class="sr-only">"(skipped)"</span> }
   </span>
 }
