@@ -91,3 +91,10 @@ pub const sample_folds: List<(Lily, Instruction)> = [
 pub fn Friends.finish(self) {
   for (lily, instruction) in sample_folds { @fold(lily, instruction) }
 }
+
+// The steps from a player's spot to the nearest of E2, F4 and B6, where the sample's lilies land.
+pub fn Friends.steps_from_sample(self, name: Str) -> Int {
+  spot = @round(seen_by: name).you()?.spot else panic("{name} isn't playing")
+  landings = [(4, 1), (5, 3), (1, 5)]
+  landings.map(((x, y)) => (spot.column - x).abs() + (spot.row - y).abs()).min() else never
+}

@@ -1,20 +1,13 @@
 // The screen on which a round's lilies open.
 import test_tabs { BrowserTab, css }
 import server/scenarios { becomes_true, wait }
-import ./friends { Friends, playing, sample_folds }
+import ./friends { playing, sample_folds }
 import ./hosting { drawn_at }
 import ./main { play }
 
 with scenarios, test_tabs
 
 fn commentary(tab: BrowserTab) -> Text { tab.texts(css(".banner p"))[0] }
-
-// The steps from a player's spot to the nearest of E2, F4 and B6, where the sample's lilies land.
-fn steps_away(friends: Friends, name: Str) -> Int {
-  spot = friends.round(seen_by: name).you()?.spot else never
-  [(4, 1), (5, 3), (1, 5)].map(((x, y)) => (spot.column - x).abs() + (spot.row - y).abs()).min()
-    else never
-}
 
 test "the last fold starts the opening for everyone, which runs from newest to oldest" {
   play(() => {
@@ -73,8 +66,8 @@ test "each player is told how far they were, and who won" {
       friends.finish()
       tab = friends.round_tab("ann")
       tab.click("To the end")
-      nearest = friends.names.map(name => steps_away(friends, name)).min()
-      winners = friends.names.filter(name => steps_away(friends, name) == nearest)
+      nearest = friends.names.map(name => friends.steps_from_sample(name)).min()
+      winners = friends.names.filter(name => friends.steps_from_sample(name) == nearest)
       labels = winners.map(name => if name == "ann" { "You" } else { copy name })
       expect tab.texts(css(".placings .winner strong")).sorted() == labels.sorted()
 
@@ -85,7 +78,7 @@ test "each player is told how far they were, and who won" {
       }
 
       expect tab.texts(css(".banner h2")) == [expected]
-      steps = steps_away(friends, "bo").with_noun("step", "steps")
+      steps = friends.steps_from_sample("bo").with_noun("step", "steps")
       expect tab.texts(css(".placings div"))
         .any(text => text.starts_with("bo") and text.ends_with(", {steps} away"))
       verdicts.add(expected)

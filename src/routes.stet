@@ -8,6 +8,7 @@ import ./invitations
 import ./ponds
 import ./reset
 import ./rounds
+import ./scores
 import ./state { database }
 import ./turns
 
@@ -25,6 +26,7 @@ pub fn add(edit router: backend.Router) {
   ponds.add_routes(edit router)
   reset.add_routes(edit router)
   rounds.add_routes(edit router)
+  scores.add_routes(edit router)
   turns.add_routes(edit router)
   backend.add_sign_out(edit router, database)
   router.background(() => account_mail.send_codes(database))

@@ -8,6 +8,7 @@ import ./invitation_screen
 import ./pond_screen
 import ./reset_screens
 import ./round_screen
+import ./scores_screen
 import ./sign_in { SignInForm }
 
 // The page's settings, which an ordinary app leaves as they are.

@@ -16,7 +16,7 @@
   .lily-card { gap: .4rem; padding: .45rem .45rem .1rem; font-size: 1.4rem }
 }
 
-.petals { display: grid; grid-template-columns: repeat(6, minmax(0, 1fr)); gap: .35rem; margin: 0; padding: 0; list-style: none }
+.petals { display: grid; grid-template-columns: repeat(6, minmax(0, 1fr)); gap: .35rem; margin: 0; padding: 0; font-size: .875rem; list-style: none }
 li { display: grid; gap: .1rem; margin: 0; text-align: center }
 .caption { min-height: 1.1rem; overflow: hidden; color: var(--muted-foreground); font-size: .72rem; line-height: 1.1rem; text-overflow: ellipsis; white-space: nowrap }
 

@@ -11,6 +11,7 @@ pub view PondHeader(pond: PondView) {
         <PondLink to="/ponds/{pond.id}/rounds/{pond.latest_round}">
           "Round {pond.latest_round}"
         </PondLink>
+        <PondLink to="/ponds/{pond.id}/scores">"Scores"</PondLink>
       }
     </nav>
   </header>

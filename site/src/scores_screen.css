@@ -1,0 +1,3 @@
+.columns { align-items: start }
+.row { flex-wrap: nowrap }
+.row-link { color: var(--primary-text); font-weight: 500 }
