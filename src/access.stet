@@ -5,6 +5,7 @@ import server/backend { User }
 import server/private_rows
 import ../share/grid { Square }
 import ../share/instruction { Instruction }
+import ../share/seats
 import ./pond { Pond }
 import ./round { Round }
 import ./state { State }
@@ -20,6 +21,12 @@ pub fn member(db: State, user: User, pond_id: Str) -> Member {
   }
 
   fail calls.not_found("You aren't at this pond. To join it, ask a friend there for its link.")
+}
+
+// The frog's place at a pond. It's for the frog's own turns, so no query may call it.
+pub fn frog(db: State, pond_id: Str) -> Member {
+  pond = db.ponds.get(pond_id) else panic("a pond is never removed")
+  Member { id: seats.frog_id, pond_id, pond }
 }
 
 pub fn Member.is_host(self) -> Bool { @pond.host_id() == @id }

@@ -1,11 +1,14 @@
 // Joining, signing in, and a user's own account.
 import server/backend { Password, Session, User }
+import ../share/seats
 import ./account_mail
 import ./state { database, State }
 
 pub type UserName = state.UserName
 
-pub fn name_of(db: State, user_id: Str) -> Text { db.names.get(user_id) else "" }
+pub fn name_of(db: State, user_id: Str) -> Text {
+  if user_id == seats.frog_id { "Frog" } else { db.names.get(user_id) else "" }
+}
 
 export query my_name(user: User, db: State) -> Text { name_of(db, user.id) }
 

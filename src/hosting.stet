@@ -4,7 +4,9 @@ import server/backend { User }
 import ../share/grid { Pose }
 import ../share/lilies { Lily }
 import ../share/pace { Pace }
+import ../share/seats
 import ./access
+import ./pond { Pond }
 import ./state { State }
 
 export mutation float_lily(user: User, edit db: State, id: Text, lily: Lily, pose: Pose) {
@@ -18,4 +20,15 @@ export mutation set_pace(user: User, edit db: State, id: Text, pace: Pace) {
   var pond = access.hosted_pond(db, user, id)
   pond.pace = pace
   db.ponds.put(id, pond)
+}
+
+export mutation set_frog(user: User, edit db: State, id: Text, has_frog: Bool) {
+  pond = access.hosted_pond(db, user, id)
+  if has_frog == pond.has_frog { return }
+  if has_frog and pond.is_full() { fail calls.invalid("There's no room for the frog.") }
+  if db.is_playing(id, seats.frog_id) {
+    fail calls.invalid("The frog is playing this round. You can send it away afterward.")
+  }
+
+  db.ponds.put(id, Pond { ..pond, has_frog })
 }

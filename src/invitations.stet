@@ -13,7 +13,7 @@ export query look(user: User, db: State, code: Text) -> Invitation {
   (id, pond) = access.invited_pond(db, code)
   Invitation {
     pond_name: pond.name,
-    member_names: pond.member_ids.map(member_id => account.name_of(db, member_id)),
+    member_names: pond.player_ids().map(member_id => account.name_of(db, member_id)),
     is_full: pond.is_full(),
     pond_id: if pond.member_ids.has(user.id) { id } else { none },
   }

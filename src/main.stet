@@ -13,11 +13,15 @@ import server/http
 import server/private_rows
 import server/saved_state
 import ./access
+import ./frog
 import ./routes
 import ./state { database }
 
 // Nothing else can look inside a saved secret.
 claim never uses private_rows.read_as except [access.petal, access.spot]
+
+// Only the frog's own turns are given its view of a round.
+claim never uses access.frog except [frog.take_turns]
 
 fn main() {
   system.private_file_modes()  // so that this machine's other users can't read what it saves

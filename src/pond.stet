@@ -15,16 +15,22 @@ pub data Pond {
 
   // In the order that they joined.
   member_ids: List<Text>,
+  has_frog: Bool = false,
 
   // These are for the next round. A round that has begun has its own.
   arrangement: Arrangement = lilies.first_arrangement,
   pace: Pace = :brisk,
-} where member_ids.size <= seats.most
+} where member_ids.size <= (if has_frog { seats.most - 1 } else { seats.most })
 
 // The host is whoever has been there longest. A pond that everyone has left has none.
 pub fn Pond.host_id(self) -> Text? { @member_ids.first() }
 
-pub fn Pond.is_full(self) -> Bool { @member_ids.size >= seats.most }
+// Everyone who will be dealt into the next round.
+pub fn Pond.player_ids(self) -> List<Text> {
+  if @has_frog { @member_ids + [seats.frog_id] } else { @member_ids }
+}
+
+pub fn Pond.is_full(self) -> Bool { @player_ids().size >= seats.most }
 
 pub fn Pond.with_member(self, id: Text) -> Pond { Pond { ..self, member_ids: @member_ids + [id] } }
 

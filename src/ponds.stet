@@ -17,7 +17,7 @@ fn listed(db: State, member: Member) -> ListedPond {
   ListedPond {
     id: member.pond_id,
     name: member.pond.name,
-    member_names: member.pond.member_ids.map(id => account.name_of(db, id)),
+    member_names: member.pond.player_ids().map(id => account.name_of(db, id)),
   }
 }
 
@@ -42,7 +42,7 @@ export query one(user: User, db: State, id: Text) -> PondView {
     id,
     name: member.pond.name,
     invitation_code: member.pond.invitation_code,
-    people: member.pond.member_ids.map(member_id => person(db, member, member_id)),
+    people: member.pond.player_ids().map(member_id => person(db, member, member_id)),
     arrangement: member.pond.arrangement,
     pace: member.pond.pace,
     is_host: member.is_host(),
@@ -57,7 +57,7 @@ fn person(db: State, viewer: Member, id: Str) -> Person {
     name: account.name_of(db, id),
     is_you: id == viewer.id,
     is_host: viewer.pond.host_id() == id,
-    is_playing: db.round_in_play(viewer.pond_id)?.player_ids.has(id) == true,
+    is_playing: db.is_playing(viewer.pond_id, id),
   }
 }
 

@@ -1,4 +1,5 @@
 // A round of the game.
+import server/store
 import ../share/grid { Square }
 import ../share/instruction { Instruction }
 import ../share/lilies { Arrangement, Lily, petals_each }
@@ -27,6 +28,15 @@ pub data Round {
   // This counts from 1.
   turn: Int = 1,
   turn_began: Moment,
+}
+
+pub data RoundIndexes { frog_turn: store.Due }
+
+pub RoundIndexes is store.Indexes<(Text, Int), Round> {
+  fn add_keys(edit self, _key: (Text, Int), round: Round) {
+    // The frog waits a little, so that everyone can read the petal that it may cover.
+    if round.whose_turn() == seats.frog_id { @frog_turn.add(round.turn_began + 3s) }
+  }
 }
 
 pub fn Round.petal_count(self, lily: Lily) -> Int { @folds.count(fold => fold.lily == lily) }

@@ -11,7 +11,8 @@ import ./state { State }
 import ./viewing
 
 export query one(user: User, db: State, id: Text, number: Int) -> RoundView {
-  viewing.round_for(db, access.member(db, user, id), number)
+  member = access.member(db, user, id)
+  viewing.round_for(db, member, number, access.round(db, member, number))
 }
 
 // Returns the new round's number.
@@ -29,12 +30,12 @@ Start is backend.Change {
       fail calls.invalid("Round {latest} is still being played.")
     }
 
-    if pond.member_ids.size < seats.fewest {
-      fail calls.invalid("It takes two to play. Send a friend the link first.")
+    if pond.player_ids().size < seats.fewest {
+      fail calls.invalid("It takes two to play. Invite a friend or the frog first.")
     }
 
     number = latest + 1
-    dealt = @luck.deal(pond.arrangement, pond.member_ids)
+    dealt = @luck.deal(pond.arrangement, pond.player_ids())
     for (player_id, square) in dealt {
       db.spots.insert((@pond_id, number, player_id), Private(player_id, Spot { square }))
     }

@@ -3,6 +3,7 @@ import server/backend
 import server/http
 import ./account
 import ./account_mail
+import ./frog
 import ./hosting
 import ./invitations
 import ./ponds
@@ -29,6 +30,7 @@ pub fn add(edit router: backend.Router) {
   scores.add_routes(edit router)
   turns.add_routes(edit router)
   backend.add_sign_out(edit router, database)
+  router.background(() => frog.take_turns())
   router.background(() => account_mail.send_codes(database))
   router.background(() => account_mail.send_links(database))
 }

@@ -1,5 +1,6 @@
 // The tests that `State.rules` makes of each changed row. A row is none before it's added, and
 // after it's removed.
+import ../share/seats
 import ./pond { Pond }
 import ./round { Round }
 
@@ -19,6 +20,11 @@ pub fn adds_nobody_else(user_id: Str, old_pond: Pond?, new_pond: Pond?) -> Bool 
   )
 }
 
+// The frog's turns are taken by a job, which has no user.
+pub fn may_act_as(user_id: Str, player_id: Str) -> Bool {
+  player_id == if user_id.is_empty() { seats.frog_id[..] } else { user_id }
+}
+
 // A round begins with no petals, and is never removed. It changes only while it's being played, and
 // then only in one of these ways.
 pub fn may_change_round(
@@ -33,7 +39,7 @@ pub fn may_change_round(
   player_id = before.whose_turn() else return false
   is_late = before.late_player(now) is not none
 
-  is_fold = player_id == user_id
+  is_fold = may_act_as(user_id, player_id)
     and after.folds.last() is some(fold)
     and not before.is_full(fold.lily)
     and after == before.with_fold(fold.lily, now)

@@ -23,7 +23,7 @@ export query of_pond(user: User, db: State, id: Text) -> Scores {
   member = access.member(db, user, id)
   var standings = Map<Text, Standing>(), rounds = List<PastRound>()
   for number in 1..=db.latest_round(id) {
-    round = viewing.round_for(db, member, number)
+    round = viewing.round_for(db, member, number, access.round(db, member, number))
     if round.stage is not :opened { continue }
     placings = outcome.placings(round.players, outcome.courses(round))
     rounds.push(past_round(number, placings))

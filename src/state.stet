@@ -5,7 +5,7 @@ import server/private_rows { Private }
 import server/saved_state
 import server/store
 import ./pond { Pond, PondIndexes }
-import ./round { Petal, Round, Spot }
+import ./round { Petal, Round, RoundIndexes, Spot }
 import ./rules
 
 // A form shows the message that follows each `where`.
@@ -18,7 +18,7 @@ pub type State {
   pub ponds: store.Table<Text, Pond, store.InMemory, PondIndexes> = store.Table(),  // by id
 
   // By pond and number. A pond's rounds count from 1.
-  pub rounds: store.Table<(Text, Int), Round> = store.Table(),
+  pub rounds: store.Table<(Text, Int), Round, store.InMemory, RoundIndexes> = store.Table(),
 
   // By pond, round and player. Each belongs to its player.
   pub spots: store.Table<(Text, Int, Text), Private<Spot>> = store.Table(),
@@ -35,6 +35,10 @@ pub fn State.latest_round(self, pond_id: Str) -> Int { @rounds.count_under(pond_
 pub fn State.round_in_play(self, pond_id: Str) -> Round? {
   latest = try @rounds.get((pond_id, @latest_round(pond_id)))
   if latest.stage() is :folding { latest } else { none }
+}
+
+pub fn State.is_playing(self, pond_id: Str, player_id: Text) -> Bool {
+  @round_in_play(pond_id) is some(round) and round.player_ids.has(player_id)
 }
 
 pub const database = saved_state.Database<State>.new()
@@ -89,7 +93,9 @@ pub State is saved_state.Stored {
 
     petals_are_own = petals.all_changes(before.petals, ((pond_id, number, position), _, petal) => {
       fold = rounds.get((pond_id, number))?.folds.get(position)
-      petal?.owner == tx.user_id and fold?.author_id == tx.user_id
+      fold is some(it)
+        and petal?.owner == it.author_id
+        and rules.may_act_as(tx.user_id, it.author_id)
     })
 
     tx.guard_rule("a petal is written by the player who folded it", petals_are_own)

@@ -194,3 +194,16 @@ test "a round that's over never changes" {
   changed = each(opened.without_player("ann", noon + 1h), opened.with_next_turn(noon + 1h))
   expect not is_allowed_in(before, "ann", noon + 1h, db => db.rounds.put(("mill", 1), changed))
 }
+
+test "a job folds for the frog, and for nobody else" {
+  expect not is_allowed("", db => fold(edit db, :gold))
+
+  var frogs_turn = sample_state()
+  frogs_turn.rounds.put(("mill", 1), Round {
+    ..first_round(frogs_turn),
+    player_ids: ["frog", "ann"],
+  })
+
+  expect is_allowed_in(frogs_turn, "", db => fold(edit db, :gold))
+  expect not is_allowed_in(frogs_turn, "ann", db => fold(edit db, :gold))
+}

@@ -6,7 +6,7 @@ import ../share/instruction { Instruction }
 import ../share/lilies { Lily }
 import ../share/round_view { Turn }
 import ./access
-import ./round { Petal }
+import ./round { Petal, Round }
 import ./state { State }
 
 // `seen` is the turn that was on the player's screen. If they've taken it on another device, and
@@ -30,11 +30,21 @@ export mutation fold(
     fail calls.invalid("The {lily.name} lily already has all six petals.")
   }
 
-  db.petals.insert((pond_id, round_number, round.folds.size), Private(user.id, Petal {
-    instruction,
-  }))
+  save_fold(edit db, (pond_id, round_number), round, lily, instruction, tx.now)
+}
 
-  db.rounds.put((pond_id, round_number), round.with_fold(lily, tx.now))
+// Saves a petal as the work of the player whose turn it is.
+pub fn save_fold(
+  edit db: State,
+  key: (Text, Int),
+  round: Round,
+  lily: Lily,
+  instruction: Instruction,
+  now: Moment,
+) {
+  petal = Private(round.player_ids[0], Petal { instruction })
+  db.petals.insert((key.0, key.1, round.folds.size), petal)
+  db.rounds.put(key, round.with_fold(lily, now))
 }
 
 // `turn` is none unless someone is keeping the round waiting.

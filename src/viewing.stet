@@ -3,10 +3,10 @@ import ../share/lilies { Lily }
 import ../share/round_view { FoldedLily, Player, RoundView, ShownPetal }
 import ./access { Member }
 import ./account
+import ./round { Round }
 import ./state { State }
 
-pub fn round_for(db: State, member: Member, number: Int) -> RoundView {
-  round = access.round(db, member, number)
+pub fn round_for(db: State, member: Member, number: Int, round: Round) -> RoundView {
   RoundView {
     turn: round.current_turn(member.pond_id, number),
     deadline: round.deadline(),

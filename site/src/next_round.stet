@@ -41,7 +41,7 @@ view StartButton(pond: PondView) {
     if @has_enough {
       "Float the lilies where you like. When you start, everyone is dealt a secret landing spot."
     } else {
-      "It takes two to play. Send a friend the link below."
+      "It takes two to play. Send a friend the link, or invite the frog."
     }
   </p>
   <div class="row">

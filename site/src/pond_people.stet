@@ -6,6 +6,7 @@ import router
 import widgets/dialog
 import widgets/toasts
 import ../../share/seats
+import ../../src/hosting
 import ../../src/invitations
 import ../../src/ponds { Person, PondView }
 
@@ -15,6 +16,14 @@ pub view People(pond: PondView) {
     <ul class="list people" tabindex="-1">
       for person in pond.people { <PersonRow pond={pond} person={person}/> }
     </ul>
+    if pond.is_host
+        and pond.people.size < seats.most
+        and pond.people.all(it => it.id != seats.frog_id) {
+      <div class="row">
+        <button on.click={await Server.hosting.set_frog(pond.id, true)}>"Invite the frog"</button>
+        <small class="muted">"It's a computer player."</small>
+      </div>
+    }
   </section>
 }
 
@@ -31,6 +40,14 @@ pub fn confirm_removal(pond_id: Text, person_id: Text, name: Text) {
 }
 
 view PersonRow(pond: PondView, person: Person) {
+  fn remove() {
+    if person.id == seats.frog_id {
+      await Server.hosting.set_frog(pond.id, false)
+    } else {
+      await confirm_removal(pond.id, person.id, person.name)
+    }
+  }
+
   <li>
     <Avatar name={person.name}/>
     <div class="name">
@@ -40,11 +57,7 @@ view PersonRow(pond: PondView, person: Person) {
     if person.is_host {
       <span class="badge">"Host"</span>
     } else if pond.is_host and not person.is_playing {
-      <button
-        class="ghost small"
-        aria-label="Remove {person.name}"
-        on.click={await confirm_removal(pond.id, person.id, person.name)}
-      >
+      <button class="ghost small" aria-label="Remove {person.name}" on.click={await remove()}>
         "Remove"
       </button>
     }
@@ -87,7 +100,7 @@ pub view InvitationLink(pond: PondView) {
 
 pub view LeaveButton(pond: PondView) {
   fn leave() {
-    detail = if pond.people.size == 1 {
+    detail = if pond.people.all(person => person.is_you or person.id == seats.frog_id) {
       "Nobody else is here, so the pond will close for good."
     } else if pond.people.any(person => person.is_you and person.is_playing) {
       "You'll give up this round. Your petals will stay where they are."

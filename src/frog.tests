@@ -1,0 +1,94 @@
+import test_tabs { css }
+import server/scenarios { becomes_true, kill, start, wait }
+import ./account { joined }
+import ./friends { Friends, gather }
+import ./hosting
+import ./invitations
+import ./main { play }
+
+with scenarios
+
+// Ann and the frog, as Ann's first turn begins.
+fn ann_and_frog() -> Friends {
+  friends = gather(["ann"])
+  friends.host().send(Server.hosting.set_frog(friends.pond_id, true))
+  _ = friends.start()
+  expect becomes_true(10s, () => friends.round().is_your_turn())
+  friends
+}
+
+test "someone who is alone plays a whole round with the frog" with test_tabs {
+  play(() => {
+    friends = gather(["ann"])
+    tab = friends.host().open_tab(friends.address())
+    tab.click("Invite the frog")
+    expect tab.texts(css(".people .name")) == ["ann (you)", "Frog"]
+    tab.click("Start round 1")
+
+    for _ in 0..9 {
+      expect becomes_true(10s, () => tab.is_visible("Your turn"))
+      wait(1s)
+      lily = friends.round().lilies.first_where(it => it.has_room())?.lily else never
+      tab.click("{lily.title} lily")
+      tab.click("Drift forward")
+      tab.click("Fold “Drift forward” around the {lily.name} lily")
+    }
+
+    expect becomes_true(1m, () => tab.is_visible("Play again"))
+    expect friends.round().lilies.sum(it => it.petals.count(petal => petal.author == "Frog")) == 9
+  })
+}
+
+test "the frog's spot and covered petals are as secret as anyone's" {
+  play(() => {
+    friends = ann_and_frog()
+    friends.fold(:pink, :left)
+    expect becomes_true(10s, () => friends.round().is_your_turn())
+    lily =
+      friends.round().lilies.first_where(it => it.petals.last()?.author == "Frog")?.lily else never
+    friends.fold(lily, :left)
+
+    round = friends.round()
+    expect round.lily(lily).petals
+      .all(petal => (petal.instruction is none) == (petal.author == "Frog"))
+    expect round.players.all(player => (player.spot is none) == (player.name == "Frog"))
+  })
+}
+
+test "the frog leaves time to read a petal, and takes one turn even if the server restarts" {
+  play(() => {
+    friends = ann_and_frog()
+    friends.fold(:pink, :left)
+    count = friends.round().petal_count()
+    wait(2s)
+    expect friends.round().petal_count() == count
+    kill()
+    start([])
+    wait(1m)
+    expect friends.round().petal_count() == count + 1
+  })
+}
+
+test "the frog takes a seat, and only the host invites it" {
+  play(() => {
+    friends = gather(["ann", "bo", "cy", "di", "ed"])
+    (inviting, flo) = (Server.hosting.set_frog(friends.pond_id, true), joined("flo"))
+    expect friends.named("bo").send(inviting) fails e and e.kind is :forbidden
+    friends.host().send(inviting)
+    friends.host().send(inviting)
+    expect flo.send(Server.invitations.accept(friends.code())) fails e
+      and e.message.starts_with("This pond is full")
+
+    friends.host().send(Server.hosting.set_frog(friends.pond_id, false))
+    _ = flo.send(Server.invitations.accept(friends.code()))
+    expect friends.host().send(inviting) fails e and e.message == "There's no room for the frog."
+  })
+}
+
+test "the frog can't be sent away in the middle of a round" {
+  play(() => {
+    friends = ann_and_frog()
+    expect friends.host().send(Server.hosting.set_frog(friends.pond_id, false)) fails e
+      and e.message == "The frog is playing this round. You can send it away afterward."
+  })
+}
