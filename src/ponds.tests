@@ -1,6 +1,7 @@
 import test_tabs { css, open_tab }
-import server/scenarios { anonymous, kill, start }
+import server/scenarios { anonymous, becomes_true, kill, start, wait }
 import ./account { join_by_form, joined }
+import ./friends { playing }
 import ./main { play }
 
 with scenarios
@@ -41,6 +42,37 @@ test "a newcomer makes ponds, and finds them listed newest first" with test_tabs
     }
 
     expect tab.texts(css(".pond-card h2")) == ["Duck Pond", "Mill Pond"]
+  })
+}
+
+test "the pond where it's your turn is listed first, and its card leads to the round"
+    with test_tabs {
+  play(() => {
+    friends = playing(["ann", "bo"])
+    [first, second] = friends.order() else never
+    _ = friends.named(second).send(Server.ponds.create("Duck Pond"))
+    tab = friends.named(second).open_tab("/")
+    expect tab.texts(css(".pond-card .badge")) == ["Gathering", "{first} is folding"]
+    expect tab.texts(css(".pond-card p")) == [second, "ann and bo"]
+
+    friends.fold(:gold, :left)
+    expect becomes_true(2s, () => tab.texts(css(".pond-card .badge")) == ["Your turn", "Gathering"])
+    expect tab.count(css(".yours .folded")) == 1
+      and tab.count(css(".yours .lily-gold .folded")) == 1
+    wait(1s)
+    tab.click("Mill Pond")
+    expect tab.address() == "{friends.address()}/rounds/1"
+  })
+}
+
+test "a hidden tab's title says when it's your turn" with test_tabs {
+  play(() => {
+    friends = playing(["ann", "bo"])
+    tab = friends.named(friends.order()[1]).open_tab("/")
+    expect tab.title() == "Your ponds"
+    tab.hide()
+    friends.fold(:gold, :left)
+    expect becomes_true(20s, () => tab.title() == "Your turn at 1 pond")
   })
 }
 

@@ -1,12 +1,19 @@
 // The first screen lists a person's ponds, and lets them make another.
 import router
+import ../../share/lilies { Lily }
+import ../../share/round_view { RoundView }
 import ../../src/ponds { ListedPond }
+import ./flower { LilyIcon }
 import ./layout { Shell }
 import ./wording
 
 view HomeScreen() at "/" in Shell {
   live ponds = await Server.ponds.mine()
+  live waiting = @ponds.count(pond => pond.round?.is_your_turn() == true)
 
+  <title>
+    if @waiting > 0 { "Your turn at {@waiting.with_noun("pond", "ponds")}" } else { "Your ponds" }
+  </title>
   <main class="flow">
     <header>
       <h1>"Your ponds"</h1>
@@ -14,7 +21,7 @@ view HomeScreen() at "/" in Shell {
     </header>
     if @ponds.is_empty() {
       <p class="empty">
-        "You aren't at any pond yet. Make one and send its link to your friends, or open a link that a friend has sent you."
+        "You aren't at any pond yet. Make one to play with friends or with the frog, or open a link that a friend has sent you."
       </p>
     }
     <ul class="pond-cards">
@@ -40,8 +47,37 @@ view NewPondForm() {
 }
 
 view PondCard(pond: ListedPond) {
-  <li class="card pond-card">
-    <h2><a href="/ponds/{pond.id}">{pond.name}</a></h2>
-    <p class="muted">{wording.list(pond.member_names)}</p>
+  live is_your_turn = pond.round?.is_your_turn() == true
+
+  <li class="pond-card" class.yours={@is_your_turn}>
+    <div class="water">
+      for lily in Lily.all {
+        <LilyIcon lily={lily} folded={pond.round?.lily(lily).petals.size else lilies.petals_each}/>
+      }
+    </div>
+    <div class="about">
+      <h2><a href={destination(pond)}>{pond.name}</a></h2>
+      <p class="muted">{wording.list(pond.member_names)}</p>
+      <span class="badge" class.primary={@is_your_turn}>{status(pond.round)}</span>
+    </div>
   </li>
+}
+
+fn destination(pond: ListedPond) -> Href {
+  if pond.round is some(round) and round.stage is not :called_off {
+    return "/ponds/{pond.id}/rounds/{round.turn.round_number}"
+  }
+
+  "/ponds/{pond.id}"
+}
+
+// This doesn't name a winner, which would spoil the opening for someone who missed it.
+fn status(latest: RoundView?) -> Text {
+  round = latest else return "Gathering"
+  match round.stage {
+    :folding if round.is_your_turn() => "Your turn"
+    :folding => "{round.players[0].name} is folding"
+    :opened => "Round {round.turn.round_number} has opened"
+    :called_off => "Round {round.turn.round_number} was called off"
+  }
 }

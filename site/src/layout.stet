@@ -1,6 +1,7 @@
 // What the screens share.
 import avatar { Avatar }
 import icons { Icon }
+import tab
 import widgets/dialog
 import widgets/toasts
 import widgets/tooltips
@@ -27,6 +28,16 @@ pub view Shell(children: view()) in Layout {
   live name = await Server.account.my_name()
 
   task live { await Server.follow_changes() }
+
+  // Changes aren't followed in a hidden tab, but its title should still say when it's your turn.
+  task check_while_hidden {
+    run while not tab.visible
+
+    loop {
+      await sleep(15s)
+      Server.refresh()
+    }
+  }
 
   <div class="shell">
     <header>
