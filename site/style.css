@@ -19,7 +19,7 @@
 .lily-white { --paper: #fff; --paper-shade: #d6dcee; --crease: #8791b3; --ink: #2a3150 }
 
 h1 { font-size: clamp(1.6rem, 4vw, 2.1rem) }
-h2 { font-size: 1.2rem }
+h2 { font-family: var(--font-heading); font-size: 1.3rem }
 .brand { font-family: var(--font-heading) }
 
 /* A screen with a pond has a banner, the pond and then its controls. On a wide screen the pond is
@@ -38,7 +38,9 @@ h2 { font-size: 1.2rem }
 .banner.yours { background: color-mix(in srgb, var(--primary) 13%, var(--background)) }
 .banner.yours h2 { color: var(--primary-text) }
 
-.sign-in { width: 100%; max-width: 24rem; margin-inline: auto }
+.sign-in { width: 100% }
+.sign-in button { width: 100% }
+.sign-in a { justify-self: center }
 .signed-out { visibility: hidden }
 .sign-in-again { width: 26rem; border: 0; background: none; box-shadow: none }
 .sign-in-again[open] { display: grid; gap: 1rem }

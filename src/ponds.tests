@@ -81,7 +81,9 @@ test "signing out clears every tab" with test_tabs {
     tab = open_tab("/")
     join_by_form(tab, "ann")
     expect tab.is_visible("Your ponds")
-    open_tab("/").click("Sign out")
+    other = open_tab("/")
+    other.click("ann's menu")
+    other.click("Sign out")
     expect tab.is_visible("Sign in") and not tab.is_visible("Your ponds")
   })
 }

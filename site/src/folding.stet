@@ -7,8 +7,9 @@ import ../../src/turns
 import ./board { Afloat, Board, Ghost, Lilies, Spot, SpotLabel, Trail }
 import ./forecast { Forecast }
 import ./guesses
+import ./instruction_picker { InstructionPicker }
 import ./lily_choice { LilyChoice }
-import ./petal_row { InstructionIcon }
+import ./petal_row { OpeningOrder }
 import ./turn_banner { TurnBanner }
 
 pub view Folding(round: RoundView, is_host: Bool) {
@@ -38,9 +39,7 @@ pub view Folding(round: RoundView, is_host: Bool) {
     <TurnBanner round={round} is_host={is_host}/>
     <PlanningBoard round={round} forecasts={@forecasts} chosen={@lily}/>
     <div class="controls">
-      <p class="direction muted">
-        <span>"Outermost, opens first"</span><span>"Innermost, opens last"</span>
-      </p>
+      <OpeningOrder/>
       for folded in round.lilies {
         <LilyChoice
           folded={folded}
@@ -97,20 +96,4 @@ fn fold_label(round: RoundView, lily: Lily?, instruction: Instruction?) -> Text 
     (none, some(_)) => "Choose a lily"
     (none, none) => "Choose a lily and an instruction"
   }
-}
-
-view InstructionPicker(chosen: Instruction?, on.choose: Instruction) {
-  <div class="picker" role="group" aria-label="Instruction">
-    for instruction in Instruction.all {
-      <button
-        aria-label={instruction.title}
-        data-tip={instruction.title}
-        aria-pressed={chosen == instruction}
-        on.click={on.choose(instruction)}
-      >
-        <InstructionIcon instruction={instruction}/>
-        <small>{instruction.word}</small>
-      </button>
-    }
-  </div>
 }

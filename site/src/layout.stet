@@ -3,6 +3,7 @@ import avatar { Avatar }
 import icons { Icon }
 import tab
 import widgets/dialog
+import widgets/menus
 import widgets/toasts
 import widgets/tooltips
 import ../../src/account
@@ -41,14 +42,30 @@ pub view Shell(children: view()) in Layout {
 
   <div class="shell">
     <header>
-      <a class="brand" href="/"><Icon name={icons.flower}/>"Last Fold Opens First"</a>
+      <Brand/>
       <div class="row end">
-        <a href="/account" aria-label="Your account"><Avatar name={@name}/></a>
-        <button class="ghost small" on.click={Server.sign_out("/")}>"Sign out"</button>
+        <a class="button ghost small" href="/how-to-play" aria-label="How to play">
+          <Icon name={icons.circle_help}/>
+          <span class="wide-only">"How to play"</span>
+        </a>
+        <AccountMenu name={@name}/>
       </div>
     </header>
     children()
   </div>
+}
+
+pub view Brand() {
+  <a class="brand" href="/"><Icon name={icons.flower}/>"Last Fold Opens First"</a>
+}
+
+view AccountMenu(name: Str) {
+  <menus.Menu class="plain" aria-label="{name}'s menu">
+    view label() { <Avatar name={name}/> }
+    <menus.MenuLink href="/">"Your ponds"</menus.MenuLink>
+    <menus.MenuLink href="/account">"Your account"</menus.MenuLink>
+    <menus.MenuItem on.click={Server.sign_out("/")}>"Sign out"</menus.MenuItem>
+  </menus.Menu>
 }
 
 // Goes around a short form or a message, for someone who may not be signed in.

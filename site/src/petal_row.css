@@ -1,3 +1,5 @@
+.direction { display: flex; justify-content: space-between; margin: 0; padding-inline: 4.6rem .8rem; font-size: .75rem }
+
 .lily-card {
   position: relative;
   display: grid;
@@ -13,6 +15,7 @@
 .lily-card.chosen { border-color: var(--primary); box-shadow: 0 0 0 2px var(--primary) }
 
 @media (max-width: 30rem) {
+  .direction { padding-inline: .5rem }
   .lily-card { gap: .4rem; padding: .45rem .45rem .1rem; font-size: 1.4rem }
 }
 

@@ -15,6 +15,13 @@ table drawing(instruction: Instruction) -> icons.Drawing {
   :skip   => icons.ban
 }
 
+// A heading for the cards below it.
+pub view OpeningOrder() {
+  <p class="direction muted">
+    <span>"Outermost, opens first"</span><span>"Innermost, opens last"</span>
+  </p>
+}
+
 // The children are a picture of the lily, and then its `PetalRow`.
 pub view LilyCard(is_chosen: Bool = false, children: view()) {
   <div class="lily-card" class.chosen={is_chosen}>children()</div>
