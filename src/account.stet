@@ -1,4 +1,5 @@
 // Joining, signing in, and a user's own account.
+import calls { Edit }
 import server/backend { Password, Session, User }
 import ../share/seats
 import ./account_mail
@@ -10,7 +11,17 @@ pub fn name_of(db: State, user_id: Str) -> Text {
   if user_id == seats.frog_id { "Frog" } else { db.names.get(user_id) else "" }
 }
 
-export query my_name(user: User, db: State) -> Text { name_of(db, user.id) }
+export query my_name(user: User, db: State) -> UserName {
+  db.names.get(user.id) else panic("joining saves a name")
+}
+
+// Friends know each other by name, so two who share one need a way to tell themselves apart.
+export mutation rename(user: User, edit db: State, name: Edit<UserName>) -> UserName {
+  saved = db.names.get(user.id) else panic("joining saves a name")
+  new_name = name.over(saved)
+  db.names.put(user.id, new_name)
+  new_name
+}
 
 // The page calls this twice: the first call mails a code, and the second brings it. Without that, a
 // stranger could take someone's address. The function that's passed last runs in the transaction

@@ -3,6 +3,7 @@ import test_tabs { BrowserTab, open_tab }
 import server/scenarios {
   Checkpoint, Reply, TestClient, anonymous, as_user, becomes_true, checkpoint, last_as_reply,
 }
+import ./friends { gather }
 import ./main { play }
 
 // `Server.FILE.NAME(…)` makes the call that the page would. A client's `send` sends it and returns
@@ -63,5 +64,18 @@ test "nobody joins without the code that was mailed to their address" with scena
     _ = post_join("ann", none)
     expect post_join("bo", mailed_code("ann", since)).contains("That code is wrong")
     expect anonymous().send(Server.account.sign_in("bo@example.com", "a-password")) fails _
+  })
+}
+
+test "a player changes their name, but not to a blank" with scenarios, test_tabs {
+  play(() => {
+    friends = gather(["ann", "bo"])
+    tab = friends.named("bo").open_tab("/account")
+    tab.type("The name that friends see", " ")
+    tab.click("Save name")
+    expect tab.is_visible("Enter a name of up to 30 characters.")
+    tab.type("The name that friends see", "Bo B.")
+    tab.click("Save name")
+    expect friends.pond().people.map(person => person.name) == ["ann", "Bo B."]
   })
 }
