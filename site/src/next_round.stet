@@ -17,9 +17,10 @@ pub view NextRound(pond: PondView) {
     router.push("/ponds/{pond.id}/rounds/{@latest}")
   }
 
-  <section class="banner">
+  <div class="banner">
     if pond.is_playing {
       <h2>"Round {@latest} is being played"</h2>
+      <p class="muted">"The lilies here are for the one after it."</p>
       <a class="button primary" href="/ponds/{pond.id}/rounds/{@latest}">"Go to the round"</a>
     } else {
       <h2>"Round {@latest + 1}"</h2>
@@ -31,7 +32,7 @@ pub view NextRound(pond: PondView) {
         </p>
       }
     }
-  </section>
+  </div>
 }
 
 view StartButton(pond: PondView) {

@@ -5,15 +5,15 @@ import ../../src/ponds { PondView }
 pub view PondHeader(pond: PondView) {
   <header>
     <h1>{pond.name}</h1>
-    <nav aria-label="This pond">
-      <PondLink to="/ponds/{pond.id}">"Gathering"</PondLink>
-      if pond.latest_round > 0 {
+    if pond.latest_round > 0 {
+      <nav aria-label="This pond">
+        <PondLink to="/ponds/{pond.id}">"Gathering"</PondLink>
         <PondLink to="/ponds/{pond.id}/rounds/{pond.latest_round}">
           "Round {pond.latest_round}"
         </PondLink>
         <PondLink to="/ponds/{pond.id}/scores">"Scores"</PondLink>
-      }
-    </nav>
+      </nav>
+    }
   </header>
 }
 

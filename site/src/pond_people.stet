@@ -88,8 +88,8 @@ pub view InvitationLink(pond: PondView) {
 
   <section class="card stack">
     <h2>"Invite friends"</h2>
-    <input readonly aria-label="Invitation link" value={@link}/>
     <div class="row">
+      <input readonly aria-label="Invitation link" value={@link}/>
       <button on.click={await copy_link()}><Icon name={icons.link}/>"Copy link"</button>
       if pond.is_host {
         <button class="ghost" on.click={await replace_link()}>"Replace link"</button>

@@ -16,8 +16,8 @@ view PondScreen(id: Text) at "/ponds/{id}" in Shell {
       <NextRound pond={@pond}/>
       <Floating pond={@pond}/>
       <div class="controls">
-        <People pond={@pond}/>
         <InvitationLink pond={@pond}/>
+        <People pond={@pond}/>
         <div><LeaveButton pond={@pond}/></div>
       </div>
     </div>
