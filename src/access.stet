@@ -16,6 +16,9 @@ pub check Member { pub readonly id: Text, pub readonly pond_id: Text, pub readon
 
 // A stranger is told the same whether or not the pond exists.
 pub fn member(db: State, user: User, pond_id: Str) -> Member {
+  claim succeeds == (db.ponds.row(pond_id) is some(saved) and saved.member_ids.has(user.id))
+  claim if succeeds { result.id == user.id and result.pond_id == pond_id }
+
   if db.ponds.get(pond_id) is some(pond) and pond.member_ids.has(user.id) {
     return Member { id: user.id, pond_id, pond }
   }
@@ -76,6 +79,11 @@ pub fn check_may_pass_on(member: Member, current: Round, now: Moment) {
 
 // Returns a player's landing spot, or none if it's hidden from this member.
 pub fn spot(db: State, member: Member, number: Int, player_id: Str) -> Square? {
+  claim (result is not none)
+    == (db.rounds.row((member.pond_id, number)) is some(played)
+      and db.spots.row((member.pond_id, number, player_id)) is some(secret)
+      and (secret.owner == member.id or played.stage() is :opened))
+
   current = try db.rounds.get((member.pond_id, number))
   stored = try db.spots.get((member.pond_id, number, player_id))
   is_public = current.stage() is :opened
@@ -84,6 +92,11 @@ pub fn spot(db: State, member: Member, number: Int, player_id: Str) -> Square? {
 
 // Returns what's written on a petal, or none if it's hidden from this member.
 pub fn petal(db: State, member: Member, number: Int, position: Int) -> Instruction? {
+  claim (result is not none)
+    == (db.rounds.row((member.pond_id, number)) is some(played)
+      and db.petals.row((member.pond_id, number, position)) is some(secret)
+      and (secret.owner == member.id or played.stage() is :opened or played.is_outermost(position)))
+
   current = try db.rounds.get((member.pond_id, number))
   stored = try db.petals.get((member.pond_id, number, position))
   is_public = current.stage() is :opened or current.is_outermost(position)

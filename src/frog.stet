@@ -22,5 +22,6 @@ fn take_turn(edit db: State, edit tx: Tx, key: (Text, Int)) {
   spot = seen.you()?.spot else panic("a player can see their own spot")
   var rng = random.new(tx.now.ms())
   (lily, instruction) = frog_strategy.choose(seen, spot, edit rng)
+  if round.is_full(lily) { panic("the frog only chooses a lily that has room") }
   turns.save_fold(edit db, key, round, lily, instruction, tx.now)
 }

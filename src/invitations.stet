@@ -63,7 +63,8 @@ export mutation remove(user: User, edit db: State, edit tx: Tx, id: Text, member
   take_out_of_round(edit db, id, member_id, tx.now)
 }
 
-fn take_out_of_round(edit db: State, pond_id: Text, player_id: Str, now: Moment) {
+fn take_out_of_round(edit db: State, pond_id: Text, player_id: Text, now: Moment) {
   round = db.round_in_play(pond_id) else return
+  if not round.player_ids.has(player_id) { return }
   db.rounds.put((pond_id, db.latest_round(pond_id)), round.without_player(player_id, now))
 }

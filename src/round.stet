@@ -68,10 +68,24 @@ pub fn Round.late_player(self, now: Moment) -> Text? {
 
 // The positions of a lily's petals, from the inside out.
 pub fn Round.positions_on(self, lily: Lily) -> List<Int> {
+  claim every position in result {
+    0 <= position < @folds.size and @folds[position].lily == lily
+  }
+
+  claim every position, fold in @folds {
+    if fold.lily == lily { result.has(position) }
+  }
+
+  claim every i in 1..result.size { result[i - 1] < result[i] }
+
   List.filled_by(@folds.size, i => i).filter(position => @folds[position].lily == lily)
 }
 
 pub fn Round.is_outermost(self, position: Int) -> Bool {
+  claim result
+    == (0 <= position < @folds.size
+      and every later in position + 1..@folds.size { @folds[later].lily != @folds[position].lily })
+
   fold = @folds.get(position) else return false
   @folds[position + 1..].all(later => later.lily != fold.lily)
 }

@@ -22,7 +22,7 @@ pub fn adds_nobody_else(user_id: Str, old_pond: Pond?, new_pond: Pond?) -> Bool 
 
 // The frog's turns are taken by a job, which has no user.
 pub fn may_act_as(user_id: Str, player_id: Str) -> Bool {
-  player_id == if user_id.is_empty() { seats.frog_id[..] } else { user_id }
+  player_id == user_id or (player_id == seats.frog_id and user_id.is_empty())
 }
 
 // A round begins with no petals, and is never removed. It changes only while it's being played, and
@@ -47,4 +47,41 @@ pub fn may_change_round(
   is_leaving = after == before.without_player(user_id, now)
   is_removal = is_late and is_host and after == before.without_player(player_id, now)
   is_fold or is_pass or is_leaving or is_removal
+}
+
+// What the rule above protects a player from, whichever way it lets a round change.
+pub proof fn no_change_cheats_a_player(
+  user_id: Text,
+  now: Moment,
+  is_host: Bool,
+  before: Round,
+  after: Round,
+) {
+  require may_change_round(user_id, now, is_host, before, after)
+
+  // A round that's over never changes, and no lily is moved from where it began.
+  claim before.stage() is :folding and after.arrangement == before.arrangement
+
+  // No fold is moved or taken back, and at most one is added.
+  claim before.folds.size <= after.folds.size <= before.folds.size + 1
+  claim every i, fold in before.folds { after.folds[i] == fold }
+
+  // Nobody folds out of turn or in another's name, or puts a seventh petal on a lily.
+  claim if after.folds.get(before.folds.size) is some(fold) {
+    fold.author_id == before.player_ids[0]
+      and (fold.author_id == user_id or (fold.author_id == "frog" and user_id == ""))
+      and before.folds.count(earlier => earlier.lily == fold.lily) < 6
+  }
+
+  // While there's time left, only I can end my turn. Nobody else puts me out unless I'm late.
+  claim if now < before.turn_began + before.pace.time_limit
+      and not may_act_as(user_id, before.player_ids[0]) {
+    after.player_ids.first() == before.player_ids[0] and after.turn_began == before.turn_began
+  }
+
+  claim every id in before.player_ids {
+    after.player_ids.has(id)
+      or id == user_id
+      or (id == before.player_ids[0] and now >= before.turn_began + before.pace.time_limit)
+  }
 }

@@ -59,19 +59,23 @@ pub State is saved_state.Stored {
     State { names, ponds, rounds, spots, petals } = after
 
     only_own_name = names.all_changes(before.names, (user_id, _, _) => user_id == tx.user_id)
-    tx.guard_rule("nobody sets another person's name", only_own_name)
+    kept_only_own_name = tx.keeps_rule("nobody sets another person's name", only_own_name)
+    proved require kept_only_own_name
 
     host_is_in_charge = ponds.all_changes(before.ponds, (_, old_pond, new_pond) => {
       rules.may_change_pond(tx.user_id, old_pond, new_pond)
     })
 
-    tx.guard_rule("only its host changes a pond, except to join or leave", host_is_in_charge)
+    kept_host_is_in_charge =
+      tx.keeps_rule("only its host changes a pond, except to join or leave", host_is_in_charge)
+    proved require kept_host_is_in_charge
 
     joins_freely = ponds.all_changes(before.ponds, (_, old_pond, new_pond) => {
       rules.adds_nobody_else(tx.user_id, old_pond, new_pond)
     })
 
-    tx.guard_rule("nobody is put at a pond by someone else", joins_freely)
+    kept_joins_freely = tx.keeps_rule("nobody is put at a pond by someone else", joins_freely)
+    proved require kept_joins_freely
 
     players_stay = ponds.all_changes(before.ponds, (pond_id, old_pond, new_pond) => {
       round = after.round_in_play(pond_id) else return true
@@ -80,16 +84,21 @@ pub State is saved_state.Stored {
       )
     })
 
-    tx.guard_rule("nobody is shut out of a pond while they're in its round", players_stay)
+    kept_players_stay =
+      tx.keeps_rule("nobody is shut out of a pond while they're in its round", players_stay)
+    proved require kept_players_stay
 
     spots_are_fixed = spots.all_changes(before.spots, ((pond_id, number, _), old_spot, _) => {
       old_spot is none and not before.rounds.has((pond_id, number))
     })
 
-    tx.guard_rule("spots are dealt as a round starts, and never change", spots_are_fixed)
+    kept_spots_are_fixed =
+      tx.keeps_rule("spots are dealt as a round starts, and never change", spots_are_fixed)
+    proved require kept_spots_are_fixed
 
     petals_are_fixed = petals.all_old_rows(before.petals, _ => false)
-    tx.guard_rule("a folded petal never changes", petals_are_fixed)
+    kept_petals_are_fixed = tx.keeps_rule("a folded petal never changes", petals_are_fixed)
+    proved require kept_petals_are_fixed
 
     petals_are_own = petals.all_changes(before.petals, ((pond_id, number, position), _, petal) => {
       fold = rounds.get((pond_id, number))?.folds.get(position)
@@ -98,13 +107,25 @@ pub State is saved_state.Stored {
         and rules.may_act_as(tx.user_id, it.author_id)
     })
 
-    tx.guard_rule("a petal is written by the player who folded it", petals_are_own)
+    kept_petals_are_own =
+      tx.keeps_rule("a petal is written by the player who folded it", petals_are_own)
+    proved require kept_petals_are_own
+
+    one_at_a_time = rounds.all_changes(before.rounds, ((pond_id, number), old_round, _) => {
+      old_round is not none
+        or (number == before.latest_round(pond_id) + 1 and before.round_in_play(pond_id) is none)
+    })
+
+    kept_one_at_a_time = tx.keeps_rule("a pond plays one round at a time", one_at_a_time)
+    proved require kept_one_at_a_time
 
     is_played_in_turn = rounds.all_changes(before.rounds, ((pond_id, _), old_round, new_round) => {
       is_host = before.ponds.get(pond_id)?.host_id() == tx.user_id
       rules.may_change_round(tx.user_id, tx.now, is_host, old_round, new_round)
     })
 
-    tx.guard_rule("a round is started by the host, and moves on by fair turns", is_played_in_turn)
+    kept_is_played_in_turn =
+      tx.keeps_rule("a round is started by the host, and moves on by fair turns", is_played_in_turn)
+    proved require kept_is_played_in_turn
   }
 }

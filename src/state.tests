@@ -17,6 +17,16 @@ fn sample_state() -> State {
   sample
 }
 
+// The sample, once its round has been played to the end.
+fn opened_state() -> State {
+  var db = sample_state()
+  for lily in Lily.all {
+    while not first_round(db).is_full(lily) { fold(edit db, lily) }
+  }
+
+  db
+}
+
 fn new_round() -> Round {
   Round {
     arrangement: lilies.first_arrangement,
@@ -96,12 +106,21 @@ test "nobody is put at a pond by someone else" {
 }
 
 test "only the host starts a round" {
-  expect is_allowed("ann", db => db.rounds.put(("mill", 2), new_round()))
-  expect not is_allowed(each("bo", "di"), db => db.rounds.put(("mill", 2), new_round()))
+  expect is_allowed_in(opened_state(), "ann", db => db.rounds.put(("mill", 2), new_round()))
+  expect not is_allowed_in(
+    opened_state(),
+    each("bo", "di"),
+    db => db.rounds.put(("mill", 2), new_round()),
+  )
+}
+
+test "a pond plays one round at a time" {
+  expect not is_allowed("ann", db => db.rounds.put(("mill", 2), new_round()))
+  expect not is_allowed_in(opened_state(), "ann", db => db.rounds.put(("mill", 3), new_round()))
 }
 
 test "spots are dealt as a round starts, and never change" {
-  expect is_allowed("ann", db => {
+  expect is_allowed_in(opened_state(), "ann", db => {
     db.rounds.put(("mill", 2), new_round())
     db.spots.put(("mill", 2, "bo"), spot_for("bo", 1))
   })
@@ -185,11 +204,7 @@ test "nobody is shut out of a pond while they're in its round" {
 }
 
 test "a round that's over never changes" {
-  var before = sample_state()
-  for lily in Lily.all {
-    while not first_round(before).is_full(lily) { fold(edit before, lily) }
-  }
-
+  before = opened_state()
   opened = first_round(before)
   changed = each(opened.without_player("ann", noon + 1h), opened.with_next_turn(noon + 1h))
   expect not is_allowed_in(before, "ann", noon + 1h, db => db.rounds.put(("mill", 1), changed))

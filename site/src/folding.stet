@@ -31,6 +31,8 @@ pub view Folding(round: RoundView, is_host: Bool) {
 
   fn fold() {
     (some(target), some(words)) = (@lily, @instruction) else return
+
+    // allow(unchecked-edit): A player watches the turns go by, and can only press on their own.
     await Server.turns.fold(Seen.of(round.turn), target, words)
     (@chosen_lily, @instruction) = (none, none)
   }

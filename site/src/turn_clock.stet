@@ -1,7 +1,7 @@
 // How long the current turn has left, and what the others can do when its time is up.
-import calls { Seen }
+import calls
 import widgets/relative_time { RelativeTime }
-import ../../share/round_view { Player, RoundView }
+import ../../share/round_view { Player, RoundView, Turn }
 import ../../src/turns
 import ./pond_people { confirm_removal }
 
@@ -18,9 +18,7 @@ pub view TurnClock(round: RoundView, current: Player, is_host: Bool) {
     } else {
       <small>"{current.name}'s time is up."</small>
       if round.you() is not none {
-        <button class="small" on.click={await Server.turns.pass_on(Seen.of(round.turn))}>
-          "Pass the turn on"
-        </button>
+        <PassButton turn={round.turn}/>
       }
       if is_host {
         <button
@@ -32,4 +30,12 @@ pub view TurnClock(round: RoundView, current: Player, is_host: Bool) {
       }
     }
   </div>
+}
+
+view PassButton(turn: Turn) {
+  live decision = calls.deciding_on(turn)
+
+  <button class="small" on.click={await Server.turns.pass_on(@decision.seen)}>
+    "Pass the turn on"
+  </button>
 }
