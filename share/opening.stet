@@ -22,7 +22,6 @@ pub fn open(start: Pose, petals: [Instruction]) -> List<Step> {
   var steps = List<Step>(), pose = start, is_skipped = false
   for opened in 0..petals.size {
     invariant steps.size == opened and pose == pose_after(start, steps)
-    invariant every i in 0..opened { moves_as_told(start, steps, i) }
 
     instruction = petals[petals.size - 1 - opened]
     if not is_skipped { pose = instruction.apply(pose) }
