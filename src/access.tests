@@ -1,5 +1,6 @@
 import calls { Seen }
 import server/access_test { Customer }
+import server/request_search
 import server/scenarios { TestClient, move_clock }
 import server/two_worlds
 import ../share/instruction { Instruction }
@@ -76,4 +77,11 @@ fn set_up_users(name: Str) -> Customer {
     refused: [(signed_out, "/_calls/account/my_name")],
     leavers: [(leaver, host.new_call(removing))],
   }
+}
+
+// This sends generated requests, moves the clock and restarts the server. It fails if one of them
+// breaks a rule, panics or gets a 500.
+test "no request breaks a rule" (seed: request_search.Seed) with scenarios {
+  set_time_limit(5m)
+  request_search.run(play, seed, set_up_users)
 }
