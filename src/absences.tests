@@ -70,6 +70,7 @@ test "only another player can pass a turn on" {
     (friends, late) = (playing(["ann", "bo"]), joined("cy"))
     move_clock(1h)
     expect late.send(passing(friends)) fails e and e.kind is :not_found
+    expect late.send(Server.turns.overdue(friends.pond_id)) fails e and e.kind is :not_found
     _ = late.send(Server.invitations.accept(friends.code()))
     expect late.send(passing(friends)) fails e and e.kind is :forbidden
     expect friends.next_player().send(passing(friends)) fails e and e.kind is :forbidden

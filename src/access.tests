@@ -50,7 +50,11 @@ test "only its author can tell what's on a covered petal" with scenarios {
 
     floating =
       Server.hosting.float_lily(friends.pond_id, :gold, first_arrangement.gold.turned_right())
-    for outsider in [second, third, stranger] { _ = outsider.post_call(floating) }
+    passing = Server.turns.pass_on(Seen.of(friends.round().turn))
+    for outsider in [second, third, stranger] {
+      _ = outsider.post_call(floating)
+      _ = outsider.post_call(passing)
+    }
   })
 }
 
@@ -61,6 +65,8 @@ fn set_up_users(name: Str) -> Customer {
 
   friends = playing([name, "friend-{name}"])
   (host, id) = (friends.host(), friends.pond_id)
+  _ = joined("gone-{name}").send(Server.invitations.accept(friends.code()))
+  host.send(Server.invitations.remove(id, friends.id_of("gone-{name}")))
   leaver = joined("left-{name}")
   _ = leaver.send(Server.invitations.accept(friends.code()))
   for lily in Lily.all {
