@@ -10,3 +10,5 @@ path.pad { stroke: #17402f; stroke-width: 1.5; stroke-linejoin: round }
 
 .heart { fill: var(--paper); stroke: var(--crease); stroke-width: 1.5 }
 text { fill: var(--ink); font: 700 15px var(--font-sans); text-anchor: middle }
+
+.strip { display: flex; gap: 1rem; justify-content: center; padding: 1.4rem; background: radial-gradient(var(--deep-water), var(--water)); font-size: 2.2rem }

@@ -10,6 +10,15 @@ pub view LilyIcon(lily: Lily, folded: Int = petals_each) {
   </svg>
 }
 
+// The three lilies on a strip of water, to head a card. `folded` has a count for each.
+pub view LilyStrip(folded: List<Int>? = none) {
+  <div class="strip">
+    for lily in Lily.all {
+      <LilyIcon lily={lily} folded={folded?.get(Int(lily)) else petals_each}/>
+    }
+  </div>
+}
+
 // The leaf that a lily floats on. Its point shows which way is forward.
 pub view Leaf() {
   <path class="pad" d="M0 -56 L26 -30 A40 40 0 1 1 -26 -30 Z"/>

@@ -10,7 +10,6 @@
 .pond-card:hover, .pond-card.yours { border-color: var(--primary) }
 .pond-card.yours { box-shadow: 0 0 0 1.5px var(--primary) }
 
-.water { display: flex; gap: 1rem; justify-content: center; padding: 1.4rem; background: radial-gradient(var(--deep-water), var(--water)); font-size: 2.2rem }
 .about { display: grid; gap: .4rem; justify-items: start; padding: 1rem 1.1rem; overflow-wrap: anywhere }
 .about h2, .about p { margin: 0 }
 

@@ -1,9 +1,8 @@
 // The first screen lists a person's ponds, and lets them make another.
 import router
-import ../../share/lilies { Lily }
 import ../../share/round_view { RoundView }
 import ../../src/ponds { ListedPond }
-import ./flower { LilyIcon }
+import ./flower { LilyStrip }
 import ./layout { Shell }
 import ./wording
 
@@ -50,11 +49,7 @@ view PondCard(pond: ListedPond) {
   live is_your_turn = pond.round?.is_your_turn() == true
 
   <li class="pond-card" class.yours={@is_your_turn}>
-    <div class="water">
-      for lily in Lily.all {
-        <LilyIcon lily={lily} folded={pond.round?.lily(lily).petals.size else lilies.petals_each}/>
-      }
-    </div>
+    <LilyStrip folded={pond.round?.lilies.map(lily => lily.petals.size)}/>
     <div class="about">
       <h2><a href={destination(pond)}>{pond.name}</a></h2>
       <p class="muted">{wording.list(pond.member_names)}</p>

@@ -1,6 +1,7 @@
 // Where a pond's link leads.
 import router
 import ../../src/invitations
+import ./flower { LilyStrip }
 import ./layout { Shell }
 import ./wording
 
@@ -10,7 +11,8 @@ view InvitationScreen(code: Text) at "/join/{code}" in Shell {
 
   <title>"Join {@invitation.pond_name}"</title>
   <main class="flow narrow">
-    <div class="card stack invitation">
+    <div class="card invitation">
+      <LilyStrip/>
       <p class="muted">"You're invited to fold lilies at"</p>
       <h1>{@invitation.pond_name}</h1>
       <p>"{wording.list(@names)} {if @names.size == 1 { "is" } else { "are" }} there."</p>

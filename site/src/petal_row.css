@@ -51,3 +51,8 @@ li { display: grid; gap: .1rem; margin: 0; text-align: center }
 
 .guessed { color: var(--foreground); font-style: italic }
 .hidden .word { font-size: 1.1rem }
+
+@media (max-width: 30rem) {
+  .petals { gap: .25rem }
+  .word { font-size: .64rem; letter-spacing: -.02em }
+}

@@ -26,7 +26,7 @@ view RoundScreen(id: Text, number: Int) at "/ponds/{id}/rounds/{number}" in Shel
 }
 
 view CalledOff(pond: PondView, number: Int) {
-  <div class="empty stack">
+  <div class="empty">
     <h2>"Round {number} was called off"</h2>
     <p>"Too few players were left to finish it, so its lilies stay closed."</p>
     <div><Onward pond={pond} number={number}/></div>
