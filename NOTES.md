@@ -52,5 +52,11 @@ The game:
 - If you leave during a round, your petals stay and you can't win it. If only one player is left,
   the round is called off, and its secrets are never shown.
 - If the host leaves, the person who has been there longest becomes the host.
+- Only the host starts a round. If they stop coming but don't leave, the others make a new pond.
 - Removing someone replaces the invitation link, so that they can't walk back in.
-- The frog is a computer player. It sees just what a person in its seat would see.
+- The frog is a computer player. It sees just what a person in its seat would see. It takes one
+  of the six seats, waits three seconds before it folds, and can't be sent away during its round.
+- Your guesses at covered petals stay on your device, and nobody tells you whether they're right.
+- Only rounds that opened count in the scores. Everyone at a pond can replay them, even those from
+  before they joined.
+- A pond closes for good when its last person leaves.
