@@ -8,7 +8,7 @@ A pond is one link that you share with your friends, and it keeps your scores fr
     stet test           # runs the tests, which need Node 22.15 or later, and Chromium
     stet prove          # proves the claims
 
-It needs no settings to start. Anyone can create an account, and there's no admin.
+It needs no settings to start. Anyone can create an account, with a code that's mailed to them, and there's no admin.
 
 ## What's proved, and what's only tested
 Proved of every mutation and job, and also checked as each change is saved (src/state.stet, src/rules.stet):
@@ -43,4 +43,4 @@ For a hosting service, run `stet release --verify --target x86_64-linux-gnu` and
 - HOST=0.0.0.0 serves other machines, and PORT is 8080 by default. HOSTS lists the names that people call it by, separated by commas, such as notes.example.com or a router's nas.lan or nas.fritz.box. The server refuses any other, apart from an address or a local name such as localhost.
 - STET_BEHIND_PROXY=https says that a proxy in front of it handles TLS. With no proxy, as on a local network, set it to `none`. Passwords and cookies then travel unencrypted.
 - DATA is the folder that it saves in, which has to be on a disk that lasts. After the first start, set DATA_THERE=1, so that it won't start empty if that disk is missing. Back it up with `out/backup --from FOLDER --to NEW_FOLDER`, and never with cp.
-- SMTP is the mail relay's HOST:PORT, and SMTP_LOGIN is user:password@HOST if it needs a login. MAIL_FROM is the sender's address, and SITE_URL is where a mail's links lead. With none of these, mail is printed to the log.
+- SMTP is the mail relay's HOST:PORT, and SMTP_LOGIN is user:password@HOST if it needs a login. MAIL_FROM is the sender's address, and SITE_URL is where a mail's links lead. Nobody can create an account until mail is set up. To try the built server on your own machine, set SMTP=log, which prints each mail.
