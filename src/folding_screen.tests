@@ -75,6 +75,7 @@ test "two friends take turns, and each loses sight of the other's petal once it'
     expect words(second, :gold) == ["Skip", "?"] and words(second, :pink).is_empty()
     expect becomes_true(2s, () => words(first, :gold) == ["Skip", "Left"])
     expect first.texts(css(".lily-gold .caption"))[4..] == [second_name, "You"]
+    expect first.texts(css(".readable")) == ["Skip"] and first.texts(css(".covered")) == ["Left"]
     expect first.texts(css(".choose small")) == ["0 of 6", "2 of 6", "0 of 6"]
     expect first.has_text(css(".banner"), "Petal 3 of 18.")
   })
@@ -139,6 +140,7 @@ test "a player tries out a plan and a guess, which they still have after a reloa
     tab.click(role(:menuitemradio, "Drift forward"))
     expect outline(tab) == "The pink lily would land on B6, facing south"
     expect tab.attribute(css(".outline"), "transform") == "translate(150 550)"
+    expect tab.attribute(css(".outline path"), "transform") == "rotate(180)"
     expect tab.has_text(css(".forecast"), "your guesses are right, it would land")
 
     tab.reload()

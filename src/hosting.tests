@@ -27,6 +27,8 @@ test "the host moves and turns a lily, and a friend sees it" with test_tabs {
       () => guest.count(css("[aria-label='Gold lily on C5, facing west']")) == 1,
     )
     expect drawn_at(guest, :gold) == "translate(250px, 450px)"
+    expect guest.attribute(css(".board .lily-gold .turning"), "style")?.contains("rotate(270deg)")
+      == true
     expect drawn_at(guest, :pink) == "translate(150px, 250px)"
     expect not guest.is_visible("Turn it")
   })

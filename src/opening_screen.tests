@@ -26,6 +26,7 @@ test "the last fold starts the opening for everyone, which runs from newest to o
     wait(1.5s)
     expect commentary(tab) == "{last}'s petal: Glide forward two. It reaches D3."
     expect tab.texts(css(".lily-pink .word")) == ["Skip", "Skip", "Glide", "?", "?", "?"]
+    expect tab.texts(css(".lily-pink .caption")) == [last, "You", last, "You", last, "You"]
     expect tab.texts(css(".landing small")) == ["D3", "F2", "E6"]
 
     tab.click("Pause")
@@ -78,6 +79,13 @@ test "each player is told how far they were, and who won" {
       }
 
       expect tab.texts(css(".banner h2")) == [expected]
+      expect tab.texts(css(".laurel + .spot-label")).sorted() == labels.sorted()
+      expect commentary(tab) == match nearest else never {
+        0 => "A lily landed right on the spot."
+        1 => "The nearest lily landed 1 step away."
+        more => "The nearest lily landed {more} steps away."
+      }
+
       steps = friends.steps_from_sample("bo").with_noun("step", "steps")
       expect tab.texts(css(".placings div"))
         .any(text => text.starts_with("bo") and text.ends_with(", {steps} away"))
