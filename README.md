@@ -14,7 +14,7 @@ It needs no settings to start. Anyone can create an account, with a code that's 
 Proved of every mutation and job, and also checked as each change is saved (src/state.stet, src/rules.stet):
 - A folded petal, a dealt spot and a round that's over never change.
 - A petal is only folded on its author's turn, one at a time, and never as a lily's seventh.
-- Nobody else ends your turn or puts you out of a round before your time is up.
+- Nobody else passes your turn on or puts you out of a round before your time is up.
 - Only the host starts a round, and only when none is being played. Apart from joining and leaving, only the host changes a pond.
 
 Proved of the functions that decide:
