@@ -1,5 +1,6 @@
 // These tests break each rule in `State.rules` on purpose. The mutations never do, so nothing else
-// would notice if a rule were weakened or removed.
+// would notice if a rule were weakened or removed. Each names the rule that has to refuse its edit,
+// since another might refuse it too.
 import ../share/grid { Square }
 import ../share/instruction { Instruction }
 import ../share/lilies { Arrangement, Lily }
@@ -57,105 +58,107 @@ fn pond_of(member_ids: List<Text>, invitation_code: Text = "code") -> Pond {
   Pond { name: "Mill Pond", invitation_code, member_ids }
 }
 
-// Returns whether the rules let `user_id` make this edit to the sample.
-fn is_allowed(user_id: Str, make_edit: fn(edit State)) -> Bool {
-  is_allowed_in(sample_state(), user_id, make_edit)
+// Returns the first rule that `user_id` would break by making this edit to the sample.
+fn broken(user_id: Str, make_edit: fn(edit State)) -> Text? {
+  broken_in(sample_state(), user_id, make_edit)
 }
 
-fn is_allowed_in(
-  before: State,
-  user_id: Str,
-  now: Moment = noon,
-  make_edit: fn(edit State),
-) -> Bool {
+fn broken_in(before: State, user_id: Str, now: Moment = noon, make_edit: fn(edit State)) -> Text? {
   var after = copy before, tx = saved_state.fake_tx(user_id, now)
   make_edit(edit after)
   saved_state.run_rules(before, after, edit tx)
-  tx.broken_rule is none
+  tx.broken_rule.map(error => "{error.text()}")
 }
 
+const host_only = "only its host changes a pond, except to join or leave"
+const fair_turns = "a round is started by the host, and moves on by fair turns"
+
 test "nobody sets another person's name" {
-  expect is_allowed("ann", db => db.names.put("ann", "Ann"))
-  expect not is_allowed("bo", db => db.names.put("ann", "Ann"))
+  expect broken("ann", db => db.names.put("ann", "Ann")) is none
+  expect broken("bo", db => db.names.put("ann", "Ann")) == "nobody sets another person's name"
 }
 
 test "a new pond has just the person who made it" {
   anns_pond = pond_of(["ann"], invitation_code: "another")
-  expect is_allowed("ann", db => db.ponds.put("new", anns_pond))
-  expect not is_allowed("bo", db => db.ponds.put("new", anns_pond))
+  expect broken("ann", db => db.ponds.put("new", anns_pond)) is none
+  expect broken("bo", db => db.ponds.put("new", anns_pond)) == host_only
 }
 
 test "only its host changes a pond, except to join or leave" {
   var between_rounds = sample_state()
   between_rounds.rounds.remove(("mill", 1))
   without_cy = pond_of(["ann", "bo"])
-  expect is_allowed_in(between_rounds, each("ann", "cy"), db => db.ponds.put("mill", without_cy))
-  expect not is_allowed_in(between_rounds, "bo", db => db.ponds.put("mill", without_cy))
-  expect not is_allowed("bo", db => db.ponds.put("mill", pond_of(["bo", "ann", "cy"])))
-  expect not is_allowed("di", db => db.ponds.put("mill", pond_of(["di", "ann", "bo", "cy"])))
+  expect broken_in(between_rounds, each("ann", "cy"), db => db.ponds.put("mill", without_cy))
+    is none
+  expect broken_in(between_rounds, "bo", db => db.ponds.put("mill", without_cy)) == host_only
+  expect broken("bo", db => db.ponds.put("mill", pond_of(["bo", "ann", "cy"]))) == host_only
+  expect broken("di", db => db.ponds.put("mill", pond_of(["di", "ann", "bo", "cy"]))) == host_only
 
   relinked = pond_of(["ann", "bo", "cy"], invitation_code: "another")
-  expect is_allowed("ann", db => db.ponds.put("mill", relinked))
-  expect not is_allowed("bo", db => db.ponds.put("mill", relinked))
+  expect broken("ann", db => db.ponds.put("mill", relinked)) is none
+  expect broken("bo", db => db.ponds.put("mill", relinked)) == host_only
 }
 
 test "nobody is put at a pond by someone else" {
   with_di = pond_of(["ann", "bo", "cy", "di"])
-  expect is_allowed("di", db => db.ponds.put("mill", with_di))
-  expect not is_allowed(each("ann", "bo"), db => db.ponds.put("mill", with_di))
+  expect broken("di", db => db.ponds.put("mill", with_di)) is none
+  expect broken("bo", db => db.ponds.put("mill", with_di)) == host_only
+  expect broken("ann", db => db.ponds.put("mill", with_di))
+    == "nobody is put at a pond by someone else"
 }
 
 test "only the host starts a round" {
-  expect is_allowed_in(opened_state(), "ann", db => db.rounds.put(("mill", 2), new_round()))
-  expect not is_allowed_in(
-    opened_state(),
-    each("bo", "di"),
-    db => db.rounds.put(("mill", 2), new_round()),
-  )
+  expect broken_in(opened_state(), "ann", db => db.rounds.put(("mill", 2), new_round())) is none
+  expect broken_in(opened_state(), each("bo", "di"), db => db.rounds.put(("mill", 2), new_round()))
+    == fair_turns
 }
 
 test "a pond plays one round at a time" {
-  expect not is_allowed("ann", db => db.rounds.put(("mill", 2), new_round()))
-  expect not is_allowed_in(opened_state(), "ann", db => db.rounds.put(("mill", 3), new_round()))
+  rule = "a pond plays one round at a time"
+  expect broken("ann", db => db.rounds.put(("mill", 2), new_round())) == rule
+  expect broken_in(opened_state(), "ann", db => db.rounds.put(("mill", 3), new_round())) == rule
 }
 
 test "spots are dealt as a round starts, and never change" {
-  expect is_allowed_in(opened_state(), "ann", db => {
+  expect broken_in(opened_state(), "ann", db => {
     db.rounds.put(("mill", 2), new_round())
     db.spots.put(("mill", 2, "bo"), spot_for("bo", 1))
-  })
+  }) is none
 
-  expect not is_allowed("ann", db => db.spots.put(("mill", 1, "ann"), spot_for("ann", 1)))
-  expect not is_allowed("ann", db => db.spots.put(("mill", 1, "di"), spot_for("di", 1)))
-  expect not is_allowed("ann", db => db.spots.remove(("mill", 1, "ann")))
+  rule = "spots are dealt as a round starts, and never change"
+  expect broken("ann", db => db.spots.put(("mill", 1, "ann"), spot_for("ann", 1))) == rule
+  expect broken("ann", db => db.spots.put(("mill", 1, "di"), spot_for("di", 1))) == rule
+  expect broken("ann", db => db.spots.remove(("mill", 1, "ann"))) == rule
 }
 
 test "a folded petal never changes" {
-  expect not is_allowed("ann", db => db.petals.put(("mill", 1, 0), petal_by("ann", :skip)))
-  expect not is_allowed("ann", db => db.petals.remove(("mill", 1, 0)))
+  rule = "a folded petal never changes"
+  expect broken("ann", db => db.petals.put(("mill", 1, 0), petal_by("ann", :skip))) == rule
+  expect broken("ann", db => db.petals.remove(("mill", 1, 0))) == rule
 }
 
 test "a petal is written by the player who folded it" {
-  expect not is_allowed(each("bo", "cy"), db => db.petals.put(("mill", 1, 1), petal_by("bo")))
-  expect not is_allowed("bo", db => {
+  rule = "a petal is written by the player who folded it"
+  expect broken(each("bo", "cy"), db => db.petals.put(("mill", 1, 1), petal_by("bo"))) == rule
+  expect broken("bo", db => {
     fold(edit db, :gold)
     db.petals.put(("mill", 1, 1), petal_by("cy"))
-  })
+  }) == rule
 }
 
 test "a player folds one petal, on their own turn" {
-  expect is_allowed("bo", db => fold(edit db, :gold))
-  expect not is_allowed(
+  expect broken("bo", db => fold(edit db, :gold)) is none
+  expect broken(
     each("ann", "cy"),
     db => db.rounds.put(("mill", 1), first_round(db).with_fold(:gold, noon)),
-  )
-  expect not is_allowed("bo", db => {
+  ) == fair_turns
+  expect broken("bo", db => {
     db.rounds.put(("mill", 1), first_round(db).with_fold(:gold, noon).with_fold(:gold, noon))
-  })
+  }) == fair_turns
 }
 
 test "a fold doesn't move an earlier petal or a lily, or change the order of play" {
-  expect not is_allowed("bo", db => {
+  expect broken("bo", db => {
     var round = first_round(db).with_fold(:gold, noon)
     match each(1, 2, 3) {
       1 => round.folds[0].lily = :white
@@ -167,51 +170,53 @@ test "a fold doesn't move an earlier petal or a lily, or change the order of pla
     }
 
     db.rounds.put(("mill", 1), round)
-  })
+  }) == fair_turns
 }
 
 test "a lily never has a seventh petal" {
   var before = sample_state()
   for _ in 0..5 { fold(edit before, :pink) }
-  expect is_allowed_in(before, "ann", db => fold(edit db, :gold))
-  expect not is_allowed_in(before, "ann", db => fold(edit db, :pink))
+  expect broken_in(before, "ann", db => fold(edit db, :gold)) is none
+  expect broken_in(before, "ann", db => fold(edit db, :pink)) == fair_turns
 }
 
 test "a round is never removed" {
-  expect not is_allowed("ann", db => db.rounds.remove(("mill", 1)))
+  expect broken("ann", db => db.rounds.remove(("mill", 1))) == fair_turns
 }
 
 test "a turn is only passed on once its time is up, and by a player" {
   now = noon + each(119s, 120s)
   passed = first_round(sample_state()).with_next_turn(now)
-  expect is_allowed_in(sample_state(), "cy", now, db => db.rounds.put(("mill", 1), passed))
-    == (now == noon + 2m)
-  expect not is_allowed_in(sample_state(), "di", now, db => db.rounds.put(("mill", 1), passed))
+  expect broken_in(sample_state(), "cy", now, db => db.rounds.put(("mill", 1), passed))
+    == if now == noon + 2m { none } else { fair_turns }
+  expect broken_in(sample_state(), "di", now, db => db.rounds.put(("mill", 1), passed))
+    == fair_turns
 }
 
 test "a player is only put out of a round by themselves, or by the host once they're late" {
   (user_id, player_id, now) = (each("ann", "bo", "cy"), each("bo", "cy"), noon + each(119s, 120s))
-  is_put_out = is_allowed_in(sample_state(), user_id, now, db => {
+  is_fair = user_id == player_id or (user_id, player_id, now) == ("ann", "bo", noon + 2m)
+  expect broken_in(sample_state(), user_id, now, db => {
     db.rounds.put(("mill", 1), first_round(db).without_player(player_id, now))
-  })
-
-  expect is_put_out
-    == (user_id == player_id or (user_id, player_id, now) == ("ann", "bo", noon + 2m))
+  }) == if is_fair { none } else { fair_turns }
 }
 
 test "nobody is shut out of a pond while they're in its round" {
-  expect not is_allowed("ann", db => db.ponds.put("mill", pond_of(["ann", "bo"])))
+  expect broken("ann", db => db.ponds.put("mill", pond_of(["ann", "bo"])))
+    == "nobody is shut out of a pond while they're in its round"
 }
 
 test "a round that's over never changes" {
   before = opened_state()
   opened = first_round(before)
   changed = each(opened.without_player("ann", noon + 1h), opened.with_next_turn(noon + 1h))
-  expect not is_allowed_in(before, "ann", noon + 1h, db => db.rounds.put(("mill", 1), changed))
+  expect broken_in(before, "ann", noon + 1h, db => db.rounds.put(("mill", 1), changed))
+    == fair_turns
 }
 
 test "a job folds for the frog, and for nobody else" {
-  expect not is_allowed("", db => fold(edit db, :gold))
+  rule = "a petal is written by the player who folded it"
+  expect broken("", db => fold(edit db, :gold)) == rule
 
   var frogs_turn = sample_state()
   frogs_turn.rounds.put(("mill", 1), Round {
@@ -219,6 +224,6 @@ test "a job folds for the frog, and for nobody else" {
     player_ids: ["frog", "ann"],
   })
 
-  expect is_allowed_in(frogs_turn, "", db => fold(edit db, :gold))
-  expect not is_allowed_in(frogs_turn, "ann", db => fold(edit db, :gold))
+  expect broken_in(frogs_turn, "", db => fold(edit db, :gold)) is none
+  expect broken_in(frogs_turn, "ann", db => fold(edit db, :gold)) == rule
 }
