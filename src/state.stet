@@ -41,6 +41,33 @@ pub fn State.is_playing(self, pond_id: Str, player_id: Text) -> Bool {
   @round_in_play(pond_id) is some(round) and round.player_ids.has(player_id)
 }
 
+// Every fold has its petal and every player their spot, and each belongs to that person.
+pub spec fn State.is_valid(self) -> Bool {
+  every key: (Text, Int) {
+    if @rounds.row(key) is some(round) { @has_petals(key, round) and @has_spots(key, round) }
+  }
+}
+
+fn State.has_petals(self, key: (Text, Int), round: Round) -> Bool {
+  claim result == every position, fold in round.folds {
+    @petals.row((key.0, key.1, position))?.owner == fold.author_id
+  }
+
+  for position, fold in round.folds {
+    if @petals.get((key.0, key.1, position))?.owner != fold.author_id { return false }
+  }
+
+  true
+}
+
+fn State.has_spots(self, key: (Text, Int), round: Round) -> Bool {
+  claim result == every id in round.player_ids { @spots.row((key.0, key.1, id))?.owner == id }
+
+  round.player_ids.all(id => @spots.get((key.0, key.1, id))?.owner == id)
+}
+
+pub proof fn new_state_is_valid() { claim State {}.is_valid() }
+
 pub const database = saved_state.Database<State>.new()
 
 // Users sign in with an email address that they've shown is theirs. Their session is in a cookie.
@@ -127,5 +154,38 @@ pub State is saved_state.Stored {
     kept_is_played_in_turn =
       tx.keeps_rule("a round is started by the host, and moves on by fair turns", is_played_in_turn)
     proved require kept_is_played_in_turn
+  }
+
+  // These run after every change too, and a new release tests them on the rows that it starts with.
+  fn invariants(before: State, after: State, edit checks: saved_state.Checks) {
+    State { rounds, spots, petals, .. } = after
+
+    // A row's owner is who may read it.
+    spots_are_own =
+      spots.all_changes(before.spots, ((_, _, player_id), _, spot) => { spot?.owner == player_id })
+
+    kept_spots_are_own =
+      checks.keeps_rule("a spot belongs to the player who was dealt it", spots_are_own)
+    proved require kept_spots_are_own
+
+    // A proof starts from any rows at all, so these two let off a round that was already wrong.
+    players_have_spots = rounds.all_changes(before.rounds, (key, old_round, new_round) => {
+      round = new_round else return true
+      after.has_spots(key, round) or (old_round is some(was) and not before.has_spots(key, was))
+    })
+
+    kept_players_have_spots = checks.keeps_rule("every player has a spot", players_have_spots)
+    proved require kept_players_have_spots
+
+    folds_have_petals = petals.all_old_rows(before.petals, _ => false)
+      and rounds.all_changes(before.rounds, (key, old_round, new_round) => {
+        round = new_round else return true
+        after.has_petals(key, round) or (old_round is some(was) and not before.has_petals(key, was))
+      })
+
+    kept_folds_have_petals = checks.keeps_rule("every fold has its petal", folds_have_petals)
+    proved require kept_folds_have_petals
+
+    proved require if before.is_valid() and checks.have_passed() { after.is_valid() }
   }
 }

@@ -1,6 +1,6 @@
-// These tests break each rule in `State.rules` on purpose. The mutations never do, so nothing else
-// would notice if a rule were weakened or removed. Each names the rule that has to refuse its edit,
-// since another might refuse it too.
+// These tests break each of State's rules and invariants on purpose. The mutations never do, so
+// nothing else would notice if one were weakened or removed. Each test names the rule that has to
+// refuse its edit, since another might refuse it too.
 import ../share/grid { Square }
 import ../share/instruction { Instruction }
 import ../share/lilies { Arrangement, Lily }
@@ -12,8 +12,7 @@ const noon = Moment.epoch() + 12h
 fn sample_state() -> State {
   var sample = State {}
   sample.ponds.insert("mill", pond_of(["ann", "bo", "cy"]))
-  sample.rounds.insert(("mill", 1), new_round())
-  sample.spots.insert(("mill", 1, "ann"), spot_for("ann", 0))
+  start(edit sample, 1)
   fold(edit sample, :pink)
   sample
 }
@@ -37,6 +36,15 @@ fn new_round() -> Round {
   }
 }
 
+// Starts a round, with none of the mutation's checks. Its spots are three steps from a lily.
+fn start(edit db: State, number: Int, round: Round = new_round()) {
+  db.rounds.put(("mill", number), round)
+  squares = [(0, 0), (2, 0), (0, 4), (6, 3), (1, 5)]
+  for seat, id in round.player_ids {
+    db.spots.put(("mill", number, id), spot_for(id, squares[seat].0, squares[seat].1))
+  }
+}
+
 fn first_round(db: State) -> Round { db.rounds.get(("mill", 1)) else panic("the sample has it") }
 
 // Takes the next turn, with none of the mutation's checks.
@@ -50,8 +58,8 @@ fn petal_by(author_id: Str, instruction: Instruction = :drift) -> Private<Petal>
   Private(author_id, Petal { instruction })
 }
 
-fn spot_for(player_id: Str, row: grid.Line) -> Private<Spot> {
-  Private(player_id, Spot { square: Square { column: 0, row } })
+fn spot_for(player_id: Str, column: grid.Line, row: grid.Line) -> Private<Spot> {
+  Private(player_id, Spot { square: Square { column, row } })
 }
 
 fn pond_of(member_ids: List<Text>, invitation_code: Text = "code") -> Pond {
@@ -108,27 +116,42 @@ test "nobody is put at a pond by someone else" {
 }
 
 test "only the host starts a round" {
-  expect broken_in(opened_state(), "ann", db => db.rounds.put(("mill", 2), new_round())) is none
-  expect broken_in(opened_state(), each("bo", "di"), db => db.rounds.put(("mill", 2), new_round()))
-    == fair_turns
+  expect broken_in(opened_state(), "ann", db => start(edit db, 2)) is none
+  expect broken_in(opened_state(), each("bo", "di"), db => start(edit db, 2)) == fair_turns
 }
 
 test "a pond plays one round at a time" {
   rule = "a pond plays one round at a time"
-  expect broken("ann", db => db.rounds.put(("mill", 2), new_round())) == rule
-  expect broken_in(opened_state(), "ann", db => db.rounds.put(("mill", 3), new_round())) == rule
+  expect broken("ann", db => start(edit db, 2)) == rule
+  expect broken_in(opened_state(), "ann", db => start(edit db, 3)) == rule
 }
 
 test "spots are dealt as a round starts, and never change" {
-  expect broken_in(opened_state(), "ann", db => {
-    db.rounds.put(("mill", 2), new_round())
-    db.spots.put(("mill", 2, "bo"), spot_for("bo", 1))
-  }) is none
+  expect broken_in(opened_state(), "ann", db => start(edit db, 2)) is none
 
   rule = "spots are dealt as a round starts, and never change"
-  expect broken("ann", db => db.spots.put(("mill", 1, "ann"), spot_for("ann", 1))) == rule
-  expect broken("ann", db => db.spots.put(("mill", 1, "di"), spot_for("di", 1))) == rule
+  expect broken("ann", db => db.spots.put(("mill", 1, "ann"), spot_for("ann", 1, 5))) == rule
+  expect broken("ann", db => db.spots.put(("mill", 1, "di"), spot_for("di", 1, 5))) == rule
   expect broken("ann", db => db.spots.remove(("mill", 1, "ann"))) == rule
+}
+
+test "a spot belongs to the player who was dealt it" {
+  expect broken_in(opened_state(), "ann", db => {
+    start(edit db, 2)
+    db.spots.put(("mill", 2, "bo"), spot_for("ann", 2, 0))
+  }) == "a spot belongs to the player who was dealt it"
+}
+
+test "every player has a spot" {
+  expect broken_in(opened_state(), "ann", db => {
+    start(edit db, 2)
+    db.spots.remove(("mill", 2, each("ann", "bo", "cy")))
+  }) == "every player has a spot"
+}
+
+test "every fold has its petal" {
+  expect broken("bo", db => db.rounds.put(("mill", 1), first_round(db).with_fold(:gold, noon)))
+    == "every fold has its petal"
 }
 
 test "a folded petal never changes" {
@@ -219,11 +242,7 @@ test "a job folds for the frog, and for nobody else" {
   expect broken("", db => fold(edit db, :gold)) == rule
 
   var frogs_turn = sample_state()
-  frogs_turn.rounds.put(("mill", 1), Round {
-    ..first_round(frogs_turn),
-    player_ids: ["frog", "ann"],
-  })
-
+  start(edit frogs_turn, 1, round: Round { ..first_round(frogs_turn), player_ids: ["frog", "ann"] })
   expect broken_in(frogs_turn, "", db => fold(edit db, :gold)) is none
   expect broken_in(frogs_turn, "ann", db => fold(edit db, :gold)) == rule
 }
