@@ -36,6 +36,8 @@ pub fn Arrangement.pose(self, lily: Lily) -> Pose {
   }
 }
 
+pub fn Arrangement.squares(self) -> List<Square> { [@pink.square, @gold.square, @white.square] }
+
 pub fn Arrangement.lily_on(self, square: Square) -> Lily? {
   Lily.all.first_where(lily => @pose(lily).square == square)
 }

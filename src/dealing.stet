@@ -9,7 +9,9 @@ const starting_distance = 3
 
 // A transaction can't draw random numbers, so they're drawn before it, when it isn't yet known who
 // is playing or where the lilies are. These are all of the squares and all of the seats, shuffled.
-pub data Luck { squares: List<Square>, seat_order: List<Int> }
+pub type Luck { squares: List<Square>, seat_order: List<Int> }
+  claim @squares.all_distinct(square => square)
+  claim is_permutation(@seat_order, range_list(0, seats.most))
 
 pub fn draw_luck() -> Luck {
   Luck {
@@ -20,13 +22,24 @@ pub fn draw_luck() -> Luck {
 
 // The spots are secret, so this doesn't use the module `random`, whose numbers can be predicted.
 fn shuffled<T>(take items: List<T>) -> List<T> {
+  claim is_permutation(result, old items)
+
   for last in reverse 1..items.size { items.swap(last, Random.below(last + 1)) }
   items
 }
 
 // Gives each player a spot, and lists them in the order of their turns.
 pub fn Luck.deal(self, arrangement: Arrangement, player_ids: [Text]) -> List<(Text, Square)> {
-  lily_squares = Lily.all.map(lily => arrangement.pose(lily).square)
+  require player_ids.size <= seats.most
+  claim every id in player_ids {
+    any (dealt_id, _) in result { dealt_id == id }
+  }
+
+  claim every (id, _) in result { player_ids.has(id) }
+  claim result.all_distinct(it => it.1)
+  claim every (_, spot) in result { scoring.distance(spot, arrangement.squares()) == 3 }
+
+  lily_squares = arrangement.squares()
   spots = @squares.filter(square => scoring.distance(square, lily_squares) == starting_distance)
   @seat_order.filter(seat => seat < player_ids.size).map(seat => (player_ids[seat], spots[seat]))
 }

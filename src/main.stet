@@ -18,8 +18,8 @@ import ./routes
 import ./secrecy  // so that its claims are proved
 import ./state { database }
 
-// Nothing else can look inside a saved secret.
-claim never uses private_rows.read_as except [access.petal, access.spot]
+// Nothing else can look inside a saved secret. The rules do so to test that a deal is fair.
+claim never uses private_rows.read_as except [access.petal, access.spot, state.State.rules]
 
 // Only the frog's own turns are given its view of a round.
 claim never uses access.frog except [frog.take_turns]

@@ -36,11 +36,31 @@ Start is backend.Change {
 
     number = latest + 1
     dealt = @luck.deal(pond.arrangement, pond.player_ids())
-    for (player_id, square) in dealt {
+    player_ids = dealt.map(((player_id, _)) => player_id)
+    for done, (player_id, square) in dealt {
+      // Nobody is dealt in twice, since `insert` refuses a second spot.
+      invariant every i in 0..done {
+        every j in 0..i { dealt[j].0 != dealt[i].0 }
+      }
+
+      invariant every i in 0..done {
+        identical(
+          db.spots.row((@pond_id, number, dealt[i].0)),
+          some(Private(dealt[i].0, Spot { square: dealt[i].1 })),
+        )
+      }
+
+      invariant every key: (Text, Int, Text) {
+        identical(db.spots.row(key), (old db).spots.row(key))
+          or ((old db).spots.row(key) is none
+            and key.0 == @pond_id
+            and key.1 == number
+            and player_ids.has(key.2))
+      }
+
       db.spots.insert((@pond_id, number, player_id), Private(player_id, Spot { square }))
     }
 
-    player_ids = dealt.map(((player_id, _)) => player_id)
     round = Round { arrangement: pond.arrangement, pace: pond.pace, player_ids, turn_began: tx.now }
     db.rounds.insert((@pond_id, number), round)
     number

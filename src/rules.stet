@@ -1,5 +1,8 @@
 // The tests that `State.rules` makes of each changed row. A row is none before it's added, and
 // after it's removed.
+import ../share/grid { Square }
+import ../share/lilies { Arrangement }
+import ../share/scoring
 import ../share/seats
 import ./pond { Pond }
 import ./round { Round }
@@ -23,6 +26,43 @@ pub fn adds_nobody_else(user_id: Str, old_pond: Pond?, new_pond: Pond?) -> Bool 
 // The frog's turns are taken by a job, which has no user.
 pub fn may_act_as(user_id: Str, player_id: Str) -> Bool {
   player_id == user_id or (player_id == seats.frog_id and user_id.is_empty())
+}
+
+// A new round has everyone at the pond once, and nobody else. It takes the lilies and the pace that
+// the host chose, and its first turn has its full time.
+pub fn is_fair_start(pond: Pond, round: Round, now: Moment) -> Bool {
+  seated = pond.player_ids()
+  seated.size >= seats.fewest
+    and seated.all(id => round.player_ids.has(id))
+    and round.player_ids.all(id => seated.has(id))
+    and are_all_different(round.player_ids)
+    and round == Round {
+      arrangement: pond.arrangement,
+      pace: pond.pace,
+      player_ids: round.player_ids,
+      turn_began: now,
+    }
+}
+
+// No two players share a spot, and none begins nearer to a lily than another.
+// A missing spot is left to `State.invariants`.
+pub fn is_fair_deal(arrangement: Arrangement, spots: [Square?]) -> Bool {
+  are_all_different(spots) and spots.all(spot => {
+    square = spot else return true
+    scoring.distance(square, arrangement.squares()) == 3
+  })
+}
+
+fn are_all_different<T: Equal>(items: [T]) -> Bool {
+  claim result == every i in 0..items.size {
+    every j in 0..i { items[j] != items[i] }
+  }
+
+  for i, item in items {
+    if items[..i].has(item) { return false }
+  }
+
+  true
 }
 
 // A round begins with no petals, and is never removed. It changes only while it's being played, and

@@ -115,8 +115,10 @@ pub State is saved_state.Stored {
       tx.keeps_rule("nobody is shut out of a pond while they're in its round", players_stay)
     proved require kept_players_stay
 
-    spots_are_fixed = spots.all_changes(before.spots, ((pond_id, number, _), old_spot, _) => {
-      old_spot is none and not before.rounds.has((pond_id, number))
+    spots_are_fixed = spots.all_changes(before.spots, ((pond_id, number, id), old_spot, _) => {
+      old_spot is none
+        and not before.rounds.has((pond_id, number))
+        and rounds.get((pond_id, number))?.player_ids.has(id) == true
     })
 
     kept_spots_are_fixed =
@@ -154,6 +156,32 @@ pub State is saved_state.Stored {
     kept_is_played_in_turn =
       tx.keeps_rule("a round is started by the host, and moves on by fair turns", is_played_in_turn)
     proved require kept_is_played_in_turn
+
+    starts_fairly = rounds.all_changes(before.rounds, ((pond_id, _), old_round, new_round) => {
+      (none, some(round)) = (old_round, new_round) else return true
+      ponds.get(pond_id) is some(pond) and rules.is_fair_start(pond, round, tx.now)
+    })
+
+    kept_starts_fairly =
+      tx.keeps_rule("a round starts with its pond's players, lilies and pace", starts_fairly)
+    proved require kept_starts_fairly
+
+    is_dealt_fairly = rounds.all_changes(
+      before.rounds,
+      ((pond_id, number), old_round, new_round) => {
+        (none, some(round)) = (old_round, new_round) else return true
+        squares = round.player_ids.map(id => {
+          spot = try spots.get((pond_id, number, id))
+          spot.read(private_rows.read_as(spot.owner))?.square
+        })
+
+        rules.is_fair_deal(round.arrangement, squares)
+      },
+    )
+
+    kept_is_dealt_fairly =
+      tx.keeps_rule("each spot is a different square, three steps from a lily", is_dealt_fairly)
+    proved require kept_is_dealt_fairly
   }
 
   // These run after every change too, and a new release tests them on the rows that it starts with.

@@ -133,6 +133,60 @@ test "spots are dealt as a round starts, and never change" {
   expect broken("ann", db => db.spots.put(("mill", 1, "ann"), spot_for("ann", 1, 5))) == rule
   expect broken("ann", db => db.spots.put(("mill", 1, "di"), spot_for("di", 1, 5))) == rule
   expect broken("ann", db => db.spots.remove(("mill", 1, "ann"))) == rule
+  expect broken("ann", db => db.spots.put(("mill", 2, "ann"), spot_for("ann", 1, 5))) == rule
+}
+
+const fair_start = "a round starts with its pond's players, lilies and pace"
+
+test "a round has everyone at the pond once, in any order, and nobody else" {
+  fair = Round { ..new_round(), player_ids: ["cy", "ann", "bo"] }
+  expect broken_in(opened_state(), "ann", db => start(edit db, 2, round: fair)) is none
+
+  player_ids: List<Text> = each(
+    ["ann", "bo"],
+    ["ann", "bo", "bo"],
+    ["ann", "bo", "cy", "ann"],
+    ["ann", "bo", "di"],
+    ["ann", "bo", "cy", "di"],
+    ["ann", "bo", "cy", "frog"],
+  )
+  unfair = Round { ..new_round(), player_ids }
+  expect broken_in(opened_state(), "ann", db => start(edit db, 2, round: unfair)) == fair_start
+}
+
+test "a round takes two, and the frog counts if it's been invited" {
+  var before = opened_state()
+  before.ponds.put("mill", pond_of(["ann"]))
+  alone = Round { ..new_round(), player_ids: ["ann"] }
+  expect broken_in(before, "ann", db => start(edit db, 2, round: alone)) == fair_start
+
+  before.ponds.put("mill", Pond { ..pond_of(["ann"]), has_frog: true })
+  with_frog = Round { ..new_round(), player_ids: ["frog", "ann"] }
+  expect broken_in(before, "ann", db => start(edit db, 2, round: with_frog)) is none
+  expect broken_in(before, "ann", db => start(edit db, 2, round: alone)) == fair_start
+}
+
+test "a round starts with the lilies and pace that the host chose, and a full first turn" {
+  var round = new_round()
+  match each(1, 2, 3) {
+    1 => round.arrangement = Arrangement {
+      ..round.arrangement,
+      pink: round.arrangement.pink.turned_right(),
+    }
+    2 => round.pace = :leisurely
+    else => round.turn_began = noon - 1s
+  }
+
+  expect broken_in(opened_state(), "ann", db => start(edit db, 2, round: round)) == fair_start
+}
+
+test "each spot is a different square, three steps from a lily" {
+  // A1 is Ann's. B5 is two steps from the pink lily, and A6 is four.
+  unfair = each(spot_for("bo", 0, 0), spot_for("bo", 1, 4), spot_for("bo", 0, 5))
+  expect broken_in(opened_state(), "ann", db => {
+    start(edit db, 2)
+    db.spots.put(("mill", 2, "bo"), unfair)
+  }) == "each spot is a different square, three steps from a lily"
 }
 
 test "a spot belongs to the player who was dealt it" {
