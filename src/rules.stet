@@ -16,6 +16,19 @@ pub fn may_change_pond(user_id: Text, old_pond: Pond?, new_pond: Pond?) -> Bool 
     or (not before.is_full() and after == before.with_member(user_id))
 }
 
+// What the rule above keeps from anyone who isn't the host.
+pub proof fn no_guest_takes_over(user_id: Text, before: Pond, after: Pond) {
+  require may_change_pond(user_id, before, after)
+  require before.member_ids.first() is some(host_id) and host_id != user_id
+
+  claim after.member_ids.first() == before.member_ids.first()
+  claim every id: Text {
+    id == user_id or after.member_ids.has(id) == before.member_ids.has(id)
+  }
+
+  claim after == Pond { ..before, member_ids: after.member_ids }
+}
+
 pub fn adds_nobody_else(user_id: Str, old_pond: Pond?, new_pond: Pond?) -> Bool {
   after = new_pond else return true
   after.member_ids.all(
@@ -53,7 +66,7 @@ pub fn is_fair_deal(arrangement: Arrangement, spots: [Square?]) -> Bool {
   })
 }
 
-fn are_all_different<T: Equal>(items: [T]) -> Bool {
+pub fn are_all_different<T: Equal>(items: [T]) -> Bool {
   claim result == every i in 0..items.size {
     every j in 0..i { items[j] != items[i] }
   }
@@ -102,6 +115,12 @@ pub proof fn no_change_cheats_a_player(
   // A round that's over never changes, and no lily is moved from where it began.
   claim before.stage() is :folding and after.arrangement == before.arrangement
 
+  // Nobody comes in late, and nobody's clock is shortened.
+  claim every id in after.player_ids { before.player_ids.has(id) }
+  claim after.pace == before.pace
+  claim after.turn_began == now
+    or (after.turn_began == before.turn_began and after.player_ids.first() == before.player_ids[0])
+
   // No fold is moved or taken back, and at most one is added.
   claim before.folds.size <= after.folds.size <= before.folds.size + 1
   claim every i, fold in before.folds { after.folds[i] == fold }
@@ -112,6 +131,15 @@ pub proof fn no_change_cheats_a_player(
       and (fold.author_id == user_id or (fold.author_id == "frog" and user_id == ""))
       and before.folds.count(earlier => earlier.lily == fold.lily) < 6
   }
+
+  // Whoever folds goes to the back, and nobody is passed over when a turn ends.
+  claim if after.folds.size > before.folds.size {
+    after.player_ids == before.player_ids[1..] + [before.player_ids[0]]
+  }
+
+  claim before.player_ids[0] == before.player_ids[1]
+    or after.player_ids.first() == before.player_ids[0]
+    or after.player_ids.first() == before.player_ids[1]
 
   // While there's time left, only I can end my turn. Nobody else puts me out unless I'm late.
   claim if now < before.turn_began + before.pace.time_limit

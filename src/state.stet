@@ -107,7 +107,7 @@ pub State is saved_state.Stored {
     players_stay = ponds.all_changes(before.ponds, (pond_id, old_pond, new_pond) => {
       round = after.round_in_play(pond_id) else return true
       round.player_ids.all(
-        id => new_pond?.member_ids.has(id) == true or old_pond?.member_ids.has(id) != true
+        id => new_pond?.player_ids().has(id) == true or old_pond?.player_ids().has(id) != true
       )
     })
 
@@ -186,7 +186,7 @@ pub State is saved_state.Stored {
 
   // These run after every change too, and a new release tests them on the rows that it starts with.
   fn invariants(before: State, after: State, edit checks: saved_state.Checks) {
-    State { rounds, spots, petals, .. } = after
+    State { ponds, rounds, spots, petals, .. } = after
 
     // A row's owner is who may read it.
     spots_are_own =
@@ -196,7 +196,16 @@ pub State is saved_state.Stored {
       checks.keeps_rule("a spot belongs to the player who was dealt it", spots_are_own)
     proved require kept_spots_are_own
 
-    // A proof starts from any rows at all, so these two let off a round that was already wrong.
+    // A proof starts from any rows at all, so the rest let off a row that was already wrong.
+    is_seated_once = ponds.all_changes(before.ponds, (_, old_pond, new_pond) => {
+      pond = new_pond else return true
+      rules.are_all_different(pond.member_ids)
+        or (old_pond is some(was) and not rules.are_all_different(was.member_ids))
+    })
+
+    kept_is_seated_once = checks.keeps_rule("nobody has two seats at a pond", is_seated_once)
+    proved require kept_is_seated_once
+
     players_have_spots = rounds.all_changes(before.rounds, (key, old_round, new_round) => {
       round = new_round else return true
       after.has_spots(key, round) or (old_round is some(was) and not before.has_spots(key, was))

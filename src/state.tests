@@ -115,6 +115,11 @@ test "nobody is put at a pond by someone else" {
     == "nobody is put at a pond by someone else"
 }
 
+test "nobody has two seats at a pond" {
+  expect broken("bo", db => db.ponds.put("mill", pond_of(["ann", "bo", "cy", "bo"])))
+    == "nobody has two seats at a pond"
+}
+
 test "only the host starts a round" {
   expect broken_in(opened_state(), "ann", db => start(edit db, 2)) is none
   expect broken_in(opened_state(), each("bo", "di"), db => start(edit db, 2)) == fair_turns
@@ -280,6 +285,16 @@ test "a player is only put out of a round by themselves, or by the host once the
 
 test "nobody is shut out of a pond while they're in its round" {
   expect broken("ann", db => db.ponds.put("mill", pond_of(["ann", "bo"])))
+    == "nobody is shut out of a pond while they're in its round"
+}
+
+test "the frog isn't sent away from its round" {
+  var before = opened_state()
+  before.ponds.put("mill", Pond { ..pond_of(["ann"]), has_frog: true })
+  expect broken_in(before, "ann", db => db.ponds.put("mill", pond_of(["ann"]))) is none
+
+  start(edit before, 2, round: Round { ..new_round(), player_ids: ["frog", "ann"] })
+  expect broken_in(before, "ann", db => db.ponds.put("mill", pond_of(["ann"])))
     == "nobody is shut out of a pond while they're in its round"
 }
 
