@@ -2,12 +2,12 @@
 // test the user themselves.
 import calls
 import server/backend { User }
-import server/private_rows
+import server/private_rows { Private }
 import ../share/grid { Square }
 import ../share/instruction { Instruction }
 import ../share/seats
 import ./pond { Pond }
-import ./round { Round }
+import ./round { Petal, Round, Spot }
 import ./state { State }
 
 // Someone who belongs to a pond, and that pond. Only this module can make one, so nothing that
@@ -18,6 +18,7 @@ pub check Member { pub readonly id: Text, pub readonly pond_id: Text, pub readon
 pub fn member(db: State, user: User, pond_id: Str) -> Member {
   claim succeeds == (db.ponds.row(pond_id) is some(saved) and saved.member_ids.has(user.id))
   claim if succeeds { result.id == user.id and result.pond_id == pond_id }
+  claim if succeeds { identical(db.ponds.row(pond_id), some(result.pond)) }
 
   if db.ponds.get(pond_id) is some(pond) and pond.member_ids.has(user.id) {
     return Member { id: user.id, pond_id, pond }
@@ -56,6 +57,11 @@ pub fn pond_ids(db: State, user: User) -> List<Text> {
 // Every member may see a round's public part. Only the functions here can look inside its secrets.
 
 pub fn round(db: State, member: Member, number: Int) -> Round {
+  claim succeeds == (db.rounds.row((member.pond_id, number)) is not none)
+  claim if succeeds {
+    identical(db.rounds.row((member.pond_id, number)), some(result))
+  }
+
   db.rounds.get((member.pond_id, number))
     else fail calls.not_found("That round hasn't been played.")
 }
@@ -83,6 +89,10 @@ pub fn spot(db: State, member: Member, number: Int, player_id: Str) -> Square? {
     == (db.rounds.row((member.pond_id, number)) is some(played)
       and db.spots.row((member.pond_id, number, player_id)) is some(secret)
       and (secret.owner == member.id or played.stage() is :opened))
+  claim if result is some(square) {
+    db.spots.row((member.pond_id, number, player_id)) is some(secret)
+      and identical(secret, Private(secret.owner, Spot { square }))
+  }
 
   current = try db.rounds.get((member.pond_id, number))
   stored = try db.spots.get((member.pond_id, number, player_id))
@@ -96,6 +106,10 @@ pub fn petal(db: State, member: Member, number: Int, position: Int) -> Instructi
     == (db.rounds.row((member.pond_id, number)) is some(played)
       and db.petals.row((member.pond_id, number, position)) is some(secret)
       and (secret.owner == member.id or played.stage() is :opened or played.is_outermost(position)))
+  claim if result is some(instruction) {
+    db.petals.row((member.pond_id, number, position)) is some(secret)
+      and identical(secret, Private(secret.owner, Petal { instruction }))
+  }
 
   current = try db.rounds.get((member.pond_id, number))
   stored = try db.petals.get((member.pond_id, number, position))

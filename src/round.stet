@@ -76,7 +76,11 @@ pub fn Round.positions_on(self, lily: Lily) -> List<Int> {
     if fold.lily == lily { result.has(position) }
   }
 
-  claim every i in 1..result.size { result[i - 1] < result[i] }
+  claim every i in 0..result.size {
+    every j in 0..i { result[j] < result[i] }
+  }
+
+  claim result.size == @folds.count(fold => fold.lily == lily)
 
   List.filled_by(@folds.size, i => i).filter(position => @folds[position].lily == lily)
 }
@@ -88,6 +92,13 @@ pub fn Round.is_outermost(self, position: Int) -> Bool {
 
   fold = @folds.get(position) else return false
   @folds[position + 1..].all(later => later.lily != fold.lily)
+}
+
+// The outermost petal is the last of its lily's, and no other.
+pub proof fn last_is_outermost(round: Round, lily: Lily) {
+  claim every layer, position in round.positions_on(lily) {
+    round.is_outermost(position) == (layer == round.positions_on(lily).size - 1)
+  }
 }
 
 // ## How a round moves on

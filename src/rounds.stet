@@ -11,6 +11,13 @@ import ./state { State }
 import ./viewing
 
 export query one(user: User, db: State, id: Text, number: Int) -> RoundView {
+  claim succeeds
+    == (db.ponds.row(id)?.member_ids.has(user.id) == true
+      and db.rounds.row((id, number)) is not none)
+  claim if succeeds and db.is_valid() and db.rounds.row((id, number)) is some(round) {
+    viewing.is_true_view(result, db, user.id, (id, number), round)
+  }
+
   member = access.member(db, user, id)
   viewing.round_for(db, member, number, access.round(db, member, number))
 }

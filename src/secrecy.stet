@@ -1,57 +1,143 @@
-// Proofs that a round's screen gives no secret away. Each asks for a round, changes a secret that
-// the user mustn't know, and asks again. Nothing calls them.
+// Proofs that no query gives a secret away. Each asks the same thing of two States that differ only
+// in secrets that the user mustn't know, and gets the same reply. Nothing calls them.
 import server/backend { User }
 import server/private_rows { Private }
-import ../share/round_view { RoundView }
-import ./round { Petal, Spot }
+import ../share/lilies { Lily }
+import ./access { Member }
+import ./round { Petal, Round, Spot }
 import ./rounds
 import ./state { State }
+import ./viewing
 
-// A refusal could give a secret away too.
-type Reply<E> = shown(RoundView) | refused(E)
-
-fn reply<E>(ask: fn() -> RoundView fails E) -> Reply<E> {
-  :shown(ask() catch refusal { return :refused(refusal) })
+// `other` is `db` with any of the spots and petals that are hidden from this person rewritten.
+pub spec fn differ_only_in_secrets(db: State, other: State, viewer_id: Str) -> Bool {
+  identical(other, State { ..db, spots: other.spots, petals: other.petals })
+    and (every key: (Text, Int, Text) {
+      identical(other.spots.row(key), db.spots.row(key))
+        or (other.spots.row(key)?.owner == db.spots.row(key)?.owner
+          and is_hidden_spot(db, key, viewer_id))
+    })
+    and every key: (Text, Int, Int) {
+      identical(other.petals.row(key), db.petals.row(key))
+        or (other.petals.row(key)?.owner == db.petals.row(key)?.owner
+          and is_hidden_petal(db, key, viewer_id))
+    }
 }
 
-// Until the opening, it makes no difference what's on someone else's covered petal.
-pub fn keeps_petal_secret(
+// It's someone else's, and its round hasn't opened.
+spec fn is_hidden_spot(db: State, key: (Text, Int, Text), viewer_id: Str) -> Bool {
+  db.spots.row(key)?.owner != viewer_id and db.rounds.row((key.0, key.1))?.stage() != :opened
+}
+
+// It's someone else's, it's covered, and its round hasn't opened.
+spec fn is_hidden_petal(db: State, key: (Text, Int, Int), viewer_id: Str) -> Bool {
+  db.petals.row(key)?.owner != viewer_id
+    and db.rounds.row((key.0, key.1)) is some(round)
+    and round.stage() is not :opened
+    and not round.is_outermost(key.2)
+}
+
+// These two show that the definition above is wide enough: any one secret can be anything else.
+pub fn any_petal_will_do(
   edit db: State,
-  user: User,
-  asked: (Text, Int),
+  viewer_id: Str,
   key: (Text, Int, Int),
   other: Petal,
-) -> ProofOnly<Bool> fails nothing {
+) -> ProofOnly<Bool> {
   claim result
 
   round = db.rounds.get((key.0, key.1)) else return proof_only(true)
   author_id = db.petals.get(key)?.owner else return proof_only(true)
-  if author_id == user.id or round.stage() is :opened or round.is_outermost(key.2) {
+  if author_id == viewer_id or round.stage() is :opened or round.is_outermost(key.2) {
     return proof_only(true)
   }
 
-  before = reply(() => rounds.one(user, db, asked.0, asked.1))
   db.petals.put(key, Private(author_id, other))
-  after = reply(() => rounds.one(user, db, asked.0, asked.1))
-  proof_only(identical(before, after))
+  proof_only(differ_only_in_secrets(old db, db, viewer_id))
 }
 
-// Until the opening, it makes no difference where someone else's spot is.
-pub fn keeps_spot_secret(
+pub fn any_spot_will_do(
   edit db: State,
-  user: User,
-  asked: (Text, Int),
+  viewer_id: Str,
   key: (Text, Int, Text),
   other: Spot,
-) -> ProofOnly<Bool> fails nothing {
+) -> ProofOnly<Bool> {
   claim result
 
   round = db.rounds.get((key.0, key.1)) else return proof_only(true)
   player_id = db.spots.get(key)?.owner else return proof_only(true)
-  if player_id == user.id or round.stage() is :opened { return proof_only(true) }
+  if player_id == viewer_id or round.stage() is :opened { return proof_only(true) }
 
-  before = reply(() => rounds.one(user, db, asked.0, asked.1))
   db.spots.put(key, Private(player_id, other))
-  after = reply(() => rounds.one(user, db, asked.0, asked.1))
-  proof_only(identical(before, after))
+  proof_only(differ_only_in_secrets(old db, db, viewer_id))
+}
+
+// A refusal could give a secret away too.
+type Reply<T, E> = shown(T) | refused(E)
+
+fn reply<T, E>(ask: fn() -> T fails E) -> Reply<T, E> {
+  :shown(ask() catch refusal { return :refused(refusal) })
+}
+
+proof fn same_lily(db: State, other: State, member: Member, number: Int, round: Round, lily: Lily) {
+  require differ_only_in_secrets(db, other, member.id)
+  require identical(db.rounds.row((member.pond_id, number)), some(round))
+
+  spec a = viewing.folded_lily(db, member, number, round, lily)
+  spec b = viewing.folded_lily(other, member, number, round, lily)
+  claim identical(a, b)
+
+  prove every position: Int {
+    access.petal(db, member, number, position) == access.petal(other, member, number, position)
+  }
+
+  prove every layer, petal in a.petals { petal == b.petals[layer] }
+}
+
+proof fn same_view(db: State, other: State, member: Member, number: Int, round: Round) {
+  require differ_only_in_secrets(db, other, member.id)
+  require identical(db.rounds.row((member.pond_id, number)), some(round))
+
+  spec a = viewing.round_for(db, member, number, round)
+  spec b = viewing.round_for(other, member, number, round)
+  claim identical(a, b)
+
+  prove every id: Text {
+    access.spot(db, member, number, id) == access.spot(other, member, number, id)
+  }
+
+  prove every seat, player in a.players { player == b.players[seat] }
+  prove every i, folded in a.lilies { folded == b.lilies[i] } by {
+    same_lily(db, other, member, number, round, Lily.all[i])
+  }
+}
+
+proof fn same_views(db: State, other: State, viewer_id: Str) {
+  require differ_only_in_secrets(db, other, viewer_id)
+  claim every member: Member, number: Int, round: Round {
+    if member.id == viewer_id and identical(db.rounds.row((member.pond_id, number)), some(round)) {
+      identical(
+        viewing.round_for(db, member, number, round),
+        viewing.round_for(other, member, number, round),
+      )
+    }
+  } by {
+    same_view(db, other, member, number, round)
+  }
+}
+
+pub fn a_round_keeps_secrets(
+  db: State,
+  other: State,
+  user: User,
+  id: Text,
+  number: Int,
+) -> ProofOnly<Bool> fails nothing {
+  proved require differ_only_in_secrets(db, other, user.id)
+  claim result
+
+  proof same_views(db, other, user.id)
+  real = reply(() => rounds.one(user, db, id, number))
+  imagined = reply(() => rounds.one(user, other, id, number))
+  proof_only(identical(real, imagined))
 }
