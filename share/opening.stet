@@ -8,6 +8,7 @@ pub data Step { instruction: Instruction, is_skipped: Bool, pose: Pose }
 
 // Opens a lily from the outside in, and returns a step for each petal.
 pub fn open(start: Pose, petals: [Instruction]) -> List<Step> {
+  claim never panics
   claim result.size == petals.size
 
   // Instructions run strictly from newest to oldest.
@@ -19,9 +20,15 @@ pub fn open(start: Pose, petals: [Instruction]) -> List<Step> {
   // A skipped petal leaves the lily as it was, and any other is followed.
   claim every i in 0..petals.size { moves_as_told(start, result, i) }
 
+  claim pose_after(start, result) == destination(start, petals)
+
   var steps = List<Step>(), pose = start, is_skipped = false
   for opened in 0..petals.size {
     invariant steps.size == opened and pose == pose_after(start, steps)
+    invariant destination(start, petals) == destination(
+      pose,
+      petals[..max(petals.size - opened - (if is_skipped { 1 } else { 0 }), 0)],
+    )
 
     instruction = petals[petals.size - 1 - opened]
     if not is_skipped { pose = instruction.apply(pose) }
@@ -30,6 +37,13 @@ pub fn open(start: Pose, petals: [Instruction]) -> List<Step> {
   }
 
   steps
+}
+
+// Where a lily ends up, put another way: a skip is torn off along with the petal just inside it.
+pub spec fn destination(pose: Pose, petals: [Instruction]) -> Pose {
+  outermost = petals.last() else return pose
+  if outermost is :skip { return destination(pose, petals[..max(petals.size - 2, 0)]) }
+  destination(outermost.apply(pose), petals[..petals.size - 1])
 }
 
 spec fn follows_a_working_skip(steps: [Step], i: Int) -> Bool {

@@ -25,6 +25,10 @@ pub data FoldedLily { key lily: Lily, start: Pose, petals: List<ShownPetal> }
 
 pub fn FoldedLily.has_room(self) -> Bool { @petals.size < petals_each }
 
+pub fn FoldedLily.hides_nothing(self) -> Bool {
+  @petals.all(petal => petal.instruction is not none)
+}
+
 pub data RoundView {
   turn: Turn,
   deadline: Moment,
