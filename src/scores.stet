@@ -3,7 +3,7 @@
 import fields
 import server/backend { User }
 import ../share/outcome { Placing }
-import ./access
+import ./access { Member }
 import ./state { State }
 import ./viewing
 
@@ -21,20 +21,67 @@ pub data Scores { standings: List<Standing>, rounds: List<PastRound> }
 
 export query of_pond(user: User, db: State, id: Text) -> Scores {
   member = access.member(db, user, id)
-  var standings = Map<Text, Standing>(), rounds = List<PastRound>()
-  for number in 1..=db.latest_round(id) {
-    round = viewing.round_for(db, member, number, access.round(db, member, number))
-    if round.stage is not :opened { continue }
-    placings = outcome.placings(round.players, outcome.courses(round))
-    rounds.push(past_round(number, placings))
-    for placing in placings {
-      player = placing.player
-      standings.get_or_insert(player.id, Standing { id: player.id, name: player.name }).add(placing)
-    }
+  numbers = List.filled_by(db.latest_round(id), i => i + 1)
+  add_up(numbers.map(number => placings_in(db, member, number)))
+}
+
+// There are none unless the round has opened.
+pub fn placings_in(db: State, member: Member, number: Int) -> List<Placing> {
+  claim if succeeds and db.rounds.row((member.pond_id, number)) is some(played) {
+    result.size == if played.stage() is :opened { played.player_ids.size } else { 0 }
   }
 
-  ranked = standings.values().sorted_by(it => (-it.wins, -it.bullseyes, it.name[..]))
-  Scores { standings: ranked, rounds }
+  round = viewing.round_for(db, member, number, access.round(db, member, number))
+  outcome.placings(round.players, outcome.courses(round))
+}
+
+// No petal or spot is ever missing when a round opens. Nothing calls this.
+pub fn every_round_can_be_scored(db: State, member: Member, number: Int) {
+  proved require db.is_valid()
+  claim never panics
+
+  _ = placings_in(db, member, number)
+}
+
+// `rounds` has the placings in each round, from the first.
+fn add_up(rounds: [List<Placing>]) -> Scores {
+  var past_rounds = List<PastRound>()
+  for i, placings in rounds {
+    if not placings.is_empty() { past_rounds.push(past_round(i + 1, placings)) }
+  }
+
+  Scores { standings: standings(rounds.flat_map(placings => placings)), rounds: past_rounds }
+}
+
+// Those with the most wins come first.
+fn standings(placings: [Placing]) -> List<Standing> {
+  claim every standing in result { is_total_of(standing, placings) }
+  claim every placing in placings {
+    any standing in result { standing.id == placing.player.id }
+  }
+
+  claim result.all_distinct(standing => standing.id)
+  claim every i in 1..result.size { result[i - 1].wins >= result[i].wins }
+
+  var by_id = Map<Text, Standing>()
+  for done, placing in placings {
+    invariant every id, standing in by_id {
+      standing.id == id and is_total_of(standing, placings[..done])
+    }
+
+    invariant every earlier in placings[..done] { by_id.has(earlier.player.id) }
+
+    player = placing.player
+    by_id.get_or_insert(player.id, Standing { id: player.id, name: player.name }).add(placing)
+  }
+
+  by_id.values().sorted_by(it => (-it.wins, -it.bullseyes, it.name[..]))
+}
+
+spec fn is_total_of(standing: Standing, placings: [Placing]) -> Bool {
+  standing.played == placings.count(it => it.player.id == standing.id)
+    and standing.wins == placings.count(it => it.player.id == standing.id and it.is_winner)
+    and standing.bullseyes == placings.count(it => it.player.id == standing.id and it.distance == 0)
 }
 
 fn Standing.add(edit self, placing: Placing) {
