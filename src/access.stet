@@ -48,9 +48,16 @@ pub fn invited_pond(db: State, code: Str) -> (Text, Pond) {
     else fail calls.not_found("This link doesn't work any more. Ask your friend for a new one.")
 }
 
-// The ids of the user's ponds, newest first.
-pub fn pond_ids(db: State, user: User) -> List<Text> {
-  db.ponds.all_with_key(it => it.member, user.id).reversed().keys()
+// The user's place at each of their ponds, newest first.
+pub fn memberships(db: State, user: User) -> List<Member> {
+  claim every it in result {
+    it.id == user.id
+      and it.pond.member_ids.has(user.id)
+      and identical(db.ponds.row(it.pond_id), some(it.pond))
+  }
+
+  found = db.ponds.all_with_key(it => it.member, user.id).reversed().to_list()
+  found.map(((pond_id, pond)) => Member { id: user.id, pond_id, pond })
 }
 
 // ## Rounds
@@ -64,6 +71,19 @@ pub fn round(db: State, member: Member, number: Int) -> Round {
 
   db.rounds.get((member.pond_id, number))
     else fail calls.not_found("That round hasn't been played.")
+}
+
+// Each of the pond's rounds with its number, from the first.
+pub fn rounds(db: State, member: Member) -> List<(Int, Round)> {
+  claim every (number, it) in result {
+    identical(db.rounds.row((member.pond_id, number)), some(it))
+  }
+
+  claim every number: Int {
+    if db.rounds.row((member.pond_id, number)) is some(it) { result.has((number, it)) }
+  }
+
+  db.rounds.all().under(member.pond_id).to_list().map(((key, it)) => (key.1, it))
 }
 
 // A round in which it's this member's turn.

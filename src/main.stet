@@ -14,12 +14,19 @@ import server/private_rows
 import server/saved_state
 import ./access
 import ./frog
+import ./ponds
+import ./rounds
 import ./routes
+import ./scores
 import ./secrecy  // so that its claims are proved
 import ./state { database }
 
 // Nothing else can look inside a saved secret. The rules do so to test that a deal is fair.
 claim never uses private_rows.read_as except [access.petal, access.spot, state.State.rules]
+
+// Only these read a secret for anyone. A query that's added here needs a proof in secrecy.stet.
+claim never uses access.spot except [rounds.one, ponds.mine, scores.of_pond, frog.take_turns]
+claim never uses access.petal except [rounds.one, ponds.mine, scores.of_pond, frog.take_turns]
 
 // Only the frog's own turns are given its view of a round.
 claim never uses access.frog except [frog.take_turns]

@@ -42,6 +42,10 @@ pub data PondIndexes { member: store.Index<Text>, invitation: store.Index<Text> 
 
 pub PondIndexes is store.Indexes<Text, Pond> {
   fn add_keys(edit self, _id: Text, pond: Pond) {
+    claim every id: Text {
+      @member.has(id) == ((old @member).has(id) or pond.member_ids.has(id))
+    }
+
     for member_id in pond.member_ids { @member.add(member_id) }
 
     // The link to a deserted pond stops working, so that nobody inherits it.

@@ -14,22 +14,19 @@ pub data ListedPond { key id: Text, name: Text, member_names: List<Text>, round:
 
 // Those where it's the user's turn come first, and otherwise the newest do.
 export query mine(user: User, db: State) -> List<ListedPond> {
-  access.pond_ids(db, user)
-    .map(id => listed(db, access.member(db, user, id)))
+  access.memberships(db, user)
+    .map(member => listed(db, member))
     .sorted_by(pond => pond.round?.is_your_turn() != true)
 }
 
-fn listed(db: State, member: Member) -> ListedPond {
+pub fn listed(db: State, member: Member) -> ListedPond {
   number = db.latest_round(member.pond_id)
   ListedPond {
     id: member.pond_id,
     name: member.pond.name,
     member_names: member.pond.player_ids().map(id => account.name_of(db, id)),
-    round: if number > 0 {
-      viewing.round_for(db, member, number, access.round(db, member, number))
-    } else {
-      none
-    },
+    round: db.rounds.get((member.pond_id, number))
+      .map(round => viewing.round_for(db, member, number, round)),
   }
 }
 

@@ -4,6 +4,7 @@ import fields
 import server/backend { User }
 import ../share/outcome { Placing }
 import ./access { Member }
+import ./round { Round }
 import ./state { State }
 import ./viewing
 
@@ -20,19 +21,27 @@ pub PastRound is fields.Fields
 pub data Scores { standings: List<Standing>, rounds: List<PastRound> }
 
 export query of_pond(user: User, db: State, id: Text) -> Scores {
-  member = access.member(db, user, id)
-  numbers = List.filled_by(db.latest_round(id), i => i + 1)
-  add_up(numbers.map(number => placings_in(db, member, number)))
+  add_up(all_placings(db, access.member(db, user, id)))
+}
+
+// Each of the pond's rounds, as its number and its placings.
+pub fn all_placings(db: State, member: Member) -> List<(Int, List<Placing>)> {
+  claim result.size == access.rounds(db, member).size
+  claim every i, (number, round) in access.rounds(db, member) {
+    result[i] == (number, placings_in(db, member, number, round))
+  }
+
+  access.rounds(db, member)
+    .map(((number, round)) => (number, placings_in(db, member, number, round)))
 }
 
 // There are none unless the round has opened.
-pub fn placings_in(db: State, member: Member, number: Int) -> List<Placing> {
-  claim if succeeds and db.rounds.row((member.pond_id, number)) is some(played) {
-    result.size == if played.stage() is :opened { played.player_ids.size } else { 0 }
-  }
+pub fn placings_in(db: State, member: Member, number: Int, round: Round) -> List<Placing> {
+  proved require identical(db.rounds.row((member.pond_id, number)), some(round))
+  claim result.size == if round.stage() is :opened { round.player_ids.size } else { 0 }
 
-  round = viewing.round_for(db, member, number, access.round(db, member, number))
-  outcome.placings(round.players, outcome.courses(round))
+  view = viewing.round_for(db, member, number, round)
+  outcome.placings(view.players, outcome.courses(view))
 }
 
 // No petal or spot is ever missing when a round opens. Nothing calls this.
@@ -40,17 +49,16 @@ pub fn every_round_can_be_scored(db: State, member: Member, number: Int) {
   proved require db.is_valid()
   claim never panics
 
-  _ = placings_in(db, member, number)
+  _ = placings_in(db, member, number, access.round(db, member, number))
 }
 
-// `rounds` has the placings in each round, from the first.
-fn add_up(rounds: [List<Placing>]) -> Scores {
+fn add_up(rounds: [(Int, List<Placing>)]) -> Scores {
   var past_rounds = List<PastRound>()
-  for i, placings in rounds {
-    if not placings.is_empty() { past_rounds.push(past_round(i + 1, placings)) }
+  for (number, placings) in rounds {
+    if not placings.is_empty() { past_rounds.push(past_round(number, placings)) }
   }
 
-  Scores { standings: standings(rounds.flat_map(placings => placings)), rounds: past_rounds }
+  Scores { standings: standings(rounds.flat_map(((_, placings)) => placings)), rounds: past_rounds }
 }
 
 // Those with the most wins come first.

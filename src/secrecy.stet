@@ -1,12 +1,17 @@
 // Proofs that no query gives a secret away. Each asks the same thing of two States that differ only
 // in secrets that the user mustn't know, and gets the same reply. Nothing calls them.
-import server/backend { User }
+import server/backend { Now, User }
 import server/private_rows { Private }
 import ../share/lilies { Lily }
 import ./access { Member }
+import ./account
+import ./invitations
+import ./ponds
 import ./round { Petal, Round, Spot }
 import ./rounds
+import ./scores
 import ./state { State }
+import ./turns
 import ./viewing
 
 // `other` is `db` with any of the spots and petals that are hidden from this person rewritten.
@@ -126,6 +131,23 @@ proof fn same_views(db: State, other: State, viewer_id: Str) {
   }
 }
 
+proof fn same_placings(db: State, other: State, member: Member) {
+  require differ_only_in_secrets(db, other, member.id)
+  claim if scores.all_placings(db, member) returns a
+      and scores.all_placings(other, member) returns b {
+    identical(a, b)
+  }
+
+  same_views(db, other, member.id)
+  prove identical(access.rounds(db, member), access.rounds(other, member))
+  prove every (number, round) in access.rounds(db, member) {
+    identical(
+      scores.placings_in(db, member, number, round),
+      scores.placings_in(other, member, number, round),
+    )
+  }
+}
+
 pub fn a_round_keeps_secrets(
   db: State,
   other: State,
@@ -139,5 +161,66 @@ pub fn a_round_keeps_secrets(
   proof same_views(db, other, user.id)
   real = reply(() => rounds.one(user, db, id, number))
   imagined = reply(() => rounds.one(user, other, id, number))
+  proof_only(identical(real, imagined))
+}
+
+pub fn my_ponds_keep_secrets(db: State, other: State, user: User) -> ProofOnly<Bool> fails nothing {
+  proved require differ_only_in_secrets(db, other, user.id)
+  claim result
+
+  proof same_views(db, other, user.id)
+  prove every member in access.memberships(db, user) {
+    if ponds.listed(db, member) returns a and ponds.listed(other, member) returns b {
+      identical(a, b)
+    }
+  }
+
+  real = reply(() => ponds.mine(user, db))
+  imagined = reply(() => ponds.mine(user, other))
+  proof_only(identical(real, imagined))
+}
+
+pub fn the_scores_keep_secrets(db: State, other: State, user: User, id: Text) -> ProofOnly<Bool>
+    fails nothing {
+  proved require differ_only_in_secrets(db, other, user.id)
+  claim result
+
+  prove every member: Member {
+    if member.id == user.id
+        and scores.all_placings(db, member) returns a
+        and scores.all_placings(other, member) returns b {
+      identical(a, b)
+    }
+  } by {
+    same_placings(db, other, member)
+  }
+
+  real = reply(() => scores.of_pond(user, db, id))
+  imagined = reply(() => scores.of_pond(user, other, id))
+  proof_only(identical(real, imagined))
+}
+
+pub fn the_other_queries_keep_secrets(
+  db: State,
+  other: State,
+  user: User,
+  now: Now,
+  id: Text,
+) -> ProofOnly<Bool> fails nothing {
+  proved require differ_only_in_secrets(db, other, user.id)
+  claim result
+
+  real = (
+    reply(() => ponds.one(user, db, id)),
+    reply(() => turns.overdue(user, db, now, id)),
+    reply(() => invitations.look(user, db, id)),
+    reply(() => account.my_name(user, db)),
+  )
+  imagined = (
+    reply(() => ponds.one(user, other, id)),
+    reply(() => turns.overdue(user, other, now, id)),
+    reply(() => invitations.look(user, other, id)),
+    reply(() => account.my_name(user, other)),
+  )
   proof_only(identical(real, imagined))
 }
