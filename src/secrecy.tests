@@ -1,0 +1,111 @@
+// Scenes that look for a secret in everything that the server sends. Those that use `two_worlds`
+// are played twice, changing only the secret, and fail if any route sends an outsider anything
+// different. access.tests has one for a covered petal.
+import calls { ExportCall, Seen }
+import server/scenarios { Reply, anonymous, as_user, checkpoint, move_clock }
+import server/two_worlds
+import ../share/lilies { Lily, first_arrangement }
+import ./account { joined, mailed_code }
+import ./friends { Friends, gather }
+import ./hosting
+import ./invitations
+import ./main { play }
+import ./reset
+import ./rounds
+import ./turns
+
+with scenarios
+
+// Starts a round with loaded dice. The seats stay in order, and so do the squares, except that the
+// one at `swapped` changes places with the last, G7. The second seat's square is C1, which is at 2.
+fn start_with_swap(friends: Friends, swapped: Int) -> Reply {
+  Random.below.answer_next(swapped)
+  for last in reverse 1..48 { Random.below.answer_next(last) }
+  for last in reverse 1..6 { Random.below.answer_next(last) }
+  friends.host().post_call(Server.rounds.start(friends.pond_id))
+}
+
+// `two_worlds` can't make up this call by itself.
+fn floating(friends: Friends) -> ExportCall<()> {
+  Server.hosting.float_lily(friends.pond_id, :gold, first_arrangement.gold.turned_right())
+}
+
+test "only its player can tell where a spot is, even after the round is called off" {
+  set_time_limit(5m)
+  is_called_off = each(false, true)
+  two_worlds.run(play, worlds => {
+    (friends, watcher, stranger) = (gather(["ann", "bo", "cy"]), joined("di"), joined("mal"))
+    [ann, bo, cy] = copy friends.people else never
+    outsiders = [copy ann, copy cy, copy watcher, copy stranger]
+    _ = worlds.secretly_either(
+      owner: bo,
+      outsiders: outsiders,
+      () => start_with_swap(friends, 48),
+      () => start_with_swap(friends, 2),
+    )
+
+    _ = friends.round(seen_by: "bo")
+    _ = watcher.send(Server.invitations.accept(friends.code()))
+    for lily in Lily.all { friends.fold(lily, :glide) }
+    move_clock(3m)
+    turn = Seen.of(friends.round().turn)
+    for outsider in outsiders {
+      _ = outsider.post_call(floating(friends))
+      _ = outsider.post_call(Server.turns.pass_on(turn))
+    }
+
+    if is_called_off {
+      for leaver in [bo, cy] { leaver.send(Server.invitations.leave(friends.pond_id)) }
+    }
+  })
+}
+
+// Makes an account for Di, with an address at this mailbox.
+fn join_at(mailbox: Str) -> Reply {
+  (since, address) = (checkpoint(), "{mailbox}@example.com")
+  _ = anonymous().post_call(Server.account.join("di", address, "di's password", none))
+  code = mailed_code(mailbox, since)
+  anonymous().post_call(Server.account.join("di", address, "di's password", code))
+}
+
+test "nobody can tell another person's email address, even at the same pond" {
+  set_time_limit(5m)
+
+  // An outsider would repeat these with Di's password or the code from her mail, which rightly
+  // tell.
+  with_her_credentials: [Str] = ["POST /_calls/account/join", "POST /_calls/account/sign_in"]
+  two_worlds.run(play, worlds => {
+    since = checkpoint()
+    (others, stranger) = (gather(["ann", "bo"]), joined("mal"))
+    wrong_code = mailed_code("mal", since)
+
+    // The secret needs an owner from the start, so that's someone who knows Di's password.
+    confidant = joined("cy")
+    login = worlds.secretly_either(
+      owner: confidant,
+      outsiders: others.people + [copy stranger],
+      () => join_at("heron"),
+      () => join_at("otter"),
+    )
+
+    di = as_user("di").with_login(login)
+    _ = confidant.post_call(Server.account.sign_in("heron@example.com", "di's password"))
+    _ = di.send(Server.invitations.accept(others.code()))
+    friends = Friends { ..others, names: others.names + ["di"], people: others.people + [di] }
+    _ = friends.start()
+    friends.finish()
+    _ = friends.start()
+
+    for outsider in others.people + [copy stranger] { _ = outsider.post_call(floating(friends)) }
+
+    // Nor can they confirm a guess at it.
+    for guess in [
+      Server.account.sign_in("heron@example.com", "a-password"),
+      Server.account.join("di", "heron@example.com", "a-password", none),
+      Server.account.join("di", "heron@example.com", "a-password", wrong_code),
+      Server.reset.send_link("heron@example.com"),
+    ] {
+      _ = stranger.post_call(guess)
+    }
+  }, except: with_her_credentials)
+}
