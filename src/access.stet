@@ -14,9 +14,13 @@ import ./state { State }
 // takes a Member can skip the check.
 pub check Member { pub readonly id: Text, pub readonly pond_id: Text, pub readonly pond: Pond }
 
+pub spec fn is_at(db: State, user: User, pond_id: Str) -> Bool {
+  db.ponds.row(pond_id) is some(saved) and saved.member_ids.has(user.id)
+}
+
 // A stranger is told the same whether or not the pond exists.
 pub fn member(db: State, user: User, pond_id: Str) -> Member {
-  claim succeeds == (db.ponds.row(pond_id) is some(saved) and saved.member_ids.has(user.id))
+  claim succeeds == is_at(db, user, pond_id)
   claim if succeeds { result.id == user.id and result.pond_id == pond_id }
   claim if succeeds { identical(db.ponds.row(pond_id), some(result.pond)) }
 
@@ -37,6 +41,8 @@ pub fn Member.is_host(self) -> Bool { @pond.host_id() == @id }
 
 // A pond for its host to change.
 pub fn hosted_pond(db: State, user: User, pond_id: Str) -> Pond {
+  claim succeeds == (db.ponds.row(pond_id)?.member_ids.first() == user.id)
+
   host = member(db, user, pond_id)
   if not host.is_host() { fail calls.forbidden("Only the pond's host can do that.") }
   host.pond

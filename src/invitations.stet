@@ -21,6 +21,10 @@ export query look(user: User, db: State, code: Text) -> Invitation {
 
 // Returns the pond's id. Accepting twice does no harm.
 export mutation accept(user: User, edit db: State, code: Text) -> Text {
+  claim if succeeds {
+    access.is_at(db, user, result) and (old db).ponds.row(result)?.invitation_code == code
+  }
+
   (id, pond) = access.invited_pond(db, code)
   if pond.member_ids.has(user.id) { return id }
   if pond.is_full() {
@@ -38,6 +42,9 @@ export mutation replace_link(user: User, edit db: State, edit tx: Tx, id: Text) 
 }
 
 export mutation leave(user: User, edit db: State, edit tx: Tx, id: Text) {
+  claim succeeds == access.is_at(old db, user, id)
+  claim not access.is_at(db, user, id)
+
   member = access.member(db, user, id)
   db.ponds.put(id, member.pond.without_member(user.id))
   take_out_of_round(edit db, id, user.id, tx.now)

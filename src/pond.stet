@@ -46,6 +46,12 @@ pub PondIndexes is store.Indexes<Text, Pond> {
       @member.has(id) == ((old @member).has(id) or pond.member_ids.has(id))
     }
 
+    claim every code: Text {
+      @invitation.has(code)
+        == ((old @invitation).has(code)
+          or (code == pond.invitation_code and not pond.member_ids.is_empty()))
+    }
+
     for member_id in pond.member_ids { @member.add(member_id) }
 
     // The link to a deserted pond stops working, so that nobody inherits it.

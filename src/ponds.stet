@@ -14,6 +14,10 @@ pub data ListedPond { key id: Text, name: Text, member_names: List<Text>, round:
 
 // Those where it's the user's turn come first, and otherwise the newest do.
 export query mine(user: User, db: State) -> List<ListedPond> {
+  claim if succeeds {
+    every pond in result { access.is_at(db, user, pond.id) }
+  }
+
   access.memberships(db, user)
     .map(member => listed(db, member))
     .sorted_by(pond => pond.round?.is_your_turn() != true)
@@ -46,6 +50,8 @@ pub data PondView {
 }
 
 export query one(user: User, db: State, id: Text) -> PondView {
+  claim succeeds == access.is_at(db, user, id)
+
   member = access.member(db, user, id)
   PondView {
     id,

@@ -11,9 +11,7 @@ import ./state { State }
 import ./viewing
 
 export query one(user: User, db: State, id: Text, number: Int) -> RoundView {
-  claim succeeds
-    == (db.ponds.row(id)?.member_ids.has(user.id) == true
-      and db.rounds.row((id, number)) is not none)
+  claim succeeds == (access.is_at(db, user, id) and db.rounds.row((id, number)) is not none)
   claim if succeeds and db.is_valid() and db.rounds.row((id, number)) is some(round) {
     viewing.is_true_view(result, db, user.id, (id, number), round)
   }
@@ -31,6 +29,13 @@ data Start { pond_id: Text, luck: Luck }
 
 Start is backend.Change {
   fn save(self, user: User, edit db: State, edit tx: Tx) -> Int {
+    // The host can always start a round, if there are two to play and none is being played.
+    claim succeeds
+      == ((old db).ponds.row(@pond_id) is some(saved)
+        and saved.member_ids.first() == user.id
+        and saved.player_ids().size >= 2
+        and (old db).round_in_play(@pond_id) is none)
+
     pond = access.hosted_pond(db, user, @pond_id)
     latest = db.latest_round(@pond_id)
     if db.round_in_play(@pond_id) is not none {

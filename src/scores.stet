@@ -21,6 +21,8 @@ pub PastRound is fields.Fields
 pub data Scores { standings: List<Standing>, rounds: List<PastRound> }
 
 export query of_pond(user: User, db: State, id: Text) -> Scores {
+  claim succeeds == access.is_at(db, user, id)
+
   add_up(all_placings(db, access.member(db, user, id)))
 }
 
