@@ -1,0 +1,271 @@
+// Plays generated games on the server and on a plain model of NOTES.md, and compares what each
+// person is shown after every step. The model calls none of the game's own functions.
+import calls { ExportCall, Seen }
+import random
+import server/scenarios { kill, move_clock, start }
+import ../share/grid { Heading, Pose, Square }
+import ../share/instruction { Instruction }
+import ../share/lilies { Lily }
+import ../share/round_view { RoundView }
+import ./friends { Friends, playing }
+import ./invitations
+import ./main { play }
+import ./rounds
+import ./scores
+import ./turns
+import ./ponds
+
+type Person = ann | bo | cy | di
+
+type Action =
+  | fold(Person, Lily, Instruction)
+  | play_on(count: u8, seed: u8)  // Whoever is next folds, many times over.
+  | pass_on(Person)
+  | leave(Person)
+  | come_back(Person)
+  | remove(by: Person, Person)
+  | start_round(Person)
+  | run_out_of_time
+  | crash
+
+type Actions = List<Action> where it.size <= 12
+
+// ## The model
+
+data ModelPetal { author: Text, instruction: Instruction }
+
+// Each lily's petals are listed with the newest first.
+data ModelRound {
+  players: List<Text>,
+  spots: Map<Text, Square>,
+  lilies: List<List<ModelPetal>> = [[], [], []],
+  is_late: Bool = false,
+}
+
+fn ModelRound.is_opened(self) -> Bool { @lilies.sum(petals => petals.size) == 18 }
+fn ModelRound.is_on(self) -> Bool { not @is_opened() and @players.size >= 2 }
+
+fn ModelRound.end_turn(edit self) {
+  @players.push(@players.remove(0))
+  @is_late = false
+}
+
+fn ModelRound.put_out(edit self, name: Text) {
+  if not @is_on() { return }
+  if @players[0] == name { @is_late = false }
+  @players.retain(other => other != name)
+}
+
+// The steps from a player's spot to the nearest lily, once they've opened.
+fn ModelRound.steps(self, name: Text) -> Int {
+  spot = @spots.get(name) else never
+
+  // Pink begins on B3 facing east, gold on F2 facing south, and white on E6 facing north.
+  starts = [(1, 2, 1, 0), (5, 1, 0, 1), (4, 5, 0, -1)]
+  var fewest = 99
+  for i, petals in @lilies {
+    var (x, y, dx, dy) = starts[i]
+    var is_skipping = false
+    for petal in petals {
+      if is_skipping {
+        is_skipping = false
+        continue
+      }
+
+      match petal.instruction {
+        :drift => (x, y) = (x + dx, y + dy)
+        :glide => (x, y) = (x + 2 * dx, y + 2 * dy)
+        :back => (x, y) = (x - dx, y - dy)
+        :left => (dx, dy) = (dy, -dx)
+        :right => (dx, dy) = (-dy, dx)
+        :around => (dx, dy) = (-dx, -dy)
+        :skip => is_skipping = true
+      }
+
+      (x, y) = (x.clamp(0, 6), y.clamp(0, 6))
+    }
+
+    fewest = min(fewest, (x - spot.column).abs() + (y - spot.row).abs())
+  }
+
+  fewest
+}
+
+fn ModelRound.winners(self) -> List<Text> {
+  @players.filter(name => @players.all(rival => @steps(name) <= @steps(rival))).sorted()
+}
+
+// ## The two side by side
+
+// `members` are in the order that they joined.
+type Game { friends: Friends, ids: List<Text>, members: List<Text>, rounds: List<ModelRound> = [] }
+
+// Sends a call, and expects it to be accepted just if the model allows it.
+fn Game.attempt<T: Owned>(self, name: Text, call: ExportCall<T>, is_allowed: Bool) -> Bool {
+  status = @friends.named(name).post_call(call).status()
+  expect if is_allowed { status == 200 } else { 400 <= status < 500 }
+  is_allowed
+}
+
+fn Game.view(self, name: Text, number: Int) -> RoundView {
+  @friends.named(name).send(Server.rounds.one(@friends.pond_id, number))
+}
+
+fn Game.turn(self) -> Seen<round_view.Turn> { Seen.of(@view(@members[0], @rounds.size).turn) }
+
+// Chance decides the order and the spots, so the model is told those.
+fn Game.note_deal(edit self) {
+  number = @rounds.size + 1
+  players = @view(@members[0], number).players.map(player => player.name)
+  expect players.sorted() == @members.sorted()
+  spots = Map.of(players, name => (name, @view(name, number).you()?.spot else never))
+  @rounds.push(ModelRound { players, spots })
+}
+
+fn Game.fold(edit self, name: Text, lily: Lily, instruction: Instruction) {
+  round = copy @rounds[@rounds.size - 1]
+  is_fair = round.is_on() and round.players[0] == name and round.lilies[Int(lily)].size < 6
+  if @attempt(name, Server.turns.fold(@turn(), lily, instruction), is_fair) {
+    edit latest = @rounds[@rounds.size - 1]
+    latest.lilies[Int(lily)].insert(0, ModelPetal { author: name, instruction })
+    latest.end_turn()
+  }
+}
+
+fn Game.put_out(edit self, name: Text) {
+  @members.retain(other => other != name)
+  @rounds[@rounds.size - 1].put_out(name)
+}
+
+fn Game.step(edit self, action: Action) {
+  (id, last) = (copy @friends.pond_id, @rounds.size - 1)
+  round = copy @rounds[last]
+  match action {
+    :fold(person, lily, instruction) => @fold(person.name, lily, instruction)
+    :play_on(count, seed) => {
+      var rng = random.new(seed)
+      for _ in 0..count {
+        now = copy @rounds[last]
+        if not now.is_on() { break }
+        roomy = Lily.all.filter(lily => now.lilies[Int(lily)].size < 6)
+        @fold(now.players[0], roomy[rng.below(roomy.size)], Instruction.all[rng.below(7)])
+      }
+    }
+    :pass_on(person) => {
+      is_fair = round.is_on() and round.is_late and round.players[1..].has(person.name)
+      if @attempt(person.name, Server.turns.pass_on(@turn()), is_fair) { @rounds[last].end_turn() }
+    }
+    :leave(person) => {
+      if @attempt(person.name, Server.invitations.leave(id), @members.has(person.name)) {
+        @put_out(person.name)
+      }
+    }
+    :come_back(person) => {
+      code = @friends.named(@members[0]).send(Server.ponds.one(id)).invitation_code
+      _ = @attempt(person.name, Server.invitations.accept(code), true)
+      if not @members.has(person.name) { @members.push(person.name) }
+    }
+    :remove(by, person) => {
+      is_protected = round.is_on()
+        and round.players.has(person.name)
+        and not (round.is_late and round.players[0] == person.name)
+      is_fair = @members[0] == by.name and @members.has(person.name) and not is_protected
+      if @attempt(by.name, Server.invitations.remove(id, @ids[Int(person)]), is_fair) {
+        @put_out(person.name)
+      }
+    }
+    :start_round(person) => {
+      is_fair = @members[0] == person.name and @members.size >= 2 and not round.is_on()
+      if @attempt(person.name, Server.rounds.start(id), is_fair) { @note_deal() }
+    }
+    :run_out_of_time => {
+      move_clock(2m)
+      @rounds[last].is_late = true
+    }
+    :crash => {
+      kill()
+      start([])
+    }
+  }
+}
+
+fn Game.compare_round(self, name: Text) {
+  (round, shown) = (@rounds[@rounds.size - 1], @view(name, @rounds.size))
+  expect shown.stage
+    == if round.is_opened() { :opened } else if round.is_on() { :folding } else { :called_off }
+  expect shown.players.map(player => (player.name, player.spot)) == round.players.map(
+    it => (it, if it == name or round.is_opened() { round.spots.get(it) } else { none })
+  )
+
+  for i, petals in round.lilies {
+    layers = shown.lilies[i].petals.reversed()
+    expect layers.size == petals.size
+    for depth, petal in petals {
+      is_readable = depth == 0 or petal.author == name or round.is_opened()
+      expect (layers[depth].author, layers[depth].is_yours) == (petal.author, petal.author == name)
+      expect layers[depth].instruction == if is_readable { petal.instruction } else { none }
+    }
+  }
+}
+
+fn Game.compare_scores(self, name: Text) {
+  shown = @friends.named(name).send(Server.scores.of_pond(@friends.pond_id))
+  var past_rounds = List<scores.PastRound>()
+  for i, round in @rounds {
+    if not round.is_opened() { continue }
+    past_rounds.push(scores.PastRound {
+      number: i + 1,
+      winners: round.winners().join(", "),
+      distance: round.steps(round.winners()[0]),
+      your_distance: if round.players.has(name) { round.steps(name) } else { none },
+    })
+  }
+
+  expect shown.rounds == past_rounds
+  for player in @friends.names {
+    played = @rounds.filter(round => round.is_opened() and round.players.has(player))
+    wins = played.count(round => round.winners().has(player))
+    bullseyes = played.count(round => round.steps(player) == 0)
+    expect shown.standings
+        .filter(it => it.name == player)
+        .map(it => (it.played, it.wins, it.bullseyes))
+      == if played.is_empty() { [] } else { [(played.size, wins, bullseyes)] }
+  }
+}
+
+fn compare(actions: [Action]) {
+  play(() => {
+    friends = playing(["ann", "bo", "cy", "di"])
+    ids = friends.names.map(name => friends.id_of(name))
+    var game = Game { friends, ids, members: friends.names }
+    game.note_deal()
+    for action in actions {
+      game.step(action)
+      if game.members.is_empty() { return }  // The pond has closed for good.
+      for name in friends.names {
+        if game.attempt(name, Server.ponds.one(friends.pond_id), game.members.has(name)) {
+          game.compare_round(name)
+          game.compare_scores(name)
+        }
+      }
+    }
+  })
+}
+
+test "the server agrees with a plain model of the game" (actions: Actions) with scenarios {
+  set_time_limit(2m)
+  compare(actions)
+}
+
+// Generated lists seldom get this far.
+test "they agree over several rounds, as people come and go" with scenarios {
+  set_time_limit(2m)
+  compare([
+    :play_on(7, 1), :leave(:bo), :come_back(:bo), :play_on(18, 2),
+    :start_round(:ann), :play_on(5, 3), :run_out_of_time, :pass_on(:cy), :pass_on(:di), :crash,
+    :leave(:ann), :leave(:cy), :leave(:di), :come_back(:di), :come_back(:ann),
+    :start_round(:ann), :start_round(:bo), :play_on(17, 4), :run_out_of_time,
+    :remove(:bo, :di), :remove(:bo, :ann), :play_on(1, 5), :come_back(:cy),
+    :start_round(:bo), :play_on(18, 6), :remove(:bo, :cy),
+  ])
+}
