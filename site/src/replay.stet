@@ -7,6 +7,9 @@ pub const length = 3 * petals_each
 
 // The courses once `opened` petals in all have been opened.
 pub fn so_far(courses: [Course], opened: Int) -> List<Course> {
+  // The winner is announced at the end, so by then no step may be left out.
+  claim if opened == length and courses.all(course => course.steps.size <= 6) { result == courses }
+
   courses.map(course => {
     count = (opened - Int(course.lily) * petals_each).clamp(0, course.steps.size)
     Course { ..course, steps: course.steps[..count] }
