@@ -36,7 +36,11 @@ pub fn Arrangement.pose(self, lily: Lily) -> Pose {
   }
 }
 
-pub fn Arrangement.squares(self) -> List<Square> { [@pink.square, @gold.square, @white.square] }
+pub fn Arrangement.squares(self) -> List<Square> {
+  claim result.size == 3 and every lily: Lily { result[Int(lily)] == @pose(lily).square }
+
+  [@pink.square, @gold.square, @white.square]
+}
 
 pub fn Arrangement.lily_on(self, square: Square) -> Lily? {
   Lily.all.first_where(lily => @pose(lily).square == square)

@@ -27,6 +27,10 @@ pub fn Pond.host_id(self) -> Text? { @member_ids.first() }
 
 // Everyone who will be dealt into the next round.
 pub fn Pond.player_ids(self) -> List<Text> {
+  claim every id: Text {
+    result.has(id) == (@member_ids.has(id) or (@has_frog and id == "frog"))
+  }
+
   if @has_frog { @member_ids + [seats.frog_id] } else { @member_ids }
 }
 
