@@ -77,75 +77,13 @@ pub fn any_spot_will_do(
   proof_only(differ_only_in_secrets(old db, db, viewer_id))
 }
 
+// ## The queries
+
 // A refusal could give a secret away too.
 type Reply<T, E> = shown(T) | refused(E)
 
 fn reply<T, E>(ask: fn() -> T fails E) -> Reply<T, E> {
   :shown(ask() catch refusal { return :refused(refusal) })
-}
-
-proof fn same_lily(db: State, other: State, member: Member, number: Int, round: Round, lily: Lily) {
-  require differ_only_in_secrets(db, other, member.id)
-  require identical(db.rounds.row((member.pond_id, number)), some(round))
-
-  spec a = viewing.folded_lily(db, member, number, round, lily)
-  spec b = viewing.folded_lily(other, member, number, round, lily)
-  claim identical(a, b)
-
-  prove every position: Int {
-    access.petal(db, member, number, position) == access.petal(other, member, number, position)
-  }
-
-  prove every layer, petal in a.petals { petal == b.petals[layer] }
-}
-
-proof fn same_view(db: State, other: State, member: Member, number: Int, round: Round) {
-  require differ_only_in_secrets(db, other, member.id)
-  require identical(db.rounds.row((member.pond_id, number)), some(round))
-
-  spec a = viewing.round_for(db, member, number, round)
-  spec b = viewing.round_for(other, member, number, round)
-  claim identical(a, b)
-
-  prove every id: Text {
-    access.spot(db, member, number, id) == access.spot(other, member, number, id)
-  }
-
-  prove every seat, player in a.players { player == b.players[seat] }
-  prove every i, folded in a.lilies { folded == b.lilies[i] } by {
-    same_lily(db, other, member, number, round, Lily.all[i])
-  }
-}
-
-proof fn same_views(db: State, other: State, viewer_id: Str) {
-  require differ_only_in_secrets(db, other, viewer_id)
-  claim every member: Member, number: Int, round: Round {
-    if member.id == viewer_id and identical(db.rounds.row((member.pond_id, number)), some(round)) {
-      identical(
-        viewing.round_for(db, member, number, round),
-        viewing.round_for(other, member, number, round),
-      )
-    }
-  } by {
-    same_view(db, other, member, number, round)
-  }
-}
-
-proof fn same_placings(db: State, other: State, member: Member) {
-  require differ_only_in_secrets(db, other, member.id)
-  claim if scores.all_placings(db, member) returns a
-      and scores.all_placings(other, member) returns b {
-    identical(a, b)
-  }
-
-  same_views(db, other, member.id)
-  prove identical(access.rounds(db, member), access.rounds(other, member))
-  prove every (number, round) in access.rounds(db, member) {
-    identical(
-      scores.placings_in(db, member, number, round),
-      scores.placings_in(other, member, number, round),
-    )
-  }
 }
 
 pub fn a_round_keeps_secrets(
@@ -223,4 +161,70 @@ pub fn the_other_queries_keep_secrets(
     reply(() => account.my_name(user, other)),
   )
   proof_only(identical(real, imagined))
+}
+
+// ## Steps toward those proofs
+
+proof fn same_lily(db: State, other: State, member: Member, number: Int, round: Round, lily: Lily) {
+  require differ_only_in_secrets(db, other, member.id)
+  require identical(db.rounds.row((member.pond_id, number)), some(round))
+
+  spec a = viewing.folded_lily(db, member, number, round, lily)
+  spec b = viewing.folded_lily(other, member, number, round, lily)
+  claim identical(a, b)
+
+  prove every position: Int {
+    access.petal(db, member, number, position) == access.petal(other, member, number, position)
+  }
+
+  prove every layer, petal in a.petals { petal == b.petals[layer] }
+}
+
+proof fn same_view(db: State, other: State, member: Member, number: Int, round: Round) {
+  require differ_only_in_secrets(db, other, member.id)
+  require identical(db.rounds.row((member.pond_id, number)), some(round))
+
+  spec a = viewing.round_for(db, member, number, round)
+  spec b = viewing.round_for(other, member, number, round)
+  claim identical(a, b)
+
+  prove every id: Text {
+    access.spot(db, member, number, id) == access.spot(other, member, number, id)
+  }
+
+  prove every seat, player in a.players { player == b.players[seat] }
+  prove every i, folded in a.lilies { folded == b.lilies[i] } by {
+    same_lily(db, other, member, number, round, Lily.all[i])
+  }
+}
+
+proof fn same_views(db: State, other: State, viewer_id: Str) {
+  require differ_only_in_secrets(db, other, viewer_id)
+  claim every member: Member, number: Int, round: Round {
+    if member.id == viewer_id and identical(db.rounds.row((member.pond_id, number)), some(round)) {
+      identical(
+        viewing.round_for(db, member, number, round),
+        viewing.round_for(other, member, number, round),
+      )
+    }
+  } by {
+    same_view(db, other, member, number, round)
+  }
+}
+
+proof fn same_placings(db: State, other: State, member: Member) {
+  require differ_only_in_secrets(db, other, member.id)
+  claim if scores.all_placings(db, member) returns a
+      and scores.all_placings(other, member) returns b {
+    identical(a, b)
+  }
+
+  same_views(db, other, member.id)
+  prove identical(access.rounds(db, member), access.rounds(other, member))
+  prove every (number, round) in access.rounds(db, member) {
+    identical(
+      scores.placings_in(db, member, number, round),
+      scores.placings_in(other, member, number, round),
+    )
+  }
 }
