@@ -36,6 +36,9 @@ The game:
 8. A skipped petal has no effect, even if it's another skip.
 9. The player with a lily nearest their spot wins.
 10. A round that's over never changes.
+11. A round starts with everyone at the pond, once each, and with the lilies and the pace that the
+    host chose.
+12. Every player has a spot, on a square of their own, three steps from the nearest lily.
 
 ## Other rules that a player would notice
 - A pond has room for six, and a round needs two. Someone who joins during a round watches it, and
@@ -45,7 +48,6 @@ The game:
   around, and skip the next petal. "Next" is the next to open, which is the one just inside it.
 - A lily that reaches the bank stops there. Lilies pass each other, and may end on the same square.
 - A skip that's the innermost petal does nothing.
-- Everyone's spot is a different square, and all begin equally far from the nearest lily.
 - Everyone at the pond sees who folded each petal.
 - A turn lasts two minutes at a brisk pace, and a day at a leisurely one. After that you may still
   fold, until another player passes your turn on or the host removes you.

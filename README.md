@@ -13,22 +13,34 @@ It needs no settings to start. Anyone can create an account, with a code that's 
 ## What's proved, and what's only tested
 Proved of every mutation and job, and also checked as each change is saved (src/state.stet, src/rules.stet):
 - A folded petal, a dealt spot and a round that's over never change.
-- A petal is only folded on its author's turn, one at a time, and never as a lily's seventh.
-- Nobody else passes your turn on or puts you out of a round before your time is up.
+- A petal is only folded on its author's turn, one at a time, and never as a lily's seventh. Its author then goes to the back of the order.
+- Nobody else passes your turn on or puts you out of a round before your time is up. Nobody joins a round that has begun, or changes its pace.
 - Only the host starts a round, and only when none is being played. Apart from joining and leaving, only the host changes a pond.
+- A round starts with everyone at the pond and nobody else, and with the lilies and the pace that the host chose. Its spots are different squares, each three steps from the nearest lily.
+- Every fold has its petal and every player their spot, and each belongs to that person. Nobody has two seats at a pond. A new release also tests these on the rows that it starts with.
 
-Proved of the functions that decide:
-- A saved petal can be read just by its author, unless it's outermost or the lilies have opened, and a spot just by its player until then. No other code can look inside them (src/access.stet).
-- Until the opening, what the server sends for a round's screen is the same whatever is on another player's covered petals, and wherever their spot is (src/secrecy.stet).
+Proved of what the server sends:
+- Until a round opens, no query's reply or refusal depends on where someone else's spot is, or on what's on their covered petals (src/secrecy.stet). That goes for a round that's called off too. Apart from the rules, no other code can open a saved secret (src/main.stet).
+- A round's screen is sent your own spot and petals and each lily's outermost petal, and everything once it has opened. Each is as it was saved, and a lily's petals are in the order that they were folded (src/viewing.stet).
+- A pond, its rounds and its scores are sent to its members, and refused to anyone else. Accepting an invitation only lets you into the pond whose link you gave.
+- A fair fold is accepted, and saves the lily and the instruction that were chosen. A fair pass or start is accepted too, and a member can always leave (src/turns.stet, src/rounds.stet, src/invitations.stet).
+
+Proved of the game:
 - A round counts as opened exactly when all three lilies have six petals (src/round.stet).
 - A lily's instructions run from newest to oldest, and rewriting a skipped petal, even as another skip, doesn't change its course (share/opening.stet).
-- Given the spots and where the lilies landed, the winners are exactly those with a lily nearest, and there's always one (share/scoring.stet).
+- Each lily's course follows its own petals from where it began. Each player is placed by the distance from their own spot to where the nearest lily ended. The winners are exactly the nearest, and there's always one (share/outcome.stet, share/scoring.stet).
+- Working out a saved round's courses and placings never panics. Given the placings, each person's rounds, wins and bullseyes are counted right (src/scores.stet).
+
+Where the proofs stop:
+- Apart from the one that says "never panics", they're about calls that don't panic. They take the word of Stet's store, and of its sign-in for who is calling.
+- That nobody is listed twice in a new round is checked on every call, since saving a second spot for them panics.
+- The secrecy proofs list today's queries, so a new one needs its own. They don't cover a mutation's reply or how long a reply takes. Nor do they cover what a player's folds hint at, even the frog's.
 
 Only tested:
-- That a fold saves the instruction that was chosen, and that a fair move is accepted.
-- How each instruction moves a lily, how distance is measured, and that the opening and the scores are given the right petals and spots.
-- That the other screens and replies give no covered petal away, and that strangers are kept out of a pond.
-- Dealing, the frog, the scores, accounts, and everything that the page draws. Scenes cover races, lost replies, crashes and a small phone.
+- How each instruction moves a lily, how distance is measured, the lengths of a turn, and the list of past rounds. src/model.tests compares generated games with a plain model of the rules.
+- That no route at all gives away a covered petal, a spot or an email address (src/access.tests, src/secrecy.tests). Those tests can't try the route that sets a password from a mailed link.
+- That the deal is random, and that there are always enough squares for it, which is tried for every placing of the lilies.
+- Replacing a link, the frog's choices, accounts, and everything that the page draws. Scenes cover races, lost replies, crashes and a small phone.
 
 ## Finding your way
 - share/ has the game itself, which the server and the page both use. Start with opening.stet.
