@@ -41,5 +41,9 @@ pub fn Luck.deal(self, arrangement: Arrangement, player_ids: [Text]) -> List<(Te
 
   lily_squares = arrangement.squares()
   spots = @squares.filter(square => scoring.distance(square, lily_squares) == starting_distance)
-  @seat_order.filter(seat => seat < player_ids.size).map(seat => (player_ids[seat], spots[seat]))
+  order = @seat_order.filter(seat => seat < player_ids.size)
+
+  // Different seats take different squares.
+  prove spots.all_distinct(square => square) and order.all_distinct(seat => seat)
+  order.map(seat => (player_ids[seat], spots[seat]))
 }
