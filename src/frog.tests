@@ -1,7 +1,10 @@
+import random
 import test_tabs { css }
 import server/scenarios { becomes_true, kill, start, wait }
+import ../share/round_view { RoundView }
 import ./account { joined }
 import ./friends { Friends, gather }
+import ./frog_strategy
 import ./hosting
 import ./invitations
 import ./main { play }
@@ -52,6 +55,45 @@ test "the frog's spot and covered petals are as secret as anyone's" {
     expect round.lily(lily).petals
       .all(petal => (petal.instruction is none) == (petal.author == "Frog"))
     expect round.players.all(player => (player.spot is none) == (player.name == "Frog"))
+  })
+}
+
+// What the frog could read when Ann saw `earlier`. She can tell, since she saw each of its petals.
+fn frogs_view(earlier: RoundView, opened: RoundView) -> RoundView {
+  var view = copy earlier
+  for edit folded in view.lilies {
+    for layer in 0..folded.petals.size {
+      petal = opened.lily(folded.lily).petals[layer]
+      is_readable = not petal.is_yours or layer == folded.petals.size - 1
+      folded.petals[layer].instruction = if is_readable { petal.instruction } else { none }
+    }
+  }
+
+  view
+}
+
+// Anyone who could replay them would try each spot in turn, and see which one fits.
+test "the frog's folds can't be replayed from the times that a player is sent" {
+  play(() => {
+    friends = ann_and_frog()
+    var frogs_turns = List<(RoundView, RoundView)>()
+    while friends.round().lilies.first_where(it => it.has_room()) is some(roomy) {
+      friends.fold(roomy.lily, :left)
+      before = friends.round()
+      if before.stage is :opened { break }
+      expect becomes_true(10s, () => friends.round().turn != before.turn)
+      frogs_turns.push((before, friends.round()))
+    }
+
+    opened = friends.round()
+    spot = opened.players.first_where(player => not player.is_you)?.spot else never
+    replayed = frogs_turns.count(((before, after)) => {
+      var rng = random.new((after.deadline - 2m).ms())
+      (lily, instruction) = frog_strategy.choose(frogs_view(before, opened), spot, edit rng)
+      after.lily(lily).petals.get(before.lily(lily).petals.size)?.instruction == instruction
+    })
+
+    expect replayed < frogs_turns.size
   })
 }
 
