@@ -1,4 +1,6 @@
-// Chance decides the order of the turns, and each player's spot.
+// Chance decides the order of the turns, each player's spot, and the frog's guesses.
+import random { Rng }
+import server/backend { Tx }
 import ../share/grid { Square }
 import ../share/lilies { Arrangement, Lily }
 import ../share/scoring
@@ -46,4 +48,10 @@ pub fn Luck.deal(self, arrangement: Arrangement, player_ids: [Text]) -> List<(Te
   // Different seats take different squares.
   prove spots.all_distinct(square => square) and order.all_distinct(seat => seat)
   order.map(seat => (player_ids[seat], spots[seat]))
+}
+
+// Dice to throw inside a transaction, whose seed nobody is ever sent.
+pub fn secret_dice(edit tx: Tx) -> Rng {
+  // An id's first 14 digits tell the time, and its last 18 can't be guessed.
+  random.new(tx.new_id()[17..].parse_digits(16) else panic("an id is 32 hex digits"))
 }

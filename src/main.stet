@@ -2,6 +2,7 @@
 // STET_BEHIND_PROXY and those in mail_settings.stet.
 
 import cores
+import random
 import settings
 import system
 import server/backend
@@ -13,6 +14,7 @@ import server/http
 import server/private_rows
 import server/saved_state
 import ./access
+import ./dealing
 import ./frog
 import ./ponds
 import ./rounds
@@ -30,6 +32,9 @@ claim never uses access.petal except [rounds.one, ponds.mine, scores.of_pond, fr
 
 // Only the frog's own turns are given its view of a round.
 claim never uses access.frog except [frog.take_turns]
+
+// Whoever knows a seed can replay the choices that were made with it, and so test guesses at a secret.
+claim never uses random.new except [dealing.secret_dice]
 
 fn main() {
   system.private_file_modes()  // so that this machine's other users can't read what it saves
