@@ -1,8 +1,8 @@
 // The frog is a computer player, for a pond that's short of friends.
-import random
 import server/backend { Tx }
 import server/jobs
 import ./access
+import ./dealing
 import ./frog_strategy
 import ./state { database, State }
 import ./turns
@@ -20,7 +20,7 @@ fn take_turn(edit db: State, edit tx: Tx, key: (Text, Int)) {
   if round.whose_turn() != frog.id { panic("a round is only due on the frog's turn") }
   seen = viewing.round_for(db, frog, number, round)
   spot = seen.you()?.spot else panic("a player can see their own spot")
-  var rng = random.new(tx.now.ms())
+  var rng = dealing.secret_dice(edit tx)
   (lily, instruction) = frog_strategy.choose(seen, spot, edit rng)
   if round.is_full(lily) { panic("the frog only chooses a lily that has room") }
   turns.save_fold(edit db, key, round, lily, instruction, tx.now)
