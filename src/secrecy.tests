@@ -1,15 +1,17 @@
 // Scenes that look for a secret in everything that the server sends. Those that use `two_worlds`
 // are played twice, changing only the secret, and fail if any route sends an outsider anything
 // different. access.tests has one for a covered petal.
-import calls { ExportCall, Seen }
+import calls { Edit, ExportCall, Seen }
 import server/scenarios { Reply, anonymous, as_user, checkpoint, move_clock }
 import server/two_worlds
+import ../share/grid
 import ../share/lilies { Lily, first_arrangement }
 import ./account { joined, mailed_code }
-import ./friends { Friends, gather }
+import ./friends { Friends, gather, playing, sample_folds }
 import ./hosting
 import ./invitations
 import ./main { play }
+import ./ponds
 import ./reset
 import ./rounds
 import ./turns
@@ -108,4 +110,27 @@ test "nobody can tell another person's email address, even at the same pond" {
       _ = stranger.post_call(guess)
     }
   }, except: with_her_credentials)
+}
+
+// Someone who shares a player's network can see how long each reply is, even over https. If replies
+// were compressed, one would be shorter when a rival's name repeated a part of the secret in it.
+test "a rival can't test guesses at a spot by their name and the length of its player's replies" {
+  play(() => {
+    friends = playing(["ann", "bo", "cy"])
+    for (lily, instruction) in sample_folds[..12] { friends.fold(lily, instruction) }
+    ann = friends.host().with_header("accept-encoding", "gzip, br, zstd")
+    var name: account.UserName = "bo", lengths = Set<(Int, Int)>()
+    for square in grid.squares() {
+      guess = ":{square.column},\"row\":{square.row}}}"
+      name = friends.named("bo").send(Server.account.rename(Edit.of(name, guess)))
+      lengths.add(
+        (
+          ann.post_call(Server.rounds.one(friends.pond_id, 1)).bytes().size,
+          ann.post_call(Server.ponds.mine()).bytes().size,
+        )
+      )
+    }
+
+    expect lengths.size == 1
+  })
 }
