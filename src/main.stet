@@ -36,6 +36,10 @@ claim never uses access.frog except [frog.take_turns]
 // Whoever knows a seed can replay the choices that were made with it, and so test guesses at a secret.
 claim never uses random.new except [dealing.secret_dice]
 
+// A reply has secrets beside other people's names. Compressed, it would be shorter when they match.
+claim never uses compression.gzip
+claim never uses compression.compress_response
+
 fn main() {
   system.private_file_modes()  // so that this machine's other users can't read what it saves
   host = settings.host("HOST") else "127.0.0.1"
