@@ -63,10 +63,16 @@ fn main() {
         router => {
           routes.add(edit router)
 
-          router.public_page("GET /*", page)
+          // A document's length depends on what's drawn in it, and it's always compressed. So this
+          // leaves out the queries that return a spot, and the browser draws their screens.
+          router.public_page("GET /*", page, drawn_queries: [
+            "/_calls/account",
+            "/_calls/invitations",
+            "/_calls/ponds/one",
+            "/_calls/scores",
+          ])
           router.health("/healthz", () => true)
         },
-        order: compression.Gzipped(),
       )
     })
   }
