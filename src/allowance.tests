@@ -1,0 +1,47 @@
+// Ponds and rounds are kept for good, so there's a limit to how many one person adds.
+import tasks
+import server/scenarios { kill, move_clock, start }
+import ./friends { Friends, gather }
+import ./invitations
+import ./main { play }
+import ./ponds
+import ./rounds
+
+with scenarios
+
+const refusal =
+  "You've made 1,000 ponds and rounds in a day, which is the most. Try again tomorrow."
+
+test "one person adds a thousand ponds and rounds in a day, and no more, even if they close them" {
+  set_time_limit(3m)
+  play(() => {
+    friends = gather(["mal", "bo"])
+    (mal, bo, id, code) = (friends.host(), friends.named("bo"), friends.pond_id, friends.code())
+    for _ in 0..10 {
+      _ = friends.start()
+      bo.send(Server.invitations.leave(id))
+      _ = bo.send(Server.invitations.accept(code))
+      mal.send(Server.invitations.leave(mal.send(Server.ponds.create("Puddle"))))
+    }
+
+    for _ in 21..999 { _ = mal.send(Server.ponds.create("Puddle")) }
+    replies = tasks.map_index(3, _ => mal.post_call(Server.ponds.create("Puddle")))
+    expect replies.count(reply => reply.status() == 200) == 1
+
+    kill()
+    start([])
+    move_clock(23h)
+    expect mal.send(Server.ponds.create("Puddle")) fails e and e.message == refusal
+    expect mal.send(Server.rounds.start(id)) fails e and e.message == refusal
+
+    // That holds nobody else back, and doesn't stop a game.
+    other = bo.send(Server.ponds.create("Duck Pond"))
+    _ = mal.send(Server.invitations.accept(bo.send(Server.ponds.one(other)).invitation_code))
+    expect bo.send(Server.rounds.start(other)) == 1
+    friends_of_bo = Friends { pond_id: other, names: ["bo", "mal"], people: [bo, mal] }
+    friends_of_bo.finish()
+
+    move_clock(1h)
+    expect friends.start() == 11
+  })
+}
