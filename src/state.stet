@@ -4,6 +4,7 @@ import server/members
 import server/private_rows { Private }
 import server/saved_state
 import server/store
+import ./allowance { Tally }
 import ./pond { Pond, PondIndexes }
 import ./round { Petal, Round, RoundIndexes, Spot }
 import ./rules
@@ -25,6 +26,7 @@ pub type State {
 
   // By pond, round and position in the round's folds. Each belongs to its author.
   pub petals: store.Table<(Text, Int, Int), Private<Petal>> = store.Table(),
+  pub tallies: store.Table<Text, Tally> = store.Table(),  // by user id
 }
 
 pub State is store.Tables
@@ -83,7 +85,7 @@ pub State is saved_state.Stored {
   // nothing is saved.
   fn rules(before: State, after: State, edit tx: saved_state.Tx) {
     // A new table won't compile until it's listed here.
-    State { names, ponds, rounds, spots, petals } = after
+    State { names, ponds, rounds, spots, petals, tallies } = after
 
     only_own_name = names.all_changes(before.names, (user_id, _, _) => user_id == tx.user_id)
     kept_only_own_name = tx.keeps_rule("nobody sets another person's name", only_own_name)
@@ -182,6 +184,22 @@ pub State is saved_state.Stored {
     kept_is_dealt_fairly =
       tx.keeps_rule("each spot is a different square, three steps from a lily", is_dealt_fairly)
     proved require kept_is_dealt_fairly
+
+    tallies_count_up = tallies.all_changes(before.tallies, (user_id, old_tally, new_tally) => {
+      user_id == tx.user_id
+        and new_tally is not none
+        and new_tally == allowance.with_one_more(old_tally, tx.now)
+    })
+
+    kept_tallies_count_up =
+      tx.keeps_rule("a person's tally only counts up, as far as the day's limit", tallies_count_up)
+    proved require kept_tallies_count_up
+
+    added = (ponds.size() - before.ponds.size()) + (rounds.size() - before.rounds.size())
+    counted = if tallies.get(tx.user_id) == before.tallies.get(tx.user_id) { 0 } else { 1 }
+    kept_is_counted =
+      tx.keeps_rule("each new pond or round counts against whoever added it", added <= counted)
+    proved require kept_is_counted
   }
 
   // These run after every change too, and a new release tests them on the rows that it starts with.

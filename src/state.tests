@@ -36,8 +36,16 @@ fn new_round() -> Round {
   }
 }
 
+// Adds one to Ann's tally.
+fn count(edit db: State) {
+  db.tallies.put("ann", allowance.with_one_more(db.tallies.get("ann"), noon) else never)
+}
+
+fn add_pond(edit db: State, id: Text) { db.ponds.put(id, pond_of(["ann"], invitation_code: id)) }
+
 // Starts a round, with none of the mutation's checks. Its spots are three steps from a lily.
 fn start(edit db: State, number: Int, round: Round = new_round()) {
+  count(edit db)
   db.rounds.put(("mill", number), round)
   squares = [(0, 0), (2, 0), (0, 4), (6, 3), (1, 5)]
   for seat, id in round.player_ids {
@@ -87,9 +95,38 @@ test "nobody sets another person's name" {
 }
 
 test "a new pond has just the person who made it" {
-  anns_pond = pond_of(["ann"], invitation_code: "another")
-  expect broken("ann", db => db.ponds.put("new", anns_pond)) is none
-  expect broken("bo", db => db.ponds.put("new", anns_pond)) == host_only
+  user_id = each("ann", "bo")
+  expect broken(user_id, db => {
+    add_pond(edit db, "new")
+    count(edit db)
+  }) == if user_id == "ann" { none } else { host_only }
+}
+
+test "each new pond or round counts against whoever added it" {
+  rule = "each new pond or round counts against whoever added it"
+  expect broken("ann", db => add_pond(edit db, "new")) == rule
+  expect broken("ann", db => {
+    for id in ["new", "newer"] { add_pond(edit db, id) }
+    count(edit db)
+  }) == rule
+
+  before = opened_state()
+  expect broken_in(before, "ann", db => {
+    start(edit db, 2)
+    db.tallies.put("ann", before.tallies.get("ann") else never)
+  }) == rule
+}
+
+test "a person's tally only counts up, as far as the day's limit" {
+  rule = "a person's tally only counts up, as far as the day's limit"
+  expect broken("ann", db => count(edit db)) is none
+  expect broken("bo", db => count(edit db)) == rule
+  expect broken("ann", db => db.tallies.remove("ann")) == rule
+
+  var before = sample_state()
+  before.tallies.put("ann", Tally { since: noon - 1h, count: 1000 })
+  next = each(Tally { since: noon - 1h, count: 1001 }, Tally { since: noon, count: 1 })
+  expect broken_in(before, "ann", db => db.tallies.put("ann", next)) == rule
 }
 
 test "only its host changes a pond, except to join or leave" {
