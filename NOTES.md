@@ -39,6 +39,8 @@ The game:
 11. A round starts with everyone at the pond, once each, and with the lilies and the pace that the
     host chose.
 12. Every player has a spot, on a square of their own, three steps from the nearest lily.
+13. Nobody makes more than 1,000 ponds and rounds, together, in a day. Their day begins with the
+    first that they make. A round counts against the host who starts it, and can always be finished.
 
 ## Other rules that a player would notice
 - A pond has room for six, and a round needs two. Someone who joins during a round watches it, and

@@ -6,6 +6,7 @@ import server/private_rows { Private }
 import ../share/grid { Square }
 import ../share/instruction { Instruction }
 import ../share/seats
+import ./allowance
 import ./pond { Pond }
 import ./round { Petal, Round, Spot }
 import ./state { State }
@@ -64,6 +65,18 @@ pub fn memberships(db: State, user: User) -> List<Member> {
 
   found = db.ponds.all_with_key(it => it.member, user.id).reversed().to_list()
   found.map(((pond_id, pond)) => Member { id: user.id, pond_id, pond })
+}
+
+pub spec fn has_allowance(db: State, user: User, now: Moment) -> Bool {
+  allowance.with_one_more(db.tallies.row(user.id), now) is not none
+}
+
+// Counts a new pond or round against the user, or refuses it.
+pub fn spend_allowance(edit db: State, user: User, now: Moment) {
+  tally = allowance.with_one_more(db.tallies.get(user.id), now) else fail calls.invalid(
+    "You've made {allowance.most.with_commas()} ponds and rounds in a day, which is the most. Try again tomorrow."
+  )
+  db.tallies.put(user.id, tally)
 }
 
 // ## Rounds

@@ -33,7 +33,8 @@ claim never uses access.petal except [rounds.one, ponds.mine, scores.of_pond, fr
 // Only the frog's own turns are given its view of a round.
 claim never uses access.frog except [frog.take_turns]
 
-// Whoever knows a seed can replay the choices that were made with it, and so test guesses at a secret.
+// Whoever knows a seed can replay the choices that were made with it, and so test guesses at a
+// secret.
 claim never uses random.new except [dealing.secret_dice]
 
 // A reply has secrets beside other people's names. Compressed, it would be shorter when they match.

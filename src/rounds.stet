@@ -29,12 +29,13 @@ data Start { pond_id: Text, luck: Luck }
 
 Start is backend.Change {
   fn save(self, user: User, edit db: State, edit tx: Tx) -> Int {
-    // The host can always start a round, if there are two to play and none is being played.
+    // Within the day's limit, the host can start a round if there are two to play and none is on.
     claim succeeds
       == ((old db).ponds.row(@pond_id) is some(saved)
         and saved.member_ids.first() == user.id
         and saved.player_ids().size >= 2
-        and (old db).round_in_play(@pond_id) is none)
+        and (old db).round_in_play(@pond_id) is none
+        and access.has_allowance(old db, user, tx.now))
 
     pond = access.hosted_pond(db, user, @pond_id)
     latest = db.latest_round(@pond_id)
@@ -46,6 +47,7 @@ Start is backend.Change {
       fail calls.invalid("It takes two to play. Invite a friend or the frog first.")
     }
 
+    access.spend_allowance(edit db, user, tx.now)
     number = latest + 1
     dealt = @luck.deal(pond.arrangement, pond.player_ids())
     player_ids = dealt.map(((player_id, _)) => player_id)

@@ -241,6 +241,15 @@ pub State is saved_state.Stored {
     kept_folds_have_petals = checks.keeps_rule("every fold has its petal", folds_have_petals)
     proved require kept_folds_have_petals
 
+    // At a start, every round counts as new.
+    prove every key: (Text, Int) {
+      if checks.have_passed()
+          and rounds.row(key) is some(round)
+          and before.rounds.row(key) is none {
+        after.has_spots(key, round) and after.has_petals(key, round)
+      }
+    }
+
     proved require if before.is_valid() and checks.have_passed() { after.is_valid() }
   }
 }
