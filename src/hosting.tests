@@ -1,5 +1,5 @@
 import test_tabs { BrowserTab, css }
-import server/scenarios { becomes_true }
+import server/scenarios { becomes_true, wait }
 import ../share/grid { Square }
 import ./friends { gather }
 import ./main { play }
@@ -48,5 +48,19 @@ test "only the host floats a lily, and only on open water that's free" {
     }
 
     expect friends.pond().arrangement == lilies.first_arrangement
+  })
+}
+
+test "a lily that's turned while its move is still on the way stays where it was moved"
+    with test_tabs {
+  play(() => {
+    friends = gather(["ann"])
+    host = friends.host().open_tab(friends.address())
+    host.set_network(:late_request(2s))
+    host.click("Float the pink lily on C5")
+    wait(1s)
+    host.click("Turn it")
+    wait(5s)
+    expect host.count(css("[aria-label='Pink lily on C5, facing south']")) == 1
   })
 }
