@@ -64,3 +64,36 @@ test "a lily that's turned while its move is still on the way stays where it was
     expect host.count(css("[aria-label='Pink lily on C5, facing south']")) == 1
   })
 }
+
+type Press = move | turn_by_button | turn_by_square
+
+test "no press undoes one that the host's screen hasn't caught up with" with test_tabs {
+  presses = [
+    each(Press.move, Press.turn_by_button, Press.turn_by_square),
+    each(Press.move, Press.turn_by_button, Press.turn_by_square),
+  ]
+
+  // A button takes no second press while it's waiting.
+  if presses[0] == presses[1] { return }
+  is_reply_late = each(false, true)
+  play(() => {
+    friends = gather(["ann"])
+    host = friends.host().open_tab(friends.address())
+    host.set_network(if is_reply_late { :late_reply(2s) } else { :late_request(2s) })
+    for press in presses {
+      host.click(match press {
+        :move => "Float the pink lily on C5"
+        :turn_by_button => "Turn it"
+        :turn_by_square => "Turn the pink lily"
+      })
+
+      wait(1s)
+    }
+
+    // It began on B3, facing east.
+    wait(5s)
+    pose = friends.pond().arrangement.pink
+    expect (pose.square.name(), pose.heading)
+      == if presses.has(:move) { ("C5", :south) } else { ("B3", :west) }
+  })
+}
