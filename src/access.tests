@@ -3,6 +3,7 @@ import server/access_test { Customer }
 import server/request_search
 import server/scenarios { TestClient, move_clock }
 import server/two_worlds
+import ../share/grid { Square }
 import ../share/instruction { Instruction }
 import ../share/lilies { Lily, first_arrangement }
 import ../share/round_view { Turn }
@@ -49,7 +50,7 @@ test "only its author can tell what's on a covered petal" with scenarios {
     )
 
     floating =
-      Server.hosting.float_lily(friends.pond_id, :gold, first_arrangement.gold.turned_right())
+      Server.hosting.float_lily(friends.pond_id, :gold, first_arrangement.gold.square)
     passing = Server.turns.pass_on(Seen.of(friends.round().turn))
     for outsider in [second, third, stranger] {
       _ = outsider.post_call(floating)
@@ -70,7 +71,8 @@ fn set_up_users(name: Str) -> Customer {
   leaver = joined("left-{name}")
   _ = leaver.send(Server.invitations.accept(friends.code()))
   for lily in Lily.all {
-    host.send(Server.hosting.float_lily(id, lily, first_arrangement.pose(lily).turned_right()))
+    host.send(Server.hosting.float_lily(id, lily, Square { column: 2 + Int(lily), row: 3 }))
+    host.send(Server.hosting.turn_lily(id, lily))
   }
 
   for i, instruction in Instruction.all { friends.fold(Lily.all[i % 3], instruction) }

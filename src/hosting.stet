@@ -1,7 +1,7 @@
 // What the host chooses for the next round.
 import calls
 import server/backend { User }
-import ../share/grid { Pose }
+import ../share/grid { Pose, Square }
 import ../share/lilies { Lily }
 import ../share/pace { Pace }
 import ../share/seats
@@ -9,10 +9,18 @@ import ./access
 import ./pond { Pond }
 import ./state { State }
 
-export mutation float_lily(user: User, edit db: State, id: Text, lily: Lily, pose: Pose) {
+// Moving and turning each start from the saved pose, since the host's screen may be behind.
+export mutation float_lily(user: User, edit db: State, id: Text, lily: Lily, square: Square) {
   var pond = access.hosted_pond(db, user, id)
-  pond.arrangement = pond.arrangement.moved(lily, pose)
+  pond.arrangement = pond.arrangement.moved(lily, Pose { ..pond.arrangement.pose(lily), square })
     else fail calls.invalid("A lily needs a square of its own, away from the bank.")
+  db.ponds.put(id, pond)
+}
+
+export mutation turn_lily(user: User, edit db: State, id: Text, lily: Lily) {
+  var pond = access.hosted_pond(db, user, id)
+  pond.arrangement = pond.arrangement.moved(lily, pond.arrangement.pose(lily).turned_right())
+    else panic("a lily that turns stays on its square")
   db.ponds.put(id, pond)
 }
 

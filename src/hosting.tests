@@ -37,13 +37,15 @@ test "the host moves and turns a lily, and a friend sees it" with test_tabs {
 test "only the host floats a lily, and only on open water that's free" {
   play(() => {
     friends = gather(["ann", "bo"])
-    free = Pose { square: Square { column: 3, row: 3 }, heading: :north }
+    free = Square { column: 3, row: 3 }
     expect friends.named("bo").send(Server.hosting.float_lily(friends.pond_id, :gold, free)) fails e
       and e.kind is :forbidden
+    expect friends.named("bo").send(Server.hosting.turn_lily(friends.pond_id, :gold)) fails e
+      and e.kind is :forbidden
 
-    on_bank = Pose { square: Square { column: 0, row: 3 }, heading: :north }
-    for pose in [on_bank, lilies.first_arrangement.pink] {
-      expect friends.host().send(Server.hosting.float_lily(friends.pond_id, :gold, pose)) fails e
+    on_bank = Square { column: 0, row: 3 }
+    for square in [on_bank, lilies.first_arrangement.pink.square] {
+      expect friends.host().send(Server.hosting.float_lily(friends.pond_id, :gold, square)) fails e
         and e.message == "A lily needs a square of its own, away from the bank."
     }
 

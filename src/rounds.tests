@@ -1,6 +1,6 @@
 import tasks
 import server/scenarios
-import ../share/grid { Pose, Square }
+import ../share/grid { Square }
 import ./account { joined }
 import ./friends { gather }
 import ./hosting
@@ -49,8 +49,9 @@ test "a host who knows their spot can't move a lily toward it" {
     friends = gather(["ann", "bo"])
     _ = friends.start()
     before = friends.round()
-    middle = Pose { square: Square { column: 3, row: 3 }, heading: :north }
+    middle = Square { column: 3, row: 3 }
     friends.host().send(Server.hosting.float_lily(friends.pond_id, :pink, middle))
+    friends.host().send(Server.hosting.turn_lily(friends.pond_id, :gold))
     expect friends.round() == before
   })
 }

@@ -29,7 +29,7 @@ fn start_with_swap(friends: Friends, swapped: Int) -> Reply {
 
 // `two_worlds` can't make up this call by itself.
 fn floating(friends: Friends) -> ExportCall<()> {
-  Server.hosting.float_lily(friends.pond_id, :gold, first_arrangement.gold.turned_right())
+  Server.hosting.float_lily(friends.pond_id, :gold, first_arrangement.gold.square)
 }
 
 test "only its player can tell where a spot is, even after the round is called off" {

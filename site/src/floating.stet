@@ -1,6 +1,6 @@
 // Where the lilies will begin the next round. The host can move them.
 import icons { Icon }
-import ../../share/grid { Pose, Square }
+import ../../share/grid { Square }
 import ../../share/lilies { Arrangement, Lily }
 import ../../src/hosting
 import ../../src/ponds { PondView }
@@ -10,15 +10,14 @@ import ./flower { LilyIcon }
 pub view Floating(pond: PondView) {
   var held = Lily.pink
   live arrangement = pond.arrangement
-  live pose = @arrangement.pose(@held)
 
-  fn float(to: Pose) { await Server.hosting.float_lily(pond.id, @held, to) }
+  fn turn() { await Server.hosting.turn_lily(pond.id, @held) }
 
   fn press(square: Square) {
     match @arrangement.lily_on(square) {
       some(lily) if lily != @held => @held = lily
-      some(_) => await float(@pose.turned_right())
-      none => await float(Pose { square, heading: @pose.heading })
+      some(_) => await turn()
+      none => await Server.hosting.float_lily(pond.id, @held, square)
     }
   }
 
@@ -56,7 +55,7 @@ pub view Floating(pond: PondView) {
             </button>
           }
         </div>
-        <button on.click={await float(@pose.turned_right())}>
+        <button on.click={await turn()}>
           <Icon name={icons.rotate_cw}/>
           "Turn it"
         </button>
