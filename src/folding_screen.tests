@@ -166,3 +166,33 @@ test "a guess isn't carried into the next round" {
     expect words(tab, :pink) == ["Left", "?"]
   })
 }
+
+test "a guess in one tab doesn't rub out a guess in another" {
+  play(() => {
+    friends = playing(["ann", "bo"])
+    for (lily, instruction) in sample_folds[..6] { friends.fold(lily, instruction) }
+    name = copy friends.order()[1]
+    (first, second) = (friends.round_tab(name), friends.round_tab(name))
+    first.click("Guess pink petal 1")
+    first.click(role(:menuitemradio, "Turn around"))
+    second.click("Guess white petal 1")
+    second.click(role(:menuitemradio, "Drift back"))
+
+    first.reload()
+    for tab in [first, second] {
+      expect words(tab, :pink) == ["Left", "Around?"] and words(tab, :white) == ["Right", "Back?"]
+    }
+  })
+}
+
+test "a guess is still shown if the device has no room for it" {
+  play(() => {
+    friends = playing(["ann", "bo"])
+    for (lily, instruction) in sample_folds[..4] { friends.fold(lily, instruction) }
+    tab = friends.round_tab(friends.order()[1])
+    tab.set_storage_full(true)
+    tab.click("Guess pink petal 1")
+    tab.click(role(:menuitemradio, "Turn around"))
+    expect words(tab, :pink) == ["Left", "Around?"]
+  })
+}
