@@ -1,12 +1,13 @@
 // A round while its petals are being folded.
 import calls { Seen }
+import storage
 import ../../share/instruction { Instruction }
 import ../../share/lilies { Lily }
 import ../../share/round_view { RoundView }
 import ../../src/turns
 import ./board { Afloat, Board, Ghost, Lilies, Spot, SpotLabel, Trail }
 import ./forecast { Forecast }
-import ./guesses
+import ./guesses { Notepad }
 import ./instruction_picker { InstructionPicker }
 import ./lily_choice { LilyChoice }
 import ./petal_row { OpeningOrder }
@@ -15,7 +16,8 @@ import ./turn_banner { TurnBanner }
 pub view Folding(round: RoundView, is_host: Bool) {
   var chosen_lily: Lily? = none
   var instruction: Instruction? = none
-  var guessed = guesses.load(round.turn)
+  live notepad = storage.slot("guesses:{round.turn.pond_id}", Notepad {})
+  live guessed = @notepad.value.for_round(round.turn.round_number)
 
   // A player can plan while they wait, and meanwhile someone else may fill the lily.
   live lily = if @chosen_lily is some(it) and round.lily(it).has_room() { it } else { none }
@@ -25,8 +27,8 @@ pub view Folding(round: RoundView, is_host: Bool) {
   })
 
   fn guess(target: Lily, layer: Int, words: Instruction?) {
-    @guessed = guesses.replaced(@guessed, target, layer, words)
-    guesses.save(round.turn, @guessed)
+    number = round.turn.round_number
+    @notepad.change(it => it.write(number, target, layer, words))
   }
 
   fn fold() {
