@@ -87,3 +87,16 @@ test "signing out clears every tab" with test_tabs {
     expect tab.is_visible("Sign in") and not tab.is_visible("Your ponds")
   })
 }
+
+test "a hidden tab that's still on the last round says when it's your turn in the next"
+    with test_tabs {
+  play(() => {
+    friends = playing(["ann", "bo"])
+    friends.finish()
+    tab = friends.round_tab("bo")
+    tab.hide()
+    _ = friends.start()
+    if friends.order()[0] == "ann" { friends.fold(:gold, :left) }
+    expect becomes_true(20s, () => tab.title() == "Your turn at Mill Pond")
+  })
+}
