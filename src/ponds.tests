@@ -100,3 +100,24 @@ test "a hidden tab that's still on the last round says when it's your turn in th
     expect becomes_true(20s, () => tab.title() == "Your turn at Mill Pond")
   })
 }
+
+test "each of a pond's screens has Your turn as its title just when it is" with test_tabs {
+  (path, usual) = each(
+    ("", "Mill Pond"),
+    ("/scores", "Scores at Mill Pond"),
+    ("/rounds/1", "Round 1 at Mill Pond"),
+    ("/rounds/2", "Round 2 at Mill Pond"),
+  )
+  play(() => {
+    friends = playing(["ann", "bo"])
+    friends.finish()
+    _ = friends.start()
+    tab = friends.named(friends.order()[1]).open_tab("{friends.address()}{path}")
+    expect tab.title() == usual
+    tab.hide()
+    for title in ["Your turn at Mill Pond", usual] {
+      friends.fold(:gold, :left)
+      expect becomes_true(20s, () => tab.title() == title)
+    }
+  })
+}
