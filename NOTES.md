@@ -53,6 +53,8 @@ The game:
 - Everyone at the pond sees who folded each petal.
 - A turn lasts two minutes at a brisk pace, and a day at a leisurely one. After that you may still
   fold, until another player passes your turn on or the host removes you.
+- When it's your turn, the tab's title says so, on your list of ponds and on each of that pond's
+  screens. Nothing is mailed.
 - If you leave during a round, your petals stay and you can't win it. If only one player is left,
   the round is called off, and its secrets are never shown.
 - If the host leaves, the person who has been there longest becomes the host.

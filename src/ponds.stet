@@ -47,6 +47,7 @@ pub data PondView {
   is_host: Bool,
   latest_round: Int,
   is_playing: Bool,
+  is_your_turn: Bool,
 }
 
 export query one(user: User, db: State, id: Text) -> PondView {
@@ -63,6 +64,7 @@ export query one(user: User, db: State, id: Text) -> PondView {
     is_host: member.is_host(),
     latest_round: db.latest_round(id),
     is_playing: db.round_in_play(id) is not none,
+    is_your_turn: db.round_in_play(id)?.whose_turn() == member.id,
   }
 }
 

@@ -3,6 +3,8 @@ import router
 import ../../src/ponds { PondView }
 
 pub view PondHeader(pond: PondView) {
+  // This takes the place of the screen's own title, for someone who is in another tab.
+  if pond.is_your_turn { <title>"Your turn at {pond.name}"</title> }
   <header>
     <h1>{pond.name}</h1>
     if pond.latest_round > 0 {

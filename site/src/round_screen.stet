@@ -12,9 +12,7 @@ view RoundScreen(id: Text, number: Int) at "/ponds/{id}/rounds/{number}" in Shel
   live pond = await Server.ponds.one(id)
   live round = await Server.rounds.one(id, number)
 
-  <title>
-    "{if @round.is_your_turn() { "Your turn" } else { "Round {number}" }} at {@pond.name}"
-  </title>
+  <title>"Round {number} at {@pond.name}"</title>
   <main class="flow">
     <PondHeader pond={@pond}/>
     match @round.stage {
