@@ -63,6 +63,12 @@ pub fn memberships(db: State, user: User) -> List<Member> {
       and identical(db.ponds.row(it.pond_id), some(it.pond))
   }
 
+  claim every id: Text {
+    if is_at(db, user, id) {
+      any it in result { it.pond_id == id }
+    }
+  }
+
   found = db.ponds.all_with_key(it => it.member, user.id).reversed().to_list()
   found.map(((pond_id, pond)) => Member { id: user.id, pond_id, pond })
 }

@@ -49,8 +49,7 @@ test "only its author can tell what's on a covered petal" with scenarios {
       },
     )
 
-    floating =
-      Server.hosting.float_lily(friends.pond_id, :gold, first_arrangement.gold.square)
+    floating = Server.hosting.float_lily(friends.pond_id, :gold, first_arrangement.gold.square)
     passing = Server.turns.pass_on(Seen.of(friends.round().turn))
     for outsider in [second, third, stranger] {
       _ = outsider.post_call(floating)

@@ -18,6 +18,14 @@ export query mine(user: User, db: State) -> List<ListedPond> {
     every pond in result { access.is_at(db, user, pond.id) }
   }
 
+  claim if succeeds {
+    every id: Text {
+      if access.is_at(db, user, id) {
+        any pond in result { pond.id == id }
+      }
+    }
+  }
+
   access.memberships(db, user)
     .map(member => listed(db, member))
     .sorted_by(pond => pond.round?.is_your_turn() != true)

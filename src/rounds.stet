@@ -37,6 +37,9 @@ Start is backend.Change {
         and (old db).round_in_play(@pond_id) is none
         and access.has_allowance(old db, user, tx.now))
 
+    // This has everyone's spots in hand, and its reply says nothing of them.
+    claim if succeeds { result == (old db).latest_round(@pond_id) + 1 }
+
     pond = access.hosted_pond(db, user, @pond_id)
     latest = db.latest_round(@pond_id)
     if db.round_in_play(@pond_id) is not none {

@@ -141,6 +141,19 @@ pub proof fn no_change_cheats_a_player(
     or after.player_ids.first() == before.player_ids[0]
     or after.player_ids.first() == before.player_ids[1]
 
+  // Nobody jumps the queue when a turn is passed on or a player goes.
+  claim after.player_ids == before.player_ids[1..] + [before.player_ids[0]]
+    or after.player_ids == before.player_ids.filter(id => id != user_id)
+    or after.player_ids == before.player_ids.filter(id => id != before.player_ids[0])
+
+  // Each turn has a number of its own, so a fold or a pass that was meant for one can't take the
+  // next.
+  claim after.turn >= before.turn
+  claim if after.folds.size > before.folds.size
+      or after.player_ids.first() != before.player_ids[0] {
+    after.turn > before.turn
+  }
+
   // While there's time left, only I can end my turn. Nobody else puts me out unless I'm late.
   claim if now < before.turn_began + before.pace.time_limit
       and not may_act_as(user_id, before.player_ids[0]) {

@@ -2,7 +2,10 @@
 // saved score that could disagree with them.
 import fields
 import server/backend { User }
+import ../share/grid { Square }
+import ../share/opening
 import ../share/outcome { Placing }
+import ../share/round_view { FoldedLily }
 import ./access { Member }
 import ./round { Round }
 import ./state { State }
@@ -22,6 +25,9 @@ pub data Scores { standings: List<Standing>, rounds: List<PastRound> }
 
 export query of_pond(user: User, db: State, id: Text) -> Scores {
   claim succeeds == access.is_at(db, user, id)
+  claim if succeeds and access.member(db, user, id) returns member {
+    are_totals_of(result.standings, all_placings(db, member).flat_map(((_, placings)) => placings))
+  }
 
   add_up(all_placings(db, access.member(db, user, id)))
 }
@@ -42,8 +48,21 @@ pub fn placings_in(db: State, member: Member, number: Int, round: Round) -> List
   proved require identical(db.rounds.row((member.pond_id, number)), some(round))
   claim result.size == if round.stage() is :opened { round.player_ids.size } else { 0 }
 
+  // Each player is measured from their spot to the nearest of all three lilies.
+  spec shown = viewing.round_for(db, member, number, round)
+  claim every placing in result {
+    shown.players.has(placing.player)
+      and placing.player.spot == placing.spot
+      and (every folded in shown.lilies { placing.distance <= steps_between(placing.spot, folded) })
+      and any folded in shown.lilies { placing.distance == steps_between(placing.spot, folded) }
+  }
+
   view = viewing.round_for(db, member, number, round)
   outcome.placings(view.players, outcome.courses(view))
+}
+
+spec fn steps_between(spot: Square, folded: FoldedLily) -> Int {
+  spot.distance_to(opening.destination(folded.start, outcome.written_on(folded)).square)
 }
 
 // No petal or spot is ever missing when a round opens. Nothing calls this.
@@ -55,6 +74,8 @@ pub fn every_round_can_be_scored(db: State, member: Member, number: Int) {
 }
 
 fn add_up(rounds: [(Int, List<Placing>)]) -> Scores {
+  claim are_totals_of(result.standings, rounds.flat_map(((_, placings)) => placings))
+
   var past_rounds = List<PastRound>()
   for (number, placings) in rounds {
     if not placings.is_empty() { past_rounds.push(past_round(number, placings)) }
@@ -65,11 +86,7 @@ fn add_up(rounds: [(Int, List<Placing>)]) -> Scores {
 
 // Those with the most wins come first.
 fn standings(placings: [Placing]) -> List<Standing> {
-  claim every standing in result { is_total_of(standing, placings) }
-  claim every placing in placings {
-    any standing in result { standing.id == placing.player.id }
-  }
-
+  claim are_totals_of(result, placings)
   claim result.all_distinct(standing => standing.id)
   claim every i in 1..result.size { result[i - 1].wins >= result[i].wins }
 
@@ -86,6 +103,12 @@ fn standings(placings: [Placing]) -> List<Standing> {
   }
 
   by_id.values().sorted_by(it => (-it.wins, -it.bullseyes, it.name[..]))
+}
+
+spec fn are_totals_of(totals: [Standing], placings: [Placing]) -> Bool {
+  (every standing in totals { is_total_of(standing, placings) }) and every placing in placings {
+    any standing in totals { standing.id == placing.player.id }
+  }
 }
 
 spec fn is_total_of(standing: Standing, placings: [Placing]) -> Bool {

@@ -1,7 +1,7 @@
 // Puts together what one member may see of a round.
 import server/private_rows { Private }
 import ../share/lilies { Lily }
-import ../share/round_view { FoldedLily, Player, RoundView, ShownPetal }
+import ../share/round_view { FoldedLily, Player, RoundView, ShownPetal, Turn }
 import ./access { Member }
 import ./account
 import ./round { Petal, Round, Spot, last_is_outermost }
@@ -61,6 +61,8 @@ pub spec fn is_true_view(
   round: Round,
 ) -> Bool {
   view.stage == round.stage()
+    and view.turn == Turn { pond_id: key.0, round_number: key.1, number: round.turn }
+    and view.deadline == round.turn_began + round.pace.time_limit
     and view.players.size == round.player_ids.size
     and (every seat, player in view.players {
       player.id == round.player_ids[seat] and is_true_player(player, db, viewer_id, key, round)
@@ -79,6 +81,7 @@ spec fn is_true_player(
   round: Round,
 ) -> Bool {
   player.is_you == (player.id == viewer_id)
+    and player.name == account.name_of(db, player.id)
     and (player.spot is not none) == (player.id == viewer_id or round.stage() is :opened)
     and if player.spot is some(square) {
       identical(db.spots.row((key.0, key.1, player.id)), some(Private(player.id, Spot { square })))
@@ -98,7 +101,9 @@ spec fn is_true_lily(
     and every layer, petal in folded.petals {
       author_id = round.folds[positions[layer]].author_id
       is_outermost = layer == positions.size - 1
-      (petal.instruction is not none)
+      petal.author == account.name_of(db, author_id)
+        and petal.is_yours == (author_id == viewer_id)
+        and (petal.instruction is not none)
           == (author_id == viewer_id or is_outermost or round.stage() is :opened)
         and if petal.instruction is some(instruction) {
           identical(
