@@ -100,6 +100,12 @@ test "nobody can tell another person's email address, even at the same pond" {
 
     for outsider in others.people + [copy stranger] { _ = outsider.post_call(floating(friends)) }
 
+    // A link that was mailed to someone else tells nothing either. It signs that person out.
+    _ = joined("eve")
+    before_link = checkpoint()
+    stranger.send(Server.reset.send_link("eve@example.com"))
+    stranger.send(Server.reset.set_password(mailed_code("eve", before_link), "another-password"))
+
     // Nor can they confirm a guess at it.
     for guess in [
       Server.account.sign_in("heron@example.com", "a-password"),
