@@ -1,6 +1,21 @@
 # Notes
 
 ## Open questions about the spec
+- **Should a player be able to escape a loss by leaving?** Today they can. Someone who leaves, even
+  before the last petal, and comes back by the link isn't counted as having played. If two were
+  playing, that also takes away the other's win. Leaving could count as a loss instead.
+- **Should the frog bluff?** It always steers for its spot, so a program that knows its strategy
+  names that spot about half the time after one fold, and nine times in ten after four. A frog that
+  sometimes folded at random would hide it better, and play worse.
+- **Should a turn's time run while the server is down?** Today it does, so after an outage a player
+  who had no chance to fold can be passed over or removed. Each turn could begin again instead.
+- **Should any name be allowed?** Today someone can be "You", "Frog", a friend's name or an
+  invisible character, so a verdict can read "You wins". A new name also shows in the scores of a
+  pond that its owner was removed from. We could refuse such names, and keep each round's own.
+- **Should a closed pond be deleted?** Today it's kept for good, though nobody can see it. Rule 13
+  slows one account's growth, but many accounts could still fill the server. Its number is our own.
+- **Should the others be able to replace a host who has stopped coming?** Today they have to make a
+  new pond, and their scores stay behind.
 - **Should a petal that you once read stay known to you?** Every petal is outermost until the next
   one covers it, so someone who watches closely can see them all. We take that to be the game: the
   app shows no history, and remembering is up to you.

@@ -14,33 +14,36 @@ It needs no settings to start. Anyone can create an account, with a code that's 
 Proved of every mutation and job, and also checked as each change is saved (src/state.stet, src/rules.stet):
 - A folded petal, a dealt spot and a round that's over never change.
 - A petal is only folded on its author's turn, one at a time, and never as a lily's seventh. Its author then goes to the back of the order.
-- Nobody else passes your turn on or puts you out of a round before your time is up. Nobody joins a round that has begun, or changes its pace.
+- Nobody else passes your turn on or puts you out of a round before your time is up. Nobody joins a round that has begun, changes its pace or jumps its queue.
 - Only the host starts a round, and only when none is being played. Apart from joining and leaving, only the host changes a pond.
 - A round starts with everyone at the pond and nobody else, and with the lilies and the pace that the host chose. Its spots are different squares, each three steps from the nearest lily.
 - Every fold has its petal and every player their spot, and each belongs to that person. Nobody has two seats at a pond. A new release also tests these on the rows that it starts with.
+- Each new pond or round counts against whoever added it, and nobody adds more than 1,000 in their day (src/allowance.stet).
 
 Proved of what the server sends:
 - Until a round opens, no query's reply or refusal depends on where someone else's spot is, or on what's on their covered petals (src/secrecy.stet). That goes for a round that's called off too. Apart from the rules, no other code can open a saved secret (src/main.stet).
-- A round's screen is sent your own spot and petals and each lily's outermost petal, and everything once it has opened. Each is as it was saved, and a lily's petals are in the order that they were folded (src/viewing.stet).
-- A pond, its rounds and its scores are sent to its members, and refused to anyone else. Accepting an invitation only lets you into the pond whose link you gave.
-- A fair fold is accepted, and saves the lily and the instruction that were chosen. A fair pass or start is accepted too, and a member can always leave (src/turns.stet, src/rounds.stet, src/invitations.stet).
+- A round's screen is sent your own spot and petals and each lily's outermost petal, and everything once it has opened. Each is as it was saved, and so are the turn, its deadline and each petal's author. A lily's petals are in the order that they were folded (src/viewing.stet).
+- A pond, its rounds and its scores are sent to its members, and refused to anyone else. Your list has all of your ponds, and no others. Accepting an invitation only lets you into the pond whose link you gave.
+- A fair fold is accepted, and saves the lily and the instruction that were chosen. A fair pass is accepted too, and so is a fair start within the day's limit, whose reply is just the round's number. A member can always leave (src/turns.stet, src/rounds.stet, src/invitations.stet).
+- The server never uses Stet's compression on a reply, where a reply's length could tell when someone's name matched a secret. The frog's dice are only seeded in one place, from an id that's never sent (src/main.stet).
 
 Proved of the game:
 - A round counts as opened exactly when all three lilies have six petals (src/round.stet).
 - A lily's instructions run from newest to oldest, and rewriting a skipped petal, even as another skip, doesn't change its course (share/opening.stet).
 - Each lily's course follows its own petals from where it began. Each player is placed by the distance from their own spot to where the nearest lily ended. The winners are exactly the nearest, and there's always one (share/outcome.stet, share/scoring.stet).
-- Working out a saved round's courses and placings never panics. Given the placings, each person's rounds, wins and bullseyes are counted right (src/scores.stet).
+- Working out a saved round's courses and placings never panics. The scores measure each player to the nearest of that round's three lilies, and the standings count the placings of all the pond's rounds (src/scores.stet). That the right players are marked as winners there is only tested.
 
 Where the proofs stop:
 - Apart from the one that says "never panics", they're about calls that don't panic. They take the word of Stet's store, and of its sign-in for who is calling.
 - That nobody is listed twice in a new round is checked on every call, since saving a second spot for them panics.
-- The secrecy proofs list today's queries, so a new one needs its own. They don't cover a mutation's reply or how long a reply takes. Nor do they cover what a player's folds hint at, even the frog's.
+- The secrecy proofs list today's queries, so a new one needs its own. They don't cover how long a reply takes, or what a player's folds hint at, even the frog's. No mutation can read a saved secret.
+- That the server leaves spots out of the first screens that it draws is neither proved nor tested. It rests on the list of queries in src/main.stet.
 
 Only tested:
 - How each instruction moves a lily, how distance is measured, the lengths of a turn, and the list of past rounds. src/model.tests compares generated games with a plain model of the rules.
-- That no route at all gives away a covered petal, a spot or an email address (src/access.tests, src/secrecy.tests). Those tests can't try the route that sets a password from a mailed link.
+- That no route at all gives away a covered petal, a spot or an email address (src/access.tests, src/secrecy.tests). Only the test of email addresses tries the route that sets a password from a mailed link.
 - That the deal is random, and that there are always enough squares for it, which is tried for every placing of the lilies.
-- Replacing a link, the frog's choices, accounts, and everything that the page draws. Scenes cover races, lost replies, crashes and a small phone.
+- Replacing a link, floating the lilies, the frog's choices, accounts, and everything that the page draws. Scenes cover races, lost replies, crashes and a small phone.
 
 ## Finding your way
 - share/ has the game itself, which the server and the page both use. Start with opening.stet.
@@ -54,5 +57,6 @@ The page uses Stet's look, icons, avatars, data tables, dialogs, menus, toasts, 
 For a hosting service, run `stet release --verify --target x86_64-linux-gnu` and then `stet deploy docker`, which adds a Dockerfile and out/backup. Ship everything in out/, and give it these settings. `stet doc DEPLOY BACKUPS` has the rest.
 - HOST=0.0.0.0 serves other machines, and PORT is 8080 by default. HOSTS lists the names that people call it by, separated by commas, such as notes.example.com or a router's nas.lan or nas.fritz.box. The server refuses any other, apart from an address or a local name such as localhost.
 - STET_BEHIND_PROXY=https says that a proxy in front of it handles TLS. With no proxy, as on a local network, set it to `none`. Passwords and cookies then travel unencrypted.
+- Don't have a proxy compress what it passes on, since the length of a reply could then give a spot away.
 - DATA is the folder that it saves in, which has to be on a disk that lasts. After the first start, set DATA_THERE=1, so that it won't start empty if that disk is missing. Back it up with `out/backup --from FOLDER --to NEW_FOLDER`, and never with cp.
 - SMTP is the mail relay's HOST:PORT, and SMTP_LOGIN is user:password@HOST if it needs a login. MAIL_FROM is the sender's address, and SITE_URL is where a mail's links lead. Nobody can create an account until mail is set up. To try the built server on your own machine, set SMTP=log, which prints each mail.
