@@ -25,18 +25,18 @@ Proved of what the server sends:
 - A round's screen is sent your own spot and petals and each lily's outermost petal, and everything once it has opened. Each is as it was saved, and so are the turn, its deadline and each petal's author. A lily's petals are in the order that they were folded (src/viewing.stet).
 - A pond, its rounds and its scores are sent to its members, and refused to anyone else. Your list has all of your ponds, and no others. Accepting an invitation only lets you into the pond whose link you gave.
 - A fair fold is accepted, and saves the lily and the instruction that were chosen. A fair pass is accepted too, and so is a fair start within the day's limit, whose reply is just the round's number. A member can always leave (src/turns.stet, src/rounds.stet, src/invitations.stet).
-- The server never uses Stet's compression on a reply, where a reply's length could tell when someone's name matched a secret. The frog's dice are only seeded in one place, from an id that's never sent (src/main.stet).
+- Stet's compression of replies is never turned on, since a reply would then be shorter when someone's name matched a secret. Only one function seeds the frog's dice (src/main.stet). That a player can't replay them is only tested.
 
 Proved of the game:
 - A round counts as opened exactly when all three lilies have six petals (src/round.stet).
 - A lily's instructions run from newest to oldest, and rewriting a skipped petal, even as another skip, doesn't change its course (share/opening.stet).
 - Each lily's course follows its own petals from where it began. Each player is placed by the distance from their own spot to where the nearest lily ended. The winners are exactly the nearest, and there's always one (share/outcome.stet, share/scoring.stet).
-- Working out a saved round's courses and placings never panics. The scores measure each player to the nearest of that round's three lilies, and the standings count the placings of all the pond's rounds (src/scores.stet). That the right players are marked as winners there is only tested.
+- Working out a saved round's courses and placings never panics. The scores measure each player to the nearest of that round's three lilies, and give the win to the nearest players. The standings count the placings of all the pond's rounds (src/scores.stet).
 
 Where the proofs stop:
 - Apart from the one that says "never panics", they're about calls that don't panic. They take the word of Stet's store, and of its sign-in for who is calling.
 - That nobody is listed twice in a new round is checked on every call, since saving a second spot for them panics.
-- The secrecy proofs list today's queries, so a new one needs its own. They don't cover how long a reply takes, or what a player's folds hint at, even the frog's. No mutation can read a saved secret.
+- The secrecy proofs list today's queries, so a new one needs its own. They don't cover a mutation's reply, apart from Start's, or how long a reply takes. Nor do they cover what a player's folds hint at, even the frog's.
 - That the server leaves spots out of the first screens that it draws is neither proved nor tested. It rests on the list of queries in src/main.stet.
 
 Only tested:

@@ -48,13 +48,18 @@ pub fn placings_in(db: State, member: Member, number: Int, round: Round) -> List
   proved require identical(db.rounds.row((member.pond_id, number)), some(round))
   claim result.size == if round.stage() is :opened { round.player_ids.size } else { 0 }
 
-  // Each player is measured from their spot to the nearest of all three lilies.
+  // Each player is measured from their spot to the nearest of all three lilies, and the nearest
+  // win.
   spec shown = viewing.round_for(db, member, number, round)
   claim every placing in result {
     shown.players.has(placing.player)
       and placing.player.spot == placing.spot
       and (every folded in shown.lilies { placing.distance <= steps_between(placing.spot, folded) })
       and any folded in shown.lilies { placing.distance == steps_between(placing.spot, folded) }
+  }
+
+  claim every placing in result {
+    placing.is_winner == every rival in result { placing.distance <= rival.distance }
   }
 
   view = viewing.round_for(db, member, number, round)
