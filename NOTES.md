@@ -1,31 +1,7 @@
 # Notes
 
 ## Open questions about the spec
-- **Should a player be able to escape a loss by leaving?** Today they can. Someone who leaves, even
-  before the last petal, and comes back by the link isn't counted as having played. If two were
-  playing, that also takes away the other's win. Leaving could count as a loss instead.
-- **Should the frog bluff?** It always steers for its spot, so a program that knows its strategy
-  names that spot about half the time after one fold, and nine times in ten after four. A frog that
-  sometimes folded at random would hide it better, and play worse.
-- **Should a turn's time run while the server is down?** Today it does, so after an outage a player
-  who had no chance to fold can be passed over or removed. Each turn could begin again instead.
-- **Should any name be allowed?** Today someone can be "You", "Frog", a friend's name or an
-  invisible character, so a verdict can read "You wins". A new name also shows in the scores of a
-  pond that its owner was removed from. We could refuse such names, and keep each round's own.
-- **Should a closed pond be deleted?** Today it's kept for good, though nobody can see it. Rule 13
-  slows one account's growth, but many accounts could still fill the server. Its number is our own.
-- **Should the others be able to replace a host who has stopped coming?** Today they have to make a
-  new pond, and their scores stay behind.
-- **Should a petal that you once read stay known to you?** Every petal is outermost until the next
-  one covers it, so someone who watches closely can see them all. We take that to be the game: the
-  app shows no history, and remembering is up to you.
-- **Who wins a tie?** Everyone who is equally near shares the win.
-- **What does "nearest" mean?** Steps along rows and columns, as lilies drift, from your spot to
-  whichever lily ends nearest to it.
-- **Do players choose their spots?** No. They're dealt at random once the lilies are afloat, so the
-  host, who plays too, can't float a lily toward their own.
-- **Eighteen petals don't divide among four or five players.** Those early in the order then fold
-  one more than the rest. The order is shuffled for each round.
+None.
 
 ## Rules that must always hold
 Who may see and do what:
@@ -61,13 +37,20 @@ The game:
 - A pond has room for six, and a round needs two. Someone who joins during a round watches it, and
   plays in the next.
 - The pond is 7 by 7. Lilies begin on different squares, and not along the bank.
+- Spots are dealt at random once the lilies are afloat, so the host can't float one toward their own.
+- The order of turns is shuffled for each round. Among four or five players, those early in the
+  order fold one petal more than the rest.
+- "Nearest" counts steps along rows and columns, from your spot to whichever lily ends nearest to
+  it. Everyone who is equally near shares the win.
 - The instructions are: drift forward, glide forward two, drift back, turn left, turn right, turn
   around, and skip the next petal. "Next" is the next to open, which is the one just inside it.
 - A lily that reaches the bank stops there. Lilies pass each other, and may end on the same square.
 - A skip that's the innermost petal does nothing.
-- Everyone at the pond sees who folded each petal.
+- Everyone at the pond sees who folded each petal. There's no history of what was on a covered
+  petal, so remembering it is up to you.
 - A turn lasts two minutes at a brisk pace, and a day at a leisurely one. After that you may still
-  fold, until another player passes your turn on or the host removes you.
+  fold, until another player passes your turn on or the host removes you. The time runs while the
+  server is down.
 - When it's your turn, the tab's title says so, on your list of ponds and on each of that pond's
   screens. Nothing is mailed.
 - If you leave during a round, your petals stay and you can't win it. If only one player is left,
@@ -77,7 +60,8 @@ The game:
 - Removing someone replaces the invitation link, so that they can't walk back in.
 - The frog is a computer player. It sees just what a person in its seat would see. It takes one
   of the six seats, waits three seconds before it folds, and can't be sent away during its round.
+  It never bluffs, and reading its folds is part of the game.
 - Your guesses at covered petals stay on your device, and nobody tells you whether they're right.
 - Only rounds that opened count in the scores. Everyone at a pond can replay them, even those from
   before they joined.
-- A pond closes for good when its last person leaves.
+- A pond closes for good when its last person leaves. It's kept, though nobody can see it.
