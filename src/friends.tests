@@ -48,6 +48,15 @@ pub fn Friends.id_of(self, name: Str) -> Text {
 // Starts a round, and returns its number.
 pub fn Friends.start(self) -> Int { @host().send(Server.rounds.start(@pond_id)) }
 
+// Starts a round with loaded dice, in which the friends fold in the order that they joined. The
+// first is dealt A1, the second B6, where one of the sample's lilies lands, and the third D1.
+pub fn Friends.start_with_loaded_dice(self) {
+  (b6, c1) = (36, 2)
+  for last in reverse 1..49 { Random.below.answer_next(if last == b6 { c1 } else { last }) }
+  for last in reverse 1..6 { Random.below.answer_next(last) }
+  _ = @start()
+}
+
 // The latest round, as the host or a friend sees it.
 pub fn Friends.round(self, seen_by: Str? = none) -> RoundView {
   @named(seen_by else @names[0]).send(Server.rounds.one(@pond_id, @pond().latest_round))
@@ -71,6 +80,10 @@ pub fn Friends.fold(self, lily: Lily, instruction: Instruction) {
 // Opens the latest round's screen.
 pub fn Friends.round_tab(self, name: Str) -> BrowserTab {
   @named(name).open_tab("{@address()}/rounds/{@pond().latest_round}")
+}
+
+pub fn Friends.scores_tab(self, name: Str) -> BrowserTab {
+  @named(name).open_tab("{@address()}/scores")
 }
 
 // A whole round. From where the lilies first float, they open like this:
