@@ -34,7 +34,8 @@ type Actions = List<Action> where it.size <= 12
 
 data ModelPetal { author: Text, instruction: Instruction }
 
-// Each lily's petals are listed with the newest first.
+// `players` are those who haven't left, and `spots` has everyone who was dealt in. Each lily's
+// petals are listed with the newest first.
 data ModelRound {
   players: List<Text>,
   spots: Map<Text, Square>,
@@ -91,7 +92,13 @@ fn ModelRound.steps(self, name: Text) -> Int {
   fewest
 }
 
+// This is none for someone who left, and for everyone if the lilies stayed closed.
+fn ModelRound.distance(self, name: Text) -> Int? {
+  if @is_opened() and @players.has(name) { @steps(name) } else { none }
+}
+
 fn ModelRound.winners(self) -> List<Text> {
+  if not @is_opened() { return @players }
   @players.filter(name => @players.all(rival => @steps(name) <= @steps(rival))).sorted()
 }
 
@@ -223,9 +230,9 @@ fn Game.compare_scores(self, name: Text) {
 
   expect shown.rounds == past_rounds
   for player in @friends.names {
-    played = @rounds.filter(round => round.is_opened() and round.players.has(player))
+    played = @rounds.filter(round => not round.is_on() and round.spots.has(player))
     wins = played.count(round => round.winners().has(player))
-    bullseyes = played.count(round => round.steps(player) == 0)
+    bullseyes = played.count(round => round.distance(player) == 0)
     expect shown.standings
         .filter(it => it.name == player)
         .map(it => (it.played, it.wins, it.bullseyes))

@@ -48,6 +48,17 @@ pub fn placings_in(db: State, member: Member, number: Int, round: Round) -> List
   proved require identical(db.rounds.row((member.pond_id, number)), some(round))
   claim result.size == if round.stage() is :opened { round.player_ids.size } else { 0 }
 
+  // A round that's over counts once for each player who was dealt a spot, and someone wins it.
+  spec is_over = round.stage() is not :folding
+  claim every id: Text {
+    result.count(it => it.player.id == id)
+      == if is_over and db.spots.row((member.pond_id, number, id)) is not none { 1 } else { 0 }
+  }
+
+  claim if is_over and db.is_valid() {
+    any it in result { it.is_winner }
+  }
+
   // Each player is measured from their spot to the nearest of all three lilies, and the nearest
   // win.
   spec shown = viewing.round_for(db, member, number, round)
