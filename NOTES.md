@@ -32,6 +32,9 @@ The game:
 12. Every player has a spot, on a square of their own, three steps from the nearest lily.
 13. Nobody makes more than 1,000 ponds and rounds, together, in a day. Their day begins with the
     first that they make. A round counts against the host who starts it, and can always be finished.
+14. Every round that's over counts once as played for each player who was dealt into it, and has at
+    least one winner.
+15. A round that's called off never shows anyone another player's spot or covered petals.
 
 ## Other rules that a player would notice
 - A pond has room for six, and a round needs two. Someone who joins during a round watches it, and
@@ -53,8 +56,10 @@ The game:
   server is down.
 - When it's your turn, the tab's title says so, on your list of ponds and on each of that pond's
   screens. Nothing is mailed.
-- If you leave during a round, your petals stay and you can't win it. If only one player is left,
-  the round is called off, and its secrets are never shown.
+- If you leave or are removed during a round, your petals stay. You get no win and no bullseye, even
+  if you come back, and Past rounds says "Left" for you.
+- If only one player is left, the round is called off and its lilies stay closed. That player wins
+  by default, even the frog. It counts as a win, and never as a bullseye.
 - If the host leaves, the person who has been there longest becomes the host.
 - Only the host starts a round. If they stop coming but don't leave, the others make a new pond.
 - Removing someone replaces the invitation link, so that they can't walk back in.
@@ -62,6 +67,6 @@ The game:
   of the six seats, waits three seconds before it folds, and can't be sent away during its round.
   It never bluffs, and reading its folds is part of the game.
 - Your guesses at covered petals stay on your device, and nobody tells you whether they're right.
-- Only rounds that opened count in the scores. Everyone at a pond can replay them, even those from
-  before they joined.
+- A round that's still being played counts for nobody. Everyone at a pond can replay those that
+  opened, even from before they joined.
 - A pond closes for good when its last person leaves. It's kept, though nobody can see it.

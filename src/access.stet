@@ -111,6 +111,17 @@ pub fn rounds(db: State, member: Member) -> List<(Int, Round)> {
   db.rounds.all().under(member.pond_id).to_list().map(((key, it)) => (key.1, it))
 }
 
+// Everyone who was dealt into a round. It forgets those who go, but their spots are kept.
+pub fn dealt_ids(db: State, member: Member, number: Int) -> List<Text> {
+  claim every id: Text {
+    result.has(id) == (db.spots.row((member.pond_id, number, id)) is not none)
+  }
+
+  claim result.all_distinct(id => id) and result.strictly_sorted((a, b) => a < b)
+
+  db.spots.all().under((member.pond_id, number)).keys().map(key => key.2).sorted()
+}
+
 // A round in which it's this member's turn.
 pub fn round_to_play(db: State, member: Member, number: Int) -> Round {
   current = round(db, member, number)

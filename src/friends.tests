@@ -52,7 +52,10 @@ pub fn Friends.start(self) -> Int { @host().send(Server.rounds.start(@pond_id)) 
 // first is dealt A1, the second B6, where one of the sample's lilies lands, and the third D1.
 pub fn Friends.start_with_loaded_dice(self) {
   (b6, c1) = (36, 2)
-  for last in reverse 1..49 { Random.below.answer_next(if last == b6 { c1 } else { last }) }
+  for last in reverse 1..49 {
+    Random.below.answer_next(if last == b6 { c1 } else { last })
+  }
+
   for last in reverse 1..6 { Random.below.answer_next(last) }
   _ = @start()
 }

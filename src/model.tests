@@ -219,12 +219,19 @@ fn Game.compare_scores(self, name: Text) {
   shown = @friends.named(name).send(Server.scores.of_pond(@friends.pond_id))
   var past_rounds = List<scores.PastRound>()
   for i, round in @rounds {
-    if not round.is_opened() { continue }
+    if round.is_on() { continue }
     past_rounds.push(scores.PastRound {
       number: i + 1,
       winners: round.winners().join(", "),
-      distance: round.steps(round.winners()[0]),
-      your_distance: if round.players.has(name) { round.steps(name) } else { none },
+      distance: round.distance(round.winners()[0]),
+      your_part: if round.players.has(name) {
+        :stayed
+      } else if round.spots.has(name) {
+        :left
+      } else {
+        none
+      },
+      your_distance: round.distance(name),
     })
   }
 

@@ -66,6 +66,12 @@ pub fn is_fair_deal(arrangement: Arrangement, spots: [Square?]) -> Bool {
   })
 }
 
+// A round stops when one player is left, and they win it. Someone who was listed twice could leave
+// it with none.
+pub fn has_players(round: Round) -> Bool {
+  not round.player_ids.is_empty() and are_all_different(round.player_ids)
+}
+
 pub fn are_all_different<T: Equal>(items: [T]) -> Bool {
   claim result == every i in 0..items.size {
     every j in 0..i { items[j] != items[i] }

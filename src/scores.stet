@@ -1,5 +1,5 @@
-// How everyone has done at a pond. This is worked out afresh from the opened rounds, so there's no
-// saved score that could disagree with them.
+// How everyone has done at a pond. This is worked out afresh from the rounds that are over, so
+// there's no saved score that could disagree with them.
 import fields
 import server/backend { User }
 import ../share/grid { Square }
@@ -7,6 +7,7 @@ import ../share/opening
 import ../share/outcome { Placing }
 import ../share/round_view { FoldedLily }
 import ./access { Member }
+import ./account
 import ./round { Round }
 import ./state { State }
 import ./viewing
@@ -16,48 +17,114 @@ pub data Standing { id: Text, name: Text, played: Int = 0, wins: Int = 0, bullse
 
 pub Standing is fields.Fields
 
-// `your_distance` is none if the person who asked didn't play that round to its end.
-pub data PastRound { number: Int, winners: Text, distance: Int, your_distance: Int? }
+// Whether someone who was dealt into a round was still in it at its end.
+pub type Part = stayed | left
+
+// `distance` is none if the round was won by default. `your_part` is none if the person who asked
+// wasn't dealt in, and they only have a distance if they stayed until the lilies opened.
+pub data PastRound {
+  number: Int,
+  winners: Text,
+  distance: Int?,
+  your_part: Part?,
+  your_distance: Int?,
+}
 
 pub PastRound is fields.Fields
 
 pub data Scores { standings: List<Standing>, rounds: List<PastRound> }
 
+// How a round ended for one of those who were dealt into it.
+pub data Finish { id: Text, name: Text, part: Part, distance: Int?, is_winner: Bool }
+
 export query of_pond(user: User, db: State, id: Text) -> Scores {
   claim succeeds == access.is_at(db, user, id)
   claim if succeeds and access.member(db, user, id) returns member {
-    are_totals_of(result.standings, all_placings(db, member).flat_map(((_, placings)) => placings))
+    are_totals_of(result.standings, all_finishes(db, member).flat_map(((_, finishes)) => finishes))
   }
 
-  add_up(all_placings(db, access.member(db, user, id)))
+  add_up(all_finishes(db, access.member(db, user, id)), user.id)
 }
 
-// Each of the pond's rounds, as its number and its placings.
-pub fn all_placings(db: State, member: Member) -> List<(Int, List<Placing>)> {
+// Each of the pond's rounds, as its number and how it ended for each player.
+pub fn all_finishes(db: State, member: Member) -> List<(Int, List<Finish>)> {
   claim result.size == access.rounds(db, member).size
   claim every i, (number, round) in access.rounds(db, member) {
-    result[i] == (number, placings_in(db, member, number, round))
+    finishes_in(db, member, number, round) returns _
+      and result[i] == (number, finishes_in(db, member, number, round))
   }
 
   access.rounds(db, member)
-    .map(((number, round)) => (number, placings_in(db, member, number, round)))
+    .map(((number, round)) => (number, finishes_in(db, member, number, round)))
 }
 
-// There are none unless the round has opened.
-pub fn placings_in(db: State, member: Member, number: Int, round: Round) -> List<Placing> {
+pub fn finishes_in(db: State, member: Member, number: Int, round: Round) -> List<Finish> {
   proved require identical(db.rounds.row((member.pond_id, number)), some(round))
-  claim result.size == if round.stage() is :opened { round.player_ids.size } else { 0 }
 
   // A round that's over counts once for each player who was dealt a spot, and someone wins it.
   spec is_over = round.stage() is not :folding
   claim every id: Text {
-    result.count(it => it.player.id == id)
+    result.count(it => it.id == id)
       == if is_over and db.spots.row((member.pond_id, number, id)) is not none { 1 } else { 0 }
   }
 
   claim if is_over and db.is_valid() {
     any it in result { it.is_winner }
   }
+
+  // Whoever went before the end has no win and no bullseye.
+  claim every it in result {
+    (it.part is :stayed) == round.player_ids.has(it.id)
+      and if it.part is :left { not it.is_winner and it.distance is none }
+  }
+
+  // If it was called off, whoever stayed wins, but not by a bullseye.
+  claim if round.stage() is :called_off {
+    every it in result { it.is_winner == (it.part is :stayed) and it.distance is none }
+  }
+
+  // If it opened, those who stayed finish as they were placed.
+  claim if round.stage() is :opened {
+    every it in result {
+      it.part is :left or any placing in placings_in(db, member, number, round) {
+        placing.player.id == it.id
+          and it.distance == placing.distance
+          and it.is_winner == placing.is_winner
+      }
+    }
+  }
+
+  if round.stage() is :folding { return [] }
+  is_called_off = round.stage() is :called_off
+  placings = placings_in(db, member, number, round)
+  dealt_ids = access.dealt_ids(db, member, number)
+
+  // The winner is whoever stayed, or else the first of the nearest.
+  prove if db.is_valid() and is_called_off { dealt_ids.has(round.player_ids[0]) }
+  prove placings.is_empty() or any it in placings { it.is_winner }
+  prove if db.is_valid() and not is_called_off {
+    placings.first_where(it => it.is_winner) is some(winner)
+      and dealt_ids.has(winner.player.id)
+      and placings.first_where(it => it.player.id == winner.player.id)?.is_winner == true
+  }
+
+  dealt_ids.map(id => {
+    has_stayed = round.player_ids.has(id)
+    placing = placings.first_where(it => it.player.id == id)
+    Finish {
+      id,
+      name: account.name_of(db, id),
+      part: if has_stayed { :stayed } else { :left },
+      distance: placing?.distance,
+      is_winner: if is_called_off { has_stayed } else { placing?.is_winner == true },
+    }
+  })
+}
+
+// There are none unless the round has opened.
+pub fn placings_in(db: State, member: Member, number: Int, round: Round) -> List<Placing> {
+  proved require identical(db.rounds.row((member.pond_id, number)), some(round))
+  claim result.size == if round.stage() is :opened { round.player_ids.size } else { 0 }
 
   // Each player is measured from their spot to the nearest of all three lilies, and the nearest
   // win.
@@ -86,65 +153,69 @@ pub fn every_round_can_be_scored(db: State, member: Member, number: Int) {
   proved require db.is_valid()
   claim never panics
 
-  _ = placings_in(db, member, number, access.round(db, member, number))
+  round = access.round(db, member, number)
+  spec shown = viewing.round_for(db, member, number, round)
+  prove viewing.is_true_view(shown, db, member.id, (member.pond_id, number), round)
+  _ = placings_in(db, member, number, round)
 }
 
-fn add_up(rounds: [(Int, List<Placing>)]) -> Scores {
-  claim are_totals_of(result.standings, rounds.flat_map(((_, placings)) => placings))
+fn add_up(rounds: [(Int, List<Finish>)], viewer_id: Str) -> Scores {
+  claim are_totals_of(result.standings, rounds.flat_map(((_, finishes)) => finishes))
 
   var past_rounds = List<PastRound>()
-  for (number, placings) in rounds {
-    if not placings.is_empty() { past_rounds.push(past_round(number, placings)) }
+  for (number, finishes) in rounds {
+    if not finishes.is_empty() { past_rounds.push(past_round(number, finishes, viewer_id)) }
   }
 
-  Scores { standings: standings(rounds.flat_map(((_, placings)) => placings)), rounds: past_rounds }
+  Scores { standings: standings(rounds.flat_map(((_, finishes)) => finishes)), rounds: past_rounds }
 }
 
 // Those with the most wins come first.
-fn standings(placings: [Placing]) -> List<Standing> {
-  claim are_totals_of(result, placings)
+fn standings(finishes: [Finish]) -> List<Standing> {
+  claim are_totals_of(result, finishes)
   claim result.all_distinct(standing => standing.id)
   claim every i in 1..result.size { result[i - 1].wins >= result[i].wins }
 
   var by_id = Map<Text, Standing>()
-  for done, placing in placings {
+  for done, finish in finishes {
     invariant every id, standing in by_id {
-      standing.id == id and is_total_of(standing, placings[..done])
+      standing.id == id and is_total_of(standing, finishes[..done])
     }
 
-    invariant every earlier in placings[..done] { by_id.has(earlier.player.id) }
+    invariant every earlier in finishes[..done] { by_id.has(earlier.id) }
 
-    player = placing.player
-    by_id.get_or_insert(player.id, Standing { id: player.id, name: player.name }).add(placing)
+    by_id.get_or_insert(finish.id, Standing { id: finish.id, name: finish.name }).add(finish)
   }
 
   by_id.values().sorted_by(it => (-it.wins, -it.bullseyes, it.name[..]))
 }
 
-spec fn are_totals_of(totals: [Standing], placings: [Placing]) -> Bool {
-  (every standing in totals { is_total_of(standing, placings) }) and every placing in placings {
-    any standing in totals { standing.id == placing.player.id }
+spec fn are_totals_of(totals: [Standing], finishes: [Finish]) -> Bool {
+  (every standing in totals { is_total_of(standing, finishes) }) and every finish in finishes {
+    any standing in totals { standing.id == finish.id }
   }
 }
 
-spec fn is_total_of(standing: Standing, placings: [Placing]) -> Bool {
-  standing.played == placings.count(it => it.player.id == standing.id)
-    and standing.wins == placings.count(it => it.player.id == standing.id and it.is_winner)
-    and standing.bullseyes == placings.count(it => it.player.id == standing.id and it.distance == 0)
+spec fn is_total_of(standing: Standing, finishes: [Finish]) -> Bool {
+  standing.played == finishes.count(it => it.id == standing.id)
+    and standing.wins == finishes.count(it => it.id == standing.id and it.is_winner)
+    and standing.bullseyes == finishes.count(it => it.id == standing.id and it.distance == 0)
 }
 
-fn Standing.add(edit self, placing: Placing) {
+fn Standing.add(edit self, finish: Finish) {
   @played += 1
-  if placing.is_winner { @wins += 1 }
-  if placing.distance == 0 { @bullseyes += 1 }
+  if finish.is_winner { @wins += 1 }
+  if finish.distance == 0 { @bullseyes += 1 }
 }
 
-fn past_round(number: Int, placings: [Placing]) -> PastRound {
-  winners = placings.filter(placing => placing.is_winner)
+fn past_round(number: Int, finishes: [Finish], viewer_id: Str) -> PastRound {
+  winners = finishes.filter(finish => finish.is_winner)
+  yours = finishes.first_where(finish => finish.id == viewer_id)
   PastRound {
     number,
-    winners: winners.map(winner => winner.player.name).sorted().join(", "),
+    winners: winners.map(winner => winner.name).sorted().join(", "),
     distance: winners[0].distance,
-    your_distance: placings.first_where(placing => placing.player.is_you)?.distance,
+    your_part: yours?.part,
+    your_distance: yours?.distance,
   }
 }

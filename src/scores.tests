@@ -1,7 +1,7 @@
 import test_tabs { BrowserTab, css }
 import server/scenarios
 import ./account { joined }
-import ./friends { playing }
+import ./friends { gather, playing, sample_folds }
 import ./invitations
 import ./main { play }
 
@@ -53,15 +53,35 @@ table steps(count: Int) -> Text {
   else => "{count} steps"
 }
 
-test "a round that's called off counts for nobody, and a stranger sees no scores" with test_tabs {
+test "a round that's being played counts for nobody, and a stranger sees no scores" with test_tabs {
   play(() => {
-    friends = playing(["ann", "bo"])
+    friends = playing(["ann", "bo", "cy"])
     bo = friends.named("bo")
     bo.send(Server.invitations.leave(friends.pond_id))
-    tab = friends.host().open_tab("{friends.address()}/scores")
-    expect tab.has_text(css(".empty"), "No lilies have opened here yet.")
+    expect friends.scores_tab("ann").has_text(css(".empty"), "No lilies have opened here yet.")
     for outsider in [bo, joined("mal")] {
       expect outsider.send(Server.scores.of_pond(friends.pond_id)) fails e and e.kind is :not_found
     }
+  })
+}
+
+test "past rounds are sorted by their steps, with those won by default last" with test_tabs {
+  play(() => {
+    friends = gather(["ann", "bo"])
+    friends.start_with_loaded_dice()
+    friends.named("bo").send(Server.invitations.leave(friends.pond_id))
+    _ = friends.named("bo").send(Server.invitations.accept(friends.code()))
+
+    // Turning on the spot leaves each lily three steps away.
+    friends.start_with_loaded_dice()
+    for (lily, _) in sample_folds { friends.fold(lily, :left) }
+    friends.start_with_loaded_dice()
+    friends.finish()
+
+    tab = friends.scores_tab("ann")
+    tab.click("Winning distance")
+    expect column(tab, "past-rounds", 3) == ["Bullseye", "3 steps", "By default"]
+    tab.click("Yours")
+    expect column(tab, "past-rounds", 4) == ["3 steps", "5 steps", "By default"]
   })
 }

@@ -125,12 +125,12 @@ pub fn the_scores_keep_secrets(db: State, other: State, user: User, id: Text) ->
 
   prove every member: Member {
     if member.id == user.id
-        and scores.all_placings(db, member) returns a
-        and scores.all_placings(other, member) returns b {
+        and scores.all_finishes(db, member) returns a
+        and scores.all_finishes(other, member) returns b {
       identical(a, b)
     }
   } by {
-    same_placings(db, other, member)
+    same_finishes(db, other, member)
   }
 
   real = reply(() => scores.of_pond(user, db, id))
@@ -212,19 +212,41 @@ proof fn same_views(db: State, other: State, viewer_id: Str) {
   }
 }
 
-proof fn same_placings(db: State, other: State, member: Member) {
+proof fn same_finishes(db: State, other: State, member: Member) {
   require differ_only_in_secrets(db, other, member.id)
-  claim if scores.all_placings(db, member) returns a
-      and scores.all_placings(other, member) returns b {
+  claim if scores.all_finishes(db, member) returns a
+      and scores.all_finishes(other, member) returns b {
     identical(a, b)
   }
 
-  same_views(db, other, member.id)
   prove identical(access.rounds(db, member), access.rounds(other, member))
   prove every (number, round) in access.rounds(db, member) {
-    identical(
-      scores.placings_in(db, member, number, round),
-      scores.placings_in(other, member, number, round),
-    )
+    if scores.finishes_in(db, member, number, round) returns a
+        and scores.finishes_in(other, member, number, round) returns b {
+      identical(a, b)
+    }
+  } by {
+    same_finishes_in(db, other, member, number, round)
+  }
+}
+
+proof fn same_finishes_in(db: State, other: State, member: Member, number: Int, round: Round) {
+  require differ_only_in_secrets(db, other, member.id)
+  require identical(db.rounds.row((member.pond_id, number)), some(round))
+
+  claim if scores.finishes_in(db, member, number, round) returns a
+      and scores.finishes_in(other, member, number, round) returns b {
+    identical(a, b)
+  }
+
+  same_view(db, other, member, number, round)
+  if scores.placings_in(db, member, number, round) returns a
+      and scores.placings_in(other, member, number, round) returns b {
+    prove identical(a, b)
+  }
+
+  if access.dealt_ids(db, member, number) returns a
+      and access.dealt_ids(other, member, number) returns b {
+    same_members_sorted(a, b, (first, second) => first < second)
   }
 }

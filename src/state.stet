@@ -43,10 +43,13 @@ pub fn State.is_playing(self, pond_id: Str, player_id: Text) -> Bool {
   @round_in_play(pond_id) is some(round) and round.player_ids.has(player_id)
 }
 
-// Every fold has its petal and every player their spot, and each belongs to that person.
+// Every fold has its petal and every player their spot, and each belongs to that person. Every
+// round has a player.
 pub spec fn State.is_valid(self) -> Bool {
   every key: (Text, Int) {
-    if @rounds.row(key) is some(round) { @has_petals(key, round) and @has_spots(key, round) }
+    if @rounds.row(key) is some(round) {
+      @has_petals(key, round) and @has_spots(key, round) and rules.has_players(round)
+    }
   }
 }
 
@@ -224,6 +227,15 @@ pub State is saved_state.Stored {
     kept_is_seated_once = checks.keeps_rule("nobody has two seats at a pond", is_seated_once)
     proved require kept_is_seated_once
 
+    someone_stays = rounds.all_changes(before.rounds, (_, old_round, new_round) => {
+      round = new_round else return true
+      rules.has_players(round) or (old_round is some(was) and not rules.has_players(was))
+    })
+
+    kept_someone_stays =
+      checks.keeps_rule("a round always has a player, and has nobody twice", someone_stays)
+    proved require kept_someone_stays
+
     players_have_spots = rounds.all_changes(before.rounds, (key, old_round, new_round) => {
       round = new_round else return true
       after.has_spots(key, round) or (old_round is some(was) and not before.has_spots(key, was))
@@ -246,7 +258,7 @@ pub State is saved_state.Stored {
       if checks.have_passed()
           and rounds.row(key) is some(round)
           and before.rounds.row(key) is none {
-        after.has_spots(key, round) and after.has_petals(key, round)
+        after.has_spots(key, round) and after.has_petals(key, round) and rules.has_players(round)
       }
     }
 

@@ -238,6 +238,12 @@ test "a spot belongs to the player who was dealt it" {
   }) == "a spot belongs to the player who was dealt it"
 }
 
+// Only a release's start could meet such a round, since a change would break a rule first.
+test "a round always has a player, and has nobody twice" {
+  player_ids: List<Text> = each(["bo"], [], ["bo", "bo"])
+  expect rules.has_players(Round { ..new_round(), player_ids }) == (player_ids.size == 1)
+}
+
 test "every player has a spot" {
   expect broken_in(opened_state(), "ann", db => {
     start(edit db, 2)

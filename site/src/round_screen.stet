@@ -1,5 +1,6 @@
 // One round of a pond.
 import router
+import ../../share/round_view { Player }
 import ../../share/seats
 import ../../src/ponds { PondView }
 import ../../src/rounds
@@ -18,14 +19,19 @@ view RoundScreen(id: Text, number: Int) at "/ponds/{id}/rounds/{number}" in Shel
     match @round.stage {
       :folding => <Folding round={@round} is_host={@pond.is_host}/>
       :opened => <OpeningShow round={@round}><Onward pond={@pond} number={number}/></OpeningShow>
-      :called_off => <CalledOff pond={@pond} number={number}/>
+      :called_off => <CalledOff pond={@pond} number={number} winner={@round.players[0]}/>
     }
   </main>
 }
 
-view CalledOff(pond: PondView, number: Int) {
+view CalledOff(pond: PondView, number: Int, winner: Player) {
   <div class="empty">
     <h2>"Round {number} was called off"</h2>
+    <p>
+      <strong>
+        if winner.is_you { "You win by default" } else { "{winner.name} wins by default" }
+      </strong>
+    </p>
     <p>"Too few players were left to finish it, so its lilies stay closed."</p>
     <div><Onward pond={pond} number={number}/></div>
   </div>

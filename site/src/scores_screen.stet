@@ -74,7 +74,7 @@ view PastRounds(pond_id: Text, rounds: List<PastRound>) {
             "Round {round.number}"
           </a>
           "distance" => "{distance_text(round.distance)}"
-          "your_distance" => "{round.your_distance.map(distance_text) else "Didn't play"}"
+          "your_distance" => "{your_result(round)}"
           else => "{@table.cell_text(round, field)}"
         }
       }
@@ -84,6 +84,15 @@ view PastRounds(pond_id: Text, rounds: List<PastRound>) {
   </section>
 }
 
-fn distance_text(steps: Int) -> Text {
+fn your_result(round: PastRound) -> Text {
+  match round.your_part {
+    some(:stayed) => distance_text(round.your_distance)
+    some(:left) => "Left"
+    none => "Didn't play"
+  }
+}
+
+fn distance_text(distance: Int?) -> Text {
+  steps = distance else return "By default"
   if steps == 0 { "Bullseye" } else { wording.steps(steps) }
 }
