@@ -1,0 +1,59 @@
+// The names that people go by.
+import calls { Edit, ExportCall }
+import test_tabs { css }
+import server/scenarios { TestClient }
+import ./account
+import ./friends { Friends, gather }
+import ./invitations
+import ./leaving { rows }
+import ./main { play }
+import ./ponds
+
+with scenarios
+
+fn renaming(person: TestClient, name: account.UserName) -> ExportCall<account.UserName> {
+  Server.account.rename(Edit.of(person.send(Server.account.my_name()), name))
+}
+
+test "someone who has gone keeps their name at that pond, until they rejoin" with test_tabs {
+  play(() => {
+    friends = gather(["Ann", "Bo"])
+    [ann, bo] = copy friends.people else never
+    elsewhere = bo.send(Server.ponds.create("Duck Pond"))
+    friends.start_with_loaded_dice()
+    friends.finish()
+    if each(true, false) {
+      ann.send(Server.invitations.remove(friends.pond_id, friends.id_of("Bo")))
+    } else {
+      bo.send(Server.invitations.leave(friends.pond_id))
+    }
+
+    _ = bo.send(renaming(bo, "Ann cheats"))
+    expect_winner_is_called(friends, "Bo")
+    expect bo.send(Server.ponds.one(elsewhere)).people.map(it => it.name) == ["Ann cheats"]
+
+    _ = bo.send(renaming(bo, "Bob"))
+    expect_winner_is_called(friends, "Bo")
+    _ = bo.send(Server.invitations.accept(friends.code()))
+    expect_winner_is_called(friends, "Bob")
+    expect friends.pond().people.map(it => it.name) == ["Ann", "Bob"]
+
+    // If he goes again, he keeps the name that he has then.
+    _ = bo.send(renaming(bo, "Rob"))
+    bo.send(Server.invitations.leave(friends.pond_id))
+    _ = bo.send(renaming(bo, "Ann cheats"))
+    expect_winner_is_called(friends, "Rob")
+  })
+}
+
+// Reads Ann's scores and her replay of the first round, which the second player won.
+fn expect_winner_is_called(friends: Friends, name: Text) {
+  tab = friends.scores_tab("Ann")
+  expect rows(tab, "standings") == ["{name} | 1 | 1 | 1", "Ann | 0 | 0 | 1"]
+  expect rows(tab, "past-rounds") == ["Round 1 | {name} | Bullseye | 5 steps"]
+  tab.click(css(".past-rounds a"))
+  tab.click("To the end")
+  expect tab.is_visible("{name} wins") and tab.texts(css(".placings strong")) == [name, "You"]
+  expect tab.texts(css(".lily-pink .caption")) == [name, "You", name, "You", name, "You"]
+  tab.close()
+}
