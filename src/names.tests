@@ -1,9 +1,11 @@
 // The names that people go by.
 import calls { Edit, ExportCall }
 import test_tabs { css }
-import server/scenarios { TestClient }
+import server/scenarios { Reply, TestClient }
+import server/two_worlds
+import ../share/lilies { Lily }
 import ./account
-import ./friends { Friends, gather }
+import ./friends { Friends, gather, playing }
 import ./invitations
 import ./leaving { rows }
 import ./main { play }
@@ -56,4 +58,33 @@ fn expect_winner_is_called(friends: Friends, name: Text) {
   expect tab.is_visible("{name} wins") and tab.texts(css(".placings strong")) == [name, "You"]
   expect tab.texts(css(".lily-pink .caption")) == [name, "You", name, "You", name, "You"]
   tab.close()
+}
+
+// This plays a scene twice, changing only the new names. It fails if any route sends those who
+// stayed anything different.
+test "nobody at a pond can tell what those who have gone now call themselves" {
+  set_time_limit(5m)
+  two_worlds.run(play, worlds => {
+    friends = playing(["ann", "bo", "cy", "di"])
+    [ann, bo, cy, di] = copy friends.people else never
+
+    // Bo is removed after one round, and Cy leaves partway through the next.
+    friends.finish()
+    ann.send(Server.invitations.remove(friends.pond_id, friends.id_of("bo")))
+    _ = friends.start()
+    for lily in Lily.all { friends.fold(lily, :drift) }
+    cy.send(Server.invitations.leave(friends.pond_id))
+
+    _ = worlds.secretly_either(
+      owner: bo,
+      outsiders: [copy ann, copy di],
+      () => rename_both(bo, cy, "Heron"),
+      () => rename_both(bo, cy, "Otter"),
+    )
+  })
+}
+
+fn rename_both(first: TestClient, second: TestClient, name: account.UserName) -> Reply {
+  _ = second.send(renaming(second, name))
+  first.post_call(renaming(first, name))
 }

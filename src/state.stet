@@ -27,9 +27,17 @@ pub type State {
   // By pond, round and position in the round's folds. Each belongs to its author.
   pub petals: store.Table<(Text, Int, Int), Private<Petal>> = store.Table(),
   pub tallies: store.Table<Text, Tally> = store.Table(),  // by user id
+
+  // By pond and user id. It's the name that someone had as they left or were removed, and it's kept
+  // until they rejoin.
+  pub parting_names: store.Table<(Text, Text), UserName> = store.Table(),
 }
 
 pub State is store.Tables
+
+fn State.is_member(self, pond_id: Str, user_id: Text) -> Bool {
+  @ponds.get(pond_id)?.member_ids.has(user_id) == true
+}
 
 // This is 0 for a pond that has had none.
 pub fn State.latest_round(self, pond_id: Str) -> Int { @rounds.count_under(pond_id) }
@@ -88,7 +96,7 @@ pub State is saved_state.Stored {
   // nothing is saved.
   fn rules(before: State, after: State, edit tx: saved_state.Tx) {
     // A new table won't compile until it's listed here.
-    State { names, ponds, rounds, spots, petals, tallies } = after
+    State { names, ponds, rounds, spots, petals, tallies, parting_names } = after
 
     only_own_name = names.all_changes(before.names, (user_id, _, _) => user_id == tx.user_id)
     kept_only_own_name = tx.keeps_rule("nobody sets another person's name", only_own_name)
@@ -119,6 +127,30 @@ pub State is saved_state.Stored {
     kept_players_stay =
       tx.keeps_rule("nobody is shut out of a pond while they're in its round", players_stay)
     proved require kept_players_stay
+
+    names_are_left = ponds.all_changes(before.ponds, (pond_id, old_pond, new_pond) => {
+      (some(was), some(now)) = (old_pond, new_pond) else return true
+      was.member_ids.all(
+        id => now.member_ids.has(id) or parting_names.get((pond_id, id)) == before.names.get(id)
+      ) and now.member_ids.all(id => was.member_ids.has(id) or not parting_names.has((pond_id, id)))
+    })
+
+    kept_names_are_left =
+      tx.keeps_rule("a pond keeps the name of whoever goes, until they rejoin", names_are_left)
+    proved require kept_names_are_left
+
+    parting_names_are_fixed = parting_names.all_changes(
+      before.parting_names,
+      ((pond_id, id), _, _) => {
+        before.is_member(pond_id, id) != after.is_member(pond_id, id)
+      },
+    )
+
+    kept_parting_names_are_fixed = tx.keeps_rule(
+      "a kept name only changes as its owner goes or rejoins",
+      parting_names_are_fixed,
+    )
+    proved require kept_parting_names_are_fixed
 
     spots_are_fixed = spots.all_changes(before.spots, ((pond_id, number, id), old_spot, _) => {
       old_spot is none

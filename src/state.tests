@@ -152,6 +152,38 @@ test "nobody is put at a pond by someone else" {
     == "nobody is put at a pond by someone else"
 }
 
+// Between rounds, with names saved for Bo, who is at the pond, and for Di, who has gone from it.
+fn named_state() -> State {
+  var db = opened_state()
+  db.names.put("bo", "Bo")
+  db.names.put("di", "Diana")
+  db.parting_names.put(("mill", "di"), "Di")
+  db
+}
+
+test "a pond keeps the name of whoever goes, until they rejoin" {
+  rule = "a pond keeps the name of whoever goes, until they rejoin"
+  kept: UserName? = each(some("Bo"), some("Ann cheats"), none)
+  expect broken_in(named_state(), each("ann", "bo"), db => {
+    db.ponds.put("mill", pond_of(["ann", "cy"]))
+    if kept is some(name) { db.parting_names.put(("mill", "bo"), name) }
+  }) == if kept == "Bo" { none } else { rule }
+
+  is_forgotten = each(true, false)
+  expect broken_in(named_state(), "di", db => {
+    db.ponds.put("mill", pond_of(["ann", "bo", "cy", "di"]))
+    if is_forgotten { db.parting_names.remove(("mill", "di")) }
+  }) == if is_forgotten { none } else { rule }
+}
+
+test "a kept name only changes as its owner goes or rejoins" {
+  rule = "a kept name only changes as its owner goes or rejoins"
+  (before, user_id) = (named_state(), each("ann", "di"))
+  expect broken_in(before, user_id, db => db.parting_names.put(("mill", "di"), "Diana")) == rule
+  expect broken_in(before, user_id, db => db.parting_names.remove(("mill", "di"))) == rule
+  expect broken_in(before, user_id, db => db.parting_names.put(("mill", "bo"), "Bozo")) == rule
+}
+
 test "nobody has two seats at a pond" {
   expect broken("bo", db => db.ponds.put("mill", pond_of(["ann", "bo", "cy", "bo"])))
     == "nobody has two seats at a pond"
