@@ -35,6 +35,7 @@ The game:
 14. Every round that's over counts once as played for each player who was dealt into it, and has at
     least one winner.
 15. A round that's called off never shows anyone another player's spot or covered petals.
+16. Nothing that a person does while they're away from a pond changes the name that it shows for them.
 
 ## Other rules that a player would notice
 - A pond has room for six, and a round needs two. Someone who joins during a round watches it, and
@@ -63,6 +64,9 @@ The game:
 - If the host leaves, the person who has been there longest becomes the host.
 - Only the host starts a round. If they stop coming but don't leave, the others make a new pond.
 - Removing someone replaces the invitation link, so that they can't walk back in.
+- At a pond, someone who has left or been removed keeps the name that they had when they went, until
+  they rejoin. Those who went before ponds kept names are the exception to rule 16, and are shown by
+  their present name.
 - The frog is a computer player. It sees just what a person in its seat would see. It takes one
   of the six seats, waits three seconds before it folds, and can't be sent away during its round.
   It never bluffs, and reading its folds is part of the game.

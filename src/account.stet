@@ -7,8 +7,15 @@ import ./state { database, State }
 
 pub type UserName = state.UserName
 
-pub fn name_of(db: State, user_id: Str) -> Text {
-  if user_id == seats.frog_id { "Frog" } else { db.names.get(user_id) else "" }
+// The name that a pond shows for someone. Those who went before ponds kept names have no parting
+// name, and are shown as they are today.
+pub fn name_at(db: State, pond_id: Str, user_id: Str) -> Text {
+  claim if user_id != "frog" and db.parting_names.row((pond_id, user_id)) is some(kept) {
+    result == kept
+  }
+
+  if user_id == seats.frog_id { return "Frog" }
+  db.parting_names.get((pond_id, user_id)) else db.names.get(user_id) else ""
 }
 
 export query my_name(user: User, db: State) -> UserName {

@@ -13,7 +13,7 @@ export query look(user: User, db: State, code: Text) -> Invitation {
   (id, pond) = access.invited_pond(db, code)
   Invitation {
     pond_name: pond.name,
-    member_names: pond.player_ids().map(member_id => account.name_of(db, member_id)),
+    member_names: pond.player_ids().map(member_id => account.name_at(db, id, member_id)),
     is_full: pond.is_full(),
     pond_id: if pond.member_ids.has(user.id) { id } else { none },
   }
@@ -32,6 +32,7 @@ export mutation accept(user: User, edit db: State, code: Text) -> Text {
   }
 
   db.ponds.put(id, pond.with_member(user.id))
+  db.parting_names.remove((id, user.id))
   id
 }
 
@@ -47,6 +48,7 @@ export mutation leave(user: User, edit db: State, edit tx: Tx, id: Text) {
 
   member = access.member(db, user, id)
   db.ponds.put(id, member.pond.without_member(user.id))
+  keep_name(edit db, id, user.id)
   take_out_of_round(edit db, id, user.id, tx.now)
 }
 
@@ -67,7 +69,14 @@ export mutation remove(user: User, edit db: State, edit tx: Tx, id: Text, member
   var pond = hosted.without_member(member_id)
   pond.invitation_code = tx.new_id()
   db.ponds.put(id, pond)
+  keep_name(edit db, id, member_id)
   take_out_of_round(edit db, id, member_id, tx.now)
+}
+
+// Otherwise someone who has gone could still write to the pond, by renaming themselves.
+fn keep_name(edit db: State, pond_id: Text, user_id: Text) {
+  name = db.names.get(user_id) else panic("joining saves a name")
+  db.parting_names.put((pond_id, user_id), name)
 }
 
 fn take_out_of_round(edit db: State, pond_id: Text, player_id: Text, now: Moment) {

@@ -10,6 +10,7 @@ import ./invitations
 import ./leaving { rows }
 import ./main { play }
 import ./ponds
+import ./secrecy { floating }
 
 with scenarios
 
@@ -81,6 +82,8 @@ test "nobody at a pond can tell what those who have gone now call themselves" {
       () => rename_both(bo, cy, "Heron"),
       () => rename_both(bo, cy, "Otter"),
     )
+
+    for outsider in [ann, di] { _ = outsider.post_call(floating(friends)) }
   })
 }
 

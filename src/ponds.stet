@@ -36,7 +36,7 @@ pub fn listed(db: State, member: Member) -> ListedPond {
   ListedPond {
     id: member.pond_id,
     name: member.pond.name,
-    member_names: member.pond.player_ids().map(id => account.name_of(db, id)),
+    member_names: member.pond.player_ids().map(id => account.name_at(db, member.pond_id, id)),
     round: db.rounds.get((member.pond_id, number))
       .map(round => viewing.round_for(db, member, number, round)),
   }
@@ -79,7 +79,7 @@ export query one(user: User, db: State, id: Text) -> PondView {
 fn person(db: State, viewer: Member, id: Str) -> Person {
   Person {
     id,
-    name: account.name_of(db, id),
+    name: account.name_at(db, viewer.pond_id, id),
     is_you: id == viewer.id,
     is_host: viewer.pond.host_id() == id,
     is_playing: db.is_playing(viewer.pond_id, id),

@@ -72,6 +72,8 @@ pub fn finishes_in(db: State, member: Member, number: Int, round: Round) -> List
     any it in result { it.is_winner }
   }
 
+  claim every it in result { it.name == account.name_at(db, member.pond_id, it.id) }
+
   // Whoever went before the end has no win and no bullseye.
   claim every it in result {
     (it.part is :stayed) == round.player_ids.has(it.id)
@@ -113,7 +115,7 @@ pub fn finishes_in(db: State, member: Member, number: Int, round: Round) -> List
     placing = placings.first_where(it => it.player.id == id)
     Finish {
       id,
-      name: account.name_of(db, id),
+      name: account.name_at(db, member.pond_id, id),
       part: if has_stayed { :stayed } else { :left },
       distance: placing?.distance,
       is_winner: if is_called_off { has_stayed } else { placing?.is_winner == true },

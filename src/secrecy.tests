@@ -28,7 +28,7 @@ fn start_with_swap(friends: Friends, swapped: Int) -> Reply {
 }
 
 // `two_worlds` can't make up this call by itself.
-fn floating(friends: Friends) -> ExportCall<()> {
+pub fn floating(friends: Friends) -> ExportCall<()> {
   Server.hosting.float_lily(friends.pond_id, :gold, first_arrangement.gold.square)
 }
 

@@ -24,7 +24,7 @@ pub fn round_for(db: State, member: Member, number: Int, round: Round) -> RoundV
     stage: round.stage(),
     players: round.player_ids.map(id => Player {
       id,
-      name: account.name_of(db, id),
+      name: account.name_at(db, member.pond_id, id),
       is_you: id == member.id,
       spot: access.spot(db, member, number, id),
     }),
@@ -44,7 +44,7 @@ pub fn folded_lily(db: State, member: Member, number: Int, round: Round, lily: L
     lily,
     start: round.arrangement.pose(lily),
     petals: round.positions_on(lily).map(position => ShownPetal {
-      author: account.name_of(db, round.folds[position].author_id),
+      author: account.name_at(db, member.pond_id, round.folds[position].author_id),
       is_yours: round.folds[position].author_id == member.id,
       instruction: access.petal(db, member, number, position),
     }),
@@ -81,7 +81,7 @@ spec fn is_true_player(
   round: Round,
 ) -> Bool {
   player.is_you == (player.id == viewer_id)
-    and player.name == account.name_of(db, player.id)
+    and player.name == account.name_at(db, key.0, player.id)
     and (player.spot is not none) == (player.id == viewer_id or round.stage() is :opened)
     and if player.spot is some(square) {
       identical(db.spots.row((key.0, key.1, player.id)), some(Private(player.id, Spot { square })))
@@ -101,7 +101,7 @@ spec fn is_true_lily(
     and every layer, petal in folded.petals {
       author_id = round.folds[positions[layer]].author_id
       is_outermost = layer == positions.size - 1
-      petal.author == account.name_of(db, author_id)
+      petal.author == account.name_at(db, key.0, author_id)
         and petal.is_yours == (author_id == viewer_id)
         and (petal.instruction is not none)
           == (author_id == viewer_id or is_outermost or round.stage() is :opened)
