@@ -1,10 +1,10 @@
 // The names that people go by.
 import calls { Edit, ExportCall }
-import test_tabs { css }
-import server/scenarios { Reply, TestClient }
+import test_tabs { css, open_tab }
+import server/scenarios { Reply, TestClient, anonymous, checkpoint }
 import server/two_worlds
 import ../share/lilies { Lily }
-import ./account
+import ./account { joined, mailed_code }
 import ./friends { Friends, gather, playing }
 import ./invitations
 import ./leaving { rows }
@@ -90,4 +90,64 @@ test "nobody at a pond can tell what those who have gone now call themselves" {
 fn rename_both(first: TestClient, second: TestClient, name: account.UserName) -> Reply {
   _ = second.send(renaming(second, name))
   first.post_call(renaming(first, name))
+}
+
+// ## The game's own names
+
+const refusal = "The game uses that name. Choose another."
+
+fn joining(name: account.UserName, code: Text?) -> ExportCall<()> {
+  Server.account.join(name, "new@example.com", "a-password", code)
+}
+
+// Tries a name on each of joining's two calls, and on renaming.
+fn expect_answer(name: account.UserName, is_refused: Bool) {
+  play(() => {
+    (ann, since) = (joined("ann"), checkpoint())
+    asking = anonymous().post_call(joining(name, none))
+    if is_refused { anonymous().send(joining("Newt", none)) }
+    confirming = anonymous().post_call(joining(name, mailed_code("new", since)))
+    for reply in [asking, confirming, ann.post_call(renaming(ann, name))] {
+      expect if is_refused { reply.text_at("message") == refusal } else { reply.status() == 200 }
+    }
+
+    expect ann.send(Server.account.my_name()) == if is_refused { "ann" } else { name }
+  })
+}
+
+test "nobody joins as You or Frog, or takes either name" {
+  expect_answer(each("You", " you ", "FROG", "\u{a0}fRoG\u{3000}", "YOU\t"), true)
+}
+
+test "a longer name, a lookalike, an invisible character and a friend's name are allowed" {
+  expect_answer(
+    each(
+      "Young",
+      "Froggy",
+      "Y ou",
+      "Fr\u{43e}g",
+      "\u{ff39}ou",
+      "You\u{200b}",
+      "\u{feff}You",
+      "ann",
+    ),
+    false,
+  )
+}
+
+test "each form says that the game uses the name" with test_tabs {
+  play(() => {
+    visitor = open_tab("/")
+    visitor.click("Create an account")
+    visitor.type("Email", "new@example.com")
+    visitor.type("Name", "You")
+    visitor.type("Password", "a-password")
+    visitor.click("Join")
+    expect visitor.is_visible(refusal) and not visitor.is_visible("Code")
+
+    tab = joined("ann").open_tab("/account")
+    tab.type("The name that friends see", "FROG")
+    tab.click("Save name")
+    expect tab.is_visible(refusal)
+  })
 }
