@@ -1,11 +1,17 @@
 // The tests that `State.rules` makes of each changed row. A row is none before it's added, and
 // after it's removed.
+import unicode
 import ../share/grid { Square }
 import ../share/lilies { Arrangement }
 import ../share/scoring
 import ../share/seats
 import ./pond { Pond }
 import ./round { Round }
+
+// A screen says "You" for whoever is looking at it, and "Frog" for the computer player.
+pub fn is_the_games_name(name: Str) -> Bool {
+  unicode.trim_where(name, letter => letter.is_space()).lower_ascii() is "you" | "frog"
+}
 
 // Anyone may make a pond, join one or leave it. Any other change is the host's to make.
 pub fn may_change_pond(user_id: Text, old_pond: Pond?, new_pond: Pond?) -> Bool {

@@ -102,6 +102,12 @@ pub State is saved_state.Stored {
     kept_only_own_name = tx.keeps_rule("nobody sets another person's name", only_own_name)
     proved require kept_only_own_name
 
+    // Those who already had such a name keep it, so this can't be a part of UserName.
+    names_are_free =
+      names.all_new_values(before.names, name => name, name => not rules.is_the_games_name(name))
+    kept_names_are_free = tx.keeps_rule("nobody takes a name that the game uses", names_are_free)
+    proved require kept_names_are_free
+
     host_is_in_charge = ponds.all_changes(before.ponds, (_, old_pond, new_pond) => {
       rules.may_change_pond(tx.user_id, old_pond, new_pond)
     })

@@ -94,6 +94,16 @@ test "nobody sets another person's name" {
   expect broken("bo", db => db.names.put("ann", "Ann")) == "nobody sets another person's name"
 }
 
+test "nobody takes a name that the game uses" {
+  rule = "nobody takes a name that the game uses"
+  expect broken("ann", db => db.names.put("ann", each("You", " frog "))) == rule
+
+  var before = sample_state()
+  before.names.put("bo", "Frog")
+  expect broken_in(before, "bo", db => db.names.put("bo", "FROG")) == rule
+  expect broken_in(before, "bo", db => db.names.put("bo", each("Frog", "Toad"))) is none
+}
+
 test "a new pond has just the person who made it" {
   user_id = each("ann", "bo")
   expect broken(user_id, db => {
