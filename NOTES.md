@@ -67,6 +67,8 @@ The game:
 - At a pond, someone who has left or been removed keeps the name that they had when they went, until
   they rejoin. Those who went before ponds kept names are the exception to rule 16, and are shown by
   their present name.
+- Nobody can join as "You" or "Frog", or rename themselves to either, in any capitals or with spaces
+  at the ends. Someone who already had such a name keeps it until they change it.
 - The frog is a computer player. It sees just what a person in its seat would see. It takes one
   of the six seats, waits three seconds before it folds, and can't be sent away during its round.
   It never bluffs, and reading its folds is part of the game.

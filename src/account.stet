@@ -3,6 +3,7 @@ import calls { Edit }
 import server/backend { Password, Session, User }
 import ../share/seats
 import ./account_mail
+import ./rules
 import ./state { database, State }
 
 pub type UserName = state.UserName
@@ -26,8 +27,15 @@ export query my_name(user: User, db: State) -> UserName {
 export mutation rename(user: User, edit db: State, name: Edit<UserName>) -> UserName {
   saved = db.names.get(user.id) else panic("joining saves a name")
   new_name = name.over(saved)
+  if new_name != saved { check_is_free(new_name) }
   db.names.put(user.id, new_name)
   new_name
+}
+
+fn check_is_free(name: Str) {
+  if rules.is_the_games_name(name) {
+    fail calls.invalid("The game uses that name. Choose another.", field: "name")
+  }
 }
 
 // The page calls this twice: the first call mails a code, and the second brings it. Without that, a
@@ -42,6 +50,7 @@ export mutation join(
 ) by anyone {
   safe to repeat
 
+  check_is_free(name)
   account_mail.check_can_send()
   backend.sign_up_with_code(edit session, email, password, code, database, (draft, user) => {
     draft.state.names.insert(user.id, name)

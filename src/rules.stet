@@ -10,7 +10,8 @@ import ./round { Round }
 
 // A screen says "You" for whoever is looking at it, and "Frog" for the computer player.
 pub fn is_the_games_name(name: Str) -> Bool {
-  unicode.trim_where(name, letter => letter.is_space()).lower_ascii() is "you" | "frog"
+  // `trim` takes off a byte order mark too, but that's an invisible character and not a space.
+  unicode.trim(name).lower_ascii() is "you" | "frog" and not name.contains("\u{feff}")
 }
 
 // Anyone may make a pond, join one or leave it. Any other change is the host's to make.
