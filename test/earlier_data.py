@@ -1,0 +1,31 @@
+#!/usr/bin/env python3
+"""Starts the built server on data that the release at commit 446d76c saved.
+
+At Mill Pond, Bo left round 1, which was called off, and came back. He left round 2 as well, which
+Ann and a person called Frog played to a tie. It's Frog's turn in round 3.
+"""
+import pathlib
+import tarfile
+
+from support.server import running, signed_in
+
+with tarfile.open(pathlib.Path(__file__).parent / "support/earlier_data.tar.gz") as archive:
+    archive.extractall()
+
+with running():
+    ann, frog = signed_in("Ann"), signed_in("Frog")
+    [pond] = frog.call("ponds/mine")
+
+    def standings():
+        rows = ann.call("scores/of_pond", id=pond["id"])["standings"]
+        return [(row["name"], row["wins"], row["bullseyes"], row["played"]) for row in rows]
+
+    assert standings() == [("Ann", 2, 0, 2), ("Frog", 1, 0, 1), ("Bo", 0, 0, 2)], standings()
+
+    frog.call("turns/fold", seen=pond["round"]["turn"], lily="gold", instruction="drift")
+
+    # Saving the name as it is isn't a renaming.
+    for name in ["Frog", "Toad"]:
+        assert frog.call("account/rename", name={"was": "Frog", "now": name}) == name
+
+    assert standings()[1] == ("Toad", 1, 0, 1), standings()
