@@ -66,6 +66,7 @@ fn main() {
 
           // A document's length depends on what's drawn in it, and it's always compressed. So this
           // leaves out the queries that return a spot, and the browser draws their screens.
+          // test/documents.py checks that.
           router.public_page("GET /*", page, drawn_queries: [
             "/_calls/account",
             "/_calls/invitations",

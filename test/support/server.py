@@ -53,7 +53,7 @@ class Person:
             response = connection.getresponse()
             text = response.read().decode()
         assert response.status == 200, (path, response.status, text)
-        self.cookie = response.getheader("Set-Cookie", self.cookie).split(";")[0]
+        self.cookie = self.cookie or response.getheader("Set-Cookie", "").split(";")[0]
         return text
 
     def call(self, export, **arguments):
