@@ -55,6 +55,8 @@ The game:
 - A turn lasts two minutes at a brisk pace, and a day at a leisurely one. After that you may still
   fold, until another player passes your turn on or the host removes you. The time runs while the
   server is down.
+- A turn's last two minutes are counted down, as in "1:47 left", by your device's clock. Only the
+  server says when time is up.
 - When it's your turn, the tab's title says so, on your list of ponds and on each of that pond's
   screens. Nothing is mailed.
 - If you leave or are removed during a round, your petals stay. You get no win and no bullseye, even

@@ -1,7 +1,7 @@
 // What happens to a round when a player is slow, or leaves.
 import calls { ExportCall, Seen }
 import tasks
-import test_tabs { css }
+import test_tabs { BrowserTab, css }
 import server/scenarios { becomes_true, move_clock, wait }
 import ../share/pace { Pace }
 import ./account { joined }
@@ -161,6 +161,60 @@ test "the page offers to pass a turn on when its time is up" with test_tabs {
     expect becomes_true(5s, () => slow.has_text(css(".clock"), "Your time is up"))
     wait(1s)
     host.click("Pass the turn on")
-    expect host.is_visible("Your turn") and host.has_text(css(".clock"), "Time runs out")
+    expect host.is_visible("Your turn") and clock(host) == "2:00 left"
+  })
+}
+
+fn clock(tab: BrowserTab) -> Text { tab.texts(css(".clock"))[0] }
+
+// Waits until this much of the current turn is left.
+fn wait_until_left(friends: Friends, left: Duration) {
+  deadline = friends.round().deadline
+  wait(deadline - left - Clock.now())
+}
+
+test "a brisk turn counts down its seconds, and the next begins afresh" with test_tabs {
+  play(() => {
+    friends = playing(["ann", "bo"])
+    tab = friends.round_tab("ann")
+    for (left, reading) in [(107s, "1:47"), (106.1s, "1:47"), (105.9s, "1:46"), (5.5s, "0:06")] {
+      wait_until_left(friends, left)
+      expect clock(tab) == "{reading} left"
+    }
+
+    friends.fold(:pink, :drift)
+    expect becomes_true(1s, () => clock(tab) == "2:00 left")
+    wait_until_left(friends, 59.5s)
+    expect clock(tab) == "1:00 left"
+  })
+}
+
+test "a leisurely turn only counts down its last two minutes" with test_tabs {
+  play(() => {
+    friends = gather(["ann", "bo"])
+    friends.host().send(Server.hosting.set_pace(friends.pond_id, :leisurely))
+    _ = friends.start()
+    tab = friends.round_tab("ann")
+    expect clock(tab) == "Time runs out in 23 hours"
+
+    tab.close()
+    move_clock(24h - 3m)
+    later = friends.round_tab("ann")
+    wait_until_left(friends, 120.5s)
+    expect clock(later) == "Time runs out in 2 minutes"
+    wait(1s)
+    expect clock(later) == "2:00 left"
+  })
+}
+
+test "only the server says that time is up" with test_tabs {
+  play(() => {
+    friends = playing(["ann", "bo"])
+    tab = friends.round_tab(friends.order()[1])
+    tab.set_network(:offline)
+    wait(130s)
+    expect clock(tab) == "0:00 left"
+    tab.set_network(:ok)
+    expect becomes_true(40s, () => tab.is_visible("Pass the turn on"))
   })
 }

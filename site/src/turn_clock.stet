@@ -12,7 +12,7 @@ pub view TurnClock(round: RoundView, current: Player, is_host: Bool) {
 
   <div class="row clock">
     if not @is_overdue {
-      <small class="muted">"Time runs out " <RelativeTime at={round.deadline}/></small>
+      <TimeLeft key={round.turn.number} deadline={round.deadline}/>
     } else if current.is_you {
       <small>"Your time is up, but you can fold until someone passes your turn on."</small>
     } else {
@@ -30,6 +30,29 @@ pub view TurnClock(round: RoundView, current: Player, is_host: Bool) {
       }
     }
   </div>
+}
+
+view TimeLeft(deadline: Moment) {
+  var ms_left = (deadline - Clock.now()).ms()
+
+  // This stays at 0 until the server says that time is up.
+  live seconds = max(@ms_left.ceil_div(1000), 0)
+
+  task tick {
+    loop {
+      until_next_second = (@ms_left - 1).floor_mod(1000) + 1
+      await sleep(Duration.from_ms(until_next_second))
+      @ms_left = (deadline - Clock.now()).ms()
+    }
+  }
+
+  <small class="muted" role="timer">
+    if @seconds <= 120 {
+      "{@seconds / 60}:{(@seconds % 60).zero_pad(2)} left"
+    } else {
+      "Time runs out " <RelativeTime at={deadline}/>
+    }
+  </small>
 }
 
 view PassButton(turn: Turn) {

@@ -1,0 +1,1 @@
+[role=timer] { font-variant-numeric: tabular-nums }
