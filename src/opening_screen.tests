@@ -1,7 +1,7 @@
 // The screen on which a round's lilies open.
 import test_tabs { BrowserTab, css }
 import server/scenarios { becomes_true, wait }
-import ./friends { playing, sample_folds }
+import ./friends { gather, playing, sample_folds }
 import ./hosting { drawn_at }
 import ./main { play }
 
@@ -86,14 +86,27 @@ test "each player is told how far they were, and who won" {
         more => "The nearest lily landed {more} steps away."
       }
 
-      steps = friends.steps_from_sample("bo").with_noun("step", "steps")
+      steps = friends.steps_from_sample("bo")
+      ending = if steps == 0 { "Bullseye" } else { "{steps.with_noun("step", "steps")} away" }
       expect tab.texts(css(".placings div"))
-        .any(text => text.starts_with("bo") and text.ends_with(", {steps} away"))
+        .any(text => text.starts_with("bo") and text.ends_with(", {ending}"))
       verdicts.add(expected)
       tab.close()
     }
 
     expect verdicts.size >= 3
+  })
+}
+
+test "the placings call a lily that lands on a spot a bullseye" {
+  play(() => {
+    friends = gather(["ann", "bo", "cy"])
+    friends.start_with_loaded_dice()
+    friends.finish()
+    tab = friends.round_tab("ann")
+    tab.click("To the end")
+    expect tab.texts(css(".placings small"))
+      == ["B6, Bullseye", "D1, 2 steps away", "A1, 5 steps away"]
   })
 }
 

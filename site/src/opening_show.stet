@@ -167,9 +167,13 @@ view Placings(placings: List<Placing>, is_final: Bool) {
         <Avatar name={placing.player.name}/>
         <div>
           <strong>{placing.player.label()}</strong>
-          <small>"{placing.spot.name()}, {wording.steps(placing.distance)} away"</small>
+          <small>"{placing.spot.name()}, {nearness(placing.distance)}"</small>
         </div>
       </li>
     }
   </ol>
+}
+
+fn nearness(steps: Int) -> Text {
+  if steps == 0 { "Bullseye" } else { "{wording.steps(steps)} away" }
 }
