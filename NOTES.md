@@ -57,6 +57,8 @@ The game:
   server is down.
 - A turn's last two minutes are counted down, as in "1:47 left", by your device's clock. Only the
   server says when time is up.
+- On a phone of 390 by 800, the pond, the lilies, the instructions and Fold are all on the first
+  screen.
 - When it's your turn, the tab's title says so, on your list of ponds and on each of that pond's
   screens. Nothing is mailed.
 - If you leave or are removed during a round, your petals stay. You get no win and no bullseye, even

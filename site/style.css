@@ -33,6 +33,11 @@ h2 { font-family: var(--font-heading); font-size: 1.3rem }
   .pondside > :nth-child(2) { grid-area: 1 / 1 / span 2 }
 }
 
+/* The look keeps room for a bar along the bottom of a phone, which this app doesn't have. */
+@media (max-width: 30rem) {
+  .shell:has(> .is-folding) { display: flex; flex-direction: column; min-height: 100dvh; padding-bottom: 0 }
+}
+
 .banner { display: grid; gap: .6rem; padding: .8rem 1.1rem; border-radius: 1rem; background: var(--muted) }
 .banner h2, .banner p { margin: 0; overflow-wrap: anywhere }
 .banner.yours { background: color-mix(in srgb, var(--primary) 13%, var(--background)) }

@@ -39,7 +39,7 @@ pub view Folding(round: RoundView, is_host: Bool) {
     (@chosen_lily, @instruction) = (none, none)
   }
 
-  <div class="pondside">
+  <div class="pondside folding">
     <TurnBanner round={round} is_host={is_host}/>
     <PlanningBoard round={round} forecasts={@forecasts} chosen={@lily}/>
     <div class="controls">

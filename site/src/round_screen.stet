@@ -14,7 +14,7 @@ view RoundScreen(id: Text, number: Int) at "/ponds/{id}/rounds/{number}" in Shel
   live round = await Server.rounds.one(id, number)
 
   <title>"Round {number} at {@pond.name}"</title>
-  <main class="flow">
+  <main class="flow" class.is-folding={@round.stage is :folding}>
     <PondHeader pond={@pond}/>
     match @round.stage {
       :folding => <Folding round={@round} is_host={@pond.is_host}/>

@@ -1,0 +1,8 @@
+/* On a phone, a round that's being played fills the first screen. See folding.css. */
+@media (max-width: 30rem) {
+  main.is-folding { display: flex; flex-direction: column; gap: .4rem; flex: 1; padding-block: .4rem }
+  .is-folding > :global(header) { flex-wrap: nowrap; gap: .5rem; margin: 0 }
+  .is-folding :global(h1) { min-width: 0; overflow: hidden; font-size: 1.15rem; text-overflow: ellipsis; white-space: nowrap }
+  .is-folding :global(nav) { flex: none; gap: 0; padding: .15rem }
+  .is-folding :global(nav a) { padding: .25rem .55rem; font-size: .8rem }
+}
