@@ -2,7 +2,9 @@
 import test_tabs { BrowserTab, css, open_blank_tab }
 import server/scenarios { becomes_true, move_clock }
 import ./friends { Friends, gather, sample_folds }
+import ./invitations
 import ./main { play }
+import ./ponds
 
 with scenarios, test_tabs
 
@@ -36,6 +38,14 @@ test "no screen is wider than a small phone" {
     }
 
     tab.click("To the end")
+    expect not tab.overflows_horizontally(css("html"))
+
+    // The host comes back to find that the last of the others has won by default.
+    for person in friends.people[..5] { person.send(Server.invitations.leave(friends.pond_id)) }
+    code = friends.people[5].send(Server.ponds.one(friends.pond_id)).invitation_code
+    _ = friends.host().send(Server.invitations.accept(code))
+    tab.visit("{pond}/rounds/2")
+    expect tab.is_visible("{friends.names[5]} wins by default")
     expect not tab.overflows_horizontally(css("html"))
   })
 }
