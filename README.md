@@ -6,9 +6,12 @@ A pond is one link that you share with your friends, and it keeps your scores fr
 
     stet run --watch    # serves it at http://127.0.0.1:8081, and prints the code that it would mail you as you sign up
     stet test           # runs the tests, which need Node 22.15 or later, and Chromium
+    stet test --scripts # also runs those in test/ on the built server, which need Python 3
     stet prove          # proves the claims
 
 It needs no settings to start. Anyone can create an account, with a code that's mailed to them, and there's no admin.
+
+Nobody can take the name "You" or "Frog", in any capitals or with spaces at the ends. That's the only name check, apart from its length: a lookalike, a name with an invisible character in it and a friend's name are all allowed, and someone who was already called "You" or "Frog" still is.
 
 ## What's proved, and what's only tested
 Proved of every mutation and job, and also checked as each change is saved (src/state.stet, src/rules.stet):
@@ -17,12 +20,15 @@ Proved of every mutation and job, and also checked as each change is saved (src/
 - Nobody else passes your turn on or puts you out of a round before your time is up. Nobody joins a round that has begun, changes its pace or jumps its queue.
 - Only the host starts a round, and only when none is being played. Apart from joining and leaving, only the host changes a pond.
 - A round starts with everyone at the pond and nobody else, and with the lilies and the pace that the host chose. Its spots are different squares, each three steps from the nearest lily.
-- Every fold has its petal and every player their spot, and each belongs to that person. Nobody has two seats at a pond. A new release also tests these on the rows that it starts with.
+- Every fold has its petal and every player their spot, and each belongs to that person. Nobody has two seats at a pond, and a round always has a player. A new release also tests these on the rows that it starts with.
+- When someone leaves a pond or is removed, it saves the name that they had. That doesn't change until they rejoin, when it's dropped.
+- No new name is one of the game's own. Telling which those are, through capitals and spaces, is only tested.
 - Each new pond or round counts against whoever added it, and nobody adds more than 1,000 in their day (src/allowance.stet).
 
 Proved of what the server sends:
 - Until a round opens, no query's reply or refusal depends on where someone else's spot is, or on what's on their covered petals (src/secrecy.stet). That goes for a round that's called off too. Apart from the rules, no other code can open a saved secret (src/main.stet).
 - A round's screen is sent your own spot and petals and each lily's outermost petal, and everything once it has opened. Each is as it was saved, and so are the turn, its deadline and each petal's author. A lily's petals are in the order that they were folded (src/viewing.stet).
+- A round's players and its petals' authors are sent by the name that the pond saved as they went, if it has one (src/account.stet, src/viewing.stet). Those who went before ponds saved names are shown by their present one.
 - A pond, its rounds and its scores are sent to its members, and refused to anyone else. Your list has all of your ponds, and no others. Accepting an invitation only lets you into the pond whose link you gave.
 - A fair fold is accepted, and saves the lily and the instruction that were chosen. A fair pass is accepted too, and so is a fair start within the day's limit, whose reply is just the round's number. A member can always leave (src/turns.stet, src/rounds.stet, src/invitations.stet).
 - Stet's compression of replies is never turned on, since a reply would then be shorter when someone's name matched a secret. Only one function seeds the frog's dice (src/main.stet). That a player can't replay them is only tested.
@@ -31,17 +37,20 @@ Proved of the game:
 - A round counts as opened exactly when all three lilies have six petals (src/round.stet).
 - A lily's instructions run from newest to oldest, and rewriting a skipped petal, even as another skip, doesn't change its course (share/opening.stet).
 - Each lily's course follows its own petals from where it began. Each player is placed by the distance from their own spot to where the nearest lily ended. The winners are exactly the nearest, and there's always one (share/outcome.stet, share/scoring.stet).
-- Working out a saved round's courses and placings never panics. The scores measure each player to the nearest of that round's three lilies, and give the win to the nearest players. The standings count the placings of all the pond's rounds (src/scores.stet).
+- Working out a saved round's courses and placings never panics. The scores measure each player to the nearest of that round's three lilies, and give the win to the nearest players.
+- A round that's over counts once as played for each player who was dealt a spot, and has at least one winner. One that's being played counts for nobody. Whoever went before its end gets no win and no bullseye. If it was called off, the player who stayed wins, with no bullseye. The standings add up all the pond's rounds (src/scores.stet).
 
 Where the proofs stop:
 - Apart from the one that says "never panics", they're about calls that don't panic. They take the word of Stet's store, and of its sign-in for who is calling.
 - That nobody is listed twice in a new round is checked on every call, since saving a second spot for them panics.
 - The secrecy proofs list today's queries, so a new one needs its own. They don't cover a mutation's reply, apart from Start's, or how long a reply takes. Nor do they cover what a player's folds hint at, even the frog's.
-- That the server leaves spots out of the first screens that it draws is neither proved nor tested. It rests on the list of queries in src/main.stet.
 
 Only tested:
 - How each instruction moves a lily, how distance is measured, the lengths of a turn, and the list of past rounds. src/model.tests compares generated games with a plain model of the rules.
 - That no route at all gives away a covered petal, a spot or an email address (src/access.tests, src/secrecy.tests). Only the test of email addresses tries the route that sets a password from a mailed link.
+- That the server leaves spots out of the first screens that it draws, which are compressed. test/documents.py loads each of a player's screens during a round, so a new screen has to be added there.
+- That no route at all, such as the scores, tells a pond the new name of someone who has gone (src/names.tests).
+- That an earlier release's data opens, and that its rounds count in the same way (test/earlier_data.py).
 - That the deal is random, and that there are always enough squares for it, which is tried for every placing of the lilies.
 - Replacing a link, floating the lilies, the frog's choices, accounts, and everything that the page draws. Scenes cover races, lost replies, crashes and a small phone.
 
