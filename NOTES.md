@@ -35,13 +35,15 @@ The game:
 14. Every round that's over counts once as played for each player who was dealt into it, and has at
     least one winner.
 15. A round that's called off never shows anyone another player's spot or covered petals.
-16. Nothing that a person does while they're away from a pond changes the name that it shows for them.
+16. Nothing that a person does while they're away from a pond changes the name that it shows for
+    them.
 
 ## Other rules that a player would notice
 - A pond has room for six, and a round needs two. Someone who joins during a round watches it, and
   plays in the next.
 - The pond is 7 by 7. Lilies begin on different squares, and not along the bank.
-- Spots are dealt at random once the lilies are afloat, so the host can't float one toward their own.
+- Spots are dealt at random once the lilies are afloat, so the host can't float one toward their
+  own.
 - The order of turns is shuffled for each round. Among four or five players, those early in the
   order fold one petal more than the rest.
 - "Nearest" counts steps along rows and columns, from your spot to whichever lily ends nearest to

@@ -37,7 +37,7 @@ Proved of the game:
 - A round counts as opened exactly when all three lilies have six petals (src/round.stet).
 - A lily's instructions run from newest to oldest, and rewriting a skipped petal, even as another skip, doesn't change its course (share/opening.stet).
 - Each lily's course follows its own petals from where it began. Each player is placed by the distance from their own spot to where the nearest lily ended. The winners are exactly the nearest, and there's always one (share/outcome.stet, share/scoring.stet).
-- Working out a saved round's courses and placings never panics. The scores measure each player to the nearest of that round's three lilies, and give the win to the nearest players.
+- Working out a saved round's courses and placings never panics. The scores measure each player who stayed to the nearest of that round's three lilies, and give the win to the nearest players.
 - A round that's over counts once as played for each player who was dealt a spot, and has at least one winner. One that's being played counts for nobody. Whoever went before its end gets no win and no bullseye. If it was called off, the player who stayed wins, with no bullseye. The standings add up all the pond's rounds (src/scores.stet).
 
 Where the proofs stop:
