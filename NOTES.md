@@ -1,17 +1,20 @@
 # Notes
 
 ## Open questions about the spec
-None.
+- May the host send away a frog that was invited during a match, and is only watching it? The ticket
+  says that the frog can't be sent away until a match ends, with no exception, so that's refused.
 
 ## Rules that must always hold
 Who may see and do what:
 - A **visitor** can sign in, create an account and read how to play.
 - Anyone who is **signed in** can make a pond, and join one whose invitation link they have. The
   link shows them the pond's name and who is there. They can learn nothing else about it.
-- A pond's **members** see its people, its link, its rounds and its scores. They fold on their own
-  turns, and may leave at any time.
-- Its **host** is a member who also floats the lilies, sets the pace, starts each round, invites the
-  frog, replaces the link and removes people. The host sees no more of a round than anyone else.
+- A pond's **members** see its people, its link, its rounds, its scorecards and its scores. They
+  fold on their own turns, and may leave at any time. Those who are still in a match start its later
+  rounds.
+- Its **host** is a member who also floats the lilies, sets the pace, starts each single round or
+  match, invites the frog, replaces the link and removes people. The host sees no more of a round
+  than anyone else.
 - Nobody is in charge of the whole site, and nobody sees another person's email address.
 
 The game:
@@ -21,31 +24,38 @@ The game:
 3. A folded petal is never changed, moved or taken back. Nor is a landing spot, or the place where
    a lily began.
 4. I fold one petal on my turn, and none at any other time. Nobody folds in my name.
-5. Nobody takes my turn away, or puts me out of a round, before my time is up.
+5. Nobody takes my turn away, or puts me out of a round or a match, before my time is up.
 6. A lily never has more than six petals, and the lilies open exactly when all three have six.
 7. A lily's instructions run strictly from the newest to the oldest.
 8. A skipped petal has no effect, even if it's another skip.
 9. The player with a lily nearest their spot wins.
 10. A round that's over never changes.
-11. A round starts with everyone at the pond, once each, and with the lilies and the pace that the
-    host chose.
+11. A single round or a match starts with everyone at the pond, once each, and with the lilies and
+    the pace that the host chose. A match's later rounds have those who are still in it, and the
+    lilies and the pace that it began with.
 12. Every player has a spot, on a square of their own, three steps from the nearest lily.
 13. Nobody makes more than 1,000 ponds and rounds, together, in a day. Their day begins with the
-    first that they make. A round counts against the host who starts it, and can always be finished.
+    first that they make. A single round, or all of a match's rounds, count against the host as it
+    starts, and it can always be finished.
 14. Every round that's over counts once as played for each player who was dealt into it, and has at
     least one winner.
 15. A round that's called off never shows anyone another player's spot or covered petals.
 16. Nothing that a person does while they're away from a pond changes the name that it shows for
     them.
+17. A match has one round for each player that it began with. Until it ends, no other round or match
+    starts, and nobody can cancel it.
+18. In a match that nobody leaves, each player begins exactly one round in each place of the order.
+19. Whoever leaves a match or is removed from it is out for good, and nobody joins one.
+20. A match that's over has at least one winner, who stayed to its end, and its result never changes.
 
 ## Other rules that a player would notice
-- A pond has room for six, and a round needs two. Someone who joins during a round watches it, and
-  plays in the next.
+- A pond has room for six, and a round needs two. Someone who joins during a round or a match
+  watches until it ends.
 - The pond is 7 by 7. Lilies begin on different squares, and not along the bank.
 - Spots are dealt at random once the lilies are afloat, so the host can't float one toward their
   own.
-- The order of turns is shuffled for each round. Among four or five players, those early in the
-  order fold one petal more than the rest.
+- The order of turns is shuffled for a single round, and for a match's first. Among four or five
+  players, those early in the order fold one petal more than the rest.
 - "Nearest" counts steps along rows and columns, from your spot to whichever lily ends nearest to
   it. Everyone who is equally near shares the win.
 - The instructions are: drift forward, glide forward two, drift back, turn left, turn right, turn
@@ -68,7 +78,8 @@ The game:
 - If only one player is left, the round is called off and its lilies stay closed. That player wins
   by default, even the frog. It counts as a win, and never as a bullseye.
 - If the host leaves, the person who has been there longest becomes the host.
-- Only the host starts a round. If they stop coming but don't leave, the others make a new pond.
+- Only the host starts a single round or a match. If they stop coming but don't leave, the others
+  make a new pond.
 - Removing someone replaces the invitation link, so that they can't walk back in.
 - At a pond, someone who has left or been removed keeps the name that they had when they went, until
   they rejoin. Those who went before ponds kept names are the exception to rule 16, and are shown by
@@ -76,9 +87,33 @@ The game:
 - Nobody can join as "You" or "Frog", or rename themselves to either, in any capitals or with spaces
   at the ends. Someone who already had such a name keeps it until they change it.
 - The frog is a computer player. It sees just what a person in its seat would see. It takes one
-  of the six seats, waits three seconds before it folds, and can't be sent away during its round.
-  It never bluffs, and reading its folds is part of the game.
+  of the six seats, waits three seconds before it folds, and can't be sent away during its round
+  or any match. It never bluffs, and reading its folds is part of the game.
 - Your guesses at covered petals stay on your device, and nobody tells you whether they're right.
 - A round that's still being played counts for nobody. Everyone at a pond can replay those that
   opened, even from before they joined.
 - A pond closes for good when its last person leaves. It's kept, though nobody can see it.
+
+Matches:
+- Beside the pace, the host chooses "Single round" or "Match". A pond begins on "Single round" and
+  remembers the choice, which Start and Play again follow. What the host changes during a match
+  applies after it.
+- A match is refused unless all its rounds fit in the host's daily limit. Rounds that are never
+  played aren't given back.
+- Each later round takes the order that the one before began with, moves its first player to the
+  back, and then drops anyone who is out. Its spots are dealt afresh.
+- Between rounds no clock runs, so the host can't remove a player then. Anyone who is still in the
+  match may press "Next round". A second press for the same round, however late, only takes them to
+  the round that the first began.
+- A match ends when its last round opens. The lowest total of distances among those still in wins.
+  Between equal totals, whoever won more of its rounds wins, with shared wins counting in full.
+  Those who are still level share it.
+- If only one player is left, the match ends at once, and they win it by default, even the frog. A
+  round that's being played is called off, and no more are played.
+- A scorecard has the leader first. Those who are out come last, with "Left" for a total, and the
+  rounds that they were dealt into still count in the standings.
+- A round's screen has the scorecard as far as that round, which it only adds once the lilies have
+  landed. So an earlier round's screen gives away no later one. Scores has the whole of each.
+- Rounds keep the pond's numbering, and also say where they come, as in "2 of 3 in the match".
+  Between rounds, the list of ponds says "Match: 1 of 3 played".
+- A shared match counts in full under "Matches won", and so does one that's won by default.
