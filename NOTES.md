@@ -46,7 +46,8 @@ The game:
     starts, and nobody can cancel it.
 18. In a match that nobody leaves, each player begins exactly one round in each place of the order.
 19. Whoever leaves a match or is removed from it is out for good, and nobody joins one.
-20. A match that's over has at least one winner, who stayed to its end, and its result never changes.
+20. A match that's over has at least one winner, who stayed to its end, and its result never
+    changes.
 
 ## Other rules that a player would notice
 - A pond has room for six, and a round needs two. Someone who joins during a round or a match

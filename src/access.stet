@@ -7,6 +7,7 @@ import ../share/grid { Square }
 import ../share/instruction { Instruction }
 import ../share/seats
 import ./allowance
+import ./match { Match }
 import ./pond { Pond }
 import ./round { Petal, Round, Spot }
 import ./state { State }
@@ -73,14 +74,19 @@ pub fn memberships(db: State, user: User) -> List<Member> {
   found.map(((pond_id, pond)) => Member { id: user.id, pond_id, pond })
 }
 
-pub spec fn has_allowance(db: State, user: User, now: Moment) -> Bool {
-  allowance.with_one_more(db.tallies.row(user.id), now) is not none
+pub spec fn has_allowance(db: State, user: User, now: Moment, count: Int) -> Bool {
+  allowance.with_more(db.tallies.row(user.id), now, count) is not none
 }
 
-// Counts a new pond or round against the user, or refuses it.
-pub fn spend_allowance(edit db: State, user: User, now: Moment) {
-  tally = allowance.with_one_more(db.tallies.get(user.id), now) else fail calls.invalid(
-    "You've made {allowance.most.with_commas()} ponds and rounds in a day, which is the most. Try again tomorrow."
+// Counts a new pond, a round or all of a match's rounds against the user, or refuses them.
+pub fn spend_allowance(edit db: State, user: User, now: Moment, count: Int) {
+  most = allowance.most.with_commas()
+  tally = allowance.with_more(db.tallies.get(user.id), now, count) else fail calls.invalid(
+    if count == 1 {
+      "You've made {most} ponds and rounds in a day, which is the most. Try again tomorrow."
+    } else {
+      "This match's {count} rounds would take you past {most} ponds and rounds in a day, which is the most. Try again tomorrow."
+    }
   )
   db.tallies.put(user.id, tally)
 }
@@ -171,4 +177,23 @@ pub fn petal(db: State, member: Member, number: Int, position: Int) -> Instructi
   stored = try db.petals.get((member.pond_id, number, position))
   is_public = current.stage() is :opened or current.is_outermost(position)
   stored.read(private_rows.read_as(if is_public { stored.owner } else { member.id }))?.instruction
+}
+
+// ## Matches
+
+// The match that a round belongs to, and its number. A single round has none.
+pub fn match_of(db: State, member: Member, round_number: Int) -> (Int, Match)? {
+  (key, found) = try db.matches.find(it => it.round, (member.pond_id, round_number))
+  (key.1, found)
+}
+
+// The same, for someone who is still in that match.
+pub fn match_to_play(db: State, member: Member, round_number: Int) -> (Int, Match) {
+  (number, found) = match_of(db, member, round_number)
+    else fail calls.not_found("That round isn't part of a match.")
+  if not found.has_player(member.id) {
+    fail calls.forbidden("Only a player who is still in the match can start its next round.")
+  }
+
+  (number, found)
 }

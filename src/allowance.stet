@@ -7,23 +7,30 @@ pub const most = 1000
 // How many ponds and rounds a person has added in the day that began at `since`.
 pub data Tally { since: Moment, count: Int }
 
-// Returns none if they've added as many as they may. Someone who has never added one has no tally.
-pub fn with_one_more(tally: Tally?, now: Moment) -> Tally? {
-  // Nobody is refused until they've added a thousand, or for longer than a day.
-  claim (result is none) == (tally is some(was) and was.count >= 1000 and now < was.since + 24h)
+// Returns none unless they may add all of these. Someone who has never added one has no tally.
+pub fn with_more(tally: Tally?, now: Moment, added: Int) -> Tally? {
+  spec so_far = if tally is some(was) and now < was.since + 24h { was.count } else { 0 }
+
+  // Nobody is refused unless they would pass a thousand, or for longer than a day.
+  claim (result is none) == (so_far + added > 1000)
 
   // The count only starts again once its day is over.
   claim if result is some(next) {
-    if tally is some(was) and now < was.since + 24h {
-      next.since == was.since and was.count < next.count <= 1000
-    } else {
-      next == Tally { since: now, count: 1 }
-    }
+    next.count == so_far + added
+      and next.since == if tally is some(was) and now < was.since + 24h { was.since } else { now }
   }
 
-  if tally is some(today) and now < today.since + 24h {
-    return if today.count < most { Tally { ..today, count: today.count + 1 } } else { none }
+  today = if tally is some(was) and now < was.since + 24h {
+    was
+  } else {
+    Tally { since: now, count: 0 }
   }
 
-  Tally { since: now, count: 1 }
+  if today.count + added <= most { Tally { ..today, count: today.count + added } } else { none }
+}
+
+// How many were counted as one tally became the other.
+pub fn counted(before: Tally?, after: Tally?) -> Int {
+  next = after else return 0
+  if before is some(was) and was.since == next.since { next.count - was.count } else { next.count }
 }

@@ -5,6 +5,7 @@ import ./friends { Friends, gather }
 import ./invitations
 import ./main { play }
 import ./ponds
+import ./rivals { gather_for_match, going_on }
 import ./rounds
 
 with scenarios
@@ -43,5 +44,27 @@ test "one person adds a thousand ponds and rounds in a day, and no more, even if
 
     move_clock(1h)
     expect friends.start() == 11
+  })
+}
+
+test "all of a match's rounds count as it starts, and none counts later" {
+  set_time_limit(3m)
+  play(() => {
+    friends = gather_for_match(["Ann", "Bo", "Cy"])
+    [ann, bo, cy] = copy friends.people else never
+    for _ in 1..998 { _ = ann.send(Server.ponds.create("Puddle")) }
+    for _ in 0..1000 { _ = bo.send(Server.ponds.create("Puddle")) }
+    expect ann.send(Server.rounds.start(friends.pond_id)) fails e
+      and e.message.starts_with("This match's 3 rounds would take you past 1,000")
+
+    cy.send(Server.invitations.leave(friends.pond_id))
+    expect friends.start() == 1
+    for person in [ann, bo] {
+      expect person.send(Server.ponds.create("Puddle")) fails e and e.message == refusal
+    }
+
+    friends.finish()
+    expect friends.named(each("Ann", "Bo")).send(going_on(friends, 1)) == 2
+    expect friends.pond().is_playing
   })
 }

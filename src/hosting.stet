@@ -1,6 +1,7 @@
-// What the host chooses for the next round.
+// What the host chooses for the next round or match.
 import calls
 import server/backend { User }
+import ../share/format { Format }
 import ../share/grid { Pose, Square }
 import ../share/lilies { Lily }
 import ../share/pace { Pace }
@@ -27,6 +28,12 @@ export mutation turn_lily(user: User, edit db: State, id: Text, lily: Lily) {
 export mutation set_pace(user: User, edit db: State, id: Text, pace: Pace) {
   var pond = access.hosted_pond(db, user, id)
   pond.pace = pace
+  db.ponds.put(id, pond)
+}
+
+export mutation set_format(user: User, edit db: State, id: Text, format: Format) {
+  var pond = access.hosted_pond(db, user, id)
+  pond.format = format
   db.ponds.put(id, pond)
 }
 

@@ -1,5 +1,6 @@
 // A pond is where a group of friends plays, round after round.
 import server/store
+import ../share/format { Format }
 import ../share/lilies { Arrangement }
 import ../share/pace { Pace }
 import ../share/seats
@@ -17,21 +18,27 @@ pub data Pond {
   member_ids: List<Text>,
   has_frog: Bool = false,
 
-  // These are for the next round. A round that has begun has its own.
+  // These are for the next round or match. One that has begun has its own.
   arrangement: Arrangement = lilies.first_arrangement,
   pace: Pace = :brisk,
+  format: Format = :single_round,
 } where member_ids.size <= (if has_frog { seats.most - 1 } else { seats.most })
 
 // The host is whoever has been there longest. A pond that everyone has left has none.
 pub fn Pond.host_id(self) -> Text? { @member_ids.first() }
 
-// Everyone who will be dealt into the next round.
+// Everyone who will be dealt into the next single round or match.
 pub fn Pond.player_ids(self) -> List<Text> {
   claim every id: Text {
     result.has(id) == (@member_ids.has(id) or (@has_frog and id == "frog"))
   }
 
   if @has_frog { @member_ids + [seats.frog_id] } else { @member_ids }
+}
+
+// How many rounds Start commits the pond to.
+pub fn Pond.round_count(self) -> Int {
+  if @format is :match { @player_ids().size } else { 1 }
 }
 
 pub fn Pond.is_full(self) -> Bool { @player_ids().size >= seats.most }

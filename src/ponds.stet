@@ -88,9 +88,9 @@ fn person(db: State, viewer: Member, id: Str) -> Person {
 
 // Returns the new pond's id.
 export mutation create(user: User, edit db: State, edit tx: Tx, name: PondName) -> Text {
-  claim succeeds == access.has_allowance(old db, user, tx.now)
+  claim succeeds == access.has_allowance(old db, user, tx.now, 1)
 
-  access.spend_allowance(edit db, user, tx.now)
+  access.spend_allowance(edit db, user, tx.now, 1)
   id = tx.new_id()
   db.ponds.insert(id, Pond { name, invitation_code: tx.new_id(), member_ids: [user.id] })
   id

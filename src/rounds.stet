@@ -1,11 +1,13 @@
-// Starting a round, and looking at one.
+// Starting a single round or a match, and looking at one.
 import calls
 import server/backend { After, Tx, User }
 import server/private_rows { Private }
+import ../share/grid { Square }
 import ../share/round_view { RoundView }
 import ../share/seats
 import ./access
 import ./dealing { Luck }
+import ./match { Match }
 import ./round { Round, Spot }
 import ./state { State }
 import ./viewing
@@ -20,7 +22,7 @@ export query one(user: User, db: State, id: Text, number: Int) -> RoundView {
   viewing.round_for(db, member, number, access.round(db, member, number))
 }
 
-// Returns the new round's number.
+// Starts whichever the host has chosen, and returns the new round's number.
 export mutation start(_user: User, id: Text) -> After<Start, Int> {
   After(Start { pond_id: id, luck: dealing.draw_luck() })
 }
@@ -29,13 +31,19 @@ data Start { pond_id: Text, luck: Luck }
 
 Start is backend.Change {
   fn save(self, user: User, edit db: State, edit tx: Tx) -> Int {
-    // Within the day's limit, the host can start a round if there are two to play and none is on.
+    // Within the day's limit, the host can start if there are two to play and nothing is on.
     claim succeeds
       == ((old db).ponds.row(@pond_id) is some(saved)
         and saved.member_ids.first() == user.id
         and saved.player_ids().size >= 2
         and (old db).round_in_play(@pond_id) is none
-        and access.has_allowance(old db, user, tx.now))
+        and (old db).match_in_play(@pond_id) is none
+        and access.has_allowance(
+          old db,
+          user,
+          tx.now,
+          if saved.format is :match { saved.player_ids().size } else { 1 },
+        ))
 
     // This has everyone's spots in hand, and its reply says nothing of them.
     claim if succeeds { result == (old db).latest_round(@pond_id) + 1 }
@@ -46,40 +54,54 @@ Start is backend.Change {
       fail calls.invalid("Round {latest} is still being played.")
     }
 
+    if db.match_in_play(@pond_id) is not none {
+      fail calls.invalid("A match is still being played.")
+    }
+
     if pond.player_ids().size < seats.fewest {
       fail calls.invalid("It takes two to play. Invite a friend or the frog first.")
     }
 
-    access.spend_allowance(edit db, user, tx.now)
+    access.spend_allowance(edit db, user, tx.now, pond.round_count())
     number = latest + 1
     dealt = @luck.deal(pond.arrangement, pond.player_ids())
     player_ids = dealt.map(((player_id, _)) => player_id)
-    for done, (player_id, square) in dealt {
-      // Nobody is dealt in twice, since `insert` refuses a second spot.
-      invariant every i in 0..done {
-        every j in 0..i { dealt[j].0 != dealt[i].0 }
-      }
-
-      invariant every i in 0..done {
-        identical(
-          db.spots.row((@pond_id, number, dealt[i].0)),
-          some(Private(dealt[i].0, Spot { square: dealt[i].1 })),
-        )
-      }
-
-      invariant every key: (Text, Int, Text) {
-        identical(db.spots.row(key), (old db).spots.row(key))
-          or ((old db).spots.row(key) is none
-            and key.0 == @pond_id
-            and key.1 == number
-            and player_ids.has(key.2))
-      }
-
-      db.spots.insert((@pond_id, number, player_id), Private(player_id, Spot { square }))
-    }
-
+    save_spots(edit db, @pond_id, number, dealt)
     round = Round { arrangement: pond.arrangement, pace: pond.pace, player_ids, turn_began: tx.now }
     db.rounds.insert((@pond_id, number), round)
+    if pond.format is :match {
+      db.matches.insert(
+        (@pond_id, db.latest_match(@pond_id) + 1),
+        Match.beginning_with(number, round),
+      )
+    }
+
     number
+  }
+}
+
+pub fn save_spots(edit db: State, pond_id: Text, number: Int, dealt: [(Text, Square)]) {
+  for done, (player_id, square) in dealt {
+    // Nobody is dealt in twice, since `insert` refuses a second spot.
+    invariant every i in 0..done {
+      every j in 0..i { dealt[j].0 != dealt[i].0 }
+    }
+
+    invariant every i in 0..done {
+      identical(
+        db.spots.row((pond_id, number, dealt[i].0)),
+        some(Private(dealt[i].0, Spot { square: dealt[i].1 })),
+      )
+    }
+
+    invariant every key: (Text, Int, Text) {
+      identical(db.spots.row(key), (old db).spots.row(key))
+        or ((old db).spots.row(key) is none
+          and key.0 == pond_id
+          and key.1 == number
+          and any (id, _) in dealt { id == key.2 })
+    }
+
+    db.spots.insert((pond_id, number, player_id), Private(player_id, Spot { square }))
   }
 }

@@ -6,6 +6,7 @@ import ./account_mail
 import ./frog
 import ./hosting
 import ./invitations
+import ./matches
 import ./ponds
 import ./reset
 import ./rounds
@@ -24,6 +25,7 @@ pub fn add(edit router: backend.Router) {
   account.add_routes(edit router)
   hosting.add_routes(edit router)
   invitations.add_routes(edit router)
+  matches.add_routes(edit router)
   ponds.add_routes(edit router)
   reset.add_routes(edit router)
   rounds.add_routes(edit router)

@@ -5,6 +5,7 @@ import ../share/grid { Square }
 import ../share/lilies { Arrangement }
 import ../share/scoring
 import ../share/seats
+import ./match { Match }
 import ./pond { Pond }
 import ./round { Round }
 
@@ -178,4 +179,11 @@ pub proof fn no_change_cheats_a_player(
       or id == user_id
       or (id == before.player_ids[0] and now >= before.turn_began + before.pace.time_limit)
   }
+}
+
+// A match that hasn't ended changes only in this way.
+pub fn may_change_match(user_id: Text, before: Match, after: Match) -> Bool {
+  before.has_player(user_id)
+    and before.orders.size < before.length()
+    and after == before.with_next_round()
 }

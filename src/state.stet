@@ -4,7 +4,9 @@ import server/members
 import server/private_rows { Private }
 import server/saved_state
 import server/store
+import ../share/seats
 import ./allowance { Tally }
+import ./match { Match, MatchIndexes }
 import ./pond { Pond, PondIndexes }
 import ./round { Petal, Round, RoundIndexes, Spot }
 import ./rules
@@ -31,6 +33,9 @@ pub type State {
   // By pond and user id. It's the name that someone had as they left or were removed, and it's kept
   // until they rejoin.
   pub parting_names: store.Table<(Text, Text), UserName> = store.Table(),
+
+  // By pond and number. A pond's matches count from 1.
+  pub matches: store.Table<(Text, Int), Match, store.InMemory, MatchIndexes> = store.Table(),
 }
 
 pub State is store.Tables
@@ -45,6 +50,22 @@ pub fn State.latest_round(self, pond_id: Str) -> Int { @rounds.count_under(pond_
 pub fn State.round_in_play(self, pond_id: Str) -> Round? {
   latest = try @rounds.get((pond_id, @latest_round(pond_id)))
   if latest.stage() is :folding { latest } else { none }
+}
+
+// This is 0 for a pond that has had none.
+pub fn State.latest_match(self, pond_id: Str) -> Int { @matches.count_under(pond_id) }
+
+// A match ends when its last round opens, or when only one player is left.
+pub fn State.has_ended(self, pond_id: Str, it: Match) -> Bool {
+  it.staying_ids().size < seats.fewest
+    or (it.orders.size >= it.length()
+      and @rounds.get((pond_id, it.latest_round()))?.stage() == :opened)
+}
+
+// A match is in play between its rounds too.
+pub fn State.match_in_play(self, pond_id: Str) -> Match? {
+  latest = try @matches.get((pond_id, @latest_match(pond_id)))
+  if @has_ended(pond_id, latest) { none } else { latest }
 }
 
 pub fn State.is_playing(self, pond_id: Str, player_id: Text) -> Bool {
@@ -96,7 +117,7 @@ pub State is saved_state.Stored {
   // nothing is saved.
   fn rules(before: State, after: State, edit tx: saved_state.Tx) {
     // A new table won't compile until it's listed here.
-    State { names, ponds, rounds, spots, petals, tallies, parting_names } = after
+    State { names, ponds, rounds, spots, petals, tallies, parting_names, matches } = after
 
     only_own_name = names.all_changes(before.names, (user_id, _, _) => user_id == tx.user_id)
     kept_only_own_name = tx.keeps_rule("nobody sets another person's name", only_own_name)
@@ -193,21 +214,73 @@ pub State is saved_state.Stored {
 
     is_played_in_turn = rounds.all_changes(before.rounds, ((pond_id, _), old_round, new_round) => {
       is_host = before.ponds.get(pond_id)?.host_id() == tx.user_id
+      if old_round is none and before.match_in_play(pond_id) is some(current) {
+        return current.has_player(tx.user_id)
+      }
+
       rules.may_change_round(tx.user_id, tx.now, is_host, old_round, new_round)
     })
 
-    kept_is_played_in_turn =
-      tx.keeps_rule("a round is started by the host, and moves on by fair turns", is_played_in_turn)
+    kept_is_played_in_turn = tx.keeps_rule(
+      "a round is started by the host or its match's players, and moves on by fair turns",
+      is_played_in_turn,
+    )
     proved require kept_is_played_in_turn
 
     starts_fairly = rounds.all_changes(before.rounds, ((pond_id, _), old_round, new_round) => {
       (none, some(round)) = (old_round, new_round) else return true
-      ponds.get(pond_id) is some(pond) and rules.is_fair_start(pond, round, tx.now)
+      if before.match_in_play(pond_id) is not none { return true }
+      ponds.get(pond_id) is some(pond)
+        and rules.is_fair_start(pond, round, tx.now)
+        and (pond.format is :match) == (after.latest_match(pond_id) > before.latest_match(pond_id))
     })
 
     kept_starts_fairly =
-      tx.keeps_rule("a round starts with its pond's players, lilies and pace", starts_fairly)
+      tx.keeps_rule("a round or a match starts with its pond's players and choices", starts_fairly)
     proved require kept_starts_fairly
+
+    match_comes_first = rounds.all_changes(before.rounds, ((pond_id, number), old_round, _) => {
+      if old_round is not none or before.match_in_play(pond_id) is none { return true }
+      matches.get((pond_id, before.latest_match(pond_id)))?.latest_round() == number
+    })
+
+    kept_match_comes_first =
+      tx.keeps_rule("until a match ends, only its own rounds start", match_comes_first)
+    proved require kept_match_comes_first
+
+    matches_move_on = matches.all_changes(
+      before.matches,
+      ((pond_id, number), old_match, new_match) => {
+        now = new_match else return false
+        was = old_match
+          else return number == before.latest_match(pond_id) + 1
+            and before.match_in_play(pond_id) is none
+            and now.orders.size == 1
+            and now.out_ids.is_empty()
+
+        not before.has_ended(pond_id, was) and rules.may_change_match(tx.user_id, was, now)
+      },
+    )
+
+    kept_matches_move_on = tx.keeps_rule(
+      "a pond plays one match at a time, which moves on fairly until it ends",
+      matches_move_on,
+    )
+    proved require kept_matches_move_on
+
+    rounds_follow_match = matches.all_changes(
+      before.matches,
+      ((pond_id, _), old_match, new_match) => {
+        now = new_match else return true
+        key = (pond_id, now.latest_round())
+        old_match?.orders.size == now.orders.size
+          or (not before.rounds.has(key) and rounds.get(key) == now.new_round(tx.now))
+      },
+    )
+
+    kept_rounds_follow_match =
+      tx.keeps_rule("a match's round starts with its order, lilies and pace", rounds_follow_match)
+    proved require kept_rounds_follow_match
 
     is_dealt_fairly = rounds.all_changes(
       before.rounds,
@@ -227,19 +300,24 @@ pub State is saved_state.Stored {
     proved require kept_is_dealt_fairly
 
     tallies_count_up = tallies.all_changes(before.tallies, (user_id, old_tally, new_tally) => {
+      count = allowance.counted(old_tally, new_tally)
       user_id == tx.user_id
-        and new_tally is not none
-        and new_tally == allowance.with_one_more(old_tally, tx.now)
+        and count > 0
+        and new_tally == allowance.with_more(old_tally, tx.now, count)
     })
 
     kept_tallies_count_up =
       tx.keeps_rule("a person's tally only counts up, as far as the day's limit", tallies_count_up)
     proved require kept_tallies_count_up
 
+    // A match's later rounds are counted as it starts, and so not again as they're added.
     added = (ponds.size() - before.ponds.size()) + (rounds.size() - before.rounds.size())
-    counted = if tallies.get(tx.user_id) == before.tallies.get(tx.user_id) { 0 } else { 1 }
-    kept_is_counted =
-      tx.keeps_rule("each new pond or round counts against whoever added it", added <= counted)
+    promised = matches.total_change(before.matches, it => it.length() - it.orders.size)
+    counted = allowance.counted(before.tallies.get(tx.user_id), tallies.get(tx.user_id))
+    kept_is_counted = tx.keeps_rule(
+      "each new pond or round counts against whoever added it",
+      added + promised <= counted,
+    )
     proved require kept_is_counted
   }
 

@@ -1,6 +1,7 @@
 // These tests break each of State's rules and invariants on purpose. The mutations never do, so
 // nothing else would notice if one were weakened or removed. Each test names the rule that has to
 // refuse its edit, since another might refuse it too.
+import ../share/format { Format }
 import ../share/grid { Square }
 import ../share/instruction { Instruction }
 import ../share/lilies { Arrangement, Lily }
@@ -36,9 +37,9 @@ fn new_round() -> Round {
   }
 }
 
-// Adds one to Ann's tally.
-fn count(edit db: State) {
-  db.tallies.put("ann", allowance.with_one_more(db.tallies.get("ann"), noon) else never)
+// Adds to Ann's tally.
+fn count(edit db: State, added: Int = 1) {
+  db.tallies.put("ann", allowance.with_more(db.tallies.get("ann"), noon, added) else never)
 }
 
 fn add_pond(edit db: State, id: Text) { db.ponds.put(id, pond_of(["ann"], invitation_code: id)) }
@@ -87,7 +88,9 @@ fn broken_in(before: State, user_id: Str, now: Moment = noon, make_edit: fn(edit
 }
 
 const host_only = "only its host changes a pond, except to join or leave"
-const fair_turns = "a round is started by the host, and moves on by fair turns"
+
+const fair_turns =
+  "a round is started by the host or its match's players, and moves on by fair turns"
 
 test "nobody sets another person's name" {
   expect broken("ann", db => db.names.put("ann", "Ann")) is none
@@ -220,7 +223,7 @@ test "spots are dealt as a round starts, and never change" {
   expect broken("ann", db => db.spots.put(("mill", 2, "ann"), spot_for("ann", 1, 5))) == rule
 }
 
-const fair_start = "a round starts with its pond's players, lilies and pace"
+const fair_start = "a round or a match starts with its pond's players and choices"
 
 test "a round has everyone at the pond once, in any order, and nobody else" {
   fair = Round { ..new_round(), player_ids: ["cy", "ann", "bo"] }
@@ -399,4 +402,96 @@ test "a job folds for the frog, and for nobody else" {
   start(edit frogs_turn, 1, round: Round { ..first_round(frogs_turn), player_ids: ["frog", "ann"] })
   expect broken_in(frogs_turn, "", db => fold(edit db, :gold)) is none
   expect broken_in(frogs_turn, "ann", db => fold(edit db, :gold)) == rule
+}
+
+// ## Matches
+
+const moves_fairly = "a pond plays one match at a time, which moves on fairly until it ends"
+
+fn first_match(db: State) -> Match { db.matches.get(("mill", 1)) else panic("the sample has it") }
+
+// Makes the sample's round the first of a match.
+fn in_match(take db: State) -> State {
+  db.matches.put(("mill", 1), Match.beginning_with(1, new_round()))
+  db
+}
+
+// Starts the latest round of this match, with none of the mutation's checks.
+fn go_on(edit db: State, next: Match) {
+  tally = db.tallies.get("ann") else never
+  start(edit db, next.latest_round(), round: next.new_round(noon))
+  db.tallies.put("ann", tally)
+  db.matches.put(("mill", 1), next)
+}
+
+test "a match starts just when the host has chosen one, and all its rounds are counted" {
+  var before = opened_state()
+  (format, has_match, counted) =
+    (each(Format.single_round, Format.match), each(false, true), each(2, 3))
+  before.ponds.put("mill", Pond { ..pond_of(["ann", "bo", "cy"]), format })
+  expect broken_in(before, "ann", db => {
+    start(edit db, 2)
+    count(edit db, added: counted - 1)
+    if has_match {
+      db.matches.put(("mill", 1), Match.beginning_with(2, new_round()))
+    }
+  })
+    == if has_match != (format is :match) {
+      fair_start
+    } else if has_match and counted < 3 {
+      "each new pond or round counts against whoever added it"
+    } else {
+      none
+    }
+}
+
+test "only a match's players start its next round" {
+  (before, user_id) = (in_match(opened_state()), each("ann", "bo", "di", ""))
+  expect broken_in(before, user_id, db => go_on(edit db, first_match(db).with_next_round()))
+    == if user_id is "ann" | "bo" { none } else { fair_turns }
+}
+
+test "until a match ends, only its own rounds start" {
+  expect broken_in(in_match(opened_state()), "ann", db => start(edit db, 2))
+    == "until a match ends, only its own rounds start"
+
+  another = Match.beginning_with(2, new_round())
+  expect broken_in(in_match(opened_state()), "ann", db => db.matches.put(("mill", 2), another))
+    == moves_fairly
+}
+
+test "a match isn't canceled, and its order, lilies and pace don't change" {
+  before = in_match(opened_state())
+  expect broken_in(before, "ann", db => db.matches.remove(("mill", 1))) == moves_fairly
+
+  var next = first_match(before).with_next_round()
+  match each(1, 2, 3, 4) {
+    1 => next.orders[1] = ["cy", "ann", "bo"]
+    2 => next.orders[1] = ["bo", "ann"]
+    3 => next.pace = :leisurely
+    else => next.arrangement = Arrangement {
+      ..next.arrangement,
+      pink: next.arrangement.pink.turned_right(),
+    }
+  }
+
+  expect broken_in(before, "ann", db => go_on(edit db, next)) == moves_fairly
+}
+
+test "a match's round starts with its order, lilies and pace" {
+  before = in_match(opened_state())
+  next = first_match(before).with_next_round()
+  fair = next.new_round(noon)
+  unfair = each(
+    Round { ..fair, player_ids: ["ann", "bo", "cy"] },
+    Round { ..fair, pace: :leisurely },
+    Round { ..fair, turn_began: noon - 1s },
+  )
+
+  rule = "a match's round starts with its order, lilies and pace"
+  expect broken_in(before, "ann", db => db.matches.put(("mill", 1), next)) == rule
+  expect broken_in(before, "ann", db => {
+    go_on(edit db, next)
+    db.rounds.put(("mill", 2), unfair)
+  }) == rule
 }

@@ -1,0 +1,64 @@
+// A match is a run of rounds, one for each player, who take turns to go first.
+import server/store
+import ../share/lilies { Arrangement }
+import ../share/pace { Pace }
+import ./round { Round }
+
+// Everyone at the pond may know all of this.
+pub data Match {
+  // The pond's number for its first round. The rest follow that one.
+  first_round: Int,
+  arrangement: Arrangement,
+  pace: Pace,
+
+  // The order that each of its rounds so far began with.
+  orders: List<List<Text>>,
+
+  // Those who left or were removed before its end.
+  out_ids: List<Text> = [],
+} where not orders.is_empty()
+
+// By pond and round.
+pub data MatchIndexes { round: store.Index<(Text, Int)> }
+
+pub MatchIndexes is store.Indexes<(Text, Int), Match> {
+  fn add_keys(edit self, key: (Text, Int), it: Match) {
+    for number in it.first_round..=it.latest_round() { @round.add_unique((key.0, number)) }
+  }
+}
+
+pub fn Match.beginning_with(number: Int, round: Round) -> Match {
+  Match {
+    first_round: number,
+    arrangement: round.arrangement,
+    pace: round.pace,
+    orders: [round.player_ids],
+  }
+}
+
+// Everyone who began it, in the first round's order.
+pub fn Match.player_ids(self) -> List<Text> { @orders[0] }
+
+// How many rounds it has, unless it's won by default.
+pub fn Match.length(self) -> Int { @player_ids().size }
+
+pub fn Match.has_player(self, id: Text) -> Bool { @player_ids().has(id) and not @out_ids.has(id) }
+
+pub fn Match.staying_ids(self) -> List<Text> { @player_ids().filter(id => not @out_ids.has(id)) }
+
+pub fn Match.latest_round(self) -> Int { @first_round + @orders.size - 1 }
+pub fn Match.latest_order(self) -> List<Text> { @orders[@orders.size - 1] }
+
+// ## How a match moves on
+
+// Whoever went first goes to the back, and only then is anyone dropped.
+pub fn Match.with_next_round(self) -> Match {
+  last = @latest_order()
+  order = (last[1..] + [last[0]]).filter(id => not @out_ids.has(id))
+  Match { ..self, orders: @orders + [order] }
+}
+
+// Its latest round, as that begins.
+pub fn Match.new_round(self, now: Moment) -> Round {
+  Round { arrangement: @arrangement, pace: @pace, player_ids: @latest_order(), turn_began: now }
+}
