@@ -49,7 +49,7 @@ export mutation leave(user: User, edit db: State, edit tx: Tx, id: Text) {
   member = access.member(db, user, id)
   db.ponds.put(id, member.pond.without_member(user.id))
   keep_name(edit db, id, user.id)
-  take_out_of_round(edit db, id, user.id, tx.now)
+  take_out_of_play(edit db, id, user.id, tx.now)
 }
 
 // This also replaces the link, which the person who is removed has seen.
@@ -58,11 +58,10 @@ export mutation remove(user: User, edit db: State, edit tx: Tx, id: Text, member
   if not hosted.member_ids.has(member_id) { fail calls.invalid("They've already left the pond.") }
 
   // Otherwise the host could win by removing their rivals.
-  if db.round_in_play(id) is some(round)
-      and round.player_ids.has(member_id)
-      and round.late_player(tx.now) != member_id {
+  if db.is_playing(id, member_id) and db.round_in_play(id)?.late_player(tx.now) != member_id {
+    contest = if db.match_in_play(id) is none { "round" } else { "match" }
     fail calls.invalid(
-      "They're playing this round. You can remove them after it, or if their time runs out."
+      "They're playing this {contest}. You can remove them after it, or if their time runs out."
     )
   }
 
@@ -70,7 +69,7 @@ export mutation remove(user: User, edit db: State, edit tx: Tx, id: Text, member
   pond.invitation_code = tx.new_id()
   db.ponds.put(id, pond)
   keep_name(edit db, id, member_id)
-  take_out_of_round(edit db, id, member_id, tx.now)
+  take_out_of_play(edit db, id, member_id, tx.now)
 }
 
 // Otherwise someone who has gone could still write to the pond, by renaming themselves.
@@ -79,7 +78,11 @@ fn keep_name(edit db: State, pond_id: Text, user_id: Text) {
   db.parting_names.put((pond_id, user_id), name)
 }
 
-fn take_out_of_round(edit db: State, pond_id: Text, player_id: Text, now: Moment) {
+fn take_out_of_play(edit db: State, pond_id: Text, player_id: Text, now: Moment) {
+  if db.match_in_play(pond_id) is some(current) and current.has_player(player_id) {
+    db.matches.put((pond_id, db.latest_match(pond_id)), current.without_player(player_id))
+  }
+
   round = db.round_in_play(pond_id) else return
   if not round.player_ids.has(player_id) { return }
   db.rounds.put((pond_id, db.latest_round(pond_id)), round.without_player(player_id, now))

@@ -58,6 +58,8 @@ pub fn Match.with_next_round(self) -> Match {
   Match { ..self, orders: @orders + [order] }
 }
 
+pub fn Match.without_player(self, id: Text) -> Match { Match { ..self, out_ids: @out_ids + [id] } }
+
 // Its latest round, as that begins.
 pub fn Match.new_round(self, now: Moment) -> Round {
   Round { arrangement: @arrangement, pace: @pace, player_ids: @latest_order(), turn_began: now }

@@ -6,6 +6,7 @@ import ../share/instruction { Instruction }
 import ../share/lilies { Lily }
 import ./friends { Friends, gather }
 import ./hosting
+import ./invitations
 import ./matches
 
 // Friends whose host has chosen a match, and hasn't started it.
@@ -18,6 +19,10 @@ pub fn gather_for_match(names: List<Text>) -> Friends {
 // The call behind "Next round", on the screen that shows the end of round `after`.
 pub fn going_on(friends: Friends, after: Int) -> ExportCall<Int> {
   Server.matches.next_round(friends.pond_id, after)
+}
+
+pub fn leave(friends: Friends, name: Str) {
+  friends.named(name).send(Server.invitations.leave(friends.pond_id))
 }
 
 // From where the lilies first float, these land them on B5, F2 and C5.

@@ -181,9 +181,19 @@ pub proof fn no_change_cheats_a_player(
   }
 }
 
-// A match that hasn't ended changes only in this way.
-pub fn may_change_match(user_id: Text, before: Match, after: Match) -> Bool {
-  before.has_player(user_id)
+// A match that hasn't ended changes only in one of these ways. `late_id` is the player whose time
+// has run out, if a round is being played and there is one.
+pub fn may_change_match(
+  user_id: Text,
+  is_host: Bool,
+  late_id: Text?,
+  before: Match,
+  after: Match,
+) -> Bool {
+  is_next_round = before.has_player(user_id)
     and before.orders.size < before.length()
     and after == before.with_next_round()
+  is_leaving = before.has_player(user_id) and after == before.without_player(user_id)
+  is_removal = is_host and late_id is some(id) and after == before.without_player(id)
+  is_next_round or is_leaving or is_removal
 }

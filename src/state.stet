@@ -68,8 +68,10 @@ pub fn State.match_in_play(self, pond_id: Str) -> Match? {
   if @has_ended(pond_id, latest) { none } else { latest }
 }
 
+// Whether they're in a round or a match that hasn't ended.
 pub fn State.is_playing(self, pond_id: Str, player_id: Text) -> Bool {
-  @round_in_play(pond_id) is some(round) and round.player_ids.has(player_id)
+  (@round_in_play(pond_id) is some(round) and round.player_ids.has(player_id))
+    or (@match_in_play(pond_id) is some(current) and current.has_player(player_id))
 }
 
 // Every fold has its petal and every player their spot, and each belongs to that person. Every
@@ -154,6 +156,16 @@ pub State is saved_state.Stored {
     kept_players_stay =
       tx.keeps_rule("nobody is shut out of a pond while they're in its round", players_stay)
     proved require kept_players_stay
+
+    rivals_stay = ponds.all_changes(before.ponds, (pond_id, old_pond, new_pond) => {
+      current = after.match_in_play(pond_id) else return true
+      current.staying_ids()
+        .all(id => new_pond?.player_ids().has(id) == true or old_pond?.player_ids().has(id) != true)
+    })
+
+    kept_rivals_stay =
+      tx.keeps_rule("nobody is shut out of a pond while they're in its match", rivals_stay)
+    proved require kept_rivals_stay
 
     names_are_left = ponds.all_changes(before.ponds, (pond_id, old_pond, new_pond) => {
       (some(was), some(now)) = (old_pond, new_pond) else return true
@@ -258,7 +270,10 @@ pub State is saved_state.Stored {
             and now.orders.size == 1
             and now.out_ids.is_empty()
 
-        not before.has_ended(pond_id, was) and rules.may_change_match(tx.user_id, was, now)
+        is_host = before.ponds.get(pond_id)?.host_id() == tx.user_id
+        late_id = before.round_in_play(pond_id)?.late_player(tx.now)
+        not before.has_ended(pond_id, was)
+          and rules.may_change_match(tx.user_id, is_host, late_id, was, now)
       },
     )
 

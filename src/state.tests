@@ -495,3 +495,37 @@ test "a match's round starts with its order, lilies and pace" {
     db.rounds.put(("mill", 2), unfair)
   }) == rule
 }
+
+test "a player is only put out of a match by themselves, or by the host once they're late" {
+  (user_id, player_id, now) = (each("ann", "bo", "cy"), each("bo", "cy"), noon + each(119s, 120s))
+  is_between_rounds = each(false, true)
+  before = in_match(if is_between_rounds { opened_state() } else { sample_state() })
+  is_fair = user_id == player_id
+    or (not is_between_rounds and (user_id, player_id, now) == ("ann", "bo", noon + 2m))
+  expect broken_in(before, user_id, now, db => {
+    db.matches.put(("mill", 1), first_match(db).without_player(player_id))
+  }) == if is_fair { none } else { moves_fairly }
+}
+
+test "nobody is shut out of a pond while they're in its match" {
+  before = in_match(opened_state())
+  expect broken_in(before, each("ann", "cy"), db => db.ponds.put("mill", pond_of(["ann", "bo"])))
+    == "nobody is shut out of a pond while they're in its match"
+}
+
+test "nobody comes back into a match, and one that's over never changes" {
+  var before = in_match(opened_state())
+  whole = first_match(before)
+  before.matches.put(("mill", 1), whole.without_player("bo"))
+  expect broken_in(before, each("ann", "bo"), db => db.matches.put(("mill", 1), whole))
+    == moves_fairly
+
+  // Ann has won the first of these by default, and the second's last round has opened.
+  ended = each(
+    whole.without_player("bo").without_player("cy"),
+    Match { ..whole, first_round: -1 }.with_next_round().with_next_round(),
+  )
+  before.matches.put(("mill", 1), ended)
+  expect broken_in(before, "ann", db => db.matches.put(("mill", 1), ended.without_player("ann")))
+    == moves_fairly
+}

@@ -1,0 +1,142 @@
+// What happens to a match when people come and go.
+import tasks
+import server/scenarios { kill, move_clock, start }
+import ./account { joined }
+import ./hosting
+import ./invitations
+import ./main { play }
+import ./rivals { gather_for_match, going_on, leave, load_dice, play_out, play_out_with_frog }
+import ./rounds
+
+with scenarios
+
+test "whoever leaves is dropped from the order, and watches with those who join" {
+  play(() => {
+    (friends, ed) = (gather_for_match(["Ann", "Bo", "Cy", "Di"]), joined("Ed"))
+    load_dice([1, 0, 2, 3])
+    _ = friends.start()
+    play_out(friends)
+    leave(friends, "Bo")
+    watchers = [friends.named("Bo"), ed]
+    for watcher in watchers { _ = watcher.send(Server.invitations.accept(friends.code())) }
+
+    for (after, order) in [(1, "Cy Di Ann"), (2, "Di Ann Cy"), (3, "Ann Cy Di")] {
+      for watcher in watchers {
+        expect watcher.send(going_on(friends, after)) fails e and e.kind is :forbidden
+        expect watcher.send(Server.rounds.start(friends.pond_id)) fails e and e.kind is :forbidden
+      }
+
+      _ = friends.named("Di").send(going_on(friends, after))
+      expect friends.order().join(" ") == order
+      play_out(friends)
+    }
+
+    expect friends.start() == 5 and friends.order().sorted() == ["Ann", "Bo", "Cy", "Di", "Ed"]
+  })
+}
+
+test "if the first player leaves, the second still goes first in the next round" {
+  play(() => {
+    friends = gather_for_match(["Ann", "Bo", "Cy"])
+    load_dice([1, 2, 3], order: [1, 0, 2])
+    _ = friends.start()
+    is_during_round = each(false, true)
+    if is_during_round { leave(friends, "Bo") }
+    play_out(friends)
+    if not is_during_round { leave(friends, "Bo") }
+    _ = friends.host().send(going_on(friends, 1))
+    expect friends.order() == ["Ann", "Cy"]
+  })
+}
+
+test "the host only removes a match's player whose time has run out, and a watcher at any time" {
+  play(() => {
+    friends = gather_for_match(["Ann", "Bo", "Cy"])
+    load_dice([1, 2, 3])
+    _ = friends.start()
+    play_out(friends)
+    [remove_bo, remove_cy] = ["Bo", "Cy"].map(
+      name => Server.invitations.remove(friends.pond_id, friends.id_of(name))
+    ) else never
+    refusal = "They're playing this match. You can remove them after it, or if their time runs out."
+
+    move_clock(240h)
+    expect friends.host().send(each(remove_bo, remove_cy)) fails e and e.message == refusal
+    _ = friends.host().send(going_on(friends, 1))
+    expect friends.host().send(remove_bo) fails e and e.message == refusal
+    move_clock(2m)
+    expect friends.host().send(remove_cy) fails e and e.message == refusal
+    friends.host().send(remove_bo)
+
+    _ = friends.named("Bo").send(Server.invitations.accept(friends.code()))
+    play_out(friends)
+    _ = friends.host().send(going_on(friends, 2))
+    expect friends.order() == ["Cy", "Ann"]
+    friends.host().send(remove_bo)
+  })
+}
+
+test "a match outlasts a restart, and the host can't end it or send the frog away" {
+  play(() => {
+    friends = gather_for_match(["Ann", "Bo", "Cy"])
+    (ann, id) = (friends.host(), friends.pond_id)
+    ann.send(Server.hosting.set_frog(id, true))
+    _ = friends.start()
+    play_out_with_frog(friends)
+    kill()
+    start([])
+
+    expect ann.send(Server.invitations.remove(id, friends.id_of("Bo"))) fails e
+      and e.message.starts_with("They're playing this match.")
+    expect ann.send(Server.hosting.set_frog(id, false)) fails e
+      and e.message == "A match is being played. You can send the frog away afterward."
+    ann.send(Server.hosting.set_format(id, each(:single_round, :match)))
+    expect ann.send(Server.rounds.start(id)) fails e
+      and e.message == "A match is still being played."
+
+    expect tasks.map_index(2, i => friends.people[i + 1].send(going_on(friends, 1))) == [2, 2]
+    play_out_with_frog(friends)
+    expect friends.named("Cy").send(going_on(friends, 1)) == 2
+    expect friends.pond().latest_round == 2
+  })
+}
+
+test "a frog that's invited during a match watches it, and stays until it ends" {
+  play(() => {
+    friends = gather_for_match(["Ann", "Bo"])
+    _ = friends.start()
+    friends.finish()
+    friends.host().send(Server.hosting.set_frog(friends.pond_id, true))
+    _ = friends.host().send(going_on(friends, 1))
+    expect friends.order().sorted() == ["Ann", "Bo"]
+
+    sending_away = Server.hosting.set_frog(friends.pond_id, false)
+    expect friends.host().send(sending_away) fails e and e.kind is :invalid
+    friends.finish()
+    friends.host().send(sending_away)
+  })
+}
+
+test "if leaving races Next round in a match of two, the match ends either way" {
+  play(() => {
+    friends = gather_for_match(["Ann", "Bo"])
+    _ = friends.start()
+    friends.finish()
+    simulate(only: [], () => {
+      _ = tasks.map_index(2, i => {
+        if i == 0 {
+          leave(friends, "Bo")
+        } else {
+          _ = friends.host().post_call(going_on(friends, 1))
+        }
+      })
+
+      _ = friends.named("Bo").send(Server.invitations.accept(friends.code()))
+      latest = friends.pond().latest_round
+      expect friends.round().stage == if latest == 1 { :opened } else { :called_off }
+      expect friends.host().send(going_on(friends, latest)) fails e
+        and e.message == "This match is over."
+      expect friends.start() == latest + 1
+    })
+  })
+}
