@@ -181,6 +181,11 @@ pub fn petal(db: State, member: Member, number: Int, position: Int) -> Instructi
 
 // ## Matches
 
+// Each of the pond's matches with its number, from the first.
+pub fn matches(db: State, member: Member) -> List<(Int, Match)> {
+  db.matches.all().under(member.pond_id).to_list().map(((key, it)) => (key.1, it))
+}
+
 // The match that a round belongs to, and its number. A single round has none.
 pub fn match_of(db: State, member: Member, round_number: Int) -> (Int, Match)? {
   (key, found) = try db.matches.find(it => it.round, (member.pond_id, round_number))

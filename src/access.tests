@@ -8,9 +8,11 @@ import ../share/instruction { Instruction }
 import ../share/lilies { Lily, first_arrangement }
 import ../share/round_view { Turn }
 import ./account { joined }
-import ./friends { playing }
+import ./friends { Friends, playing }
 import ./hosting
 import ./invitations
+import ./ponds
+import ./rivals { going_on, match_folds }
 import ./turns
 import ./main { play }
 
@@ -78,12 +80,31 @@ fn set_up_users(name: Str) -> Customer {
   move_clock(3m)
   friends.named(friends.order()[1]).send(Server.turns.pass_on(Seen.of(friends.round().turn)))
 
+  play_into_a_match(friends)
   removing = Server.invitations.remove(id, friends.id_of("left-{name}"))
   Customer {
     people: friends.people,
     refused: [(signed_out, "/_calls/account/my_name")],
     leavers: [(leaver, host.new_call(removing))],
   }
+}
+
+// The same friends begin the second round of a match, at another pond.
+fn play_into_a_match(friends: Friends) {
+  id = friends.host().send(Server.ponds.create("Duck Pond"))
+  elsewhere = Friends { ..friends, pond_id: id }
+  _ = friends.people[1].send(Server.invitations.accept(elsewhere.code()))
+  friends.host().send(Server.hosting.set_format(id, :match))
+  _ = elsewhere.start()
+
+  // This sends fewer requests than `play_out`, since a set-up is run many times.
+  order = elsewhere.order()
+  for i, (lily, instruction) in match_folds {
+    turn = Turn { pond_id: id, round_number: 1, number: i + 1 }
+    friends.named(order[i % 2]).send(Server.turns.fold(Seen.of(turn), lily, instruction))
+  }
+
+  _ = friends.host().send(going_on(elsewhere, 1))
 }
 
 // This sends generated requests, moves the clock and restarts the server. It fails if one of them

@@ -16,6 +16,7 @@ import server/saved_state
 import ./access
 import ./dealing
 import ./frog
+import ./matches
 import ./ponds
 import ./rounds
 import ./routes
@@ -27,8 +28,21 @@ import ./state { database }
 claim never uses private_rows.read_as except [access.petal, access.spot, state.State.rules]
 
 // Only these read a secret for anyone. A query that's added here needs a proof in secrecy.stet.
-claim never uses access.spot except [rounds.one, ponds.mine, scores.of_pond, frog.take_turns]
-claim never uses access.petal except [rounds.one, ponds.mine, scores.of_pond, frog.take_turns]
+claim never uses access.spot except [
+  rounds.one,
+  ponds.mine,
+  scores.of_pond,
+  matches.of_round,
+  frog.take_turns,
+]
+
+claim never uses access.petal except [
+  rounds.one,
+  ponds.mine,
+  scores.of_pond,
+  matches.of_round,
+  frog.take_turns,
+]
 
 // Only the frog's own turns are given its view of a round.
 claim never uses access.frog except [frog.take_turns]

@@ -1,10 +1,60 @@
-// Going on with a match. rounds.stet starts one.
+// A match's scorecard, and its later rounds. rounds.stet starts one.
 import calls
 import server/backend { After, Tx, User }
-import ./access
+import ../share/scorecard { Entry, Mark, Scorecard }
+import ./access { Member }
+import ./account
 import ./dealing { Luck }
+import ./match { Match }
 import ./rounds
+import ./scores { Finish }
 import ./state { State }
+
+// The scorecard of the match that this round belongs to. A single round has none.
+export query of_round(user: User, db: State, id: Text, round_number: Int) -> Scorecard? {
+  claim succeeds == access.is_at(db, user, id)
+
+  member = access.member(db, user, id)
+  (number, found) = try access.match_of(db, member, round_number)
+  scorecard_for(db, member, number, found)
+}
+
+// Each of the pond's matches, from the first.
+pub fn all_scorecards(db: State, member: Member) -> List<Scorecard> {
+  access.matches(db, member).map(((number, it)) => scorecard_for(db, member, number, it))
+}
+
+// This is worked out afresh from the match's rounds, as the standings are.
+pub fn scorecard_for(db: State, member: Member, number: Int, it: Match) -> Scorecard {
+  finished = finished_rounds(db, member, it)
+  Scorecard {
+    number,
+    first_round: it.first_round,
+    is_over: db.has_ended(member.pond_id, it),
+    entries: it.player_ids().map(id => Entry {
+      id,
+      name: account.name_at(db, member.pond_id, id),
+      is_you: id == member.id,
+      is_out: it.out_ids.has(id),
+      marks: finished.map(finishes => mark_of(id, finishes)),
+    }),
+  }
+}
+
+// How each of its rounds that's over ended. Only its latest may still be being played.
+pub fn finished_rounds(db: State, member: Member, it: Match) -> List<List<Finish>> {
+  is_folding = db.rounds.get((member.pond_id, it.latest_round()))?.stage() == :folding
+  List.filled_by(it.orders.size - (if is_folding { 1 } else { 0 }), i => {
+    number = it.first_round + i
+    round = db.rounds.get((member.pond_id, number)) else panic("a match's rounds are saved with it")
+    scores.finishes_in(db, member, number, round)
+  })
+}
+
+fn mark_of(id: Str, finishes: [Finish]) -> Mark {
+  finish = finishes.first_where(it => it.id == id)
+  Mark { distance: finish?.distance, is_winner: finish?.is_winner == true }
+}
 
 // Starts the round that follows round `after`, and returns its number. If someone has started it
 // already, however long ago, this only returns the number.

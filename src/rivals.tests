@@ -75,7 +75,20 @@ pub fn play_out(friends: Friends) {
   for (lily, instruction) in match_folds { friends.fold(lily, instruction) }
 }
 
-// The same, with whichever folds fit around the frog's.
+// Starts a match in which the friends first fold as they joined, and plays as many rounds as there
+// are lists. Each has the friends' distances, in that order.
+pub fn play_match(friends: Friends, rounds: List<List<Int>>) {
+  load_dice(rounds[0])
+  first = friends.start()
+  play_out(friends)
+  for i in 1..rounds.size {
+    load_dice(rounds[i][i..] + rounds[i][..i])
+    _ = friends.host().send(going_on(friends, first + i - 1))
+    play_out(friends)
+  }
+}
+
+// The same as `play_out`, with whichever folds fit around the frog's.
 pub fn play_out_with_frog(friends: Friends) {
   loop {
     lily = friends.round().lilies.first_where(it => it.has_room())?.lily else return

@@ -6,14 +6,23 @@ import ../share/grid { Square }
 import ../share/opening
 import ../share/outcome { Placing }
 import ../share/round_view { FoldedLily }
+import ../share/scorecard { Scorecard }
 import ./access { Member }
 import ./account
+import ./matches
 import ./round { Round }
 import ./state { State }
 import ./viewing
 
 // A bullseye is a lily that landed right on the player's spot.
-pub data Standing { id: Text, name: Text, played: Int = 0, wins: Int = 0, bullseyes: Int = 0 }
+pub data Standing {
+  id: Text,
+  name: Text,
+  played: Int = 0,
+  wins: Int = 0,
+  bullseyes: Int = 0,
+  matches_won: Int = 0,
+}
 
 pub Standing is fields.Fields
 
@@ -32,7 +41,8 @@ pub data PastRound {
 
 pub PastRound is fields.Fields
 
-pub data Scores { standings: List<Standing>, rounds: List<PastRound> }
+// The last of `matches` may still be being played.
+pub data Scores { standings: List<Standing>, rounds: List<PastRound>, matches: List<Scorecard> }
 
 // How a round ended for one of those who were dealt into it.
 pub data Finish { id: Text, name: Text, part: Part, distance: Int?, is_winner: Bool }
@@ -43,7 +53,8 @@ export query of_pond(user: User, db: State, id: Text) -> Scores {
     are_totals_of(result.standings, all_finishes(db, member).flat_map(((_, finishes)) => finishes))
   }
 
-  add_up(all_finishes(db, access.member(db, user, id)), user.id)
+  member = access.member(db, user, id)
+  add_up(all_finishes(db, member), matches.all_scorecards(db, member), user.id)
 }
 
 // Each of the pond's rounds, as its number and how it ended for each player.
@@ -161,7 +172,7 @@ pub fn every_round_can_be_scored(db: State, member: Member, number: Int) {
   _ = placings_in(db, member, number, round)
 }
 
-fn add_up(rounds: [(Int, List<Finish>)], viewer_id: Str) -> Scores {
+fn add_up(rounds: [(Int, List<Finish>)], cards: List<Scorecard>, viewer_id: Str) -> Scores {
   claim are_totals_of(result.standings, rounds.flat_map(((_, finishes)) => finishes))
 
   var past_rounds = List<PastRound>()
@@ -169,7 +180,13 @@ fn add_up(rounds: [(Int, List<Finish>)], viewer_id: Str) -> Scores {
     if not finishes.is_empty() { past_rounds.push(past_round(number, finishes, viewer_id)) }
   }
 
-  Scores { standings: standings(rounds.flat_map(((_, finishes)) => finishes)), rounds: past_rounds }
+  champion_ids = cards.flat_map(card => card.winners().map(winner => winner.id))
+  Scores {
+    standings: standings(rounds.flat_map(((_, finishes)) => finishes))
+      .map(it => Standing { ..it, matches_won: champion_ids.count(id => id == it.id) }),
+    rounds: past_rounds,
+    matches: cards,
+  }
 }
 
 // Those with the most wins come first.

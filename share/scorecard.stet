@@ -1,0 +1,61 @@
+// How a match stands, and who won it. The page and the server both work that out from here.
+
+// How a round ended for one player. They have no distance if they were out by then, or if it was
+// called off.
+pub data Mark { distance: Int?, is_winner: Bool }
+
+// It has a mark for each of the match's rounds that's over.
+pub data Entry { key id: Text, name: Text, is_you: Bool, is_out: Bool, marks: List<Mark> }
+
+pub fn Entry.label(self) -> Text {
+  if @is_you { "You" } else { @name }
+}
+
+pub fn Entry.total(self) -> Int { @marks.filter_map(mark => mark.distance).sum() }
+pub fn Entry.wins(self) -> Int { @marks.count(mark => mark.is_winner) }
+
+// The lowest rank leads.
+fn Entry.rank(self) -> (Bool, Int, Int) { (@is_out, @total(), -@wins()) }
+
+pub data Scorecard {
+  // A pond's matches count from 1.
+  key number: Int,
+  first_round: Int,
+  is_over: Bool,
+
+  // One for each player who began the match, in its first round's order.
+  entries: List<Entry>,
+}
+
+// How many rounds the match has, unless it's won by default.
+pub fn Scorecard.length(self) -> Int { @entries.size }
+
+// Where one of the pond's rounds comes in the match, counting from 1.
+pub fn Scorecard.place_of(self, round_number: Int) -> Int { round_number - @first_round + 1 }
+
+// The scorecard without the rounds that follow its first `count`.
+pub fn Scorecard.through(self, count: Size) -> Scorecard {
+  Scorecard {
+    ..self,
+    is_over: @is_over and @entries.all(entry => entry.marks.size <= count),
+    entries: @entries.map(entry => Entry {
+      ..entry,
+      marks: entry.marks[..min(count, entry.marks.size)],
+    }),
+  }
+}
+
+// The leader is first, and those who are out are last.
+pub fn Scorecard.ranked(self) -> List<Entry> { @entries.sorted_by(entry => entry.rank()) }
+
+// There are none until the match is over.
+pub fn Scorecard.winners(self) -> List<Entry> {
+  if not @is_over { return [] }
+  staying = @entries.filter(entry => not entry.is_out)
+  leader = staying.min_by(entry => entry.rank()) else return []
+  staying.filter(entry => entry.rank() == leader.rank())
+}
+
+pub fn Scorecard.is_won_by_default(self) -> Bool {
+  @is_over and @entries.count(entry => not entry.is_out) == 1
+}
