@@ -3,13 +3,17 @@
 import calls { ExportCall, Seen }
 import random
 import server/scenarios { kill, move_clock, start }
+import ../share/format { Format }
 import ../share/grid { Heading, Pose, Square }
 import ../share/instruction { Instruction }
 import ../share/lilies { Lily }
 import ../share/round_view { RoundView }
-import ./friends { Friends, playing }
+import ../share/scorecard { Scorecard }
+import ./friends { Friends, gather }
+import ./hosting
 import ./invitations
 import ./main { play }
+import ./matches
 import ./rounds
 import ./scores
 import ./turns
@@ -24,7 +28,9 @@ type Action =
   | leave(Person)
   | come_back(Person)
   | remove(by: Person, Person)
+  | choose(Person, Format)
   | start_round(Person)
+  | next_round(Person, is_stale: Bool)  // A stale screen shows the round before the latest.
   | run_out_of_time
   | crash
 
@@ -102,10 +108,44 @@ fn ModelRound.winners(self) -> List<Text> {
   @players.filter(name => @players.all(rival => @steps(name) <= @steps(rival))).sorted()
 }
 
+// `rounds` are positions in the pond's rounds, and `order` is what the latest of them began with.
+data ModelMatch {
+  players: List<Text>,
+  staying: List<Text>,
+  order: List<Text>,
+  rounds: List<Int>,
+  is_over: Bool = false,
+}
+
+// A player's total, and how many of its rounds they've won.
+fn ModelMatch.score(self, all_rounds: [ModelRound], name: Text) -> (Int, Int) {
+  over = @rounds.map(i => all_rounds[i]).filter(round => not round.is_on())
+  (over.sum(round => round.distance(name) else 0), over.count(round => round.winners().has(name)))
+}
+
+fn ModelMatch.winners(self, all_rounds: [ModelRound]) -> List<Text> {
+  @staying.filter(
+    name => @is_over and not @staying.any(rival => {
+      ((total, wins), (rival_total, rival_wins)) =
+        (@score(all_rounds, name), @score(all_rounds, rival))
+      rival_total < total or (rival_total == total and rival_wins > wins)
+    })
+  )
+}
+
 // ## The two side by side
 
 // `members` are in the order that they joined.
-type Game { friends: Friends, ids: List<Text>, members: List<Text>, rounds: List<ModelRound> = [] }
+type Game {
+  friends: Friends,
+  ids: List<Text>,
+  members: List<Text>,
+  rounds: List<ModelRound> = [],
+  format: Format = :single_round,
+  matches: List<ModelMatch> = [],
+}
+
+fn Game.is_match_on(self) -> Bool { @matches.last()?.is_over == false }
 
 // Sends a call, and expects it to be accepted just if the model allows it.
 fn Game.attempt<T: Owned>(self, name: Text, call: ExportCall<T>, is_allowed: Bool) -> Bool {
@@ -120,13 +160,45 @@ fn Game.view(self, name: Text, number: Int) -> RoundView {
 
 fn Game.turn(self) -> Seen<round_view.Turn> { Seen.of(@view(@members[0], @rounds.size).turn) }
 
-// Chance decides the order and the spots, so the model is told those.
-fn Game.note_deal(edit self) {
+// Chance decides the spots, and the order unless a match does, so the model is told those.
+fn Game.note_deal(edit self) -> List<Text> {
   number = @rounds.size + 1
   players = @view(@members[0], number).players.map(player => player.name)
-  expect players.sorted() == @members.sorted()
   spots = Map.of(players, name => (name, @view(name, number).you()?.spot else never))
   @rounds.push(ModelRound { players, spots })
+  players
+}
+
+fn Game.start(edit self, name: Text) {
+  is_idle = @rounds.last()?.is_on() != true and not @is_match_on()
+  is_fair = @members[0] == name and @members.size >= 2 and is_idle
+  if not @attempt(name, Server.rounds.start(@friends.pond_id), is_fair) { return }
+  order = @note_deal()
+  expect order.sorted() == @members.sorted()
+  if @format is :match {
+    @matches.push(ModelMatch { players: order, staying: order, order, rounds: [@rounds.size - 1] })
+  }
+}
+
+// `seen` is the position of the round whose end is on their screen.
+fn Game.next_round(edit self, name: Text, seen: Int) {
+  its_match = @matches.first_where(it => it.rounds.has(seen) and it.staying.has(name))
+  has_begun = its_match?.rounds.has(seen + 1) == true
+  is_due = its_match?.is_over == false and not @rounds[seen].is_on()
+  call = Server.matches.next_round(@friends.pond_id, seen + 1)
+  if not @attempt(name, call, has_begun or is_due) or has_begun { return }
+
+  dealt = @note_deal()
+  edit current = @matches[@matches.size - 1]
+  current.order.push(current.order.remove(0))
+  current.order = current.order.filter(player => current.staying.has(player))
+  current.rounds.push(seen + 1)
+  expect dealt == current.order
+}
+
+fn Game.choose(edit self, name: Text, format: Format) {
+  call = Server.hosting.set_format(@friends.pond_id, format)
+  if @attempt(name, call, @members[0] == name) { @format = format }
 }
 
 fn Game.fold(edit self, name: Text, lily: Lily, instruction: Instruction) {
@@ -136,12 +208,21 @@ fn Game.fold(edit self, name: Text, lily: Lily, instruction: Instruction) {
     edit latest = @rounds[@rounds.size - 1]
     latest.lilies[Int(lily)].insert(0, ModelPetal { author: name, instruction })
     latest.end_turn()
+    if latest.is_opened() and @is_match_on() {
+      edit current = @matches[@matches.size - 1]
+      current.is_over = current.rounds.size == current.players.size
+    }
   }
 }
 
 fn Game.put_out(edit self, name: Text) {
   @members.retain(other => other != name)
   @rounds[@rounds.size - 1].put_out(name)
+  if @is_match_on() {
+    edit current = @matches[@matches.size - 1]
+    current.staying.retain(other => other != name)
+    current.is_over = current.staying.size == 1
+  }
 }
 
 fn Game.step(edit self, action: Action) {
@@ -173,18 +254,19 @@ fn Game.step(edit self, action: Action) {
       if not @members.has(person.name) { @members.push(person.name) }
     }
     :remove(by, person) => {
-      is_protected = round.is_on()
-        and round.players.has(person.name)
-        and not (round.is_late and round.players[0] == person.name)
+      is_playing = (round.is_on() and round.players.has(person.name))
+        or (@is_match_on() and @matches[@matches.size - 1].staying.has(person.name))
+      is_protected =
+        is_playing and not (round.is_on() and round.is_late and round.players[0] == person.name)
       is_fair = @members[0] == by.name and @members.has(person.name) and not is_protected
       if @attempt(by.name, Server.invitations.remove(id, @ids[Int(person)]), is_fair) {
         @put_out(person.name)
       }
     }
-    :start_round(person) => {
-      is_fair = @members[0] == person.name and @members.size >= 2 and not round.is_on()
-      if @attempt(person.name, Server.rounds.start(id), is_fair) { @note_deal() }
-    }
+    :choose(person, format) => @choose(person.name, format)
+    :start_round(person) => @start(person.name)
+    :next_round(person, is_stale) =>
+      @next_round(person.name, if is_stale { last - 1 } else { last })
     :run_out_of_time => {
       move_clock(2m)
       @rounds[last].is_late = true
@@ -240,19 +322,42 @@ fn Game.compare_scores(self, name: Text) {
     played = @rounds.filter(round => not round.is_on() and round.spots.has(player))
     wins = played.count(round => round.winners().has(player))
     bullseyes = played.count(round => round.distance(player) == 0)
+    matches_won = @matches.count(it => it.winners(@rounds).has(player))
     expect shown.standings
         .filter(it => it.name == player)
-        .map(it => (it.played, it.wins, it.bullseyes))
-      == if played.is_empty() { [] } else { [(played.size, wins, bullseyes)] }
+        .map(it => (it.played, it.wins, it.bullseyes, it.matches_won))
+      == if played.is_empty() { [] } else { [(played.size, wins, bullseyes, matches_won)] }
+  }
+
+  expect shown.matches.size == @matches.size
+  for i, card in shown.matches { @compare_match(@matches[i], card) }
+  expect @friends.named(name).send(Server.matches.of_round(@friends.pond_id, @rounds.size))
+    == if @matches.last()?.rounds.has(@rounds.size - 1) == true {
+      shown.matches.last()
+    } else {
+      none
+    }
+}
+
+fn Game.compare_match(self, model: ModelMatch, card: Scorecard) {
+  expect (card.first_round, card.is_over) == (model.rounds[0] + 1, model.is_over)
+  expect card.winners().map(it => it.name) == model.winners(@rounds)
+  expect card.entries.map(it => it.name) == model.players
+  over = model.rounds.map(i => @rounds[i]).filter(round => not round.is_on())
+  for entry in card.entries {
+    expect entry.is_out == not model.staying.has(entry.name)
+    expect entry.marks.map(mark => mark.distance) == over.map(round => round.distance(entry.name))
+    expect (entry.total(), entry.wins()) == model.score(@rounds, entry.name)
   }
 }
 
-fn compare(actions: [Action]) {
+fn compare(first: Format, actions: [Action]) {
   play(() => {
-    friends = playing(["ann", "bo", "cy", "di"])
+    friends = gather(["ann", "bo", "cy", "di"])
     ids = friends.names.map(name => friends.id_of(name))
     var game = Game { friends, ids, members: friends.names }
-    game.note_deal()
+    game.choose("ann", first)
+    game.start("ann")
     for action in actions {
       game.step(action)
       if game.members.is_empty() { return }  // The pond has closed for good.
@@ -268,18 +373,38 @@ fn compare(actions: [Action]) {
 
 test "the server agrees with a plain model of the game" (actions: Actions) with scenarios {
   set_time_limit(2m)
-  compare(actions)
+  compare(:single_round, actions)
+}
+
+test "they agree from the first break in a match" (actions: Actions) with scenarios {
+  set_time_limit(2m)
+  compare(:match, [Action.play_on(18, 0)] + actions)
 }
 
 // Generated lists seldom get this far.
 test "they agree over several rounds, as people come and go" with scenarios {
   set_time_limit(2m)
-  compare([
+  compare(:single_round, [
     :play_on(7, 1), :leave(:bo), :come_back(:bo), :play_on(18, 2),
     :start_round(:ann), :play_on(5, 3), :run_out_of_time, :pass_on(:cy), :pass_on(:di), :crash,
     :leave(:ann), :leave(:cy), :leave(:di), :come_back(:di), :come_back(:ann),
     :start_round(:ann), :start_round(:bo), :play_on(17, 4), :run_out_of_time,
     :remove(:bo, :di), :remove(:bo, :ann), :play_on(1, 5), :come_back(:cy),
     :start_round(:bo), :play_on(18, 6), :remove(:bo, :cy),
+  ])
+}
+
+test "they agree over several matches, as people come and go" with scenarios {
+  set_time_limit(2m)
+  compare(:match, [
+    :play_on(18, 1), :run_out_of_time, :remove(:ann, :bo), :start_round(:ann), :crash,
+    :next_round(:di, false), :next_round(:cy, true), :play_on(4, 2), :leave(:bo), :come_back(:bo),
+    :play_on(18, 3), :next_round(:bo, false), :next_round(:ann, true), :next_round(:cy, false),
+    :play_on(18, 4), :leave(:ann), :next_round(:di, false), :play_on(18, 5), :leave(:di),
+    :next_round(:cy, false), :next_round(:cy, true), :come_back(:ann),
+    :start_round(:cy), :run_out_of_time, :remove(:cy, :ann), :remove(:cy, :bo), :play_on(18, 6),
+    :choose(:bo, :single_round), :choose(:cy, :single_round), :leave(:ann), :leave(:bo),
+    :come_back(:di), :start_round(:cy), :next_round(:cy, true), :play_on(18, 7),
+    :choose(:cy, :match), :start_round(:cy), :leave(:cy),
   ])
 }
