@@ -1,5 +1,6 @@
 // Making a pond, and looking at one's own.
 import server/backend { Tx, User }
+import ../share/format { Format }
 import ../share/lilies { Arrangement }
 import ../share/pace { Pace }
 import ../share/round_view { RoundView }
@@ -9,8 +10,22 @@ import ./pond { Pond, PondName }
 import ./state { State }
 import ./viewing
 
+// How many of its rounds the match that's in play has begun, and how many it has in all.
+pub data Progress { begun: Int, length: Int }
+
+fn progress(db: State, member: Member) -> Progress? {
+  current = try db.match_in_play(member.pond_id)
+  Progress { begun: current.orders.size, length: current.length() }
+}
+
 // `round` is the pond's latest, if it has had one.
-pub data ListedPond { key id: Text, name: Text, member_names: List<Text>, round: RoundView? }
+pub data ListedPond {
+  key id: Text,
+  name: Text,
+  member_names: List<Text>,
+  round: RoundView?,
+  match_in_play: Progress?,
+}
 
 // Those where it's the user's turn come first, and otherwise the newest do.
 export query mine(user: User, db: State) -> List<ListedPond> {
@@ -39,6 +54,7 @@ pub fn listed(db: State, member: Member) -> ListedPond {
     member_names: member.pond.player_ids().map(id => account.name_at(db, member.pond_id, id)),
     round: db.rounds.get((member.pond_id, number))
       .map(round => viewing.round_for(db, member, number, round)),
+    match_in_play: progress(db, member),
   }
 }
 
@@ -52,10 +68,12 @@ pub data PondView {
   people: List<Person>,
   arrangement: Arrangement,
   pace: Pace,
+  format: Format,
   is_host: Bool,
   latest_round: Int,
   is_playing: Bool,
   is_your_turn: Bool,
+  match_in_play: Progress?,
 }
 
 export query one(user: User, db: State, id: Text) -> PondView {
@@ -69,10 +87,12 @@ export query one(user: User, db: State, id: Text) -> PondView {
     people: member.pond.player_ids().map(member_id => person(db, member, member_id)),
     arrangement: member.pond.arrangement,
     pace: member.pond.pace,
+    format: member.pond.format,
     is_host: member.is_host(),
     latest_round: db.latest_round(id),
     is_playing: db.round_in_play(id) is not none,
     is_your_turn: db.round_in_play(id)?.whose_turn() == member.id,
+    match_in_play: progress(db, member),
   }
 }
 

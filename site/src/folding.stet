@@ -13,7 +13,7 @@ import ./lily_choice { LilyChoice }
 import ./petal_row { OpeningOrder }
 import ./turn_banner { TurnBanner }
 
-pub view Folding(round: RoundView, is_host: Bool) {
+pub view Folding(round: RoundView, is_host: Bool, is_in_match: Bool) {
   var chosen_lily: Lily? = none
   var instruction: Instruction? = none
   live notepad = storage.slot("guesses:{round.turn.pond_id}", Notepad {})
@@ -40,7 +40,7 @@ pub view Folding(round: RoundView, is_host: Bool) {
   }
 
   <div class="pondside folding">
-    <TurnBanner round={round} is_host={is_host}/>
+    <TurnBanner round={round} is_host={is_host} is_in_match={is_in_match}/>
     <PlanningBoard round={round} forecasts={@forecasts} chosen={@lily}/>
     <div class="controls">
       <OpeningOrder/>

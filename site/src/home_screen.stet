@@ -1,6 +1,5 @@
 // The first screen lists a person's ponds, and lets them make another.
 import router
-import ../../share/round_view { RoundView }
 import ../../src/ponds { ListedPond }
 import ./flower { LilyStrip }
 import ./layout { Shell }
@@ -53,7 +52,7 @@ view PondCard(pond: ListedPond) {
     <div class="about">
       <h2><a href={destination(pond)}>{pond.name}</a></h2>
       <p class="muted">{wording.list(pond.member_names)}</p>
-      <span class="badge" class.primary={@is_your_turn}>{status(pond.round)}</span>
+      <span class="badge" class.primary={@is_your_turn}>{status(pond)}</span>
     </div>
   </li>
 }
@@ -67,11 +66,12 @@ fn destination(pond: ListedPond) -> Href {
 }
 
 // This doesn't name a winner, which would spoil the opening for someone who missed it.
-fn status(latest: RoundView?) -> Text {
-  round = latest else return "Gathering"
+fn status(pond: ListedPond) -> Text {
+  round = pond.round else return "Gathering"
   match round.stage {
     :folding if round.is_your_turn() => "Your turn"
     :folding => "{round.players[0].name} is folding"
+    :opened if pond.match_in_play is some(it) => wording.progress(it.begun, it.length)
     :opened => "Round {round.turn.round_number} has opened"
     :called_off => "Round {round.turn.round_number} was called off"
   }

@@ -1,10 +1,14 @@
 // The way from a pond's gathering into its round.
 import router
+import ../../share/format { Format }
 import ../../share/pace { Pace }
 import ../../share/seats
 import ../../src/hosting
-import ../../src/ponds { PondView }
+import ../../src/matches
+import ../../src/ponds { PondView, Progress }
 import ../../src/rounds
+import ./pond_people { are_you_playing }
+import ./wording
 
 pub view NextRound(pond: PondView) {
   live latest = pond.latest_round
@@ -18,12 +22,20 @@ pub view NextRound(pond: PondView) {
   }
 
   <div class="banner">
-    if pond.is_playing {
+    if pond.match_in_play is some(progress) {
+      <MatchInPlay pond={pond} progress={progress}/>
+    } else if pond.is_playing {
       <h2>"Round {@latest} is being played"</h2>
       <p class="muted">"The lilies here are for the one after it."</p>
       <a class="button primary" href="/ponds/{pond.id}/rounds/{@latest}">"Go to the round"</a>
     } else {
-      <h2>"Round {@latest + 1}"</h2>
+      <h2>
+        if pond.format is :match {
+          "A match, from round {@latest + 1}"
+        } else {
+          "Round {@latest + 1}"
+        }
+      </h2>
       if pond.is_host {
         <StartButton pond={pond}/>
       } else {
@@ -33,6 +45,28 @@ pub view NextRound(pond: PondView) {
       }
     }
   </div>
+}
+
+view MatchInPlay(pond: PondView, progress: Progress) {
+  live latest = pond.latest_round
+
+  if pond.is_playing {
+    <h2>"Round {@latest} is being played"</h2>
+    <p>"It's {wording.place(progress.begun, progress.length)}."</p>
+    <a class="button primary" href="/ponds/{pond.id}/rounds/{@latest}">"Go to the round"</a>
+  } else {
+    <h2>{wording.progress(progress.begun, progress.length)}</h2>
+    if are_you_playing(pond) {
+      <p>"No clock is running. Any of its players can start round {@latest + 1}."</p>
+      <button class="primary" on.click={_ = await Server.matches.next_round(pond.id, @latest)}>
+        "Next round"
+      </button>
+    } else {
+      <p>"You're watching, and will play after the match."</p>
+    }
+  }
+  <p class="muted">"The lilies and choices here are for after the match."</p>
+  if pond.is_host { <Choices pond={pond}/> }
 }
 
 view StartButton(pond: PondView) {
@@ -45,6 +79,17 @@ view StartButton(pond: PondView) {
       "It takes two to play. Send a friend the link, or invite the frog."
     }
   </p>
+  <Choices pond={pond}/>
+  <button
+    class="primary"
+    disabled={not @has_enough}
+    on.click={_ = await Server.rounds.start(pond.id)}
+  >
+    if pond.format is :match { "Start the match" } else { "Start round {pond.latest_round + 1}" }
+  </button>
+}
+
+view Choices(pond: PondView) {
   <div class="row">
     <div class="segmented" role="group" aria-label="Pace">
       for pace in Pace.all {
@@ -56,13 +101,19 @@ view StartButton(pond: PondView) {
         </button>
       }
     </div>
-    <small class="muted">"Up to {pond.pace.description}"</small>
+    <div class="segmented" role="group" aria-label="What to play">
+      for format in Format.all {
+        <button
+          aria-pressed={format == pond.format}
+          on.click={await Server.hosting.set_format(pond.id, format)}
+        >
+          {format.title}
+        </button>
+      }
+    </div>
   </div>
-  <button
-    class="primary"
-    disabled={not @has_enough}
-    on.click={_ = await Server.rounds.start(pond.id)}
-  >
-    "Start round {pond.latest_round + 1}"
-  </button>
+  <small class="muted">
+    "Up to {pond.pace.description}"
+    if pond.format is :match { ", with a round for each player" }
+  </small>
 }

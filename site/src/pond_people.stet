@@ -10,6 +10,11 @@ import ../../src/hosting
 import ../../src/invitations
 import ../../src/ponds { Person, PondView }
 
+// Whether the person who is looking is in a round or a match that hasn't ended.
+pub fn are_you_playing(pond: PondView) -> Bool {
+  pond.people.any(person => person.is_you and person.is_playing)
+}
+
 pub view People(pond: PondView) {
   <section class="card stack">
     <h2>"At the pond " <small class="muted">"{pond.people.size} of {seats.most}"</small></h2>
@@ -40,6 +45,9 @@ pub fn confirm_removal(pond_id: Text, person_id: Text, name: Text) {
 }
 
 view PersonRow(pond: PondView, person: Person) {
+  live must_stay =
+    person.is_playing or (person.id == seats.frog_id and pond.match_in_play is not none)
+
   fn remove() {
     if person.id == seats.frog_id {
       await Server.hosting.set_frog(pond.id, false)
@@ -56,7 +64,7 @@ view PersonRow(pond: PondView, person: Person) {
     </div>
     if person.is_host {
       <span class="badge">"Host"</span>
-    } else if pond.is_host and not person.is_playing {
+    } else if pond.is_host and not @must_stay {
       <button class="ghost small" aria-label="Remove {person.name}" on.click={await remove()}>
         "Remove"
       </button>
@@ -102,7 +110,9 @@ pub view LeaveButton(pond: PondView) {
   fn leave() {
     detail = if pond.people.all(person => person.is_you or person.id == seats.frog_id) {
       "Nobody else is here, so the pond will close for good."
-    } else if pond.people.any(person => person.is_you and person.is_playing) {
+    } else if are_you_playing(pond) and pond.match_in_play is not none {
+      "You'll be out of this match for good, even if you come back."
+    } else if are_you_playing(pond) {
       "You'll give up this round. Your petals will stay where they are."
     } else {
       "You'll need its link to come back."

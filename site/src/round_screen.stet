@@ -2,22 +2,33 @@
 import router
 import ../../share/round_view { Player }
 import ../../share/seats
+import ../../src/matches
 import ../../src/ponds { PondView }
 import ../../src/rounds
 import ./folding { Folding }
 import ./layout { Shell }
 import ./opening_show { OpeningShow }
 import ./pond_header { PondHeader }
+import ./pond_people { are_you_playing }
+import ./wording
 
 view RoundScreen(id: Text, number: Int) at "/ponds/{id}/rounds/{number}" in Shell {
   live pond = await Server.ponds.one(id)
   live round = await Server.rounds.one(id, number)
+  live card = await Server.matches.of_round(id, number)
 
   <title>"Round {number} at {@pond.name}"</title>
   <main class="flow" class.is-folding={@round.stage is :folding}>
     <PondHeader pond={@pond}/>
+    if @card is some(card) {
+      <p class="place">
+        <strong>"Round {number}"</strong>
+        " · "
+        <span>{wording.place(card.place_of(number), card.length())}</span>
+      </p>
+    }
     match @round.stage {
-      :folding => <Folding round={@round} is_host={@pond.is_host}/>
+      :folding => <Folding round={@round} is_host={@pond.is_host} is_in_match={@card is not none}/>
       :opened => <OpeningShow round={@round}><Onward pond={@pond} number={number}/></OpeningShow>
       :called_off => <CalledOff pond={@pond} number={number} winner={@round.players[0]}/>
     }
@@ -44,10 +55,17 @@ view Onward(pond: PondView, number: Int) {
     router.push("/ponds/{pond.id}/rounds/{next}")
   }
 
+  fn go_on() {
+    next = await Server.matches.next_round(pond.id, number)
+    router.push("/ponds/{pond.id}/rounds/{next}")
+  }
+
   if pond.latest_round > number {
     <a class="button primary" href="/ponds/{pond.id}/rounds/{pond.latest_round}">
       "Go to round {pond.latest_round}"
     </a>
+  } else if pond.match_in_play is not none and are_you_playing(pond) {
+    <button class="primary" on.click={await go_on()}>"Next round"</button>
   } else if pond.is_host and pond.people.size >= seats.fewest {
     <button class="primary" on.click={await play_again()}>"Play again"</button>
   } else {

@@ -4,7 +4,7 @@ import ../../share/lilies { Lily, petals_each }
 import ../../share/round_view { RoundView }
 import ./turn_clock { TurnClock }
 
-pub view TurnBanner(round: RoundView, is_host: Bool) {
+pub view TurnBanner(round: RoundView, is_host: Bool, is_in_match: Bool) {
   current = round.players.first() else return
 
   <div class="banner" class.yours={current.is_you}>
@@ -12,7 +12,9 @@ pub view TurnBanner(round: RoundView, is_host: Bool) {
       <h2>
         if current.is_you { "Your turn" } else { "{current.name} is folding" }
       </h2>
-      <p>"Petal {round.petal_count() + 1} of {Lily.all.size * petals_each}. {aim(round)}"</p>
+      <p>
+        "Petal {round.petal_count() + 1} of {Lily.all.size * petals_each}. {aim(round, is_in_match)}"
+      </p>
     </div>
     <ol class="order" aria-label="Order of turns">
       for player in round.players {
@@ -23,7 +25,8 @@ pub view TurnBanner(round: RoundView, is_host: Bool) {
   </div>
 }
 
-fn aim(round: RoundView) -> Text {
-  spot = round.you()?.spot else return "You're watching, and will play in the next round."
+fn aim(round: RoundView, is_in_match: Bool) -> Text {
+  when = if is_in_match { "after the match" } else { "in the next round" }
+  spot = round.you()?.spot else return "You're watching, and will play {when}."
   "Steer any lily toward your secret spot, {spot.name()}."
 }

@@ -11,6 +11,12 @@ expect list(["Ann", "Bo", "Cy"]) == "Ann, Bo and Cy"
 
 pub fn steps(count: Int) -> Text { count.with_noun("step", "steps") }
 
+// Where a round comes in its match.
+pub fn place(number: Int, length: Int) -> Text { "{number} of {length} in the match" }
+
+// For a match that's between rounds.
+pub fn progress(played: Int, length: Int) -> Text { "Match: {played} of {length} played" }
+
 // For a drawing, where the browser can't cut text short by itself.
 pub fn shortened(text: Str, most: Int) -> Text {
   if text.char_count() <= most { return text }
