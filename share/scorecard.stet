@@ -33,8 +33,9 @@ pub fn Scorecard.length(self) -> Int { @entries.size }
 // Where one of the pond's rounds comes in the match, counting from 1.
 pub fn Scorecard.place_of(self, round_number: Int) -> Int { round_number - @first_round + 1 }
 
-// The scorecard without the rounds that follow its first `count`.
-pub fn Scorecard.through(self, count: Size) -> Scorecard {
+// The scorecard without any round that follows this one of the pond's.
+pub fn Scorecard.through(self, round_number: Int) -> Scorecard {
+  count = max(@place_of(round_number), 0)
   Scorecard {
     ..self,
     is_over: @is_over and @entries.all(entry => entry.marks.size <= count),

@@ -4,19 +4,25 @@ import icons { Icon }
 import ../../share/lilies { petals_each }
 import ../../share/outcome { Course, Placing }
 import ../../share/round_view { FoldedLily, RoundView }
+import ../../share/scorecard { Scorecard }
 import ./board { Afloat, Board, Lilies, Spot, SpotLabel, Trail }
+import ./champion { Champion }
 import ./flower { LilyIcon }
 import ./petal_row { HiddenPetal, LilyCard, Petal, PetalRow, Slot }
 import ./replay
+import ./scorecard_table { ScorecardPanel }
 import ./wording
 
-// The children are offered once the winner has been shown.
-pub view OpeningShow(round: RoundView, children: view()) {
+// The children are offered once the winner has been shown. `card` is none for a single round.
+pub view OpeningShow(round: RoundView, card: Scorecard?, children: view()) {
   var opened = 0
   var is_playing = true
   live courses = replay.so_far(outcome.courses(round), @opened)
   live placings = outcome.placings(round.players, @courses)
   live is_over = @opened == replay.length
+
+  // This round only counts once its lilies have landed.
+  live card_so_far = card?.through(round.turn.round_number - (if @is_over { 0 } else { 1 }))
 
   task play {
     run while @is_playing and not @is_over
@@ -30,7 +36,10 @@ pub view OpeningShow(round: RoundView, children: view()) {
 
   <div class="pondside">
     if @is_over {
-      <Verdict placings={@placings}>children()</Verdict>
+      <div class="controls">
+        if @card_so_far is some(so_far) { <Champion card={so_far}/> }
+        <Verdict placings={@placings} is_in_match={card is not none}>children()</Verdict>
+      </div>
     } else {
       <Commentary round={round} moving={replay.moving(@courses)}/>
     }
@@ -57,6 +66,7 @@ pub view OpeningShow(round: RoundView, children: view()) {
         <OpenedLily folded={round.lily(course.lily)} course={course}/>
       }
       <Placings placings={@placings} is_final={@is_over}/>
+      if @card_so_far is some(so_far) { <ScorecardPanel card={so_far}/> }
     </div>
   </div>
 }
@@ -78,12 +88,12 @@ view Commentary(round: RoundView, moving: Course?) {
   </div>
 }
 
-view Verdict(placings: List<Placing>, children: view()) {
+view Verdict(placings: List<Placing>, is_in_match: Bool, children: view()) {
   live winners = placings.filter(placing => placing.is_winner)
 
   <div class="banner verdict" class.yours={@winners.any(winner => winner.player.is_you)}>
     <div role="status">
-      <h2>{headline(@winners)}</h2>
+      <h2>{headline(@winners, is_in_match)}</h2>
       if @winners.first() is some(winner) {
         <p>
           if winner.distance == 0 {
@@ -98,14 +108,16 @@ view Verdict(placings: List<Placing>, children: view()) {
   </div>
 }
 
-fn headline(winners: [Placing]) -> Text {
+// Winning one of a match's rounds mustn't read as winning the match.
+fn headline(winners: [Placing], is_in_match: Bool) -> Text {
   if winners is [winner] {
-    return if winner.player.is_you { "You win!" } else { "{winner.player.name} wins" }
+    what = if is_in_match { " the round" } else { "" }
+    return if winner.player.is_you { "You win{what}!" } else { "{winner.player.name} wins{what}" }
   }
 
   names =
     winners.sorted_by(it => (not it.player.is_you, it.player.name[..])).map(it => it.player.label())
-  "{wording.list(names)} share the win"
+  "{wording.list(names)} share the {if is_in_match { "round" } else { "win" }}"
 }
 
 view Playback(edit opened: Int, edit is_playing: Bool) {

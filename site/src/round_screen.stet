@@ -1,15 +1,18 @@
 // One round of a pond.
 import router
 import ../../share/round_view { Player }
+import ../../share/scorecard { Scorecard }
 import ../../share/seats
 import ../../src/matches
 import ../../src/ponds { PondView }
 import ../../src/rounds
+import ./champion { Champion }
 import ./folding { Folding }
 import ./layout { Shell }
 import ./opening_show { OpeningShow }
 import ./pond_header { PondHeader }
 import ./pond_people { are_you_playing }
+import ./scorecard_table { ScorecardPanel }
 import ./wording
 
 view RoundScreen(id: Text, number: Int) at "/ponds/{id}/rounds/{number}" in Shell {
@@ -29,13 +32,24 @@ view RoundScreen(id: Text, number: Int) at "/ponds/{id}/rounds/{number}" in Shel
     }
     match @round.stage {
       :folding => <Folding round={@round} is_host={@pond.is_host} is_in_match={@card is not none}/>
-      :opened => <OpeningShow round={@round}><Onward pond={@pond} number={number}/></OpeningShow>
-      :called_off => <CalledOff pond={@pond} number={number} winner={@round.players[0]}/>
+      :opened => <OpeningShow round={@round} card={@card}>
+        <Onward pond={@pond} number={number}/>
+      </OpeningShow>
+      :called_off => <CalledOff
+        pond={@pond}
+        number={number}
+        winner={@round.players[0]}
+        card={@card}
+      />
+    }
+    if @round.stage is :folding and @card is some(card) {
+      <div class="below"><ScorecardPanel card={card.through(number - 1)}/></div>
     }
   </main>
 }
 
-view CalledOff(pond: PondView, number: Int, winner: Player) {
+view CalledOff(pond: PondView, number: Int, winner: Player, card: Scorecard?) {
+  if card is some(it) { <Champion card={it}/> }
   <div class="empty">
     <h2>"Round {number} was called off"</h2>
     <p>
@@ -46,6 +60,7 @@ view CalledOff(pond: PondView, number: Int, winner: Player) {
     <p>"Too few players were left to finish it, so its lilies stay closed."</p>
     <div><Onward pond={pond} number={number}/></div>
   </div>
+  if card is some(it) { <div class="below"><ScorecardPanel card={it}/></div> }
 }
 
 // Where to go from a round that's over.

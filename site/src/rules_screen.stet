@@ -80,7 +80,7 @@ view Practice() {
         <PetalRow lily={:pink}>
           for _unfolded in @petals.size..petals_each { <Slot><MissingPetal/></Slot> }
           for i, step in @course.steps key i {
-            <Slot caption={ordinals[i]}>
+            <Slot caption={wording.ordinals[i]}>
               <Petal
                 instruction={step.instruction}
                 look={if step.is_skipped { :skipped } else { :readable }}
@@ -98,8 +98,6 @@ view Practice() {
     </div>
   </div>
 }
-
-const ordinals: List<Text> = ["1st", "2nd", "3rd", "4th", "5th", "6th"]
 
 fn progress(course: Course) -> Text {
   end = course.end().square

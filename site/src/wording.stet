@@ -9,6 +9,9 @@ pub fn list(names: [Text]) -> Text {
 expect list([]) == "" and list(["Ann"]) == "Ann"
 expect list(["Ann", "Bo", "Cy"]) == "Ann, Bo and Cy"
 
+// A lily has six petals, and a match has up to six rounds.
+pub const ordinals: List<Text> = ["1st", "2nd", "3rd", "4th", "5th", "6th"]
+
 pub fn steps(count: Int) -> Text { count.with_noun("step", "steps") }
 
 // Where a round comes in its match.

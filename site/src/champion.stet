@@ -1,0 +1,45 @@
+// The end of a match.
+import icons { Icon }
+import ../../share/lilies { Lily }
+import ../../share/scorecard { Scorecard }
+import ./wording
+
+// This draws nothing until the match is over.
+pub view Champion(card: Scorecard) {
+  if not card.is_over { return }
+
+  <div class="champion" role="status">
+    <div class="shower" aria-hidden="true">
+      for i in 0..18 {
+        <span
+          class="lily-{Lily.all[i % 3].name}"
+          style.left="{i * 37 % 100}%"
+          style.animation-delay="{i * 170}ms"
+        ></span>
+      }
+    </div>
+    <Icon name={icons.crown}/>
+    <h2>{headline(card)}</h2>
+    <p>{reason(card)}</p>
+  </div>
+}
+
+pub fn headline(card: Scorecard) -> Text {
+  winners = card.winners().sorted_by(it => (not it.is_you, it.name[..]))
+  [winner] = winners else return "{wording.list(winners.map(it => it.label()))} share the match"
+  who = if winner.is_you { "You win" } else { "{winner.name} wins" }
+  if card.is_won_by_default() { "{who} the match by default" } else { "{who} the match" }
+}
+
+fn reason(card: Scorecard) -> Text {
+  if card.is_won_by_default() { return "Nobody else stayed to its end." }
+  [first, second, ..] = card.ranked() else panic("a match has two players")
+  total = wording.steps(first.total())
+  if first.total() < second.total() {
+    "A total of {total} in {card.length()} rounds, to the runner-up's {second.total()}."
+  } else if first.wins() > second.wins() {
+    "Level at {total}, and ahead by {first.wins().with_noun("round", "rounds")} to {second.wins()}."
+  } else {
+    "Level at {total}, and on rounds won."
+  }
+}

@@ -1,0 +1,120 @@
+// A match's scorecard and its champion, as the screens show them.
+import test_tabs { BrowserTab, css }
+import server/scenarios { becomes_true, wait }
+import ./account { joined }
+import ./friends { playing }
+import ./invitations
+import ./main { play }
+import ./rivals { gather_for_match, going_on, leave, load_dice, play_match, play_out }
+
+with scenarios, test_tabs
+
+// Each row of the scorecards on the screen, with a dot for a cell that's empty.
+pub fn card_rows(tab: BrowserTab) -> List<Text> {
+  cells = tab.texts(css(".scorecard tbody tr > *")).map(it => if it == "" { "." } else { copy it })
+  cells.chunks(tab.count(css(".scorecard thead th"))).map(row => row.join(" "))
+}
+
+fn ending(tab: BrowserTab) -> List<Text> { tab.texts(css(".champion :is(h2, p)")) }
+
+test "a round's screen only adds that round, and names the champion, once the lilies have landed" {
+  play(() => {
+    friends = gather_for_match(["Ann", "Bo", "Cy"])
+    play_match(friends, [[1, 2, 4], [0, 1, 3]])
+    load_dice([1, 5, 1])
+    _ = friends.host().send(going_on(friends, 2))
+    tab = friends.round_tab("Cy")
+    so_far: List<Text> = ["Ann 1 0 . 1", "Bo 2 1 . 3", "You 4 3 . 7"]
+    expect tab.texts(css(".scorecard thead th")) == ["Player", "1st", "2nd", "3rd", "Total"]
+    expect card_rows(tab) == so_far
+
+    play_out(friends)
+    expect becomes_true(2s, () => tab.is_visible("Every petal is folded"))
+    while not tab.is_visible("Replay") {
+      expect card_rows(tab) == so_far and ending(tab) == [] and tab.count(css(".player svg")) == 0
+      wait(1s)
+    }
+
+    expect card_rows(tab) == ["Bo 2 1 1 4", "Ann 1 0 5 6", "You 4 3 1 8"]
+    expect ending(tab)
+      == ["Bo wins the match", "A total of 4 steps in 3 rounds, to the runner-up's 6."]
+    expect tab.texts(css(".player:has(svg)")) == ["Bo"]
+      and tab.is_visible("You and Bo share the round")
+    tab.click("Replay")
+    expect card_rows(tab) == so_far and ending(tab) == []
+
+    // Someone who is catching up isn't shown a later round either.
+    tab.visit("{friends.address()}/rounds/1")
+    expect card_rows(tab) == ["Ann . . . 0", "Bo . . . 0", "You . . . 0"]
+    tab.click("To the end")
+    expect card_rows(tab) == ["Ann 1 . . 1", "Bo 2 . . 2", "You 4 . . 4"] and ending(tab) == []
+    expect tab.is_visible("Ann wins the round")
+  })
+}
+
+test "the ending says how a level match was decided" {
+  play(() => {
+    is_shared = each(false, true)
+    friends = gather_for_match(if is_shared { ["Ann", "Bo"] } else { ["Ann", "Bo", "Cy"] })
+    play_match(
+      friends,
+      if is_shared { [[1, 3], [3, 1]] } else { [[1, 2, 3], [1, 2, 3], [4, 2, 3]] },
+    )
+    tab = friends.round_tab("Ann")
+    tab.click("To the end")
+    expect ending(tab)
+      == if is_shared {
+        ["You and Bo share the match", "Level at 4 steps, and on rounds won."]
+      } else {
+        ["You win the match", "Level at 6 steps, and ahead by 2 rounds to 1."]
+      }
+  })
+}
+
+test "someone who is out comes last as Left, and someone who joined has no row" {
+  play(() => {
+    (friends, ed) = (gather_for_match(["Ann", "Bo", "Cy", "Di"]), joined("Ed"))
+    play_match(friends, [[3, 0, 2, 1]])
+    leave(friends, "Bo")
+    for late in [friends.named("Bo"), ed] {
+      _ = late.send(Server.invitations.accept(friends.code()))
+    }
+
+    load_dice([1, 5, 2])
+    _ = friends.host().send(going_on(friends, 1))
+    play_out(friends)
+
+    tab = ed.open_tab("{friends.address()}/rounds/2")
+    tab.click("To the end")
+    expect card_rows(tab) == ["Cy 2 1 . . 3", "Ann 3 2 . . 5", "Di 1 5 . . 6", "Bo 0 – . . Left"]
+  })
+}
+
+test "a match that's won by default ends on its latest round's screen" {
+  play(() => {
+    (friends, is_during_round) = (gather_for_match(["Ann", "Bo"]), each(false, true))
+    play_match(friends, [[5, 0]])
+    if is_during_round { _ = friends.host().send(going_on(friends, 1)) }
+    tab = friends.round_tab("Ann")
+    if not is_during_round { tab.click("To the end") }
+    leave(friends, "Bo")
+
+    by_default: List<Text> = ["You win the match by default", "Nobody else stayed to its end."]
+    expect becomes_true(2s, () => ending(tab) == by_default)
+    expect card_rows(tab)
+      == if is_during_round { ["You 5 – 5", "Bo 0 – Left"] } else { ["You 5 . 5", "Bo 0 . Left"] }
+    expect tab.is_visible("Round 2 was called off") == is_during_round
+    expect not tab.is_visible("Next round")
+  })
+}
+
+test "a single round has no scorecard" {
+  play(() => {
+    friends = playing(["Ann", "Bo"])
+    tab = friends.round_tab("Ann")
+    expect tab.count(css(".scorecard, .place")) == 0
+    friends.finish()
+    expect becomes_true(1m, () => tab.is_visible("Play again"))
+    expect tab.count(css(".scorecard, .place, .champion")) == 0
+  })
+}
