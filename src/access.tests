@@ -19,7 +19,7 @@ import ./main { play }
 // This fails if a user can see or change what's another's. It finds each export by itself.
 test "each route keeps users apart" with scenarios {
   set_time_limit(5m)
-  access_test.run(play, set_up_users, [
+  access_test.run(play, name => set_up_users(name, goes_on: true), [
     :shared("/_calls/account/join"),
     :shared("/_calls/reset/*"),
 
@@ -61,7 +61,7 @@ test "only its author can tell what's on a covered petal" with scenarios {
 }
 
 // This is called for each of two users, on one server.
-fn set_up_users(name: Str) -> Customer {
+fn set_up_users(name: Str, goes_on: Bool) -> Customer {
   signed_out = joined("old-{name}")
   expect signed_out.post("/_calls/sign_out", "").status() == 204
 
@@ -80,7 +80,7 @@ fn set_up_users(name: Str) -> Customer {
   move_clock(3m)
   friends.named(friends.order()[1]).send(Server.turns.pass_on(Seen.of(friends.round().turn)))
 
-  play_into_a_match(friends)
+  start_a_match(friends, goes_on)
   removing = Server.invitations.remove(id, friends.id_of("left-{name}"))
   Customer {
     people: friends.people,
@@ -89,13 +89,15 @@ fn set_up_users(name: Str) -> Customer {
   }
 }
 
-// The same friends begin the second round of a match, at another pond.
-fn play_into_a_match(friends: Friends) {
+// The same friends start a match at another pond, and may go on to its second round. The search
+// can't replay a whole round, whose order is shuffled, so model.tests generates what follows one.
+fn start_a_match(friends: Friends, goes_on: Bool) {
   id = friends.host().send(Server.ponds.create("Duck Pond"))
   elsewhere = Friends { ..friends, pond_id: id }
   _ = friends.people[1].send(Server.invitations.accept(elsewhere.code()))
   friends.host().send(Server.hosting.set_format(id, :match))
   _ = elsewhere.start()
+  if not goes_on { return }
 
   // This sends fewer requests than `play_out`, since a set-up is run many times.
   order = elsewhere.order()
@@ -111,5 +113,5 @@ fn play_into_a_match(friends: Friends) {
 // breaks a rule, panics or gets a 500.
 test "no request breaks a rule" (seed: request_search.Seed) with scenarios {
   set_time_limit(5m)
-  request_search.run(play, seed, set_up_users)
+  request_search.run(play, seed, name => set_up_users(name, goes_on: false))
 }
