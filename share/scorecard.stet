@@ -30,6 +30,9 @@ pub data Scorecard {
 // How many rounds the match has, unless it's won by default.
 pub fn Scorecard.length(self) -> Int { @entries.size }
 
+// How many of its rounds are over.
+pub fn Scorecard.played(self) -> Int { @entries.first()?.marks.size else 0 }
+
 // Where one of the pond's rounds comes in the match, counting from 1.
 pub fn Scorecard.place_of(self, round_number: Int) -> Int { round_number - @first_round + 1 }
 

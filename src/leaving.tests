@@ -12,7 +12,7 @@ with scenarios, test_tabs
 // The rows of a table on the scores screen, with " | " between their cells.
 pub fn rows(tab: BrowserTab, table: Str) -> List<Text> {
   cells = tab.texts(css(".{table} tbody tr > :not(:has(.name)), .{table} tbody .name"))
-  cells.chunks(4).map(row => row.join(" | "))
+  cells.chunks(tab.count(css(".{table} thead th"))).map(row => row.join(" | "))
 }
 
 fn leave_and_rejoin(friends: Friends, name: Str) {
@@ -28,7 +28,7 @@ test "walking out of a round of two gives the other player the win" {
 
     (ann, bo) = (friends.scores_tab("Ann"), friends.scores_tab("Bo"))
     for tab in [ann, bo] {
-      expect rows(tab, "standings") == ["Ann | 1 | 0 | 1", "Bo | 0 | 0 | 1"]
+      expect rows(tab, "standings") == ["Ann | 1 | 0 | 1 | 0", "Bo | 0 | 0 | 1 | 0"]
     }
 
     expect rows(ann, "past-rounds") == ["Round 1 | Ann | By default | By default"]
@@ -61,7 +61,8 @@ test "whoever left a round that then opens has played it, and can't win with the
 
     friends.fold(sample_folds[17].0, sample_folds[17].1)
     tab.reload()
-    expect rows(tab, "standings") == ["Cy | 1 | 0 | 1", "Ann | 0 | 0 | 1", "Bo | 0 | 0 | 1"]
+    expect rows(tab, "standings")
+      == ["Cy | 1 | 0 | 1 | 0", "Ann | 0 | 0 | 1 | 0", "Bo | 0 | 0 | 1 | 0"]
     expect rows(tab, "past-rounds") == ["Round 1 | Cy | 2 steps | Didn't play"]
     for (name, yours) in [("Ann", "5 steps"), ("Bo", "Left"), ("Cy", "2 steps")] {
       expect rows(friends.scores_tab(name), "past-rounds") == ["Round 1 | Cy | 2 steps | {yours}"]
@@ -78,7 +79,7 @@ test "one who leaves at once and one who is removed have both played" {
     move_clock(2m)
     friends.host().send(Server.invitations.remove(friends.pond_id, friends.id_of("Bo")))
     expect rows(friends.scores_tab("Ann"), "standings")
-      == ["Ann | 1 | 0 | 1", "Bo | 0 | 0 | 1", "Cy | 0 | 0 | 1"]
+      == ["Ann | 1 | 0 | 1 | 0", "Bo | 0 | 0 | 1 | 0", "Cy | 0 | 0 | 1 | 0"]
   })
 }
 
@@ -91,7 +92,7 @@ test "the frog can win by default" {
     friends.host().send(Server.invitations.leave(friends.pond_id))
 
     tab = di.open_tab("{friends.address()}/scores")
-    expect rows(tab, "standings") == ["Frog | 1 | 0 | 1", "Ann | 0 | 0 | 1"]
+    expect rows(tab, "standings") == ["Frog | 1 | 0 | 1 | 0", "Ann | 0 | 0 | 1 | 0"]
     expect rows(tab, "past-rounds") == ["Round 1 | Frog | By default | Didn't play"]
     tab.click(css(".past-rounds a"))
     expect tab.is_visible("Frog wins by default")

@@ -52,7 +52,7 @@ test "someone who has gone keeps their name at that pond, until they rejoin" wit
 // Reads Ann's scores and her replay of the first round, which the second player won.
 fn expect_winner_is_called(friends: Friends, name: Text) {
   tab = friends.scores_tab("Ann")
-  expect rows(tab, "standings") == ["{name} | 1 | 1 | 1", "Ann | 0 | 0 | 1"]
+  expect rows(tab, "standings") == ["{name} | 1 | 1 | 1 | 0", "Ann | 0 | 0 | 1 | 0"]
   expect rows(tab, "past-rounds") == ["Round 1 | {name} | Bullseye | 5 steps"]
   tab.click(css(".past-rounds a"))
   tab.click("To the end")

@@ -3,7 +3,9 @@ import test_tabs { BrowserTab, css }
 import server/scenarios { becomes_true, wait }
 import ./account { joined }
 import ./friends { playing }
+import ./hosting
 import ./invitations
+import ./leaving { rows }
 import ./main { play }
 import ./rivals { gather_for_match, going_on, leave, load_dice, play_match, play_out }
 
@@ -116,5 +118,62 @@ test "a single round has no scorecard" {
     friends.finish()
     expect becomes_true(1m, () => tab.is_visible("Play again"))
     expect tab.count(css(".scorecard, .place, .champion")) == 0
+  })
+}
+
+test "the scores count matches won, and list each match with its winners and its scorecard" {
+  play(() => {
+    friends = gather_for_match(["Ann", "Bo", "Cy"])
+    play_match(friends, [[1, 2, 4], [0, 1, 3], [5, 1, 1]])
+    tab = friends.scores_tab("Cy")
+    expect tab.texts(css(".standings th"))
+      == ["Player", "Wins", "Bullseyes", "Played", "Matches won"]
+    expect rows(tab, "standings")
+      == ["Ann | 2 | 1 | 3 | 0", "Bo | 1 | 0 | 3 | 1", "Cy | 1 | 0 | 3 | 0"]
+    expect tab.texts(css(".past-rounds tbody tr > :nth-child(2)")) == ["Bo, Cy", "Ann", "Ann"]
+
+    // The second match is won by default, a single round follows, and the third has just begun.
+    play_match(friends, [[2, 0, 3]])
+    for name in ["Bo", "Cy"] { leave(friends, name) }
+    _ = friends.named("Cy").send(Server.invitations.accept(friends.code()))
+    friends.host().send(Server.hosting.set_format(friends.pond_id, :single_round))
+    _ = friends.start()
+    play_out(friends)
+    friends.host().send(Server.hosting.set_format(friends.pond_id, :match))
+    load_dice([1, 2])
+    _ = friends.start()
+
+    tab.visit("{friends.address()}/scores")
+    expect tab.texts(css(".matches :is(h3, a)")) == [
+      "Match: 0 of 2 played", "Match 3, from round 6",
+      "Ann wins the match by default", "Match 2, from round 4",
+      "Bo wins the match", "Match 1, from round 1",
+    ]
+    expect tab.texts(css(".scorecard .name"))
+      == ["Ann", "You", "Ann", "Bo", "You", "Bo", "Ann", "You"]
+    expect tab.texts(css(".scorecard strong")) == ["0", "0", "2", "Left", "Left", "4", "6", "8"]
+    expect tab.texts(css(".past-rounds .place"))
+      == [1, 3, 2, 1].map(place => "{place} of 3 in the match")
+  })
+}
+
+test "the scores have a match's scorecard from its start, and older matches on later pages" {
+  play(() => {
+    friends = gather_for_match(["Ann", "Bo"])
+    _ = friends.start()
+    tab = friends.scores_tab("Ann")
+    expect card_rows(tab).sorted() == ["Bo . . 0", "You . . 0"]
+
+    for _ in 0..6 {
+      leave(friends, "Bo")
+      _ = friends.named("Bo").send(Server.invitations.accept(friends.code()))
+      _ = friends.start()
+    }
+
+    tab.reload()
+    expect tab.count(css(".scorecard")) == 6
+    tab.click(css(".matches nav button", text: "2"))
+    expect tab.texts(css(".matches a")) == ["Match 1, from round 1"]
+    expect card_rows(tab) == ["You – . 0", "Bo – . Left"]
   })
 }

@@ -1,10 +1,14 @@
-// A pond's standings, and its past rounds.
+// A pond's standings, its matches and its past rounds.
 import avatar { Avatar }
 import extra/data_table
+import extra/data_table/pagination { Pagination }
+import ../../share/scorecard { Scorecard }
 import ../../src/ponds
 import ../../src/scores { PastRound, Standing }
+import ./champion
 import ./layout { Shell }
 import ./pond_header { PondHeader }
+import ./scorecard_table { ScorecardTable }
 import ./wording
 
 view ScoresScreen(id: Text) at "/ponds/{id}/scores" in Shell {
@@ -21,9 +25,10 @@ view ScoresScreen(id: Text) at "/ponds/{id}/scores" in Shell {
     } else {
       <div class="columns">
         <Standings standings={@scores.standings}/>
-        <PastRounds pond_id={id} rounds={@scores.rounds}/>
+        <PastRounds pond_id={id} rounds={@scores.rounds} matches={@scores.matches}/>
       </div>
     }
+    if not @scores.matches.is_empty() { <Matches pond_id={id} matches={@scores.matches}/> }
   </main>
 }
 
@@ -33,6 +38,7 @@ view Standings(standings: List<Standing>) {
     data_table.column("wins", "Wins"),
     data_table.column("bullseyes", "Bullseyes"),
     data_table.column("played", "Played"),
+    data_table.column("matches_won", "Matches won"),
   ]
   live table = data_table.table(standings, it => it.id, @columns, default_sort: "-wins")
 
@@ -56,7 +62,7 @@ view Standings(standings: List<Standing>) {
   </section>
 }
 
-view PastRounds(pond_id: Text, rounds: List<PastRound>) {
+view PastRounds(pond_id: Text, rounds: List<PastRound>, matches: List<Scorecard>) {
   live columns = [
     data_table.column("number", "Round"),
     data_table.column("winners", "Won by", cell_class: "wrap"),
@@ -70,9 +76,7 @@ view PastRounds(pond_id: Text, rounds: List<PastRound>) {
     <data_table.Table table={@table} label="Past rounds">
       view cell(round, field) {
         match field {
-          "number" => <a class="row-link" href="/ponds/{pond_id}/rounds/{round.number}">
-            "Round {round.number}"
-          </a>
+          "number" => <RoundLink pond_id={pond_id} number={round.number} matches={matches}/>
           "distance" => "{distance_text(round.distance)}"
           "your_distance" => "{your_result(round)}"
           else => "{@table.cell_text(round, field)}"
@@ -82,6 +86,55 @@ view PastRounds(pond_id: Text, rounds: List<PastRound>) {
     if @table.page_count > 1 { <data_table.Footer table={@table}/> }
     <small class="muted">"Choose a round to watch its lilies open again."</small>
   </section>
+}
+
+view RoundLink(pond_id: Text, number: Int, matches: List<Scorecard>) {
+  <a class="row-link" href="/ponds/{pond_id}/rounds/{number}">"Round {number}"</a>
+  if matches.first_where(it => 1 <= it.place_of(number) <= it.played()) is some(card) {
+    <small class="place muted">{wording.place(card.place_of(number), card.length())}</small>
+  }
+}
+
+const matches_per_page = 6
+
+// The newest is first, even if it's still being played.
+view Matches(pond_id: Text, matches: List<Scorecard>) {
+  var page: Size = 1
+  live page_count = matches.size.ceil_div(matches_per_page)
+  live shown = matches.reversed().chunks(matches_per_page).get(@page - 1) else []
+
+  <section class="matches stack">
+    <h2>"Matches"</h2>
+    <div class="cards">
+      for card in @shown { <MatchCard pond_id={pond_id} card={card}/> }
+    </div>
+    if @page_count > 1 {
+      <Pagination
+        page={@page}
+        page_count={@page_count}
+        label="Pages of matches"
+        on.change={@page = value}
+      />
+    }
+  </section>
+}
+
+view MatchCard(pond_id: Text, card: Scorecard) {
+  <article class="card stack">
+    <div>
+      <h3>
+        if card.is_over {
+          {champion.headline(card)}
+        } else {
+          {wording.progress(card.played(), card.length())}
+        }
+      </h3>
+      <a href="/ponds/{pond_id}/rounds/{card.first_round}">
+        "Match {card.number}, from round {card.first_round}"
+      </a>
+    </div>
+    <ScorecardTable card={card}/>
+  </article>
 }
 
 fn your_result(round: PastRound) -> Text {
