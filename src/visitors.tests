@@ -23,6 +23,15 @@ test "a visitor reads the rules, and lands the practice lily by folding backward
   })
 }
 
+test "how to play explains matches" {
+  play(() => {
+    tab = open_tab("/how-to-play")
+    expect tab.is_visible("Playing a match")
+    expect tab.has_text(css(".matches"), "one round for each player")
+    expect tab.has_text(css(".matches"), "the lowest total wins")
+  })
+}
+
 test "a visitor with a pond's link is told why to sign in, and can read the rules first" {
   play(() => {
     expect open_tab("/").count(css(".alert")) == 0

@@ -11,3 +11,5 @@
 .steps li { margin: 0; counter-increment: step }
 .steps h2 { margin-bottom: .35rem; color: var(--foreground); font-size: 1.05rem }
 .steps h2::before { content: counter(step) ". "; color: var(--primary-text) }
+
+.matches { max-width: 46rem; margin: 0 }

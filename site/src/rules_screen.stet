@@ -47,8 +47,27 @@ view RulesScreen() at "/how-to-play" in Layout {
         </li>
       </ol>
       <Practice/>
+      <Matches/>
     </main>
   </div>
+}
+
+view Matches() {
+  <section class="stack">
+    <h2>"Playing a match"</h2>
+    <ul class="matches">
+      <li>
+        "The host can choose a match in place of a single round. It has one round for each player, and you take turns to go first. The lilies and the pace stay the same, and the spots are dealt afresh."
+      </li>
+      <li>
+        "Your steps from each round are added up, and the lowest total wins. Between equal totals, whoever won more rounds wins. Those who are still level share the match."
+      </li>
+      <li>"No clock runs between rounds, and any of the match's players can start the next."</li>
+      <li>
+        "If you leave, you're out for good, and the last player left wins by default. If you join during a match, you watch until it ends."
+      </li>
+    </ul>
+  </section>
 }
 
 const start = Pose { square: Square { column: 2, row: 4 }, heading: :north }
