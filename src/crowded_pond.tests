@@ -1,18 +1,22 @@
 // Every screen, at its fullest and with the longest names.
 import test_tabs { BrowserTab, css, open_blank_tab }
 import server/scenarios { becomes_true, move_clock }
+import ../share/format { Format }
 import ./friends { Friends, gather, sample_folds }
+import ./hosting
 import ./invitations
 import ./main { play }
 import ./ponds
+import ./rivals { going_on }
 
 with scenarios, test_tabs
 
-fn crowded_pond() -> Friends {
+fn crowded_pond(format: Format) -> Friends {
   friends = gather(["a", "b", "c", "d", "e", "f"].map(letter => "{letter}{"w".repeat(29)}"))
+  friends.host().send(Server.hosting.set_format(friends.pond_id, format))
   _ = friends.start()
   friends.finish()
-  _ = friends.start()
+  _ = if format is :match { friends.host().send(going_on(friends, 1)) } else { friends.start() }
   for (lily, instruction) in sample_folds[..14] { friends.fold(lily, instruction) }
   friends
 }
@@ -20,7 +24,7 @@ fn crowded_pond() -> Friends {
 test "no screen is wider than a small phone" {
   set_time_limit(2m)
   play(() => {
-    friends = crowded_pond()
+    friends = crowded_pond(each(Format.all))
     tab = friends.host().open_tab("/")
     tab.resize(340, 700)
     pond = friends.address()
@@ -50,6 +54,19 @@ test "no screen is wider than a small phone" {
   })
 }
 
+test "the longest names leave Matches won in view" {
+  set_time_limit(2m)
+  play(() => {
+    tab = crowded_pond(:match).scores_tab("a{"w".repeat(29)}")
+    for width in [800, 1000, 1200] {
+      tab.resize(width, 800)
+      (card, heading) =
+        (tab.bounding_box(css(".standings")), tab.bounding_box(css(".standings th:last-child")))
+      expect heading.x + heading.width <= card.x + card.width
+    }
+  })
+}
+
 // The second round's screen, on a phone with a touch screen.
 fn phone(friends: Friends, name: Str) -> BrowserTab {
   friends.round_tab(name).close()  // This signs their browser in.
@@ -75,7 +92,7 @@ fn expect_turn_fits(tab: BrowserTab) {
 test "on a phone, the pond stays in view while a player chooses and folds" {
   set_time_limit(2m)
   play(() => {
-    friends = crowded_pond()
+    friends = crowded_pond(each(Format.all))
     (tab, host) = (phone(friends, friends.order()[0]), phone(friends, friends.names[0]))
     for choice in [
       "White lily",
@@ -96,10 +113,44 @@ test "on a phone, the pond stays in view while a player chooses and folds" {
   })
 }
 
+test "a scorecard of six is readable on a phone" {
+  set_time_limit(2m)
+  play(() => {
+    friends = crowded_pond(:match)
+    tab = phone(friends, friends.names[0])
+    expect_scorecard_fits(tab)
+
+    // During a turn it's below the first screen, and can be scrolled to.
+    expect tab.bounding_box(css(".scorecard")).y >= 800.0
+    tab.hover(css(".scorecard-panel small"))
+    expect 0.0 <= tab.bounding_box(css(".scorecard-panel small")).y < 800.0
+
+    for (lily, instruction) in sample_folds[14..] { friends.fold(lily, instruction) }
+    for after in 2..6 {
+      _ = friends.host().send(going_on(friends, after))
+      friends.finish()
+    }
+
+    tab.visit("{friends.address()}/scores")
+    expect_scorecard_fits(tab)
+    tab.visit("{friends.address()}/rounds/6")
+    tab.click("To the end")
+    expect_scorecard_fits(tab)
+  })
+}
+
+// Every cell is within the screen's width, and only a name may be cut short.
+fn expect_scorecard_fits(tab: BrowserTab) {
+  cells = tab.bounding_boxes(css(".scorecard tr > *"))
+  expect cells.size == 7 * 8 and cells.all(box => box.x >= 0.0 and box.x + box.width <= 390.0)
+  expect cells[0].width >= 90.0 and cells.all(box => box.width >= 28.0)
+  expect not tab.overflows_horizontally(css(".scorecard > *"))
+}
+
 test "pressing things at random doesn't break a round's screen" {
   set_time_limit(2m)
   play(() => {
-    friends = crowded_pond()
+    friends = crowded_pond(each(Format.all))
     friends.next_player().open_tab("{friends.address()}/rounds/{each(1, 2)}").run_random_steps(60)
   })
 }

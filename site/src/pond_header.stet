@@ -2,11 +2,12 @@
 import router
 import ../../src/ponds { PondView }
 
-pub view PondHeader(pond: PondView) {
+// The children go under the name.
+pub view PondHeader(pond: PondView, children: view()) {
   // This takes the place of the screen's own title, for someone who is in another tab.
   if pond.is_your_turn { <title>"Your turn at {pond.name}"</title> }
   <header>
-    <h1>{pond.name}</h1>
+    <hgroup><h1>{pond.name}</h1>children()</hgroup>
     if pond.latest_round > 0 {
       <nav aria-label="This pond">
         <PondLink to="/ponds/{pond.id}">"Gathering"</PondLink>

@@ -22,14 +22,14 @@ view RoundScreen(id: Text, number: Int) at "/ponds/{id}/rounds/{number}" in Shel
 
   <title>"Round {number} at {@pond.name}"</title>
   <main class="flow" class.is-folding={@round.stage is :folding}>
-    <PondHeader pond={@pond}/>
-    if @card is some(card) {
-      <p class="place">
-        <strong>"Round {number}"</strong>
-        " · "
-        <span>{wording.place(card.place_of(number), card.length())}</span>
-      </p>
-    }
+    <PondHeader pond={@pond}>
+      if @card is some(card) {
+        <p class="place">
+          <span>"Round {number} · "</span>
+          {wording.place(card.place_of(number), card.length())}
+        </p>
+      }
+    </PondHeader>
     match @round.stage {
       :folding => <Folding round={@round} is_host={@pond.is_host} is_in_match={@card is not none}/>
       :opened => <OpeningShow round={@round} card={@card}>

@@ -15,5 +15,5 @@
 .name { overflow: hidden; text-overflow: ellipsis; white-space: nowrap }
 
 @media (max-width: 30rem) {
-  .scorecard-panel { padding-inline: .5rem }
+  .scorecard-panel { padding-inline: .75rem }
 }

@@ -1,13 +1,15 @@
-.columns { align-items: start }
+.columns { --column-width: 32rem; align-items: start }
+
+/* A long name wraps, so that it doesn't push the last column out of view. */
+.name { min-width: 4rem; overflow-wrap: anywhere; white-space: normal }
 .row { flex-wrap: nowrap }
 .row-link { color: var(--primary-text); font-weight: 500 }
 .place { display: block }
 
-.cards { display: grid; grid-template-columns: repeat(auto-fill, minmax(min(100%, 24rem), 1fr)); gap: 1rem; align-items: start }
-.cards > .card { --gap: .6rem; gap: .6rem; min-width: 0; padding: .9rem 1rem }
-.cards h3 { margin: 0; overflow-wrap: anywhere }
-.cards a { font-size: .85rem }
+article { min-width: 0; margin: 0 }
+article h3 { margin: 0; overflow-wrap: anywhere }
+article a { font-size: .85rem }
 
 @media (max-width: 30rem) {
-  .cards > .card { padding-inline: .5rem }
+  .matches { padding-inline: .75rem }
 }

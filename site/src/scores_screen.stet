@@ -22,13 +22,16 @@ view ScoresScreen(id: Text) at "/ponds/{id}/scores" in Shell {
       <p class="empty">
         "No lilies have opened here yet. Finish a round, and its winner will be listed."
       </p>
+      <Matches pond_id={id} matches={@scores.matches}/>
     } else {
       <div class="columns">
-        <Standings standings={@scores.standings}/>
+        <div class="stack">
+          <Standings standings={@scores.standings}/>
+          <Matches pond_id={id} matches={@scores.matches}/>
+        </div>
         <PastRounds pond_id={id} rounds={@scores.rounds} matches={@scores.matches}/>
       </div>
     }
-    if not @scores.matches.is_empty() { <Matches pond_id={id} matches={@scores.matches}/> }
   </main>
 }
 
@@ -103,11 +106,10 @@ view Matches(pond_id: Text, matches: List<Scorecard>) {
   live page_count = matches.size.ceil_div(matches_per_page)
   live shown = matches.reversed().chunks(matches_per_page).get(@page - 1) else []
 
-  <section class="matches stack">
+  if matches.is_empty() { return }
+  <section class="matches card stack">
     <h2>"Matches"</h2>
-    <div class="cards">
-      for card in @shown { <MatchCard pond_id={pond_id} card={card}/> }
-    </div>
+    for card in @shown { <PastMatch pond_id={pond_id} card={card}/> }
     if @page_count > 1 {
       <Pagination
         page={@page}
@@ -119,8 +121,8 @@ view Matches(pond_id: Text, matches: List<Scorecard>) {
   </section>
 }
 
-view MatchCard(pond_id: Text, card: Scorecard) {
-  <article class="card stack">
+view PastMatch(pond_id: Text, card: Scorecard) {
+  <article>
     <div>
       <h3>
         if card.is_over {
