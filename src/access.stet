@@ -183,11 +183,27 @@ pub fn petal(db: State, member: Member, number: Int, position: Int) -> Instructi
 
 // Each of the pond's matches with its number, from the first.
 pub fn matches(db: State, member: Member) -> List<(Int, Match)> {
+  claim every (number, it) in result {
+    identical(db.matches.row((member.pond_id, number)), some(it))
+  }
+
+  claim every number: Int {
+    if db.matches.row((member.pond_id, number)) is some(it) { result.has((number, it)) }
+  }
+
   db.matches.all().under(member.pond_id).to_list().map(((key, it)) => (key.1, it))
 }
 
 // The match that a round belongs to, and its number. A single round has none.
 pub fn match_of(db: State, member: Member, round_number: Int) -> (Int, Match)? {
+  claim if result is some((number, it)) {
+    identical(db.matches.row((member.pond_id, number)), some(it)) and it.has_round(round_number)
+  } else {
+    every number: Int {
+      db.matches.row((member.pond_id, number))?.has_round(round_number) != true
+    }
+  }
+
   (key, found) = try db.matches.find(it => it.round, (member.pond_id, round_number))
   (key.1, found)
 }

@@ -30,24 +30,32 @@ fn shuffled<T>(take items: List<T>) -> List<T> {
   items
 }
 
-// Gives each player a spot, and lists them in the order of their turns.
-pub fn Luck.deal(self, arrangement: Arrangement, player_ids: [Text]) -> List<(Text, Square)> {
+// Puts the players in the order of their turns.
+pub fn Luck.order(self, player_ids: [Text]) -> List<Text> {
   require player_ids.size <= seats.most
-  claim every id in player_ids {
-    any (dealt_id, _) in result { dealt_id == id }
-  }
+  claim result.size == player_ids.size
+  claim every id in player_ids { result.has(id) }
+  claim every id in result { player_ids.has(id) }
 
-  claim every (id, _) in result { player_ids.has(id) }
+  // Each seat comes once.
+  proof permutation_filter(@seat_order, range_list(0, seats.most), seat => seat < player_ids.size)
+  prove range_list(0, seats.most).filter(seat => seat < player_ids.size)
+    == range_list(0, player_ids.size)
+  @seat_order.filter(seat => seat < player_ids.size).map(seat => player_ids[seat])
+}
+
+// Gives each player a spot.
+pub fn Luck.deal(self, arrangement: Arrangement, player_ids: [Text]) -> List<(Text, Square)> {
+  claim result.size == player_ids.size and every i, (id, _) in result { id == player_ids[i] }
   claim result.all_distinct(it => it.1)
   claim every (_, spot) in result { scoring.distance(spot, arrangement.squares()) == 3 }
 
   lily_squares = arrangement.squares()
   spots = @squares.filter(square => scoring.distance(square, lily_squares) == starting_distance)
-  order = @seat_order.filter(seat => seat < player_ids.size)
 
   // Different seats take different squares.
-  prove spots.all_distinct(square => square) and order.all_distinct(seat => seat)
-  order.map(seat => (player_ids[seat], spots[seat]))
+  prove spots.all_distinct(square => square)
+  List.filled_by(player_ids.size, seat => (player_ids[seat], spots[seat]))
 }
 
 // Dice to throw inside a transaction, whose seed nobody is ever sent.

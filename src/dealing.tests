@@ -26,14 +26,16 @@ test "wherever the lilies float, six players get different spots, each three ste
 
 test "each player is dealt in once" {
   players = six[..each(2..=6)]
-  dealt = draw_luck().deal(lilies.first_arrangement, players)
+  luck = draw_luck()
+  dealt = luck.deal(lilies.first_arrangement, luck.order(players))
   expect dealt.map(((id, _)) => id).sorted() == players
 }
 
 test "the host has no usual place in the order, and no usual spot" {
   var first_turns = 0, spots = Set<Square>()
   for _ in 0..300 {
-    dealt = draw_luck().deal(lilies.first_arrangement, six[..3])
+    luck = draw_luck()
+    dealt = luck.deal(lilies.first_arrangement, luck.order(six[..3]))
     if dealt[0].0 == "a" { first_turns += 1 }
     for (id, spot) in dealt {
       if id == "a" { spots.add(spot) }

@@ -3,6 +3,7 @@ import server/store
 import ../share/lilies { Arrangement }
 import ../share/pace { Pace }
 import ./round { Round }
+import ./rules
 
 // Everyone at the pond may know all of this.
 pub data Match {
@@ -23,7 +24,20 @@ pub data MatchIndexes { round: store.Index<(Text, Int)> }
 
 pub MatchIndexes is store.Indexes<(Text, Int), Match> {
   fn add_keys(edit self, key: (Text, Int), it: Match) {
-    for number in it.first_round..=it.latest_round() { @round.add_unique((key.0, number)) }
+    claim every pond_id: Text, number: Int {
+      @round.has((pond_id, number))
+        == ((old @round).has((pond_id, number)) or (pond_id == key.0 and it.has_round(number)))
+    }
+
+    for next in it.first_round..it.latest_round() + 1 {
+      invariant every pond_id: Text, number: Int {
+        @round.has((pond_id, number))
+          == ((old @round).has((pond_id, number))
+            or (pond_id == key.0 and it.first_round <= number < next))
+      }
+
+      @round.add_unique((key.0, next))
+    }
   }
 }
 
@@ -47,6 +61,7 @@ pub fn Match.has_player(self, id: Text) -> Bool { @player_ids().has(id) and not 
 pub fn Match.staying_ids(self) -> List<Text> { @player_ids().filter(id => not @out_ids.has(id)) }
 
 pub fn Match.latest_round(self) -> Int { @first_round + @orders.size - 1 }
+pub fn Match.has_round(self, number: Int) -> Bool { @first_round <= number <= @latest_round() }
 pub fn Match.latest_order(self) -> List<Text> { @orders[@orders.size - 1] }
 
 // ## How a match moves on
@@ -58,7 +73,16 @@ pub fn Match.with_next_round(self) -> Match {
   Match { ..self, orders: @orders + [order] }
 }
 
-pub fn Match.without_player(self, id: Text) -> Match { Match { ..self, out_ids: @out_ids + [id] } }
+pub fn Match.without_player(self, id: Text) -> Match {
+  claim identical(result, Match { ..self, out_ids: @out_ids + [id] })
+  claim if @staying_ids().size >= 2 and rules.has_rivals(self) { rules.has_rivals(result) }
+
+  prove if @staying_ids().size >= 2 and rules.has_rivals(self) {
+    @staying_ids()[0] != @staying_ids()[1]
+  }
+
+  Match { ..self, out_ids: @out_ids + [id] }
+}
 
 // Its latest round, as that begins.
 pub fn Match.new_round(self, now: Moment) -> Round {

@@ -7,6 +7,7 @@ import ./account
 import ./dealing { Luck }
 import ./match { Match }
 import ./rounds
+import ./rules
 import ./scores { Finish }
 import ./state { State }
 
@@ -21,6 +22,12 @@ export query of_round(user: User, db: State, id: Text, round_number: Int) -> Sco
 
 // Each of the pond's matches, from the first.
 pub fn all_scorecards(db: State, member: Member) -> List<Scorecard> {
+  claim result.size == access.matches(db, member).size
+  claim every i, (number, it) in access.matches(db, member) {
+    scorecard_for(db, member, number, it) returns _
+      and identical(result[i], scorecard_for(db, member, number, it))
+  }
+
   access.matches(db, member).map(((number, it)) => scorecard_for(db, member, number, it))
 }
 
@@ -43,6 +50,14 @@ pub fn scorecard_for(db: State, member: Member, number: Int, it: Match) -> Score
 
 // How each of its rounds that's over ended. Only its latest may still be being played.
 pub fn finished_rounds(db: State, member: Member, it: Match) -> List<List<Finish>> {
+  spec is_unfinished = db.rounds.row((member.pond_id, it.latest_round()))?.stage() == :folding
+  claim result.size == it.orders.size - (if is_unfinished { 1 } else { 0 })
+  claim every i, finishes in result {
+    db.rounds.row((member.pond_id, it.first_round + i)) is some(round)
+      and scores.finishes_in(db, member, it.first_round + i, round) returns _
+      and identical(finishes, scores.finishes_in(db, member, it.first_round + i, round))
+  }
+
   is_folding = db.rounds.get((member.pond_id, it.latest_round()))?.stage() == :folding
   List.filled_by(it.orders.size - (if is_folding { 1 } else { 0 }), i => {
     number = it.first_round + i
@@ -76,14 +91,15 @@ NextRound is backend.Change {
       fail calls.invalid("Round {@after} is still being played.")
     }
 
+    is_latest = number == db.latest_match(@pond_id) and @after == db.latest_round(@pond_id)
     next = current.with_next_round()
+    if not is_latest or next.orders.size > next.length() or not next.latest_order().has(user.id) {
+      panic("a match between rounds is the pond's latest, and has another for each who stayed")
+    }
+
+    proof rules.next_round_rotates(current)
     round = next.new_round(tx.now)
-    rounds.save_spots(
-      edit db,
-      @pond_id,
-      @after + 1,
-      @luck.deal(round.arrangement, round.player_ids),
-    )
+    rounds.deal_spots(edit db, (@pond_id, @after + 1), round, @luck)
     db.rounds.insert((@pond_id, @after + 1), round)
     db.matches.put((@pond_id, number), next)
     @after + 1

@@ -46,9 +46,8 @@ const spots_by_distance: List<List<Text>> = [
   ["G7"],
 ]
 
-// Loads the dice for one deal, so that each seat in turn will end this far from a lily. A match's
-// first round seats the friends as they joined, and `order` lists those seats as they'll fold. A
-// later round's seats are in the order of its turns.
+// Loads the dice for one deal, so that the players will end this far from a lily, in the order of
+// their turns. In a match's first round that's as they joined, unless `order` rearranges them.
 pub fn load_dice(distances: List<Int>, order: List<Int> = []) {
   spots = List.filled_by(distances.size, seat => {
     name = spots_by_distance[distances[seat]][distances[..seat].count(it => it == distances[seat])]

@@ -2,13 +2,13 @@
 import calls
 import server/backend { After, Tx, User }
 import server/private_rows { Private }
-import ../share/grid { Square }
 import ../share/round_view { RoundView }
 import ../share/seats
 import ./access
 import ./dealing { Luck }
 import ./match { Match }
 import ./round { Round, Spot }
+import ./rules
 import ./state { State }
 import ./viewing
 
@@ -64,12 +64,13 @@ Start is backend.Change {
 
     access.spend_allowance(edit db, user, tx.now, pond.round_count())
     number = latest + 1
-    dealt = @luck.deal(pond.arrangement, pond.player_ids())
-    player_ids = dealt.map(((player_id, _)) => player_id)
-    save_spots(edit db, @pond_id, number, dealt)
+    player_ids = @luck.order(pond.player_ids())
     round = Round { arrangement: pond.arrangement, pace: pond.pace, player_ids, turn_began: tx.now }
+    deal_spots(edit db, (@pond_id, number), round, @luck)
     db.rounds.insert((@pond_id, number), round)
     if pond.format is :match {
+      prove not Match.beginning_with(number, round).out_ids.has(round.player_ids[0])
+      prove rules.has_rivals(Match.beginning_with(number, round))
       db.matches.insert(
         (@pond_id, db.latest_match(@pond_id) + 1),
         Match.beginning_with(number, round),
@@ -80,28 +81,35 @@ Start is backend.Change {
   }
 }
 
-pub fn save_spots(edit db: State, pond_id: Text, number: Int, dealt: [(Text, Square)]) {
+pub fn deal_spots(edit db: State, key: (Text, Int), round: Round, luck: Luck) {
+  claim identical(db, State { ..old db, spots: db.spots })
+  claim rules.is_fair_deal(round.arrangement, rules.squares_dealt(db.spots, key, round))
+
+  // Nobody is dealt in twice, since `insert` refuses a second spot.
+  claim rules.are_all_different(round.player_ids)
+
+  dealt = luck.deal(round.arrangement, round.player_ids)
   for done, (player_id, square) in dealt {
-    // Nobody is dealt in twice, since `insert` refuses a second spot.
     invariant every i in 0..done {
       every j in 0..i { dealt[j].0 != dealt[i].0 }
     }
 
     invariant every i in 0..done {
       identical(
-        db.spots.row((pond_id, number, dealt[i].0)),
+        db.spots.row((key.0, key.1, dealt[i].0)),
         some(Private(dealt[i].0, Spot { square: dealt[i].1 })),
       )
     }
 
-    invariant every key: (Text, Int, Text) {
-      identical(db.spots.row(key), (old db).spots.row(key))
-        or ((old db).spots.row(key) is none
-          and key.0 == pond_id
-          and key.1 == number
-          and any (id, _) in dealt { id == key.2 })
+    invariant every other: (Text, Int, Text) {
+      identical(db.spots.row(other), (old db).spots.row(other))
+        or ((old db).spots.row(other) is none
+          and (other.0, other.1) == key
+          and round.player_ids.has(other.2))
     }
 
-    db.spots.insert((pond_id, number, player_id), Private(player_id, Spot { square }))
+    db.spots.insert((key.0, key.1, player_id), Private(player_id, Spot { square }))
   }
+
+  prove every i, square in rules.squares_dealt(db.spots, key, round) { square == dealt[i].1 }
 }

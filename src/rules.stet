@@ -1,13 +1,15 @@
 // The tests that `State.rules` makes of each changed row. A row is none before it's added, and
 // after it's removed.
 import unicode
+import server/private_rows { Private }
+import server/store
 import ../share/grid { Square }
 import ../share/lilies { Arrangement }
 import ../share/scoring
 import ../share/seats
 import ./match { Match }
 import ./pond { Pond }
-import ./round { Round }
+import ./round { Round, Spot }
 
 // A screen says "You" for whoever is looking at it, and "Frog" for the computer player.
 pub fn is_the_games_name(name: Str) -> Bool {
@@ -63,6 +65,25 @@ pub fn is_fair_start(pond: Pond, round: Round, now: Moment) -> Bool {
       player_ids: round.player_ids,
       turn_began: now,
     }
+}
+
+// Each player's spot. This reads secrets, so main.stet lets only `State.rules` call it.
+pub fn squares_dealt(
+  spots: store.Table<(Text, Int, Text), Private<Spot>>,
+  key: (Text, Int),
+  round: Round,
+) -> List<Square?> {
+  claim result.size == round.player_ids.size
+  claim every i in 0..result.size {
+    if spots.row((key.0, key.1, round.player_ids[i])) is some(spot) {
+      result[i] is some(square) and identical(spot, Private(spot.owner, Spot { square }))
+    }
+  }
+
+  round.player_ids.map(id => {
+    spot = try spots.get((key.0, key.1, id))
+    spot.read(private_rows.read_as(spot.owner))?.square
+  })
 }
 
 // No two players share a spot, and none begins nearer to a lily than another.
@@ -196,4 +217,77 @@ pub fn may_change_match(
   is_leaving = before.has_player(user_id) and after == before.without_player(user_id)
   is_removal = is_host and late_id is some(id) and after == before.without_player(id)
   is_next_round or is_leaving or is_removal
+}
+
+// What the rule above protects a player from, whichever way it lets a match change.
+pub proof fn no_change_cheats_a_rival(
+  user_id: Text,
+  is_host: Bool,
+  round: Round?,
+  now: Moment,
+  before: Match,
+  after: Match,
+) {
+  require may_change_match(user_id, is_host, round?.late_player(now), before, after)
+
+  // Its players, its length, its lilies and its pace never change.
+  claim after.player_ids() == before.player_ids() and after.first_round == before.first_round
+  claim after.arrangement == before.arrangement and after.pace == before.pace
+
+  // No round is taken back or added beyond its length, and nobody who is out is dealt in.
+  claim every i, order in before.orders { after.orders[i] == order }
+  claim before.orders.size <= after.orders.size <= max(before.orders.size, before.length())
+  claim if after.orders.size > before.orders.size {
+    every id: Text {
+      after.latest_order().has(id) == (before.latest_order().has(id) and not before.out_ids.has(id))
+    }
+  }
+
+  // Nobody comes back in. Nobody else puts me out, unless it's my turn and my time is up.
+  claim every id in after.staying_ids() { before.has_player(id) }
+  claim every id in before.staying_ids() {
+    after.has_player(id)
+      or id == user_id
+      or (round is some(it)
+        and it.stage() is :folding
+        and it.player_ids[0] == id
+        and now >= it.turn_began + it.pace.time_limit)
+  }
+}
+
+// A match ends when one player is left, and they win it.
+pub fn has_rivals(it: Match) -> Bool {
+  it.player_ids().any(id => not it.out_ids.has(id)) and are_all_different(it.player_ids())
+}
+
+// Until someone goes, each round begins one player further along the first round's order.
+pub fn is_rotating(it: Match) -> Bool {
+  first = it.player_ids()
+  not it.out_ids.is_empty()
+    or (it.orders.size <= first.size
+      and it.orders == List.filled_by(it.orders.size, i => first[i..] + first[..i]))
+}
+
+// In a match that nobody leaves, each player begins exactly one round in each place of the order.
+pub proof fn each_player_has_each_place(it: Match, seat: Int, place: Int) {
+  require has_rivals(it) and is_rotating(it)
+  require it.out_ids.is_empty() and it.orders.size == it.length()
+  require 0 <= seat < it.length() and 0 <= place < it.length()
+
+  spec round = if seat >= place { seat - place } else { seat - place + it.length() }
+  claim 0 <= round < it.orders.size
+  claim every i, order in it.orders { (order[place] == it.player_ids()[seat]) == (i == round) }
+}
+
+// A step toward the proof that every change keeps a match rotating.
+pub proof fn next_round_rotates(it: Match) {
+  require it.orders.size < it.length() and not it.latest_order().is_empty()
+  claim if is_rotating(it) { is_rotating(it.with_next_round()) }
+
+  if is_rotating(it) and it.out_ids.is_empty() {
+    (first, count, last) = (it.player_ids(), it.orders.size, it.latest_order())
+    prove last == first[count - 1..] + first[..count - 1]
+    prove last[1..] + [last[0]] == first[count..] + first[..count]
+    filter_all(last[1..] + [last[0]], id => not it.out_ids.has(id))
+  }
 }

@@ -6,6 +6,8 @@ import ../share/lilies { Lily }
 import ./access { Member }
 import ./account
 import ./invitations
+import ./match { Match }
+import ./matches
 import ./ponds
 import ./round { Petal, Round, Spot }
 import ./rounds
@@ -133,8 +135,43 @@ pub fn the_scores_keep_secrets(db: State, other: State, user: User, id: Text) ->
     same_finishes(db, other, member)
   }
 
+  prove every member: Member {
+    if member.id == user.id
+        and matches.all_scorecards(db, member) returns a
+        and matches.all_scorecards(other, member) returns b {
+      identical(a, b)
+    }
+  } by {
+    same_scorecards(db, other, member)
+  }
+
   real = reply(() => scores.of_pond(user, db, id))
   imagined = reply(() => scores.of_pond(user, other, id))
+  proof_only(identical(real, imagined))
+}
+
+pub fn a_scorecard_keeps_secrets(
+  db: State,
+  other: State,
+  user: User,
+  id: Text,
+  round_number: Int,
+) -> ProofOnly<Bool> fails nothing {
+  proved require differ_only_in_secrets(db, other, user.id)
+  claim result
+
+  prove every member: Member, number: Int, it: Match {
+    if member.id == user.id
+        and matches.scorecard_for(db, member, number, it) returns a
+        and matches.scorecard_for(other, member, number, it) returns b {
+      identical(a, b)
+    }
+  } by {
+    same_scorecard(db, other, member, number, it)
+  }
+
+  real = reply(() => matches.of_round(user, db, id, round_number))
+  imagined = reply(() => matches.of_round(user, other, id, round_number))
   proof_only(identical(real, imagined))
 }
 
@@ -248,5 +285,46 @@ proof fn same_finishes_in(db: State, other: State, member: Member, number: Int, 
   if access.dealt_ids(db, member, number) returns a
       and access.dealt_ids(other, member, number) returns b {
     same_members_sorted(a, b, (first, second) => first < second)
+  }
+}
+
+proof fn same_scorecards(db: State, other: State, member: Member) {
+  require differ_only_in_secrets(db, other, member.id)
+  claim if matches.all_scorecards(db, member) returns a
+      and matches.all_scorecards(other, member) returns b {
+    identical(a, b)
+  }
+
+  prove identical(access.matches(db, member), access.matches(other, member))
+  prove every (number, it) in access.matches(db, member) {
+    if matches.scorecard_for(db, member, number, it) returns a
+        and matches.scorecard_for(other, member, number, it) returns b {
+      identical(a, b)
+    }
+  } by {
+    same_scorecard(db, other, member, number, it)
+  }
+}
+
+proof fn same_scorecard(db: State, other: State, member: Member, number: Int, it: Match) {
+  require differ_only_in_secrets(db, other, member.id)
+  claim if matches.scorecard_for(db, member, number, it) returns a
+      and matches.scorecard_for(other, member, number, it) returns b {
+    identical(a, b)
+  }
+
+  prove every round_number: Int, round: Round {
+    if identical(db.rounds.row((member.pond_id, round_number)), some(round))
+        and scores.finishes_in(db, member, round_number, round) returns a
+        and scores.finishes_in(other, member, round_number, round) returns b {
+      identical(a, b)
+    }
+  } by {
+    same_finishes_in(db, other, member, round_number, round)
+  }
+
+  if matches.finished_rounds(db, member, it) returns a
+      and matches.finished_rounds(other, member, it) returns b {
+    prove identical(a, b)
   }
 }

@@ -75,13 +75,16 @@ pub fn State.is_playing(self, pond_id: Str, player_id: Text) -> Bool {
 }
 
 // Every fold has its petal and every player their spot, and each belongs to that person. Every
-// round has a player.
+// round and every match has a player.
 pub spec fn State.is_valid(self) -> Bool {
-  every key: (Text, Int) {
+  (every key: (Text, Int) {
     if @rounds.row(key) is some(round) {
       @has_petals(key, round) and @has_spots(key, round) and rules.has_players(round)
     }
-  }
+  })
+    and every key: (Text, Int) {
+      if @matches.row(key) is some(it) { rules.has_rivals(it) }
+    }
 }
 
 fn State.has_petals(self, key: (Text, Int), round: Round) -> Bool {
@@ -301,12 +304,7 @@ pub State is saved_state.Stored {
       before.rounds,
       ((pond_id, number), old_round, new_round) => {
         (none, some(round)) = (old_round, new_round) else return true
-        squares = round.player_ids.map(id => {
-          spot = try spots.get((pond_id, number, id))
-          spot.read(private_rows.read_as(spot.owner))?.square
-        })
-
-        rules.is_fair_deal(round.arrangement, squares)
+        rules.is_fair_deal(round.arrangement, rules.squares_dealt(spots, (pond_id, number), round))
       },
     )
 
@@ -338,7 +336,7 @@ pub State is saved_state.Stored {
 
   // These run after every change too, and a new release tests them on the rows that it starts with.
   fn invariants(before: State, after: State, edit checks: saved_state.Checks) {
-    State { ponds, rounds, spots, petals, .. } = after
+    State { ponds, rounds, spots, petals, matches, .. } = after
 
     // A row's owner is who may read it.
     spots_are_own =
@@ -367,6 +365,26 @@ pub State is saved_state.Stored {
       checks.keeps_rule("a round always has a player, and has nobody twice", someone_stays)
     proved require kept_someone_stays
 
+    a_rival_stays = matches.all_changes(before.matches, (_, old_match, new_match) => {
+      now = new_match else return true
+      rules.has_rivals(now) or (old_match is some(was) and not rules.has_rivals(was))
+    })
+
+    kept_a_rival_stays =
+      checks.keeps_rule("a match always has a player, and has nobody twice", a_rival_stays)
+    proved require kept_a_rival_stays
+
+    order_moves_round = matches.all_changes(before.matches, (_, old_match, new_match) => {
+      now = new_match else return true
+      rules.is_rotating(now) or (old_match is some(was) and not rules.is_rotating(was))
+    })
+
+    kept_order_moves_round = checks.keeps_rule(
+      "until someone goes, a match's order moves round a place at a time",
+      order_moves_round,
+    )
+    proved require kept_order_moves_round
+
     players_have_spots = rounds.all_changes(before.rounds, (key, old_round, new_round) => {
       round = new_round else return true
       after.has_spots(key, round) or (old_round is some(was) and not before.has_spots(key, was))
@@ -384,12 +402,18 @@ pub State is saved_state.Stored {
     kept_folds_have_petals = checks.keeps_rule("every fold has its petal", folds_have_petals)
     proved require kept_folds_have_petals
 
-    // At a start, every round counts as new.
+    // At a start, every round and every match counts as new.
     prove every key: (Text, Int) {
       if checks.have_passed()
           and rounds.row(key) is some(round)
           and before.rounds.row(key) is none {
         after.has_spots(key, round) and after.has_petals(key, round) and rules.has_players(round)
+      }
+    }
+
+    prove every key: (Text, Int) {
+      if checks.have_passed() and matches.row(key) is some(it) and before.matches.row(key) is none {
+        rules.has_rivals(it)
       }
     }
 

@@ -529,3 +529,16 @@ test "nobody comes back into a match, and one that's over never changes" {
   expect broken_in(before, "ann", db => db.matches.put(("mill", 1), ended.without_player("ann")))
     == moves_fairly
 }
+
+// Only a release's start could meet these, since a change would break a rule first.
+test "a match always has a player, has nobody twice, and moves its order round" {
+  first = first_match(in_match(sample_state()))
+  second = first.with_next_round()
+  expect rules.has_rivals(second.without_player("ann").without_player("bo"))
+  expect not rules.has_rivals(Match { ..first, out_ids: ["ann", "bo", "cy"] })
+  expect not rules.has_rivals(Match { ..first, orders: [["ann", "bo", "ann"]] })
+
+  expect rules.is_rotating(second.with_next_round())
+  expect not rules.is_rotating(Match { ..first, orders: first.orders + first.orders })
+  expect not rules.is_rotating(second.with_next_round().with_next_round())
+}
