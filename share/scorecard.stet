@@ -38,6 +38,18 @@ pub fn Scorecard.place_of(self, round_number: Int) -> Int { round_number - @firs
 
 // The scorecard without any round that follows this one of the pond's.
 pub fn Scorecard.through(self, round_number: Int) -> Scorecard {
+  claim result.entries.size == @entries.size
+  claim every i, entry in result.entries {
+    entry == Entry { ..@entries[i], marks: entry.marks }
+      and entry.marks.size == (round_number - @first_round + 1).clamp(0, @entries[i].marks.size)
+      and every at, mark in entry.marks { mark == @entries[i].marks[at] }
+  }
+
+  // It has no champion if it leaves a round out.
+  claim result.is_over
+    == (@is_over
+      and every i, entry in result.entries { entry.marks.size == @entries[i].marks.size })
+
   count = max(@place_of(round_number), 0)
   Scorecard {
     ..self,
@@ -50,14 +62,36 @@ pub fn Scorecard.through(self, round_number: Int) -> Scorecard {
 }
 
 // The leader is first, and those who are out are last.
-pub fn Scorecard.ranked(self) -> List<Entry> { @entries.sorted_by(entry => entry.rank()) }
+pub fn Scorecard.ranked(self) -> List<Entry> {
+  claim is_permutation(result, @entries)
+  claim every i in 1..result.size {
+    result[i].is_out or (not result[i - 1].is_out and not beats(result[i], result[i - 1]))
+  }
+
+  @entries.sorted_by(entry => entry.rank())
+}
 
 // There are none until the match is over.
 pub fn Scorecard.winners(self) -> List<Entry> {
+  claim every entry in result { @entries.has(entry) }
+  claim every entry in @entries {
+    result.has(entry)
+      == (@is_over
+        and not entry.is_out
+        and every rival in @entries { rival.is_out or not beats(rival, entry) })
+  }
+
+  // If anyone stayed to the end, someone wins.
+  claim result.is_empty() == (not @is_over or every entry in @entries { entry.is_out })
+
   if not @is_over { return [] }
   staying = @entries.filter(entry => not entry.is_out)
   leader = staying.min_by(entry => entry.rank()) else return []
   staying.filter(entry => entry.rank() == leader.rank())
+}
+
+spec fn beats(a: Entry, b: Entry) -> Bool {
+  a.total() < b.total() or (a.total() == b.total() and a.wins() > b.wins())
 }
 
 pub fn Scorecard.is_won_by_default(self) -> Bool {

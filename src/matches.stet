@@ -14,6 +14,12 @@ import ./state { State }
 // The scorecard of the match that this round belongs to. A single round has none.
 export query of_round(user: User, db: State, id: Text, round_number: Int) -> Scorecard? {
   claim succeeds == access.is_at(db, user, id)
+  claim if succeeds and result is some(card) and access.member(db, user, id) returns member {
+    db.matches.row((id, card.number)) is some(it)
+      and it.has_round(round_number)
+      and scorecard_for(db, member, card.number, it) returns _
+      and identical(card, scorecard_for(db, member, card.number, it))
+  }
 
   member = access.member(db, user, id)
   (number, found) = try access.match_of(db, member, round_number)
@@ -33,6 +39,30 @@ pub fn all_scorecards(db: State, member: Member) -> List<Scorecard> {
 
 // This is worked out afresh from the match's rounds, as the standings are.
 pub fn scorecard_for(db: State, member: Member, number: Int, it: Match) -> Scorecard {
+  claim result.number == number and result.first_round == it.first_round
+  claim result.is_over == db.has_ended(member.pond_id, it)
+
+  // It has a row for each player who began the match, and a mark for how they finished each round.
+  claim result.entries.size == it.length()
+  claim every seat, entry in result.entries {
+    entry.id == it.player_ids()[seat]
+      and entry.name == account.name_at(db, member.pond_id, entry.id)
+      and entry.is_out == it.out_ids.has(entry.id)
+  }
+
+  claim if finished_rounds(db, member, it) returns rounds_over {
+    every entry in result.entries {
+      entry.marks.size == rounds_over.size
+        and every i, finishes in rounds_over { entry.marks[i] == mark_of(entry.id, finishes) }
+    }
+  }
+
+  // A match that's over has a winner, and nobody wins one that they left.
+  claim if result.winners() returns winners {
+    (every winner in winners { it.has_player(winner.id) })
+      and if rules.has_rivals(it) { winners.is_empty() == not db.has_ended(member.pond_id, it) }
+  }
+
   finished = finished_rounds(db, member, it)
   Scorecard {
     number,
@@ -67,6 +97,10 @@ pub fn finished_rounds(db: State, member: Member, it: Match) -> List<List<Finish
 }
 
 fn mark_of(id: Str, finishes: [Finish]) -> Mark {
+  claim (any it in finishes {
+    it.id == id and result == Mark { distance: it.distance, is_winner: it.is_winner }
+  }) or (finishes.all(it => it.id != id) and result == Mark { distance: none, is_winner: false })
+
   finish = finishes.first_where(it => it.id == id)
   Mark { distance: finish?.distance, is_winner: finish?.is_winner == true }
 }
@@ -81,6 +115,20 @@ data NextRound { pond_id: Text, after: Int, luck: Luck }
 
 NextRound is backend.Change {
   fn save(self, user: User, edit db: State, edit tx: Tx) -> Int {
+    // Anyone who is still in a match can go on with it, whatever their tally.
+    claim if access.is_at(old db, user, @pond_id)
+        and (old db).match_in_play(@pond_id) is some(it)
+        and it.has_player(user.id)
+        and it.latest_round() == @after
+        and (old db).round_in_play(@pond_id) is none {
+      succeeds and db.rounds.row((@pond_id, @after + 1)) is not none
+    }
+
+    claim identical(db.tallies, (old db).tallies)
+
+    // A second press for the same round changes nothing.
+    claim if @after < (old db).latest_round(@pond_id) { identical(db, old db) }
+
     // This has everyone's spots in hand, and its reply says nothing of them.
     claim if succeeds { result == @after + 1 }
 

@@ -53,8 +53,14 @@ export query of_pond(user: User, db: State, id: Text) -> Scores {
     are_totals_of(result.standings, all_finishes(db, member).flat_map(((_, finishes)) => finishes))
   }
 
-  member = access.member(db, user, id)
-  add_up(all_finishes(db, member), matches.all_scorecards(db, member), user.id)
+  claim if succeeds { are_matches_won(result.standings, result.matches) }
+  claim if succeeds and access.member(db, user, id) returns member {
+    matches.all_scorecards(db, member) returns _
+      and identical(result.matches, matches.all_scorecards(db, member))
+  }
+
+  viewer = access.member(db, user, id)
+  add_up(all_finishes(db, viewer), matches.all_scorecards(db, viewer), user.id)
 }
 
 // Each of the pond's rounds, as its number and how it ended for each player.
@@ -174,16 +180,17 @@ pub fn every_round_can_be_scored(db: State, member: Member, number: Int) {
 
 fn add_up(rounds: [(Int, List<Finish>)], cards: List<Scorecard>, viewer_id: Str) -> Scores {
   claim are_totals_of(result.standings, rounds.flat_map(((_, finishes)) => finishes))
+  claim identical(result.matches, cards) and are_matches_won(result.standings, cards)
 
   var past_rounds = List<PastRound>()
   for (number, finishes) in rounds {
     if not finishes.is_empty() { past_rounds.push(past_round(number, finishes, viewer_id)) }
   }
 
-  champion_ids = cards.flat_map(card => card.winners().map(winner => winner.id))
+  champion_ids = cards.map(card => card.winners().map(winner => winner.id))
   Scores {
     standings: standings(rounds.flat_map(((_, finishes)) => finishes))
-      .map(it => Standing { ..it, matches_won: champion_ids.count(id => id == it.id) }),
+      .map(it => Standing { ..it, matches_won: champion_ids.count(ids => ids.has(it.id)) }),
     rounds: past_rounds,
     matches: cards,
   }
@@ -207,6 +214,12 @@ fn standings(finishes: [Finish]) -> List<Standing> {
   }
 
   by_id.values().sorted_by(it => (-it.wins, -it.bullseyes, it.name[..]))
+}
+
+spec fn are_matches_won(totals: [Standing], cards: [Scorecard]) -> Bool {
+  every standing in totals {
+    standing.matches_won == cards.count(card => card.winners().any(it => it.id == standing.id))
+  }
 }
 
 spec fn are_totals_of(totals: [Standing], finishes: [Finish]) -> Bool {
