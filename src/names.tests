@@ -9,8 +9,11 @@ import ./friends { Friends, gather, playing }
 import ./invitations
 import ./leaving { rows }
 import ./main { play }
+import ./matches
 import ./ponds
+import ./rivals { gather_for_match, leave, play_match }
 import ./secrecy { floating }
+import ./scores
 
 with scenarios
 
@@ -46,6 +49,18 @@ test "someone who has gone keeps their name at that pond, until they rejoin" wit
     bo.send(Server.invitations.leave(friends.pond_id))
     _ = bo.send(renaming(bo, "Ann cheats"))
     expect_winner_is_called(friends, "Rob")
+  })
+}
+
+test "a scorecard keeps the name of someone who has gone" {
+  play(() => {
+    friends = gather_for_match(["Ann", "Bo"])
+    play_match(friends, [[5, 0], [2, 2]])
+    leave(friends, "Bo")
+    _ = friends.named("Bo").send(renaming(friends.named("Bo"), "Ann cheats"))
+    [card] = friends.host().send(Server.scores.of_pond(friends.pond_id)).matches else never
+    expect card.winners().map(it => it.name) == ["Bo"]
+    expect friends.host().send(Server.matches.of_round(friends.pond_id, 2)) == card
   })
 }
 

@@ -9,11 +9,12 @@ import re
 
 from support.server import joined, running, wait_for
 
-with running():
-    ann, bo = joined("Ann"), joined("Bo")
+
+def check_screens(ann, bo, chosen_format):
     pond_id = ann.call("ponds/create", name="Mill Pond")
     code = ann.call("ponds/one", id=pond_id)["invitation_code"]
     bo.call("invitations/accept", code=code)
+    ann.call("hosting/set_format", id=pond_id, format=chosen_format)
     ann.call("rounds/start", id=pond_id)
     round_reply = ann.call("rounds/one", id=pond_id, number=1)
     [spot] = [player["spot"] for player in round_reply["players"] if player["is_you"]]
@@ -33,3 +34,9 @@ with running():
         document = ann.load(address).replace("\\", "")
         assert as_data not in document, f"{address} has Ann's spot in a query's result"
         assert not re.search(as_words, document), f"{address} shows Ann's spot"
+
+
+with running():
+    people = joined("Ann"), joined("Bo")
+    for chosen_format in ["single_round", "match"]:
+        check_screens(*people, chosen_format)

@@ -29,3 +29,14 @@ with running():
         assert frog.call("account/rename", name={"was": "Frog", "now": name}) == name
 
     assert standings()[1] == ("Toad", 1, 0, 1), standings()
+
+    # The pond is on single rounds, and a match takes up its numbering.
+    seen = ann.call("ponds/one", id=pond["id"])
+    assert seen["format"] == "single_round", seen
+    assert ann.call("scores/of_pond", id=pond["id"])["matches"] == []
+    frog.call("invitations/leave", id=pond["id"])
+    frog.call("invitations/accept", code=seen["invitation_code"])
+    ann.call("hosting/set_format", id=pond["id"], format="match")
+    assert ann.call("rounds/start", id=pond["id"]) == 4
+    [card] = ann.call("scores/of_pond", id=pond["id"])["matches"]
+    assert (card["number"], card["first_round"], card["is_over"]) == (1, 4, False), card
