@@ -114,7 +114,9 @@ Matches:
 - A scorecard has the leader first. Those who are out come last, with "Left" for a total, and the
   rounds that they were dealt into still count in the standings.
 - A round's screen has the scorecard as far as that round, which it only adds once the lilies have
-  landed. So an earlier round's screen gives away no later one. Scores has the whole of each.
+  landed. So an earlier round's screen gives away no later result, though it says "Left" for
+  everyone who is out by now. Scores has the whole of each, with the newest match first.
+- A scorecard has a dash for a round that was called off, or that a player was out of by its end.
 - Rounds keep the pond's numbering, and also say where they come, as in "2 of 3 in the match".
   Between rounds, the list of ponds says "Match: 1 of 3 played".
 - A shared match counts in full under "Matches won", and so does one that's won by default.

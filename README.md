@@ -2,7 +2,7 @@
 
 A game for two to six friends. The host floats three paper lilies on a pond, and everyone is dealt a secret landing spot. You take turns folding instructions around the lilies, each covering the last. When all three have six petals they open, newest petal first, and whoever has a lily nearest their spot wins.
 
-A pond is one link that you share with your friends, and it keeps your scores from round to round. You can play at two minutes a turn or a day a turn, or alone against the frog. While you plan, the pond shows where each lily would go as far as you can tell, and you can pencil in what you remember of the covered petals. [NOTES.md](NOTES.md) has the rules, and what we decided where [SPEC.md](SPEC.md) is silent.
+A pond is one link that you share with your friends, and it keeps your scores from round to round. You can play a single round, or a match in which everyone goes first once and the lowest total wins. You can play at two minutes a turn or a day a turn, or alone against the frog. While you plan, the pond shows where each lily would go as far as you can tell, and you can pencil in what you remember of the covered petals. [NOTES.md](NOTES.md) has the rules, and what we decided where [SPEC.md](SPEC.md) is silent.
 
     stet run --watch    # serves it at http://127.0.0.1:8081, and prints the code that it would mail you as you sign up
     stet test           # runs the tests, which need Node 22.15 or later, and Chromium
@@ -18,19 +18,24 @@ Proved of every mutation and job, and also checked as each change is saved (src/
 - A folded petal, a dealt spot and a round that's over never change.
 - A petal is only folded on its author's turn, one at a time, and never as a lily's seventh. Its author then goes to the back of the order.
 - Nobody else passes your turn on or puts you out of a round before your time is up. Nobody joins a round that has begun, changes its pace or jumps its queue.
-- Only the host starts a round, and only when none is being played. Apart from joining and leaving, only the host changes a pond.
-- A round starts with everyone at the pond and nobody else, and with the lilies and the pace that the host chose. Its spots are different squares, each three steps from the nearest lily.
+- Only the host starts a single round or a match, and only when neither is being played. Apart from joining and leaving, only the host changes a pond.
+- A single round or a match starts with everyone at the pond and nobody else, as whichever the host chose, and with their lilies and pace. Every round's spots are different squares, each three steps from the nearest lily.
+- Only someone who is still in a match starts its next round, which has the lilies and the pace that the match began with, and nobody who is out. A match is never removed, and never has more rounds than it began with players.
+- In a match that nobody leaves, each player begins exactly one round in each place of the order.
+- Nobody else puts you out of a match, or out of its pond, unless it's your turn and your time is up. Nobody joins a match or comes back into one, and it always has a player.
+- Once a match is over, its players, its rounds' orders and who stayed never change. Telling when it's over is only tested.
 - Every fold has its petal and every player their spot, and each belongs to that person. Nobody has two seats at a pond, and a round always has a player. A new release also tests these on the rows that it starts with.
 - When someone leaves a pond or is removed, it saves the name that they had. That doesn't change until they rejoin, when it's dropped.
 - No new name is one of the game's own. Telling which those are, through capitals and spaces, is only tested.
-- Each new pond or round counts against whoever added it, and nobody adds more than 1,000 in their day (src/allowance.stet).
+- Each new pond or round counts against whoever added it, and all of a match's rounds count as it starts. Nobody adds more than 1,000 in their day (src/allowance.stet).
 
 Proved of what the server sends:
 - Until a round opens, no query's reply or refusal depends on where someone else's spot is, or on what's on their covered petals (src/secrecy.stet). That goes for a round that's called off too. Apart from the rules, no other code can open a saved secret (src/main.stet).
 - A round's screen is sent your own spot and petals and each lily's outermost petal, and everything once it has opened. Each is as it was saved, and so are the turn, its deadline and each petal's author. A lily's petals are in the order that they were folded (src/viewing.stet).
 - A round's players and its petals' authors are sent by the name that the pond saved as they went, if it has one (src/account.stet, src/viewing.stet). Those who went before ponds saved names are shown by their present one.
-- A pond, its rounds and its scores are sent to its members, and refused to anyone else. Your list has all of your ponds, and no others. Accepting an invitation only lets you into the pond whose link you gave.
+- A pond, its rounds, its scorecards and its scores are sent to its members, and refused to anyone else. Your list has all of your ponds, and no others. Accepting an invitation only lets you into the pond whose link you gave.
 - A fair fold is accepted, and saves the lily and the instruction that were chosen. A fair pass is accepted too, and so is a fair start within the day's limit, whose reply is just the round's number. A member can always leave (src/turns.stet, src/rounds.stet, src/invitations.stet).
+- Between rounds, anyone who is still in the match can start the next, and it counts against nobody. A press for a round that has already been followed changes nothing, and the reply is just the next round's number (src/matches.stet).
 - Stet's compression of replies is never turned on, since a reply would then be shorter when someone's name matched a secret. Only one function seeds the frog's dice (src/main.stet). That a player can't replay them is only tested.
 
 Proved of the game:
@@ -39,14 +44,18 @@ Proved of the game:
 - Each lily's course follows its own petals from where it began. Each player is placed by the distance from their own spot to where the nearest lily ended. The winners are exactly the nearest, and there's always one (share/outcome.stet, share/scoring.stet).
 - Working out a saved round's courses and placings never panics. The scores measure each player who stayed to the nearest of that round's three lilies, and give the win to the nearest players.
 - A round that's over counts once as played for each player who was dealt a spot, and has at least one winner. One that's being played counts for nobody. Whoever went before its end gets no win and no bullseye. If it was called off, the player who stayed wins, with no bullseye. The standings add up all the pond's rounds (src/scores.stet).
+- A scorecard has a row for each player who began the match, by the name that the pond shows for them, with how they finished each of its rounds that's over (src/matches.stet).
+- A match that's over has at least one winner, and nobody wins one that's unfinished or that they left. Its winners are exactly those whom nobody who stayed beats, by a lower total or by an equal total and more rounds won. The leader is listed first, and those who are out last. "Matches won" counts the scorecards that a player wins (share/scorecard.stet, src/scores.stet).
+- A scorecard that's cut off at a round has nothing from a later round's result, and has no champion if it leaves one out. That each screen cuts it at the right round is only tested.
 
 Where the proofs stop:
 - Apart from the one that says "never panics", they're about calls that don't panic. They take the word of Stet's store, and of its sign-in for who is calling.
-- That nobody is listed twice in a new round is checked on every call, since saving a second spot for them panics.
-- The secrecy proofs list today's queries, so a new one needs its own. They don't cover a mutation's reply, apart from Start's, or how long a reply takes. Nor do they cover what a player's folds hint at, even the frog's.
+- That nobody is listed twice in a new round is checked on every call, since saving a second spot for them panics. So is that a match that's between rounds has the pond's latest round, and another to come for whoever presses "Next round".
+- The secrecy proofs list today's queries, so a new one needs its own. They don't cover a mutation's reply, apart from those of Start and Next round, or how long a reply takes. Nor do they cover what a player's folds hint at, even the frog's.
 
 Only tested:
 - How each instruction moves a lily, how distance is measured, the lengths of a turn, and the list of past rounds. src/model.tests compares generated games with a plain model of the rules.
+- When a match ends, its order once someone has left, adding up a player's total and rounds won, and that its winners stay the same whatever happens afterward. The model plays matches too. That the frog can't be sent away from a match that it's only watching is tested by a scene.
 - That no route at all gives away a covered petal, a spot or an email address (src/access.tests, src/secrecy.tests). Only the test of email addresses tries the route that sets a password from a mailed link.
 - That the server leaves spots out of the first screens that it draws, which are compressed. test/documents.py loads each of a player's screens during a round, so a new screen has to be added there.
 - That no route at all, such as the scores, tells a pond the new name of someone who has gone (src/names.tests).
@@ -57,10 +66,11 @@ Only tested:
 ## Finding your way
 - share/ has the game itself, which the server and the page both use. Start with opening.stet.
 - src/ is the server. state.stet has what's saved and its rules, and access.stet says who may see and do what.
+- src/match.stet is a match as it's saved, and share/scorecard.stet says who wins one.
 - site/ is the page, which starts in site/src/app.stet.
 - After changing a saved type, run `stet accept`.
 
-The page uses Stet's look, icons, avatars, data tables, dialogs, menus, toasts, tooltips and relative times. It doesn't use the tabs widget, since a pond's three screens each have an address, and so are links.
+The page uses Stet's look, icons, avatars, data tables and their pagination, dialogs, menus, toasts, tooltips and relative times. It doesn't use the tabs widget, since a pond's three screens each have an address, and so are links.
 
 ## Putting it online
 For a hosting service, run `stet release --verify --target x86_64-linux-gnu` and then `stet deploy docker`, which adds a Dockerfile and out/backup. Ship everything in out/, and give it these settings. `stet doc DEPLOY BACKUPS` has the rest.
