@@ -19,7 +19,7 @@ Proved of every mutation and job, and also checked as each change is saved (src/
 - A petal is only folded on its author's turn, one at a time, and never as a lily's seventh. Its author then goes to the back of the order.
 - Nobody else passes your turn on or puts you out of a round before your time is up. Nobody joins a round that has begun, changes its pace or jumps its queue.
 - Only the host starts a single round or a match, and only when neither is being played. Apart from joining and leaving, only the host changes a pond.
-- A single round or a match starts with everyone at the pond and nobody else, as whichever the host chose, and with their lilies and pace. Every round's spots are different squares, each three steps from the nearest lily.
+- A single round or a match starts with everyone at the pond and nobody else, and with the lilies and the pace that the host chose. It's a match just when the host chose that too. Every round's spots are different squares, each three steps from the nearest lily.
 - Only someone who is still in a match starts its next round, which has the lilies and the pace that the match began with, and nobody who is out. A match is never removed, and never has more rounds than it began with players.
 - In a match that nobody leaves, each player begins exactly one round in each place of the order.
 - Nobody else puts you out of a match, or out of its pond, unless it's your turn and your time is up. Nobody joins a match or comes back into one, and it always has a player.
