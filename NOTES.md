@@ -1,8 +1,10 @@
 # Notes
 
 ## Open questions about the spec
-- May the host send away a frog that was invited during a match, and is only watching it? The ticket
-  says that the frog can't be sent away until a match ends, with no exception, so that's refused.
+- Should the list of new petals say what's on one that has since been covered? The ticket's line
+  names the instruction, but SPEC.md and rule 2 keep a covered petal for its author. So that line
+  reads "Bo folded a petal around the gold lily. It's now covered.", even for someone who saw it
+  before it was.
 
 ## Rules that must always hold
 Who may see and do what:
@@ -48,6 +50,9 @@ The game:
 19. Whoever leaves a match or is removed from it is out for good, and nobody joins one.
 20. A match that's over has at least one winner, who stayed to its end, and its result never
     changes.
+21. My list of new petals has each petal since my last exactly once, in the order that they were
+    folded, with the right person and lily.
+22. That list is the same on each of my devices, and after a restart.
 
 ## Other rules that a player would notice
 - A pond has room for six, and a round needs two. Someone who joins during a round or a match
@@ -88,12 +93,23 @@ The game:
 - Nobody can join as "You" or "Frog", or rename themselves to either, in any capitals or with spaces
   at the ends. Someone who already had such a name keeps it until they change it.
 - The frog is a computer player. It sees just what a person in its seat would see. It takes one
-  of the six seats, waits three seconds before it folds, and can't be sent away during its round
-  or any match. It never bluffs, and reading its folds is part of the game.
+  of the six seats, waits three seconds before it folds, and can't be sent away from a round or a
+  match that it's playing in. One that's only watching can be. It never bluffs, and reading its
+  folds is part of the game.
 - Your guesses at covered petals stay on your device, and nobody tells you whether they're right.
 - A round that's still being played counts for nobody. Everyone at a pond can replay those that
   opened, even from before they joined.
 - A pond closes for good when its last person leaves. It's kept, though nobody can see it.
+
+Catching up:
+- While a round is being played, its screen lists the petals that were folded since my latest one,
+  oldest first, under "Since your last petal". They're also marked as new on their lilies.
+- If I haven't folded in this round, or am only watching, the list is headed "So far" and goes from
+  the round's first petal. Someone who left and came back is watching, so theirs has their own
+  petals too, as "You folded".
+- Only a fold of my own empties it. Looking at it doesn't, and nor does having my turn passed on.
+- With nothing to list there's no heading. A round that's over has no list and no marks.
+- On a phone the list is below the first screen.
 
 Matches:
 - Beside the pace, the host chooses "Single round" or "Match". A pond begins on "Single round" and
@@ -116,6 +132,8 @@ Matches:
 - A round's screen has the scorecard as far as that round, which it only adds once the lilies have
   landed. So an earlier round's screen gives away no later result, though it says "Left" for
   everyone who is out by now. Scores has the whole of each, with the newest match first.
+- Once a round's lilies have landed, the scorecard moves up above their petals. At 1280 by 800 it's
+  then in view without scrolling, and so is the champion.
 - A scorecard has a dash for a round that was called off, or that a player was out of by its end.
 - Rounds keep the pond's numbering, and also say where they come, as in "2 of 3 in the match".
   Between rounds, the list of ponds says "Match: 1 of 3 played".
