@@ -41,7 +41,7 @@ export mutation set_frog(user: User, edit db: State, id: Text, has_frog: Bool) {
   pond = access.hosted_pond(db, user, id)
   if has_frog == pond.has_frog { return }
   if has_frog and pond.is_full() { fail calls.invalid("There's no room for the frog.") }
-  if not has_frog and db.match_in_play(id) is not none {
+  if db.match_in_play(id) is some(current) and current.has_player(seats.frog_id) {
     fail calls.invalid("A match is being played. You can send the frog away afterward.")
   }
 

@@ -5,6 +5,7 @@ import ./account { joined }
 import ./hosting
 import ./invitations
 import ./main { play }
+import ./matches
 import ./rivals { gather_for_match, going_on, leave, load_dice, play_out, play_out_with_frog }
 import ./rounds
 
@@ -101,19 +102,43 @@ test "a match outlasts a restart, and the host can't end it or send the frog awa
   })
 }
 
-test "a frog that's invited during a match watches it, and stays until it ends" {
+test "a frog that's invited during a match watches it, and can be sent away at any time" {
   play(() => {
     friends = gather_for_match(["Ann", "Bo"])
+    (ann, id) = (friends.host(), friends.pond_id)
     _ = friends.start()
     friends.finish()
-    friends.host().send(Server.hosting.set_frog(friends.pond_id, true))
-    _ = friends.host().send(going_on(friends, 1))
-    expect friends.order().sorted() == ["Ann", "Bo"]
+    ann.send(Server.hosting.set_frog(id, true))
+    is_during_round = each(false, true)
+    if is_during_round { _ = ann.send(going_on(friends, 1)) }
 
-    sending_away = Server.hosting.set_frog(friends.pond_id, false)
-    expect friends.host().send(sending_away) fails e and e.kind is :invalid
+    sending_away = Server.hosting.set_frog(id, false)
+    expect friends.named("Bo").send(sending_away) fails e and e.kind is :forbidden
+    before = (friends.round(), ann.send(Server.matches.of_round(id, 1)))
+    ann.send(sending_away)
+    expect friends.pond().people.map(person => person.name) == ["Ann", "Bo"]
+    expect (friends.round(), ann.send(Server.matches.of_round(id, 1))) == before
+
+    if not is_during_round { _ = ann.send(going_on(friends, 1)) }
+    expect friends.order().sorted() == ["Ann", "Bo"]
     friends.finish()
-    friends.host().send(sending_away)
+    expect friends.pond().match_in_play is none
+  })
+}
+
+test "a frog that began a match stays until it ends" {
+  play(() => {
+    friends = gather_for_match(["Ann"])
+    (ann, sending_away) = (friends.host(), Server.hosting.set_frog(friends.pond_id, false))
+    ann.send(Server.hosting.set_frog(friends.pond_id, true))
+    _ = friends.start()
+    expect ann.send(sending_away) fails e and e.kind is :invalid
+    play_out_with_frog(friends)
+    expect ann.send(sending_away) fails e and e.kind is :invalid
+    _ = ann.send(going_on(friends, 1))
+    expect ann.send(sending_away) fails e and e.kind is :invalid
+    play_out_with_frog(friends)
+    ann.send(sending_away)
   })
 }
 

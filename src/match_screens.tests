@@ -72,12 +72,14 @@ test "between rounds, the list and the gathering say how far the match has got" 
     play_match(friends, [[1, 2, 3]])
     expect friends.named("Bo").open_tab("/").texts(css(".badge")) == ["Match: 1 of 3 played"]
 
-    // The host can only remove the one who is watching.
+    // The host can only remove those who are watching.
     _ = joined("Di").send(Server.invitations.accept(friends.code()))
     friends.host().send(Server.hosting.set_frog(friends.pond_id, true))
     host = friends.host().open_tab(friends.address())
     expect host.is_visible("Match: 1 of 3 played") and not host.is_visible("Start the match")
-    expect host.count(css(".people button")) == 1 and host.is_visible("Remove Di")
+    expect host.count(css(".people button")) == 2 and host.is_visible("Remove Di")
+    host.click("Remove Frog")
+    expect host.texts(css(".people .name")) == ["Ann (you)", "Bo", "Cy", "Di"]
     host.click("Leisurely")
     expect friends.pond().pace is :leisurely
 

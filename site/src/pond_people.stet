@@ -45,9 +45,6 @@ pub fn confirm_removal(pond_id: Text, person_id: Text, name: Text) {
 }
 
 view PersonRow(pond: PondView, person: Person) {
-  live must_stay =
-    person.is_playing or (person.id == seats.frog_id and pond.match_in_play is not none)
-
   fn remove() {
     if person.id == seats.frog_id {
       await Server.hosting.set_frog(pond.id, false)
@@ -64,7 +61,7 @@ view PersonRow(pond: PondView, person: Person) {
     </div>
     if person.is_host {
       <span class="badge">"Host"</span>
-    } else if pond.is_host and not @must_stay {
+    } else if pond.is_host and not person.is_playing {
       <button class="ghost small" aria-label="Remove {person.name}" on.click={await remove()}>
         "Remove"
       </button>
