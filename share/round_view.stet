@@ -29,6 +29,9 @@ pub fn FoldedLily.hides_nothing(self) -> Bool {
   @petals.all(petal => petal.instruction is not none)
 }
 
+// Names one of a lily's petals. The innermost is at layer 0.
+pub data PetalPlace { lily: Lily, layer: Int }
+
 pub data RoundView {
   turn: Turn,
   deadline: Moment,
@@ -39,12 +42,20 @@ pub data RoundView {
 
   // In the order of `Lily.all`.
   lilies: List<FoldedLily>,
+
+  // The petals that this person has to catch up on, oldest first. These only point into `lilies`,
+  // so they can't show what a lily hides.
+  new_petals: List<PetalPlace>,
 }
 
 // Returns none for someone who is only watching.
 pub fn RoundView.you(self) -> Player? { @players.first_where(player => player.is_you) }
 
 pub fn RoundView.lily(self, lily: Lily) -> FoldedLily { @lilies[Int(lily)] }
+
+pub fn RoundView.petal(self, place: PetalPlace) -> ShownPetal {
+  @lily(place.lily).petals[place.layer]
+}
 
 pub fn RoundView.petal_count(self) -> Int { @lilies.sum(lily => lily.petals.size) }
 

@@ -13,6 +13,7 @@ fn round_with_pink(petals: List<Instruction?>) -> RoundView {
       start: lilies.first_arrangement.pose(lily),
       petals: if lily is :pink { copy shown } else { [] },
     }),
+    new_petals: [],
   }
 }
 

@@ -41,11 +41,14 @@ type Actions = List<Action> where it.size <= 12
 data ModelPetal { author: Text, instruction: Instruction }
 
 // `players` are those who haven't left, and `spots` has everyone who was dealt in. Each lily's
-// petals are listed with the newest first.
+// petals are listed with the newest first. `folded` has each petal's author, lily and layer, oldest
+// first, and `unread` has those that each player hasn't answered with a fold of their own.
 data ModelRound {
   players: List<Text>,
   spots: Map<Text, Square>,
   lilies: List<List<ModelPetal>> = [[], [], []],
+  folded: List<(Text, Lily, Int)> = [],
+  unread: Map<Text, List<(Text, Lily, Int)>> = Map(),
   is_late: Bool = false,
 }
 
@@ -55,6 +58,19 @@ fn ModelRound.is_on(self) -> Bool { not @is_opened() and @players.size >= 2 }
 fn ModelRound.end_turn(edit self) {
   @players.push(@players.remove(0))
   @is_late = false
+}
+
+fn ModelRound.add_petal(edit self, name: Text, lily: Lily, instruction: Instruction) {
+  line = (name, lily, @lilies[Int(lily)].size)
+  @lilies[Int(lily)].insert(0, ModelPetal { author: name, instruction })
+  @folded.push(line)
+  for player in @players { @unread.get_or_insert(player, []).push(line) }
+  @unread[name] = []
+}
+
+fn ModelRound.news(self, name: Text) -> List<(Text, Lily, Int)> {
+  if not @is_on() { return [] }
+  if @players.has(name) { @unread.get(name) else [] } else { @folded }
 }
 
 fn ModelRound.put_out(edit self, name: Text) {
@@ -206,7 +222,7 @@ fn Game.fold(edit self, name: Text, lily: Lily, instruction: Instruction) {
   is_fair = round.is_on() and round.players[0] == name and round.lilies[Int(lily)].size < 6
   if @attempt(name, Server.turns.fold(@turn(), lily, instruction), is_fair) {
     edit latest = @rounds[@rounds.size - 1]
-    latest.lilies[Int(lily)].insert(0, ModelPetal { author: name, instruction })
+    latest.add_petal(name, lily, instruction)
     latest.end_turn()
     if latest.is_opened() and @is_match_on() {
       edit current = @matches[@matches.size - 1]
@@ -285,6 +301,8 @@ fn Game.compare_round(self, name: Text) {
   expect shown.players.map(player => (player.name, player.spot)) == round.players.map(
     it => (it, if it == name or round.is_opened() { round.spots.get(it) } else { none })
   )
+
+  expect shown.new_petals.map(it => (shown.petal(it).author, it.lily, it.layer)) == round.news(name)
 
   for i, petals in round.lilies {
     layers = shown.lilies[i].petals.reversed()

@@ -4,7 +4,7 @@ import ../share/grid { Square }
 import ../share/instruction { Instruction }
 import ../share/lilies { Arrangement, Lily, petals_each }
 import ../share/pace { Pace }
-import ../share/round_view { Stage, Turn }
+import ../share/round_view { PetalPlace, Stage, Turn }
 import ../share/seats
 import ./rules
 
@@ -100,6 +100,21 @@ pub proof fn last_is_outermost(round: Round, lily: Lily) {
   claim every layer, position in round.positions_on(lily) {
     round.is_outermost(position) == (layer == round.positions_on(lily).size - 1)
   }
+}
+
+// The petals that were folded since this player's latest, oldest first. Someone who is only
+// watching has them all, even if they folded before they left.
+pub fn Round.new_petals(self, viewer_id: Text) -> List<PetalPlace> {
+  if @stage() is not :folding { return [] }
+  latest = @folds.find_last_where(fold => fold.author_id == viewer_id)
+  first = if @player_ids.has(viewer_id) and latest is some(position) { position + 1 } else { 0 }
+  List.filled_by(@folds.size - first, i => @place_of(first + i))
+}
+
+fn Round.place_of(self, position: Int) -> PetalPlace {
+  lily = @folds[position].lily
+  layer = @positions_on(lily).find(position) else panic("a petal is on its own lily")
+  PetalPlace { lily, layer }
 }
 
 // ## How a round moves on

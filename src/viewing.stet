@@ -29,6 +29,7 @@ pub fn round_for(db: State, member: Member, number: Int, round: Round) -> RoundV
       spot: access.spot(db, member, number, id),
     }),
     lilies: Lily.all.map(lily => folded_lily(db, member, number, round, lily)),
+    new_petals: round.new_petals(member.id),
   }
 }
 
