@@ -109,7 +109,8 @@ Catching up:
   petals too, as "You folded".
 - Only a fold of my own empties it. Looking at it doesn't, and nor does having my turn passed on.
 - With nothing to list there's no heading. A round that's over has no list and no marks.
-- On a phone the list is below the first screen.
+- On a phone the list is below the first screen. On a wide screen it's under the pond, which shrinks
+  to make room for it.
 
 Matches:
 - Beside the pace, the host chooses "Single round" or "Match". A pond begins on "Single round" and

@@ -113,6 +113,24 @@ test "on a phone, the pond stays in view while a player chooses and folds" {
   })
 }
 
+test "on a phone, the longest list of new petals follows the first screen, before the scorecard" {
+  set_time_limit(2m)
+  play(() => {
+    friends = crowded_pond(:match)
+    for (lily, instruction) in sample_folds[14..17] { friends.fold(lily, instruction) }
+    watcher = friends.names[5]
+    rivals.leave(friends, watcher)
+    _ = friends.named(watcher).send(Server.invitations.accept(friends.code()))
+    tab = phone(friends, watcher)
+    expect tab.count(css(".catch-up li")) == 17 and not tab.overflows_horizontally(css("html"))
+    (list, card) = (tab.bounding_box(css(".catch-up")), tab.bounding_box(css(".scorecard-panel")))
+    expect list.y >= 800.0 and card.y >= list.y + list.height
+
+    tab.hover(css(".catch-up li:last-child"))
+    expect 0.0 <= tab.bounding_box(css(".catch-up li:last-child")).y < 800.0
+  })
+}
+
 test "a scorecard of six is readable on a phone" {
   set_time_limit(2m)
   play(() => {

@@ -1,5 +1,16 @@
 .fold { height: auto; min-height: 2.9rem; font-size: 1rem; white-space: normal }
 .forecast { min-height: 2.6em; margin: 0; font-size: .85rem; text-align: center }
+.beneath { display: grid; gap: 1rem; grid-template-columns: minmax(0, 1fr) }
+.beneath:empty { display: none }
+
+/* On a wide screen the list of new petals is under the pond, which shrinks to keep it in view. So
+   no button moves as the list grows. */
+@media (min-width: 56rem) {
+  .folding { grid-template-rows: auto auto 1fr }
+  .folding > .controls { grid-row: 2 / span 2 }
+  .folding > .beneath { grid-area: 3 / 1 }
+  .folding:has(:global(.catch-up)) > :global(.board) { max-height: max(22rem, 100dvh - 15.5rem - var(--lines) * 1.4rem) }
+}
 
 /* On a phone, the whole of a turn fits on the first screen. Everything else is drawn smaller, and
    the pond takes the height that's left. If there's too little of that, the screen scrolls. */
@@ -8,6 +19,10 @@
   .folding > :global(.board) { height: 100%; contain: size }
   .folding :global(.coordinate) { font-size: 30px }
   .controls { gap: .25rem }
+
+  /* This follows the first screen, and takes none of its height. */
+  .beneath { position: absolute; inset: 100% 0 auto; gap: .5rem; padding: .5rem }
+
   .fold { min-height: 2.6rem; padding-inline: .5rem; font-size: .9rem }
 
   /* Its height is fixed, so that nothing moves under a finger as its words change. */

@@ -6,6 +6,7 @@ import ../../share/lilies { Lily }
 import ../../share/round_view { RoundView }
 import ../../src/turns
 import ./board { Afloat, Board, Ghost, Lilies, Spot, SpotLabel, Trail }
+import ./catch_up { CatchUp }
 import ./forecast { Forecast }
 import ./guesses { Notepad }
 import ./instruction_picker { InstructionPicker }
@@ -13,7 +14,8 @@ import ./lily_choice { LilyChoice }
 import ./petal_row { OpeningOrder }
 import ./turn_banner { TurnBanner }
 
-pub view Folding(round: RoundView, is_host: Bool, is_in_match: Bool) {
+// The children come last, after the list of new petals.
+pub view Folding(round: RoundView, is_host: Bool, is_in_match: Bool, children: view()) {
   var chosen_lily: Lily? = none
   var instruction: Instruction? = none
   live notepad = storage.slot("guesses:{round.turn.pond_id}", Notepad {})
@@ -39,7 +41,7 @@ pub view Folding(round: RoundView, is_host: Bool, is_in_match: Bool) {
     (@chosen_lily, @instruction) = (none, none)
   }
 
-  <div class="pondside folding">
+  <div class="pondside folding" style.--lines="{round.new_petals.size}">
     <TurnBanner round={round} is_host={is_host} is_in_match={is_in_match}/>
     <PlanningBoard round={round} forecasts={@forecasts} chosen={@lily}/>
     <div class="controls">
@@ -51,6 +53,7 @@ pub view Folding(round: RoundView, is_host: Bool, is_in_match: Bool) {
           is_chosen={@lily == folded.lily}
           plan={@instruction}
           guessed={@guessed}
+          new_petals={round.new_petals}
           on.choose={@chosen_lily = folded.lily}
           on.guess={guess(folded.lily, value.0, value.1)}
         />
@@ -72,6 +75,10 @@ pub view Folding(round: RoundView, is_host: Bool, is_in_match: Bool) {
           }
         </p>
       }
+    </div>
+    <div class="beneath">
+      <CatchUp round={round}/>
+      children()
     </div>
   </div>
 }

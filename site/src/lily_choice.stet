@@ -2,7 +2,7 @@
 import widgets/menus
 import ../../share/instruction { Instruction }
 import ../../share/lilies { petals_each }
-import ../../share/round_view { FoldedLily }
+import ../../share/round_view { FoldedLily, PetalPlace }
 import ./flower { LilyIcon }
 import ./guesses { Guess }
 import ./petal_row { HiddenPetal, InstructionIcon, LilyCard, MissingPetal, Petal, PetalRow, Slot }
@@ -11,6 +11,7 @@ import ./petal_row { HiddenPetal, InstructionIcon, LilyCard, MissingPetal, Petal
 pub view LilyChoice(
   folded: FoldedLily,
   guessed: List<Guess>,
+  new_petals: List<PetalPlace>,
   is_offered: Bool,
   is_chosen: Bool,
   plan: Instruction?,
@@ -34,7 +35,7 @@ pub view LilyChoice(
     <PetalRow lily={@lily}>
       for layer in reverse 0..petals_each {
         if folded.petals.get(layer) is some(petal) {
-          <Slot caption={petal.label()}>
+          <Slot caption={petal.label()} is_new={new_petals.has(PetalPlace { lily: @lily, layer })}>
             if petal.instruction is some(instruction) {
               <Petal
                 instruction={instruction}

@@ -23,6 +23,22 @@
 li { display: grid; gap: .1rem; margin: 0; text-align: center }
 .caption { min-height: 1.1rem; overflow: hidden; color: var(--muted-foreground); font-size: .72rem; line-height: 1.1rem; text-overflow: ellipsis; white-space: nowrap }
 
+/* This sits on its petal's corner. It takes no room, and presses go through it. */
+.new {
+  position: absolute;
+  z-index: 1;
+  justify-self: end;
+  margin: -.4rem -.15rem 0 0;
+  padding-inline: .3rem;
+  border-radius: 1rem;
+  background: var(--primary);
+  color: var(--primary-foreground);
+  font-size: .62rem;
+  font-weight: 700;
+  line-height: .85rem;
+  pointer-events: none;
+}
+
 .petal {
   display: grid;
   place-content: center;
@@ -54,5 +70,6 @@ li { display: grid; gap: .1rem; margin: 0; text-align: center }
 
 @media (max-width: 30rem) {
   .petals { gap: .25rem }
+  .new { margin-top: -.5rem; font-size: .56rem; line-height: .7rem }
   .word { font-size: .64rem; letter-spacing: -.02em }
 }

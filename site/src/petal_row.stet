@@ -34,8 +34,9 @@ pub view PetalRow(lily: Lily, children: view()) {
   </ol>
 }
 
-pub view Slot(caption: Str = "", children: view()) {
+pub view Slot(caption: Str = "", is_new: Bool = false, children: view()) {
   <li>
+    if is_new { <span class="new">"New"</span> }
     children()
     <small class="caption">{caption}</small>
   </li>

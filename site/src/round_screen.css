@@ -10,8 +10,5 @@
   .is-folding .place span { display: none }
   .is-folding :global(nav) { flex: none; gap: 0; padding: .15rem }
   .is-folding :global(nav a) { padding: .25rem .55rem; font-size: .8rem }
-
-  /* The scorecard follows the first screen, and takes none of its height. */
   .is-folding > :global(.folding) { margin: 0 }
-  .is-folding > .below { position: absolute; inset: 100% 0 auto; margin: 0; padding: .5rem }
 }

@@ -31,7 +31,9 @@ view RoundScreen(id: Text, number: Int) at "/ponds/{id}/rounds/{number}" in Shel
       }
     </PondHeader>
     match @round.stage {
-      :folding => <Folding round={@round} is_host={@pond.is_host} is_in_match={@card is not none}/>
+      :folding => <Folding round={@round} is_host={@pond.is_host} is_in_match={@card is not none}>
+        if @card is some(card) { <ScorecardPanel card={card.through(number - 1)}/> }
+      </Folding>
       :opened => <OpeningShow round={@round} card={@card}>
         <Onward pond={@pond} number={number}/>
       </OpeningShow>
@@ -41,9 +43,6 @@ view RoundScreen(id: Text, number: Int) at "/ponds/{id}/rounds/{number}" in Shel
         winner={@round.players[0]}
         card={@card}
       />
-    }
-    if @round.stage is :folding and @card is some(card) {
-      <div class="below"><ScorecardPanel card={card.through(number - 1)}/></div>
     }
   </main>
 }
