@@ -54,6 +54,46 @@ test "a round's screen only adds that round, and names the champion, once the li
   })
 }
 
+// Whether it's wholly in a window of 1280 by 800 that hasn't scrolled.
+fn is_in_view(tab: BrowserTab, selector: Str) -> Bool {
+  tab.bounding_box(css("h1")).y >= 0.0
+    and tab.bounding_boxes(css(selector)).all(box => box.y + box.height <= 800.0)
+}
+
+test "once the lilies have landed, the whole scorecard is in view, and at last the champion" {
+  set_time_limit(2m)
+  play(() => {
+    longest = ["a", "b", "c"].map(letter => "{letter}{"w".repeat(29)}")
+    (names, distances): (List<Text>, List<Int>) = each(
+      (["Ann", "Bo", "Cy"], [1, 2, 3]),
+      (longest, [1, 1, 2]),
+      (["Ann", "Bo", "Cy", "Di", "Ed", "Flo"], [1, 1, 2, 2, 3, 3]),
+    )
+    friends = gather_for_match(names)
+    play_match(friends, List.filled(names.size, distances))
+    tab = friends.named(names[2]).open_tab("{friends.address()}/rounds/1")
+    tab.click("To the end")
+    expect is_in_view(tab, ".scorecard-panel")
+
+    tab.click("Go to round {names.size}")
+    expect becomes_true(1m, () => tab.is_visible("Replay"))
+    expect is_in_view(tab, ".scorecard-panel") and is_in_view(tab, ".champion")
+  })
+}
+
+test "a scorecard's columns are spread across it" {
+  set_time_limit(2m)
+  play(() => {
+    friends = gather_for_match(["Ann", "Bo", "Cy"])
+    play_match(friends, [[1, 2, 3]])
+    for tab in [friends.round_tab("Ann"), friends.scores_tab("Ann")] {
+      width = tab.bounding_box(css(".scorecard table")).width
+      columns = tab.bounding_boxes(css(".scorecard thead th"))
+      expect columns.size == 5 and columns.all(box => width / 8.0 <= box.width <= width / 3.0)
+    }
+  })
+}
+
 test "the ending says how a level match was decided" {
   play(() => {
     is_shared = each(false, true)

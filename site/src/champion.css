@@ -15,6 +15,7 @@
 
 .champion > :global(svg) { width: 2.6rem; height: 2.6rem; color: #b9831a; fill: #fde392 }
 .champion h2 { font-size: 1.8rem; line-height: 1.15 }
+.champion h2.long { font-size: 1.2rem }
 .champion h2, .champion p { max-width: 100%; margin: 0; overflow-wrap: anywhere }
 
 /* Paper petals fall behind the words, and then stop. */

@@ -19,7 +19,7 @@ pub view Champion(card: Scorecard) {
       }
     </div>
     <Icon name={icons.crown}/>
-    <h2>{headline(card)}</h2>
+    <h2 class.long={wording.is_long(headline(card))}>{headline(card)}</h2>
     <p>{reason(card)}</p>
   </div>
 }

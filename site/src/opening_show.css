@@ -2,6 +2,7 @@
 .banner { min-height: 5.6rem; align-items: center }
 .verdict { display: flex; flex-wrap: wrap; justify-content: space-between }
 .verdict h2 { font-size: 1.6rem }
+.verdict h2.long { font-size: 1.1rem }
 
 .playback { display: flex; gap: .75rem; align-items: center }
 .playback button { flex: none; min-width: 6rem }

@@ -62,11 +62,14 @@ pub view OpeningShow(round: RoundView, card: Scorecard?, children: view()) {
     </Board>
     <div class="controls">
       <Playback opened={edit @opened} is_playing={edit @is_playing}/>
+
+      // Until the lilies land, their petals matter more than the scorecard.
+      if @is_over and @card_so_far is some(so_far) { <ScorecardPanel card={so_far}/> }
       for course in @courses {
         <OpenedLily folded={round.lily(course.lily)} course={course}/>
       }
       <Placings placings={@placings} is_final={@is_over}/>
-      if @card_so_far is some(so_far) { <ScorecardPanel card={so_far}/> }
+      if not @is_over and @card_so_far is some(so_far) { <ScorecardPanel card={so_far}/> }
     </div>
   </div>
 }
@@ -90,10 +93,11 @@ view Commentary(round: RoundView, moving: Course?) {
 
 view Verdict(placings: List<Placing>, is_in_match: Bool, children: view()) {
   live winners = placings.filter(placing => placing.is_winner)
+  live words = headline(@winners, is_in_match)
 
   <div class="banner verdict" class.yours={@winners.any(winner => winner.player.is_you)}>
     <div role="status">
-      <h2>{headline(@winners, is_in_match)}</h2>
+      <h2 class.long={is_in_match and wording.is_long(@words)}>{@words}</h2>
       if @winners.first() is some(winner) {
         <p>
           if winner.distance == 0 {
