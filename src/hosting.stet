@@ -38,15 +38,21 @@ export mutation set_format(user: User, edit db: State, id: Text, format: Format)
 }
 
 export mutation set_frog(user: User, edit db: State, id: Text, has_frog: Bool) {
+  // The host can send the frog away just when it's in no round or match, and those go on as they
+  // were.
+  claim if not has_frog and (old db).ponds.row(id) is some(was) and was.has_frog {
+    succeeds == (was.member_ids.first() == user.id and not (old db).is_playing(id, "frog"))
+  }
+
+  claim if succeeds { db.ponds.row(id)?.has_frog == has_frog }
+  claim identical(db, State { ..old db, ponds: db.ponds })
+
   pond = access.hosted_pond(db, user, id)
   if has_frog == pond.has_frog { return }
   if has_frog and pond.is_full() { fail calls.invalid("There's no room for the frog.") }
-  if db.match_in_play(id) is some(current) and current.has_player(seats.frog_id) {
-    fail calls.invalid("A match is being played. You can send the frog away afterward.")
-  }
-
   if db.is_playing(id, seats.frog_id) {
-    fail calls.invalid("The frog is playing this round. You can send it away afterward.")
+    contest = if db.match_in_play(id) is none { "round" } else { "match" }
+    fail calls.invalid("The frog is playing this {contest}. You can send it away afterward.")
   }
 
   db.ponds.put(id, Pond { ..pond, has_frog })

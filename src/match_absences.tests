@@ -90,7 +90,7 @@ test "a match outlasts a restart, and the host can't end it or send the frog awa
     expect ann.send(Server.invitations.remove(id, friends.id_of("Bo"))) fails e
       and e.message.starts_with("They're playing this match.")
     expect ann.send(Server.hosting.set_frog(id, false)) fails e
-      and e.message == "A match is being played. You can send the frog away afterward."
+      and e.message == "The frog is playing this match. You can send it away afterward."
     ann.send(Server.hosting.set_format(id, each(:single_round, :match)))
     expect ann.send(Server.rounds.start(id)) fails e
       and e.message == "A match is still being played."

@@ -105,10 +105,29 @@ pub proof fn last_is_outermost(round: Round, lily: Lily) {
 // The petals that were folded since this player's latest, oldest first. Someone who is only
 // watching has them all, even if they folded before they left.
 pub fn Round.new_petals(self, viewer_id: Text) -> List<PetalPlace> {
+  claim @are_new_petals(result, viewer_id)
+
   if @stage() is not :folding { return [] }
   latest = @folds.find_last_where(fold => fold.author_id == viewer_id)
   first = if @player_ids.has(viewer_id) and latest is some(position) { position + 1 } else { 0 }
   List.filled_by(@folds.size - first, i => @place_of(first + i))
+}
+
+// They're the round's last folds, once each and in order. A fold is among them just if it's still
+// being played, and the viewer is watching or hasn't folded from then on.
+pub spec fn Round.are_new_petals(self, places: [PetalPlace], viewer_id: Text) -> Bool {
+  first = @folds.size - places.size
+  first >= 0
+    and (every i, place in places {
+      place.lily == @folds[first + i].lily
+        and @positions_on(place.lily).get(place.layer) == first + i
+    })
+    and every position in 0..@folds.size {
+      (position >= first)
+        == (@stage() is :folding
+          and (not @player_ids.has(viewer_id)
+            or every later in position..@folds.size { @folds[later].author_id != viewer_id }))
+    }
 }
 
 fn Round.place_of(self, position: Int) -> PetalPlace {

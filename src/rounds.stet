@@ -18,6 +18,10 @@ export query one(user: User, db: State, id: Text, number: Int) -> RoundView {
     viewing.is_true_view(result, db, user.id, (id, number), round)
   }
 
+  claim if succeeds and db.is_valid() and db.rounds.row((id, number)) is some(round) {
+    viewing.has_true_news(result, db, user.id, id, round)
+  }
+
   member = access.member(db, user, id)
   viewing.round_for(db, member, number, access.round(db, member, number))
 }

@@ -74,6 +74,23 @@ pub spec fn is_true_view(
     }
 }
 
+// Following each of its new petals to its lily finds the person who made that fold.
+pub spec fn has_true_news(
+  view: RoundView,
+  db: State,
+  viewer_id: Text,
+  pond_id: Text,
+  round: Round,
+) -> Bool {
+  first = round.folds.size - view.new_petals.size
+  round.are_new_petals(view.new_petals, viewer_id) and every i, place in view.new_petals {
+    author_id = round.folds[first + i].author_id
+    view.lily(place.lily).petals.get(place.layer) is some(petal)
+      and petal.author == account.name_at(db, pond_id, author_id)
+      and petal.is_yours == (author_id == viewer_id)
+  }
+}
+
 spec fn is_true_player(
   player: Player,
   db: State,
