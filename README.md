@@ -2,7 +2,7 @@
 
 A game for two to six friends. The host floats three paper lilies on a pond, and everyone is dealt a secret landing spot. You take turns folding instructions around the lilies, each covering the last. When all three have six petals they open, newest petal first, and whoever has a lily nearest their spot wins.
 
-A pond is one link that you share with your friends, and it keeps your scores from round to round. You can play a single round, or a match in which everyone goes first once and the lowest total wins. You can play at two minutes a turn or a day a turn, or alone against the frog. While you plan, the pond shows where each lily would go as far as you can tell, and you can pencil in what you remember of the covered petals. [NOTES.md](NOTES.md) has the rules, and what we decided where [SPEC.md](SPEC.md) is silent.
+A pond is one link that you share with your friends, and it keeps your scores from round to round. You can play a single round, or a match in which everyone goes first once and the lowest total wins. You can play at two minutes a turn or a day a turn, or alone against the frog. While you plan, the pond shows where each lily would go as far as you can tell, and you can pencil in what you remember of the covered petals. When you come back to a round, it lists and marks what has been folded since your last petal. [NOTES.md](NOTES.md) has the rules, and what we decided where [SPEC.md](SPEC.md) is silent.
 
     stet run --watch    # serves it at http://127.0.0.1:8081, and prints the code that it would mail you as you sign up
     stet test           # runs the tests, which need Node 22.15 or later, and Chromium
@@ -32,10 +32,12 @@ Proved of every mutation and job, and also checked as each change is saved (src/
 Proved of what the server sends:
 - Until a round opens, no query's reply or refusal depends on where someone else's spot is, or on what's on their covered petals (src/secrecy.stet). That goes for a round that's called off too. Apart from the rules, no other code can open a saved secret (src/main.stet).
 - A round's screen is sent your own spot and petals and each lily's outermost petal, and everything once it has opened. Each is as it was saved, and so are the turn, its deadline and each petal's author. A lily's petals are in the order that they were folded (src/viewing.stet).
+- It's also sent which petals are new to you: each one since your latest, once, in the order that they were folded, and pointing to that petal and its author on the right lily. Someone who hasn't folded or is only watching gets them all, and nobody gets any once the round is over. That's worked out from the saved round and who you are, and from nothing on your device (src/round.stet, src/viewing.stet).
 - A round's players and its petals' authors are sent by the name that the pond saved as they went, if it has one (src/account.stet, src/viewing.stet). Those who went before ponds saved names are shown by their present one.
 - A pond, its rounds, its scorecards and its scores are sent to its members, and refused to anyone else. Your list has all of your ponds, and no others. Accepting an invitation only lets you into the pond whose link you gave.
 - A fair fold is accepted, and saves the lily and the instruction that were chosen. A fair pass is accepted too, and so is a fair start within the day's limit, whose reply is just the round's number. A member can always leave (src/turns.stet, src/rounds.stet, src/invitations.stet).
 - Between rounds, anyone who is still in the match can start the next, and it counts against nobody. A press for a round that has already been followed changes nothing, and the reply is just the next round's number (src/matches.stet).
+- The host can send the frog away just when it isn't playing in a round or a match, and doing so changes no round or match (src/hosting.stet).
 - Stet's compression of replies is never turned on, since a reply would then be shorter when someone's name matched a secret. Only one function seeds the frog's dice (src/main.stet). That a player can't replay them is only tested.
 
 Proved of the game:
@@ -55,13 +57,14 @@ Where the proofs stop:
 
 Only tested:
 - How each instruction moves a lily, how distance is measured, the lengths of a turn, and the list of past rounds. src/model.tests compares generated games with a plain model of the rules.
-- When a match ends, its order once someone has left, adding up a player's total and rounds won, and that its winners stay the same whatever happens afterward. The model plays matches too. That the frog can't be sent away from a match that it's only watching is tested by a scene.
+- When a match ends, its order once someone has left, adding up a player's total and rounds won, and that its winners stay the same whatever happens afterward. The model plays matches too. That a frog that's invited during a match doesn't count as playing in it is tested by a scene.
+- The heading, the words and the marks that the page makes of your new petals, and that they're the same after a reload, on another device and after a restart (src/catching_up.tests).
 - That no route at all gives away a covered petal, a spot or an email address (src/access.tests, src/secrecy.tests). Only the test of email addresses tries the route that sets a password from a mailed link.
 - That the server leaves spots out of the first screens that it draws, which are compressed. test/documents.py loads each of a player's screens during a round, so a new screen has to be added there.
 - That no route at all, such as the scores, tells a pond the new name of someone who has gone (src/names.tests).
 - That an earlier release's data opens, and that its rounds count in the same way (test/earlier_data.py).
 - That the deal is random, and that there are always enough squares for it, which is tried for every placing of the lilies.
-- Replacing a link, floating the lilies, the frog's choices, accounts, and everything that the page draws. Scenes cover races, lost replies, crashes and a small phone.
+- Replacing a link, floating the lilies, the frog's choices, accounts, and everything that the page draws. Scenes cover races, lost replies, crashes, a small phone, and what's in view at 1280 by 800.
 
 ## Finding your way
 - share/ has the game itself, which the server and the page both use. Start with opening.stet.

@@ -24,6 +24,14 @@ with running():
 
     frog.call("turns/fold", seen=pond["round"]["turn"], lily="gold", instruction="drift")
 
+    # A round that the earlier release began has a list of new petals too.
+    def new_petals(person):
+        return person.call("rounds/one", id=pond["id"], number=3)["new_petals"]
+
+    gold_layer = len(pond["round"]["lilies"][1]["petals"])
+    assert new_petals(ann) == [{"lily": "gold", "layer": gold_layer}], new_petals(ann)
+    assert new_petals(frog) == [], new_petals(frog)
+
     # Saving the name as it is isn't a renaming.
     for name in ["Frog", "Toad"]:
         assert frog.call("account/rename", name={"was": "Frog", "now": name}) == name
