@@ -134,7 +134,8 @@ Matches:
   landed. So an earlier round's screen gives away no later result, though it says "Left" for
   everyone who is out by now. Scores has the whole of each, with the newest match first.
 - Once a round's lilies have landed, the scorecard moves up above their petals. At 1280 by 800 it's
-  then in view without scrolling, and so is the champion.
+  then in view without scrolling, and so is the champion, though in a match of five or six, very
+  long names can push its foot off the screen.
 - A scorecard has a dash for a round that was called off, or that a player was out of by its end.
 - Rounds keep the pond's numbering, and also say where they come, as in "2 of 3 in the match".
   Between rounds, the list of ponds says "Match: 1 of 3 played".
