@@ -20,25 +20,25 @@ Proved of every mutation and job, and also checked as each change is saved (src/
 - Nobody else passes your turn on or puts you out of a round before your time is up. Nobody joins a round that has begun, changes its pace or jumps its queue.
 - Only the host starts a single round or a match, and only when neither is being played. Apart from joining and leaving, only the host changes a pond.
 - A single round or a match starts with everyone at the pond and nobody else, and with the lilies and the pace that the host chose. It's a match just when the host chose that too. Every round's spots are different squares, each three steps from the nearest lily.
-- Only someone who is still in a match starts its next round, which has the lilies and the pace that the match began with, and nobody who is out. A match is never removed, and never has more rounds than it began with players.
+- Only someone who is still in a match starts its next round. That round has the match's lilies and pace, and deals in nobody who is out. A match is never removed, and has at most one round for each player who began it.
 - In a match that nobody leaves, each player begins exactly one round in each place of the order.
 - Nobody else puts you out of a match, or out of its pond, unless it's your turn and your time is up. Nobody joins a match or comes back into one, and it always has a player.
-- Once a match is over, its players, its rounds' orders and who stayed never change. Telling when it's over is only tested.
+- Once a match is over, its players, its rounds' orders and who stayed never change.
 - Every fold has its petal and every player their spot, and each belongs to that person. Nobody has two seats at a pond, and a round always has a player. A new release also tests these on the rows that it starts with.
-- When someone leaves a pond or is removed, it saves the name that they had. That doesn't change until they rejoin, when it's dropped.
-- No new name is one of the game's own. Telling which those are, through capitals and spaces, is only tested.
+- When someone leaves or is removed, the pond saves the name that they had, and keeps it unchanged until they rejoin.
+- Nobody takes a name that the game uses. Recognizing "You" and "Frog", in any capitals or with spaces, is only tested.
 - Each new pond or round counts against whoever added it, and all of a match's rounds count as it starts. Nobody adds more than 1,000 in their day (src/allowance.stet).
 
 Proved of what the server sends:
-- Until a round opens, no query's reply or refusal depends on where someone else's spot is, or on what's on their covered petals (src/secrecy.stet). That goes for a round that's called off too. Apart from the rules, no other code can open a saved secret (src/main.stet).
+- Until a round opens, no query's reply or refusal depends on where someone else's spot is, or on what's on their covered petals (src/secrecy.stet). That goes for a round that's called off too. Saved secrets are only read for those replies, for the frog's own turns and to check that a deal is fair (src/main.stet).
 - A round's screen is sent your own spot and petals and each lily's outermost petal, and everything once it has opened. Each is as it was saved, and so are the turn, its deadline and each petal's author. A lily's petals are in the order that they were folded (src/viewing.stet).
-- It's also sent which petals are new to you: each one since your latest, once, in the order that they were folded, and pointing to that petal and its author on the right lily. Someone who hasn't folded or is only watching gets them all, and nobody gets any once the round is over. That's worked out from the saved round and who you are, and from nothing on your device (src/round.stet, src/viewing.stet).
-- A round's players and its petals' authors are sent by the name that the pond saved as they went, if it has one (src/account.stet, src/viewing.stet). Those who went before ponds saved names are shown by their present one.
-- A pond, its rounds, its scorecards and its scores are sent to its members, and refused to anyone else. Your list has all of your ponds, and no others. Accepting an invitation only lets you into the pond whose link you gave.
+- A round's screen is also sent your new petals: each one since your latest, once, in the order that they were folded, with the right author and lily. If you haven't folded or are only watching, they're all new. Once the round is over, none is. The list depends only on the saved round and who you are (src/round.stet, src/viewing.stet).
+- In a round and on a scorecard, someone who has gone is called by the name that the pond saved for them, if it saved one (src/account.stet, src/viewing.stet, src/matches.stet).
+- A pond's members can see it, its rounds and its scores, with every scorecard. Anyone else is refused. Your list has all of your ponds, and no others. Accepting an invitation lets you into the pond whose link you gave. That there's no other way in is only tested.
 - A fair fold is accepted, and saves the lily and the instruction that were chosen. A fair pass is accepted too, and so is a fair start within the day's limit, whose reply is just the round's number. A member can always leave (src/turns.stet, src/rounds.stet, src/invitations.stet).
 - Between rounds, anyone who is still in the match can start the next, and it counts against nobody. A press for a round that has already been followed changes nothing, and the reply is just the next round's number (src/matches.stet).
 - The host can send the frog away just when it isn't playing in a round or a match, and doing so changes no round or match (src/hosting.stet).
-- Stet's compression of replies is never turned on, since a reply would then be shorter when someone's name matched a secret. Only one function seeds the frog's dice (src/main.stet). That a player can't replay them is only tested.
+- Replies to queries and mutations are never compressed, since one would then be shorter when someone's name matched a secret. The frog's random choices are seeded in just one place (src/main.stet). That a player can't reproduce them, and so work out its secrets, is only tested.
 
 Proved of the game:
 - A round counts as opened exactly when all three lilies have six petals (src/round.stet).
@@ -46,18 +46,20 @@ Proved of the game:
 - Each lily's course follows its own petals from where it began. Each player is placed by the distance from their own spot to where the nearest lily ended. The winners are exactly the nearest, and there's always one (share/outcome.stet, share/scoring.stet).
 - Working out a saved round's courses and placings never panics. The scores measure each player who stayed to the nearest of that round's three lilies, and give the win to the nearest players.
 - A round that's over counts once as played for each player who was dealt a spot, and has at least one winner. One that's being played counts for nobody. Whoever went before its end gets no win and no bullseye. If it was called off, the player who stayed wins, with no bullseye. The standings add up all the pond's rounds (src/scores.stet).
-- A scorecard has a row for each player who began the match, by the name that the pond shows for them, with how they finished each of its rounds that's over (src/matches.stet).
-- A match that's over has at least one winner, and nobody wins one that's unfinished or that they left. Its winners are exactly those whom nobody who stayed beats, by a lower total or by an equal total and more rounds won. The leader is listed first, and those who are out last. "Matches won" counts the scorecards that a player wins (share/scorecard.stet, src/scores.stet).
-- A scorecard that's cut off at a round has nothing from a later round's result, and has no champion if it leaves one out. That each screen cuts it at the right round is only tested.
+- A scorecard has a row for each player who began the match, with how they finished each of its rounds that's over (src/matches.stet).
+- A match that's over has at least one winner, and nobody wins one that's unfinished or that they left. Among those who stayed, the lowest total wins, and then the most rounds won. Those who are still level share it. The leader is listed first, and those who are out last. "Matches won" counts the matches that a player wins (share/scorecard.stet, src/scores.stet).
+- A scorecard that stops at an earlier round shows no later round's result, and no champion. That a round's screen gets its match's scorecard, and stops it at the right round, is only tested.
 
 Where the proofs stop:
 - Apart from the one that says "never panics", they're about calls that don't panic. They take the word of Stet's store, and of its sign-in for who is calling.
-- That nobody is listed twice in a new round is checked on every call, since saving a second spot for them panics. So is that a match that's between rounds has the pond's latest round, and another to come for whoever presses "Next round".
+- Two things are checked on every call, which panics if they're false. A new round lists nobody twice. When "Next round" starts a round, it follows the pond's latest, and the match has room for it and for whoever pressed.
 - The secrecy proofs list today's queries, so a new one needs its own. They don't cover a mutation's reply, apart from those of Start and Next round, or how long a reply takes. Nor do they cover what a player's folds hint at, even the frog's.
 
 Only tested:
 - How each instruction moves a lily, how distance is measured, the lengths of a turn, and the list of past rounds. src/model.tests compares generated games with a plain model of the rules.
-- When a match ends, its order once someone has left, adding up a player's total and rounds won, and that its winners stay the same whatever happens afterward. The model plays matches too. That a frog that's invited during a match doesn't count as playing in it is tested by a scene.
+- Telling when a match is over, which several of the rules above rely on. Also its order once someone has left, adding up a player's total and rounds won, and that its winners never change. The model plays matches too. A scene tests that a frog that's invited during a match only watches it.
+- That everyone is called by their present name, unless the pond saved one as they went. Also the names in the standings, and which row of a scorecard is "You".
+- What the gathering and your list of ponds say about a pond, such as who is there and whose turn it is.
 - The heading, the words and the marks that the page makes of your new petals, and that they're the same after a reload, on another device and after a restart (src/catching_up.tests).
 - That no route at all gives away a covered petal, a spot or an email address (src/access.tests, src/secrecy.tests). Only the test of email addresses tries the route that sets a password from a mailed link.
 - That the server leaves spots out of the first screens that it draws, which are compressed. test/documents.py loads each of a player's screens during a round, so a new screen has to be added there.
