@@ -39,3 +39,53 @@ README.md or NOTES.md names each of these, and I saw each happen.
   appeared in Ann's standings.
 - **Six long names hide the scorecard's foot.** When six with full names of about 29 letters share a
   match, the last two rows are cut or off the screen at 1280 by 800.
+
+## 2027-01-09, a second look, at f61f876
+I found one more small bug in the layout, and no wrong result, leaked secret or panic. The code
+hasn't changed since the review above, so its bug and its gaps still stand.
+
+What I tried, on the built server and in Chromium, where that review hadn't looked:
+- Accounts through an SMTP relay: addresses that it refused, deferred or hung on, odd addresses, one
+  that was taken, a reset link used twice, and other devices after a password was changed or reset.
+- The page's forecasts against a model of my own, on 90 turns with random lilies, plans and guesses.
+- Double clicks, Back and Forward, the keyboard, a hidden tab's title, and dialogs that were left
+  open while the game moved on. Also sorting and paging the scores while rounds were added.
+- Twelve screen sizes from 320 to 1920 wide, a touch screen, and a page that had been scrolled.
+- A match against the frog over plain http, under a local network's name.
+- Saved data that was cut short, damaged, missing, behind a link, or in use by another server.
+  Damaged or missing data is refused. A log that's cut short loses what was cut, and the server
+  starts and says so in its own log.
+
+I couldn't try README.md's Docker and backup steps, since this copy of Stet lacks their tools.
+
+### Bug
+1. **The champion is out of view for anyone who scrolled down to the scorecard in the last round.**
+   - Input: Ann, Bo and Cy play a match at 1280 by 800. In round 3, with 17 petals folded, each
+     scrolls to the foot of the page to read the scorecard, which is below the first screen. The last
+     petal is folded, and they watch the lilies land without scrolling again.
+   - Right answer: the champion is in view once the lilies have landed, as the ticket's case 8 and
+     NOTES.md say.
+   - What it did: the page ended up 228 to 250 pixels down, so the line that says who won the match
+     was behind the top bar for all three. The largest words left were about who won the round. In
+     one match Ann, who came last, saw "You and Cy share the round". In a match of six the line is
+     hidden even after scrolling only as far as the scorecard's last row. The scorecard and its
+     crown stay in view, and scrolling up shows the champion.
+
+### Known gaps, for the owner to decide
+NOTES.md allows each of these, or is silent on it, and I saw each happen.
+- **A host who is losing a brisk match can win it while a rival takes a break.** Bo led Ann by 1 step
+  to 5 after round 1, when no clock was running. Ann pressed "Next round", waited out Bo's two
+  minutes and removed him. She won the match, and he could no longer see the pond. Nobody has to
+  agree to go on, and nothing tells a player who has closed the page.
+- **A slow clock shows time that isn't there.** With the browser's clock 90 seconds behind, Cy's turn
+  went straight from "1:30 left" to being up, and the host could remove him.
+- **An insult can stay in the standings.** Cy renamed himself "Ann is a cheat", and Ann removed him.
+  The pond kept that name after he changed it back, and the host has no way to change it.
+- **Signing out erases your guesses,** with no warning, though NOTES.md says that they stay on your
+  device. That could matter at a day a turn.
+
+### Blemishes, not counted as bugs
+- With 31 past rounds, choosing 50 under "Rows per page" removes that control, so it can't be used to
+  go back.
+- At 844 wide, "Innermost, opens last" is over the fourth of the six petals, and not the sixth.
+- At 1280 wide, the standings break "Bartholomew" before its last letter.
