@@ -1,0 +1,128 @@
+// A break between a match's rounds, and the longer first turns that follow one.
+import calls { ExportCall, Seen }
+import test_tabs { BrowserTab, css }
+import server/scenarios { becomes_true, kill, move_clock, start }
+import ./account { joined }
+import ./friends { Friends }
+import ./hosting
+import ./invitations
+import ./main { play }
+import ./rivals { gather_for_match, going_on, leave, load_dice, play_match, play_out }
+import ./turns
+
+with scenarios
+
+fn passing(friends: Friends) -> ExportCall<()> {
+  Server.turns.pass_on(Seen.of(friends.round().turn))
+}
+
+fn removing(friends: Friends, name: Str) -> ExportCall<()> {
+  Server.invitations.remove(friends.pond_id, friends.id_of(name))
+}
+
+// Whose turn it is, and the minutes that it has left, rounded up.
+fn turn(friends: Friends) -> (Text, Int) {
+  (friends.order()[0], (friends.round().deadline - Clock.now()).ms().ceil_div(60_000))
+}
+
+// A match whose second round has just begun, with the second of the friends.
+fn after_a_break(names: List<Text>) -> Friends {
+  friends = gather_for_match(names)
+  play_match(friends, [List.filled_by(names.size, i => i)])
+  _ = friends.host().send(going_on(friends, 1))
+  friends
+}
+
+test "a player has ten minutes to come back from a break, even across a restart" with test_tabs {
+  play(() => {
+    friends = after_a_break(["Ann", "Bo"])
+    (began, ann) = (Clock.now(), friends.host())
+    (pass, remove) = (passing(friends), removing(friends, "Bo"))
+    move_clock(5m)
+    kill()
+    start([])
+
+    move_clock(began + 9m + 58s - Clock.now())
+    tab = friends.round_tab("Ann")
+    move_clock(began + 9m + 59s - Clock.now())
+    expect ann.send(pass) fails e and e.message == "Their time isn't up yet."
+    expect ann.send(remove) fails e and e.message.starts_with("They're playing this match.")
+    expect tab.is_visible("Bo is folding") and tab.count(css(".clock button")) == 0
+
+    move_clock(1s)
+    expect becomes_true(
+      3s,
+      () => tab.texts(css(".clock button")) == ["Pass the turn on", "Remove Bo"],
+    )
+    ann.send(each(pass, remove))
+  })
+}
+
+test "a match's first round has two minutes for every turn" {
+  play(() => {
+    friends = gather_for_match(["Ann", "Bo"])
+    load_dice([1, 2])
+    _ = friends.start()
+    expect turn(friends) == ("Ann", 2)
+    friends.fold(:pink, :left)
+    expect turn(friends) == ("Bo", 2)
+    move_clock(2m)
+    friends.host().send(passing(friends))
+  })
+}
+
+test "only a first turn is longer, whether it ends in a fold or is passed on" {
+  play(() => {
+    friends = after_a_break(["Ann", "Bo"])
+    if each(true, false) {
+      move_clock(10m)
+      friends.host().send(passing(friends))
+    } else {
+      friends.fold(:pink, :left)
+    }
+
+    for next in [("Ann", 10), ("Bo", 2), ("Ann", 2)] {
+      expect turn(friends) == next
+      friends.fold(:pink, :left)
+    }
+  })
+}
+
+test "each player who stays has one longer turn in each later round, whoever leaves" {
+  play(() => {
+    friends = after_a_break(["Ann", "Bo", "Cy", "Di"])
+    (leaver, stayer) = each(("Cy", "Di"), ("Di", "Cy"))
+    if leaver == "Di" { leave(friends, "Di") }
+    expect turn(friends) == ("Bo", 10)
+    friends.fold(:pink, :left)
+    if leaver == "Cy" { leave(friends, "Cy") }
+    for next in [(stayer, 10), ("Ann", 10), ("Bo", 2)] {
+      expect turn(friends) == next
+      friends.fold(:pink, :left)
+    }
+
+    while friends.round().lilies.first_where(it => it.has_room()) is some(roomy) {
+      expect turn(friends).1 == 2
+      friends.fold(roomy.lily, :left)
+    }
+
+    _ = friends.host().send(going_on(friends, 2))
+    for next in [(stayer, 10), ("Ann", 10), ("Bo", 10), (stayer, 2)] {
+      expect turn(friends) == next
+      friends.fold(:pink, :left)
+    }
+  })
+}
+
+test "every turn of a leisurely match lasts a day" {
+  play(() => {
+    friends = gather_for_match(["Ann", "Bo"])
+    friends.host().send(Server.hosting.set_pace(friends.pond_id, :leisurely))
+    play_match(friends, [[1, 2]])
+    _ = friends.host().send(going_on(friends, 1))
+    for name in ["Bo", "Ann", "Bo"] {
+      expect turn(friends) == (name, 24 * 60)
+      friends.fold(:pink, :left)
+    }
+  })
+}
