@@ -2,7 +2,6 @@
 import calls { ExportCall, Seen }
 import test_tabs { BrowserTab, css }
 import server/scenarios { becomes_true, kill, move_clock, start }
-import ./account { joined }
 import ./friends { Friends }
 import ./hosting
 import ./invitations

@@ -126,6 +126,13 @@ NextRound is backend.Change {
 
     claim identical(db.tallies, (old db).tallies)
 
+    // Whoever presses can't leave a rival who has stepped away less than ten minutes to come back.
+    claim if succeeds
+        and (old db).rounds.row((@pond_id, result)) is none
+        and db.rounds.row((@pond_id, result)) is some(begun) {
+      begun.deadline() >= tx.now + 10m
+    }
+
     // A second press for the same round changes nothing.
     claim if @after < (old db).latest_round(@pond_id) { identical(db, old db) }
 

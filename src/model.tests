@@ -31,7 +31,8 @@ type Action =
   | choose(Person, Format)
   | start_round(Person)
   | next_round(Person, is_stale: Bool)  // A stale screen shows the round before the latest.
-  | run_out_of_time
+  | run_out_of_time                     // Two minutes pass.
+  | stay_away                           // Eight minutes pass.
   | crash
 
 type Actions = List<Action> where it.size <= 12
@@ -43,21 +44,31 @@ data ModelPetal { author: Text, instruction: Instruction }
 // `players` are those who haven't left, and `spots` has everyone who was dealt in. Each lily's
 // petals are listed with the newest first. `folded` has each petal's author, lily and layer, oldest
 // first, and `unread` has those that each player hasn't answered with a fold of their own.
+// `ended_turns` has the player of each turn that's over.
 data ModelRound {
   players: List<Text>,
   spots: Map<Text, Square>,
   lilies: List<List<ModelPetal>> = [[], [], []],
   folded: List<(Text, Lily, Int)> = [],
   unread: Map<Text, List<(Text, Lily, Int)>> = Map(),
-  is_late: Bool = false,
+  follows_break: Bool,
+  ended_turns: List<Text> = [],
+  minutes_waited: Int = 0,
 }
 
 fn ModelRound.is_opened(self) -> Bool { @lilies.sum(petals => petals.size) == 18 }
 fn ModelRound.is_on(self) -> Bool { not @is_opened() and @players.size >= 2 }
 
+fn ModelRound.minutes_left(self) -> Int {
+  (if @follows_break and not @ended_turns.has(@players[0]) { 10 } else { 2 }) - @minutes_waited
+}
+
+fn ModelRound.is_late(self) -> Bool { @minutes_left() <= 0 }
+
 fn ModelRound.end_turn(edit self) {
+  @ended_turns.push(@players[0])
   @players.push(@players.remove(0))
-  @is_late = false
+  @minutes_waited = 0
 }
 
 fn ModelRound.add_petal(edit self, name: Text, lily: Lily, instruction: Instruction) {
@@ -75,7 +86,7 @@ fn ModelRound.news(self, name: Text) -> List<(Text, Lily, Int)> {
 
 fn ModelRound.put_out(edit self, name: Text) {
   if not @is_on() { return }
-  if @players[0] == name { @is_late = false }
+  if @players[0] == name { @minutes_waited = 0 }
   @players.retain(other => other != name)
 }
 
@@ -177,11 +188,11 @@ fn Game.view(self, name: Text, number: Int) -> RoundView {
 fn Game.turn(self) -> Seen<round_view.Turn> { Seen.of(@view(@members[0], @rounds.size).turn) }
 
 // Chance decides the spots, and the order unless a match does, so the model is told those.
-fn Game.note_deal(edit self) -> List<Text> {
+fn Game.note_deal(edit self, follows_break: Bool) -> List<Text> {
   number = @rounds.size + 1
   players = @view(@members[0], number).players.map(player => player.name)
   spots = Map.of(players, name => (name, @view(name, number).you()?.spot else never))
-  @rounds.push(ModelRound { players, spots })
+  @rounds.push(ModelRound { players, spots, follows_break })
   players
 }
 
@@ -189,7 +200,7 @@ fn Game.start(edit self, name: Text) {
   is_idle = @rounds.last()?.is_on() != true and not @is_match_on()
   is_fair = @members[0] == name and @members.size >= 2 and is_idle
   if not @attempt(name, Server.rounds.start(@friends.pond_id), is_fair) { return }
-  order = @note_deal()
+  order = @note_deal(false)
   expect order.sorted() == @members.sorted()
   if @format is :match {
     @matches.push(ModelMatch { players: order, staying: order, order, rounds: [@rounds.size - 1] })
@@ -204,7 +215,7 @@ fn Game.next_round(edit self, name: Text, seen: Int) {
   call = Server.matches.next_round(@friends.pond_id, seen + 1)
   if not @attempt(name, call, has_begun or is_due) or has_begun { return }
 
-  dealt = @note_deal()
+  dealt = @note_deal(true)
   edit current = @matches[@matches.size - 1]
   current.order.push(current.order.remove(0))
   current.order = current.order.filter(player => current.staying.has(player))
@@ -241,6 +252,11 @@ fn Game.put_out(edit self, name: Text) {
   }
 }
 
+fn Game.let_pass(edit self, minutes: Int) {
+  move_clock(1m * minutes)
+  @rounds[@rounds.size - 1].minutes_waited += minutes
+}
+
 fn Game.step(edit self, action: Action) {
   (id, last) = (copy @friends.pond_id, @rounds.size - 1)
   round = copy @rounds[last]
@@ -256,7 +272,7 @@ fn Game.step(edit self, action: Action) {
       }
     }
     :pass_on(person) => {
-      is_fair = round.is_on() and round.is_late and round.players[1..].has(person.name)
+      is_fair = round.is_on() and round.is_late() and round.players[1..].has(person.name)
       if @attempt(person.name, Server.turns.pass_on(@turn()), is_fair) { @rounds[last].end_turn() }
     }
     :leave(person) => {
@@ -273,7 +289,7 @@ fn Game.step(edit self, action: Action) {
       is_playing = (round.is_on() and round.players.has(person.name))
         or (@is_match_on() and @matches[@matches.size - 1].staying.has(person.name))
       is_protected =
-        is_playing and not (round.is_on() and round.is_late and round.players[0] == person.name)
+        is_playing and not (round.is_on() and round.is_late() and round.players[0] == person.name)
       is_fair = @members[0] == by.name and @members.has(person.name) and not is_protected
       if @attempt(by.name, Server.invitations.remove(id, @ids[Int(person)]), is_fair) {
         @put_out(person.name)
@@ -283,10 +299,8 @@ fn Game.step(edit self, action: Action) {
     :start_round(person) => @start(person.name)
     :next_round(person, is_stale) =>
       @next_round(person.name, if is_stale { last - 1 } else { last })
-    :run_out_of_time => {
-      move_clock(2m)
-      @rounds[last].is_late = true
-    }
+    :run_out_of_time => @let_pass(2)
+    :stay_away => @let_pass(8)
     :crash => {
       kill()
       start([])
@@ -301,6 +315,10 @@ fn Game.compare_round(self, name: Text) {
   expect shown.players.map(player => (player.name, player.spot)) == round.players.map(
     it => (it, if it == name or round.is_opened() { round.spots.get(it) } else { none })
   )
+
+  if round.is_on() {
+    expect (shown.deadline - Clock.now()).ms().ceil_div(60_000) == round.minutes_left()
+  }
 
   expect shown.new_petals.map(it => (shown.petal(it).author, it.lily, it.layer)) == round.news(name)
 
@@ -397,6 +415,11 @@ test "the server agrees with a plain model of the game" (actions: Actions) with 
 test "they agree from the first break in a match" (actions: Actions) with scenarios {
   set_time_limit(2m)
   compare(:match, [Action.play_on(18, 0)] + actions)
+}
+
+test "they agree in the round that follows a break" (actions: Actions) with scenarios {
+  set_time_limit(2m)
+  compare(:match, [Action.play_on(18, 0), Action.next_round(:ann, false)] + actions)
 }
 
 // Generated lists seldom get this far.
