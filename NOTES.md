@@ -26,7 +26,8 @@ The game:
 3. A folded petal is never changed, moved or taken back. Nor is a landing spot, or the place where
    a lily began.
 4. I fold one petal on my turn, and none at any other time. Nobody folds in my name.
-5. Nobody takes my turn away, or puts me out of a round or a match, before my time is up.
+5. Nobody takes my turn away, or puts me out of a round or a match, before my time is up. That's ten
+   minutes for my first turn in a brisk match's later round.
 6. A lily never has more than six petals, and the lilies open exactly when all three have six.
 7. A lily's instructions run strictly from the newest to the oldest.
 8. A skipped petal has no effect, even if it's another skip.
@@ -120,6 +121,9 @@ Matches:
   played aren't given back.
 - Each later round takes the order that the one before began with, moves its first player to the
   back, and then drops anyone who is out. Its spots are dealt afresh.
+- In a brisk match, each player's first turn in every round after the first lasts ten minutes. Their
+  other turns last two, even if that one was passed on. A round that began before there were such
+  turns keeps two minutes for all of its own.
 - Between rounds no clock runs, so the host can't remove a player then. Anyone who is still in the
   match may press "Next round". A second press for the same round, however late, only takes them to
   the round that the first began.

@@ -1,6 +1,7 @@
 // How long a player has to fold, before the others may go on without them.
 
-pub table Pace | time_limit: Duration | title: Str  | description: Str {
-  brisk        | 2m                   | "Brisk"     | "two minutes a turn"
-  leisurely    | 24h                  | "Leisurely" | "a day a turn"
+// `time_after_break` is for each player's first turn in a match's later round.
+pub table Pace | time_limit: Duration | time_after_break: Duration | title: Str  | description: Str {
+  brisk        | 2m                   | 10m                        | "Brisk"     | "two minutes a turn"
+  leisurely    | 24h                  | 24h                        | "Leisurely" | "a day a turn"
 }

@@ -86,5 +86,11 @@ pub fn Match.without_player(self, id: Text) -> Match {
 
 // Its latest round, as that begins.
 pub fn Match.new_round(self, now: Moment) -> Round {
-  Round { arrangement: @arrangement, pace: @pace, player_ids: @latest_order(), turn_began: now }
+  Round {
+    arrangement: @arrangement,
+    pace: @pace,
+    player_ids: @latest_order(),
+    turn_began: now,
+    returning_ids: if @orders.size > 1 { @latest_order() } else { [] },
+  }
 }

@@ -65,7 +65,7 @@ test "the host only removes a match's player whose time has run out, and a watch
     expect friends.host().send(each(remove_bo, remove_cy)) fails e and e.message == refusal
     _ = friends.host().send(going_on(friends, 1))
     expect friends.host().send(remove_bo) fails e and e.message == refusal
-    move_clock(2m)
+    move_clock(10m)
     expect friends.host().send(remove_cy) fails e and e.message == refusal
     friends.host().send(remove_bo)
 

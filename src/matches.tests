@@ -12,10 +12,10 @@ import ./rounds
 
 with scenarios
 
-// Whether the round that has just begun has two minutes a turn, and where its pink lily is.
+// Whether the round that has just begun is brisk, and where its pink lily is.
 fn pace_and_pink(friends: Friends) -> (Bool, Text) {
   round = friends.round()
-  (round.deadline <= Clock.now() + 2m, round.lily(:pink).start.square.name())
+  (round.deadline <= Clock.now() + 10m, round.lily(:pink).start.square.name())
 }
 
 test "the order moves round, and what the host changes waits until the match is over" {
@@ -50,7 +50,7 @@ test "each round has fresh spots, and a full first turn however long the break w
     move_clock(240h)
     load_dice([6, 1])
     _ = friends.host().send(going_on(friends, 1))
-    expect friends.round().deadline > Clock.now() + 119s
+    expect friends.round().deadline > Clock.now() + 599s
     expect friends.names.map(name => friends.round(seen_by: name).you()?.spot?.name())
       == [some("A5"), some("G7")]
   })

@@ -29,6 +29,10 @@ pub data Round {
   // This counts from 1.
   turn: Int = 1,
   turn_began: Moment,
+
+  // In a match's later round, those who may still be on a break, since their first turn hasn't
+  // ended.
+  returning_ids: List<Text> = [],
 }
 
 pub data RoundIndexes { frog_turn: store.Due }
@@ -60,7 +64,13 @@ pub fn Round.current_turn(self, pond_id: Text, round_number: Int) -> Turn {
   Turn { pond_id, round_number, number: @turn }
 }
 
-pub fn Round.deadline(self) -> Moment { @turn_began + @pace.time_limit }
+// How long the current turn lasts.
+pub fn Round.time_limit(self) -> Duration {
+  is_returning = @player_ids.first() is some(id) and @returning_ids.has(id)
+  if is_returning { @pace.time_after_break } else { @pace.time_limit }
+}
+
+pub fn Round.deadline(self) -> Moment { @turn_began + @time_limit() }
 
 // The player who is keeping the others waiting, if there is one.
 pub fn Round.late_player(self, now: Moment) -> Text? {
@@ -153,6 +163,7 @@ pub fn Round.with_next_turn(self, now: Moment) -> Round {
     player_ids: @player_ids[1..] + [@player_ids[0]],
     turn: @turn + 1,
     turn_began: now,
+    returning_ids: @returning_ids.filter(id => id != @player_ids[0]),
   }
 }
 

@@ -52,7 +52,7 @@ pub fn may_act_as(user_id: Str, player_id: Str) -> Bool {
 }
 
 // A new round has everyone at the pond once, and nobody else. It takes the lilies and the pace that
-// the host chose, and its first turn has its full time.
+// the host chose, and its first turn has its full time. It follows no break.
 pub fn is_fair_start(pond: Pond, round: Round, now: Moment) -> Bool {
   seated = pond.player_ids()
   seated.size >= seats.fewest
@@ -64,6 +64,7 @@ pub fn is_fair_start(pond: Pond, round: Round, now: Moment) -> Bool {
       pace: pond.pace,
       player_ids: round.player_ids,
       turn_began: now,
+      returning_ids: [],
     }
 }
 
@@ -190,7 +191,7 @@ pub proof fn no_change_cheats_a_player(
   }
 
   // While there's time left, only I can end my turn. Nobody else puts me out unless I'm late.
-  claim if now < before.turn_began + before.pace.time_limit
+  claim if now < before.turn_began + before.time_limit()
       and not may_act_as(user_id, before.player_ids[0]) {
     after.player_ids.first() == before.player_ids[0] and after.turn_began == before.turn_began
   }
@@ -198,7 +199,7 @@ pub proof fn no_change_cheats_a_player(
   claim every id in before.player_ids {
     after.player_ids.has(id)
       or id == user_id
-      or (id == before.player_ids[0] and now >= before.turn_began + before.pace.time_limit)
+      or (id == before.player_ids[0] and now >= before.turn_began + before.time_limit())
   }
 }
 
@@ -251,7 +252,7 @@ pub proof fn no_change_cheats_a_rival(
       or (round is some(it)
         and it.stage() is :folding
         and it.player_ids[0] == id
-        and now >= it.turn_began + it.pace.time_limit)
+        and now >= it.turn_began + it.time_limit())
   }
 }
 

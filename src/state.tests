@@ -363,6 +363,19 @@ test "a turn is only passed on once its time is up, and by a player" {
     == fair_turns
 }
 
+test "nobody takes away a player's longer first turn, or ends it early" {
+  var before = sample_state()
+  round = Round { ..first_round(before), returning_ids: ["bo", "cy"] }
+  before.rounds.put(("mill", 1), round)
+  now = noon + each(599s, 600s)
+  ended = each(round.with_next_turn(now), round.without_player("bo", now))
+  expect broken_in(before, "ann", now, db => db.rounds.put(("mill", 1), ended))
+    == if now == noon + 10m { none } else { fair_turns }
+
+  hurried = Round { ..ended, returning_ids: [] }
+  expect broken_in(before, "ann", now, db => db.rounds.put(("mill", 1), hurried)) == fair_turns
+}
+
 test "a player is only put out of a round by themselves, or by the host once they're late" {
   (user_id, player_id, now) = (each("ann", "bo", "cy"), each("bo", "cy"), noon + each(119s, 120s))
   is_fair = user_id == player_id or (user_id, player_id, now) == ("ann", "bo", noon + 2m)
@@ -486,6 +499,7 @@ test "a match's round starts with its order, lilies and pace" {
     Round { ..fair, player_ids: ["ann", "bo", "cy"] },
     Round { ..fair, pace: :leisurely },
     Round { ..fair, turn_began: noon - 1s },
+    Round { ..fair, returning_ids: ["bo", "ann"] },
   )
 
   rule = "a match's round starts with its order, lilies and pace"

@@ -93,7 +93,7 @@ export mutation pass_on(user: User, edit db: State, edit tx: Tx, seen: Seen<Turn
       and was.player_ids[0] != user.id
       and was.player_ids.has(user.id)
       and was.turn == seen.value.number
-      and tx.now >= was.turn_began + was.pace.time_limit)
+      and tx.now >= was.turn_began + was.time_limit())
   claim if succeeds and (old db).rounds.row(key) is some(was) {
     db.rounds.row(key)?.player_ids.first() == was.player_ids[1]
   }

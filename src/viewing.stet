@@ -63,7 +63,7 @@ pub spec fn is_true_view(
 ) -> Bool {
   view.stage == round.stage()
     and view.turn == Turn { pond_id: key.0, round_number: key.1, number: round.turn }
-    and view.deadline == round.turn_began + round.pace.time_limit
+    and view.deadline == round.turn_began + round.time_limit()
     and view.players.size == round.player_ids.size
     and (every seat, player in view.players {
       player.id == round.player_ids[seat] and is_true_player(player, db, viewer_id, key, round)
