@@ -124,6 +124,8 @@ Matches:
 - In a brisk match, each player's first turn in every round after the first lasts ten minutes. Their
   other turns last two, even if that one was passed on. A round that began before there were such
   turns keeps two minutes for all of its own.
+- Between a brisk match's rounds, those who are still in are told of those ten minutes wherever
+  they're offered "Next round".
 - Between rounds no clock runs, so the host can't remove a player then. Anyone who is still in the
   match may press "Next round". A second press for the same round, however late, only takes them to
   the round that the first began.

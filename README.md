@@ -9,6 +9,8 @@ A pond is one link that you share with your friends, and it keeps your scores fr
     stet test --scripts # also runs those in test/ on the built server, which need Python 3
     stet prove          # proves the claims
 
+A break between a match's rounds has a limit, since any player can start the next. In a brisk match your first turn in that round lasts ten minutes, from when it comes round to you. If you're away for longer, your turn can be passed on or the host can remove you, which costs you the match.
+
 It needs no settings to start. Anyone can create an account, with a code that's mailed to them, and there's no admin.
 
 Nobody can take the name "You" or "Frog", in any capitals or with spaces at the ends. That's the only name check, apart from its length: a lookalike, a name with an invisible character in it and a friend's name are all allowed, and someone who was already called "You" or "Frog" still is.

@@ -2,6 +2,8 @@
 import calls { ExportCall, Seen }
 import test_tabs { BrowserTab, css }
 import server/scenarios { becomes_true, kill, move_clock, start }
+import ../share/pace { Pace }
+import ./account { joined }
 import ./friends { Friends }
 import ./hosting
 import ./invitations
@@ -122,6 +124,51 @@ test "every turn of a leisurely match lasts a day" {
     for name in ["Bo", "Ann", "Bo"] {
       expect turn(friends) == (name, 24 * 60)
       friends.fold(:pink, :left)
+    }
+  })
+}
+
+// Whether they're told of it on the latest round's screen, and at the gathering.
+fn is_told_of_break(friends: Friends, name: Str) -> List<Bool> {
+  line = "Taking a break? Your first turn in the next round lasts ten minutes."
+  tab = friends.round_tab(name)
+  expect not tab.is_visible(line)
+  if tab.is_visible("To the end") { tab.click("To the end") }
+  on_round = tab.is_visible(line)
+  tab.click("Gathering")
+  [on_round, tab.is_visible(line)]
+}
+
+test "only those who are still in a brisk match are told, and only between rounds" with test_tabs {
+  play(() => {
+    (pace, afterward) = each((Pace.brisk, Pace.leisurely), (Pace.leisurely, Pace.brisk))
+    players = gather_for_match(["Ann", "Bo", "Cy"])
+    players.host().send(Server.hosting.set_pace(players.pond_id, pace))
+    play_match(players, [[1, 2, 3]])
+    players.host().send(Server.hosting.set_pace(players.pond_id, afterward))
+
+    // Cy is out, and Di is watching.
+    friends = Friends {
+      ..players,
+      names: players.names + ["Di"],
+      people: players.people + [joined("Di")],
+    }
+
+    leave(friends, "Cy")
+    for watcher in friends.people[2..] {
+      _ = watcher.send(Server.invitations.accept(friends.code()))
+    }
+
+    for name in friends.names {
+      expect is_told_of_break(friends, name)
+        == List.filled(2, pace is :brisk and name is "Ann" | "Bo")
+    }
+
+    for after in [1, 2] {
+      _ = friends.host().send(going_on(friends, after))
+      expect is_told_of_break(friends, "Bo") == [false, false]
+      play_out(friends)
+      expect is_told_of_break(friends, "Bo") == List.filled(2, pace is :brisk and after == 1)
     }
   })
 }

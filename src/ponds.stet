@@ -10,12 +10,12 @@ import ./pond { Pond, PondName }
 import ./state { State }
 import ./viewing
 
-// How many of its rounds the match that's in play has begun, and how many it has in all.
-pub data Progress { begun: Int, length: Int }
+// How many of its rounds the match that's in play has begun, and how many it has in all. Its pace is the one that it began with.
+pub data Progress { begun: Int, length: Int, pace: Pace }
 
 fn progress(db: State, member: Member) -> Progress? {
   current = try db.match_in_play(member.pond_id)
-  Progress { begun: current.orders.size, length: current.length() }
+  Progress { begun: current.orders.size, length: current.length(), pace: current.pace }
 }
 
 // `round` is the pond's latest, if it has had one.

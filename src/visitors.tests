@@ -29,6 +29,10 @@ test "how to play explains matches" {
     expect tab.is_visible("Playing a match")
     expect tab.has_text(css(".matches"), "one round for each player")
     expect tab.has_text(css(".matches"), "the lowest total wins")
+    expect tab.has_text(
+      css(".matches"),
+      "first turn in every round after the first lasts ten minutes",
+    )
   })
 }
 

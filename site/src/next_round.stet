@@ -61,12 +61,20 @@ view MatchInPlay(pond: PondView, progress: Progress) {
       <button class="primary" on.click={_ = await Server.matches.next_round(pond.id, @latest)}>
         "Next round"
       </button>
+      <BreakNote progress={progress}/>
     } else {
       <p>"You're watching, and will play after the match."</p>
     }
   }
   <p class="muted">"The lilies and choices here are for after the match."</p>
   if pond.is_host { <Choices pond={pond}/> }
+}
+
+// For someone who is still in a match that's between rounds.
+pub view BreakNote(progress: Progress) {
+  if progress.pace is :brisk {
+    <p class="break-note muted">"Taking a break? Your first turn in the next round lasts ten minutes."</p>
+  }
 }
 
 view StartButton(pond: PondView) {

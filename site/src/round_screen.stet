@@ -9,6 +9,7 @@ import ../../src/rounds
 import ./champion { Champion }
 import ./folding { Folding }
 import ./layout { Shell }
+import ./next_round { BreakNote }
 import ./opening_show { OpeningShow }
 import ./pond_header { PondHeader }
 import ./pond_people { are_you_playing }
@@ -78,8 +79,9 @@ view Onward(pond: PondView, number: Int) {
     <a class="button primary" href="/ponds/{pond.id}/rounds/{pond.latest_round}">
       "Go to round {pond.latest_round}"
     </a>
-  } else if pond.match_in_play is not none and are_you_playing(pond) {
+  } else if pond.match_in_play is some(progress) and are_you_playing(pond) {
     <button class="primary" on.click={await go_on()}>"Next round"</button>
+    <BreakNote progress={progress}/>
   } else if pond.is_host and pond.people.size >= seats.fewest {
     <button class="primary" on.click={await play_again()}>"Play again"</button>
   } else {

@@ -64,6 +64,9 @@ view Matches() {
       </li>
       <li>"No clock runs between rounds, and any of the match's players can start the next."</li>
       <li>
+        "Taking a break? In a brisk match, your first turn in every round after the first lasts ten minutes. Your other turns last two."
+      </li>
+      <li>
         "If you leave, you're out for good, and the last player left wins by default. If you join during a match, you watch until it ends."
       </li>
     </ul>
