@@ -1,7 +1,7 @@
 // The time that a turn shows, on devices whose clocks are wrong.
 import test_tabs { BrowserTab, css }
 import server/scenarios { becomes_true, move_clock, wait }
-import ./friends { gather }
+import ./friends { gather, playing }
 import ./hosting
 import ./main { play_with_devices_ahead }
 import ./rivals { gather_for_match, going_on, play_match }
@@ -33,5 +33,47 @@ test "a leisurely turn says the same on every device" {
     expect clock(tab) == "Time runs out in 3 hours"
     wait(1m)
     expect clock(tab) == "Time runs out in 2 hours"
+  })
+}
+
+type Seconds = Int where 0 <= it <= 25
+
+// A device that sleeps stops its steady clock, while the server's date moves on.
+type Happening = watch(Seconds) | hide(Seconds) | sleep(Seconds) | reload | fold
+type Happenings = List<Happening> where it.size <= 4
+
+fn seconds_shown(tab: BrowserTab) -> Int? {
+  (minutes, rest) = (try clock(tab).strip_suffix(" left")).cut(':')
+  (try minutes.to_int()) * 60 + (try (try rest).to_int())
+}
+
+test "whatever a device's clock says, a turn shows its time to within a second" (seconds_ahead: i32, happenings: Happenings) {
+  set_time_limit(2m)
+  ahead = 1s * (Int(seconds_ahead) % 1_000_000)
+  play_with_devices_ahead(ahead, () => {
+    friends = playing(["Ann", "Bo"])
+    tab = friends.round_tab("Ann")
+    for happening in [Happening.watch(0)] + happenings {
+      match happening {
+        :watch(seconds) => wait(1s * seconds)
+        :hide(seconds) => {
+          tab.hide()
+          move_clock(1s * seconds)
+          tab.show()
+        }
+        :sleep(seconds) => {
+          move_clock(1s * seconds)
+          wait(2.5s)
+        }
+        :reload => tab.reload()
+        :fold => {
+          friends.fold(:pink, :left)
+          wait(1s)
+        }
+      }
+
+      left = friends.round().deadline - (Clock.now() - ahead)
+      expect seconds_shown(tab) is some(shown) and left - 1s < 1s * shown < left + 1.1s
+    }
   })
 }

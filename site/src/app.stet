@@ -12,6 +12,9 @@ import ./rules_screen
 import ./scores_screen
 import ./welcome { Welcome }
 
+// A device's date may be wrong by any amount, so nothing that the page shows depends on it.
+claim never uses Clock.now
+
 // The page's settings, which an ordinary app leaves as they are.
 const config = site.Config {}
 
