@@ -54,6 +54,8 @@ The game:
 21. My list of new petals has each petal since my last exactly once, in the order that they were
     folded, with the right person and lily.
 22. That list is the same on each of my devices, and after a restart.
+23. The time that a turn shows is the time that it has, whatever my device's clock says. On a good
+    connection, a countdown is right to within three seconds.
 
 ## Other rules that a player would notice
 - A pond has room for six, and a round needs two. Someone who joins during a round or a match
@@ -74,8 +76,12 @@ The game:
 - A turn lasts two minutes at a brisk pace, and a day at a leisurely one. After that you may still
   fold, until another player passes your turn on or the host removes you. The time runs while the
   server is down.
-- A turn's last two minutes are counted down, as in "1:47 left", by your device's clock. Only the
-  server says when time is up.
+- A brisk turn is counted down from its start, as in "1:47 left", and so are a leisurely one's last
+  two minutes. Before those it has the whole hours or minutes, as in "Time runs out in 3 hours". Only
+  the server says when time is up.
+- The countdown shows "…" until the server has given it the time. It asks again every two seconds,
+  so it's right soon after a device wakes. A slow connection makes it show too little, and never too
+  much.
 - On a phone of 390 by 800, the pond, the lilies, the instructions and Fold are all on the first
   screen.
 - When it's your turn, the tab's title says so, on your list of ponds and on each of that pond's

@@ -77,7 +77,7 @@ Only tested:
 - site/ is the page, which starts in site/src/app.stet.
 - After changing a saved type, run `stet accept`.
 
-The page uses Stet's look, icons, avatars, data tables and their pagination, dialogs, menus, toasts, tooltips and relative times. It doesn't use the tabs widget, since a pond's three screens each have an address, and so are links.
+The page uses Stet's look, icons, avatars, data tables and their pagination, dialogs, menus, toasts and tooltips. It doesn't use the tabs widget, since a pond's three screens each have an address, and so are links. Nor does it use the relative time widget, which goes by the device's clock.
 
 ## Putting it online
 For a hosting service, run `stet release --verify --target x86_64-linux-gnu` and then `stet deploy docker`, which adds a Dockerfile and out/backup. Ship everything in out/, and give it these settings. `stet doc DEPLOY BACKUPS` has the rest.

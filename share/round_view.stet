@@ -2,6 +2,7 @@
 import ./grid { Pose, Square }
 import ./instruction { Instruction }
 import ./lilies { Lily, petals_each }
+import ./pace { Pace }
 
 pub type Stage = folding | opened | called_off
 
@@ -34,6 +35,7 @@ pub data PetalPlace { lily: Lily, layer: Int }
 
 pub data RoundView {
   turn: Turn,
+  pace: Pace,
   deadline: Moment,
   stage: Stage,
 

@@ -18,6 +18,7 @@ test "a brisk turn shows the time that it has, on a page that was open or has ju
     _ = if is_after_break { friends.host().send(going_on(friends, 1)) } else { friends.start() }
     began = Clock.now()
     expect becomes_true(2s, () => open.is_visible(css(".clock")))
+    if is_after_break { move_clock(8m) }
     wait(began + (if is_after_break { 8m + 13.5s } else { 13.5s }) - Clock.now())
     expect clock(open) == "1:47 left" and clock(friends.round_tab("Bo")) == "1:47 left"
   })
@@ -47,7 +48,10 @@ fn seconds_shown(tab: BrowserTab) -> Int? {
   (try minutes.to_int()) * 60 + (try (try rest).to_int())
 }
 
-test "whatever a device's clock says, a turn shows its time to within a second" (seconds_ahead: i32, happenings: Happenings) {
+test "whatever a device's clock says, a turn shows its time to within a second" (
+  seconds_ahead: i32,
+  happenings: Happenings,
+) {
   set_time_limit(2m)
   ahead = 1s * (Int(seconds_ahead) % 1_000_000)
   play_with_devices_ahead(ahead, () => {
@@ -74,6 +78,36 @@ test "whatever a device's clock says, a turn shows its time to within a second" 
 
       left = friends.round().deadline - (Clock.now() - ahead)
       expect seconds_shown(tab) is some(shown) and left - 1s < 1s * shown < left + 1.1s
+    }
+  })
+}
+
+test "a ten-minute turn is counted down from its start" {
+  play_with_devices_ahead(-90s, () => {
+    friends = gather_for_match(["Ann", "Bo"])
+    play_match(friends, [[1, 2]])
+    _ = friends.host().send(going_on(friends, 1))
+    tab = friends.round_tab("Bo")
+    wait(13.5s)
+    expect clock(tab) == "9:47 left"
+  })
+}
+
+test "a slow reply never adds time, and doesn't upset a countdown that's running" {
+  play_with_devices_ahead(-90s, () => {
+    friends = playing(["Ann", "Bo"])
+    (began, is_first) = (Clock.now(), each(true, false))
+    tab = friends.round_tab("Ann")
+    tab.set_network(each(:late_reply(1.8s), :late_request(1.8s)), only: "time_now")
+    if is_first { tab.reload() }
+    for seconds in 2..10 {
+      wait(began + 1s * seconds + 0.5s - Clock.now())
+      shown = seconds_shown(tab) else panic("it's counting down")
+      expect if is_first and seconds < 5 {
+        118 <= shown + seconds <= 120
+      } else {
+        shown + seconds == 120
+      }
     }
   })
 }

@@ -5,6 +5,7 @@ fn round_with_pink(petals: List<Instruction?>) -> RoundView {
   shown = petals.map(instruction => ShownPetal { author: "ann", is_yours: false, instruction })
   RoundView {
     turn: Turn { pond_id: "mill", round_number: 1, number: 1 },
+    pace: :brisk,
     deadline: Moment.epoch(),
     stage: :folding,
     players: [],

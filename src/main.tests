@@ -8,7 +8,9 @@ pub fn play(scene: fn()) { scenarios.run(main, settings: mail_settings(), scene)
 // The same, with every device's clock this far ahead of the server's. They share the test's clock,
 // so it's the server's that is moved.
 pub fn play_with_devices_ahead(by: Duration, scene: fn()) {
-  scenarios.run(() => { with Clock = SlowClock { by } { main() } }, settings: mail_settings(), scene)
+  scenarios.run(() => {
+    with Clock = SlowClock { by } { main() }
+  }, settings: mail_settings(), scene)
 }
 
 fn mail_settings() -> List<Text> {

@@ -10,7 +10,8 @@ import ./pond { Pond, PondName }
 import ./state { State }
 import ./viewing
 
-// How many of its rounds the match that's in play has begun, and how many it has in all. Its pace is the one that it began with.
+// How many of its rounds the match that's in play has begun, and how many it has in all. Its pace
+// is the one that it began with.
 pub data Progress { begun: Int, length: Int, pace: Pace }
 
 fn progress(db: State, member: Member) -> Progress? {

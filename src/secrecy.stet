@@ -80,6 +80,7 @@ pub fn any_spot_will_do(
 }
 
 // ## The queries
+// `turns.time_now` isn't given the State, so it needs no proof.
 
 // A refusal could give a secret away too.
 type Reply<T, E> = shown(T) | refused(E)

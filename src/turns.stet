@@ -82,6 +82,10 @@ export query overdue(user: User, db: State, now: Now, id: Text) -> Overdue {
   Overdue { turn: none }
 }
 
+// For the countdown. A page mustn't follow this as it does other queries, or it would be sent a new
+// result whenever anyone saved anything.
+export query time_now(_user: User, now: Now) -> Moment { now }
+
 export mutation pass_on(user: User, edit db: State, edit tx: Tx, seen: Seen<Turn>) {
   spec key = (seen.value.pond_id, seen.value.round_number)
 

@@ -20,6 +20,7 @@ pub fn round_for(db: State, member: Member, number: Int, round: Round) -> RoundV
 
   RoundView {
     turn: round.current_turn(member.pond_id, number),
+    pace: round.pace,
     deadline: round.deadline(),
     stage: round.stage(),
     players: round.player_ids.map(id => Player {

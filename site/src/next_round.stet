@@ -73,7 +73,9 @@ view MatchInPlay(pond: PondView, progress: Progress) {
 // For someone who is still in a match that's between rounds.
 pub view BreakNote(progress: Progress) {
   if progress.pace is :brisk {
-    <p class="break-note muted">"Taking a break? Your first turn in the next round lasts ten minutes."</p>
+    <p class="break-note muted">
+      "Taking a break? Your first turn in the next round lasts ten minutes."
+    </p>
   }
 }
 

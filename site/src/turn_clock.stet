@@ -1,18 +1,48 @@
 // How long the current turn has left, and what the others can do when its time is up.
 import calls
-import widgets/relative_time { RelativeTime }
+import locale
+import tab
+import ../../share/pace { Pace }
 import ../../share/round_view { Player, RoundView, Turn }
 import ../../src/turns
 import ./pond_people { confirm_removal }
+import ./server_clock { Reading }
 
 pub view TurnClock(round: RoundView, current: Player, is_host: Bool) {
   // The server says when time is up, since this device's clock may be wrong.
   live overdue_turn = Server.turns.overdue(round.turn.pond_id)
   live is_overdue = @overdue_turn?.turn == round.turn
+  var reading: Reading? = none
+
+  // This keeps asking, since a device's steady clock may stop while it sleeps.
+  task read_server_clock {
+    run while tab.visible and not @is_overdue
+
+    loop {
+      asked = Clock.monotonic()
+      _ = {
+        time = await Server.turns.time_now()
+        @reading = server_clock.best(@reading, Reading { time, asked }, Clock.monotonic())
+      } catch _ {
+        // The layout reports an outage, and the last reading still serves.
+      }
+
+      await sleep(2s)
+    }
+  }
 
   <div class="row clock">
     if not @is_overdue {
-      <TimeLeft key={round.turn.number} deadline={round.deadline}/>
+      if @reading is some(reading) {
+        <TimeLeft
+          key={round.turn.number}
+          deadline={round.deadline}
+          pace={round.pace}
+          reading={reading}
+        />
+      } else {
+        <small class="muted">"…"</small>
+      }
     } else if current.is_you {
       <small>"Your time is up, but you can fold until someone passes your turn on."</small>
     } else {
@@ -32,25 +62,32 @@ pub view TurnClock(round: RoundView, current: Player, is_host: Bool) {
   </div>
 }
 
-view TimeLeft(deadline: Moment) {
-  var ms_left = (deadline - Clock.now()).ms()
+view TimeLeft(deadline: Moment, pace: Pace, reading: Reading) {
+  var instant = Clock.monotonic()
+  live now = reading.time_at(@instant)
+  live ms_left = (deadline - @now).ms()
 
   // This stays at 0 until the server says that time is up.
   live seconds = max(@ms_left.ceil_div(1000), 0)
 
   task tick {
+    restart on reading
+
     loop {
+      @instant = Clock.monotonic()
       until_next_second = (@ms_left - 1).floor_mod(1000) + 1
       await sleep(Duration.from_ms(until_next_second))
-      @ms_left = (deadline - Clock.now()).ms()
     }
   }
 
   <small class="muted" role="timer">
-    if @seconds <= 120 {
+    if pace is :brisk or @seconds <= 120 {
       "{@seconds / 60}:{(@seconds % 60).zero_pad(2)} left"
     } else {
-      "Time runs out " <RelativeTime at={deadline}/>
+      "Time runs out "
+      <time datetime="{deadline}" title={locale.date_time(deadline)}>
+        {locale.relative_time(deadline, @now)}
+      </time>
     }
   </small>
 }
