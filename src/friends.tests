@@ -7,6 +7,7 @@ import ../share/lilies { Lily }
 import ../share/round_view { RoundView }
 import ./account { joined }
 import ./invitations
+import ./pond { PondName }
 import ./ponds { PondView }
 import ./rounds
 import ./turns
@@ -14,9 +15,9 @@ import ./turns
 // `people` are in the order that they joined, so the first is the host.
 pub data Friends { pond_id: Text, names: List<Text>, people: List<TestClient> }
 
-pub fn gather(names: List<Text>) -> Friends {
+pub fn gather(names: List<Text>, pond_name: PondName = "Mill Pond") -> Friends {
   people = names.map(name => joined(name))
-  pond_id = people[0].send(Server.ponds.create("Mill Pond"))
+  pond_id = people[0].send(Server.ponds.create(pond_name))
   friends = Friends { pond_id, names, people }
   for guest in friends.people[1..] { _ = guest.send(Server.invitations.accept(friends.code())) }
   friends

@@ -21,6 +21,15 @@ fn renaming(person: TestClient, name: account.UserName) -> ExportCall<account.Us
   Server.account.rename(Edit.of(person.send(Server.account.my_name()), name))
 }
 
+// The same friends, with names that wouldn't do in an email address.
+pub fn renamed(friends: Friends, names: List<Text>) -> Friends {
+  for i, person in friends.people {
+    _ = person.send(renaming(person, account.UserName.of(names[i]) else panic("it's a fair name")))
+  }
+
+  Friends { ..friends, names }
+}
+
 test "someone who has gone keeps their name at that pond, until they rejoin" with test_tabs {
   play(() => {
     friends = gather(["Ann", "Bo"])

@@ -8,10 +8,11 @@ import ./friends { Friends, gather }
 import ./hosting
 import ./invitations
 import ./matches
+import ./pond { PondName }
 
 // Friends whose host has chosen a match, and hasn't started it.
-pub fn gather_for_match(names: List<Text>) -> Friends {
-  friends = gather(names)
+pub fn gather_for_match(names: List<Text>, pond_name: PondName = "Mill Pond") -> Friends {
+  friends = gather(names, pond_name: pond_name)
   friends.host().send(Server.hosting.set_format(friends.pond_id, :match))
   friends
 }
