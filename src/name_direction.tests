@@ -1,12 +1,13 @@
 // A name may have right-to-left letters, or marks that set the direction of what follows them.
 import test_tabs { BrowserTab, css }
-import server/scenarios
+import server/scenarios { move_clock }
 import ../share/lilies { Lily }
 import ./account { joined }
-import ./friends { gather }
+import ./friends { Friends, gather }
 import ./main { play }
 import ./names { renamed }
-import ./rivals { gather_for_match, play_match }
+import ./pond { PondName }
+import ./rivals { gather_for_match, leave, load_dice, play_match }
 
 with scenarios, test_tabs
 
@@ -62,4 +63,86 @@ test "a pond's name leaves the words of its invitation as they are" {
       == [some("You're invited to fold lilies at"), some("Mill"), some("Ann is there.")]
     expect reading(tab.title()) == "Join Mill"
   })
+}
+
+// ## Any name, on every screen
+
+table Piece          | text: Str {
+  latin              | "o"
+  hebrew             | "ש"
+  arabic             | "ع"
+  digit              | "1"
+  space              | " "
+  bracket            | "("
+  right_to_left_mark | "\u{200f}"
+  embedding          | "\u{202b}"
+  override           | "\u{202e}"
+  end_of_override    | "\u{202c}"
+  isolate            | "\u{2067}"
+  end_of_isolate     | "\u{2069}"
+  next_line          | "\u{85}"
+  paragraph          | "\u{2029}"
+}
+
+type Pieces = List<Piece> where it.size <= 10
+
+// This reads the tab's title, and every element but an avatar, whose initials are drawn apart.
+fn expect_lines_read_forward(tab: BrowserTab) {
+  lines = tab.texts(css("body :not(.avatar, :has(.avatar))")) + [tab.title()]
+  expect lines.filter(line => reading(line) is none) == []
+}
+
+// Ann and Bo play a match, and begin another, while Cy watches. Their names and the pond's all have
+// `odd` at both ends.
+fn visit_every_screen(odd: Str, is_tied: Bool) {
+  play(() => {
+    [ann, bo, cy, mill] = ["Ann", "Bo", "Cy", "Mill"].map(name => "{odd}{name}{odd}") else never
+    pond_name = PondName.of(mill) else never
+    friends = renamed(gather_for_match(["Ann", "Bo"], pond_name: pond_name), [ann, bo])
+    play_match(friends, if is_tied { [[1, 1], [1, 1]] } else { [[1, 2], [1, 2]] })
+    load_dice([1, 2])
+    _ = friends.start()
+    host = friends.round_tab(ann)
+    expect_lines_read_forward(host)
+    for _ in 0..3 { friends.fold(:pink, :left) }
+
+    [watcher] = renamed(Friends { ..friends, people: [joined("Cy")] }, [cy]).people else never
+    tab = watcher.open_tab("/join/{friends.code()}")
+    expect_lines_read_forward(tab)
+    tab.click("Join this pond")
+    pond = friends.address()
+    for address in ["/", "{pond}/scores", "{pond}/rounds/3", "{pond}/rounds/2"] {
+      tab.visit(address)
+      expect_lines_read_forward(tab)
+    }
+
+    for opened in ["1", "18"] {
+      tab.type("Petals opened", opened)
+      expect_lines_read_forward(tab)
+    }
+
+    // Bo is late, and then leaves.
+    move_clock(2m)
+    host.reload()
+    for button in [
+      css(".clock .ghost"), "Cancel", "Gathering", css(".people button"), "Cancel",
+      "Leave this pond",
+    ] {
+      host.click(button)
+      expect_lines_read_forward(host)
+    }
+
+    leave(friends, bo)
+    tab.visit("{pond}/rounds/3")
+    expect_lines_read_forward(tab)
+  })
+}
+
+test "no name changes how the rest of a line reads, on any screen" (pieces: Pieces, is_tied: Bool) {
+  set_time_limit(2m)
+  visit_every_screen(pieces.map(piece => piece.text).join(""), is_tied)
+}
+
+test "nor does one that closes an isolate, turns the line and opens another" {
+  visit_every_screen("ש\u{2069}\u{202e}\u{2067}", each(false, true))
 }
