@@ -56,6 +56,7 @@ The game:
 22. That list is the same on each of my devices, and after a restart.
 23. The time that a turn shows is the time that it has, whatever my device's clock says. On a good
     connection, a countdown is right to within three seconds.
+24. A name, of a person or a pond, never changes how the rest of its line reads.
 
 ## Other rules that a player would notice
 - A pond has room for six, and a round needs two. Someone who joins during a round or a match
@@ -99,6 +100,8 @@ The game:
   their present name.
 - Nobody can join as "You" or "Frog", or rename themselves to either, in any capitals or with spaces
   at the ends. Someone who already had such a name keeps it until they change it.
+- A name is saved as it was typed. It's shown without any marks that force a direction, such as
+  U+202E, and with a space for a line break. Its own letters run the way that their script does.
 - The frog is a computer player. It sees just what a person in its seat would see. It takes one
   of the six seats, waits three seconds before it folds, and can't be sent away from a round or a
   match that it's playing in. One that's only watching can be. It never bluffs, and reading its

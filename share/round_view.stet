@@ -1,6 +1,7 @@
 // A round as one person may see it. Whatever is hidden from them is none.
 import ./grid { Pose, Square }
 import ./instruction { Instruction }
+import ./isolation { isolated }
 import ./lilies { Lily, petals_each }
 import ./pace { Pace }
 
@@ -12,13 +13,13 @@ pub data Turn { pond_id: Text, round_number: Int, number: Int }
 pub data Player { key id: Text, name: Text, is_you: Bool, spot: Square? }
 
 pub fn Player.label(self) -> Text {
-  if @is_you { "You" } else { @name }
+  if @is_you { "You" } else { isolated(@name) }
 }
 
 pub data ShownPetal { author: Text, is_yours: Bool, instruction: Instruction? }
 
 pub fn ShownPetal.label(self) -> Text {
-  if @is_yours { "You" } else { @author }
+  if @is_yours { "You" } else { isolated(@author) }
 }
 
 // Its petals go from the inside out.

@@ -1,4 +1,5 @@
 // How a match stands, and who won it. The page and the server both work that out from here.
+import ./isolation { isolated }
 
 // How a round ended for one player. They have no distance if they were out by then, or if it was
 // called off.
@@ -8,7 +9,7 @@ pub data Mark { distance: Int?, is_winner: Bool }
 pub data Entry { key id: Text, name: Text, is_you: Bool, is_out: Bool, marks: List<Mark> }
 
 pub fn Entry.label(self) -> Text {
-  if @is_you { "You" } else { @name }
+  if @is_you { "You" } else { isolated(@name) }
 }
 
 pub fn Entry.total(self) -> Int { @marks.filter_map(mark => mark.distance).sum() }

@@ -1,6 +1,7 @@
 // A name may have right-to-left letters, or marks that set the direction of what follows them.
 import test_tabs { BrowserTab, css }
 import server/scenarios { move_clock }
+import ../share/isolation { isolated }
 import ../share/lilies { Lily }
 import ./account { joined }
 import ./friends { Friends, gather }
@@ -85,6 +86,13 @@ table Piece          | text: Str {
 }
 
 type Pieces = List<Piece> where it.size <= 10
+
+test "a line reads forward around any name" (pieces: Pieces, rest: Text) {
+  name = pieces.map(piece => piece.text).join("") + rest
+  expect reading("Remove {isolated(name)} now?") is some(line)
+    and line.starts_with("Remove ")
+    and line.ends_with(" now?")
+}
 
 // This reads the tab's title, and every element but an avatar, whose initials are drawn apart.
 fn expect_lines_read_forward(tab: BrowserTab) {

@@ -3,6 +3,7 @@
 import fields
 import server/backend { User }
 import ../share/grid { Square }
+import ../share/isolation { isolated }
 import ../share/opening
 import ../share/outcome { Placing }
 import ../share/round_view { FoldedLily }
@@ -245,7 +246,7 @@ fn past_round(number: Int, finishes: [Finish], viewer_id: Str) -> PastRound {
   yours = finishes.first_where(finish => finish.id == viewer_id)
   PastRound {
     number,
-    winners: winners.map(winner => winner.name).sorted().join(", "),
+    winners: winners.map(winner => winner.name).sorted().map(name => isolated(name)).join(", "),
     distance: winners[0].distance,
     your_part: yours?.part,
     your_distance: yours?.distance,

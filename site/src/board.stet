@@ -1,5 +1,6 @@
 // The pond, drawn from above. A square is 100 units wide, and the bank lies outside the grid.
 import ../../share/grid { Heading, Pose, Square }
+import ../../share/isolation { isolated }
 import ../../share/lilies { Lily }
 import ../../share/outcome { Course }
 import ./flower { Heart, Leaf, Petals }
@@ -58,7 +59,7 @@ pub view SpotLabel(square: Square, name: Str, is_winner: Bool = false) {
     if is_winner {
       <rect class="laurel" x="-47" y="-47" width="94" height="94" rx="20"/>
     }
-    <text class="spot-label" y="38">{wording.shortened(name, 8)}</text>
+    <text class="spot-label" y="38">{isolated(wording.shortened(isolation.plain(name), 8))}</text>
   </g>
 }
 

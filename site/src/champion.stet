@@ -1,5 +1,6 @@
 // The end of a match.
 import icons { Icon }
+import ../../share/isolation { isolated }
 import ../../share/lilies { Lily }
 import ../../share/scorecard { Scorecard }
 import ./wording
@@ -27,7 +28,7 @@ pub view Champion(card: Scorecard) {
 pub fn headline(card: Scorecard) -> Text {
   winners = card.winners().sorted_by(it => (not it.is_you, it.name[..]))
   [winner] = winners else return "{wording.list(winners.map(it => it.label()))} share the match"
-  who = if winner.is_you { "You win" } else { "{winner.name} wins" }
+  who = if winner.is_you { "You win" } else { "{isolated(winner.name)} wins" }
   if card.is_won_by_default() { "{who} the match by default" } else { "{who} the match" }
 }
 

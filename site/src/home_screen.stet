@@ -1,5 +1,6 @@
 // The first screen lists a person's ponds, and lets them make another.
 import router
+import ../../share/isolation { isolated }
 import ../../src/ponds { ListedPond }
 import ./flower { LilyStrip }
 import ./layout { Shell }
@@ -50,8 +51,8 @@ view PondCard(pond: ListedPond) {
   <li class="pond-card" class.yours={@is_your_turn}>
     <LilyStrip folded={pond.round?.lilies.map(lily => lily.petals.size)}/>
     <div class="about">
-      <h2><a href={destination(pond)}>{pond.name}</a></h2>
-      <p class="muted">{wording.list(pond.member_names)}</p>
+      <h2><a href={destination(pond)}>{isolated(pond.name)}</a></h2>
+      <p class="muted">{wording.list(pond.member_names.map(name => isolated(name)))}</p>
       <span class="badge" class.primary={@is_your_turn}>{status(pond)}</span>
     </div>
   </li>
@@ -70,7 +71,7 @@ fn status(pond: ListedPond) -> Text {
   round = pond.round else return "Gathering"
   match round.stage {
     :folding if round.is_your_turn() => "Your turn"
-    :folding => "{round.players[0].name} is folding"
+    :folding => "{isolated(round.players[0].name)} is folding"
     :opened if pond.match_in_play is some(it) => wording.progress(it.begun, it.length)
     :opened => "Round {round.turn.round_number} has opened"
     :called_off => "Round {round.turn.round_number} was called off"

@@ -1,5 +1,6 @@
 // Where a pond's link leads.
 import router
+import ../../share/isolation { isolated }
 import ../../src/invitations
 import ./flower { LilyStrip }
 import ./layout { Shell }
@@ -7,14 +8,14 @@ import ./wording
 
 view InvitationScreen(code: Text) at "/join/{code}" in Shell {
   live invitation = await Server.invitations.look(code)
-  live names = @invitation.member_names
+  live names = @invitation.member_names.map(name => isolated(name))
 
-  <title>"Join {@invitation.pond_name}"</title>
+  <title>"Join {isolated(@invitation.pond_name)}"</title>
   <main class="flow narrow">
     <div class="card invitation">
       <LilyStrip/>
       <p class="muted">"You're invited to fold lilies at"</p>
-      <h1>{@invitation.pond_name}</h1>
+      <h1>{isolated(@invitation.pond_name)}</h1>
       <p>"{wording.list(@names)} {if @names.size == 1 { "is" } else { "are" }} there."</p>
       if @invitation.pond_id is some(id) {
         <a class="button primary" href="/ponds/{id}">"Go to the pond"</a>

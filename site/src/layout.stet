@@ -6,6 +6,7 @@ import widgets/dialog
 import widgets/menus
 import widgets/toasts
 import widgets/tooltips
+import ../../share/isolation { isolated }
 import ../../src/account
 import ./sign_in { SignInAgain }
 
@@ -60,7 +61,7 @@ pub view Brand() {
 }
 
 view AccountMenu(name: Str) {
-  <menus.Menu class="plain" aria-label="{name}'s menu">
+  <menus.Menu class="plain" aria-label="{isolated(name)}'s menu">
     view label() { <Avatar name={name}/> }
     <menus.MenuLink href="/">"Your ponds"</menus.MenuLink>
     <menus.MenuLink href="/account">"Your account"</menus.MenuLink>

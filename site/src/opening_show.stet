@@ -1,6 +1,7 @@
 // The opening of a round's lilies, which plays by itself and can be stepped through.
 import avatar { Avatar }
 import icons { Icon }
+import ../../share/isolation { isolated }
 import ../../share/lilies { petals_each }
 import ../../share/outcome { Course, Placing }
 import ../../share/round_view { FoldedLily, RoundView }
@@ -81,7 +82,7 @@ view Commentary(round: RoundView, moving: Course?) {
         petal = round.lily(course.lily).petals[petals_each - course.steps.size]
         <h2>"The {course.lily.name} lily opens"</h2>
         <p>
-          "{if petal.is_yours { "Your" } else { "{petal.author}'s" }} petal: {replay.describe(course)}"
+          "{if petal.is_yours { "Your" } else { "{isolated(petal.author)}'s" }} petal: {replay.describe(course)}"
         </p>
       } else {
         <h2>"Every petal is folded"</h2>
@@ -116,7 +117,7 @@ view Verdict(placings: List<Placing>, is_in_match: Bool, children: view()) {
 fn headline(winners: [Placing], is_in_match: Bool) -> Text {
   if winners is [winner] {
     what = if is_in_match { " the round" } else { "" }
-    return if winner.player.is_you { "You win{what}!" } else { "{winner.player.name} wins{what}" }
+    return if winner.player.is_you { "You win{what}!" } else { "{isolated(winner.player.name)} wins{what}" }
   }
 
   names =

@@ -5,6 +5,7 @@ import icons { Icon }
 import router
 import widgets/dialog
 import widgets/toasts
+import ../../share/isolation { isolated }
 import ../../share/seats
 import ../../src/hosting
 import ../../src/invitations
@@ -35,7 +36,7 @@ pub view People(pond: PondView) {
 pub fn confirm_removal(pond_id: Text, person_id: Text, name: Text) {
   detail = "The pond's link will be replaced, so that they can't use it to come back."
   if await dialog.confirm(
-    "Remove {name}?",
+    "Remove {isolated(name)}?",
     detail: detail,
     accept: "Remove",
     is_destructive: true,
@@ -56,13 +57,13 @@ view PersonRow(pond: PondView, person: Person) {
   <li>
     <Avatar name={person.name}/>
     <div class="name">
-      {person.name}
+      {isolated(person.name)}
       if person.is_you { <span class="muted">" (you)"</span> }
     </div>
     if person.is_host {
       <span class="badge">"Host"</span>
     } else if pond.is_host and not person.is_playing {
-      <button class="ghost small" aria-label="Remove {person.name}" on.click={await remove()}>
+      <button class="ghost small" aria-label="Remove {isolated(person.name)}" on.click={await remove()}>
         "Remove"
       </button>
     }
@@ -116,7 +117,7 @@ pub view LeaveButton(pond: PondView) {
     }
 
     if await dialog.confirm(
-      "Leave {pond.name}?",
+      "Leave {isolated(pond.name)}?",
       detail: detail,
       accept: "Leave",
       is_destructive: true,

@@ -1,4 +1,5 @@
 // A pond between rounds, where friends gather.
+import ../../share/isolation { isolated }
 import ../../src/ponds
 import ./floating { Floating }
 import ./layout { Shell }
@@ -9,7 +10,7 @@ import ./pond_people { InvitationLink, LeaveButton, People }
 view PondScreen(id: Text) at "/ponds/{id}" in Shell {
   live pond = await Server.ponds.one(id)
 
-  <title>{@pond.name}</title>
+  <title>{isolated(@pond.name)}</title>
   <main class="flow">
     <PondHeader pond={@pond}/>
     <div class="pondside">

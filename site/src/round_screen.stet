@@ -1,5 +1,6 @@
 // One round of a pond.
 import router
+import ../../share/isolation { isolated }
 import ../../share/round_view { Player }
 import ../../share/scorecard { Scorecard }
 import ../../share/seats
@@ -21,7 +22,7 @@ view RoundScreen(id: Text, number: Int) at "/ponds/{id}/rounds/{number}" in Shel
   live round = await Server.rounds.one(id, number)
   live card = await Server.matches.of_round(id, number)
 
-  <title>"Round {number} at {@pond.name}"</title>
+  <title>"Round {number} at {isolated(@pond.name)}"</title>
   <main class="flow" class.is-folding={@round.stage is :folding}>
     <PondHeader pond={@pond}>
       if @card is some(card) {
@@ -54,7 +55,7 @@ view CalledOff(pond: PondView, number: Int, winner: Player, card: Scorecard?) {
     <h2>"Round {number} was called off"</h2>
     <p>
       <strong>
-        if winner.is_you { "You win by default" } else { "{winner.name} wins by default" }
+        if winner.is_you { "You win by default" } else { "{isolated(winner.name)} wins by default" }
       </strong>
     </p>
     <p>"Too few players were left to finish it, so its lilies stay closed."</p>

@@ -2,6 +2,7 @@
 import avatar { Avatar }
 import extra/data_table
 import extra/data_table/pagination { Pagination }
+import ../../share/isolation { isolated }
 import ../../share/scorecard { Scorecard }
 import ../../src/ponds
 import ../../src/scores { PastRound, Standing }
@@ -15,7 +16,7 @@ view ScoresScreen(id: Text) at "/ponds/{id}/scores" in Shell {
   live pond = await Server.ponds.one(id)
   live scores = await Server.scores.of_pond(id)
 
-  <title>"Scores at {@pond.name}"</title>
+  <title>"Scores at {isolated(@pond.name)}"</title>
   <main class="flow">
     <PondHeader pond={@pond}/>
     if @scores.rounds.is_empty() {
@@ -51,7 +52,7 @@ view Standings(standings: List<Standing>) {
       view cell(standing, field) {
         if field == "name" {
           <span class="row">
-            <Avatar name={standing.name}/><span class="name">{standing.name}</span>
+            <Avatar name={standing.name}/><span class="name">{isolated(standing.name)}</span>
           </span>
         } else {
           {@table.cell_text(standing, field)}

@@ -1,5 +1,6 @@
 // Whose turn it is, and who follows.
 import avatar { Avatar }
+import ../../share/isolation { isolated }
 import ../../share/lilies { Lily, petals_each }
 import ../../share/round_view { RoundView }
 import ./turn_clock { TurnClock }
@@ -10,7 +11,7 @@ pub view TurnBanner(round: RoundView, is_host: Bool, is_in_match: Bool) {
   <div class="banner" class.yours={current.is_you}>
     <div role="status">
       <h2>
-        if current.is_you { "Your turn" } else { "{current.name} is folding" }
+        if current.is_you { "Your turn" } else { "{isolated(current.name)} is folding" }
       </h2>
       <p>
         "Petal {round.petal_count() + 1} of {Lily.all.size * petals_each}. {aim(round, is_in_match)}"

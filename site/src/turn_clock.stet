@@ -2,6 +2,7 @@
 import calls
 import locale
 import tab
+import ../../share/isolation { isolated }
 import ../../share/pace { Pace }
 import ../../share/round_view { Player, RoundView, Turn }
 import ../../src/turns
@@ -46,7 +47,7 @@ pub view TurnClock(round: RoundView, current: Player, is_host: Bool) {
     } else if current.is_you {
       <small>"Your time is up, but you can fold until someone passes your turn on."</small>
     } else {
-      <small>"{current.name}'s time is up."</small>
+      <small>"{isolated(current.name)}'s time is up."</small>
       if round.you() is not none {
         <PassButton turn={round.turn}/>
       }
@@ -55,7 +56,7 @@ pub view TurnClock(round: RoundView, current: Player, is_host: Bool) {
           class="small ghost"
           on.click={await confirm_removal(round.turn.pond_id, current.id, current.name)}
         >
-          "Remove {current.name}"
+          "Remove {isolated(current.name)}"
         </button>
       }
     }
