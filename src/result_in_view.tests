@@ -1,0 +1,61 @@
+// At 1280 by 800, how a match stands is in view as soon as it's shown.
+import test_tabs { BrowserTab, css }
+import server/scenarios { becomes_true, wait }
+import ../share/lilies { Lily }
+import ./friends { Friends }
+import ./hosting
+import ./main { play }
+import ./rivals { gather_for_match, going_on }
+
+with scenarios, test_tabs
+
+const six: List<Text> = ["Ann", "Bo", "Cy", "Di", "Ed", "Flo"]
+
+// Plays a match as far as this round's last petal. Every petal is "Turn left", so everyone is
+// level.
+fn play_until_last_petal(friends: Friends, round_number: Int) {
+  _ = friends.start()
+  for number in 1..=round_number {
+    for i in 0..17 { friends.fold(Lily.all[i % 3], :left) }
+    if number == round_number { return }
+    fold_last_petal(friends)
+    _ = friends.host().send(going_on(friends, number))
+  }
+}
+
+fn fold_last_petal(friends: Friends) { friends.fold(:white, :left) }
+
+fn scroll(tab: BrowserTab, pixels: F64) { tab.scroll_by(css(".shell > header"), 0.0, pixels) }
+fn top_of_page(tab: BrowserTab) -> F64 { tab.bounding_box(css("main")).y }
+
+// The scorecard, and the champion if there should be one, are wholly in view below the top bar.
+fn expect_result_in_view(tab: BrowserTab, has_champion: Bool) {
+  bar = tab.bounding_box(css(".shell > header"))
+  boxes = tab.bounding_boxes(css(".champion, .scorecard-panel"))
+  expect boxes.size == if has_champion { 2 } else { 1 }
+  for box in boxes {
+    expect box.y >= bar.y + bar.height and box.y + box.height <= 800.0
+    expect box.x >= 0.0 and box.x + box.width <= 1280.0
+  }
+}
+
+test "the result comes into view as the lilies land, and the page can then be scrolled" {
+  set_time_limit(2m)
+  play(() => {
+    (count, round_number) = each((3, 3), (6, 6), (3, 1))
+    friends = gather_for_match(six[..count])
+    play_until_last_petal(friends, round_number)
+    tab = friends.round_tab("Ann")
+    scroll(tab, 2000.0)
+    expect top_of_page(tab) < 0.0
+    fold_last_petal(friends)
+    expect becomes_true(1m, () => tab.is_visible("Replay"))
+    expect_result_in_view(tab, round_number == count)
+
+    scroll(tab, 300.0)
+    scrolled = top_of_page(tab)
+    friends.host().send(Server.hosting.set_pace(friends.pond_id, :leisurely))
+    wait(10s)
+    expect scrolled < -200.0 and top_of_page(tab) == scrolled
+  })
+}
