@@ -5,7 +5,7 @@ import ../share/lilies { Lily }
 import ./friends { Friends }
 import ./hosting
 import ./main { play }
-import ./rivals { gather_for_match, going_on }
+import ./rivals { gather_for_match, going_on, leave }
 
 with scenarios, test_tabs
 
@@ -57,5 +57,33 @@ test "the result comes into view as the lilies land, and the page can then be sc
     friends.host().send(Server.hosting.set_pace(friends.pond_id, :leisurely))
     wait(10s)
     expect scrolled < -200.0 and top_of_page(tab) == scrolled
+  })
+}
+
+// Each way in which a screen that's open can come to show a result.
+type Reveal = landing | skipping | replaying | leaving_between_rounds | leaving_during_round
+
+test "however a result is revealed, it comes into view from the foot of the page" {
+  set_time_limit(2m)
+  play(() => {
+    way = each(Reveal.all)
+    is_by_default = way is :leaving_between_rounds | :leaving_during_round
+    friends = gather_for_match(six[..4])
+    play_until_last_petal(friends, if is_by_default { 1 } else { 4 })
+    if way is not :leaving_during_round { fold_last_petal(friends) }
+    tab = friends.round_tab("Ann")
+    if way is :replaying | :leaving_between_rounds { tab.click("To the end") }
+    if way is :replaying { tab.click("Replay") }
+    if way is :skipping { tab.focus("To the end") }
+
+    scroll(tab, 2000.0)
+    expect top_of_page(tab) < 0.0
+    if way is :skipping { tab.press("enter") }
+    if is_by_default {
+      for name in six[1..4] { leave(friends, name) }
+    }
+
+    expect becomes_true(1m, () => tab.is_visible(css(".champion")))
+    expect_result_in_view(tab, true)
   })
 }
