@@ -151,6 +151,8 @@ Matches:
 - Once a round's lilies have landed, the scorecard moves up above their petals. At 1280 by 800 it's
   then in view without scrolling, and so is the champion, though in a match of five or six, very
   long names can push its foot off the screen.
+- On a wide screen, a match's round goes to the top of the page as its lilies land, or as the match
+  is won by default, wherever you had scrolled to. A narrow one stays where it is.
 - A scorecard has a dash for a round that was called off, or that a player was out of by its end.
 - Rounds keep the pond's numbering, and also say where they come, as in "2 of 3 in the match".
   Between rounds, the list of ponds says "Match: 1 of 3 played".

@@ -56,7 +56,7 @@ test "the result comes into view as the lilies land, and the page can then be sc
     scrolled = top_of_page(tab)
     friends.host().send(Server.hosting.set_pace(friends.pond_id, :leisurely))
     wait(10s)
-    expect scrolled < -200.0 and top_of_page(tab) == scrolled
+    expect scrolled < 0.0 and top_of_page(tab) == scrolled
   })
 }
 

@@ -25,6 +25,14 @@ pub view Champion(card: Scorecard) {
   </div>
 }
 
+// Draw this along with a match's result. On a wide screen, the champion and the scorecard are both
+// in view from the top of the page. They can't be on a narrow one, which stays where it is.
+pub view ScrollToResult() {
+  task scroll {
+    if Window.matches_media("(min-width: 56rem)") { Window.scroll("html", 0, 0) }
+  }
+}
+
 pub fn headline(card: Scorecard) -> Text {
   winners = card.winners().sorted_by(it => (not it.is_you, it.name[..]))
   [winner] = winners else return "{wording.list(winners.map(it => it.label()))} share the match"

@@ -7,7 +7,7 @@ import ../../share/outcome { Course, Placing }
 import ../../share/round_view { FoldedLily, RoundView }
 import ../../share/scorecard { Scorecard }
 import ./board { Afloat, Board, Lilies, Spot, SpotLabel, Trail }
-import ./champion { Champion }
+import ./champion { Champion, ScrollToResult }
 import ./flower { LilyIcon }
 import ./petal_row { HiddenPetal, LilyCard, Petal, PetalRow, Slot }
 import ./replay
@@ -38,7 +38,11 @@ pub view OpeningShow(round: RoundView, card: Scorecard?, children: view()) {
   <div class="pondside">
     if @is_over {
       <div class="controls">
-        if @card_so_far is some(so_far) { <Champion card={so_far}/> }
+        if @card_so_far is some(so_far) {
+          // The match may be won by default later, while this is still on the screen.
+          <ScrollToResult key={so_far.is_over}/>
+          <Champion card={so_far}/>
+        }
         <Verdict placings={@placings} is_in_match={card is not none}>children()</Verdict>
       </div>
     } else {
@@ -117,7 +121,11 @@ view Verdict(placings: List<Placing>, is_in_match: Bool, children: view()) {
 fn headline(winners: [Placing], is_in_match: Bool) -> Text {
   if winners is [winner] {
     what = if is_in_match { " the round" } else { "" }
-    return if winner.player.is_you { "You win{what}!" } else { "{isolated(winner.player.name)} wins{what}" }
+    return if winner.player.is_you {
+      "You win{what}!"
+    } else {
+      "{isolated(winner.player.name)} wins{what}"
+    }
   }
 
   names =

@@ -63,7 +63,11 @@ view PersonRow(pond: PondView, person: Person) {
     if person.is_host {
       <span class="badge">"Host"</span>
     } else if pond.is_host and not person.is_playing {
-      <button class="ghost small" aria-label="Remove {isolated(person.name)}" on.click={await remove()}>
+      <button
+        class="ghost small"
+        aria-label="Remove {isolated(person.name)}"
+        on.click={await remove()}
+      >
         "Remove"
       </button>
     }

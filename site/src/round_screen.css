@@ -1,4 +1,5 @@
-.below { max-width: 32rem; margin-inline: auto }
+.called-off { display: flex; flex-wrap: wrap; gap: 1rem 2rem; align-items: center; justify-content: center }
+.called-off > :global(*) { flex: 1 1 24rem; min-width: 0; max-width: 32rem }
 
 /* On a phone, a round that's being played fills the first screen. See folding.css. */
 @media (max-width: 30rem) {

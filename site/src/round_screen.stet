@@ -7,7 +7,7 @@ import ../../share/seats
 import ../../src/matches
 import ../../src/ponds { PondView }
 import ../../src/rounds
-import ./champion { Champion }
+import ./champion { Champion, ScrollToResult }
 import ./folding { Folding }
 import ./layout { Shell }
 import ./next_round { BreakNote }
@@ -50,18 +50,27 @@ view RoundScreen(id: Text, number: Int) at "/ponds/{id}/rounds/{number}" in Shel
 }
 
 view CalledOff(pond: PondView, number: Int, winner: Player, card: Scorecard?) {
-  if card is some(it) { <Champion card={it}/> }
-  <div class="empty">
-    <h2>"Round {number} was called off"</h2>
-    <p>
-      <strong>
-        if winner.is_you { "You win by default" } else { "{isolated(winner.name)} wins by default" }
-      </strong>
-    </p>
-    <p>"Too few players were left to finish it, so its lilies stay closed."</p>
-    <div><Onward pond={pond} number={number}/></div>
+  if card is some(it) {
+    <ScrollToResult/>
+    <Champion card={it}/>
+  }
+  <div class="called-off">
+    <div class="empty">
+      <h2>"Round {number} was called off"</h2>
+      <p>
+        <strong>
+          if winner.is_you {
+            "You win by default"
+          } else {
+            "{isolated(winner.name)} wins by default"
+          }
+        </strong>
+      </p>
+      <p>"Too few players were left to finish it, so its lilies stay closed."</p>
+      <div><Onward pond={pond} number={number}/></div>
+    </div>
+    if card is some(it) { <ScorecardPanel card={it}/> }
   </div>
-  if card is some(it) { <div class="below"><ScorecardPanel card={it}/></div> }
 }
 
 // Where to go from a round that's over.
