@@ -5,6 +5,7 @@ import ../share/lilies { Lily }
 import ./friends { Friends }
 import ./hosting
 import ./main { play }
+import ./pond { PondName }
 import ./rivals { gather_for_match, going_on, leave }
 
 with scenarios, test_tabs
@@ -85,5 +86,21 @@ test "however a result is revealed, it comes into view from the foot of the page
 
     expect becomes_true(1m, () => tab.is_visible(css(".champion")))
     expect_result_in_view(tab, true)
+  })
+}
+
+// ## Long names
+
+test "those with the widest names share a match, and every winner's row is in view" {
+  set_time_limit(2m)
+  play(() => {
+    names = ["A", "B", "C", "D", "E", "F"][..each(3, 6)].map(letter => letter + "W".repeat(29))
+    friends = gather_for_match(names, pond_name: PondName.of("W".repeat(40)) else never)
+    play_until_last_petal(friends, names.size)
+    fold_last_petal(friends)
+    tab = friends.round_tab(names[0])
+    tab.click("To the end")
+    expect_result_in_view(tab, true)
+    expect tab.count(css(".scorecard .player > svg")) == names.size
   })
 }
