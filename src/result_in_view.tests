@@ -4,9 +4,11 @@ import server/scenarios { becomes_true, wait }
 import ../share/lilies { Lily }
 import ./friends { Friends }
 import ./hosting
+import ./invitations
 import ./main { play }
+import ./names { renamed }
 import ./pond { PondName }
-import ./rivals { gather_for_match, going_on, leave }
+import ./rivals { gather_for_match, going_on, leave, play_match }
 
 with scenarios, test_tabs
 
@@ -102,5 +104,41 @@ test "those with the widest names share a match, and every winner's row is in vi
     tab.click("To the end")
     expect_result_in_view(tab, true)
     expect tab.count(css(".scorecard .player > svg")) == names.size
+  })
+}
+
+type Ending = shared_by_all | won_by_one | won_by_default
+
+// Ed watches, so that no winner is just "You".
+test "the result fits whatever the names' letters and lengths, and whoever wins" {
+  set_time_limit(2m)
+  play(() => {
+    friends = gather_for_match(six, pond_name: PondName.of("‱".repeat(40)) else never)
+    ending = each(Ending.all)
+    match ending {
+      :shared_by_all => {
+        play_until_last_petal(friends, 6)
+        fold_last_petal(friends)
+      }
+      :won_by_one => play_match(friends, List.filled(6, [0, 1, 1, 2, 2, 3]))
+      :won_by_default => {
+        _ = friends.start()
+        for name in six[1..] { leave(friends, name) }
+      }
+    }
+
+    if ending is not :won_by_default { leave(friends, "Ed") }
+    _ = friends.named("Ed").send(Server.invitations.accept(friends.code()))
+    tab = friends.round_tab("Ed")
+    if ending is not :won_by_default { tab.click("To the end") }
+    for letters in ["W", "‱", "😀", "ש", "W "] {
+      for length in [2, 7, 12, 17, 29] {
+        names = six.map(name => name[..1] + letters.repeat(length / letters.char_count()))
+        _ = renamed(friends, names)
+        expect becomes_true(2s, () => tab.has_text(css(".scorecard"), names[0].trim()))
+        expect_result_in_view(tab, true)
+        expect not tab.overflows_horizontally(css("html, h2"))
+      }
+    }
   })
 }
