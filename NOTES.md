@@ -149,8 +149,8 @@ Matches:
   landed. So an earlier round's screen gives away no later result, though it says "Left" for
   everyone who is out by now. Scores has the whole of each, with the newest match first.
 - Once a round's lilies have landed, the scorecard moves up above their petals. At 1280 by 800 it's
-  then in view without scrolling, and so is the champion, though in a match of five or six, very
-  long names can push its foot off the screen.
+  then in view, and so is the champion, whatever the names. For that, a match's round keeps the
+  pond's name and each headline to one line from 1200 wide, and cuts the longest names short.
 - On a wide screen, a match's round goes to the top of the page as its lilies land, or as the match
   is won by default, wherever you had scrolled to. A narrow one stays where it is.
 - A scorecard has a dash for a round that was called off, or that a player was out of by its end.

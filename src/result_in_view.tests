@@ -104,6 +104,8 @@ test "those with the widest names share a match, and every winner's row is in vi
     tab.click("To the end")
     expect_result_in_view(tab, true)
     expect tab.count(css(".scorecard .player > svg")) == names.size
+    expect tab.texts(css(".champion h2"))
+      == ["You, {names[1..names.size - 1].join(", ")} and {names[names.size - 1]} share the match"]
   })
 }
 

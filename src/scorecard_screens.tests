@@ -41,7 +41,7 @@ test "a round's screen only adds that round, and names the champion, once the li
     expect ending(tab)
       == ["Bo wins the match", "A total of 4 steps in 3 rounds, to the runner-up's 6."]
     expect tab.texts(css(".player:has(svg)")) == ["Bo"]
-      and tab.is_visible("You and Bo share the round")
+      and tab.texts(css(".verdict h2")) == ["You and Bo share the round"]
     tab.click("Replay")
     expect card_rows(tab) == so_far and ending(tab) == []
 
@@ -50,7 +50,7 @@ test "a round's screen only adds that round, and names the champion, once the li
     expect card_rows(tab) == ["Ann . . . 0", "Bo . . . 0", "You . . . 0"]
     tab.click("To the end")
     expect card_rows(tab) == ["Ann 1 . . 1", "Bo 2 . . 2", "You 4 . . 4"] and ending(tab) == []
-    expect tab.is_visible("Ann wins the round")
+    expect tab.texts(css(".verdict h2")) == ["Ann wins the round"]
   })
 }
 

@@ -1,8 +1,8 @@
 // The end of a match.
 import icons { Icon }
-import ../../share/isolation { isolated }
 import ../../share/lilies { Lily }
 import ../../share/scorecard { Scorecard }
+import ./headline { Headline, OneLine }
 import ./wording
 
 // This draws nothing until the match is over.
@@ -20,7 +20,7 @@ pub view Champion(card: Scorecard) {
       }
     </div>
     <Icon name={icons.crown}/>
-    <h2 class.long={wording.is_long(headline(card))}>{headline(card)}</h2>
+    <h2 class.long={announcement(card).is_long()}><OneLine headline={announcement(card)}/></h2>
     <p>{reason(card)}</p>
   </div>
 }
@@ -33,11 +33,16 @@ pub view ScrollToResult() {
   }
 }
 
-pub fn headline(card: Scorecard) -> Text {
+pub fn announcement(card: Scorecard) -> Headline {
   winners = card.winners().sorted_by(it => (not it.is_you, it.name[..]))
-  [winner] = winners else return "{wording.list(winners.map(it => it.label()))} share the match"
-  who = if winner.is_you { "You win" } else { "{isolated(winner.name)} wins" }
-  if card.is_won_by_default() { "{who} the match by default" } else { "{who} the match" }
+  verb = if winners is [winner] {
+    if winner.is_you { "win" } else { "wins" }
+  } else {
+    "share"
+  }
+
+  how = if card.is_won_by_default() { " by default" } else { "" }
+  Headline { winners: winners.map(it => it.label()), rest: "{verb} the match{how}" }
 }
 
 fn reason(card: Scorecard) -> Text {

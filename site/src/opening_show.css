@@ -2,6 +2,7 @@
 .banner { min-height: 5.6rem; align-items: center }
 .verdict { display: flex; flex-wrap: wrap; justify-content: space-between }
 .verdict > :global(.break-note) { flex-basis: 100%; font-size: .85rem }
+.verdict > div { min-width: 0 }
 .verdict h2 { font-size: 1.6rem }
 .verdict h2.long { font-size: 1.1rem }
 

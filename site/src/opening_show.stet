@@ -9,6 +9,7 @@ import ../../share/scorecard { Scorecard }
 import ./board { Afloat, Board, Lilies, Spot, SpotLabel, Trail }
 import ./champion { Champion, ScrollToResult }
 import ./flower { LilyIcon }
+import ./headline { Headline, OneLine }
 import ./petal_row { HiddenPetal, LilyCard, Petal, PetalRow, Slot }
 import ./replay
 import ./scorecard_table { ScorecardPanel }
@@ -98,11 +99,13 @@ view Commentary(round: RoundView, moving: Course?) {
 
 view Verdict(placings: List<Placing>, is_in_match: Bool, children: view()) {
   live winners = placings.filter(placing => placing.is_winner)
-  live words = headline(@winners, is_in_match)
+  live words = announcement(@winners, is_in_match)
 
   <div class="banner verdict" class.yours={@winners.any(winner => winner.player.is_you)}>
     <div role="status">
-      <h2 class.long={is_in_match and wording.is_long(@words)}>{@words}</h2>
+      <h2 class.long={is_in_match and @words.is_long()}>
+        if is_in_match { <OneLine headline={@words}/> } else { {@words.text()} }
+      </h2>
       if @winners.first() is some(winner) {
         <p>
           if winner.distance == 0 {
@@ -118,19 +121,16 @@ view Verdict(placings: List<Placing>, is_in_match: Bool, children: view()) {
 }
 
 // Winning one of a match's rounds mustn't read as winning the match.
-fn headline(winners: [Placing], is_in_match: Bool) -> Text {
-  if winners is [winner] {
-    what = if is_in_match { " the round" } else { "" }
-    return if winner.player.is_you {
-      "You win{what}!"
-    } else {
-      "{isolated(winner.player.name)} wins{what}"
-    }
-  }
-
+fn announcement(winners: [Placing], is_in_match: Bool) -> Headline {
   names =
     winners.sorted_by(it => (not it.player.is_you, it.player.name[..])).map(it => it.player.label())
-  "{wording.list(names)} share the {if is_in_match { "round" } else { "win" }}"
+  what = if is_in_match { " the round" } else { "" }
+  rest = match winners {
+    [winner] => if winner.player.is_you { "win{what}!" } else { "wins{what}" }
+    else => if is_in_match { "share the round" } else { "share the win" }
+  }
+
+  Headline { winners: names, rest }
 }
 
 view Playback(edit opened: Int, edit is_playing: Bool) {

@@ -1,6 +1,13 @@
 .called-off { display: flex; flex-wrap: wrap; gap: 1rem 2rem; align-items: center; justify-content: center }
 .called-off > :global(*) { flex: 1 1 24rem; min-width: 0; max-width: 32rem }
 
+/* A pond's long name is cut short, so that it doesn't push the scorecard out of view. */
+@media (min-width: 75rem) {
+  .is-in-match > :global(header) { flex-wrap: nowrap }
+  .is-in-match :global(h1) { overflow-x: clip; text-overflow: ellipsis; white-space: nowrap }
+  .is-in-match :global(nav) { flex: none }
+}
+
 /* On a phone, a round that's being played fills the first screen. See folding.css. */
 @media (max-width: 30rem) {
   main.is-folding { position: relative; display: flex; flex-direction: column; gap: .4rem; flex: 1; padding-block: .4rem }

@@ -23,7 +23,11 @@ view RoundScreen(id: Text, number: Int) at "/ponds/{id}/rounds/{number}" in Shel
   live card = await Server.matches.of_round(id, number)
 
   <title>"Round {number} at {isolated(@pond.name)}"</title>
-  <main class="flow" class.is-folding={@round.stage is :folding}>
+  <main
+    class="flow"
+    class.is-folding={@round.stage is :folding}
+    class.is-in-match={@card is not none}
+  >
     <PondHeader pond={@pond}>
       if @card is some(card) {
         <p class="place">

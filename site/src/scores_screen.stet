@@ -127,7 +127,7 @@ view PastMatch(pond_id: Text, card: Scorecard) {
     <div>
       <h3>
         if card.is_over {
-          {champion.headline(card)}
+          {champion.announcement(card).text()}
         } else {
           {wording.progress(card.played(), card.length())}
         }

@@ -20,9 +20,6 @@ pub fn place(number: Int, length: Int) -> Text { "{number} of {length} in the ma
 // For a match that's between rounds.
 pub fn progress(played: Int, length: Int) -> Text { "Match: {played} of {length} played" }
 
-// A headline like this is set in smaller type, so that it doesn't push the scorecard out of view.
-pub fn is_long(headline: Str) -> Bool { headline.char_count() > 32 }
-
 // For a drawing, where the browser can't cut text short by itself.
 pub fn shortened(text: Str, most: Int) -> Text {
   if text.char_count() <= most { return text }
