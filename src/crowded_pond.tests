@@ -2,7 +2,7 @@
 import test_tabs { BrowserTab, css, open_blank_tab }
 import server/scenarios { becomes_true, move_clock }
 import ../share/format { Format }
-import ./friends { Friends, gather, sample_folds }
+import ./friends { Friends, gather, playing, sample_folds }
 import ./hosting
 import ./invitations
 import ./main { play }
@@ -63,6 +63,21 @@ test "the longest names leave Matches won in view" {
       (card, heading) =
         (tab.bounding_box(css(".standings")), tab.bounding_box(css(".standings th:last-child")))
       expect heading.x + heading.width <= card.x + card.width
+    }
+  })
+}
+
+test "the standings don't break a first name, at any width" {
+  set_time_limit(2m)
+  play(() => {
+    friends =
+      playing(["Al", "Bartholomew", "Christopher", "Maximiliano", "Mohammedreza", "Gwendolyn"])
+    friends.finish()
+    tab = friends.scores_tab("Al")
+    for width in [1280, 390, 600, 844, 1000, 1150, 1200, 1920] {
+      tab.resize(width, 800)
+      heights = tab.bounding_boxes(css(".standings .name")).map(box => box.height)
+      expect (width, heights.max()) == (width, heights.min())
     }
   })
 }
