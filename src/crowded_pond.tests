@@ -82,6 +82,21 @@ test "the standings don't break a first name, at any width" {
   })
 }
 
+test "the innermost petal's heading ends over it, at any width" {
+  set_time_limit(2m)
+  play(() => {
+    tab = playing(["Ann", "Bo"]).round_tab("Ann")
+    if each(false, true) { tab.visit("/how-to-play") }
+    for width in [844, 340, 390, 500, 700, 895, 896, 1280, 1920] {
+      tab.resize(width, 800)
+      words = tab.bounding_box(css(".direction span", text: "Innermost, opens last"))
+      sixth = tab.bounding_box(css(".petals.lily-pink li:nth-child(6)"))
+      gap = (words.x + words.width) - (sixth.x + sixth.width)
+      expect (width, gap.abs() < 4.0) == (width, true)
+    }
+  })
+}
+
 // The second round's screen, on a phone with a touch screen.
 fn phone(friends: Friends, name: Str) -> BrowserTab {
   friends.round_tab(name).close()  // This signs their browser in.
