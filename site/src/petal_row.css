@@ -1,4 +1,4 @@
-.direction { display: flex; justify-content: space-between; margin: 0; padding-inline: 4.6rem .8rem; font-size: .75rem }
+.direction { display: flex; justify-content: space-between; max-width: none; margin: 0; padding-inline: 4.6rem .8rem; font-size: .75rem }
 
 .lily-card {
   position: relative;
