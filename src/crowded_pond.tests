@@ -11,13 +11,13 @@ import ./rivals { going_on }
 
 with scenarios, test_tabs
 
-fn crowded_pond(format: Format) -> Friends {
+fn crowded_pond(format: Format, petals: Int = 14) -> Friends {
   friends = gather(["a", "b", "c", "d", "e", "f"].map(letter => "{letter}{"w".repeat(29)}"))
   friends.host().send(Server.hosting.set_format(friends.pond_id, format))
   _ = friends.start()
   friends.finish()
   _ = if format is :match { friends.host().send(going_on(friends, 1)) } else { friends.start() }
-  for (lily, instruction) in sample_folds[..14] { friends.fold(lily, instruction) }
+  for (lily, instruction) in sample_folds[..petals] { friends.fold(lily, instruction) }
   friends
 }
 
@@ -140,6 +140,20 @@ test "on a phone, the pond stays in view while a player chooses and folds" {
     move_clock(2m)
     expect becomes_true(5s, () => host.is_visible("Pass the turn on"))
     expect_turn_fits(host)
+  })
+}
+
+test "on a phone, a turn of ten minutes fits too, from its start to its end" {
+  set_time_limit(2m)
+  play(() => {
+    friends = crowded_pond(:match, petals: 0)
+    if friends.order()[0] == friends.names[0] { friends.fold(:white, :left) }
+    tabs = [phone(friends, friends.order()[0]), phone(friends, friends.names[0])]
+    expect friends.round().deadline > Clock.now() + 9m
+    for tab in tabs { expect_turn_fits(tab) }
+    move_clock(10m)
+    expect becomes_true(5s, () => tabs[1].is_visible("Pass the turn on"))
+    for tab in tabs { expect_turn_fits(tab) }
   })
 }
 
