@@ -86,6 +86,9 @@ pub fn Match.without_player(self, id: Text) -> Match {
 
 // Its latest round, as that begins.
 pub fn Match.new_round(self, now: Moment) -> Round {
+  // Everyone has a longer first turn to come, unless it's the match's first round.
+  claim every id in result.player_ids { result.returning_ids.has(id) == (@orders.size > 1) }
+
   Round {
     arrangement: @arrangement,
     pace: @pace,

@@ -131,6 +131,7 @@ NextRound is backend.Change {
         and (old db).rounds.row((@pond_id, result)) is none
         and db.rounds.row((@pond_id, result)) is some(begun) {
       begun.deadline() >= tx.now + 10m
+        and every id in begun.player_ids { begun.returning_ids.has(id) }
     }
 
     // A second press for the same round changes nothing.

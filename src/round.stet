@@ -66,6 +66,11 @@ pub fn Round.current_turn(self, pond_id: Text, round_number: Int) -> Turn {
 
 // How long the current turn lasts.
 pub fn Round.time_limit(self) -> Duration {
+  claim if @pace is :leisurely { result == 24h }
+  claim if @pace is :brisk and @player_ids.first() is some(id) {
+    result == if @returning_ids.has(id) { 10m } else { 2m }
+  }
+
   is_returning = @player_ids.first() is some(id) and @returning_ids.has(id)
   if is_returning { @pace.time_after_break } else { @pace.time_limit }
 }

@@ -157,6 +157,13 @@ pub proof fn no_change_cheats_a_player(
   claim after.turn_began == now
     or (after.turn_began == before.turn_began and after.player_ids.first() == before.player_ids[0])
 
+  // My longer first turn is kept for me until it ends, however it does, and I never get another.
+  claim every id: Text {
+    after.returning_ids.has(id)
+      == (before.returning_ids.has(id)
+        and not (id == before.player_ids[0] and after.turn > before.turn))
+  }
+
   // No fold is moved or taken back, and at most one is added.
   claim before.folds.size <= after.folds.size <= before.folds.size + 1
   claim every i, fold in before.folds { after.folds[i] == fold }
@@ -193,7 +200,9 @@ pub proof fn no_change_cheats_a_player(
   // While there's time left, only I can end my turn. Nobody else puts me out unless I'm late.
   claim if now < before.turn_began + before.time_limit()
       and not may_act_as(user_id, before.player_ids[0]) {
-    after.player_ids.first() == before.player_ids[0] and after.turn_began == before.turn_began
+    after.player_ids.first() == before.player_ids[0]
+      and after.turn_began == before.turn_began
+      and after.deadline() == before.deadline()
   }
 
   claim every id in before.player_ids {

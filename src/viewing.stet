@@ -64,6 +64,7 @@ pub spec fn is_true_view(
 ) -> Bool {
   view.stage == round.stage()
     and view.turn == Turn { pond_id: key.0, round_number: key.1, number: round.turn }
+    and view.pace == round.pace
     and view.deadline == round.turn_began + round.time_limit()
     and view.players.size == round.player_ids.size
     and (every seat, player in view.players {
