@@ -1,10 +1,7 @@
 # Notes
 
 ## Open questions about the spec
-- Should the list of new petals say what's on one that has since been covered? The ticket's line
-  names the instruction, but SPEC.md and rule 2 keep a covered petal for its author. So that line
-  reads "Bo folded a petal around the gold lily. It's now covered.", even for someone who saw it
-  before it was.
+None.
 
 ## Rules that must always hold
 Who may see and do what:
@@ -74,9 +71,9 @@ The game:
 - A skip that's the innermost petal does nothing.
 - Everyone at the pond sees who folded each petal. There's no history of what was on a covered
   petal, so remembering it is up to you.
-- A turn lasts two minutes at a brisk pace, and a day at a leisurely one. After that you may still
-  fold, until another player passes your turn on or the host removes you. The time runs while the
-  server is down.
+- A turn lasts two minutes at a brisk pace, or ten after a match's break, and a day at a leisurely
+  one. After that you may still fold, until another player passes your turn on or the host removes
+  you. The time runs while the server is down.
 - A brisk turn is counted down from its start, as in "1:47 left", and so are a leisurely one's last
   two minutes. Before those it has the whole hours or minutes, as in "Time runs out in 3 hours". Only
   the server says when time is up.
@@ -107,6 +104,7 @@ The game:
   match that it's playing in. One that's only watching can be. It never bluffs, and reading its
   folds is part of the game.
 - Your guesses at covered petals stay on your device, and nobody tells you whether they're right.
+  Signing out erases them, since the device may be shared.
 - A round that's still being played counts for nobody. Everyone at a pond can replay those that
   opened, even from before they joined.
 - A pond closes for good when its last person leaves. It's kept, though nobody can see it.
@@ -117,6 +115,8 @@ Catching up:
 - If I haven't folded in this round, or am only watching, the list is headed "So far" and goes from
   the round's first petal. Someone who left and came back is watching, so theirs has their own
   petals too, as "You folded".
+- A listed petal that has been covered keeps its instruction secret, even from someone who saw it
+  before. Its line reads "Bo folded a petal around the gold lily. It's now covered."
 - Only a fold of my own empties it. Looking at it doesn't, and nor does having my turn passed on.
 - With nothing to list there's no heading. A round that's over has no list and no marks.
 - On a phone the list is below the first screen. On a wide screen it's under the pond, which shrinks

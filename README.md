@@ -13,13 +13,14 @@ A break between a match's rounds has a limit, since any player can start the nex
 
 It needs no settings to start. Anyone can create an account, with a code that's mailed to them, and there's no admin.
 
-Nobody can take the name "You" or "Frog", in any capitals or with spaces at the ends. That's the only name check, apart from its length: a lookalike, a name with an invisible character in it and a friend's name are all allowed, and someone who was already called "You" or "Frog" still is.
+Nobody can take the name "You" or "Frog", in any capitals or with spaces at the ends. That's the only name check, apart from its length: a lookalike, a name with an invisible character in it and a friend's name are all allowed, and someone who was already called "You" or "Frog" still is. A name may be in any script, and is shown so that it can't turn the words around it backward.
 
 ## What's proved, and what's only tested
 Proved of every mutation and job, and also checked as each change is saved (src/state.stet, src/rules.stet):
 - A folded petal, a dealt spot and a round that's over never change.
 - A petal is only folded on its author's turn, one at a time, and never as a lily's seventh. Its author then goes to the back of the order.
 - Nobody else passes your turn on or puts you out of a round before your time is up. Nobody joins a round that has begun, changes its pace or jumps its queue.
+- A leisurely turn lasts a day and a brisk one two minutes, except that each player's first turn in a brisk match's later round lasts ten. That longer turn is kept for you until it ends, however it does, and you don't get another in that round. This is about rounds that this release starts: one that an earlier release began keeps its two-minute turns.
 - Only the host starts a single round or a match, and only when neither is being played. Apart from joining and leaving, only the host changes a pond.
 - A single round or a match starts with everyone at the pond and nobody else, and with the lilies and the pace that the host chose. It's a match just when the host chose that too. Every round's spots are different squares, each three steps from the nearest lily.
 - Only someone who is still in a match starts its next round. That round has the match's lilies and pace, and deals in nobody who is out. A match is never removed, and has at most one round for each player who began it.
@@ -33,7 +34,7 @@ Proved of every mutation and job, and also checked as each change is saved (src/
 
 Proved of what the server sends:
 - Until a round opens, no query's reply or refusal depends on where someone else's spot is, or on what's on their covered petals (src/secrecy.stet). That goes for a round that's called off too. Saved secrets are only read for those replies, for the frog's own turns and to check that a deal is fair (src/main.stet).
-- A round's screen is sent your own spot and petals and each lily's outermost petal, and everything once it has opened. Each is as it was saved, and so are the turn, its deadline and each petal's author. A lily's petals are in the order that they were folded (src/viewing.stet).
+- A round's screen is sent your own spot and petals and each lily's outermost petal, and everything once it has opened. Each is as it was saved, and so are the turn, its pace, its deadline and each petal's author. A lily's petals are in the order that they were folded (src/viewing.stet).
 - A round's screen is also sent your new petals: each one since your latest, once, in the order that they were folded, with the right author and lily. If you haven't folded or are only watching, they're all new. Once the round is over, none is. The list depends only on the saved round and who you are (src/round.stet, src/viewing.stet).
 - In a round and on a scorecard, someone who has gone is called by the name that the pond saved for them, if it saved one (src/account.stet, src/viewing.stet, src/matches.stet).
 - A pond's members can see it, its rounds and its scores, with every scorecard. Anyone else is refused. Your list has all of your ponds, and no others. Accepting an invitation lets you into the pond whose link you gave. That there's no other way in is only tested.
@@ -52,23 +53,28 @@ Proved of the game:
 - A match that's over has at least one winner, and nobody wins one that's unfinished or that they left. Among those who stayed, the lowest total wins, and then the most rounds won. Those who are still level share it. The leader is listed first, and those who are out last. "Matches won" counts the matches that a player wins (share/scorecard.stet, src/scores.stet).
 - A scorecard that stops at an earlier round shows no later round's result, and no champion. That a round's screen gets its match's scorecard, and stops it at the right round, is only tested.
 
+Checked of the page, by the compiler:
+- None of its code reads the device's date (site/src/app.stet).
+
 Where the proofs stop:
 - Apart from the one that says "never panics", they're about calls that don't panic. They take the word of Stet's store, and of its sign-in for who is calling.
 - Two things are checked on every call, which panics if they're false. A new round lists nobody twice. When "Next round" starts a round, it follows the pond's latest, and the match has room for it and for whoever pressed.
 - The secrecy proofs list today's queries, so a new one needs its own. They don't cover a mutation's reply, apart from those of Start and Next round, or how long a reply takes. Nor do they cover what a player's folds hint at, even the frog's.
 
 Only tested:
-- How each instruction moves a lily, how distance is measured, the lengths of a turn, and the list of past rounds. src/model.tests compares generated games with a plain model of the rules.
+- How each instruction moves a lily, how distance is measured, and the list of past rounds. src/model.tests compares generated games with a plain model of the rules.
 - Telling when a match is over, which several of the rules above rely on. Also its order once someone has left, adding up a player's total and rounds won, and that its winners never change. The model plays matches too. A scene tests that a frog that's invited during a match only watches it.
 - That everyone is called by their present name, unless the pond saved one as they went. Also the names in the standings, and which row of a scorecard is "You".
 - What the gathering and your list of ponds say about a pond, such as who is there and whose turn it is.
 - The heading, the words and the marks that the page makes of your new petals, and that they're the same after a reload, on another device and after a restart (src/catching_up.tests).
+- That the countdown shows the time that a turn has, on devices whose clocks are wrong, that sleep or that get a slow reply (src/countdown.tests). Also who is told about taking a break (src/breaks.tests).
+- That no name changes how the rest of its line reads. src/name_direction.tests tries generated names on today's screens, against a plain model of how a browser orders a line, so a new screen has to be added there.
 - That no route at all gives away a covered petal, a spot or an email address (src/access.tests, src/secrecy.tests). Only the test of email addresses tries the route that sets a password from a mailed link.
 - That the server leaves spots out of the first screens that it draws, which are compressed. test/documents.py loads each of a player's screens during a round, so a new screen has to be added there.
 - That no route at all, such as the scores, tells a pond the new name of someone who has gone (src/names.tests).
 - That an earlier release's data opens, and that its rounds count in the same way (test/earlier_data.py).
 - That the deal is random, and that there are always enough squares for it, which is tried for every placing of the lilies.
-- Replacing a link, floating the lilies, the frog's choices, accounts, and everything that the page draws. Scenes cover races, lost replies, crashes, a small phone, and what's in view at 1280 by 800.
+- Replacing a link, floating the lilies, the frog's choices, accounts, and everything that the page draws. Scenes cover races, lost replies, crashes, a small phone, and what's in view at 1280 by 800, with long names and on a page that has been scrolled.
 
 ## Finding your way
 - share/ has the game itself, which the server and the page both use. Start with opening.stet.
