@@ -1,7 +1,10 @@
 # Notes
 
 ## Open questions about the spec
-None.
+- Should a match's later round that's being played as this release arrives get its ten-minute turns?
+  It keeps two minutes for every turn, and is the one exception to those ten in rule 5. Earlier
+  releases didn't save who had had a turn passed on, so nothing says whose first turn is to come.
+  The match's remaining rounds have them.
 
 ## Rules that must always hold
 Who may see and do what:
@@ -131,8 +134,7 @@ Matches:
 - Each later round takes the order that the one before began with, moves its first player to the
   back, and then drops anyone who is out. Its spots are dealt afresh.
 - In a brisk match, each player's first turn in every round after the first lasts ten minutes. Their
-  other turns last two, even if that one was passed on. A round that began before there were such
-  turns keeps two minutes for all of its own.
+  other turns last two, even if that one was passed on.
 - Between a brisk match's rounds, those who are still in are told of those ten minutes wherever
   they're offered "Next round".
 - Between rounds no clock runs, so the host can't remove a player then. Anyone who is still in the

@@ -111,7 +111,7 @@ test "those with the widest names share a match, and every winner's row is in vi
 
 type Ending = shared_by_all | won_by_one | won_by_default
 
-// Ed watches, so that no winner is just "You".
+// Ed looks on, so that a lone winner is shown by name.
 test "the result fits whatever the names' letters and lengths, and whoever wins" {
   set_time_limit(2m)
   play(() => {

@@ -1,6 +1,7 @@
 .columns { --column-width: 32rem; align-items: start }
 
-/* A long name wraps, so that it doesn't push the last column out of view. The figures sit close, to leave room for any other. */
+/* A long name wraps, so that it doesn't push the last column out of view. The figures' columns
+   are as narrow as their headings, so that an ordinary name needn't. */
 .standings :global(thead th:not(:first-child)) { width: 0; padding-inline-start: 0 }
 .name { min-width: 4rem; overflow-wrap: anywhere; white-space: normal }
 .row { flex-wrap: nowrap }
