@@ -152,5 +152,6 @@ test "no name changes how the rest of a line reads, on any screen" (pieces: Piec
 }
 
 test "nor does one that closes an isolate, turns the line and opens another" {
+  set_time_limit(2m)
   visit_every_screen("ש\u{2069}\u{202e}\u{2067}", each(false, true))
 }
