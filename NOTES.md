@@ -1,11 +1,5 @@
 # Notes
 
-## Open questions about the spec
-- Should a match's later round that's being played as this release arrives get its ten-minute turns?
-  It keeps two minutes for every turn, and is the one exception to those ten in rule 5. Earlier
-  releases didn't save who had had a turn passed on, so nothing says whose first turn is to come.
-  The match's remaining rounds have them.
-
 ## Rules that must always hold
 Who may see and do what:
 - A **visitor** can sign in, create an account and read how to play.
@@ -27,7 +21,8 @@ The game:
    a lily began.
 4. I fold one petal on my turn, and none at any other time. Nobody folds in my name.
 5. Nobody takes my turn away, or puts me out of a round or a match, before my time is up. That's ten
-   minutes for my first turn in a brisk match's later round.
+   minutes for my first turn in a brisk match's later round, though a later round that an earlier
+   release began keeps its two-minute turns.
 6. A lily never has more than six petals, and the lilies open exactly when all three have six.
 7. A lily's instructions run strictly from the newest to the oldest.
 8. A skipped petal has no effect, even if it's another skip.
