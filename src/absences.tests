@@ -1,21 +1,15 @@
 // What happens to a round when a player is slow, or leaves.
-import calls { ExportCall, Seen }
 import tasks
 import test_tabs { BrowserTab, css }
 import server/scenarios { becomes_true, move_clock, wait }
 import ../share/pace { Pace }
 import ./account { joined }
-import ./friends { Friends, gather, playing }
+import ./helpers/friends { Friends, gather, playing }
 import ./hosting
-import ./invitations
 import ./main { play }
 import ./turns
 
 with scenarios
-
-fn passing(friends: Friends) -> ExportCall<()> {
-  Server.turns.pass_on(Seen.of(friends.round().turn))
-}
 
 // Has the others fold until it's this player's turn.
 fn play_until_turn_of(friends: Friends, name: Str) {
@@ -31,12 +25,12 @@ test "a turn can be passed on once its time is up, and the next has a full time 
     [slow, second, third] = friends.order() else never
 
     move_clock(limit - 5s)
-    expect friends.named(third).send(passing(friends)) fails e
+    expect friends.named(third).send(friends.passing()) fails e
       and e.message == "Their time isn't up yet."
     move_clock(5s)
-    friends.named(third).send(passing(friends))
+    friends.named(third).send(friends.passing())
     expect friends.order() == [second, third, slow] and friends.round().petal_count() == 0
-    expect friends.named(third).send(passing(friends)) fails e
+    expect friends.named(third).send(friends.passing()) fails e
       and e.message == "Their time isn't up yet."
   })
 }
@@ -47,7 +41,7 @@ test "a late player can still fold, and that restarts the clock" {
     late = friends.next_player()
     move_clock(1h)
     friends.fold(:gold, :drift)
-    expect late.send(passing(friends)) fails e and e.message == "Their time isn't up yet."
+    expect late.send(friends.passing()) fails e and e.message == "Their time isn't up yet."
   })
 }
 
@@ -61,7 +55,8 @@ test "the host can't hurry a round that has begun, and nobody else sets the pace
     friends.host().send(hurrying)
     play_until_turn_of(friends, "bo")
     move_clock(1h)
-    expect friends.host().send(passing(friends)) fails e and e.message == "Their time isn't up yet."
+    expect friends.host().send(friends.passing()) fails e
+      and e.message == "Their time isn't up yet."
   })
 }
 
@@ -69,11 +64,11 @@ test "only another player can pass a turn on" {
   play(() => {
     (friends, late) = (playing(["ann", "bo"]), joined("cy"))
     move_clock(1h)
-    expect late.send(passing(friends)) fails e and e.kind is :not_found
+    expect late.send(friends.passing()) fails e and e.kind is :not_found
     expect late.send(Server.turns.overdue(friends.pond_id)) fails e and e.kind is :not_found
-    _ = late.send(Server.invitations.accept(friends.code()))
-    expect late.send(passing(friends)) fails e and e.kind is :forbidden
-    expect friends.next_player().send(passing(friends)) fails e and e.kind is :forbidden
+    friends.admit(late)
+    expect late.send(friends.passing()) fails e and e.kind is :forbidden
+    expect friends.next_player().send(friends.passing()) fails e and e.kind is :forbidden
   })
 }
 
@@ -82,7 +77,7 @@ test "if a late fold races two passes, just one of them counts" {
     friends = playing(["ann", "bo", "cy"])
     order = friends.order()
     move_clock(1h)
-    attempts = [friends.folding(:pink, :drift), passing(friends), passing(friends)]
+    attempts = [friends.folding(:pink, :drift), friends.passing(), friends.passing()]
     simulate(only: [], () => {
       replies = tasks.map_index(3, i => friends.named(order[i]).post_call(attempts[i]))
       expect replies.count(reply => reply.status() == 200) == 1
@@ -95,9 +90,7 @@ test "the host can remove a player from a round only when that player's time is 
   play(() => {
     friends = playing(["ann", "bo", "cy"])
     play_until_turn_of(friends, "bo")
-    [remove_bo, remove_cy] = ["bo", "cy"].map(
-      name => Server.invitations.remove(friends.pond_id, friends.id_of(name))
-    ) else never
+    [remove_bo, remove_cy] = ["bo", "cy"].map(name => friends.removing(name)) else never
     expect friends.host().send(remove_bo) fails e and e.message.starts_with("They're playing")
     move_clock(1h)
     expect friends.host().send(remove_cy) fails e and e.message.starts_with("They're playing")
@@ -111,10 +104,10 @@ test "a player who leaves keeps their petals in the round, and can't win it by c
     friends = playing(["ann", "bo", "cy"])
     play_until_turn_of(friends, "bo")
     friends.fold(:gold, :glide)
-    (bo, before) = (friends.named("bo"), friends.round())
+    before = friends.round()
     move_clock(1m)
-    bo.send(Server.invitations.leave(friends.pond_id))
-    _ = bo.send(Server.invitations.accept(friends.code()))
+    friends.leave("bo")
+    friends.rejoin("bo")
 
     after = friends.round()
     expect after.lilies == before.lilies and after.players == before.players[..2]
@@ -127,7 +120,7 @@ test "leaving after the opening doesn't change who won" {
     friends = playing(["ann", "bo"])
     friends.finish()
     before = friends.round()
-    friends.named("bo").send(Server.invitations.leave(friends.pond_id))
+    friends.leave("bo")
     expect friends.round() == before
   })
 }
@@ -139,13 +132,13 @@ test "a round with one player left is called off, and keeps its secrets" with te
     friends.fold(:gold, :glide)
     friends.fold(:gold, :left)
     tab = friends.round_tab("ann")
-    friends.named("bo").send(Server.invitations.leave(friends.pond_id))
+    friends.leave("bo")
     expect becomes_true(2s, () => tab.is_visible("Round 1 was called off"))
     expect friends.round().lily(:gold).petals[0].instruction is none
     expect friends.host().send(friends.folding(:white, :left)) fails e
       and e.message == "This round is over."
 
-    _ = joined("cy").send(Server.invitations.accept(friends.code()))
+    friends.admit(joined("cy"))
     expect friends.start() == 2
   })
 }

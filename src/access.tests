@@ -1,20 +1,19 @@
 import calls { Seen }
 import server/access_test { Customer }
 import server/request_search
-import server/scenarios { TestClient, move_clock }
+import server/scenarios { move_clock }
 import server/two_worlds
 import ../share/grid { Square }
 import ../share/instruction { Instruction }
-import ../share/lilies { Lily, first_arrangement }
+import ../share/lilies { Lily }
 import ../share/round_view { Turn }
 import ./account { joined }
-import ./friends { Friends, playing }
+import ./helpers/friends { Friends, playing }
+import ./helpers/rivals { going_on, match_folds }
 import ./hosting
-import ./invitations
-import ./ponds
-import ./rivals { going_on, match_folds }
-import ./turns
 import ./main { play }
+import ./ponds
+import ./turns
 
 // This fails if a user can see or change what's another's. It finds each export by itself.
 test "each route keeps users apart" with scenarios {
@@ -51,8 +50,7 @@ test "only its author can tell what's on a covered petal" with scenarios {
       },
     )
 
-    floating = Server.hosting.float_lily(friends.pond_id, :gold, first_arrangement.gold.square)
-    passing = Server.turns.pass_on(Seen.of(friends.round().turn))
+    (floating, passing) = (friends.floating(), friends.passing())
     for outsider in [second, third, stranger] {
       _ = outsider.post_call(floating)
       _ = outsider.post_call(passing)
@@ -67,10 +65,10 @@ fn set_up_users(name: Str, goes_on: Bool) -> Customer {
 
   friends = playing([name, "friend-{name}"])
   (host, id) = (friends.host(), friends.pond_id)
-  _ = joined("gone-{name}").send(Server.invitations.accept(friends.code()))
-  host.send(Server.invitations.remove(id, friends.id_of("gone-{name}")))
+  friends.admit(joined("gone-{name}"))
+  friends.remove("gone-{name}")
   leaver = joined("left-{name}")
-  _ = leaver.send(Server.invitations.accept(friends.code()))
+  friends.admit(leaver)
   for lily in Lily.all {
     host.send(Server.hosting.float_lily(id, lily, Square { column: 2 + Int(lily), row: 3 }))
     host.send(Server.hosting.turn_lily(id, lily))
@@ -78,10 +76,10 @@ fn set_up_users(name: Str, goes_on: Bool) -> Customer {
 
   for i, instruction in Instruction.all { friends.fold(Lily.all[i % 3], instruction) }
   move_clock(3m)
-  friends.named(friends.order()[1]).send(Server.turns.pass_on(Seen.of(friends.round().turn)))
+  friends.named(friends.order()[1]).send(friends.passing())
 
   start_a_match(friends, goes_on)
-  removing = Server.invitations.remove(id, friends.id_of("left-{name}"))
+  removing = friends.removing("left-{name}")
   Customer {
     people: friends.people,
     refused: [(signed_out, "/_calls/account/my_name")],
@@ -94,7 +92,7 @@ fn set_up_users(name: Str, goes_on: Bool) -> Customer {
 fn start_a_match(friends: Friends, goes_on: Bool) {
   id = friends.host().send(Server.ponds.create("Duck Pond"))
   elsewhere = Friends { ..friends, pond_id: id }
-  _ = friends.people[1].send(Server.invitations.accept(elsewhere.code()))
+  elsewhere.admit(friends.people[1])
   friends.host().send(Server.hosting.set_format(id, :match))
   _ = elsewhere.start()
   if not goes_on { return }

@@ -1,11 +1,11 @@
 // Ponds and rounds are kept for good, so there's a limit to how many one person adds.
 import tasks
 import server/scenarios { kill, move_clock, start }
-import ./friends { Friends, gather }
+import ./helpers/friends { Friends, gather }
+import ./helpers/rivals { gather_for_match, going_on }
 import ./invitations
 import ./main { play }
 import ./ponds
-import ./rivals { gather_for_match, going_on }
 import ./rounds
 
 with scenarios
@@ -17,11 +17,11 @@ test "one person adds a thousand ponds and rounds in a day, and no more, even if
   set_time_limit(3m)
   play(() => {
     friends = gather(["mal", "bo"])
-    (mal, bo, id, code) = (friends.host(), friends.named("bo"), friends.pond_id, friends.code())
+    (mal, bo, id) = (friends.host(), friends.named("bo"), friends.pond_id)
     for _ in 0..10 {
       _ = friends.start()
-      bo.send(Server.invitations.leave(id))
-      _ = bo.send(Server.invitations.accept(code))
+      friends.leave("bo")
+      friends.rejoin("bo")
       mal.send(Server.invitations.leave(mal.send(Server.ponds.create("Puddle"))))
     }
 
@@ -37,9 +37,9 @@ test "one person adds a thousand ponds and rounds in a day, and no more, even if
 
     // That holds nobody else back, and doesn't stop a game.
     other = bo.send(Server.ponds.create("Duck Pond"))
-    _ = mal.send(Server.invitations.accept(bo.send(Server.ponds.one(other)).invitation_code))
-    expect bo.send(Server.rounds.start(other)) == 1
     friends_of_bo = Friends { pond_id: other, names: ["bo", "mal"], people: [bo, mal] }
+    friends_of_bo.admit(mal)
+    expect friends_of_bo.start() == 1
     friends_of_bo.finish()
 
     move_clock(1h)
@@ -51,13 +51,13 @@ test "all of a match's rounds count as it starts, and none counts later" {
   set_time_limit(3m)
   play(() => {
     friends = gather_for_match(["Ann", "Bo", "Cy"])
-    [ann, bo, cy] = copy friends.people else never
+    (ann, bo) = (friends.host(), friends.named("Bo"))
     for _ in 1..998 { _ = ann.send(Server.ponds.create("Puddle")) }
     for _ in 0..1000 { _ = bo.send(Server.ponds.create("Puddle")) }
     expect ann.send(Server.rounds.start(friends.pond_id)) fails e
       and e.message.starts_with("This match's 3 rounds would take you past 1,000")
 
-    cy.send(Server.invitations.leave(friends.pond_id))
+    friends.leave("Cy")
     expect friends.start() == 1
     for person in [ann, bo] {
       expect person.send(Server.ponds.create("Puddle")) fails e and e.message == refusal

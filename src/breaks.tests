@@ -1,25 +1,14 @@
 // A break between a match's rounds, and the longer first turns that follow one.
-import calls { ExportCall, Seen }
-import test_tabs { BrowserTab, css }
+import test_tabs { css }
 import server/scenarios { becomes_true, kill, move_clock, start }
 import ../share/pace { Pace }
 import ./account { joined }
-import ./friends { Friends }
+import ./helpers/friends { Friends }
+import ./helpers/rivals { gather_for_match, going_on, load_dice, play_match, play_out }
 import ./hosting
-import ./invitations
 import ./main { play }
-import ./rivals { gather_for_match, going_on, leave, load_dice, play_match, play_out }
-import ./turns
 
 with scenarios
-
-fn passing(friends: Friends) -> ExportCall<()> {
-  Server.turns.pass_on(Seen.of(friends.round().turn))
-}
-
-fn removing(friends: Friends, name: Str) -> ExportCall<()> {
-  Server.invitations.remove(friends.pond_id, friends.id_of(name))
-}
 
 // Whose turn it is, and the minutes that it has left, rounded up.
 fn turn(friends: Friends) -> (Text, Int) {
@@ -38,7 +27,7 @@ test "a player has ten minutes to come back from a break, even across a restart"
   play(() => {
     friends = after_a_break(["Ann", "Bo"])
     (began, ann) = (Clock.now(), friends.host())
-    (pass, remove) = (passing(friends), removing(friends, "Bo"))
+    (pass, remove) = (friends.passing(), friends.removing("Bo"))
     move_clock(5m)
     kill()
     start([])
@@ -68,7 +57,7 @@ test "a match's first round has two minutes for every turn" {
     friends.fold(:pink, :left)
     expect turn(friends) == ("Bo", 2)
     move_clock(2m)
-    friends.host().send(passing(friends))
+    friends.host().send(friends.passing())
   })
 }
 
@@ -77,7 +66,7 @@ test "only a first turn is longer, whether it ends in a fold or is passed on" {
     friends = after_a_break(["Ann", "Bo"])
     if each(true, false) {
       move_clock(10m)
-      friends.host().send(passing(friends))
+      friends.host().send(friends.passing())
     } else {
       friends.fold(:pink, :left)
     }
@@ -93,10 +82,10 @@ test "each player who stays has one longer turn in each later round, whoever lea
   play(() => {
     friends = after_a_break(["Ann", "Bo", "Cy", "Di"])
     (leaver, stayer) = each(("Cy", "Di"), ("Di", "Cy"))
-    if leaver == "Di" { leave(friends, "Di") }
+    if leaver == "Di" { friends.leave("Di") }
     expect turn(friends) == ("Bo", 10)
     friends.fold(:pink, :left)
-    if leaver == "Cy" { leave(friends, "Cy") }
+    if leaver == "Cy" { friends.leave("Cy") }
     for next in [(stayer, 10), ("Ann", 10), ("Bo", 2)] {
       expect turn(friends) == next
       friends.fold(:pink, :left)
@@ -154,10 +143,8 @@ test "only those who are still in a brisk match are told, and only between round
       people: players.people + [joined("Di")],
     }
 
-    leave(friends, "Cy")
-    for watcher in friends.people[2..] {
-      _ = watcher.send(Server.invitations.accept(friends.code()))
-    }
+    friends.leave("Cy")
+    for watcher in friends.people[2..] { friends.admit(watcher) }
 
     for name in friends.names {
       expect is_told_of_break(friends, name)

@@ -1,14 +1,12 @@
 // The list of what has been folded since a player's last petal, and the marks on those petals.
-import calls { Edit }
 import test_tabs { BrowserTab, css }
 import server/scenarios { becomes_true, kill, move_clock, start, wait }
 import ../share/lilies { Lily }
 import ./account { joined }
-import ./friends { Friends, gather, sample_folds }
+import ./helpers/friends { Friends, gather, rename, sample_folds }
+import ./helpers/rivals { gather_for_match, going_on, load_dice }
 import ./hosting
-import ./invitations
 import ./main { play }
-import ./rivals { gather_for_match, going_on, leave, load_dice }
 
 with scenarios, test_tabs
 
@@ -49,7 +47,7 @@ test "those who haven't folded are shown the round so far, as it happens" {
   play(() => {
     (friends, di) = (gather(["Ann", "Bo", "Cy"]), joined("Di"))
     friends.start_with_loaded_dice()
-    _ = di.send(Server.invitations.accept(friends.code()))
+    friends.admit(di)
     tabs = (friends.people + [di]).map(person => person.open_tab("{friends.address()}/rounds/1"))
     expect tabs.all(tab => has_no_news(tab))
 
@@ -134,13 +132,12 @@ test "a line loses its instruction once its petal is covered, and a guess doesn'
 test "someone who has gone is listed by the name that they had, and watches if they come back" {
   play(() => {
     friends = once_around()
-    bo = friends.named("Bo")
-    leave(friends, "Bo")
-    _ = bo.send(Server.account.rename(Edit.of("Bo", "Rob")))
+    friends.leave("Bo")
+    rename(friends.named("Bo"), "Rob")
     ann = friends.round_tab("Ann")
     expect list(ann) == [since, bos_turn, cys_skip]
 
-    _ = bo.send(Server.invitations.accept(friends.code()))
+    friends.rejoin("Bo")
     expect becomes_true(2s, () => list(ann) == [since, bos_turn.replace("Bo", "Rob"), cys_skip])
     expect list(friends.round_tab("Bo"))
       == ["So far", anns_drift, bos_turn.replace("Bo", "You"), cys_skip]
@@ -150,7 +147,7 @@ test "someone who has gone is listed by the name that they had, and watches if t
 test "someone with the same name as mine doesn't empty my list" {
   play(() => {
     friends = once_around()
-    _ = friends.named("Cy").send(Server.account.rename(Edit.of("Cy", "Ann")))
+    rename(friends.named("Cy"), "Ann")
     expect list(friends.round_tab("Ann")) == [since, bos_turn, cys_skip.replace("Cy", "Ann")]
   })
 }
@@ -199,7 +196,7 @@ test "the list goes when its round is called off" {
   play(() => {
     friends = once_around()
     tab = friends.round_tab("Ann")
-    for name in ["Bo", "Cy"] { leave(friends, name) }
+    for name in ["Bo", "Cy"] { friends.leave(name) }
     expect becomes_true(2s, () => tab.is_visible("Round 1 was called off")) and has_no_news(tab)
   })
 }

@@ -1,10 +1,10 @@
 // The time that a turn shows, on devices whose clocks are wrong.
 import test_tabs { BrowserTab, css }
 import server/scenarios { becomes_true, move_clock, wait }
-import ./friends { gather, playing }
+import ./helpers/friends { gather, playing }
+import ./helpers/rivals { gather_for_match, going_on, play_match }
 import ./hosting
 import ./main { play_with_devices_ahead }
-import ./rivals { gather_for_match, going_on, play_match }
 
 with scenarios, test_tabs
 

@@ -2,12 +2,12 @@
 import test_tabs { BrowserTab, css, open_blank_tab }
 import server/scenarios { becomes_true, move_clock }
 import ../share/format { Format }
-import ./friends { Friends, gather, playing, sample_folds }
+import ./helpers/friends { Friends, gather, playing, sample_folds }
+import ./helpers/rivals { going_on }
 import ./hosting
 import ./invitations
 import ./main { play }
 import ./ponds
-import ./rivals { going_on }
 
 with scenarios, test_tabs
 
@@ -45,7 +45,7 @@ test "no screen is wider than a small phone" {
     expect not tab.overflows_horizontally(css("html"))
 
     // The host comes back to find that the last of the others has won by default.
-    for person in friends.people[..5] { person.send(Server.invitations.leave(friends.pond_id)) }
+    for name in friends.names[..5] { friends.leave(name) }
     code = friends.people[5].send(Server.ponds.one(friends.pond_id)).invitation_code
     _ = friends.host().send(Server.invitations.accept(code))
     tab.visit("{pond}/rounds/2")
@@ -163,8 +163,8 @@ test "on a phone, the longest list of new petals follows the first screen, befor
     friends = crowded_pond(:match)
     for (lily, instruction) in sample_folds[14..17] { friends.fold(lily, instruction) }
     watcher = friends.names[5]
-    rivals.leave(friends, watcher)
-    _ = friends.named(watcher).send(Server.invitations.accept(friends.code()))
+    friends.leave(watcher)
+    friends.rejoin(watcher)
     tab = phone(friends, watcher)
     expect tab.count(css(".catch-up li")) == 17 and not tab.overflows_horizontally(css("html"))
     (list, card) = (tab.bounding_box(css(".catch-up")), tab.bounding_box(css(".scorecard-panel")))

@@ -3,8 +3,7 @@ import test_tabs { BrowserTab, css, role }
 import server/scenarios { becomes_true, wait }
 import ../share/lilies { Lily }
 import ./account { joined }
-import ./friends { Friends, gather, playing, sample_folds }
-import ./invitations
+import ./helpers/friends { gather, playing, sample_folds }
 import ./main { play }
 
 with scenarios, test_tabs
@@ -113,7 +112,7 @@ test "a watcher sees the outermost petals, and has no spot and nothing to fold" 
     (friends, late) = (playing(["ann", "bo"]), joined("cy"))
     friends.fold(:pink, :drift)
     friends.fold(:pink, :right)
-    _ = late.send(Server.invitations.accept(friends.code()))
+    friends.admit(late)
     tab = late.open_tab("{friends.address()}/rounds/1")
     expect words(tab, :pink) == ["Right", "?"] and tab.has_text(css(".banner"), "You're watching")
     expect tab.count(css(".spot")) == 0 and tab.count(css(".picker")) == 0

@@ -3,10 +3,9 @@ import test_tabs { css }
 import server/scenarios { becomes_true, kill, start, wait }
 import ../share/round_view { RoundView }
 import ./account { joined }
-import ./friends { Friends, gather }
 import ./frog_strategy
+import ./helpers/friends { Friends, gather }
 import ./hosting
-import ./invitations
 import ./main { play }
 
 with scenarios
@@ -118,11 +117,10 @@ test "the frog takes a seat, and only the host invites it" {
     expect friends.named("bo").send(inviting) fails e and e.kind is :forbidden
     friends.host().send(inviting)
     friends.host().send(inviting)
-    expect flo.send(Server.invitations.accept(friends.code())) fails e
-      and e.message.starts_with("This pond is full")
+    expect flo.send(friends.accepting()) fails e and e.message.starts_with("This pond is full")
 
     friends.host().send(Server.hosting.set_frog(friends.pond_id, false))
-    _ = flo.send(Server.invitations.accept(friends.code()))
+    friends.admit(flo)
     expect friends.host().send(inviting) fails e and e.message == "There's no room for the frog."
   })
 }

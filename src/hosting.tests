@@ -1,7 +1,7 @@
 import test_tabs { BrowserTab, css }
 import server/scenarios { becomes_true, wait }
 import ../share/grid { Square }
-import ./friends { gather }
+import ./helpers/friends { gather }
 import ./main { play }
 
 with scenarios

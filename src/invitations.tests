@@ -2,7 +2,7 @@ import tasks
 import test_tabs { css, open_tab }
 import server/scenarios { anonymous, becomes_true }
 import ./account { join_by_form, joined }
-import ./friends { gather }
+import ./helpers/friends { gather }
 import ./main { play }
 import ./ponds
 
@@ -30,7 +30,7 @@ test "a newcomer follows a link, makes an account and appears at the pond" with 
 test "accepting twice takes one seat" {
   play(() => {
     friends = gather(["ann", "bo"])
-    _ = friends.named("bo").send(Server.invitations.accept(friends.code()))
+    friends.admit(friends.named("bo"))
     expect friends.pond().people.map(person => person.name) == ["ann", "bo"]
   })
 }
@@ -38,7 +38,7 @@ test "accepting twice takes one seat" {
 test "three people race for the last seat, and one gets it" {
   play(() => {
     friends = gather(["ann", "bo", "cy", "di", "ed"])
-    accepting = Server.invitations.accept(friends.code())
+    accepting = friends.accepting()
     rivals = ["flo", "gus", "hal"].map(name => joined(name))
     simulate(only: [], () => {
       replies = tasks.map_index(3, i => rivals[i].post_call(accepting))
@@ -66,7 +66,7 @@ test "only the host removes someone, who then can't come back by the old link" {
   play(() => {
     friends = gather(["ann", "bo", "cy"])
     (bo, cy, old_code) = (friends.named("bo"), friends.named("cy"), friends.code())
-    removing = Server.invitations.remove(friends.pond_id, friends.id_of("cy"))
+    removing = friends.removing("cy")
     expect bo.send(removing) fails e and e.kind is :forbidden
     expect bo.send(Server.invitations.replace_link(friends.pond_id)) fails e
       and e.kind is :forbidden
@@ -107,7 +107,7 @@ test "nobody can join a pond that everyone has left" {
   play(() => {
     friends = gather(["ann"])
     code = friends.code()
-    friends.host().send(Server.invitations.leave(friends.pond_id))
+    friends.leave("ann")
     expect joined("bo").send(Server.invitations.accept(code)) fails e and e.kind is :not_found
   })
 }

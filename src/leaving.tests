@@ -2,9 +2,8 @@
 import test_tabs { BrowserTab, css }
 import server/scenarios { move_clock }
 import ./account { joined }
-import ./friends { Friends, gather, playing, sample_folds }
+import ./helpers/friends { gather, playing, sample_folds }
 import ./hosting
-import ./invitations
 import ./main { play }
 
 with scenarios, test_tabs
@@ -15,16 +14,12 @@ pub fn rows(tab: BrowserTab, table: Str) -> List<Text> {
   cells.chunks(tab.count(css(".{table} thead th"))).map(row => row.join(" | "))
 }
 
-fn leave_and_rejoin(friends: Friends, name: Str) {
-  friends.named(name).send(Server.invitations.leave(friends.pond_id))
-  _ = friends.named(name).send(Server.invitations.accept(friends.code()))
-}
-
 test "walking out of a round of two gives the other player the win" {
   play(() => {
     friends = playing(["Ann", "Bo"])
     for (lily, instruction) in sample_folds[..17] { friends.fold(lily, instruction) }
-    leave_and_rejoin(friends, "Bo")
+    friends.leave("Bo")
+    friends.rejoin("Bo")
 
     (ann, bo) = (friends.scores_tab("Ann"), friends.scores_tab("Bo"))
     for tab in [ann, bo] {
@@ -53,9 +48,10 @@ test "whoever left a round that then opens has played it, and can't win with the
     friends.start_with_loaded_dice()
     expect friends.steps_from_sample("Bo") == 0
     for (lily, instruction) in sample_folds[..17] { friends.fold(lily, instruction) }
-    leave_and_rejoin(friends, "Bo")
+    friends.leave("Bo")
+    friends.rejoin("Bo")
     di = joined("Di")
-    _ = di.send(Server.invitations.accept(friends.code()))
+    friends.admit(di)
     tab = di.open_tab("{friends.address()}/scores")
     expect tab.has_text(css(".empty"), "No lilies have opened here yet.")
 
@@ -74,10 +70,10 @@ test "one who leaves at once and one who is removed have both played" {
   play(() => {
     friends = gather(["Ann", "Bo", "Cy"])
     friends.start_with_loaded_dice()
-    friends.named("Cy").send(Server.invitations.leave(friends.pond_id))
+    friends.leave("Cy")
     friends.fold(:pink, :drift)
     move_clock(2m)
-    friends.host().send(Server.invitations.remove(friends.pond_id, friends.id_of("Bo")))
+    friends.remove("Bo")
     expect rows(friends.scores_tab("Ann"), "standings")
       == ["Ann | 1 | 0 | 1 | 0", "Bo | 0 | 0 | 1 | 0", "Cy | 0 | 0 | 1 | 0"]
   })
@@ -88,8 +84,8 @@ test "the frog can win by default" {
     (friends, di) = (gather(["Ann"]), joined("Di"))
     friends.host().send(Server.hosting.set_frog(friends.pond_id, true))
     _ = friends.start()
-    _ = di.send(Server.invitations.accept(friends.code()))
-    friends.host().send(Server.invitations.leave(friends.pond_id))
+    friends.admit(di)
+    friends.leave("Ann")
 
     tab = di.open_tab("{friends.address()}/scores")
     expect rows(tab, "standings") == ["Frog | 1 | 0 | 1 | 0", "Ann | 0 | 0 | 1 | 0"]

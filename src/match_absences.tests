@@ -2,11 +2,10 @@
 import tasks
 import server/scenarios { kill, move_clock, start }
 import ./account { joined }
+import ./helpers/rivals { gather_for_match, going_on, load_dice, play_out, play_out_with_frog }
 import ./hosting
-import ./invitations
 import ./main { play }
 import ./matches
-import ./rivals { gather_for_match, going_on, leave, load_dice, play_out, play_out_with_frog }
 import ./rounds
 
 with scenarios
@@ -17,9 +16,9 @@ test "whoever leaves is dropped from the order, and watches with those who join"
     load_dice([1, 0, 2, 3])
     _ = friends.start()
     play_out(friends)
-    leave(friends, "Bo")
+    friends.leave("Bo")
     watchers = [friends.named("Bo"), ed]
-    for watcher in watchers { _ = watcher.send(Server.invitations.accept(friends.code())) }
+    for watcher in watchers { friends.admit(watcher) }
 
     for (after, order) in [(1, "Cy Di Ann"), (2, "Di Ann Cy"), (3, "Ann Cy Di")] {
       for watcher in watchers {
@@ -42,9 +41,9 @@ test "if the first player leaves, the second still goes first in the next round"
     load_dice([1, 2, 3], order: [1, 0, 2])
     _ = friends.start()
     is_during_round = each(false, true)
-    if is_during_round { leave(friends, "Bo") }
+    if is_during_round { friends.leave("Bo") }
     play_out(friends)
-    if not is_during_round { leave(friends, "Bo") }
+    if not is_during_round { friends.leave("Bo") }
     _ = friends.host().send(going_on(friends, 1))
     expect friends.order() == ["Ann", "Cy"]
   })
@@ -56,9 +55,7 @@ test "the host only removes a match's player whose time has run out, and a watch
     load_dice([1, 2, 3])
     _ = friends.start()
     play_out(friends)
-    [remove_bo, remove_cy] = ["Bo", "Cy"].map(
-      name => Server.invitations.remove(friends.pond_id, friends.id_of(name))
-    ) else never
+    [remove_bo, remove_cy] = ["Bo", "Cy"].map(name => friends.removing(name)) else never
     refusal = "They're playing this match. You can remove them after it, or if their time runs out."
 
     move_clock(240h)
@@ -69,7 +66,7 @@ test "the host only removes a match's player whose time has run out, and a watch
     expect friends.host().send(remove_cy) fails e and e.message == refusal
     friends.host().send(remove_bo)
 
-    _ = friends.named("Bo").send(Server.invitations.accept(friends.code()))
+    friends.rejoin("Bo")
     play_out(friends)
     _ = friends.host().send(going_on(friends, 2))
     expect friends.order() == ["Cy", "Ann"]
@@ -87,7 +84,7 @@ test "a match outlasts a restart, and the host can't end it or send the frog awa
     kill()
     start([])
 
-    expect ann.send(Server.invitations.remove(id, friends.id_of("Bo"))) fails e
+    expect ann.send(friends.removing("Bo")) fails e
       and e.message.starts_with("They're playing this match.")
     expect ann.send(Server.hosting.set_frog(id, false)) fails e
       and e.message == "The frog is playing this match. You can send it away afterward."
@@ -150,13 +147,13 @@ test "if leaving races Next round in a match of two, the match ends either way" 
     simulate(only: [], () => {
       _ = tasks.map_index(2, i => {
         if i == 0 {
-          leave(friends, "Bo")
+          friends.leave("Bo")
         } else {
           _ = friends.host().post_call(going_on(friends, 1))
         }
       })
 
-      _ = friends.named("Bo").send(Server.invitations.accept(friends.code()))
+      friends.rejoin("Bo")
       latest = friends.pond().latest_round
       expect friends.round().stage == if latest == 1 { :opened } else { :called_off }
       expect friends.host().send(going_on(friends, latest)) fails e

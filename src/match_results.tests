@@ -1,13 +1,12 @@
 // Who wins a match, and what the scores make of it.
 import server/scenarios { TestClient }
 import ./account { joined }
-import ./friends { Friends }
+import ./helpers/friends { Friends }
+import ./helpers/rivals { gather_for_match, going_on, load_dice, play_match, play_out }
 import ./hosting
-import ./invitations
 import ./main { play }
 import ./matches
 import ./ponds
-import ./rivals { gather_for_match, going_on, leave, load_dice, play_match, play_out }
 import ./rounds
 import ./scores
 
@@ -74,10 +73,8 @@ test "someone who is out comes last, and keeps the rounds that they played" {
   play(() => {
     friends = gather_for_match(["Ann", "Bo", "Cy", "Di"])
     play_match(friends, [[1, 0, 2, 3]])
-    leave(friends, "Bo")
-    for late in [friends.named("Bo"), joined("Ed")] {
-      _ = late.send(Server.invitations.accept(friends.code()))
-    }
+    friends.leave("Bo")
+    for late in [friends.named("Bo"), joined("Ed")] { friends.admit(late) }
 
     for after in 1..=3 {
       expect outcome(friends).1 == "" and standing(friends, "Ann").3 == 0
@@ -98,7 +95,7 @@ test "the last player left wins by default, but leaving a match that's over chan
     (friends, when) = (gather_for_match(["Ann", "Bo"]), each(Leaving.all))
     play_match(friends, if when is :after_the_end { [[5, 0], [2, 2]] } else { [[5, 0]] })
     if when is :during_the_second { _ = friends.host().send(going_on(friends, 1)) }
-    leave(friends, "Bo")
+    friends.leave("Bo")
 
     expect (outcome(friends), standing(friends, "Ann"), friends.round().stage) == match when {
       :between_rounds => (("Ann 5, Bo out", "Ann"), (0, 0, 1, 1), :opened)
@@ -108,9 +105,9 @@ test "the last player left wins by default, but leaving a match that's over chan
 
     // Nor does it matter who comes back, what's played next, or that its winner goes.
     result = outcome(friends)
-    _ = friends.named("Bo").send(Server.invitations.accept(friends.code()))
+    friends.rejoin("Bo")
     _ = friends.start()
-    leave(friends, "Ann")
+    friends.leave("Ann")
     expect outcome(friends, viewer: friends.named("Bo")) == result
   })
 }
@@ -121,9 +118,9 @@ test "the frog can win a match by default, and the new host can then start anoth
     id = friends.pond_id
     friends.host().send(Server.hosting.set_frog(id, true))
     _ = friends.start()
-    _ = di.send(Server.invitations.accept(friends.code()))
+    friends.admit(di)
     rivals.play_out_with_frog(friends)
-    leave(friends, "Ann")
+    friends.leave("Ann")
 
     expect outcome(friends, viewer: di).1 == "Frog" and di.send(Server.ponds.one(id)).is_host
     is_match = each(true, false)

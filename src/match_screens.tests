@@ -2,11 +2,10 @@
 import test_tabs { css }
 import server/scenarios { becomes_true, wait }
 import ./account { joined }
-import ./friends { gather }
+import ./helpers/friends { gather }
+import ./helpers/rivals { gather_for_match, going_on, play_match }
 import ./hosting
-import ./invitations
 import ./main { play }
-import ./rivals { gather_for_match, going_on, play_match }
 
 with scenarios, test_tabs
 
@@ -73,7 +72,7 @@ test "between rounds, the list and the gathering say how far the match has got" 
     expect friends.named("Bo").open_tab("/").texts(css(".badge")) == ["Match: 1 of 3 played"]
 
     // The host can only remove those who are watching.
-    _ = joined("Di").send(Server.invitations.accept(friends.code()))
+    friends.admit(joined("Di"))
     friends.host().send(Server.hosting.set_frog(friends.pond_id, true))
     host = friends.host().open_tab(friends.address())
     expect host.is_visible("Match: 1 of 3 played") and not host.is_visible("Start the match")
@@ -101,7 +100,7 @@ test "someone who joins during a match is told that they're watching, and can't 
   play(() => {
     (friends, cy) = (gather_for_match(["Ann", "Bo"]), joined("Cy"))
     play_match(friends, [[1, 2]])
-    _ = cy.send(Server.invitations.accept(friends.code()))
+    friends.admit(cy)
     tab = cy.open_tab("{friends.address()}/rounds/1")
     tab.click("To the end")
     expect not tab.is_visible("Next round")

@@ -3,11 +3,10 @@ import tasks
 import server/scenarios { move_clock }
 import ../share/grid { Square }
 import ./account { joined }
-import ./friends { Friends, gather }
+import ./helpers/friends { Friends, gather }
+import ./helpers/rivals { gather_for_match, going_on, load_dice, play_out }
 import ./hosting
-import ./invitations
 import ./main { play }
-import ./rivals { gather_for_match, going_on, load_dice, play_out }
 import ./rounds
 
 with scenarios
@@ -80,7 +79,7 @@ test "nothing else starts until a match ends, and only its players go on with it
     expect friends.host().send(Server.rounds.start(friends.pond_id)) fails e
       and e.message == "A match is still being played."
     expect cy.send(going_on(friends, 1)) fails e and e.kind is :not_found
-    _ = cy.send(Server.invitations.accept(friends.code()))
+    friends.admit(cy)
     expect cy.send(going_on(friends, 1)) fails e and e.kind is :forbidden
 
     _ = friends.named("Bo").send(going_on(friends, 1))

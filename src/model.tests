@@ -4,20 +4,20 @@ import calls { ExportCall, Seen }
 import random
 import server/scenarios { kill, move_clock, start }
 import ../share/format { Format }
-import ../share/grid { Heading, Pose, Square }
+import ../share/grid { Square }
 import ../share/instruction { Instruction }
 import ../share/lilies { Lily }
 import ../share/round_view { RoundView }
 import ../share/scorecard { Scorecard }
-import ./friends { Friends, gather }
+import ./helpers/friends { Friends, gather }
 import ./hosting
 import ./invitations
 import ./main { play }
 import ./matches
+import ./ponds
 import ./rounds
 import ./scores
 import ./turns
-import ./ponds
 
 type Person = ann | bo | cy | di
 

@@ -4,11 +4,10 @@ import server/scenarios { move_clock }
 import ../share/isolation { isolated }
 import ../share/lilies { Lily }
 import ./account { joined }
-import ./friends { Friends, gather }
+import ./helpers/friends { Friends, gather }
+import ./helpers/rivals { gather_for_match, load_dice, play_match }
 import ./main { play }
-import ./names { renamed }
 import ./pond { PondName }
-import ./rivals { gather_for_match, leave, load_dice, play_match }
 
 with scenarios, test_tabs
 
@@ -42,7 +41,7 @@ fn read(tab: BrowserTab, selector: Str) -> List<Text?> {
 test "the words that follow a name read from left to right" {
   play(() => {
     (name, letters) = each(("Bo\u{202e}", "Bo"), ("Bo\u{2069}\u{202e}", "Bo"), ("שרה", "שרה"))
-    friends = renamed(gather_for_match(["Bo", "Di", "Cy"]), [name, "Di", "Cy"])
+    friends = gather_for_match(["Bo", "Di", "Cy"]).renamed([name, "Di", "Cy"])
     play_match(friends, [[1, 1, 2]])
     tab = friends.round_tab("Cy")
     tab.click("To the end")
@@ -106,7 +105,7 @@ fn visit_every_screen(odd: Str, is_tied: Bool) {
   play(() => {
     [ann, bo, cy, mill] = ["Ann", "Bo", "Cy", "Mill"].map(name => "{odd}{name}{odd}") else never
     pond_name = PondName.of(mill) else never
-    friends = renamed(gather_for_match(["Ann", "Bo"], pond_name: pond_name), [ann, bo])
+    friends = gather_for_match(["Ann", "Bo"], pond_name: pond_name).renamed([ann, bo])
     play_match(friends, if is_tied { [[1, 1], [1, 1]] } else { [[1, 2], [1, 2]] })
     load_dice([1, 2])
     _ = friends.start()
@@ -114,7 +113,7 @@ fn visit_every_screen(odd: Str, is_tied: Bool) {
     expect_lines_read_forward(host)
     for _ in 0..3 { friends.fold(:pink, :left) }
 
-    [watcher] = renamed(Friends { ..friends, people: [joined("Cy")] }, [cy]).people else never
+    [watcher] = Friends { ..friends, people: [joined("Cy")] }.renamed([cy]).people else never
     tab = watcher.open_tab("/join/{friends.code()}")
     expect_lines_read_forward(tab)
     tab.click("Join this pond")
@@ -140,7 +139,7 @@ fn visit_every_screen(odd: Str, is_tied: Bool) {
       expect_lines_read_forward(host)
     }
 
-    leave(friends, bo)
+    friends.leave(bo)
     tab.visit("{pond}/rounds/3")
     expect_lines_read_forward(tab)
   })

@@ -1,62 +1,43 @@
 // The names that people go by.
-import calls { Edit, ExportCall }
+import calls { ExportCall }
 import test_tabs { css, open_tab }
 import server/scenarios { Reply, TestClient, anonymous, checkpoint }
 import server/two_worlds
 import ../share/lilies { Lily }
 import ./account { joined, mailed_code }
-import ./friends { Friends, gather, playing }
-import ./invitations
+import ./helpers/friends { Friends, gather, playing, rename, renaming }
+import ./helpers/rivals { gather_for_match, play_match }
 import ./leaving { rows }
 import ./main { play }
 import ./matches
 import ./ponds
-import ./rivals { gather_for_match, leave, play_match }
-import ./secrecy { floating }
 import ./scores
 
 with scenarios
 
-fn renaming(person: TestClient, name: account.UserName) -> ExportCall<account.UserName> {
-  Server.account.rename(Edit.of(person.send(Server.account.my_name()), name))
-}
-
-// The same friends, with names that wouldn't do in an email address.
-pub fn renamed(friends: Friends, names: List<Text>) -> Friends {
-  for i, person in friends.people {
-    _ = person.send(renaming(person, account.UserName.of(names[i]) else panic("it's a fair name")))
-  }
-
-  Friends { ..friends, names }
-}
-
 test "someone who has gone keeps their name at that pond, until they rejoin" with test_tabs {
   play(() => {
     friends = gather(["Ann", "Bo"])
-    [ann, bo] = copy friends.people else never
+    bo = friends.named("Bo")
     elsewhere = bo.send(Server.ponds.create("Duck Pond"))
     friends.start_with_loaded_dice()
     friends.finish()
-    if each(true, false) {
-      ann.send(Server.invitations.remove(friends.pond_id, friends.id_of("Bo")))
-    } else {
-      bo.send(Server.invitations.leave(friends.pond_id))
-    }
+    if each(true, false) { friends.remove("Bo") } else { friends.leave("Bo") }
 
-    _ = bo.send(renaming(bo, "Ann cheats"))
+    rename(bo, "Ann cheats")
     expect_winner_is_called(friends, "Bo")
     expect bo.send(Server.ponds.one(elsewhere)).people.map(it => it.name) == ["Ann cheats"]
 
-    _ = bo.send(renaming(bo, "Bob"))
+    rename(bo, "Bob")
     expect_winner_is_called(friends, "Bo")
-    _ = bo.send(Server.invitations.accept(friends.code()))
+    friends.rejoin("Bo")
     expect_winner_is_called(friends, "Bob")
     expect friends.pond().people.map(it => it.name) == ["Ann", "Bob"]
 
     // If he goes again, he keeps the name that he has then.
-    _ = bo.send(renaming(bo, "Rob"))
-    bo.send(Server.invitations.leave(friends.pond_id))
-    _ = bo.send(renaming(bo, "Ann cheats"))
+    rename(bo, "Rob")
+    friends.leave("Bo")
+    rename(bo, "Ann cheats")
     expect_winner_is_called(friends, "Rob")
   })
 }
@@ -65,8 +46,8 @@ test "a scorecard keeps the name of someone who has gone" {
   play(() => {
     friends = gather_for_match(["Ann", "Bo"])
     play_match(friends, [[5, 0], [2, 2]])
-    leave(friends, "Bo")
-    _ = friends.named("Bo").send(renaming(friends.named("Bo"), "Ann cheats"))
+    friends.leave("Bo")
+    rename(friends.named("Bo"), "Ann cheats")
     [card] = friends.host().send(Server.scores.of_pond(friends.pond_id)).matches else never
     expect card.winners().map(it => it.name) == ["Bo"]
     expect friends.host().send(Server.matches.of_round(friends.pond_id, 2)) == card
@@ -95,10 +76,10 @@ test "nobody at a pond can tell what those who have gone now call themselves" {
 
     // Bo is removed after one round, and Cy leaves partway through the next.
     friends.finish()
-    ann.send(Server.invitations.remove(friends.pond_id, friends.id_of("bo")))
+    friends.remove("bo")
     _ = friends.start()
     for lily in Lily.all { friends.fold(lily, :drift) }
-    cy.send(Server.invitations.leave(friends.pond_id))
+    friends.leave("cy")
 
     _ = worlds.secretly_either(
       owner: bo,
@@ -107,12 +88,12 @@ test "nobody at a pond can tell what those who have gone now call themselves" {
       () => rename_both(bo, cy, "Otter"),
     )
 
-    for outsider in [ann, di] { _ = outsider.post_call(floating(friends)) }
+    for outsider in [ann, di] { _ = outsider.post_call(friends.floating()) }
   })
 }
 
 fn rename_both(first: TestClient, second: TestClient, name: account.UserName) -> Reply {
-  _ = second.send(renaming(second, name))
+  rename(second, name)
   first.post_call(renaming(first, name))
 }
 

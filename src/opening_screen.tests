@@ -1,7 +1,7 @@
 // The screen on which a round's lilies open.
 import test_tabs { BrowserTab, css }
 import server/scenarios { becomes_true, wait }
-import ./friends { gather, playing, sample_folds }
+import ./helpers/friends { gather, playing, sample_folds }
 import ./hosting { drawn_at }
 import ./main { play }
 

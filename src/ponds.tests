@@ -1,7 +1,7 @@
 import test_tabs { css, open_tab }
 import server/scenarios { anonymous, becomes_true, kill, start, wait }
 import ./account { join_by_form, joined }
-import ./friends { playing }
+import ./helpers/friends { playing }
 import ./main { play }
 
 with scenarios

@@ -2,13 +2,11 @@
 import test_tabs { BrowserTab, css }
 import server/scenarios { becomes_true, wait }
 import ../share/lilies { Lily }
-import ./friends { Friends }
+import ./helpers/friends { Friends }
+import ./helpers/rivals { gather_for_match, going_on, play_match }
 import ./hosting
-import ./invitations
 import ./main { play }
-import ./names { renamed }
 import ./pond { PondName }
-import ./rivals { gather_for_match, going_on, leave, play_match }
 
 with scenarios, test_tabs
 
@@ -83,7 +81,7 @@ test "however a result is revealed, it comes into view from the foot of the page
     expect top_of_page(tab) < 0.0
     if way is :skipping { tab.press("enter") }
     if is_by_default {
-      for name in six[1..4] { leave(friends, name) }
+      for name in six[1..4] { friends.leave(name) }
     }
 
     expect becomes_true(1m, () => tab.is_visible(css(".champion")))
@@ -125,18 +123,18 @@ test "the result fits whatever the names' letters and lengths, and whoever wins"
       :won_by_one => play_match(friends, List.filled(6, [0, 1, 1, 2, 2, 3]))
       :won_by_default => {
         _ = friends.start()
-        for name in six[1..] { leave(friends, name) }
+        for name in six[1..] { friends.leave(name) }
       }
     }
 
-    if ending is not :won_by_default { leave(friends, "Ed") }
-    _ = friends.named("Ed").send(Server.invitations.accept(friends.code()))
+    if ending is not :won_by_default { friends.leave("Ed") }
+    friends.rejoin("Ed")
     tab = friends.round_tab("Ed")
     if ending is not :won_by_default { tab.click("To the end") }
     for letters in ["W", "‱", "😀", "ש", "W "] {
       for length in [2, 7, 12, 17, 29] {
         names = six.map(name => name[..1] + letters.repeat(length / letters.char_count()))
-        _ = renamed(friends, names)
+        _ = friends.renamed(names)
         expect becomes_true(2s, () => tab.has_text(css(".scorecard"), names[0].trim()))
         expect_result_in_view(tab, true)
         expect not tab.overflows_horizontally(css("html, h2"))

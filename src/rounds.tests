@@ -2,9 +2,8 @@ import tasks
 import server/scenarios
 import ../share/grid { Square }
 import ./account { joined }
-import ./friends { gather }
+import ./helpers/friends { gather }
 import ./hosting
-import ./invitations
 import ./main { play }
 
 with scenarios
@@ -27,7 +26,7 @@ test "only the host starts a round, and not alone" {
     (bo, starting) = (friends.named("bo"), Server.rounds.start(friends.pond_id))
     expect bo.send(starting) fails e and e.kind is :forbidden
     expect joined("mal").send(starting) fails e and e.kind is :not_found
-    bo.send(Server.invitations.leave(friends.pond_id))
+    friends.leave("bo")
     expect friends.host().send(starting) fails e and e.message.starts_with("It takes two to play.")
   })
 }
@@ -62,7 +61,7 @@ test "someone who joins during a round watches it, and a stranger can't" {
     looking = Server.rounds.one(friends.pond_id, friends.start())
     expect late.send(looking) fails e and e.kind is :not_found
 
-    _ = late.send(Server.invitations.accept(friends.code()))
+    friends.admit(late)
     watched = late.send(looking)
     expect watched.you() is none and watched.players.all(player => player.spot is none)
     expect late.send(Server.rounds.one(friends.pond_id, each(-1, 0, 2))) fails e

@@ -2,12 +2,11 @@
 import test_tabs { BrowserTab, css }
 import server/scenarios { becomes_true, wait }
 import ./account { joined }
-import ./friends { playing }
+import ./helpers/friends { playing }
+import ./helpers/rivals { gather_for_match, going_on, load_dice, play_match, play_out }
 import ./hosting
-import ./invitations
 import ./leaving { rows }
 import ./main { play }
-import ./rivals { gather_for_match, going_on, leave, load_dice, play_match, play_out }
 
 with scenarios, test_tabs
 
@@ -117,10 +116,8 @@ test "someone who is out comes last as Left, and someone who joined has no row" 
   play(() => {
     (friends, ed) = (gather_for_match(["Ann", "Bo", "Cy", "Di"]), joined("Ed"))
     play_match(friends, [[3, 0, 2, 1]])
-    leave(friends, "Bo")
-    for late in [friends.named("Bo"), ed] {
-      _ = late.send(Server.invitations.accept(friends.code()))
-    }
+    friends.leave("Bo")
+    for late in [friends.named("Bo"), ed] { friends.admit(late) }
 
     load_dice([1, 5, 2])
     _ = friends.host().send(going_on(friends, 1))
@@ -139,7 +136,7 @@ test "a match that's won by default ends on its latest round's screen" {
     if is_during_round { _ = friends.host().send(going_on(friends, 1)) }
     tab = friends.round_tab("Ann")
     if not is_during_round { tab.click("To the end") }
-    leave(friends, "Bo")
+    friends.leave("Bo")
 
     by_default: List<Text> = ["You win the match by default", "Nobody else stayed to its end."]
     expect becomes_true(2s, () => ending(tab) == by_default)
@@ -174,8 +171,8 @@ test "the scores count matches won, and list each match with its winners and its
 
     // The second match is won by default, a single round follows, and the third has just begun.
     play_match(friends, [[2, 0, 3]])
-    for name in ["Bo", "Cy"] { leave(friends, name) }
-    _ = friends.named("Cy").send(Server.invitations.accept(friends.code()))
+    for name in ["Bo", "Cy"] { friends.leave(name) }
+    friends.rejoin("Cy")
     friends.host().send(Server.hosting.set_format(friends.pond_id, :single_round))
     _ = friends.start()
     play_out(friends)
@@ -205,8 +202,8 @@ test "the scores have a match's scorecard from its start, and older matches on l
     expect card_rows(tab).sorted() == ["Bo . . 0", "You . . 0"]
 
     for _ in 0..6 {
-      leave(friends, "Bo")
-      _ = friends.named("Bo").send(Server.invitations.accept(friends.code()))
+      friends.leave("Bo")
+      friends.rejoin("Bo")
       _ = friends.start()
     }
 

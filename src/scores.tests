@@ -1,8 +1,7 @@
 import test_tabs { BrowserTab, css }
 import server/scenarios
 import ./account { joined }
-import ./friends { gather, playing, sample_folds }
-import ./invitations
+import ./helpers/friends { gather, playing, sample_folds }
 import ./main { play }
 
 with scenarios
@@ -56,10 +55,9 @@ table steps(count: Int) -> Text {
 test "a round that's being played counts for nobody, and a stranger sees no scores" with test_tabs {
   play(() => {
     friends = playing(["ann", "bo", "cy"])
-    bo = friends.named("bo")
-    bo.send(Server.invitations.leave(friends.pond_id))
+    friends.leave("bo")
     expect friends.scores_tab("ann").has_text(css(".empty"), "No lilies have opened here yet.")
-    for outsider in [bo, joined("mal")] {
+    for outsider in [friends.named("bo"), joined("mal")] {
       expect outsider.send(Server.scores.of_pond(friends.pond_id)) fails e and e.kind is :not_found
     }
   })
@@ -69,8 +67,8 @@ test "past rounds are sorted by their steps, with those won by default last" wit
   play(() => {
     friends = gather(["ann", "bo"])
     friends.start_with_loaded_dice()
-    friends.named("bo").send(Server.invitations.leave(friends.pond_id))
-    _ = friends.named("bo").send(Server.invitations.accept(friends.code()))
+    friends.leave("bo")
+    friends.rejoin("bo")
 
     // Turning on the spot leaves each lily three steps away.
     friends.start_with_loaded_dice()

@@ -1,20 +1,17 @@
 // Scenes that look for a secret in everything that the server sends. Those that use `two_worlds`
 // are played twice, changing only the secret, and fail if any route sends an outsider anything
 // different. access.tests has one for a covered petal.
-import calls { Edit, ExportCall, Seen }
+import calls { Edit }
 import server/scenarios { Reply, anonymous, as_user, checkpoint, move_clock }
 import server/two_worlds
 import ../share/grid
-import ../share/lilies { Lily, first_arrangement }
+import ../share/lilies { Lily }
 import ./account { joined, mailed_code }
-import ./friends { Friends, gather, playing, sample_folds }
-import ./hosting
-import ./invitations
+import ./helpers/friends { Friends, gather, playing, sample_folds }
 import ./main { play }
 import ./ponds
 import ./reset
 import ./rounds
-import ./turns
 
 with scenarios
 
@@ -25,11 +22,6 @@ fn start_with_swap(friends: Friends, swapped: Int) -> Reply {
   for last in reverse 1..48 { Random.below.answer_next(last) }
   for last in reverse 1..6 { Random.below.answer_next(last) }
   friends.host().post_call(Server.rounds.start(friends.pond_id))
-}
-
-// `two_worlds` can't make up this call by itself.
-pub fn floating(friends: Friends) -> ExportCall<()> {
-  Server.hosting.float_lily(friends.pond_id, :gold, first_arrangement.gold.square)
 }
 
 test "only its player can tell where a spot is, even after the round is called off" {
@@ -47,17 +39,17 @@ test "only its player can tell where a spot is, even after the round is called o
     )
 
     _ = friends.round(seen_by: "bo")
-    _ = watcher.send(Server.invitations.accept(friends.code()))
+    friends.admit(watcher)
     for lily in Lily.all { friends.fold(lily, :glide) }
     move_clock(3m)
-    turn = Seen.of(friends.round().turn)
+    passing = friends.passing()
     for outsider in outsiders {
-      _ = outsider.post_call(floating(friends))
-      _ = outsider.post_call(Server.turns.pass_on(turn))
+      _ = outsider.post_call(friends.floating())
+      _ = outsider.post_call(passing)
     }
 
     if is_called_off {
-      for leaver in [bo, cy] { leaver.send(Server.invitations.leave(friends.pond_id)) }
+      for name in ["bo", "cy"] { friends.leave(name) }
     }
   })
 }
@@ -92,13 +84,13 @@ test "nobody can tell another person's email address, even at the same pond" {
 
     di = as_user("di").with_login(login)
     _ = confidant.post_call(Server.account.sign_in("heron@example.com", "di's password"))
-    _ = di.send(Server.invitations.accept(others.code()))
+    others.admit(di)
     friends = Friends { ..others, names: others.names + ["di"], people: others.people + [di] }
     _ = friends.start()
     friends.finish()
     _ = friends.start()
 
-    for outsider in others.people + [copy stranger] { _ = outsider.post_call(floating(friends)) }
+    for outsider in others.people + [copy stranger] { _ = outsider.post_call(friends.floating()) }
 
     // A link that was mailed to someone else tells nothing either. It signs that person out.
     _ = joined("eve")

@@ -1,8 +1,7 @@
 import tasks
 import server/scenarios { power_loss, start }
 import ./account { joined }
-import ./friends { Friends, gather, playing }
-import ./invitations
+import ./helpers/friends { Friends, playing }
 import ./main { play }
 
 with scenarios
@@ -46,7 +45,7 @@ test "neither a stranger nor a watcher can fold" {
   play(() => {
     (friends, late) = (playing(["ann", "bo"]), joined("cy"))
     expect late.send(friends.folding(:pink, :left)) fails e and e.kind is :not_found
-    _ = late.send(Server.invitations.accept(friends.code()))
+    friends.admit(late)
     expect late.send(friends.folding(:pink, :left)) fails e and e.kind is :forbidden
   })
 }

@@ -1,16 +1,18 @@
-// Helpers for scenes in which several friends meet at a pond.
-import calls { ExportCall, Seen }
+// Helpers for scenes in which several friends meet at a pond. Those that return an ExportCall leave
+// it to the scene to choose who sends it, and when.
+import calls { Edit, ExportCall, Seen }
 import test_tabs { BrowserTab }
 import server/scenarios { TestClient }
-import ../share/instruction { Instruction }
-import ../share/lilies { Lily }
-import ../share/round_view { RoundView }
-import ./account { joined }
-import ./invitations
-import ./pond { PondName }
-import ./ponds { PondView }
-import ./rounds
-import ./turns
+import ../../share/instruction { Instruction }
+import ../../share/lilies { Lily, first_arrangement }
+import ../../share/round_view { RoundView }
+import ../account { UserName, joined }
+import ../hosting
+import ../invitations
+import ../pond { PondName }
+import ../ponds { PondView }
+import ../rounds
+import ../turns
 
 // `people` are in the order that they joined, so the first is the host.
 pub data Friends { pond_id: Text, names: List<Text>, people: List<TestClient> }
@@ -19,7 +21,7 @@ pub fn gather(names: List<Text>, pond_name: PondName = "Mill Pond") -> Friends {
   people = names.map(name => joined(name))
   pond_id = people[0].send(Server.ponds.create(pond_name))
   friends = Friends { pond_id, names, people }
-  for guest in friends.people[1..] { _ = guest.send(Server.invitations.accept(friends.code())) }
+  for guest in friends.people[1..] { friends.admit(guest) }
   friends
 }
 
@@ -44,6 +46,47 @@ pub fn Friends.address(self) -> Text { "/ponds/{@pond_id}" }
 
 pub fn Friends.id_of(self, name: Str) -> Text {
   @pond().people.first_where(person => person.name == name)?.id else panic("{name} isn't there")
+}
+
+// ## Coming and going
+
+// The call that joins the pond by its link, which the host has to be there to give.
+pub fn Friends.accepting(self) -> ExportCall<Text> { Server.invitations.accept(@code()) }
+
+// Has someone join by the link.
+pub fn Friends.admit(self, person: TestClient) { _ = person.send(@accepting()) }
+
+pub fn Friends.leave(self, name: Str) { @named(name).send(Server.invitations.leave(@pond_id)) }
+pub fn Friends.rejoin(self, name: Str) { @admit(@named(name)) }
+
+pub fn Friends.removing(self, name: Str) -> ExportCall<()> {
+  Server.invitations.remove(@pond_id, @id_of(name))
+}
+
+pub fn Friends.remove(self, name: Str) { @host().send(@removing(name)) }
+
+// ## Names
+
+pub fn renaming(person: TestClient, name: UserName) -> ExportCall<UserName> {
+  Server.account.rename(Edit.of(person.send(Server.account.my_name()), name))
+}
+
+pub fn rename(person: TestClient, name: UserName) { _ = person.send(renaming(person, name)) }
+
+// The same friends, with names that wouldn't do in an email address.
+pub fn Friends.renamed(self, names: List<Text>) -> Friends {
+  for i, person in @people {
+    rename(person, UserName.of(names[i]) else panic("it's a fair name"))
+  }
+
+  Friends { ..self, names }
+}
+
+// ## Playing
+
+// A call that floats a lily where it first floats. `two_worlds` can't make one up by itself.
+pub fn Friends.floating(self) -> ExportCall<()> {
+  Server.hosting.float_lily(@pond_id, :gold, first_arrangement.gold.square)
 }
 
 // Starts a round, and returns its number.
@@ -80,6 +123,9 @@ pub fn Friends.folding(self, lily: Lily, instruction: Instruction) -> ExportCall
 pub fn Friends.fold(self, lily: Lily, instruction: Instruction) {
   @next_player().send(@folding(lily, instruction))
 }
+
+// The call that passes the current turn on.
+pub fn Friends.passing(self) -> ExportCall<()> { Server.turns.pass_on(Seen.of(@round().turn)) }
 
 // Opens the latest round's screen.
 pub fn Friends.round_tab(self, name: Str) -> BrowserTab {

@@ -1,14 +1,13 @@
 // Helpers for scenes in which friends play a match.
 import calls { ExportCall }
 import server/scenarios { wait }
-import ../share/grid
-import ../share/instruction { Instruction }
-import ../share/lilies { Lily }
+import ../../share/grid
+import ../../share/instruction { Instruction }
+import ../../share/lilies { Lily }
+import ../hosting
+import ../matches
+import ../pond { PondName }
 import ./friends { Friends, gather }
-import ./hosting
-import ./invitations
-import ./matches
-import ./pond { PondName }
 
 // Friends whose host has chosen a match, and hasn't started it.
 pub fn gather_for_match(names: List<Text>, pond_name: PondName = "Mill Pond") -> Friends {
@@ -20,10 +19,6 @@ pub fn gather_for_match(names: List<Text>, pond_name: PondName = "Mill Pond") ->
 // The call behind "Next round", on the screen that shows the end of round `after`.
 pub fn going_on(friends: Friends, after: Int) -> ExportCall<Int> {
   Server.matches.next_round(friends.pond_id, after)
-}
-
-pub fn leave(friends: Friends, name: Str) {
-  friends.named(name).send(Server.invitations.leave(friends.pond_id))
 }
 
 // From where the lilies first float, these land them on B5, F2 and C5.
