@@ -1,10 +1,11 @@
 // What happens to a round when a player is slow, or leaves.
 import tasks
-import test_tabs { BrowserTab, css }
+import test_tabs { css }
 import server/scenarios { becomes_true, move_clock, wait }
 import ../share/pace { Pace }
 import ./account { joined }
 import ./helpers/friends { Friends, gather, playing }
+import ./helpers/screens { clock }
 import ./hosting
 import ./main { play }
 import ./turns
@@ -157,8 +158,6 @@ test "the page offers to pass a turn on when its time is up" with test_tabs {
     expect host.is_visible("Your turn") and clock(host) == "2:00 left"
   })
 }
-
-fn clock(tab: BrowserTab) -> Text { tab.texts(css(".clock"))[0] }
 
 // Waits until this much of the current turn is left.
 fn wait_until_left(friends: Friends, left: Duration) {

@@ -3,12 +3,11 @@ import test_tabs { BrowserTab, css }
 import server/scenarios { becomes_true, move_clock, wait }
 import ./helpers/friends { gather, playing }
 import ./helpers/rivals { gather_for_match, going_on, play_match }
+import ./helpers/screens { clock }
 import ./hosting
 import ./main { play_with_devices_ahead }
 
 with scenarios, test_tabs
-
-fn clock(tab: BrowserTab) -> Text { tab.texts(css(".clock"))[0] }
 
 test "a brisk turn shows the time that it has, on a page that was open or has just been loaded" {
   play_with_devices_ahead(each(-90s, 90s, 24h, -24h), () => {

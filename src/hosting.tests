@@ -1,16 +1,11 @@
-import test_tabs { BrowserTab, css }
+import test_tabs { css }
 import server/scenarios { becomes_true, wait }
 import ../share/grid { Square }
 import ./helpers/friends { gather }
+import ./helpers/screens { drawn_at }
 import ./main { play }
 
 with scenarios
-
-// Reads back where the pond's drawing puts a lily, as in "translate(150px, 250px)" for B3.
-pub fn drawn_at(tab: BrowserTab, lily: Lily) -> Text {
-  style = tab.attribute(css(".board .afloat.lily-{lily.name}"), "style") else ""
-  Text(style.replace("transform:", "").replace(";", "").trim())
-}
 
 test "the host moves and turns a lily, and a friend sees it" with test_tabs {
   play(() => {

@@ -1,18 +1,13 @@
 // How a round counts when someone leaves it.
-import test_tabs { BrowserTab, css }
+import test_tabs { css }
 import server/scenarios { move_clock }
 import ./account { joined }
 import ./helpers/friends { gather, playing, sample_folds }
+import ./helpers/screens { rows }
 import ./hosting
 import ./main { play }
 
 with scenarios, test_tabs
-
-// The rows of a table on the scores screen, with " | " between their cells.
-pub fn rows(tab: BrowserTab, table: Str) -> List<Text> {
-  cells = tab.texts(css(".{table} tbody tr > :not(:has(.name)), .{table} tbody .name"))
-  cells.chunks(tab.count(css(".{table} thead th"))).map(row => row.join(" | "))
-}
 
 test "walking out of a round of two gives the other player the win" {
   play(() => {

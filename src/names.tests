@@ -7,7 +7,7 @@ import ../share/lilies { Lily }
 import ./account { joined, mailed_code }
 import ./helpers/friends { Friends, gather, playing, rename, renaming }
 import ./helpers/rivals { gather_for_match, play_match }
-import ./leaving { rows }
+import ./helpers/screens { rows }
 import ./main { play }
 import ./matches
 import ./ponds

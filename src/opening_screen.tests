@@ -2,7 +2,7 @@
 import test_tabs { BrowserTab, css }
 import server/scenarios { becomes_true, wait }
 import ./helpers/friends { gather, playing, sample_folds }
-import ./hosting { drawn_at }
+import ./helpers/screens { drawn_at }
 import ./main { play }
 
 with scenarios, test_tabs

@@ -4,17 +4,11 @@ import server/scenarios { becomes_true, wait }
 import ./account { joined }
 import ./helpers/friends { playing }
 import ./helpers/rivals { gather_for_match, going_on, load_dice, play_match, play_out }
+import ./helpers/screens { rows }
 import ./hosting
-import ./leaving { rows }
 import ./main { play }
 
 with scenarios, test_tabs
-
-// Each row of the scorecards on the screen, with a dot for a cell that's empty.
-pub fn card_rows(tab: BrowserTab) -> List<Text> {
-  cells = tab.texts(css(".scorecard tbody tr > *")).map(it => if it == "" { "." } else { copy it })
-  cells.chunks(tab.count(css(".scorecard thead th"))).map(row => row.join(" "))
-}
 
 fn ending(tab: BrowserTab) -> List<Text> { tab.texts(css(".champion :is(h2, p)")) }
 
@@ -25,30 +19,36 @@ test "a round's screen only adds that round, and names the champion, once the li
     load_dice([1, 5, 1])
     _ = friends.host().send(going_on(friends, 2))
     tab = friends.round_tab("Cy")
-    so_far: List<Text> = ["Ann 1 0 . 1", "Bo 2 1 . 3", "You 4 3 . 7"]
+    so_far: List<Text> = ["Ann | 1 | 0 | . | 1", "Bo | 2 | 1 | . | 3", "You | 4 | 3 | . | 7"]
     expect tab.texts(css(".scorecard thead th")) == ["Player", "1st", "2nd", "3rd", "Total"]
-    expect card_rows(tab) == so_far
+    expect rows(tab, "scorecard") == so_far
 
     play_out(friends)
     expect becomes_true(2s, () => tab.is_visible("Every petal is folded"))
     while not tab.is_visible("Replay") {
-      expect card_rows(tab) == so_far and ending(tab) == [] and tab.count(css(".player svg")) == 0
+      expect rows(tab, "scorecard") == so_far
+        and ending(tab) == []
+        and tab.count(css(".player svg")) == 0
       wait(1s)
     }
 
-    expect card_rows(tab) == ["Bo 2 1 1 4", "Ann 1 0 5 6", "You 4 3 1 8"]
+    expect rows(tab, "scorecard")
+      == ["Bo | 2 | 1 | 1 | 4", "Ann | 1 | 0 | 5 | 6", "You | 4 | 3 | 1 | 8"]
     expect ending(tab)
       == ["Bo wins the match", "A total of 4 steps in 3 rounds, to the runner-up's 6."]
     expect tab.texts(css(".player:has(svg)")) == ["Bo"]
       and tab.texts(css(".verdict h2")) == ["You and Bo share the round"]
     tab.click("Replay")
-    expect card_rows(tab) == so_far and ending(tab) == []
+    expect rows(tab, "scorecard") == so_far and ending(tab) == []
 
     // Someone who is catching up isn't shown a later round either.
     tab.visit("{friends.address()}/rounds/1")
-    expect card_rows(tab) == ["Ann . . . 0", "Bo . . . 0", "You . . . 0"]
+    expect rows(tab, "scorecard")
+      == ["Ann | . | . | . | 0", "Bo | . | . | . | 0", "You | . | . | . | 0"]
     tab.click("To the end")
-    expect card_rows(tab) == ["Ann 1 . . 1", "Bo 2 . . 2", "You 4 . . 4"] and ending(tab) == []
+    expect rows(tab, "scorecard")
+        == ["Ann | 1 | . | . | 1", "Bo | 2 | . | . | 2", "You | 4 | . | . | 4"]
+      and ending(tab) == []
     expect tab.texts(css(".verdict h2")) == ["Ann wins the round"]
   })
 }
@@ -125,7 +125,12 @@ test "someone who is out comes last as Left, and someone who joined has no row" 
 
     tab = ed.open_tab("{friends.address()}/rounds/2")
     tab.click("To the end")
-    expect card_rows(tab) == ["Cy 2 1 . . 3", "Ann 3 2 . . 5", "Di 1 5 . . 6", "Bo 0 – . . Left"]
+    expect rows(tab, "scorecard") == [
+      "Cy | 2 | 1 | . | . | 3",
+      "Ann | 3 | 2 | . | . | 5",
+      "Di | 1 | 5 | . | . | 6",
+      "Bo | 0 | – | . | . | Left",
+    ]
   })
 }
 
@@ -140,8 +145,13 @@ test "a match that's won by default ends on its latest round's screen" {
 
     by_default: List<Text> = ["You win the match by default", "Nobody else stayed to its end."]
     expect becomes_true(2s, () => ending(tab) == by_default)
-    expect card_rows(tab)
-      == if is_during_round { ["You 5 – 5", "Bo 0 – Left"] } else { ["You 5 . 5", "Bo 0 . Left"] }
+    expect rows(tab, "scorecard")
+      == if is_during_round {
+        ["You | 5 | – | 5", "Bo | 0 | – | Left"]
+      } else {
+        ["You | 5 | . | 5", "Bo | 0 | . | Left"]
+      }
+
     expect tab.is_visible("Round 2 was called off") == is_during_round
     expect not tab.is_visible("Next round")
   })
@@ -167,7 +177,11 @@ test "the scores count matches won, and list each match with its winners and its
       == ["Player", "Wins", "Bullseyes", "Played", "Matches won"]
     expect rows(tab, "standings")
       == ["Ann | 2 | 1 | 3 | 0", "Bo | 1 | 0 | 3 | 1", "Cy | 1 | 0 | 3 | 0"]
-    expect tab.texts(css(".past-rounds tbody tr > :nth-child(2)")) == ["Bo, Cy", "Ann", "Ann"]
+    expect rows(tab, "past-rounds") == [
+      "Round 3 3 of 3 in the match | Bo, Cy | 1 step | 1 step",
+      "Round 2 2 of 3 in the match | Ann | Bullseye | 3 steps",
+      "Round 1 1 of 3 in the match | Ann | 1 step | 4 steps",
+    ]
 
     // The second match is won by default, a single round follows, and the third has just begun.
     play_match(friends, [[2, 0, 3]])
@@ -199,7 +213,7 @@ test "the scores have a match's scorecard from its start, and older matches on l
     friends = gather_for_match(["Ann", "Bo"])
     _ = friends.start()
     tab = friends.scores_tab("Ann")
-    expect card_rows(tab).sorted() == ["Bo . . 0", "You . . 0"]
+    expect rows(tab, "scorecard").sorted() == ["Bo | . | . | 0", "You | . | . | 0"]
 
     for _ in 0..6 {
       friends.leave("Bo")
@@ -211,6 +225,6 @@ test "the scores have a match's scorecard from its start, and older matches on l
     expect tab.count(css(".scorecard")) == 6
     tab.click(css(".matches nav button", text: "2"))
     expect tab.texts(css(".matches a")) == ["Match 1, from round 1"]
-    expect card_rows(tab) == ["You – . 0", "Bo – . Left"]
+    expect rows(tab, "scorecard") == ["You | – | . | 0", "Bo | – | . | Left"]
   })
 }

@@ -1,7 +1,8 @@
-import test_tabs { BrowserTab, css }
+import test_tabs { css }
 import server/scenarios
 import ./account { joined }
 import ./helpers/friends { gather, playing, sample_folds }
+import ./helpers/screens { rows }
 import ./main { play }
 
 with scenarios
@@ -25,25 +26,23 @@ test "the scores add up the rounds that have opened" with test_tabs {
 
     standings.sort_by(((wins, bullseyes, _)) => (-wins, -bullseyes))
     expect standings.any(it => it.1 > 0) and standings.sum(it => it.0) > 8  // There's a tie.
-    expect tab.texts(css(".standings .name")) == standings.map(it => it.2)
-    expect column(tab, "standings", 2) == standings.map(it => "{it.0}")
-    expect column(tab, "standings", 3) == standings.map(it => "{it.1}")
-    expect column(tab, "standings", 4) == ["8", "8", "8"]
+    expect rows(tab, "standings")
+      == standings.map(((wins, bullseyes, name)) => "{name} | {wins} | {bullseyes} | 8 | 0")
 
-    newest_first = distances.reversed()
-    winners = newest_first.map(round => [0, 1, 2].filter(i => round[i] == round.min()))
-    expect column(tab, "past-rounds", 2)
-      == winners.map(seats => seats.map(i => friends.names[i]).join(", "))
-    expect column(tab, "past-rounds", 3) == newest_first.map(round => steps(round.min() else never))
-    expect column(tab, "past-rounds", 4) == newest_first.map(round => steps(round[1]))
+    var newest_first = List<Text>()
+    for i, round in reverse distances {
+      nearest = round.min() else never
+      winners = [0, 1, 2].filter(seat => round[seat] == nearest).map(seat => friends.names[seat])
+      newest_first.push(
+        "Round {i + 1} | {winners.join(", ")} | {steps(nearest)} | {steps(round[1])}"
+      )
+    }
+
+    expect rows(tab, "past-rounds") == newest_first
 
     tab.click("Round 3")
     expect tab.address() == "{friends.address()}/rounds/3"
   })
-}
-
-fn column(tab: BrowserTab, table: Str, number: Int) -> List<Text> {
-  tab.texts(css(".{table} tbody tr > :nth-child({number})"))
 }
 
 table steps(count: Int) -> Text {
@@ -77,9 +76,12 @@ test "past rounds are sorted by their steps, with those won by default last" wit
     friends.finish()
 
     tab = friends.scores_tab("ann")
+    first = "Round 1 | ann | By default | By default"
+    second = "Round 2 | ann, bo | 3 steps | 3 steps"
+    third = "Round 3 | bo | Bullseye | 5 steps"
     tab.click("Winning distance")
-    expect column(tab, "past-rounds", 3) == ["Bullseye", "3 steps", "By default"]
+    expect rows(tab, "past-rounds") == [third, second, first]
     tab.click("Yours")
-    expect column(tab, "past-rounds", 4) == ["3 steps", "5 steps", "By default"]
+    expect rows(tab, "past-rounds") == [second, third, first]
   })
 }
