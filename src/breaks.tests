@@ -3,8 +3,9 @@ import test_tabs { css }
 import server/scenarios { becomes_true, kill, move_clock, start }
 import ../share/pace { Pace }
 import ./account { joined }
+import ./helpers/dice { load_dice }
 import ./helpers/friends { Friends }
-import ./helpers/rivals { gather_for_match, going_on, load_dice, play_match, play_out }
+import ./helpers/rivals { gather_for_match, going_on, play_match, play_out, spots_at }
 import ./hosting
 import ./main { play }
 
@@ -51,7 +52,7 @@ test "a player has ten minutes to come back from a break, even across a restart"
 test "a match's first round has two minutes for every turn" {
   play(() => {
     friends = gather_for_match(["Ann", "Bo"])
-    load_dice([1, 2])
+    load_dice(spots_at([1, 2]))
     _ = friends.start()
     expect turn(friends) == ("Ann", 2)
     friends.fold(:pink, :left)

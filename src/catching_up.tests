@@ -3,8 +3,9 @@ import test_tabs { BrowserTab, css }
 import server/scenarios { becomes_true, kill, move_clock, start, wait }
 import ../share/lilies { Lily }
 import ./account { joined }
-import ./helpers/friends { Friends, gather, rename, sample_folds }
-import ./helpers/rivals { gather_for_match, going_on, load_dice }
+import ./helpers/dice { load_dice }
+import ./helpers/friends { Friends, gather, rename, sample_folds, sample_spots }
+import ./helpers/rivals { gather_for_match, going_on, spots_at }
 import ./hosting
 import ./main { play }
 
@@ -36,7 +37,8 @@ fn has_no_news(tab: BrowserTab) -> Bool { tab.count(css(".catch-up, .new")) == 0
 // A round in the order Ann, Bo, Cy, in which each has folded once.
 fn once_around() -> Friends {
   friends = gather(["Ann", "Bo", "Cy"])
-  friends.start_with_loaded_dice()
+  load_dice(sample_spots)
+  _ = friends.start()
   friends.fold(:pink, :drift)
   friends.fold(:white, :left)
   friends.fold(:gold, :skip)
@@ -46,7 +48,8 @@ fn once_around() -> Friends {
 test "those who haven't folded are shown the round so far, as it happens" {
   play(() => {
     (friends, di) = (gather(["Ann", "Bo", "Cy"]), joined("Di"))
-    friends.start_with_loaded_dice()
+    load_dice(sample_spots)
+    _ = friends.start()
     friends.admit(di)
     tabs = (friends.people + [di]).map(person => person.open_tab("{friends.address()}/rounds/1"))
     expect tabs.all(tab => has_no_news(tab))
@@ -156,7 +159,8 @@ test "the frog's petal is listed as Frog's" {
   play(() => {
     friends = gather(["Ann"])
     friends.host().send(Server.hosting.set_frog(friends.pond_id, true))
-    friends.start_with_loaded_dice()
+    load_dice(sample_spots)
+    _ = friends.start()
     friends.fold(:pink, :drift)
     tab = friends.round_tab("Ann")
     expect becomes_true(10s, () => tab.is_visible("Your turn"))
@@ -167,7 +171,7 @@ test "the frog's petal is listed as Frog's" {
 test "a round that has opened has no list, even in a replay, and the next begins with none" {
   play(() => {
     friends = gather_for_match(["Ann", "Bo"])
-    load_dice([1, 2])
+    load_dice(spots_at([1, 2]))
     _ = friends.start()
     for (lily, instruction) in sample_folds[..17] { friends.fold(lily, instruction) }
     tabs = friends.names.map(name => friends.round_tab(name))

@@ -2,7 +2,8 @@
 import test_tabs { css }
 import server/scenarios { move_clock }
 import ./account { joined }
-import ./helpers/friends { gather, playing, sample_folds }
+import ./helpers/dice { load_dice }
+import ./helpers/friends { gather, playing, sample_folds, sample_spots }
 import ./helpers/screens { rows }
 import ./hosting
 import ./main { play }
@@ -40,7 +41,8 @@ test "walking out of a round of two gives the other player the win" {
 test "whoever left a round that then opens has played it, and can't win with the spot they had" {
   play(() => {
     friends = gather(["Ann", "Bo", "Cy"])
-    friends.start_with_loaded_dice()
+    load_dice(sample_spots)
+    _ = friends.start()
     expect friends.steps_from_sample("Bo") == 0
     for (lily, instruction) in sample_folds[..17] { friends.fold(lily, instruction) }
     friends.leave("Bo")
@@ -64,7 +66,8 @@ test "whoever left a round that then opens has played it, and can't win with the
 test "one who leaves at once and one who is removed have both played" {
   play(() => {
     friends = gather(["Ann", "Bo", "Cy"])
-    friends.start_with_loaded_dice()
+    load_dice(sample_spots)
+    _ = friends.start()
     friends.leave("Cy")
     friends.fold(:pink, :drift)
     move_clock(2m)

@@ -2,7 +2,8 @@
 import tasks
 import server/scenarios { kill, move_clock, start }
 import ./account { joined }
-import ./helpers/rivals { gather_for_match, going_on, load_dice, play_out, play_out_with_frog }
+import ./helpers/dice { load_dice }
+import ./helpers/rivals { gather_for_match, going_on, play_out, play_out_with_frog, spots_at }
 import ./hosting
 import ./main { play }
 import ./matches
@@ -13,7 +14,7 @@ with scenarios
 test "whoever leaves is dropped from the order, and watches with those who join" {
   play(() => {
     (friends, ed) = (gather_for_match(["Ann", "Bo", "Cy", "Di"]), joined("Ed"))
-    load_dice([1, 0, 2, 3])
+    load_dice(spots_at([1, 0, 2, 3]))
     _ = friends.start()
     play_out(friends)
     friends.leave("Bo")
@@ -38,7 +39,7 @@ test "whoever leaves is dropped from the order, and watches with those who join"
 test "if the first player leaves, the second still goes first in the next round" {
   play(() => {
     friends = gather_for_match(["Ann", "Bo", "Cy"])
-    load_dice([1, 2, 3], order: [1, 0, 2])
+    load_dice(spots_at([1, 2, 3]), order: [1, 0, 2])
     _ = friends.start()
     is_during_round = each(false, true)
     if is_during_round { friends.leave("Bo") }
@@ -52,7 +53,7 @@ test "if the first player leaves, the second still goes first in the next round"
 test "the host only removes a match's player whose time has run out, and a watcher at any time" {
   play(() => {
     friends = gather_for_match(["Ann", "Bo", "Cy"])
-    load_dice([1, 2, 3])
+    load_dice(spots_at([1, 2, 3]))
     _ = friends.start()
     play_out(friends)
     [remove_bo, remove_cy] = ["Bo", "Cy"].map(name => friends.removing(name)) else never

@@ -1,8 +1,9 @@
 // Who wins a match, and what the scores make of it.
 import server/scenarios { TestClient }
 import ./account { joined }
+import ./helpers/dice { load_dice }
 import ./helpers/friends { Friends }
-import ./helpers/rivals { gather_for_match, going_on, load_dice, play_match, play_out }
+import ./helpers/rivals { gather_for_match, going_on, play_match, play_out, spots_at }
 import ./hosting
 import ./main { play }
 import ./matches
@@ -78,7 +79,7 @@ test "someone who is out comes last, and keeps the rounds that they played" {
 
     for after in 1..=3 {
       expect outcome(friends).1 == "" and standing(friends, "Ann").3 == 0
-      load_dice([1, 2, 3])
+      load_dice(spots_at([1, 2, 3]))
       _ = friends.host().send(going_on(friends, after))
       play_out(friends)
     }

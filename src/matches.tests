@@ -3,8 +3,9 @@ import tasks
 import server/scenarios { move_clock }
 import ../share/grid { Square }
 import ./account { joined }
+import ./helpers/dice { load_dice }
 import ./helpers/friends { Friends, gather }
-import ./helpers/rivals { gather_for_match, going_on, load_dice, play_out }
+import ./helpers/rivals { gather_for_match, going_on, play_out, spots_at }
 import ./hosting
 import ./main { play }
 import ./rounds
@@ -20,7 +21,7 @@ fn pace_and_pink(friends: Friends) -> (Bool, Text) {
 test "the order moves round, and what the host changes waits until the match is over" {
   play(() => {
     friends = gather_for_match(["Ann", "Bo", "Cy"])
-    load_dice([1, 2, 3], order: [1, 0, 2])
+    load_dice(spots_at([1, 2, 3]), order: [1, 0, 2])
     expect friends.start() == 1 and friends.order() == ["Bo", "Ann", "Cy"]
     play_out(friends)
 
@@ -41,13 +42,13 @@ test "the order moves round, and what the host changes waits until the match is 
 test "each round has fresh spots, and a full first turn however long the break was" {
   play(() => {
     friends = gather_for_match(["Ann", "Bo"])
-    load_dice([0, 5])
+    load_dice(spots_at([0, 5]))
     _ = friends.start()
     play_out(friends)
     expect friends.round().players.map(it => it.spot?.name()) == [some("C5"), some("A1")]
 
     move_clock(240h)
-    load_dice([6, 1])
+    load_dice(spots_at([6, 1]))
     _ = friends.host().send(going_on(friends, 1))
     expect friends.round().deadline > Clock.now() + 599s
     expect friends.names.map(name => friends.round(seen_by: name).you()?.spot?.name())

@@ -4,8 +4,9 @@ import server/scenarios { move_clock }
 import ../share/isolation { isolated }
 import ../share/lilies { Lily }
 import ./account { joined }
+import ./helpers/dice { load_dice }
 import ./helpers/friends { Friends, gather }
-import ./helpers/rivals { gather_for_match, load_dice, play_match }
+import ./helpers/rivals { gather_for_match, play_match, spots_at }
 import ./main { play }
 import ./pond { PondName }
 
@@ -107,7 +108,7 @@ fn visit_every_screen(odd: Str, is_tied: Bool) {
     pond_name = PondName.of(mill) else never
     friends = gather_for_match(["Ann", "Bo"], pond_name: pond_name).renamed([ann, bo])
     play_match(friends, if is_tied { [[1, 1], [1, 1]] } else { [[1, 2], [1, 2]] })
-    load_dice([1, 2])
+    load_dice(spots_at([1, 2]))
     _ = friends.start()
     host = friends.round_tab(ann)
     expect_lines_read_forward(host)

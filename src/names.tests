@@ -5,7 +5,8 @@ import server/scenarios { Reply, TestClient, anonymous, checkpoint }
 import server/two_worlds
 import ../share/lilies { Lily }
 import ./account { joined, mailed_code }
-import ./helpers/friends { Friends, gather, playing, rename, renaming }
+import ./helpers/dice { load_dice }
+import ./helpers/friends { Friends, gather, playing, rename, renaming, sample_spots }
 import ./helpers/rivals { gather_for_match, play_match }
 import ./helpers/screens { rows }
 import ./main { play }
@@ -20,7 +21,8 @@ test "someone who has gone keeps their name at that pond, until they rejoin" wit
     friends = gather(["Ann", "Bo"])
     bo = friends.named("Bo")
     elsewhere = bo.send(Server.ponds.create("Duck Pond"))
-    friends.start_with_loaded_dice()
+    load_dice(sample_spots)
+    _ = friends.start()
     friends.finish()
     if each(true, false) { friends.remove("Bo") } else { friends.leave("Bo") }
 

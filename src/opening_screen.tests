@@ -1,7 +1,8 @@
 // The screen on which a round's lilies open.
 import test_tabs { BrowserTab, css }
 import server/scenarios { becomes_true, wait }
-import ./helpers/friends { gather, playing, sample_folds }
+import ./helpers/dice { load_dice }
+import ./helpers/friends { gather, playing, sample_folds, sample_spots }
 import ./helpers/screens { drawn_at }
 import ./main { play }
 
@@ -101,7 +102,8 @@ test "each player is told how far they were, and who won" {
 test "the placings call a lily that lands on a spot a bullseye" {
   play(() => {
     friends = gather(["ann", "bo", "cy"])
-    friends.start_with_loaded_dice()
+    load_dice(sample_spots)
+    _ = friends.start()
     friends.finish()
     tab = friends.round_tab("ann")
     tab.click("To the end")

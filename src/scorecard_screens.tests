@@ -2,8 +2,9 @@
 import test_tabs { BrowserTab, css }
 import server/scenarios { becomes_true, wait }
 import ./account { joined }
+import ./helpers/dice { load_dice }
 import ./helpers/friends { playing }
-import ./helpers/rivals { gather_for_match, going_on, load_dice, play_match, play_out }
+import ./helpers/rivals { gather_for_match, going_on, play_match, play_out, spots_at }
 import ./helpers/screens { rows }
 import ./hosting
 import ./main { play }
@@ -16,7 +17,7 @@ test "a round's screen only adds that round, and names the champion, once the li
   play(() => {
     friends = gather_for_match(["Ann", "Bo", "Cy"])
     play_match(friends, [[1, 2, 4], [0, 1, 3]])
-    load_dice([1, 5, 1])
+    load_dice(spots_at([1, 5, 1]))
     _ = friends.host().send(going_on(friends, 2))
     tab = friends.round_tab("Cy")
     so_far: List<Text> = ["Ann | 1 | 0 | . | 1", "Bo | 2 | 1 | . | 3", "You | 4 | 3 | . | 7"]
@@ -119,7 +120,7 @@ test "someone who is out comes last as Left, and someone who joined has no row" 
     friends.leave("Bo")
     for late in [friends.named("Bo"), ed] { friends.admit(late) }
 
-    load_dice([1, 5, 2])
+    load_dice(spots_at([1, 5, 2]))
     _ = friends.host().send(going_on(friends, 1))
     play_out(friends)
 
@@ -191,7 +192,7 @@ test "the scores count matches won, and list each match with its winners and its
     _ = friends.start()
     play_out(friends)
     friends.host().send(Server.hosting.set_format(friends.pond_id, :match))
-    load_dice([1, 2])
+    load_dice(spots_at([1, 2]))
     _ = friends.start()
 
     tab.visit("{friends.address()}/scores")

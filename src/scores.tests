@@ -1,7 +1,8 @@
 import test_tabs { css }
 import server/scenarios
 import ./account { joined }
-import ./helpers/friends { gather, playing, sample_folds }
+import ./helpers/dice { load_dice }
+import ./helpers/friends { gather, playing, sample_folds, sample_spots }
 import ./helpers/screens { rows }
 import ./main { play }
 
@@ -65,14 +66,17 @@ test "a round that's being played counts for nobody, and a stranger sees no scor
 test "past rounds are sorted by their steps, with those won by default last" with test_tabs {
   play(() => {
     friends = gather(["ann", "bo"])
-    friends.start_with_loaded_dice()
+    load_dice(sample_spots)
+    _ = friends.start()
     friends.leave("bo")
     friends.rejoin("bo")
 
     // Turning on the spot leaves each lily three steps away.
-    friends.start_with_loaded_dice()
+    load_dice(sample_spots)
+    _ = friends.start()
     for (lily, _) in sample_folds { friends.fold(lily, :left) }
-    friends.start_with_loaded_dice()
+    load_dice(sample_spots)
+    _ = friends.start()
     friends.finish()
 
     tab = friends.scores_tab("ann")

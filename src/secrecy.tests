@@ -7,6 +7,7 @@ import server/two_worlds
 import ../share/grid
 import ../share/lilies { Lily }
 import ./account { joined, mailed_code }
+import ./helpers/dice { load_dice }
 import ./helpers/friends { Friends, gather, playing, sample_folds }
 import ./main { play }
 import ./ponds
@@ -15,12 +16,8 @@ import ./rounds
 
 with scenarios
 
-// Starts a round with loaded dice. The seats stay in order, and so do the squares, except that the
-// one at `swapped` changes places with the last, G7. The second seat's square is C1, which is at 2.
-fn start_with_swap(friends: Friends, swapped: Int) -> Reply {
-  Random.below.answer_next(swapped)
-  for last in reverse 1..48 { Random.below.answer_next(last) }
-  for last in reverse 1..6 { Random.below.answer_next(last) }
+fn start_with_second_spot(friends: Friends, spot: Text) -> Reply {
+  load_dice(["A1", spot, "D1"])
   friends.host().post_call(Server.rounds.start(friends.pond_id))
 }
 
@@ -34,8 +31,8 @@ test "only its player can tell where a spot is, even after the round is called o
     _ = worlds.secretly_either(
       owner: bo,
       outsiders: outsiders,
-      () => start_with_swap(friends, 48),
-      () => start_with_swap(friends, 2),
+      () => start_with_second_spot(friends, "C1"),
+      () => start_with_second_spot(friends, "G7"),
     )
 
     _ = friends.round(seen_by: "bo")

@@ -92,18 +92,6 @@ pub fn Friends.floating(self) -> ExportCall<()> {
 // Starts a round, and returns its number.
 pub fn Friends.start(self) -> Int { @host().send(Server.rounds.start(@pond_id)) }
 
-// Starts a round with loaded dice, in which the friends fold in the order that they joined. The
-// first is dealt A1, the second B6, where one of the sample's lilies lands, and the third D1.
-pub fn Friends.start_with_loaded_dice(self) {
-  (b6, c1) = (36, 2)
-  for last in reverse 1..49 {
-    Random.below.answer_next(if last == b6 { c1 } else { last })
-  }
-
-  for last in reverse 1..6 { Random.below.answer_next(last) }
-  _ = @start()
-}
-
 // The latest round, as the host or a friend sees it.
 pub fn Friends.round(self, seen_by: Str? = none) -> RoundView {
   @named(seen_by else @names[0]).send(Server.rounds.one(@pond_id, @pond().latest_round))
@@ -150,6 +138,10 @@ pub const sample_folds: List<(Lily, Instruction)> = [
   (:pink, :skip), (:gold, :back), (:white, :glide),
   (:pink, :skip), (:gold, :back), (:white, :left),
 ]
+
+// Spots for `load_dice`. The sample's lilies land five steps from the first, right on the second,
+// and two steps from the third.
+pub const sample_spots: List<Text> = ["A1", "B6", "D1"]
 
 pub fn Friends.finish(self) {
   for (lily, instruction) in sample_folds { @fold(lily, instruction) }

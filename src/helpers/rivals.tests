@@ -1,12 +1,12 @@
 // Helpers for scenes in which friends play a match.
 import calls { ExportCall }
 import server/scenarios { wait }
-import ../../share/grid
 import ../../share/instruction { Instruction }
 import ../../share/lilies { Lily }
 import ../hosting
 import ../matches
 import ../pond { PondName }
+import ./dice { load_dice }
 import ./friends { Friends, gather }
 
 // Friends whose host has chosen a match, and hasn't started it.
@@ -42,30 +42,14 @@ const spots_by_distance: List<List<Text>> = [
   ["G7"],
 ]
 
-// Loads the dice for one deal, so that the players will end this far from a lily, in the order of
-// their turns. In a match's first round that's as they joined, unless `order` rearranges them.
-pub fn load_dice(distances: List<Int>, order: List<Int> = []) {
-  spots = List.filled_by(distances.size, seat => {
-    name = spots_by_distance[distances[seat]][distances[..seat].count(it => it == distances[seat])]
-    grid.squares().find_where(square => square.name() == name) else never
+// Spots for `load_dice`, whose players will end this far from a lily.
+pub fn spots_at(distances: List<Int>) -> List<Text> {
+  List.filled_by(distances.size, seat => {
+    spots_by_distance[distances[seat]][distances[..seat].count(it => it == distances[seat])]
   })
-
-  shuffle_to_front(spots, 49)
-  shuffle_to_front(order, 6)
 }
 
-// Gives the answers with which a shuffle of `size` items puts these first.
-fn shuffle_to_front(front: List<Int>, size: Int) {
-  var items = List.filled_by(size, i => i)
-  wanted = front + items.filter(item => not front.has(item))
-  for last in reverse 1..size {
-    chosen = items.find(wanted[last]) else never
-    Random.below.answer_next(chosen)
-    items.swap(last, chosen)
-  }
-}
-
-// Plays the round that's on to its end, with folds that suit the loaded dice.
+// Plays the round that's on to its end, with the folds that `spots_at` counts on.
 pub fn play_out(friends: Friends) {
   for (lily, instruction) in match_folds { friends.fold(lily, instruction) }
 }
@@ -73,11 +57,11 @@ pub fn play_out(friends: Friends) {
 // Starts a match in which the friends first fold as they joined, and plays as many rounds as there
 // are lists. Each has the friends' distances, in that order.
 pub fn play_match(friends: Friends, rounds: List<List<Int>>) {
-  load_dice(rounds[0])
+  load_dice(spots_at(rounds[0]))
   first = friends.start()
   play_out(friends)
   for i in 1..rounds.size {
-    load_dice(rounds[i][i..] + rounds[i][..i])
+    load_dice(spots_at(rounds[i][i..] + rounds[i][..i]))
     _ = friends.host().send(going_on(friends, first + i - 1))
     play_out(friends)
   }

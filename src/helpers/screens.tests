@@ -2,8 +2,8 @@
 import test_tabs { BrowserTab, css }
 import ../../share/lilies { Lily }
 
-// The rows of the table that has this class, with " | " between their cells and a dot for one that's
-// empty. A player's cell reads as their name, without their avatar's initials.
+// The rows of the table that has this class, with " | " between their cells and a dot for one
+// that's empty. A player's cell reads as their name, without their avatar's initials.
 pub fn rows(tab: BrowserTab, table: Str) -> List<Text> {
   tab.texts(css(".{table} tbody tr > :not(:has(.name)), .{table} tbody .name"))
     .map(cell => if cell == "" { "." } else { copy cell })
