@@ -2,7 +2,6 @@ import calls { Seen }
 import server/access_test { Customer }
 import server/request_search
 import server/scenarios { move_clock }
-import server/two_worlds
 import ../share/grid { Square }
 import ../share/instruction { Instruction }
 import ../share/lilies { Lily }
@@ -26,36 +25,6 @@ test "each route keeps users apart" with scenarios {
     :shared("/_calls/invitations/look"),
     :shared_input("/_calls/invitations/accept", "code"),
   ])
-}
-
-// This plays a scene twice, changing only what's written on a petal that is then covered. It fails
-// if any route sends someone else anything different.
-test "only its author can tell what's on a covered petal" with scenarios {
-  set_time_limit(5m)
-  two_worlds.run(play, worlds => {
-    (friends, stranger) = (playing(["ann", "bo", "cy"]), joined("mal"))
-    [author, second, third] = friends.order().map(name => friends.named(name)) else never
-    (left, skip) = (friends.folding(:pink, :left), friends.folding(:pink, :skip))
-    covering = Server.turns.fold(Seen.of(Turn { ..friends.round().turn, number: 2 }), :pink, :drift)
-    _ = worlds.secretly_either(
-      owner: author,
-      outsiders: [copy second, copy third, copy stranger],
-      () => {
-        author.send(left)
-        second.post_call(covering)
-      },
-      () => {
-        author.send(skip)
-        second.post_call(covering)
-      },
-    )
-
-    (floating, passing) = (friends.floating(), friends.passing())
-    for outsider in [second, third, stranger] {
-      _ = outsider.post_call(floating)
-      _ = outsider.post_call(passing)
-    }
-  })
 }
 
 // This is called for each of two users, on one server.

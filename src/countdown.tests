@@ -1,13 +1,67 @@
-// The time that a turn shows, on devices whose clocks are wrong.
+// The time that a turn shows.
 import test_tabs { BrowserTab, css }
 import server/scenarios { becomes_true, move_clock, wait }
-import ./helpers/friends { gather, playing }
+import ./helpers/friends { Friends, gather, playing }
 import ./helpers/rivals { gather_for_match, going_on, play_match }
 import ./helpers/screens { clock }
 import ./hosting
-import ./main { play_with_devices_ahead }
+import ./main { play, play_with_devices_ahead }
 
 with scenarios, test_tabs
+
+// Waits until this much of the current turn is left.
+fn wait_until_left(friends: Friends, left: Duration) {
+  deadline = friends.round().deadline
+  wait(deadline - left - Clock.now())
+}
+
+test "a brisk turn counts down its seconds, and the next begins afresh" {
+  play(() => {
+    friends = playing(["ann", "bo"])
+    tab = friends.round_tab("ann")
+    for (left, reading) in [(107s, "1:47"), (106.1s, "1:47"), (105.9s, "1:46"), (5.5s, "0:06")] {
+      wait_until_left(friends, left)
+      expect clock(tab) == "{reading} left"
+    }
+
+    friends.fold(:pink, :drift)
+    expect becomes_true(1s, () => clock(tab) == "2:00 left")
+    wait_until_left(friends, 59.5s)
+    expect clock(tab) == "1:00 left"
+  })
+}
+
+test "a leisurely turn only counts down its last two minutes" {
+  play(() => {
+    friends = gather(["ann", "bo"])
+    friends.host().send(Server.hosting.set_pace(friends.pond_id, :leisurely))
+    _ = friends.start()
+    tab = friends.round_tab("ann")
+    expect clock(tab) == "Time runs out in 23 hours"
+
+    tab.close()
+    move_clock(24h - 3m)
+    later = friends.round_tab("ann")
+    wait_until_left(friends, 120.5s)
+    expect clock(later) == "Time runs out in 2 minutes"
+    wait(1s)
+    expect clock(later) == "2:00 left"
+  })
+}
+
+test "only the server says that time is up" {
+  play(() => {
+    friends = playing(["ann", "bo"])
+    tab = friends.round_tab(friends.order()[1])
+    tab.set_network(:offline)
+    wait(130s)
+    expect clock(tab) == "0:00 left"
+    tab.set_network(:ok)
+    expect becomes_true(40s, () => tab.is_visible("Pass the turn on"))
+  })
+}
+
+// ## On devices whose clocks are wrong
 
 test "a brisk turn shows the time that it has, on a page that was open or has just been loaded" {
   play_with_devices_ahead(each(-90s, 90s, 24h, -24h), () => {

@@ -5,8 +5,10 @@ import ../share/round_view { RoundView }
 import ./account { joined }
 import ./frog_strategy
 import ./helpers/friends { Friends, gather }
+import ./helpers/rivals { gather_for_match, going_on, play_out_with_frog }
 import ./hosting
 import ./main { play }
+import ./matches
 
 with scenarios
 
@@ -130,5 +132,45 @@ test "the frog can't be sent away in the middle of a round" {
     friends = ann_and_frog()
     expect friends.host().send(Server.hosting.set_frog(friends.pond_id, false)) fails e
       and e.message == "The frog is playing this round. You can send it away afterward."
+  })
+}
+
+test "a frog that's invited during a match watches it, and can be sent away at any time" {
+  play(() => {
+    friends = gather_for_match(["Ann", "Bo"])
+    (ann, id) = (friends.host(), friends.pond_id)
+    _ = friends.start()
+    friends.finish()
+    ann.send(Server.hosting.set_frog(id, true))
+    is_during_round = each(false, true)
+    if is_during_round { _ = ann.send(going_on(friends, 1)) }
+
+    sending_away = Server.hosting.set_frog(id, false)
+    expect friends.named("Bo").send(sending_away) fails e and e.kind is :forbidden
+    before = (friends.round(), ann.send(Server.matches.of_round(id, 1)))
+    ann.send(sending_away)
+    expect friends.pond().people.map(person => person.name) == ["Ann", "Bo"]
+    expect (friends.round(), ann.send(Server.matches.of_round(id, 1))) == before
+
+    if not is_during_round { _ = ann.send(going_on(friends, 1)) }
+    expect friends.order().sorted() == ["Ann", "Bo"]
+    friends.finish()
+    expect friends.pond().match_in_play is none
+  })
+}
+
+test "a frog that began a match stays until it ends" {
+  play(() => {
+    friends = gather_for_match(["Ann"])
+    (ann, sending_away) = (friends.host(), Server.hosting.set_frog(friends.pond_id, false))
+    ann.send(Server.hosting.set_frog(friends.pond_id, true))
+    _ = friends.start()
+    expect ann.send(sending_away) fails e and e.kind is :invalid
+    play_out_with_frog(friends)
+    expect ann.send(sending_away) fails e and e.kind is :invalid
+    _ = ann.send(going_on(friends, 1))
+    expect ann.send(sending_away) fails e and e.kind is :invalid
+    play_out_with_frog(friends)
+    ann.send(sending_away)
   })
 }

@@ -88,26 +88,3 @@ test "a link that has been replaced says so" with test_tabs {
     expect joined("bo").open_tab("/join/{old_code}").has_text(css("h1"), "This link doesn't work")
   })
 }
-
-test "when the host leaves, whoever joined next takes over" with test_tabs {
-  play(() => {
-    friends = gather(["ann", "bo", "cy"])
-    tab = friends.host().open_tab(friends.address())
-    tab.click("Leave this pond")
-    tab.click("Leave")
-    expect tab.address() == "/" and tab.count(css(".pond-card")) == 0
-
-    pond = friends.named("bo").send(Server.ponds.one(friends.pond_id))
-    expect pond.is_host
-      and pond.people.map(it => (it.name, it.is_host)) == [("bo", true), ("cy", false)]
-  })
-}
-
-test "nobody can join a pond that everyone has left" {
-  play(() => {
-    friends = gather(["ann"])
-    code = friends.code()
-    friends.leave("ann")
-    expect joined("bo").send(Server.invitations.accept(code)) fails e and e.kind is :not_found
-  })
-}

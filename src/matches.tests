@@ -1,11 +1,11 @@
 // Starting a match, and going from one of its rounds to the next.
 import tasks
-import server/scenarios { move_clock }
+import server/scenarios { kill, move_clock, start }
 import ../share/grid { Square }
 import ./account { joined }
 import ./helpers/dice { load_dice }
 import ./helpers/friends { Friends, gather }
-import ./helpers/rivals { gather_for_match, going_on, play_out, spots_at }
+import ./helpers/rivals { gather_for_match, going_on, play_out, play_out_with_frog, spots_at }
 import ./hosting
 import ./main { play }
 import ./rounds
@@ -106,5 +106,30 @@ test "presses for the same round start it once, whether they race or come late" 
       expect friends.pond().latest_round == latest
       if latest == 2 { _ = friends.host().send(going_on(friends, 2)) }
     }
+  })
+}
+
+test "a match outlasts a restart, and the host can't end it or send the frog away" {
+  play(() => {
+    friends = gather_for_match(["Ann", "Bo", "Cy"])
+    (ann, id) = (friends.host(), friends.pond_id)
+    ann.send(Server.hosting.set_frog(id, true))
+    _ = friends.start()
+    play_out_with_frog(friends)
+    kill()
+    start([])
+
+    expect ann.send(friends.removing("Bo")) fails e
+      and e.message.starts_with("They're playing this match.")
+    expect ann.send(Server.hosting.set_frog(id, false)) fails e
+      and e.message == "The frog is playing this match. You can send it away afterward."
+    ann.send(Server.hosting.set_format(id, each(:single_round, :match)))
+    expect ann.send(Server.rounds.start(id)) fails e
+      and e.message == "A match is still being played."
+
+    expect tasks.map_index(2, i => friends.people[i + 1].send(going_on(friends, 1))) == [2, 2]
+    play_out_with_frog(friends)
+    expect friends.named("Cy").send(going_on(friends, 1)) == 2
+    expect friends.pond().latest_round == 2
   })
 }

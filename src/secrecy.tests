@@ -1,11 +1,12 @@
 // Scenes that look for a secret in everything that the server sends. Those that use `two_worlds`
 // are played twice, changing only the secret, and fail if any route sends an outsider anything
-// different. access.tests has one for a covered petal.
-import calls { Edit }
+// different.
+import calls { Edit, Seen }
 import server/scenarios { Reply, anonymous, as_user, checkpoint, move_clock }
 import server/two_worlds
 import ../share/grid
 import ../share/lilies { Lily }
+import ../share/round_view { Turn }
 import ./account { joined, mailed_code }
 import ./helpers/dice { load_dice }
 import ./helpers/friends { Friends, gather, playing, sample_folds }
@@ -13,8 +14,37 @@ import ./main { play }
 import ./ponds
 import ./reset
 import ./rounds
+import ./turns
 
 with scenarios
+
+test "only its author can tell what's on a covered petal" {
+  set_time_limit(5m)
+  two_worlds.run(play, worlds => {
+    (friends, stranger) = (playing(["ann", "bo", "cy"]), joined("mal"))
+    [author, second, third] = friends.order().map(name => friends.named(name)) else never
+    (left, skip) = (friends.folding(:pink, :left), friends.folding(:pink, :skip))
+    covering = Server.turns.fold(Seen.of(Turn { ..friends.round().turn, number: 2 }), :pink, :drift)
+    _ = worlds.secretly_either(
+      owner: author,
+      outsiders: [copy second, copy third, copy stranger],
+      () => {
+        author.send(left)
+        second.post_call(covering)
+      },
+      () => {
+        author.send(skip)
+        second.post_call(covering)
+      },
+    )
+
+    (floating, passing) = (friends.floating(), friends.passing())
+    for outsider in [second, third, stranger] {
+      _ = outsider.post_call(floating)
+      _ = outsider.post_call(passing)
+    }
+  })
+}
 
 fn start_with_second_spot(friends: Friends, spot: Text) -> Reply {
   load_dice(["A1", spot, "D1"])

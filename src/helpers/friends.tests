@@ -112,6 +112,11 @@ pub fn Friends.fold(self, lily: Lily, instruction: Instruction) {
   @next_player().send(@folding(lily, instruction))
 }
 
+// Has the others fold until it's this player's turn.
+pub fn Friends.play_until_turn_of(self, name: Str) {
+  while @order()[0] != name { @fold(:pink, :left) }
+}
+
 // The call that passes the current turn on.
 pub fn Friends.passing(self) -> ExportCall<()> { Server.turns.pass_on(Seen.of(@round().turn)) }
 

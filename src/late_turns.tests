@@ -1,21 +1,19 @@
-// What happens to a round when a player is slow, or leaves.
+// What the others may do once a turn's time is up: pass it on, or remove its player. breaks.tests
+// has the turns that last ten minutes.
 import tasks
 import test_tabs { css }
 import server/scenarios { becomes_true, move_clock, wait }
 import ../share/pace { Pace }
 import ./account { joined }
-import ./helpers/friends { Friends, gather, playing }
+import ./helpers/dice { load_dice }
+import ./helpers/friends { gather, playing }
+import ./helpers/rivals { gather_for_match, going_on, play_out, spots_at }
 import ./helpers/screens { clock }
 import ./hosting
 import ./main { play }
 import ./turns
 
 with scenarios
-
-// Has the others fold until it's this player's turn.
-fn play_until_turn_of(friends: Friends, name: Str) {
-  while friends.order()[0] != name { friends.fold(:pink, :left) }
-}
 
 test "a turn can be passed on once its time is up, and the next has a full time of its own" {
   play(() => {
@@ -54,7 +52,7 @@ test "the host can't hurry a round that has begun, and nobody else sets the pace
     hurrying = Server.hosting.set_pace(friends.pond_id, :brisk)
     expect friends.named("bo").send(hurrying) fails e and e.kind is :forbidden
     friends.host().send(hurrying)
-    play_until_turn_of(friends, "bo")
+    friends.play_until_turn_of("bo")
     move_clock(1h)
     expect friends.host().send(friends.passing()) fails e
       and e.message == "Their time isn't up yet."
@@ -90,7 +88,7 @@ test "if a late fold races two passes, just one of them counts" {
 test "the host can remove a player from a round only when that player's time is up" {
   play(() => {
     friends = playing(["ann", "bo", "cy"])
-    play_until_turn_of(friends, "bo")
+    friends.play_until_turn_of("bo")
     [remove_bo, remove_cy] = ["bo", "cy"].map(name => friends.removing(name)) else never
     expect friends.host().send(remove_bo) fails e and e.message.starts_with("They're playing")
     move_clock(1h)
@@ -100,54 +98,35 @@ test "the host can remove a player from a round only when that player's time is 
   })
 }
 
-test "a player who leaves keeps their petals in the round, and can't win it by coming back" {
+test "the host only removes a match's player whose time has run out, and a watcher at any time" {
   play(() => {
-    friends = playing(["ann", "bo", "cy"])
-    play_until_turn_of(friends, "bo")
-    friends.fold(:gold, :glide)
-    before = friends.round()
-    move_clock(1m)
-    friends.leave("bo")
-    friends.rejoin("bo")
+    friends = gather_for_match(["Ann", "Bo", "Cy"])
+    load_dice(spots_at([1, 2, 3]))
+    _ = friends.start()
+    play_out(friends)
+    [remove_bo, remove_cy] = ["Bo", "Cy"].map(name => friends.removing(name)) else never
+    refusal = "They're playing this match. You can remove them after it, or if their time runs out."
 
-    after = friends.round()
-    expect after.lilies == before.lilies and after.players == before.players[..2]
-    expect after.turn == before.turn and after.deadline == before.deadline
-  })
-}
+    move_clock(240h)
+    expect friends.host().send(each(remove_bo, remove_cy)) fails e and e.message == refusal
+    _ = friends.host().send(going_on(friends, 1))
+    expect friends.host().send(remove_bo) fails e and e.message == refusal
+    move_clock(10m)
+    expect friends.host().send(remove_cy) fails e and e.message == refusal
+    friends.host().send(remove_bo)
 
-test "leaving after the opening doesn't change who won" {
-  play(() => {
-    friends = playing(["ann", "bo"])
-    friends.finish()
-    before = friends.round()
-    friends.leave("bo")
-    expect friends.round() == before
-  })
-}
-
-test "a round with one player left is called off, and keeps its secrets" with test_tabs {
-  play(() => {
-    friends = playing(["ann", "bo"])
-    play_until_turn_of(friends, "bo")
-    friends.fold(:gold, :glide)
-    friends.fold(:gold, :left)
-    tab = friends.round_tab("ann")
-    friends.leave("bo")
-    expect becomes_true(2s, () => tab.is_visible("Round 1 was called off"))
-    expect friends.round().lily(:gold).petals[0].instruction is none
-    expect friends.host().send(friends.folding(:white, :left)) fails e
-      and e.message == "This round is over."
-
-    friends.admit(joined("cy"))
-    expect friends.start() == 2
+    friends.rejoin("Bo")
+    play_out(friends)
+    _ = friends.host().send(going_on(friends, 2))
+    expect friends.order() == ["Cy", "Ann"]
+    friends.host().send(remove_bo)
   })
 }
 
 test "the page offers to pass a turn on when its time is up" with test_tabs {
   play(() => {
     friends = playing(["ann", "bo"])
-    play_until_turn_of(friends, "bo")
+    friends.play_until_turn_of("bo")
     (host, slow) = (friends.round_tab("ann"), friends.round_tab("bo"))
     wait(110s)
     expect not host.is_visible("Pass the turn on") and not host.is_visible("Remove bo")
@@ -156,57 +135,5 @@ test "the page offers to pass a turn on when its time is up" with test_tabs {
     wait(1s)
     host.click("Pass the turn on")
     expect host.is_visible("Your turn") and clock(host) == "2:00 left"
-  })
-}
-
-// Waits until this much of the current turn is left.
-fn wait_until_left(friends: Friends, left: Duration) {
-  deadline = friends.round().deadline
-  wait(deadline - left - Clock.now())
-}
-
-test "a brisk turn counts down its seconds, and the next begins afresh" with test_tabs {
-  play(() => {
-    friends = playing(["ann", "bo"])
-    tab = friends.round_tab("ann")
-    for (left, reading) in [(107s, "1:47"), (106.1s, "1:47"), (105.9s, "1:46"), (5.5s, "0:06")] {
-      wait_until_left(friends, left)
-      expect clock(tab) == "{reading} left"
-    }
-
-    friends.fold(:pink, :drift)
-    expect becomes_true(1s, () => clock(tab) == "2:00 left")
-    wait_until_left(friends, 59.5s)
-    expect clock(tab) == "1:00 left"
-  })
-}
-
-test "a leisurely turn only counts down its last two minutes" with test_tabs {
-  play(() => {
-    friends = gather(["ann", "bo"])
-    friends.host().send(Server.hosting.set_pace(friends.pond_id, :leisurely))
-    _ = friends.start()
-    tab = friends.round_tab("ann")
-    expect clock(tab) == "Time runs out in 23 hours"
-
-    tab.close()
-    move_clock(24h - 3m)
-    later = friends.round_tab("ann")
-    wait_until_left(friends, 120.5s)
-    expect clock(later) == "Time runs out in 2 minutes"
-    wait(1s)
-    expect clock(later) == "2:00 left"
-  })
-}
-
-test "only the server says that time is up" with test_tabs {
-  play(() => {
-    friends = playing(["ann", "bo"])
-    tab = friends.round_tab(friends.order()[1])
-    tab.set_network(:offline)
-    wait(130s)
-    expect clock(tab) == "0:00 left"
-    tab.set_network(:ok)
-    expect becomes_true(40s, () => tab.is_visible("Pass the turn on"))
   })
 }
