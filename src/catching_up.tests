@@ -3,6 +3,7 @@ import test_tabs { BrowserTab, css }
 import server/scenarios { becomes_true, kill, move_clock, start, wait }
 import ../share/lilies { Lily }
 import ./account { joined }
+import ./helpers/crowd { crowded_pond }
 import ./helpers/dice { load_dice }
 import ./helpers/friends { Friends, gather, rename, sample_folds, sample_spots }
 import ./helpers/rivals { gather_for_match, going_on, spots_at }
@@ -205,6 +206,8 @@ test "the list goes when its round is called off" {
   })
 }
 
+// ## Layout
+
 test "at 1280 by 800 a list of five is in view, and no button has moved to make room for it" {
   set_time_limit(2m)
   play(() => {
@@ -219,5 +222,23 @@ test "at 1280 by 800 a list of five is in view, and no button has moved to make 
     box = tab.bounding_box(css(".catch-up"))
     expect box.y + box.height <= 800.0 and not box.overlaps(tab.bounding_box(css(".board")))
     expect tab.bounding_boxes(buttons) == before
+  })
+}
+
+test "on a phone, the longest list of new petals follows the first screen, before the scorecard" {
+  set_time_limit(2m)
+  play(() => {
+    friends = crowded_pond(:match)
+    for (lily, instruction) in sample_folds[14..17] { friends.fold(lily, instruction) }
+    watcher = friends.names[5]
+    friends.leave(watcher)
+    friends.rejoin(watcher)
+    tab = friends.phone_tab(watcher)
+    expect tab.count(css(".catch-up li")) == 17 and not tab.overflows_horizontally(css("html"))
+    (list, card) = (tab.bounding_box(css(".catch-up")), tab.bounding_box(css(".scorecard-panel")))
+    expect list.y >= 800.0 and card.y >= list.y + list.height
+
+    tab.hover(css(".catch-up li:last-child"))
+    expect 0.0 <= tab.bounding_box(css(".catch-up li:last-child")).y < 800.0
   })
 }

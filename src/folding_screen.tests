@@ -1,8 +1,10 @@
 // The screen on which a round is played.
 import test_tabs { BrowserTab, css, role }
-import server/scenarios { becomes_true, wait }
+import server/scenarios { becomes_true, move_clock, wait }
+import ../share/format { Format }
 import ../share/lilies { Lily }
 import ./account { joined }
+import ./helpers/crowd { crowded_pond }
 import ./helpers/friends { gather, playing, sample_folds }
 import ./main { play }
 
@@ -193,5 +195,72 @@ test "a guess is still shown if the device has no room for it" {
     tab.click("Guess pink petal 1")
     tab.click(role(:menuitemradio, "Turn around"))
     expect words(tab, :pink) == ["Left", "Around?"]
+  })
+}
+
+// ## Layout
+
+test "the innermost petal's heading ends over it, at any width" {
+  set_time_limit(2m)
+  play(() => {
+    tab = playing(["Ann", "Bo"]).round_tab("Ann")
+    if each(false, true) { tab.visit("/how-to-play") }
+    for width in [844, 340, 390, 500, 700, 895, 896, 1280, 1920] {
+      tab.resize(width, 800)
+      words = tab.bounding_box(css(".direction span", text: "Innermost, opens last"))
+      sixth = tab.bounding_box(css(".petals.lily-pink li:nth-child(6)"))
+      gap = (words.x + words.width) - (sixth.x + sixth.width)
+      expect (width, gap.abs() < 4.0) == (width, true)
+    }
+  })
+}
+
+// The pond is large enough to read, and it and each of a turn's buttons are wholly in view, with
+// none over another.
+fn expect_turn_fits(tab: BrowserTab) {
+  boxes = tab.bounding_boxes(css(".board, .lily-card, .picker button, .fold"))
+  expect boxes.size == 1 + 3 + 7 + 1 and boxes[0].height >= 200.0
+  expect tab.bounding_box(css("h1")).y >= 0.0  // It hasn't scrolled.
+  for i, box in boxes {
+    expect box.x >= 0.0 and box.x + box.width <= 390.0 and box.y + box.height <= 800.0
+    expect box.height >= 40.0 and not boxes[..i].any(other => other.overlaps(box))
+  }
+}
+
+test "on a phone, the pond stays in view while a player chooses and folds" {
+  set_time_limit(2m)
+  play(() => {
+    friends = crowded_pond(each(Format.all))
+    (tab, host) = (friends.phone_tab(friends.order()[0]), friends.phone_tab(friends.names[0]))
+    for choice in [
+      "White lily",
+      "Skip the next petal",
+      "Fold “Skip the next petal” around the white lily",
+    ] {
+      expect_turn_fits(tab)
+      tab.tap(choice)
+    }
+
+    expect friends.round().petal_count() == 15
+
+    // The banner is at its tallest for a host who may remove a late player.
+    if friends.order()[0] == friends.names[0] { friends.fold(:white, :left) }
+    move_clock(2m)
+    expect becomes_true(5s, () => host.is_visible("Pass the turn on"))
+    expect_turn_fits(host)
+  })
+}
+
+test "on a phone, a turn of ten minutes fits too, from its start to its end" {
+  set_time_limit(2m)
+  play(() => {
+    friends = crowded_pond(:match, petals: 0)
+    if friends.order()[0] == friends.names[0] { friends.fold(:white, :left) }
+    tabs = [friends.phone_tab(friends.order()[0]), friends.phone_tab(friends.names[0])]
+    expect friends.round().deadline > Clock.now() + 9m
+    for tab in tabs { expect_turn_fits(tab) }
+    move_clock(10m)
+    expect becomes_true(5s, () => tabs[1].is_visible("Pass the turn on"))
+    for tab in tabs { expect_turn_fits(tab) }
   })
 }

@@ -29,8 +29,10 @@ fn fold_last_petal(friends: Friends) { friends.fold(:white, :left) }
 fn scroll(tab: BrowserTab, pixels: F64) { tab.scroll_by(css(".shell > header"), 0.0, pixels) }
 fn top_of_page(tab: BrowserTab) -> F64 { tab.bounding_box(css("main")).y }
 
-// The scorecard, and the champion if there should be one, are wholly in view below the top bar.
+// The page isn't scrolled past its heading. The scorecard, and the champion if there should be one,
+// are wholly in view below the top bar.
 fn expect_result_in_view(tab: BrowserTab, has_champion: Bool) {
+  expect tab.bounding_box(css("h1")).y >= 0.0
   bar = tab.bounding_box(css(".shell > header"))
   boxes = tab.bounding_boxes(css(".champion, .scorecard-panel"))
   expect boxes.size == if has_champion { 2 } else { 1 }
@@ -38,6 +40,27 @@ fn expect_result_in_view(tab: BrowserTab, has_champion: Bool) {
     expect box.y >= bar.y + bar.height and box.y + box.height <= 800.0
     expect box.x >= 0.0 and box.x + box.width <= 1280.0
   }
+}
+
+test "once the lilies have landed, the whole scorecard is in view, and at last the champion" {
+  set_time_limit(2m)
+  play(() => {
+    longest = ["a", "b", "c"].map(letter => "{letter}{"w".repeat(29)}")
+    (names, distances): (List<Text>, List<Int>) = each(
+      (["Ann", "Bo", "Cy"], [1, 2, 3]),
+      (longest, [1, 1, 2]),
+      (["Ann", "Bo", "Cy", "Di", "Ed", "Flo"], [1, 1, 2, 2, 3, 3]),
+    )
+    friends = gather_for_match(names)
+    play_match(friends, List.filled(names.size, distances))
+    tab = friends.named(names[2]).open_tab("{friends.address()}/rounds/1")
+    tab.click("To the end")
+    expect_result_in_view(tab, false)
+
+    tab.click("Go to round {names.size}")
+    expect becomes_true(1m, () => tab.is_visible("Replay"))
+    expect_result_in_view(tab, true)
+  })
 }
 
 test "the result comes into view as the lilies land, and the page can then be scrolled" {

@@ -2,8 +2,9 @@
 import test_tabs { BrowserTab, css }
 import server/scenarios { becomes_true, wait }
 import ./account { joined }
+import ./helpers/crowd { crowded_pond }
 import ./helpers/dice { load_dice }
-import ./helpers/friends { playing }
+import ./helpers/friends { playing, sample_folds }
 import ./helpers/rivals { gather_for_match, going_on, play_match, play_out, spots_at }
 import ./helpers/screens { rows }
 import ./hosting
@@ -51,46 +52,6 @@ test "a round's screen only adds that round, and names the champion, once the li
         == ["Ann | 1 | . | . | 1", "Bo | 2 | . | . | 2", "You | 4 | . | . | 4"]
       and ending(tab) == []
     expect tab.texts(css(".verdict h2")) == ["Ann wins the round"]
-  })
-}
-
-// Whether it's wholly in a window of 1280 by 800 that hasn't scrolled.
-fn is_in_view(tab: BrowserTab, selector: Str) -> Bool {
-  tab.bounding_box(css("h1")).y >= 0.0
-    and tab.bounding_boxes(css(selector)).all(box => box.y + box.height <= 800.0)
-}
-
-test "once the lilies have landed, the whole scorecard is in view, and at last the champion" {
-  set_time_limit(2m)
-  play(() => {
-    longest = ["a", "b", "c"].map(letter => "{letter}{"w".repeat(29)}")
-    (names, distances): (List<Text>, List<Int>) = each(
-      (["Ann", "Bo", "Cy"], [1, 2, 3]),
-      (longest, [1, 1, 2]),
-      (["Ann", "Bo", "Cy", "Di", "Ed", "Flo"], [1, 1, 2, 2, 3, 3]),
-    )
-    friends = gather_for_match(names)
-    play_match(friends, List.filled(names.size, distances))
-    tab = friends.named(names[2]).open_tab("{friends.address()}/rounds/1")
-    tab.click("To the end")
-    expect is_in_view(tab, ".scorecard-panel")
-
-    tab.click("Go to round {names.size}")
-    expect becomes_true(1m, () => tab.is_visible("Replay"))
-    expect is_in_view(tab, ".scorecard-panel") and is_in_view(tab, ".champion")
-  })
-}
-
-test "a scorecard's columns are spread across it" {
-  set_time_limit(2m)
-  play(() => {
-    friends = gather_for_match(["Ann", "Bo", "Cy"])
-    play_match(friends, [[1, 2, 3]])
-    for tab in [friends.round_tab("Ann"), friends.scores_tab("Ann")] {
-      width = tab.bounding_box(css(".scorecard table")).width
-      columns = tab.bounding_boxes(css(".scorecard thead th"))
-      expect columns.size == 5 and columns.all(box => width / 8.0 <= box.width <= width / 3.0)
-    }
   })
 }
 
@@ -227,5 +188,55 @@ test "the scores have a match's scorecard from its start, and older matches on l
     tab.click(css(".matches nav button", text: "2"))
     expect tab.texts(css(".matches a")) == ["Match 1, from round 1"]
     expect rows(tab, "scorecard") == ["You | – | . | 0", "Bo | – | . | Left"]
+  })
+}
+
+// ## Layout
+// result_in_view.tests has what must be in view at 1280 by 800.
+
+test "a scorecard's columns are spread across it" {
+  set_time_limit(2m)
+  play(() => {
+    friends = gather_for_match(["Ann", "Bo", "Cy"])
+    play_match(friends, [[1, 2, 3]])
+    for tab in [friends.round_tab("Ann"), friends.scores_tab("Ann")] {
+      width = tab.bounding_box(css(".scorecard table")).width
+      columns = tab.bounding_boxes(css(".scorecard thead th"))
+      expect columns.size == 5 and columns.all(box => width / 8.0 <= box.width <= width / 3.0)
+    }
+  })
+}
+
+// Every cell is within the screen's width, and only a name may be cut short.
+fn expect_scorecard_fits(tab: BrowserTab) {
+  cells = tab.bounding_boxes(css(".scorecard tr > *"))
+  expect cells.size == 7 * 8 and cells.all(box => box.x >= 0.0 and box.x + box.width <= 390.0)
+  expect cells[0].width >= 90.0 and cells.all(box => box.width >= 28.0)
+  expect not tab.overflows_horizontally(css(".scorecard > *"))
+}
+
+test "a scorecard of six is readable on a phone" {
+  set_time_limit(2m)
+  play(() => {
+    friends = crowded_pond(:match)
+    tab = friends.phone_tab(friends.names[0])
+    expect_scorecard_fits(tab)
+
+    // During a turn it's below the first screen, and can be scrolled to.
+    expect tab.bounding_box(css(".scorecard")).y >= 800.0
+    tab.hover(css(".scorecard-panel small"))
+    expect 0.0 <= tab.bounding_box(css(".scorecard-panel small")).y < 800.0
+
+    for (lily, instruction) in sample_folds[14..] { friends.fold(lily, instruction) }
+    for after in 2..6 {
+      _ = friends.host().send(going_on(friends, after))
+      friends.finish()
+    }
+
+    tab.visit("{friends.address()}/scores")
+    expect_scorecard_fits(tab)
+    tab.visit("{friends.address()}/rounds/6")
+    tab.click("To the end")
+    expect_scorecard_fits(tab)
   })
 }

@@ -1,6 +1,7 @@
 import test_tabs { css }
 import server/scenarios
 import ./account { joined }
+import ./helpers/crowd { crowded_pond }
 import ./helpers/dice { load_dice }
 import ./helpers/friends { gather, playing, sample_folds, sample_spots }
 import ./helpers/screens { rows }
@@ -87,5 +88,35 @@ test "past rounds are sorted by their steps, with those won by default last" wit
     expect rows(tab, "past-rounds") == [third, second, first]
     tab.click("Yours")
     expect rows(tab, "past-rounds") == [second, third, first]
+  })
+}
+
+// ## Layout
+
+test "the longest names leave Matches won in view" with test_tabs {
+  set_time_limit(2m)
+  play(() => {
+    tab = crowded_pond(:match).scores_tab("a{"w".repeat(29)}")
+    for width in [800, 1000, 1200] {
+      tab.resize(width, 800)
+      (card, heading) =
+        (tab.bounding_box(css(".standings")), tab.bounding_box(css(".standings th:last-child")))
+      expect heading.x + heading.width <= card.x + card.width
+    }
+  })
+}
+
+test "the standings don't break a first name, at any width" with test_tabs {
+  set_time_limit(2m)
+  play(() => {
+    friends =
+      playing(["Al", "Bartholomew", "Christopher", "Maximiliano", "Mohammedreza", "Gwendolyn"])
+    friends.finish()
+    tab = friends.scores_tab("Al")
+    for width in [1280, 390, 600, 844, 1000, 1150, 1200, 1920] {
+      tab.resize(width, 800)
+      heights = tab.bounding_boxes(css(".standings .name")).map(box => box.height)
+      expect (width, heights.max()) == (width, heights.min())
+    }
   })
 }

@@ -1,7 +1,7 @@
 // Helpers for scenes in which several friends meet at a pond. Those that return an ExportCall leave
 // it to the scene to choose who sends it, and when.
 import calls { Edit, ExportCall, Seen }
-import test_tabs { BrowserTab }
+import test_tabs { BrowserTab, open_blank_tab }
 import server/scenarios { TestClient }
 import ../../share/instruction { Instruction }
 import ../../share/lilies { Lily, first_arrangement }
@@ -123,6 +123,16 @@ pub fn Friends.passing(self) -> ExportCall<()> { Server.turns.pass_on(Seen.of(@r
 // Opens the latest round's screen.
 pub fn Friends.round_tab(self, name: Str) -> BrowserTab {
   @named(name).open_tab("{@address()}/rounds/{@pond().latest_round}")
+}
+
+// The same, on a phone of 390 by 800 with a touch screen.
+pub fn Friends.phone_tab(self, name: Str) -> BrowserTab {
+  @round_tab(name).close()  // This signs their browser in.
+  tab = open_blank_tab(browser: name)
+  tab.add_touch_screen()
+  tab.resize(390, 800)
+  tab.visit("{@address()}/rounds/{@pond().latest_round}")
+  tab
 }
 
 pub fn Friends.scores_tab(self, name: Str) -> BrowserTab {
