@@ -58,6 +58,18 @@ test "signing in takes the right password, which its owner can change" with scen
   })
 }
 
+test "signing out clears every tab" with scenarios, test_tabs {
+  play(() => {
+    tab = open_tab("/")
+    join_by_form(tab, "ann")
+    expect tab.is_visible("Your ponds")
+    other = open_tab("/")
+    other.click("ann's menu")
+    other.click("Sign out")
+    expect tab.is_visible("Sign in") and not tab.is_visible("Your ponds")
+  })
+}
+
 test "nobody joins without the code that was mailed to their address" with scenarios {
   play(() => {
     since = checkpoint()

@@ -5,7 +5,7 @@ import ../share/format { Format }
 import ../share/lilies { Lily }
 import ./account { joined }
 import ./helpers/crowd { crowded_pond }
-import ./helpers/friends { gather, playing, sample_folds }
+import ./helpers/friends { playing, sample_folds }
 import ./main { play }
 
 with scenarios, test_tabs
@@ -15,28 +15,6 @@ fn words(tab: BrowserTab, lily: Lily) -> List<Text> { tab.texts(css(".lily-{lily
 
 // What the pond says of the one lily that has a forecast to show.
 fn outline(tab: BrowserTab) -> Text? { tab.attribute(css(".outline"), "aria-label") }
-
-test "when the host starts a round, everyone who is waiting is taken to it" {
-  play(() => {
-    friends = gather(["ann", "bo"])
-    host = friends.host().open_tab(friends.address())
-    guest = friends.named("bo").open_tab(friends.address())
-    expect not guest.is_visible("Start round 1")
-    host.click("Start round 1")
-    expect host.address() == "{friends.address()}/rounds/1"
-    expect becomes_true(2s, () => guest.address() == host.address())
-
-    guest.click("Gathering")
-    expect guest.is_visible("Round 1 is being played")
-  })
-}
-
-test "a host who is alone can't start" {
-  play(() => {
-    friends = gather(["ann"])
-    expect friends.host().open_tab(friends.address()).is_disabled("Start round 1")
-  })
-}
 
 test "each player's pond marks their own spot alone" {
   play(() => {

@@ -2,6 +2,7 @@
 import tasks
 import server/scenarios { kill, move_clock, start }
 import ../share/grid { Square }
+import ../share/pace { Pace }
 import ./account { joined }
 import ./helpers/dice { load_dice }
 import ./helpers/friends { Friends, gather }
@@ -12,10 +13,10 @@ import ./rounds
 
 with scenarios
 
-// Whether the round that has just begun is brisk, and where its pink lily is.
-fn pace_and_pink(friends: Friends) -> (Bool, Text) {
+// The latest round's pace, and where its pink lily begins.
+fn pace_and_pink(friends: Friends) -> (Pace, Text) {
   round = friends.round()
-  (round.deadline <= Clock.now() + 10m, round.lily(:pink).start.square.name())
+  (round.pace, round.lily(:pink).start.square.name())
 }
 
 test "the order moves round, and what the host changes waits until the match is over" {
@@ -30,12 +31,12 @@ test "the order moves round, and what the host changes waits until the match is 
     friends.host().send(Server.hosting.set_pace(friends.pond_id, :leisurely))
     for (after, order) in [(1, "Ann Cy Bo"), (2, "Cy Bo Ann")] {
       expect friends.named("Cy").send(going_on(friends, after)) == after + 1
-      expect friends.order().join(" ") == order and pace_and_pink(friends) == (true, "B3")
+      expect friends.order().join(" ") == order and pace_and_pink(friends) == (:brisk, "B3")
       play_out(friends)
     }
 
     expect friends.host().send(going_on(friends, 3)) fails e and e.message == "This match is over."
-    expect friends.start() == 4 and pace_and_pink(friends) == (false, "D4")
+    expect friends.start() == 4 and pace_and_pink(friends) == (:leisurely, "D4")
   })
 }
 

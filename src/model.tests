@@ -265,10 +265,10 @@ fn Game.step(edit self, action: Action) {
     :play_on(count, seed) => {
       var rng = random.new(seed)
       for _ in 0..count {
-        now = copy @rounds[last]
-        if not now.is_on() { break }
-        roomy = Lily.all.filter(lily => now.lilies[Int(lily)].size < 6)
-        @fold(now.players[0], roomy[rng.below(roomy.size)], Instruction.all[rng.below(7)])
+        latest = copy @rounds[last]
+        if not latest.is_on() { break }
+        roomy = Lily.all.filter(lily => latest.lilies[Int(lily)].size < 6)
+        @fold(latest.players[0], roomy[rng.below(roomy.size)], Instruction.all[rng.below(7)])
       }
     }
     :pass_on(person) => {

@@ -76,18 +76,6 @@ test "a hidden tab's title says when it's your turn" with test_tabs {
   })
 }
 
-test "signing out clears every tab" with test_tabs {
-  play(() => {
-    tab = open_tab("/")
-    join_by_form(tab, "ann")
-    expect tab.is_visible("Your ponds")
-    other = open_tab("/")
-    other.click("ann's menu")
-    other.click("Sign out")
-    expect tab.is_visible("Sign in") and not tab.is_visible("Your ponds")
-  })
-}
-
 test "a hidden tab that's still on the last round says when it's your turn in the next"
     with test_tabs {
   play(() => {
