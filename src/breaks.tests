@@ -1,11 +1,13 @@
 // A break between a match's rounds, and the longer first turns that follow one.
 import test_tabs { css }
-import server/scenarios { becomes_true, kill, move_clock, start }
+import server/scenarios { becomes_true, kill, move_clock, start, wait }
 import ../share/pace { Pace }
 import ./account { joined }
 import ./helpers/dice { load_dice }
 import ./helpers/friends { Friends }
-import ./helpers/rivals { gather_for_match, going_on, play_match, play_out, spots_at }
+import ./helpers/rivals {
+  gather_for_match, going_on, play_match, play_out, play_out_with_frog, spots_at,
+}
 import ./hosting
 import ./main { play }
 
@@ -102,6 +104,28 @@ test "each player who stays has one longer turn in each later round, whoever lea
       expect turn(friends) == next
       friends.fold(:pink, :left)
     }
+  })
+}
+
+test "the frog takes no break, and leaves its rival their ten minutes" with test_tabs {
+  play(() => {
+    friends = gather_for_match(["Ann"])
+    friends.host().send(Server.hosting.set_frog(friends.pond_id, true))
+    load_dice(spots_at([1, 2]))
+    _ = friends.start()
+    expect friends.order() == ["Ann", "Frog"]
+    play_out_with_frog(friends)
+
+    tab = friends.round_tab("Ann")
+    tab.click("To the end")
+    pressed = Clock.now()
+    tab.click("Next round")
+    expect tab.is_visible("Frog is folding")
+    wait(pressed + 2s - Clock.now())
+    expect friends.round().petal_count() == 0
+    wait(pressed + 4s - Clock.now())
+    expect friends.round().petal_count() == 1 and friends.order()[0] == "Ann"
+    expect pressed + 2s < friends.round().deadline - 10m < pressed + 4s
   })
 }
 

@@ -3,9 +3,10 @@ import test_tabs { BrowserTab, css, role }
 import server/scenarios { becomes_true, move_clock, wait }
 import ../share/format { Format }
 import ../share/lilies { Lily }
-import ./account { joined }
+import ./account { joined, sign_in_by_form }
 import ./helpers/crowd { crowded_pond }
-import ./helpers/friends { playing, sample_folds }
+import ./helpers/dice { load_dice }
+import ./helpers/friends { gather, playing, sample_folds, sample_spots }
 import ./main { play }
 
 with scenarios, test_tabs
@@ -124,6 +125,33 @@ test "a player tries out a plan and a guess, which they still have after a reloa
 
     tab.reload()
     expect words(tab, :pink) == ["Glide", "Drift?"]
+  })
+}
+
+test "a guess is erased by signing out, and by No guess" {
+  play(() => {
+    friends = gather(["Ann", "Bo"])
+    load_dice(sample_spots)
+    _ = friends.start()
+    friends.fold(:pink, :drift)
+    friends.fold(:pink, :left)
+    tab = friends.round_tab("Bo")
+    tab.click("Guess pink petal 1")
+    tab.click(role(:menuitemradio, "Turn around"))
+    expect words(tab, :pink) == ["Left", "Around?"]
+
+    tab.click("Bo's menu")
+    tab.click("Sign out")
+    sign_in_by_form(tab, "Bo", "a-password")
+    tab.click("Mill Pond")
+    expect words(tab, :pink) == ["Left", "?"]
+
+    tab.click("Guess pink petal 1")
+    tab.click(role(:menuitemradio, "Turn around"))
+    tab.click("Your guess at pink petal 1: Turn around")
+    tab.click(role(:menuitemradio, "No guess"))
+    tab.reload()
+    expect words(tab, :pink) == ["Left", "?"]
   })
 }
 

@@ -27,3 +27,20 @@ test "a host who is alone can't start" {
     expect friends.host().open_tab(friends.address()).is_disabled("Start round 1")
   })
 }
+
+test "the host and a guest are each told of the pace and the match that the host chose" {
+  play(() => {
+    friends = gather(["Ann", "Bo"])
+    [ann, bo] = friends.people.map(person => person.open_tab(friends.address())) else never
+    ann.click("Leisurely")
+    ann.click("Match")
+    for tab in [ann, bo] {
+      expect becomes_true(2s, () => tab.is_visible("A match, from round 1"))
+    }
+
+    expect ann.is_visible("Up to a day a turn, with a round for each player")
+    expect bo.is_visible(
+      "The host is floating the lilies. You'll be dealt a secret spot when the round starts, and will have a day a turn."
+    )
+  })
+}

@@ -3,6 +3,7 @@ import test_tabs { css, open_tab }
 import server/scenarios { anonymous, becomes_true }
 import ./account { join_by_form, joined }
 import ./helpers/friends { gather }
+import ./hosting
 import ./main { play }
 import ./ponds
 
@@ -32,6 +33,24 @@ test "accepting twice takes one seat" {
     friends = gather(["ann", "bo"])
     friends.admit(friends.named("bo"))
     expect friends.pond().people.map(person => person.name) == ["ann", "bo"]
+  })
+}
+
+test "a full pond's link offers a member the way in, and a newcomer a seat once one is free"
+    with test_tabs {
+  play(() => {
+    friends = gather(["Ann", "Bo", "Cy", "Di", "Ed"])
+    friends.host().send(Server.hosting.set_frog(friends.pond_id, true))
+    (link, full) = ("/join/{friends.code()}", "This pond is full. You can join if someone leaves.")
+    flo = joined("Flo").open_tab(link)
+    expect flo.is_visible("Ann, Bo, Cy, Di, Ed and Frog are there.")
+    expect flo.is_visible(full) and not flo.is_visible("Join this pond")
+
+    bo = friends.named("Bo").open_tab(link)
+    expect bo.is_visible("Go to the pond") and not bo.is_visible(full)
+
+    friends.leave("Ed")
+    expect becomes_true(2s, () => flo.is_visible("Join this pond")) and not flo.is_visible(full)
   })
 }
 

@@ -5,7 +5,7 @@ import test_tabs { css }
 import server/scenarios { becomes_true, move_clock }
 import ./account { joined }
 import ./helpers/dice { load_dice }
-import ./helpers/friends { gather, playing, sample_folds, sample_spots }
+import ./helpers/friends { Friends, gather, playing, sample_folds, sample_spots }
 import ./helpers/rivals { gather_for_match, going_on, play_out, spots_at }
 import ./helpers/screens { rows }
 import ./hosting
@@ -15,6 +15,29 @@ import ./ponds
 import ./rounds
 
 with scenarios
+
+// What the dialog says to someone who presses "Leave this pond", and then stays.
+fn warning(friends: Friends, name: Str) -> List<Text> {
+  tab = friends.named(name).open_tab(friends.address())
+  tab.click("Leave this pond")
+  lines = tab.texts(css("dialog p"))
+  tab.click("Cancel")
+  lines
+}
+
+test "whoever is about to leave is told what they would lose" with test_tabs {
+  play(() => {
+    friends = gather(["Ann", "Bo"])
+    expect warning(friends, "Bo") == ["You'll need its link to come back."]
+    _ = friends.start()
+    expect warning(friends, "Bo")
+      == ["You'll give up this round. Your petals will stay where they are."]
+
+    friends.leave("Bo")
+    friends.host().send(Server.hosting.set_frog(friends.pond_id, true))
+    expect warning(friends, "Ann") == ["Nobody else is here, so the pond will close for good."]
+  })
+}
 
 // ## Between rounds
 

@@ -1,6 +1,7 @@
 // The screen on which a round's lilies open.
 import test_tabs { BrowserTab, css }
 import server/scenarios { becomes_true, wait }
+import ../share/lilies { Lily }
 import ./helpers/dice { load_dice }
 import ./helpers/friends { gather, playing, sample_folds, sample_spots }
 import ./helpers/screens { drawn_at }
@@ -36,6 +37,27 @@ test "the last fold starts the opening for everyone, which runs from newest to o
     tab.click("Play")
     wait(30s)
     expect tab.is_visible("Replay") and tab.texts(css(".landing small")) == ["E2", "F4", "B6"]
+  })
+}
+
+test "the commentary names the lily that's opening, and whose petal did what" {
+  play(() => {
+    friends = gather(["Ann", "Bo"])
+    load_dice(sample_spots)
+    _ = friends.start()
+    for i in 0..18 {
+      friends.fold(Lily.all[i % 3], if i == 0 { :skip } else { :left })
+    }
+
+    tab = friends.round_tab("Ann")
+    for (opened, heading, line) in [
+      ("1", "The pink lily opens", "Bo's petal: Turn left. It faces north."),
+      ("6", "The pink lily opens", "Your petal: Skip the next petal. There's none left to skip."),
+      ("7", "The gold lily opens", "Your petal: Turn left. It faces east."),
+    ] {
+      tab.type("Petals opened", opened)
+      expect tab.texts(css(".banner h2")) == [heading] and commentary(tab) == line
+    }
   })
 }
 
@@ -109,6 +131,19 @@ test "the placings call a lily that lands on a spot a bullseye" {
     tab.click("To the end")
     expect tab.texts(css(".placings small"))
       == ["B6, Bullseye", "D1, 2 steps away", "A1, 5 steps away"]
+  })
+}
+
+test "a long name is cut short on its spot, and is whole in the placings" {
+  play(() => {
+    friends = playing(["Ann", "Bartholomew", "Benedict"])
+    friends.finish()
+    tab = friends.round_tab("Ann")
+    tab.click("To the end")
+
+    // The marks around the shortened name are its isolation, and aren't drawn.
+    expect tab.texts(css(".spot-label")).sorted() == ["Benedict", "You", "\u{2068}Barthol…\u{2069}"]
+    expect tab.texts(css(".placings strong")).sorted() == ["Bartholomew", "Benedict", "You"]
   })
 }
 

@@ -65,6 +65,25 @@ test "the pond where it's your turn is listed first, and its card leads to the r
   })
 }
 
+test "a card leads to a round that has opened, and to the gathering if it was called off"
+    with test_tabs {
+  play(() => {
+    friends = playing(["Ann", "Bo"])
+    friends.finish()
+    tab = friends.host().open_tab("/")
+    expect tab.texts(css(".pond-card .badge")) == ["Round 1 has opened"]
+    tab.click("Mill Pond")
+    expect tab.address() == "{friends.address()}/rounds/1"
+
+    _ = friends.start()
+    friends.leave("Bo")
+    tab.visit("/")
+    expect tab.texts(css(".pond-card .badge")) == ["Round 2 was called off"]
+    tab.click("Mill Pond")
+    expect tab.address() == friends.address()
+  })
+}
+
 test "a hidden tab's title says when it's your turn" with test_tabs {
   play(() => {
     friends = playing(["ann", "bo"])
