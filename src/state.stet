@@ -121,197 +121,18 @@ pub State is saved_state.Stored {
   // This runs after every change, whichever mutation, job or sign-up made it. If a rule is broken,
   // nothing is saved.
   fn rules(before: State, after: State, edit tx: saved_state.Tx) {
-    // A new table won't compile until it's listed here.
-    State { names, ponds, rounds, spots, petals, tallies, parting_names, matches } = after
+    // A new table won't compile until it's listed here. Each group of rules is further down.
+    State { names: _, ponds, rounds, spots: _, petals: _, tallies, parting_names: _, matches } =
+      after
 
-    only_own_name = names.all_changes(before.names, (user_id, _, _) => user_id == tx.user_id)
-    kept_only_own_name = tx.keeps_rule("nobody sets another person's name", only_own_name)
-    proved require kept_only_own_name
+    keep_name_rules(before, after, edit tx)
+    keep_pond_rules(before, after, edit tx)
+    keep_secret_rules(before, after, edit tx)
+    keep_round_rules(before, after, edit tx)
+    keep_match_rules(before, after, edit tx)
 
-    // Those who already had such a name keep it, so this can't be a part of UserName.
-    names_are_free =
-      names.all_new_values(before.names, name => name, name => not rules.is_the_games_name(name))
-    kept_names_are_free = tx.keeps_rule("nobody takes a name that the game uses", names_are_free)
-    proved require kept_names_are_free
-
-    host_is_in_charge = ponds.all_changes(before.ponds, (_, old_pond, new_pond) => {
-      rules.may_change_pond(tx.user_id, old_pond, new_pond)
-    })
-
-    kept_host_is_in_charge =
-      tx.keeps_rule("only its host changes a pond, except to join or leave", host_is_in_charge)
-    proved require kept_host_is_in_charge
-
-    joins_freely = ponds.all_changes(before.ponds, (_, old_pond, new_pond) => {
-      rules.adds_nobody_else(tx.user_id, old_pond, new_pond)
-    })
-
-    kept_joins_freely = tx.keeps_rule("nobody is put at a pond by someone else", joins_freely)
-    proved require kept_joins_freely
-
-    players_stay = ponds.all_changes(before.ponds, (pond_id, old_pond, new_pond) => {
-      round = after.round_in_play(pond_id) else return true
-      round.player_ids.all(
-        id => new_pond?.player_ids().has(id) == true or old_pond?.player_ids().has(id) != true
-      )
-    })
-
-    kept_players_stay =
-      tx.keeps_rule("nobody is shut out of a pond while they're in its round", players_stay)
-    proved require kept_players_stay
-
-    rivals_stay = ponds.all_changes(before.ponds, (pond_id, old_pond, new_pond) => {
-      current = after.match_in_play(pond_id) else return true
-      current.staying_ids()
-        .all(id => new_pond?.player_ids().has(id) == true or old_pond?.player_ids().has(id) != true)
-    })
-
-    kept_rivals_stay =
-      tx.keeps_rule("nobody is shut out of a pond while they're in its match", rivals_stay)
-    proved require kept_rivals_stay
-
-    names_are_left = ponds.all_changes(before.ponds, (pond_id, old_pond, new_pond) => {
-      (some(was), some(now)) = (old_pond, new_pond) else return true
-      was.member_ids.all(
-        id => now.member_ids.has(id) or parting_names.get((pond_id, id)) == before.names.get(id)
-      ) and now.member_ids.all(id => was.member_ids.has(id) or not parting_names.has((pond_id, id)))
-    })
-
-    kept_names_are_left =
-      tx.keeps_rule("a pond keeps the name of whoever goes, until they rejoin", names_are_left)
-    proved require kept_names_are_left
-
-    parting_names_are_fixed = parting_names.all_changes(
-      before.parting_names,
-      ((pond_id, id), _, _) => {
-        before.is_member(pond_id, id) != after.is_member(pond_id, id)
-      },
-    )
-
-    kept_parting_names_are_fixed = tx.keeps_rule(
-      "a kept name only changes as its owner goes or rejoins",
-      parting_names_are_fixed,
-    )
-    proved require kept_parting_names_are_fixed
-
-    spots_are_fixed = spots.all_changes(before.spots, ((pond_id, number, id), old_spot, _) => {
-      old_spot is none
-        and not before.rounds.has((pond_id, number))
-        and rounds.get((pond_id, number))?.player_ids.has(id) == true
-    })
-
-    kept_spots_are_fixed =
-      tx.keeps_rule("spots are dealt as a round starts, and never change", spots_are_fixed)
-    proved require kept_spots_are_fixed
-
-    petals_are_fixed = petals.all_old_rows(before.petals, _ => false)
-    kept_petals_are_fixed = tx.keeps_rule("a folded petal never changes", petals_are_fixed)
-    proved require kept_petals_are_fixed
-
-    petals_are_own = petals.all_changes(before.petals, ((pond_id, number, position), _, petal) => {
-      fold = rounds.get((pond_id, number))?.folds.get(position)
-      fold is some(it)
-        and petal?.owner == it.author_id
-        and rules.may_act_as(tx.user_id, it.author_id)
-    })
-
-    kept_petals_are_own =
-      tx.keeps_rule("a petal is written by the player who folded it", petals_are_own)
-    proved require kept_petals_are_own
-
-    one_at_a_time = rounds.all_changes(before.rounds, ((pond_id, number), old_round, _) => {
-      old_round is not none
-        or (number == before.latest_round(pond_id) + 1 and before.round_in_play(pond_id) is none)
-    })
-
-    kept_one_at_a_time = tx.keeps_rule("a pond plays one round at a time", one_at_a_time)
-    proved require kept_one_at_a_time
-
-    is_played_in_turn = rounds.all_changes(before.rounds, ((pond_id, _), old_round, new_round) => {
-      is_host = before.ponds.get(pond_id)?.host_id() == tx.user_id
-      if old_round is none and before.match_in_play(pond_id) is some(current) {
-        return current.has_player(tx.user_id)
-      }
-
-      rules.may_change_round(tx.user_id, tx.now, is_host, old_round, new_round)
-    })
-
-    kept_is_played_in_turn = tx.keeps_rule(
-      "a round is started by the host or its match's players, and moves on by fair turns",
-      is_played_in_turn,
-    )
-    proved require kept_is_played_in_turn
-
-    starts_fairly = rounds.all_changes(before.rounds, ((pond_id, _), old_round, new_round) => {
-      (none, some(round)) = (old_round, new_round) else return true
-      if before.match_in_play(pond_id) is not none { return true }
-      ponds.get(pond_id) is some(pond)
-        and rules.is_fair_start(pond, round, tx.now)
-        and (pond.format is :match) == (after.latest_match(pond_id) > before.latest_match(pond_id))
-    })
-
-    kept_starts_fairly =
-      tx.keeps_rule("a round or a match starts with its pond's players and choices", starts_fairly)
-    proved require kept_starts_fairly
-
-    match_comes_first = rounds.all_changes(before.rounds, ((pond_id, number), old_round, _) => {
-      if old_round is not none or before.match_in_play(pond_id) is none { return true }
-      matches.get((pond_id, before.latest_match(pond_id)))?.latest_round() == number
-    })
-
-    kept_match_comes_first =
-      tx.keeps_rule("until a match ends, only its own rounds start", match_comes_first)
-    proved require kept_match_comes_first
-
-    matches_move_on = matches.all_changes(
-      before.matches,
-      ((pond_id, number), old_match, new_match) => {
-        now = new_match else return false
-        was = old_match
-          else return number == before.latest_match(pond_id) + 1
-            and before.match_in_play(pond_id) is none
-            and now.orders.size == 1
-            and now.out_ids.is_empty()
-
-        is_host = before.ponds.get(pond_id)?.host_id() == tx.user_id
-        late_id = before.round_in_play(pond_id)?.late_player(tx.now)
-        not before.has_ended(pond_id, was)
-          and rules.may_change_match(tx.user_id, is_host, late_id, was, now)
-      },
-    )
-
-    kept_matches_move_on = tx.keeps_rule(
-      "a pond plays one match at a time, which moves on fairly until it ends",
-      matches_move_on,
-    )
-    proved require kept_matches_move_on
-
-    rounds_follow_match = matches.all_changes(
-      before.matches,
-      ((pond_id, _), old_match, new_match) => {
-        now = new_match else return true
-        key = (pond_id, now.latest_round())
-        old_match?.orders.size == now.orders.size
-          or (not before.rounds.has(key) and rounds.get(key) == now.new_round(tx.now))
-      },
-    )
-
-    kept_rounds_follow_match =
-      tx.keeps_rule("a match's round starts with its order, lilies and pace", rounds_follow_match)
-    proved require kept_rounds_follow_match
-
-    is_dealt_fairly = rounds.all_changes(
-      before.rounds,
-      ((pond_id, number), old_round, new_round) => {
-        (none, some(round)) = (old_round, new_round) else return true
-        rules.is_fair_deal(round.arrangement, rules.squares_dealt(spots, (pond_id, number), round))
-      },
-    )
-
-    kept_is_dealt_fairly =
-      tx.keeps_rule("each spot is a different square, three steps from a lily", is_dealt_fairly)
-    proved require kept_is_dealt_fairly
-
+    // The day's limit has no group, since the groups' rules are only proved of each mutation and
+    // job if this function has a `proved require` of its own.
     tallies_count_up = tallies.all_changes(before.tallies, (user_id, old_tally, new_tally) => {
       count = allowance.counted(old_tally, new_tally)
       user_id == tx.user_id
@@ -419,4 +240,215 @@ pub State is saved_state.Stored {
 
     proved require if before.is_valid() and checks.have_passed() { after.is_valid() }
   }
+}
+
+// ## Rules for names
+
+fn keep_name_rules(before: State, after: State, edit tx: saved_state.Tx) {
+  State { names, .. } = after
+
+  only_own_name = names.all_changes(before.names, (user_id, _, _) => user_id == tx.user_id)
+  kept_only_own_name = tx.keeps_rule("nobody sets another person's name", only_own_name)
+  proved require kept_only_own_name
+
+  // Those who already had such a name keep it, so this can't be a part of UserName.
+  names_are_free =
+    names.all_new_values(before.names, name => name, name => not rules.is_the_games_name(name))
+  kept_names_are_free = tx.keeps_rule("nobody takes a name that the game uses", names_are_free)
+  proved require kept_names_are_free
+}
+
+// ## Rules for ponds
+
+fn keep_pond_rules(before: State, after: State, edit tx: saved_state.Tx) {
+  State { ponds, parting_names, .. } = after
+
+  host_is_in_charge = ponds.all_changes(before.ponds, (_, old_pond, new_pond) => {
+    rules.may_change_pond(tx.user_id, old_pond, new_pond)
+  })
+
+  kept_host_is_in_charge =
+    tx.keeps_rule("only its host changes a pond, except to join or leave", host_is_in_charge)
+  proved require kept_host_is_in_charge
+
+  joins_freely = ponds.all_changes(before.ponds, (_, old_pond, new_pond) => {
+    rules.adds_nobody_else(tx.user_id, old_pond, new_pond)
+  })
+
+  kept_joins_freely = tx.keeps_rule("nobody is put at a pond by someone else", joins_freely)
+  proved require kept_joins_freely
+
+  players_stay = ponds.all_changes(before.ponds, (pond_id, old_pond, new_pond) => {
+    round = after.round_in_play(pond_id) else return true
+    round.player_ids.all(
+      id => new_pond?.player_ids().has(id) == true or old_pond?.player_ids().has(id) != true
+    )
+  })
+
+  kept_players_stay =
+    tx.keeps_rule("nobody is shut out of a pond while they're in its round", players_stay)
+  proved require kept_players_stay
+
+  rivals_stay = ponds.all_changes(before.ponds, (pond_id, old_pond, new_pond) => {
+    current = after.match_in_play(pond_id) else return true
+    current.staying_ids()
+      .all(id => new_pond?.player_ids().has(id) == true or old_pond?.player_ids().has(id) != true)
+  })
+
+  kept_rivals_stay =
+    tx.keeps_rule("nobody is shut out of a pond while they're in its match", rivals_stay)
+  proved require kept_rivals_stay
+
+  names_are_left = ponds.all_changes(before.ponds, (pond_id, old_pond, new_pond) => {
+    (some(was), some(now)) = (old_pond, new_pond) else return true
+    was.member_ids.all(
+      id => now.member_ids.has(id) or parting_names.get((pond_id, id)) == before.names.get(id)
+    ) and now.member_ids.all(id => was.member_ids.has(id) or not parting_names.has((pond_id, id)))
+  })
+
+  kept_names_are_left =
+    tx.keeps_rule("a pond keeps the name of whoever goes, until they rejoin", names_are_left)
+  proved require kept_names_are_left
+
+  parting_names_are_fixed = parting_names.all_changes(
+    before.parting_names,
+    ((pond_id, id), _, _) => {
+      before.is_member(pond_id, id) != after.is_member(pond_id, id)
+    },
+  )
+
+  kept_parting_names_are_fixed =
+    tx.keeps_rule("a kept name only changes as its owner goes or rejoins", parting_names_are_fixed)
+  proved require kept_parting_names_are_fixed
+}
+
+// ## Rules for spots and petals
+
+fn keep_secret_rules(before: State, after: State, edit tx: saved_state.Tx) {
+  State { rounds, spots, petals, .. } = after
+
+  spots_are_fixed = spots.all_changes(before.spots, ((pond_id, number, id), old_spot, _) => {
+    old_spot is none
+      and not before.rounds.has((pond_id, number))
+      and rounds.get((pond_id, number))?.player_ids.has(id) == true
+  })
+
+  kept_spots_are_fixed =
+    tx.keeps_rule("spots are dealt as a round starts, and never change", spots_are_fixed)
+  proved require kept_spots_are_fixed
+
+  petals_are_fixed = petals.all_old_rows(before.petals, _ => false)
+  kept_petals_are_fixed = tx.keeps_rule("a folded petal never changes", petals_are_fixed)
+  proved require kept_petals_are_fixed
+
+  petals_are_own = petals.all_changes(before.petals, ((pond_id, number, position), _, petal) => {
+    fold = rounds.get((pond_id, number))?.folds.get(position)
+    fold is some(it) and petal?.owner == it.author_id and rules.may_act_as(tx.user_id, it.author_id)
+  })
+
+  kept_petals_are_own =
+    tx.keeps_rule("a petal is written by the player who folded it", petals_are_own)
+  proved require kept_petals_are_own
+}
+
+// ## Rules for rounds
+
+fn keep_round_rules(before: State, after: State, edit tx: saved_state.Tx) {
+  State { ponds, rounds, spots, .. } = after
+
+  one_at_a_time = rounds.all_changes(before.rounds, ((pond_id, number), old_round, _) => {
+    old_round is not none
+      or (number == before.latest_round(pond_id) + 1 and before.round_in_play(pond_id) is none)
+  })
+
+  kept_one_at_a_time = tx.keeps_rule("a pond plays one round at a time", one_at_a_time)
+  proved require kept_one_at_a_time
+
+  is_played_in_turn = rounds.all_changes(before.rounds, ((pond_id, _), old_round, new_round) => {
+    is_host = before.ponds.get(pond_id)?.host_id() == tx.user_id
+    if old_round is none and before.match_in_play(pond_id) is some(current) {
+      return current.has_player(tx.user_id)
+    }
+
+    rules.may_change_round(tx.user_id, tx.now, is_host, old_round, new_round)
+  })
+
+  kept_is_played_in_turn = tx.keeps_rule(
+    "a round is started by the host or its match's players, and moves on by fair turns",
+    is_played_in_turn,
+  )
+  proved require kept_is_played_in_turn
+
+  starts_fairly = rounds.all_changes(before.rounds, ((pond_id, _), old_round, new_round) => {
+    (none, some(round)) = (old_round, new_round) else return true
+    if before.match_in_play(pond_id) is not none { return true }
+    ponds.get(pond_id) is some(pond)
+      and rules.is_fair_start(pond, round, tx.now)
+      and (pond.format is :match) == (after.latest_match(pond_id) > before.latest_match(pond_id))
+  })
+
+  kept_starts_fairly =
+    tx.keeps_rule("a round or a match starts with its pond's players and choices", starts_fairly)
+  proved require kept_starts_fairly
+
+  is_dealt_fairly = rounds.all_changes(before.rounds, ((pond_id, number), old_round, new_round) => {
+    (none, some(round)) = (old_round, new_round) else return true
+    rules.is_fair_deal(round.arrangement, rules.squares_dealt(spots, (pond_id, number), round))
+  })
+
+  kept_is_dealt_fairly =
+    tx.keeps_rule("each spot is a different square, three steps from a lily", is_dealt_fairly)
+  proved require kept_is_dealt_fairly
+}
+
+// ## Rules for matches
+
+fn keep_match_rules(before: State, after: State, edit tx: saved_state.Tx) {
+  State { rounds, matches, .. } = after
+
+  match_comes_first = rounds.all_changes(before.rounds, ((pond_id, number), old_round, _) => {
+    if old_round is not none or before.match_in_play(pond_id) is none { return true }
+    matches.get((pond_id, before.latest_match(pond_id)))?.latest_round() == number
+  })
+
+  kept_match_comes_first =
+    tx.keeps_rule("until a match ends, only its own rounds start", match_comes_first)
+  proved require kept_match_comes_first
+
+  matches_move_on = matches.all_changes(
+    before.matches,
+    ((pond_id, number), old_match, new_match) => {
+      now = new_match else return false
+      was = old_match
+        else return number == before.latest_match(pond_id) + 1
+          and before.match_in_play(pond_id) is none
+          and now.orders.size == 1
+          and now.out_ids.is_empty()
+
+      is_host = before.ponds.get(pond_id)?.host_id() == tx.user_id
+      late_id = before.round_in_play(pond_id)?.late_player(tx.now)
+      not before.has_ended(pond_id, was)
+        and rules.may_change_match(tx.user_id, is_host, late_id, was, now)
+    },
+  )
+
+  kept_matches_move_on = tx.keeps_rule(
+    "a pond plays one match at a time, which moves on fairly until it ends",
+    matches_move_on,
+  )
+  proved require kept_matches_move_on
+
+  rounds_follow_match = matches.all_changes(
+    before.matches,
+    ((pond_id, _), old_match, new_match) => {
+      now = new_match else return true
+      key = (pond_id, now.latest_round())
+      old_match?.orders.size == now.orders.size
+        or (not before.rounds.has(key) and rounds.get(key) == now.new_round(tx.now))
+    },
+  )
+
+  kept_rounds_follow_match =
+    tx.keeps_rule("a match's round starts with its order, lilies and pace", rounds_follow_match)
+  proved require kept_rounds_follow_match
 }
