@@ -75,9 +75,11 @@ pub fn Match.with_next_round(self) -> Match {
 
 pub fn Match.without_player(self, id: Text) -> Match {
   claim identical(result, Match { ..self, out_ids: @out_ids + [id] })
-  claim if @staying_ids().size >= 2 and rules.has_rivals(self) { rules.has_rivals(result) }
+  claim if @staying_ids().size >= 2 and rules.match_has_players(self) {
+    rules.match_has_players(result)
+  }
 
-  prove if @staying_ids().size >= 2 and rules.has_rivals(self) {
+  prove if @staying_ids().size >= 2 and rules.match_has_players(self) {
     @staying_ids()[0] != @staying_ids()[1]
   }
 

@@ -60,7 +60,9 @@ pub fn scorecard_for(db: State, member: Member, number: Int, it: Match) -> Score
   // A match that's over has a winner, and nobody wins one that they left.
   claim if result.winners() returns winners {
     (every winner in winners { it.has_player(winner.id) })
-      and if rules.has_rivals(it) { winners.is_empty() == not db.has_ended(member.pond_id, it) }
+      and if rules.match_has_players(it) {
+        winners.is_empty() == not db.has_ended(member.pond_id, it)
+      }
   }
 
   finished = finished_rounds(db, member, it)

@@ -175,7 +175,9 @@ pub fn Round.with_next_turn(self, now: Moment) -> Round {
 // If it was their turn, the next player's begins.
 pub fn Round.without_player(self, id: Str, now: Moment) -> Round {
   claim result.player_ids == @player_ids.filter(other => other != id)
-  claim if @player_ids.size >= 2 and rules.has_players(self) { rules.has_players(result) }
+  claim if @player_ids.size >= 2 and rules.round_has_players(self) {
+    rules.round_has_players(result)
+  }
 
   prove if not @player_ids.is_empty() { @player_ids == [@player_ids[0]] + @player_ids[1..] }
   var round = if @player_ids.first() == id { @with_next_turn(now) } else { copy self }

@@ -74,7 +74,7 @@ Start is backend.Change {
     db.rounds.insert((@pond_id, number), round)
     if pond.format is :match {
       prove not Match.beginning_with(number, round).out_ids.has(round.player_ids[0])
-      prove rules.has_rivals(Match.beginning_with(number, round))
+      prove rules.match_has_players(Match.beginning_with(number, round))
       db.matches.insert(
         (@pond_id, db.latest_match(@pond_id) + 1),
         Match.beginning_with(number, round),

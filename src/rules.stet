@@ -1,4 +1,4 @@
-// The tests that `State.rules` makes of each changed row. A row is none before it's added, and
+// The tests that the rules in state.stet make of each changed row. A row is none before it's added, and
 // after it's removed.
 import unicode
 import server/private_rows { Private }
@@ -43,6 +43,13 @@ pub fn adds_nobody_else(user_id: Str, old_pond: Pond?, new_pond: Pond?) -> Bool 
   after = new_pond else return true
   after.member_ids.all(
     id => id == user_id or (old_pond is some(before) and before.member_ids.has(id))
+  )
+}
+
+// Each of these players who had a seat at the pond still has one.
+pub fn unseats_none_of(player_ids: [Text], old_pond: Pond?, new_pond: Pond?) -> Bool {
+  player_ids.all(
+    id => new_pond?.player_ids().has(id) == true or old_pond?.player_ids().has(id) != true
   )
 }
 
@@ -98,7 +105,7 @@ pub fn is_fair_deal(arrangement: Arrangement, spots: [Square?]) -> Bool {
 
 // A round stops when one player is left, and they win it. Someone who was listed twice could leave
 // it with none.
-pub fn has_players(round: Round) -> Bool {
+pub fn round_has_players(round: Round) -> Bool {
   not round.player_ids.is_empty() and are_all_different(round.player_ids)
 }
 
@@ -265,8 +272,9 @@ pub proof fn no_change_cheats_a_rival(
   }
 }
 
-// A match ends when one player is left, and they win it.
-pub fn has_rivals(it: Match) -> Bool {
+// At least one player is still in it, and nobody is listed twice. A match ends when one is left, and
+// they win it.
+pub fn match_has_players(it: Match) -> Bool {
   it.player_ids().any(id => not it.out_ids.has(id)) and are_all_different(it.player_ids())
 }
 
@@ -280,7 +288,7 @@ pub fn is_rotating(it: Match) -> Bool {
 
 // In a match that nobody leaves, each player begins exactly one round in each place of the order.
 pub proof fn each_player_has_each_place(it: Match, seat: Int, place: Int) {
-  require has_rivals(it) and is_rotating(it)
+  require match_has_players(it) and is_rotating(it)
   require it.out_ids.is_empty() and it.orders.size == it.length()
   require 0 <= seat < it.length() and 0 <= place < it.length()
 

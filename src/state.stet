@@ -79,11 +79,11 @@ pub fn State.is_playing(self, pond_id: Str, player_id: Text) -> Bool {
 pub spec fn State.is_valid(self) -> Bool {
   (every key: (Text, Int) {
     if @rounds.row(key) is some(round) {
-      @has_petals(key, round) and @has_spots(key, round) and rules.has_players(round)
+      @has_petals(key, round) and @has_spots(key, round) and rules.round_has_players(round)
     }
   })
     and every key: (Text, Int) {
-      if @matches.row(key) is some(it) { rules.has_rivals(it) }
+      if @matches.row(key) is some(it) { rules.match_has_players(it) }
     }
 }
 
@@ -127,7 +127,7 @@ pub State is saved_state.Stored {
 
     keep_name_rules(before, after, edit tx)
     keep_pond_rules(before, after, edit tx)
-    keep_secret_rules(before, after, edit tx)
+    keep_spot_and_petal_rules(before, after, edit tx)
     keep_round_rules(before, after, edit tx)
     keep_match_rules(before, after, edit tx)
 
@@ -177,27 +177,28 @@ pub State is saved_state.Stored {
     kept_is_seated_once = checks.keeps_rule("nobody has two seats at a pond", is_seated_once)
     proved require kept_is_seated_once
 
-    someone_stays = rounds.all_changes(before.rounds, (_, old_round, new_round) => {
+    someone_stays_in_round = rounds.all_changes(before.rounds, (_, old_round, new_round) => {
       round = new_round else return true
-      rules.has_players(round) or (old_round is some(was) and not rules.has_players(was))
+      rules.round_has_players(round)
+        or (old_round is some(was) and not rules.round_has_players(was))
     })
 
-    kept_someone_stays =
-      checks.keeps_rule("a round always has a player, and has nobody twice", someone_stays)
-    proved require kept_someone_stays
+    kept_someone_stays_in_round =
+      checks.keeps_rule("a round always has a player, and has nobody twice", someone_stays_in_round)
+    proved require kept_someone_stays_in_round
 
-    a_rival_stays = matches.all_changes(before.matches, (_, old_match, new_match) => {
-      now = new_match else return true
-      rules.has_rivals(now) or (old_match is some(was) and not rules.has_rivals(was))
+    someone_stays_in_match = matches.all_changes(before.matches, (_, old_match, new_match) => {
+      it = new_match else return true
+      rules.match_has_players(it) or (old_match is some(was) and not rules.match_has_players(was))
     })
 
-    kept_a_rival_stays =
-      checks.keeps_rule("a match always has a player, and has nobody twice", a_rival_stays)
-    proved require kept_a_rival_stays
+    kept_someone_stays_in_match =
+      checks.keeps_rule("a match always has a player, and has nobody twice", someone_stays_in_match)
+    proved require kept_someone_stays_in_match
 
     order_moves_round = matches.all_changes(before.matches, (_, old_match, new_match) => {
-      now = new_match else return true
-      rules.is_rotating(now) or (old_match is some(was) and not rules.is_rotating(was))
+      it = new_match else return true
+      rules.is_rotating(it) or (old_match is some(was) and not rules.is_rotating(was))
     })
 
     kept_order_moves_round = checks.keeps_rule(
@@ -228,13 +229,15 @@ pub State is saved_state.Stored {
       if checks.have_passed()
           and rounds.row(key) is some(round)
           and before.rounds.row(key) is none {
-        after.has_spots(key, round) and after.has_petals(key, round) and rules.has_players(round)
+        after.has_spots(key, round)
+          and after.has_petals(key, round)
+          and rules.round_has_players(round)
       }
     }
 
     prove every key: (Text, Int) {
       if checks.have_passed() and matches.row(key) is some(it) and before.matches.row(key) is none {
-        rules.has_rivals(it)
+        rules.match_has_players(it)
       }
     }
 
@@ -280,19 +283,17 @@ fn keep_pond_rules(before: State, after: State, edit tx: saved_state.Tx) {
 
   players_stay = ponds.all_changes(before.ponds, (pond_id, old_pond, new_pond) => {
     round = after.round_in_play(pond_id) else return true
-    round.player_ids.all(
-      id => new_pond?.player_ids().has(id) == true or old_pond?.player_ids().has(id) != true
-    )
+    rules.unseats_none_of(round.player_ids, old_pond, new_pond)
   })
 
   kept_players_stay =
     tx.keeps_rule("nobody is shut out of a pond while they're in its round", players_stay)
   proved require kept_players_stay
 
+  // This covers the time between a match's rounds too.
   rivals_stay = ponds.all_changes(before.ponds, (pond_id, old_pond, new_pond) => {
     current = after.match_in_play(pond_id) else return true
-    current.staying_ids()
-      .all(id => new_pond?.player_ids().has(id) == true or old_pond?.player_ids().has(id) != true)
+    rules.unseats_none_of(current.staying_ids(), old_pond, new_pond)
   })
 
   kept_rivals_stay =
@@ -300,10 +301,10 @@ fn keep_pond_rules(before: State, after: State, edit tx: saved_state.Tx) {
   proved require kept_rivals_stay
 
   names_are_left = ponds.all_changes(before.ponds, (pond_id, old_pond, new_pond) => {
-    (some(was), some(now)) = (old_pond, new_pond) else return true
+    (some(was), some(pond)) = (old_pond, new_pond) else return true
     was.member_ids.all(
-      id => now.member_ids.has(id) or parting_names.get((pond_id, id)) == before.names.get(id)
-    ) and now.member_ids.all(id => was.member_ids.has(id) or not parting_names.has((pond_id, id)))
+      id => pond.member_ids.has(id) or parting_names.get((pond_id, id)) == before.names.get(id)
+    ) and pond.member_ids.all(id => was.member_ids.has(id) or not parting_names.has((pond_id, id)))
   })
 
   kept_names_are_left =
@@ -324,7 +325,7 @@ fn keep_pond_rules(before: State, after: State, edit tx: saved_state.Tx) {
 
 // ## Rules for spots and petals
 
-fn keep_secret_rules(before: State, after: State, edit tx: saved_state.Tx) {
+fn keep_spot_and_petal_rules(before: State, after: State, edit tx: saved_state.Tx) {
   State { rounds, spots, petals, .. } = after
 
   spots_are_fixed = spots.all_changes(before.spots, ((pond_id, number, id), old_spot, _) => {
@@ -365,12 +366,13 @@ fn keep_round_rules(before: State, after: State, edit tx: saved_state.Tx) {
   proved require kept_one_at_a_time
 
   is_played_in_turn = rounds.all_changes(before.rounds, ((pond_id, _), old_round, new_round) => {
-    is_host = before.ponds.get(pond_id)?.host_id() == tx.user_id
     if old_round is none and before.match_in_play(pond_id) is some(current) {
-      return current.has_player(tx.user_id)
+      // It's a match's later round. `rounds_follow_match` tests that it begins with no petals.
+      current.has_player(tx.user_id)
+    } else {
+      is_host = before.ponds.get(pond_id)?.host_id() == tx.user_id
+      rules.may_change_round(tx.user_id, tx.now, is_host, old_round, new_round)
     }
-
-    rules.may_change_round(tx.user_id, tx.now, is_host, old_round, new_round)
   })
 
   kept_is_played_in_turn = tx.keeps_rule(
@@ -379,12 +381,15 @@ fn keep_round_rules(before: State, after: State, edit tx: saved_state.Tx) {
   )
   proved require kept_is_played_in_turn
 
+  // A match's later round goes by its match and not by the pond, so for that `match_comes_first`
+  // and `rounds_follow_match` take over.
   starts_fairly = rounds.all_changes(before.rounds, ((pond_id, _), old_round, new_round) => {
     (none, some(round)) = (old_round, new_round) else return true
-    if before.match_in_play(pond_id) is not none { return true }
-    ponds.get(pond_id) is some(pond)
-      and rules.is_fair_start(pond, round, tx.now)
-      and (pond.format is :match) == (after.latest_match(pond_id) > before.latest_match(pond_id))
+    is_later_round = before.match_in_play(pond_id) is not none
+    is_later_round
+      or (ponds.get(pond_id) is some(pond)
+        and rules.is_fair_start(pond, round, tx.now)
+        and (pond.format is :match) == (after.latest_match(pond_id) > before.latest_match(pond_id)))
   })
 
   kept_starts_fairly =
@@ -406,6 +411,8 @@ fn keep_round_rules(before: State, after: State, edit tx: saved_state.Tx) {
 fn keep_match_rules(before: State, after: State, edit tx: saved_state.Tx) {
   State { rounds, matches, .. } = after
 
+  // A round that starts during a match has to be that match's newest, which `rounds_follow_match`
+  // then tests.
   match_comes_first = rounds.all_changes(before.rounds, ((pond_id, number), old_round, _) => {
     if old_round is not none or before.match_in_play(pond_id) is none { return true }
     matches.get((pond_id, before.latest_match(pond_id)))?.latest_round() == number
@@ -418,17 +425,17 @@ fn keep_match_rules(before: State, after: State, edit tx: saved_state.Tx) {
   matches_move_on = matches.all_changes(
     before.matches,
     ((pond_id, number), old_match, new_match) => {
-      now = new_match else return false
+      it = new_match else return false
       was = old_match
         else return number == before.latest_match(pond_id) + 1
           and before.match_in_play(pond_id) is none
-          and now.orders.size == 1
-          and now.out_ids.is_empty()
+          and it.orders.size == 1
+          and it.out_ids.is_empty()
 
       is_host = before.ponds.get(pond_id)?.host_id() == tx.user_id
       late_id = before.round_in_play(pond_id)?.late_player(tx.now)
       not before.has_ended(pond_id, was)
-        and rules.may_change_match(tx.user_id, is_host, late_id, was, now)
+        and rules.may_change_match(tx.user_id, is_host, late_id, was, it)
     },
   )
 
@@ -441,10 +448,10 @@ fn keep_match_rules(before: State, after: State, edit tx: saved_state.Tx) {
   rounds_follow_match = matches.all_changes(
     before.matches,
     ((pond_id, _), old_match, new_match) => {
-      now = new_match else return true
-      key = (pond_id, now.latest_round())
-      old_match?.orders.size == now.orders.size
-        or (not before.rounds.has(key) and rounds.get(key) == now.new_round(tx.now))
+      it = new_match else return true
+      key = (pond_id, it.latest_round())
+      old_match?.orders.size == it.orders.size
+        or (not before.rounds.has(key) and rounds.get(key) == it.new_round(tx.now))
     },
   )
 

@@ -286,7 +286,7 @@ test "a spot belongs to the player who was dealt it" {
 // Only a release's start could meet such a round, since a change would break a rule first.
 test "a round always has a player, and has nobody twice" {
   player_ids: List<Text> = each(["bo"], [], ["bo", "bo"])
-  expect rules.has_players(Round { ..new_round(), player_ids }) == (player_ids.size == 1)
+  expect rules.round_has_players(Round { ..new_round(), player_ids }) == (player_ids.size == 1)
 }
 
 test "every player has a spot" {
@@ -548,9 +548,9 @@ test "nobody comes back into a match, and one that's over never changes" {
 test "a match always has a player, has nobody twice, and moves its order round" {
   first = first_match(in_match(sample_state()))
   second = first.with_next_round()
-  expect rules.has_rivals(second.without_player("ann").without_player("bo"))
-  expect not rules.has_rivals(Match { ..first, out_ids: ["ann", "bo", "cy"] })
-  expect not rules.has_rivals(Match { ..first, orders: [["ann", "bo", "ann"]] })
+  expect rules.match_has_players(second.without_player("ann").without_player("bo"))
+  expect not rules.match_has_players(Match { ..first, out_ids: ["ann", "bo", "cy"] })
+  expect not rules.match_has_players(Match { ..first, orders: [["ann", "bo", "ann"]] })
 
   expect rules.is_rotating(second.with_next_round())
   expect not rules.is_rotating(Match { ..first, orders: first.orders + first.orders })
