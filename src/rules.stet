@@ -1,5 +1,5 @@
-// The tests that the rules in state.stet make of each changed row. A row is none before it's added, and
-// after it's removed.
+// The tests that the rules in state.stet make of each changed row. A row is none before it's added,
+// and after it's removed.
 import unicode
 import server/private_rows { Private }
 import server/store
@@ -272,8 +272,8 @@ pub proof fn no_change_cheats_a_rival(
   }
 }
 
-// At least one player is still in it, and nobody is listed twice. A match ends when one is left, and
-// they win it.
+// At least one player is still in it, and nobody is listed twice. A match ends when one is left,
+// and they win it.
 pub fn match_has_players(it: Match) -> Bool {
   it.player_ids().any(id => not it.out_ids.has(id)) and are_all_different(it.player_ids())
 }

@@ -5,12 +5,14 @@ import server/private_rows { Private }
 import ../share/lilies { Lily }
 import ./access { Member }
 import ./account
+import ./endings
 import ./invitations
 import ./match { Match }
 import ./matches
 import ./ponds
 import ./round { Petal, Round, Spot }
 import ./rounds
+import ./scorecards
 import ./scores
 import ./state { State }
 import ./turns
@@ -128,8 +130,8 @@ pub fn the_scores_keep_secrets(db: State, other: State, user: User, id: Text) ->
 
   prove every member: Member {
     if member.id == user.id
-        and scores.all_finishes(db, member) returns a
-        and scores.all_finishes(other, member) returns b {
+        and endings.all_finishes(db, member) returns a
+        and endings.all_finishes(other, member) returns b {
       identical(a, b)
     }
   } by {
@@ -138,8 +140,8 @@ pub fn the_scores_keep_secrets(db: State, other: State, user: User, id: Text) ->
 
   prove every member: Member {
     if member.id == user.id
-        and matches.all_scorecards(db, member) returns a
-        and matches.all_scorecards(other, member) returns b {
+        and scorecards.all_scorecards(db, member) returns a
+        and scorecards.all_scorecards(other, member) returns b {
       identical(a, b)
     }
   } by {
@@ -163,8 +165,8 @@ pub fn a_scorecard_keeps_secrets(
 
   prove every member: Member, number: Int, it: Match {
     if member.id == user.id
-        and matches.scorecard_for(db, member, number, it) returns a
-        and matches.scorecard_for(other, member, number, it) returns b {
+        and scorecards.scorecard_for(db, member, number, it) returns a
+        and scorecards.scorecard_for(other, member, number, it) returns b {
       identical(a, b)
     }
   } by {
@@ -252,15 +254,15 @@ proof fn same_views(db: State, other: State, viewer_id: Str) {
 
 proof fn same_finishes(db: State, other: State, member: Member) {
   require differ_only_in_secrets(db, other, member.id)
-  claim if scores.all_finishes(db, member) returns a
-      and scores.all_finishes(other, member) returns b {
+  claim if endings.all_finishes(db, member) returns a
+      and endings.all_finishes(other, member) returns b {
     identical(a, b)
   }
 
   prove identical(access.rounds(db, member), access.rounds(other, member))
   prove every (number, round) in access.rounds(db, member) {
-    if scores.finishes_in(db, member, number, round) returns a
-        and scores.finishes_in(other, member, number, round) returns b {
+    if endings.finishes_in(db, member, number, round) returns a
+        and endings.finishes_in(other, member, number, round) returns b {
       identical(a, b)
     }
   } by {
@@ -272,14 +274,14 @@ proof fn same_finishes_in(db: State, other: State, member: Member, number: Int, 
   require differ_only_in_secrets(db, other, member.id)
   require identical(db.rounds.row((member.pond_id, number)), some(round))
 
-  claim if scores.finishes_in(db, member, number, round) returns a
-      and scores.finishes_in(other, member, number, round) returns b {
+  claim if endings.finishes_in(db, member, number, round) returns a
+      and endings.finishes_in(other, member, number, round) returns b {
     identical(a, b)
   }
 
   same_view(db, other, member, number, round)
-  if scores.placings_in(db, member, number, round) returns a
-      and scores.placings_in(other, member, number, round) returns b {
+  if endings.placings_in(db, member, number, round) returns a
+      and endings.placings_in(other, member, number, round) returns b {
     prove identical(a, b)
   }
 
@@ -291,15 +293,15 @@ proof fn same_finishes_in(db: State, other: State, member: Member, number: Int, 
 
 proof fn same_scorecards(db: State, other: State, member: Member) {
   require differ_only_in_secrets(db, other, member.id)
-  claim if matches.all_scorecards(db, member) returns a
-      and matches.all_scorecards(other, member) returns b {
+  claim if scorecards.all_scorecards(db, member) returns a
+      and scorecards.all_scorecards(other, member) returns b {
     identical(a, b)
   }
 
   prove identical(access.matches(db, member), access.matches(other, member))
   prove every (number, it) in access.matches(db, member) {
-    if matches.scorecard_for(db, member, number, it) returns a
-        and matches.scorecard_for(other, member, number, it) returns b {
+    if scorecards.scorecard_for(db, member, number, it) returns a
+        and scorecards.scorecard_for(other, member, number, it) returns b {
       identical(a, b)
     }
   } by {
@@ -309,23 +311,23 @@ proof fn same_scorecards(db: State, other: State, member: Member) {
 
 proof fn same_scorecard(db: State, other: State, member: Member, number: Int, it: Match) {
   require differ_only_in_secrets(db, other, member.id)
-  claim if matches.scorecard_for(db, member, number, it) returns a
-      and matches.scorecard_for(other, member, number, it) returns b {
+  claim if scorecards.scorecard_for(db, member, number, it) returns a
+      and scorecards.scorecard_for(other, member, number, it) returns b {
     identical(a, b)
   }
 
   prove every round_number: Int, round: Round {
     if identical(db.rounds.row((member.pond_id, round_number)), some(round))
-        and scores.finishes_in(db, member, round_number, round) returns a
-        and scores.finishes_in(other, member, round_number, round) returns b {
+        and endings.finishes_in(db, member, round_number, round) returns a
+        and endings.finishes_in(other, member, round_number, round) returns b {
       identical(a, b)
     }
   } by {
     same_finishes_in(db, other, member, round_number, round)
   }
 
-  if matches.finished_rounds(db, member, it) returns a
-      and matches.finished_rounds(other, member, it) returns b {
+  if scorecards.finished_rounds(db, member, it) returns a
+      and scorecards.finished_rounds(other, member, it) returns b {
     prove identical(a, b)
   }
 }
