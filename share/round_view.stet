@@ -1,9 +1,9 @@
 // A round as one person may see it. Whatever is hidden from them is none.
 import ./grid { Pose, Square }
 import ./instruction { Instruction }
-import ./isolation { isolated }
 import ./lilies { Lily, petals_each }
 import ./pace { Pace }
+import ./who { Who }
 
 pub type Stage = folding | opened | called_off
 
@@ -12,15 +12,11 @@ pub data Turn { pond_id: Text, round_number: Int, number: Int }
 
 pub data Player { key id: Text, name: Text, is_you: Bool, spot: Square? }
 
-pub fn Player.label(self) -> Text {
-  if @is_you { "You" } else { isolated(@name) }
-}
+pub fn Player.who(self) -> Who { Who { name: @name, is_you: @is_you } }
 
 pub data ShownPetal { author: Text, is_yours: Bool, instruction: Instruction? }
 
-pub fn ShownPetal.label(self) -> Text {
-  if @is_yours { "You" } else { isolated(@author) }
-}
+pub fn ShownPetal.who(self) -> Who { Who { name: @author, is_you: @is_yours } }
 
 // Its petals go from the inside out.
 pub data FoldedLily { key lily: Lily, start: Pose, petals: List<ShownPetal> }

@@ -1,5 +1,5 @@
 // How a match stands, and who won it. The page and the server both work that out from here.
-import ./isolation { isolated }
+import ./who { Who }
 
 // How a round ended for one player. They have no distance if they were out by then, or if it was
 // called off.
@@ -8,10 +8,7 @@ pub data Mark { distance: Int?, is_winner: Bool }
 // It has a mark for each of the match's rounds that's over.
 pub data Entry { key id: Text, name: Text, is_you: Bool, is_out: Bool, marks: List<Mark> }
 
-pub fn Entry.label(self) -> Text {
-  if @is_you { "You" } else { isolated(@name) }
-}
-
+pub fn Entry.who(self) -> Who { Who { name: @name, is_you: @is_you } }
 pub fn Entry.total(self) -> Int { @marks.filter_map(mark => mark.distance).sum() }
 pub fn Entry.wins(self) -> Int { @marks.count(mark => mark.is_winner) }
 

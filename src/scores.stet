@@ -25,6 +25,9 @@ pub Standing is fields.Fields
 // wasn't dealt in, and they only have a distance if they stayed until the lilies opened.
 pub data PastRound {
   number: Int,
+
+  // This is one text, for the table to sort by. The page can't tell where each name in it ends, so
+  // these are the only names that the server isolates.
   winners: Text,
   distance: Int?,
   your_part: Part?,

@@ -1,8 +1,9 @@
 // The pond, drawn from above. A square is 100 units wide, and the bank lies outside the grid.
 import ../../share/grid { Heading, Pose, Square }
-import ../../share/isolation { isolated }
+import ../../share/isolation
 import ../../share/lilies { Lily }
 import ../../share/outcome { Course }
+import ../../share/who { Who }
 import ./flower { Heart, Leaf, Petals }
 import ./wording
 
@@ -52,14 +53,22 @@ pub view Spot(square: Square, is_yours: Bool) {
 }
 
 // This is apart from the spot so that it can be drawn over a lily that lands there.
-pub view SpotLabel(square: Square, name: Str, is_winner: Bool = false) {
+pub view SpotLabel(square: Square, player: Who, is_winner: Bool = false) {
   (x, y) = center(square)
 
-  <g transform="translate({x} {y})" role="img" aria-label="{name}: landing spot on {square.name()}">
+  // The name is cut before `label` isolates it, or the cut could leave its isolation open. Marks
+  // that are never shown don't count toward its eight letters.
+  short = Who { ..player, name: wording.shortened(isolation.plain(player.name), 8) }
+
+  <g
+    transform="translate({x} {y})"
+    role="img"
+    aria-label="{player.label()}: landing spot on {square.name()}"
+  >
     if is_winner {
       <rect class="laurel" x="-47" y="-47" width="94" height="94" rx="20"/>
     }
-    <text class="spot-label" y="38">{isolated(wording.shortened(isolation.plain(name), 8))}</text>
+    <text class="spot-label" y="38">{short.label()}</text>
   </g>
 }
 

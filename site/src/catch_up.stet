@@ -19,8 +19,8 @@ pub view CatchUp(round: RoundView) {
 
 fn line(petal: ShownPetal, lily: Lily) -> Text {
   if petal.instruction is some(words) {
-    "{petal.label()} folded “{words.title}” around the {lily.name} lily."
+    "{petal.who().label()} folded “{words.title}” around the {lily.name} lily."
   } else {
-    "{petal.label()} folded a petal around the {lily.name} lily. It's now covered."
+    "{petal.who().label()} folded a petal around the {lily.name} lily. It's now covered."
   }
 }

@@ -42,7 +42,7 @@ pub fn announcement(card: Scorecard) -> Headline {
   }
 
   how = if card.is_won_by_default() { " by default" } else { "" }
-  Headline { winners: winners.map(it => it.label()), rest: "{verb} the match{how}" }
+  Headline { winners: winners.map(it => it.who().label()), rest: "{verb} the match{how}" }
 }
 
 fn reason(card: Scorecard) -> Text {

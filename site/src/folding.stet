@@ -4,6 +4,7 @@ import storage
 import ../../share/instruction { Instruction }
 import ../../share/lilies { Lily }
 import ../../share/round_view { RoundView }
+import ../../share/who
 import ../../src/turns
 import ./board { Afloat, Board, Ghost, Lilies, Spot, SpotLabel, Trail }
 import ./catch_up { CatchUp }
@@ -95,7 +96,7 @@ view PlanningBoard(round: RoundView, forecasts: List<Forecast>, chosen: Lily?) {
     for one in forecasts key one.course.lily {
       <Ghost course={one.course} is_complete={one.is_complete}/>
     }
-    if @spot is some(square) { <SpotLabel square={square} name="You"/> }
+    if @spot is some(square) { <SpotLabel square={square} player={who.you}/> }
   </Board>
 }
 

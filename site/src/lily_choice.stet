@@ -35,7 +35,10 @@ pub view LilyChoice(
     <PetalRow lily={@lily}>
       for layer in reverse 0..petals_each {
         if folded.petals.get(layer) is some(petal) {
-          <Slot caption={petal.label()} is_new={new_petals.has(PetalPlace { lily: @lily, layer })}>
+          <Slot
+            caption={petal.who().label()}
+            is_new={new_petals.has(PetalPlace { lily: @lily, layer })}
+          >
             if petal.instruction is some(instruction) {
               <Petal
                 instruction={instruction}

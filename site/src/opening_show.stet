@@ -1,7 +1,6 @@
 // The opening of a round's lilies, which plays by itself and can be stepped through.
 import avatar { Avatar }
 import icons { Icon }
-import ../../share/isolation { isolated }
 import ../../share/lilies { petals_each }
 import ../../share/outcome { Course, Placing }
 import ../../share/round_view { FoldedLily, RoundView }
@@ -61,7 +60,7 @@ pub view OpeningShow(round: RoundView, card: Scorecard?, children: view()) {
       for placing in @placings key placing.player.id {
         <SpotLabel
           square={placing.spot}
-          name={placing.player.label()}
+          player={placing.player.who()}
           is_winner={@is_over and placing.is_winner}
         />
       }
@@ -86,9 +85,7 @@ view Commentary(round: RoundView, moving: Course?) {
       if moving is some(course) {
         petal = round.lily(course.lily).petals[petals_each - course.steps.size]
         <h2>"The {course.lily.name} lily opens"</h2>
-        <p>
-          "{if petal.is_yours { "Your" } else { "{isolated(petal.author)}'s" }} petal: {replay.describe(course)}"
-        </p>
+        <p>"{petal.who().possessive()} petal: {replay.describe(course)}"</p>
       } else {
         <h2>"Every petal is folded"</h2>
         <p>"Here are everyone's spots. The last fold opens first."</p>
@@ -122,8 +119,9 @@ view Verdict(placings: List<Placing>, is_in_match: Bool, children: view()) {
 
 // Winning one of a match's rounds mustn't read as winning the match.
 fn announcement(winners: [Placing], is_in_match: Bool) -> Headline {
-  names =
-    winners.sorted_by(it => (not it.player.is_you, it.player.name[..])).map(it => it.player.label())
+  names = winners
+    .sorted_by(it => (not it.player.is_you, it.player.name[..]))
+    .map(it => it.player.who().label())
   what = if is_in_match { " the round" } else { "" }
   rest = match winners {
     [winner] => if winner.player.is_you { "win{what}!" } else { "wins{what}" }
@@ -170,7 +168,7 @@ view OpenedLily(folded: FoldedLily, course: Course) {
     </div>
     <PetalRow lily={course.lily}>
       for i, petal in folded.petals.reversed() key i {
-        <Slot caption={petal.label()}>
+        <Slot caption={petal.who().label()}>
           if course.steps.get(i) is some(step) {
             <Petal
               instruction={step.instruction}
@@ -191,7 +189,7 @@ view Placings(placings: List<Placing>, is_final: Bool) {
       <li class.winner={is_final and placing.is_winner}>
         <Avatar name={placing.player.name}/>
         <div>
-          <strong>{placing.player.label()}</strong>
+          <strong>{placing.player.who().label()}</strong>
           <small>"{placing.spot.name()}, {nearness(placing.distance)}"</small>
         </div>
       </li>

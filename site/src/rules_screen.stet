@@ -5,6 +5,7 @@ import ../../share/instruction { Instruction }
 import ../../share/lilies { petals_each }
 import ../../share/opening
 import ../../share/outcome { Course }
+import ../../share/who
 import ./board { Afloat, Board, Ghost, Lilies, Spot, SpotLabel, Trail }
 import ./flower { LilyIcon }
 import ./instruction_picker { InstructionPicker }
@@ -93,7 +94,7 @@ view Practice() {
       <Trail course={@course}/>
       <Lilies afloat={[Afloat { lily: :pink, pose: start, folded: @petals.size }]}/>
       <Ghost course={@course} is_complete={true}/>
-      <SpotLabel square={spot} name="You"/>
+      <SpotLabel square={spot} player={who.you}/>
     </Board>
     <div class="controls">
       <OpeningOrder/>

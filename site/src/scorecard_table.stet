@@ -38,7 +38,7 @@ pub view ScorecardTable(card: Scorecard) {
 fn line(card: Scorecard, entry: Entry) -> Line {
   Line {
     id: entry.id,
-    name: entry.label(),
+    name: entry.who().label(),
     distances: entry.marks.map(mark => if mark.distance is some(steps) { "{steps}" } else { "–" }),
     total: if entry.is_out { "Left" } else { "{entry.total()}" },
     is_champion: card.winners().any(winner => winner.id == entry.id),

@@ -19,7 +19,7 @@ pub view TurnBanner(round: RoundView, is_host: Bool, is_in_match: Bool) {
     </div>
     <ol class="order" aria-label="Order of turns">
       for player in round.players {
-        <li><Avatar name={player.name}/><span class="name">{player.label()}</span></li>
+        <li><Avatar name={player.name}/><span class="name">{player.who().label()}</span></li>
       }
     </ol>
     <TurnClock round={round} current={current} is_host={is_host}/>
