@@ -2,12 +2,14 @@
 import icons { Icon }
 import ../../share/lilies { Lily }
 import ../../share/scorecard { Scorecard }
-import ./headline { Headline, OneLine }
+import ./headline { OneLine }
 import ./wording
 
 // This draws nothing until the match is over.
 pub view Champion(card: Scorecard) {
   if not card.is_over { return }
+
+  words = headline.of_match(card)
 
   <div class="champion" role="status">
     <div class="shower" aria-hidden="true">
@@ -20,7 +22,7 @@ pub view Champion(card: Scorecard) {
       }
     </div>
     <Icon name={icons.crown}/>
-    <h2 class.long={announcement(card).is_long()}><OneLine headline={announcement(card)}/></h2>
+    <h2 class.long={words.is_long()}><OneLine headline={words}/></h2>
     <p>{reason(card)}</p>
   </div>
 }
@@ -31,18 +33,6 @@ pub view ScrollToResult() {
   task scroll {
     if Window.matches_media("(min-width: 56rem)") { Window.scroll("html", 0, 0) }
   }
-}
-
-pub fn announcement(card: Scorecard) -> Headline {
-  winners = card.winners().sorted_by(it => (not it.is_you, it.name[..]))
-  verb = if winners is [winner] {
-    if winner.is_you { "win" } else { "wins" }
-  } else {
-    "share"
-  }
-
-  how = if card.is_won_by_default() { " by default" } else { "" }
-  Headline { winners: winners.map(it => it.who().label()), rest: "{verb} the match{how}" }
 }
 
 fn reason(card: Scorecard) -> Text {

@@ -8,7 +8,7 @@ import ../../share/scorecard { Scorecard }
 import ./board { Afloat, Board, Lilies, Spot, SpotLabel, Trail }
 import ./champion { Champion, ScrollToResult }
 import ./flower { LilyIcon }
-import ./headline { Headline, OneLine }
+import ./headline { OneLine }
 import ./petal_row { HiddenPetal, LilyCard, Petal, PetalRow, Slot }
 import ./replay
 import ./scorecard_table { ScorecardPanel }
@@ -96,7 +96,7 @@ view Commentary(round: RoundView, moving: Course?) {
 
 view Verdict(placings: List<Placing>, is_in_match: Bool, children: view()) {
   live winners = placings.filter(placing => placing.is_winner)
-  live words = announcement(@winners, is_in_match)
+  live words = headline.of_round(@winners.map(it => it.player.who()), is_in_match)
 
   <div class="banner verdict" class.yours={@winners.any(winner => winner.player.is_you)}>
     <div role="status">
@@ -115,20 +115,6 @@ view Verdict(placings: List<Placing>, is_in_match: Bool, children: view()) {
     </div>
     children()
   </div>
-}
-
-// Winning one of a match's rounds mustn't read as winning the match.
-fn announcement(winners: [Placing], is_in_match: Bool) -> Headline {
-  names = winners
-    .sorted_by(it => (not it.player.is_you, it.player.name[..]))
-    .map(it => it.player.who().label())
-  what = if is_in_match { " the round" } else { "" }
-  rest = match winners {
-    [winner] => if winner.player.is_you { "win{what}!" } else { "wins{what}" }
-    else => if is_in_match { "share the round" } else { "share the win" }
-  }
-
-  Headline { winners: names, rest }
 }
 
 view Playback(edit opened: Int, edit is_playing: Bool) {

@@ -9,6 +9,7 @@ import ../../src/ponds { PondView }
 import ../../src/rounds
 import ./champion { Champion, ScrollToResult }
 import ./folding { Folding }
+import ./headline
 import ./layout { Shell }
 import ./next_round { BreakNote }
 import ./opening_show { OpeningShow }
@@ -61,15 +62,7 @@ view CalledOff(pond: PondView, number: Int, winner: Player, card: Scorecard?) {
   <div class="called-off">
     <div class="empty">
       <h2>"Round {number} was called off"</h2>
-      <p>
-        <strong>
-          if winner.is_you {
-            "You win by default"
-          } else {
-            "{isolated(winner.name)} wins by default"
-          }
-        </strong>
-      </p>
+      <p><strong>{headline.of_called_off_round(winner.who()).text()}</strong></p>
       <p>"Too few players were left to finish it, so its lilies stay closed."</p>
       <div><Onward pond={pond} number={number}/></div>
     </div>

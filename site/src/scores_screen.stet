@@ -6,7 +6,7 @@ import ../../share/isolation { isolated }
 import ../../share/scorecard { Scorecard }
 import ../../src/ponds
 import ../../src/scores { PastRound, Standing }
-import ./champion
+import ./headline
 import ./layout { Shell }
 import ./pond_header { PondHeader }
 import ./scorecard_table { ScorecardTable }
@@ -127,7 +127,7 @@ view PastMatch(pond_id: Text, card: Scorecard) {
     <div>
       <h3>
         if card.is_over {
-          {champion.announcement(card).text()}
+          {headline.of_match(card).text()}
         } else {
           {wording.progress(card.played(), card.length())}
         }
