@@ -2,8 +2,8 @@
 import ../../share/isolation { isolated }
 import ../../src/ponds
 import ./floating { Floating }
+import ./gathering_banner { GatheringBanner }
 import ./layout { Shell }
-import ./next_round { NextRound }
 import ./pond_header { PondHeader }
 import ./pond_people { InvitationLink, LeaveButton, People }
 
@@ -14,7 +14,7 @@ view PondScreen(id: Text) at "/ponds/{id}" in Shell {
   <main class="flow">
     <PondHeader pond={@pond}/>
     <div class="pondside">
-      <NextRound pond={@pond}/>
+      <GatheringBanner pond={@pond}/>
       <Floating pond={@pond}/>
       <div class="controls">
         <InvitationLink pond={@pond}/>

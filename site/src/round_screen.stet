@@ -11,7 +11,7 @@ import ./champion { Champion, ScrollToResult }
 import ./folding { Folding }
 import ./headline
 import ./layout { Shell }
-import ./next_round { BreakNote }
+import ./next_round { NextRoundButton }
 import ./opening_show { OpeningShow }
 import ./pond_header { PondHeader }
 import ./pond_people { are_you_playing }
@@ -87,8 +87,7 @@ view Onward(pond: PondView, number: Int) {
       "Go to round {pond.latest_round}"
     </a>
   } else if pond.match_in_play is some(progress) and are_you_playing(pond) {
-    <button class="primary" on.click={await go_on()}>"Next round"</button>
-    <BreakNote progress={progress}/>
+    <NextRoundButton progress={progress} on.press={await go_on()}/>
   } else if pond.is_host and pond.people.size >= seats.fewest {
     <button class="primary" on.click={await play_again()}>"Play again"</button>
   } else {
