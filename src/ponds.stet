@@ -59,7 +59,16 @@ pub fn listed(db: State, member: Member) -> ListedPond {
   }
 }
 
-pub data Person { key id: Text, name: Text, is_you: Bool, is_host: Bool, is_playing: Bool }
+pub data Person {
+  key id: Text,
+  name: Text,
+  is_you: Bool,
+  is_host: Bool,
+
+  // They're in a round or a match that hasn't ended. Unlike the pond's `is_playing`, this is true
+  // between a match's rounds, and false for someone who is only watching.
+  is_playing: Bool,
+}
 
 // `is_host` says whether the person who asked is.
 pub data PondView {
@@ -72,6 +81,9 @@ pub data PondView {
   format: Format,
   is_host: Bool,
   latest_round: Int,
+
+  // The latest round is being played, whoever is in it. Unlike a person's `is_playing`, this is
+  // false between a match's rounds.
   is_playing: Bool,
   is_your_turn: Bool,
   match_in_play: Progress?,

@@ -72,7 +72,7 @@ pub fn Round.time_limit(self) -> Duration {
   }
 
   is_returning = @player_ids.first() is some(id) and @returning_ids.has(id)
-  if is_returning { @pace.time_after_break } else { @pace.time_limit }
+  if is_returning { @pace.time_after_break } else { @pace.usual_time }
 }
 
 pub fn Round.deadline(self) -> Moment { @turn_began + @time_limit() }
