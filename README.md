@@ -1,87 +1,65 @@
 # Last Fold Opens First
 
-A game for two to six friends. The host floats three paper lilies on a pond, and everyone is dealt a secret landing spot. You take turns folding instructions around the lilies, each covering the last. When all three have six petals they open, newest petal first, and whoever has a lily nearest their spot wins.
+This is a game for two to six players, who meet in their browsers. The host floats three paper lilies on a pond, and everyone is dealt a secret landing spot. You take turns folding instructions around the lilies, each covering the last. When all three have six petals they open, newest petal first, and whoever has a lily nearest their spot wins.
 
-A pond is one link that you share with your friends, and it keeps your scores from round to round. You can play a single round, or a match in which everyone goes first once and the lowest total wins. You can play at two minutes a turn or a day a turn, or alone against the frog. While you plan, the pond shows where each lily would go as far as you can tell, and you can pencil in what you remember of the covered petals. When you come back to a round, it lists and marks what has been folded since your last petal. [NOTES.md](NOTES.md) has the rules, and what we decided where [SPEC.md](SPEC.md) is silent.
+[SPEC.md](SPEC.md) is the owner's brief, and [NOTES.md](NOTES.md) has the rules that aren't given there or here.
 
-    stet run --watch    # serves it at http://127.0.0.1:8081, and prints the code that it would mail you as you sign up
-    stet test           # runs the tests, which need Node 22.15 or later, and Chromium
-    stet test --scripts # also runs those in test/ on the built server, which need Python 3
-    stet prove          # proves the claims
+## Play a round against the frog
+The frog is a computer player, so you can try the game alone.
+
+1. Start the server from this folder. It needs no settings, and saves its data in data/.
+
+       stet run --watch
+
+2. Wait for it to print `Open http://127.0.0.1:8081`, and open that address.
+3. Press "Create an account". Enter `ann@example.com`, the name `Ann` and the password `a-password`, and press "Join".
+4. The server prints the mail that it would have sent you. Copy the code from its second line into "Code", and press "Join" again. Your code will differ from this one.
+
+       mail: not sent, to "ann@example.com": "Your code to join"
+       mail:   6pdj-khue-6364
+
+5. Type `Mill Pond` in "Name a new pond", and press "Make a pond". You're its host.
+6. Press "Invite the frog", and then "Start round 1". Your secret spot is the square that's marked "You".
+7. When the page says "Your turn", press the pink lily at the start of its row of petals, and then "Drift". A dotted line shows where it would go if it opened now. Press "Fold “Drift forward” around the pink lily".
+8. Take turns with the frog until you've each folded nine petals, and steer any lily toward your spot. Think backward: if you fold "Drift" and later "Left", the lily turns left and then drifts. You can press a covered petal's "?" to pencil in what you remember of it.
+9. Watch the lilies open, or press "To the end". The page says who won, and offers "Play again".
+
+## Play with friends
+Send your friends the pond's link. The pond keeps your scores from round to round. Anyone can create an account, and there's no admin.
+
+The host chooses a brisk pace of two minutes a turn, or a leisurely one of a day. They also choose a single round, or a match in which everyone goes first once and the lowest total of distances wins.
 
 A break between a match's rounds has a limit, since any player can start the next. In a brisk match your first turn in that round lasts ten minutes, from when it comes round to you. If you're away for longer, your turn can be passed on or the host can remove you, which costs you the match.
-
-It needs no settings to start. Anyone can create an account, with a code that's mailed to them, and there's no admin.
 
 Nobody can take the name "You" or "Frog", in any capitals or with spaces at the ends. That's the only name check, apart from its length: a lookalike, a name with an invisible character in it and a friend's name are all allowed, and someone who was already called "You" or "Frog" still is. A name may be in any script, and is shown so that it can't turn the words around it backward.
 
 ## What's proved, and what's only tested
-Proved of every mutation and job, and also checked as each change is saved (src/state.stet, src/rules.stet):
-- A folded petal, a dealt spot and a round that's over never change.
-- A petal is only folded on its author's turn, one at a time, and never as a lily's seventh. Its author then goes to the back of the order.
-- Nobody else passes your turn on or puts you out of a round before your time is up. Nobody joins a round that has begun, changes its pace or jumps its queue.
-- A leisurely turn lasts a day and a brisk one two minutes, except that each player's first turn in a brisk match's later round lasts ten. That longer turn is kept for you until it ends, however it does, and you don't get another in that round. This is about rounds that this release starts: one that an earlier release began keeps its two-minute turns.
-- Only the host starts a single round or a match, and only when neither is being played. Apart from joining and leaving, only the host changes a pond.
-- A single round or a match starts with everyone at the pond and nobody else, and with the lilies and the pace that the host chose. It's a match just when the host chose that too. Every round's spots are different squares, each three steps from the nearest lily.
-- Only someone who is still in a match starts its next round. That round has the match's lilies and pace, and deals in nobody who is out. A match is never removed, and has at most one round for each player who began it.
-- In a match that nobody leaves, each player begins exactly one round in each place of the order.
-- Nobody else puts you out of a match, or out of its pond, unless it's your turn and your time is up. Nobody joins a match or comes back into one, and it always has a player.
-- Once a match is over, its players, its rounds' orders and who stayed never change.
-- Every fold has its petal and every player their spot, and each belongs to that person. Nobody has two seats at a pond, and a round always has a player. A new release also tests these on the rows that it starts with.
-- When someone leaves or is removed, the pond saves the name that they had, and keeps it unchanged until they rejoin.
-- Nobody takes a name that the game uses. Recognizing "You" and "Frog", in any capitals or with spaces, is only tested.
-- Each new pond or round counts against whoever added it, and all of a match's rounds count as it starts. Nobody adds more than 1,000 in their day (src/allowance.stet).
+`stet prove` proves the claims. `stet test` runs the tests, which need Node 22.15 or later and Chromium. `stet test --scripts` also tries the built server, and needs Python 3.
 
-Proved of what the server sends:
-- Until a round opens, no query's reply or refusal depends on where someone else's spot is, or on what's on their covered petals (src/secrecy.stet). That goes for a round that's called off too. Saved secrets are only read for those replies, for the frog's own turns and to check that a deal is fair (src/main.stet).
-- A round's screen is sent your own spot and petals and each lily's outermost petal, and everything once it has opened. Each is as it was saved, and so are the turn, its pace, its deadline and each petal's author. A lily's petals are in the order that they were folded (src/viewing.stet).
-- A round's screen is also sent your new petals: each one since your latest, once, in the order that they were folded, with the right author and lily. If you haven't folded or are only watching, they're all new. Once the round is over, none is. The list depends only on the saved round and who you are (src/round.stet, src/viewing.stet).
-- In a round and on a scorecard, someone who has gone is called by the name that the pond saved for them, if it saved one (src/account.stet, src/viewing.stet, src/matches.stet).
-- A pond's members can see it, its rounds and its scores, with every scorecard. Anyone else is refused. Your list has all of your ponds, and no others. Accepting an invitation lets you into the pond whose link you gave. That there's no other way in is only tested.
-- A fair fold is accepted, and saves the lily and the instruction that were chosen. A fair pass is accepted too, and so is a fair start within the day's limit, whose reply is just the round's number. A member can always leave (src/turns.stet, src/rounds.stet, src/invitations.stet).
-- Between rounds, anyone who is still in the match can start the next, and it counts against nobody. A press for a round that has already been followed changes nothing, and the reply is just the next round's number (src/matches.stet).
-- The host can send the frog away just when it isn't playing in a round or a match, and doing so changes no round or match (src/hosting.stet).
-- Replies to queries and mutations are never compressed, since one would then be shorter when someone's name matched a secret. The frog's random choices are seeded in just one place (src/main.stet). That a player can't reproduce them, and so work out its secrets, is only tested.
+These things are proved:
+- **Secrets are kept.** Until a round opens, no query's answer depends on someone else's spot or covered petals. Only a pond's members can see its rounds and scores (src/secrecy.stet, src/access.stet).
+- **Play is fair.** A petal is only folded on its author's turn, and never as a lily's seventh. Nobody else ends your turn or puts you out of a round or a match before your time is up, and a round that this release starts gives each turn its full time. A petal, a spot and a round that's over never change (src/state.stet, src/rules.stet).
+- **The start is fair.** A single round or a match has everyone at the pond, and each spot is a different square, three steps from the nearest lily. In a match that nobody leaves, each player begins one round in each place of the order (src/rules.stet).
+- **A fair move is accepted.** That goes for a fold, a pass, leaving and "Next round", and for a start within the day's limit (src/turns.stet, src/invitations.stet, src/matches.stet, src/rounds.stet).
+- **The right player wins.** Instructions run from newest to oldest, a skipped petal has no effect, and the nearest players win the round. A match goes to the lowest total among those who stayed, and then to the most rounds won. The standings add up every round that's over (share/, src/endings.stet, src/scores.stet).
 
-Proved of the game:
-- A round counts as opened exactly when all three lilies have six petals (src/round.stet).
-- A lily's instructions run from newest to oldest, and rewriting a skipped petal, even as another skip, doesn't change its course (share/opening.stet).
-- Each lily's course follows its own petals from where it began. Each player is placed by the distance from their own spot to where the nearest lily ended. The winners are exactly the nearest, and there's always one (share/outcome.stet, share/scoring.stet).
-- Working out a saved round's courses and placings never panics. The scores measure each player who stayed to the nearest of that round's three lilies, and give the win to the nearest players.
-- A round that's over counts once as played for each player who was dealt a spot, and has at least one winner. One that's being played counts for nobody. Whoever went before its end gets no win and no bullseye. If it was called off, the player who stayed wins, with no bullseye. The standings add up all the pond's rounds (src/scores.stet).
-- A scorecard has a row for each player who began the match, with how they finished each of its rounds that's over (src/matches.stet).
-- A match that's over has at least one winner, and nobody wins one that's unfinished or that they left. Among those who stayed, the lowest total wins, and then the most rounds won. Those who are still level share it. The leader is listed first, and those who are out last. "Matches won" counts the matches that a player wins (share/scorecard.stet, src/scores.stet).
-- A scorecard that stops at an earlier round shows no later round's result, and no champion. That a round's screen gets its match's scorecard, and stops it at the right round, is only tested.
+The proofs have limits:
+- Most are only about calls that don't panic. They take the word of Stet's store, and of its sign-in for who is calling.
+- Two things are checked on every call, which panics if they're false. A new round lists nobody twice. A round that "Next round" starts follows the pond's latest, and the match has room for it and for whoever pressed.
+- The secrecy proofs list today's queries, so a new one needs its own. They don't cover a mutation's reply, apart from those of Start and "Next round", or how long a reply takes. Nor do they cover what a player's folds hint at, even the frog's.
 
-Checked of the page, by the compiler:
-- None of its code reads the device's date (site/src/app.stet).
-
-Where the proofs stop:
-- Apart from the one that says "never panics", they're about calls that don't panic. They take the word of Stet's store, and of its sign-in for who is calling.
-- Two things are checked on every call, which panics if they're false. A new round lists nobody twice. When "Next round" starts a round, it follows the pond's latest, and the match has room for it and for whoever pressed.
-- The secrecy proofs list today's queries, so a new one needs its own. They don't cover a mutation's reply, apart from those of Start and Next round, or how long a reply takes. Nor do they cover what a player's folds hint at, even the frog's.
-
-Only tested:
-- How each instruction moves a lily, how distance is measured, and the list of past rounds. src/model.tests compares generated games with a plain model of the rules.
-- Telling when a match is over, which several of the rules above rely on. Also its order once someone has left, adding up a player's total and rounds won, and that its winners never change. The model plays matches too. A scene tests that a frog that's invited during a match only watches it.
-- That everyone is called by their present name, unless the pond saved one as they went. Also the names in the standings, and which row of a scorecard is "You".
-- What the gathering and your list of ponds say about a pond, such as who is there and whose turn it is.
-- The heading, the words and the marks that the page makes of your new petals, and that they're the same after a reload, on another device and after a restart (src/catching_up.tests).
-- That the countdown shows the time that a turn has, on devices whose clocks are wrong, that sleep or that get a slow reply (src/countdown.tests). Also who is told about taking a break (src/breaks.tests).
-- That no name changes how the rest of its line reads. src/name_direction.tests tries generated names on today's screens, against a plain model of how a browser orders a line, so a new screen has to be added there.
-- That no route at all gives away a covered petal, a spot or an email address (src/access.tests, src/secrecy.tests). Only the test of email addresses tries the route that sets a password from a mailed link.
-- That the server leaves spots out of the first screens that it draws, which are compressed. test/documents.py loads each of a player's screens during a round, so a new screen has to be added there.
-- That no route at all, such as the scores, tells a pond the new name of someone who has gone (src/names.tests).
-- That an earlier release's data opens, and that its rounds count in the same way (test/earlier_data.py).
-- That the deal is random, and that there are always enough squares for it, which is tried for every placing of the lilies.
-- Replacing a link, floating the lilies, the frog's choices, accounts, and everything that the page draws. Scenes cover races, lost replies, crashes, a small phone, and what's in view at 1280 by 800, with long names and on a page that has been scrolled.
+These things are only tested:
+- A plain model of the game, in src/model.tests, checks how each instruction moves a lily, how distance is measured, how a match's totals add up, its order once someone has left, and when it's over. Several of the proofs rely on those.
+- Simulated games check that a pond's link is the only way into it, and that no route gives away a secret or an email address. The route that sets a password from a mailed link is only tried for addresses.
+- Other tests cover accounts, the names that are refused, the deal's randomness, the frog's choices, races and crashes.
+- Everything that the page shows is only tested, including the countdown. One test tours today's screens to check that no name turns a line backward, so a new screen has to be added to it.
+- Scripts in test/ check that an earlier release's data opens, and that today's screens are sent without a spot when the server draws them.
 
 ## Finding your way
 - share/ has the game itself, which the server and the page both use. Start with opening.stet.
 - src/ is the server. state.stet has what's saved and its rules, and access.stet says who may see and do what.
-- src/match.stet is a match as it's saved, and share/scorecard.stet says who wins one.
 - site/ is the page, which starts in site/src/app.stet.
-- After changing a saved type, run `stet accept`.
+- [AGENTS.md](AGENTS.md) says what to keep in mind when you change any of them, and where the tests are.
 
 The page uses Stet's look, icons, avatars, data tables and their pagination, dialogs, menus, toasts and tooltips. It doesn't use the tabs widget, since a pond's three screens each have an address, and so are links. Nor does it use the relative time widget, which goes by the device's clock.
 
