@@ -1,4 +1,4 @@
-// Plays generated games on the server and on a plain model of NOTES.md, and compares what each
+// Plays generated games on the server and on a plain model of the rules, and compares what each
 // person is shown after every step. The model calls none of the game's own functions.
 import calls { ExportCall, Seen }
 import random
